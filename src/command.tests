@@ -1,0 +1,32 @@
+expect parse("run 12.5 65535 2") == :run(Method { rate: 12.5, ceiling: 65535, width: 25 })
+expect parse("  signal\t1 -2  +3 ") == :signal([1, -2, 3])
+expect parse("signal") == :signal([])
+
+expect parse("signal 1000000000000 -1000000000000")
+  == :signal([1_000_000_000_000, -1_000_000_000_000])
+
+expect parse("end ") == :end
+
+test "a malformed line is refused" {
+  line = each(
+    "",
+    "peak",
+    "end now",
+    "run 10 65535",
+    "run 10 65535 2 2",
+    "run 0 65535 2",
+    "run 1000.001 65535 2",
+    "run 10.0001 65535 2",
+    "run 10 65535.5 2",
+    "run 10 65535 -2",
+    "run 10 65535 0.1",
+    "run 10 65535 251",
+    "signal 1 two",
+    "signal 1.5",
+    "signal 1000000000001",
+    "signal -1000000000001",
+  )
+  expect parse(line) fails Refusal { .. }
+}
+
+expect parse([0xff]) fails Refusal { reason: "a line must be UTF-8" }

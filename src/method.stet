@@ -1,0 +1,32 @@
+// What a chemist says about a run before sending its signal, and the units that it's measured in.
+
+pub const max_count = 1_000_000_000_000
+pub const max_width = 2_500
+
+// A level of the detector's signal.
+pub type Count = Int where -max_count <= it <= max_count
+pub type Seconds = Decimal(3)
+pub type Hertz = Decimal(3)
+
+// Samples per second. At this rate or less, no two samples are in the same millisecond.
+pub type Rate = Hertz where 0.001 <= it <= 1000
+
+// A peak's width at half of its height, in samples.
+pub type Width = Int where 2 <= it <= max_width
+
+pub data Method {
+  rate: Rate,
+  ceiling: Count,  // the highest level that the detector can report
+  width: Width,    // of the narrowest peaks
+}
+
+// Returns the nearest whole number of samples, or none if that isn't a Width.
+pub fn width_in_samples(width: Seconds, rate: Rate) -> Width? {
+  Width.of(try width.units.mul_div(rate.units, 1_000_000, :half_up))
+}
+
+expect width_in_samples(2.5, 10) == 25
+expect width_in_samples(0.2, 12.5) == 3
+expect width_in_samples(0.1, 10) is none
+expect width_in_samples(250.1, 10) is none
+expect width_in_samples(9_000_000_000_000_000, 1000) is none

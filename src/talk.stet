@@ -1,0 +1,64 @@
+// Handles one connection, which carries one run after another. Connections share nothing.
+import net
+import tasks
+import server/listener
+import ./command { Command, Refusal }
+import ./reply { Summary }
+
+const max_line_size = 64 << 10
+
+pub const options: listener.Options = listener.Options {
+  idle_timeout: 10m,  // An instrument is silent while it prepares the next injection.
+  shutdown_timeout: 4s,
+  files_per_connection: 0,
+  memory_per_connection: 1 << 20,
+  limits: tasks.Limits { cpu: :per_slice(10s), memory: 2 << 20 },
+}
+
+type Run { samples: Int = 0 }
+
+pub fn handle_connection(edit connection: listener.Connection) {
+  var current: Run? = none
+  loop {
+    connection.mark_idle()
+    line = connection.read_line(max_line_size)
+
+    // A refused line closes the connection, since skipping samples would shift every later time.
+    obey(edit connection, edit current, command.parse(line)) catch Refusal(refusal) {
+      return connection.send(reply.error(refusal.reason).line())
+    }
+  }
+}
+
+fn obey(edit connection: listener.Connection, edit current: Run?, order: Command) {
+  match order {
+    :run(_) => {
+      if current is not none { fail Refusal { reason: "a run is already in progress" } }
+      current = Run {}
+      connection.send(reply.Reply.ready.line())
+    }
+    :signal(samples) => {
+      edit run = current else fail no_run()
+      run.samples += samples.size
+    }
+    :end => {
+      run = current.take() else fail no_run()
+      connection.send(reply.Reply.done(Summary { samples: run.samples }).line())
+    }
+  }
+}
+
+fn no_run() -> Refusal { Refusal { reason: "no run is in progress" } }
+
+// The listener calls this whenever a connection ends, unless handle_connection returned normally.
+pub fn send_goodbye(socket: net.Conn, reason: listener.EndReason) {
+  words = match reason {
+    :full => "the server is full"
+    :draining => "the server is shutting down"
+    :idle => "the connection was idle for too long"
+    :too_long => "a line may have at most {max_line_size} bytes"
+    :stopped(_) | :closed | :aborted => return
+  }
+
+  _ = Net.write(socket, reply.error(words).line())
+}
