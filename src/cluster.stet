@@ -1,0 +1,123 @@
+// Measures a cluster of touching peaks, and divides its area among them, all in whole counts.
+// Positions here are sample numbers, which start from 0 in each run.
+import ./method { Count }
+
+// A straight line under some samples, given by its levels at the first and the last of them.
+pub data Baseline { from: Count, to: Count }
+
+// Returns the level under sample `at` of `size`, to the nearest count.
+pub fn Baseline.level(self, at: Int, size: Int) -> Count {
+  require 0 <= at < size
+
+  if size == 1 { return @from }
+  @from + ((@to - @from).mul_div(at, size - 1, :half_even) else panic("at is less than size"))
+}
+
+// Returns how far each sample is above the baseline.
+pub fn Baseline.heights(self, samples: [Count]) -> List<Int> {
+  claim result.size == samples.size
+  claim every at, height in result { height == samples[at] - @level(at, samples.size) }
+
+  List.filled_by(samples.size, at => samples[at] - @level(at, samples.size))
+}
+
+// Where a cluster is to be divided, as indexes into its samples. There's a valley between each apex
+// and the next.
+pub data Outline { apexes: List<Int>, valleys: List<Int> } where apexes.size == valleys.size + 1
+
+// A peak includes its `end`. The sample at a valley ends one peak and starts the next.
+pub data Peak { start: Int, apex: Int, end: Int, height: Int, area: Int, is_saturated: Bool }
+
+pub type Cluster {
+  pub readonly start: Int,
+  pub readonly end: Int,
+  pub readonly baseline: Baseline,
+  pub readonly area: Int,
+  pub readonly peaks: List<Peak>,
+}
+  // The areas of divided peaks add up exactly to their cluster's area.
+  claim @peaks.sum(peak => peak.area) == @area
+  // The peaks cover the cluster, with no gap and no overlap.
+  claim @peaks.size > 0 and @peaks[0].start == @start and @peaks[@peaks.size - 1].end == @end
+  claim every at in 1..@peaks.size { @peaks[at].start == @peaks[at - 1].end }
+  claim every peak in @peaks { @start <= peak.start <= peak.apex <= peak.end <= @end }
+
+// Whether sample number `at` is part of a peak that's flagged as saturated.
+pub spec fn has_flag(peaks: [Peak], at: Int) -> Bool {
+  any peak in peaks { peak.is_saturated and peak.start <= at <= peak.end }
+}
+
+// Whether the peak is flagged just if it hit the ceiling. `samples` begin at number `first`.
+pub spec fn is_flag_right(peak: Peak, samples: [Count], first: Int, ceiling: Int) -> Bool {
+  first <= peak.start
+    and peak.end < first + samples.size
+    and peak.is_saturated
+      == any at in peak.start - first..peak.end - first + 1 { samples[at] >= ceiling }
+}
+
+// Measures a cluster whose samples begin at number `first`.
+pub fn divide(
+  samples: [Count],
+  first: Int,
+  baseline: Baseline,
+  outline: Outline,
+  ceiling: Count,
+) -> Cluster {
+  claim result.start == first and result.end == first + samples.size - 1
+  claim result.baseline == baseline and result.area == baseline.heights(samples).sum()
+  claim every at, sample in samples {
+    if sample >= ceiling { has_flag(result.peaks, first + at) }
+  }
+
+  claim every peak in result.peaks { is_flag_right(peak, samples, first, ceiling) }
+
+  heights = baseline.heights(samples)
+  var peaks = List<Peak>()
+  var start = 0
+  var taken = 0  // the share of the sample at `start` that went to the previous peak
+  for index, apex in outline.apexes {
+    invariant peaks.size == index and 0 <= start
+    invariant peaks.sum(peak => peak.area) == heights[..start].sum() + taken
+    invariant if index == outline.apexes.size {
+      start == samples.size - 1 and taken == heights[start]
+    }
+
+    invariant if index == 0 {
+      start == 0
+    } else {
+      peaks[0].start == first and peaks[index - 1].end == first + start
+    }
+
+    invariant every at in 1..peaks.size { peaks[at].start == peaks[at - 1].end }
+    invariant every peak in peaks {
+      first <= peak.start <= peak.apex <= peak.end <= first + start
+    }
+
+    invariant every peak in peaks { is_flag_right(peak, samples, first, ceiling) }
+    invariant if index > 0 {
+      every at in 0..start + 1 {
+        if samples[at] >= ceiling { has_flag(peaks, first + at) }
+      }
+    }
+
+    is_last = index == outline.valleys.size
+    end = if is_last { samples.size - 1 } else { outline.valleys[index] }
+    if not (start <= apex <= end) { panic("an apex lies between its valleys") }
+
+    // Neighbors take half each of their valley's sample, and the later one gets an odd count.
+    share = if is_last { heights[end] } else { heights[end] / 2 }
+    peaks.push(Peak {
+      start: first + start,
+      apex: first + apex,
+      end: first + end,
+      height: heights[apex],
+      area: heights[start..end].sum() - taken + share,
+      is_saturated: samples[start..end + 1].any(sample => sample >= ceiling),
+    })
+
+    start = end
+    taken = share
+  }
+
+  Cluster { start: first, end: first + samples.size - 1, baseline, area: heights.sum(), peaks }
+}

@@ -1,0 +1,24 @@
+const flat = Baseline { from: 10, to: 10 }
+
+expect Baseline { from: 10, to: 20 }.heights([10, 20, 30, 20, 20]) == [0, 8, 15, 2, 0]
+expect Baseline { from: 0, to: -10 }.heights([0, 0, 0, 0]) == [0, 3, 7, 10]
+expect flat.heights([7]) == [-3]
+
+test "a single peak has all of its cluster's area" {
+  cluster = divide([11, 15, 30, 15, 9], 100, flat, Outline { apexes: [2], valleys: [] }, 99)
+  expect cluster.area == 30
+  expect cluster.peaks
+    == [Peak { start: 100, apex: 102, end: 104, height: 20, area: 30, is_saturated: false }]
+}
+
+test "neighbors share their valley's sample, and its odd count isn't lost" {
+  cluster = divide([11, 30, 15, 30, 11], 0, flat, Outline { apexes: [1, 3], valleys: [2] }, 99)
+  expect cluster.area == 47
+  expect cluster.peaks.map(peak => (peak.start, peak.end, peak.area)) == [(0, 2, 23), (2, 4, 24)]
+}
+
+test "only the peaks that reach the ceiling are flagged" {
+  outline = Outline { apexes: [1, 3, 5], valleys: [2, 4] }
+  cluster = divide([11, 99, 15, 98, 15, 100, 11], 0, flat, outline, 99)
+  expect cluster.peaks.map(peak => peak.is_saturated) == [true, false, true]
+}
