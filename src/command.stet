@@ -1,7 +1,8 @@
 // Parses the lines that a client sends.
-import ./method { Count, Hertz, Method, Rate, Seconds }
+import ./method { Count, Hertz, Method, Rate, Seconds, Time }
+import ./names { Expected, Name }
 
-pub type Command = run(Method) | signal(List<Count>) | end
+pub type Command = run(Method) | expected(Expected) | signal(List<Count>) | end
 
 // Why a line was refused, in words for the client.
 pub data Refusal { reason: Text }
@@ -11,6 +12,7 @@ pub fn parse(line: [u8]) -> Command {
   (verb, rest) = first_word(text)
   match verb {
     "run" => :run(parse_method(rest))
+    "expect" => :expected(parse_expected(rest))
     "signal" => :signal(rest.words().map(word => parse_count(word)))
     "end" if rest.is_empty() => :end
     else => fail Refusal { reason: "unknown command" }
@@ -33,6 +35,19 @@ fn parse_method(text: Str) -> Method {
   Method { rate, ceiling: parse_count(ceiling_text), width }
 }
 
+// The name comes last, so that it may have spaces.
+fn parse_expected(text: Str) -> Expected {
+  (time, after_time) = first_word(text)
+  (tolerance, name) = first_word(after_time)
+  if name.is_empty() { fail Refusal { reason: "usage: expect TIME TOLERANCE NAME" } }
+  Expected {
+    name: Name.of(name)
+      else fail Refusal { reason: "a name may have at most {names.max_name_size} bytes" },
+    time: parse_seconds(time),
+    tolerance: parse_seconds(tolerance),
+  }
+}
+
 fn parse_rate(word: Str) -> Rate? { Rate.of(try Hertz.read(word)) }
 
 fn parse_count(word: Str) -> Count {
@@ -40,7 +55,7 @@ fn parse_count(word: Str) -> Count {
   fail Refusal { reason: "a count must be a whole number from -10^12 to 10^12" }
 }
 
-fn parse_seconds(word: Str) -> Seconds {
+fn parse_seconds(word: Str) -> Time {
   if Seconds.read(word) is some(seconds) and seconds >= 0 { return seconds }
   fail Refusal { reason: "a time must be 0 or more seconds, with up to 3 decimals" }
 }

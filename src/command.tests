@@ -5,6 +5,9 @@ expect parse("signal") == :signal([])
 expect parse("signal 1000000000000 -1000000000000")
   == :signal([1_000_000_000_000, -1_000_000_000_000])
 
+expect parse("expect 61.5  0.25 2,4-D methyl ester ")
+  == :expected(Expected { name: "2,4-D methyl ester", time: 61.5, tolerance: 0.25 })
+
 expect parse("end ") == :end
 
 test "a malformed line is refused" {
@@ -21,6 +24,12 @@ test "a malformed line is refused" {
     "run 10 65535 -2",
     "run 10 65535 0.1",
     "run 10 65535 251",
+    "expect 60 1",
+    "expect 60 caffeine",
+    "expect -60 1 caffeine",
+    "expect 60 -1 caffeine",
+    "expect 60.0001 1 caffeine",
+    "expect 60 1 {"x".repeat(201)}",
     "signal 1 two",
     "signal 1.5",
     "signal 1000000000001",

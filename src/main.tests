@@ -32,6 +32,15 @@ test "a refused line closes the connection" with scenarios {
       ("signal 1\n", error_line("no run is in progress")),
       ("end\n", error_line("no run is in progress")),
       ("run 10 99 1\nrun 10 99 1\n", ready + error_line("a run is already in progress")),
+      ("expect 1 1 a\n", error_line("no run is in progress")),
+      (
+        "run 10 99 1\nexpect 1 1 a\nexpect 2 1 a\n",
+        ready + error_line("that name is already in the table"),
+      ),
+      (
+        "run 10 99 1\nsignal 1\nexpect 1 1 a\n",
+        ready + error_line("the table must come before the signal"),
+      ),
       ("signal{" 1".repeat(33_000)}\n", error_line("a line may have at most 65536 bytes")),
     )
     reply = write_bytes("a", lines + "run 10 99 1\n", 1s)

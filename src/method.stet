@@ -6,6 +6,7 @@ pub const max_width = 2_500
 // A level of the detector's signal.
 pub type Count = Int where -max_count <= it <= max_count
 pub type Seconds = Decimal(3)
+pub type Time = Seconds where it >= 0
 pub type Hertz = Decimal(3)
 
 // Samples per second. At this rate or less, no two samples are in the same millisecond.

@@ -3,6 +3,7 @@ import net
 import tasks
 import server/listener
 import ./command { Command, Refusal }
+import ./names { Table }
 import ./reply { Summary }
 
 const max_line_size = 64 << 10
@@ -15,7 +16,7 @@ pub const options: listener.Options = listener.Options {
   limits: tasks.Limits { cpu: :per_slice(10s), memory: 2 << 20 },
 }
 
-type Run { samples: Int = 0 }
+type Run { table: Table = Table(), samples: Int = 0 }
 
 pub fn handle_connection(edit connection: listener.Connection) {
   var current: Run? = none
@@ -36,6 +37,21 @@ fn obey(edit connection: listener.Connection, edit current: Run?, order: Command
       if current is not none { fail Refusal { reason: "a run is already in progress" } }
       current = Run {}
       connection.send(reply.Reply.ready.line())
+    }
+    :expected(entry) => {
+      edit run = current else fail no_run()
+      if run.samples > 0 {
+        fail Refusal { reason: "the table must come before the signal" }
+      }
+
+      run.table.add(entry) catch e {
+        reason = match e {
+          :repeated => "that name is already in the table"
+          :full => "a table may have at most {names.max_entries} names"
+        }
+
+        fail Refusal { reason }
+      }
     }
     :signal(samples) => {
       edit run = current else fail no_run()

@@ -1,0 +1,48 @@
+// The table of expected arrival times, and how a peak gets its name from it.
+import ./method { Time }
+
+pub const max_entries = 1_000
+pub const max_name_size = 200
+
+pub type Name = Text where 1 <= it.size <= max_name_size
+
+pub data Expected { name: Name, time: Time, tolerance: Time }
+
+pub type Table { pub readonly entries: List<Expected> = [] }
+  // No name is listed twice, so two entries that fit a peak are two different names.
+  claim every later in 0..@entries.size {
+    every earlier in 0..later { @entries[earlier].name != @entries[later].name }
+  }
+
+pub type TableError = full | repeated
+
+pub fn Table.new() -> Table { Table {} }
+
+pub fn Table.add(edit self, take entry: Expected) {
+  claim if succeeds { @entries == old @entries + [old entry] }
+
+  if @entries.any(listed => listed.name == entry.name) { fail TableError.repeated }
+  if @entries.size >= max_entries { fail TableError.full }
+  @entries.push(entry)
+}
+
+// Whether a time is in the entry's window, which includes both of its ends.
+pub spec fn fits(entry: Expected, time: Time) -> Bool {
+  entry.time.units - entry.tolerance.units <= time.units <= entry.time.units + entry.tolerance.units
+}
+
+// Returns every name that fits a peak at this time, in the table's order.
+pub fn Table.names_at(self, time: Time) -> List<Name> {
+  claim result == @entries.filter(entry => fits(entry, time)).map(entry => entry.name)
+
+  @entries.filter(entry => (time - entry.time).abs() <= entry.tolerance).map(entry => entry.name)
+}
+
+pub type Identity = unknown | named | ambiguous
+
+// A closer fit doesn't win, since a small shift in timing could then swap the names unnoticed.
+pub table identity(fitting_names: Size) -> Identity {
+  0    => :unknown
+  1    => :named
+  else => :ambiguous
+}
