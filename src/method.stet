@@ -21,6 +21,10 @@ pub data Method {
   width: Width,    // of the narrowest peaks
 }
 
+// How many samples are averaged to look for peaks. This leaves five to nine such bunches in the
+// width of any but the narrowest peaks, so that the search needn't know the rate.
+pub fn Method.bunch_size(self) -> Size { max(@width / 5, 1) }
+
 // Returns the nearest whole number of samples, or none if that isn't a Width.
 pub fn width_in_samples(width: Seconds, rate: Rate) -> Width? {
   Width.of(try width.units.mul_div(rate.units, 1_000_000, :half_up))

@@ -1,0 +1,80 @@
+// Finds the clusters in a stretch of signal, once its baseline and noise are known.
+import ./cluster { Baseline, Cluster, has_flag, is_flag_right }
+import ./method { Count, Method }
+import ./outline
+
+// The least height of a peak, and the least depth of a valley.
+pub fn least_height(noise: F64) -> F64 { 8.0 * noise }
+
+// Whether the clusters account truly for these samples, which begin at number `first`.
+pub spec fn accounts_for(clusters: [Cluster], samples: [Count], first: Int, ceiling: Int) -> Bool {
+  is_in_order(clusters, first, first + samples.size)
+    and are_flags_right(clusters, samples, first, ceiling)
+    and every at, sample in samples {
+      if sample >= ceiling { is_flagged(clusters, first + at) }
+    }
+}
+
+// Whether the clusters are within `from..to`, and no sample is in two of them.
+pub spec fn is_in_order(clusters: [Cluster], from: Int, to: Int) -> Bool {
+  (every cluster in clusters { from <= cluster.start and cluster.end < to })
+    and every at in 1..clusters.size { clusters[at - 1].end < clusters[at].start }
+}
+
+pub spec fn are_flags_right(
+  clusters: [Cluster],
+  samples: [Count],
+  first: Int,
+  ceiling: Int,
+) -> Bool {
+  every cluster in clusters {
+    every peak in cluster.peaks { is_flag_right(peak, samples, first, ceiling) }
+  }
+}
+
+pub spec fn is_flagged(clusters: [Cluster], at: Int) -> Bool {
+  any cluster in clusters { has_flag(cluster.peaks, at) }
+}
+
+// A cluster lasts from where the smoothed signal leaves the baseline until it's back. One that hit
+// the ceiling is kept however low it is, since its true height is unknown.
+pub fn find_clusters(
+  samples: [Count],
+  first: Int,
+  baseline: Baseline,
+  noise: F64,
+  method: Method,
+) -> List<Cluster> {
+  claim accounts_for(result, samples, first, method.ceiling)
+
+  levels = outline.smooth(baseline.heights(samples), method.bunch_size() / 2)
+  var clusters = List<Cluster>()
+  var start = 0
+  while start < samples.size {
+    invariant 0 <= start <= samples.size and is_in_order(clusters, first, first + start)
+    invariant are_flags_right(clusters, samples, first, method.ceiling)
+    invariant every at in 0..start {
+      if samples[at] >= method.ceiling { is_flagged(clusters, first + at) }
+    }
+
+    var end = start
+    while end < samples.size and (levels[end] > 0.0 or samples[end] >= method.ceiling) { end += 1 }
+
+    if samples[start..end].any(sample => sample >= method.ceiling)
+        or levels[start..end].any(level => level >= least_height(noise)) {
+      under = Baseline {
+        from: baseline.level(start, samples.size),
+        to: baseline.level(end - 1, samples.size),
+      }
+
+      shape = outline.trace_outline(levels[start..end], least_height(noise))
+      clusters.push(
+        cluster.divide(samples[start..end], first + start, under, shape, method.ceiling)
+      )
+    }
+
+    start = max(end, start + 1)
+  }
+
+  clusters
+}

@@ -1,0 +1,28 @@
+// Returns each cluster's peaks as (start, end, area, is_saturated), with a noise of one count.
+fn peaks_in(samples: [Count], baseline: Baseline) -> List<List<(Int, Int, Int, Bool)>> {
+  clusters = find_clusters(samples, 0, baseline, 1.0, Method { rate: 1, ceiling: 100, width: 2 })
+  clusters.map(
+    found => found.peaks.map(peak => (peak.start, peak.end, peak.area, peak.is_saturated))
+  )
+}
+
+const zero = Baseline { from: 0, to: 0 }
+
+test "peaks are in one cluster only if they touch" {
+  expect peaks_in([0, 5, 40, 10, 30, 0, 20, 3, -1], zero)
+    == [[(1, 3, 50, false), (3, 4, 35, false)], [(6, 7, 23, false)]]
+}
+
+test "a bump under eight times the noise isn't a peak, and nor is a dip" {
+  expect peaks_in([0, 7, 0, -50, 0, 8, 0], zero) == [[(5, 5, 8, false)]]
+}
+
+test "a sloping baseline adds nothing to an area" {
+  expect peaks_in([0, 10, 25, 50, 45, 50, 60], Baseline { from: 0, to: 60 })
+    == [[(2, 4, 30, false)]]
+}
+
+test "a touch of the ceiling is a peak, however low" {
+  expect peaks_in([99, 100, 99], Baseline { from: 99, to: 99 }) == [[(1, 1, 1, true)]]
+  expect peaks_in([100, 100], Baseline { from: 100, to: 100 }) == [[(0, 1, 0, true)]]
+}
