@@ -1,0 +1,51 @@
+// Estimates the noise of a signal as it arrives, without being told where its peaks are.
+import ./trend
+
+pub const block_size = 16
+const blocks_kept = 32
+
+// A signal comes in whole counts, so it's never known more finely than this.
+const least_noise = 0.5
+
+pub type Gauge {
+  block: List<F64> = [],
+  scatters: List<F64> = [],               // of the latest blocks that held only noise
+  pub readonly noise: F64 = least_noise,  // the standard deviation of a point
+}
+
+pub fn Gauge.new() -> Gauge { Gauge {} }
+
+// Whether `noise` has been measured yet.
+pub fn Gauge.is_ready(self) -> Bool { not @scatters.is_empty() }
+
+pub fn Gauge.add(edit self, point: F64) {
+  @block.push(point)
+  if @block.size < block_size { return }
+
+  // Noise is rough and peaks are smooth, so a block that strays far more than its roughness
+  // explains has part of a peak in it.
+  scatter = trend.fit(@block, 0).scatter
+  if scatter <= 3.0 * max(roughness(@block), least_noise) {
+    if @scatters.size == blocks_kept { @scatters.remove(0) }
+    @scatters.push(scatter)
+    @noise = max(median(@scatters), least_noise)
+  }
+
+  @block.clear()
+}
+
+// Drops the unfinished block. The ceiling flattens the signal, which would make it seem quiet.
+pub fn Gauge.skip_block(edit self) { @block.clear() }
+
+// Estimates the standard deviation of white noise from third differences, whose median size is 3
+// deviations. Second differences would let a crowd of narrow peaks pass for noise.
+fn roughness(points: [F64]) -> F64 {
+  kinks = List.filled_by(points.size - 3, at => {
+    (points[at + 3] - points[at] - 3.0 * (points[at + 2] - points[at + 1])).abs()
+  })
+
+  median(kinks) / 3.0
+}
+
+// Of two middle values, this returns the lower.
+fn median(values: [F64]) -> F64 { values.sorted_by(value => value)[(values.size - 1) / 2] }

@@ -1,0 +1,36 @@
+import random
+
+// Feeds the gauge `shape` with noise added.
+fn Gauge.feed(edit self, count: Int, deviation: F64, shape: fn(F64) -> F64) {
+  var rng = random.new(1)
+  for at in 0..count { @add(shape(F64(at)) + deviation * rng.normal()) }
+}
+
+test "noise is measured on a steep drift" {
+  var gauge = Gauge()
+  expect not gauge.is_ready()
+  gauge.feed(500, 10.0, at => 50.0 * at)
+  expect gauge.is_ready() and 8.5 < gauge.noise < 11.5
+}
+
+test "a long crowd of peaks isn't taken for noise" {
+  var gauge = Gauge()
+  gauge.feed(64, 10.0, _ => 0.0)
+  before = gauge.noise
+  gauge.feed(2000, 10.0, at => 1000.0 * (at / 2.5).sin().abs().powi(2))
+  expect gauge.noise == before
+}
+
+test "the estimate follows a change in the noise" {
+  (old_noise, new_noise) = each((2.0, 40.0), (40.0, 2.0))
+  var gauge = Gauge()
+  gauge.feed(1000, old_noise, _ => 0.0)
+  gauge.feed(600, new_noise, _ => 0.0)
+  expect 0.85 < gauge.noise / new_noise < 1.15
+}
+
+test "a perfectly clean signal has half a count of noise" {
+  var gauge = Gauge()
+  gauge.feed(16, 0.0, _ => 7.0)
+  expect gauge.is_ready() and gauge.noise == 0.5
+}
