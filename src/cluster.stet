@@ -75,7 +75,7 @@ pub fn divide(
   var peaks = List<Peak>()
   var start = 0
   var taken = 0  // the share of the sample at `start` that went to the previous peak
-  for index, apex in outline.apexes {
+  for index, top in outline.apexes {
     invariant peaks.size == index and 0 <= start
     invariant peaks.sum(peak => peak.area) == heights[..start].sum() + taken
     invariant if index == outline.apexes.size {
@@ -102,7 +102,9 @@ pub fn divide(
 
     is_last = index == outline.valleys.size
     end = if is_last { samples.size - 1 } else { outline.valleys[index] }
-    if not (start <= apex <= end) { panic("an apex lies between its valleys") }
+    if not (start <= top <= end) { panic("an apex lies between its valleys") }
+    clipped = find_clipping(samples[start..end + 1], ceiling)
+    apex = if clipped is some(middle) { start + middle } else { top }
 
     // Neighbors take half each of their valley's sample, and the later one gets an odd count.
     share = if is_last { heights[end] } else { heights[end] / 2 }
@@ -112,7 +114,7 @@ pub fn divide(
       end: first + end,
       height: heights[apex],
       area: heights[start..end].sum() - taken + share,
-      is_saturated: samples[start..end + 1].any(sample => sample >= ceiling),
+      is_saturated: clipped is not none,
     })
 
     start = end
@@ -120,4 +122,12 @@ pub fn divide(
   }
 
   Cluster { start: first, end: first + samples.size - 1, baseline, area: heights.sum(), peaks }
+}
+
+// Returns the middle of the samples at the ceiling. That's the best guess at a flattened apex,
+// since the heights along a flat top show only the baseline's slope.
+fn find_clipping(samples: [Count], ceiling: Count) -> Int? {
+  first = try samples.find_where(sample => sample >= ceiling)
+  last = samples.find_last_where(sample => sample >= ceiling) else panic("there's a first")
+  (first + last) / 2
 }

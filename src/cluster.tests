@@ -22,3 +22,10 @@ test "only the peaks that reach the ceiling are flagged" {
   cluster = divide([11, 99, 15, 98, 15, 100, 11], 0, flat, outline, 99)
   expect cluster.peaks.map(peak => peak.is_saturated) == [true, false, true]
 }
+
+test "a saturated peak's apex is the middle of its flat top" {
+  sloping = Baseline { from: 0, to: 60 }
+  cluster =
+    divide([1, 99, 99, 99, 99, 99, 61], 0, sloping, Outline { apexes: [1], valleys: [] }, 99)
+  expect cluster.peaks[0].apex == 3
+}

@@ -1,5 +1,5 @@
 // Estimates the noise of a signal as it arrives, without being told where its peaks are.
-import ./trend
+import ./trend { Point }
 
 pub const block_size = 16
 const blocks_kept = 32
@@ -8,7 +8,7 @@ const blocks_kept = 32
 const least_noise = 0.5
 
 pub type Gauge {
-  block: List<F64> = [],
+  block: List<Point> = [],
   scatters: List<F64> = [],               // of the latest blocks that held only noise
   pub readonly noise: F64 = least_noise,  // the standard deviation of a point
 }
@@ -18,17 +18,20 @@ pub fn Gauge.new() -> Gauge { Gauge {} }
 // Whether `noise` has been measured yet.
 pub fn Gauge.is_ready(self) -> Bool { not @scatters.is_empty() }
 
-pub fn Gauge.add(edit self, point: F64) {
+pub fn Gauge.add(edit self, point: Point) {
   @block.push(point)
   if @block.size < block_size { return }
 
   // Noise is rough and peaks are smooth, so a block that strays far more than its roughness
   // explains has part of a peak in it.
-  scatter = trend.fit(@block, 0).scatter
-  if scatter <= 3.0 * max(roughness(@block), least_noise) {
+  scatter = trend.fit(@block).scatter(@block)
+  if scatter <= 3.0 * max(roughness(@block.map(each => each.level)), least_noise) {
     if @scatters.size == blocks_kept { @scatters.remove(0) }
     @scatters.push(scatter)
-    @noise = max(median(@scatters), least_noise)
+
+    // An estimate from few blocks errs on the high side, since a low one would invent peaks.
+    caution = 1.0 + 0.5 / F64(@scatters.size)
+    @noise = max(median(@scatters) * caution, least_noise)
   }
 
   @block.clear()

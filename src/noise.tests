@@ -3,7 +3,9 @@ import random
 // Feeds the gauge `shape` with noise added.
 fn Gauge.feed(edit self, count: Int, deviation: F64, shape: fn(F64) -> F64) {
   var rng = random.new(1)
-  for at in 0..count { @add(shape(F64(at)) + deviation * rng.normal()) }
+  for at in 0..count {
+    @add(Point { number: at, level: shape(F64(at)) + deviation * rng.normal() })
+  }
 }
 
 test "noise is measured on a steep drift" {

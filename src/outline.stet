@@ -47,7 +47,7 @@ fn find_valleys(levels: [F64], least_depth: F64) -> List<Int> {
 fn ripple(level: F64) -> F64 { level / 100.0 }
 
 // Returns the center of mass of the peak's top quarter. That's steadier in noise than the highest
-// sample, and it's the middle of a top that the ceiling has flattened.
+// sample.
 fn find_apex(levels: [F64]) -> Int {
   highest = levels.find_max_by(level => level) else panic("a peak has a sample")
   shoulder = max(levels[0], levels[levels.size - 1])

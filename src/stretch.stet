@@ -37,17 +37,21 @@ pub spec fn is_flagged(clusters: [Cluster], at: Int) -> Bool {
 }
 
 // A cluster lasts from where the smoothed signal leaves the baseline until it's back. One that hit
-// the ceiling is kept however low it is, since its true height is unknown.
+// the ceiling is kept however low it is, since its true height is unknown. `floor` has the
+// baseline's level at each sample, and a cluster is measured from a straight line between two.
 pub fn find_clusters(
   samples: [Count],
   first: Int,
-  baseline: Baseline,
+  floor: [Count],
   noise: F64,
   method: Method,
 ) -> List<Cluster> {
   claim accounts_for(result, samples, first, method.ceiling)
 
-  levels = outline.smooth(baseline.heights(samples), method.bunch_size() / 2)
+  levels = outline.smooth(
+    List.filled_by(samples.size, at => samples[at] - floor[at]),
+    method.bunch_size() / 2,
+  )
   var clusters = List<Cluster>()
   var start = 0
   while start < samples.size {
@@ -62,10 +66,7 @@ pub fn find_clusters(
 
     if samples[start..end].any(sample => sample >= method.ceiling)
         or levels[start..end].any(level => level >= least_height(noise)) {
-      under = Baseline {
-        from: baseline.level(start, samples.size),
-        to: baseline.level(end - 1, samples.size),
-      }
+      under = Baseline { from: floor[start], to: floor[end - 1] }
 
       shape = outline.trace_outline(levels[start..end], least_height(noise))
       clusters.push(

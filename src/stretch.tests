@@ -1,6 +1,7 @@
 // Returns each cluster's peaks as (start, end, area, is_saturated), with a noise of one count.
 fn peaks_in(samples: [Count], baseline: Baseline) -> List<List<(Int, Int, Int, Bool)>> {
-  clusters = find_clusters(samples, 0, baseline, 1.0, Method { rate: 1, ceiling: 100, width: 2 })
+  floor = List.filled_by(samples.size, at => baseline.level(at, samples.size))
+  clusters = find_clusters(samples, 0, floor, 1.0, Method { rate: 1, ceiling: 100, width: 2 })
   clusters.map(
     found => found.peaks.map(peak => (peak.start, peak.end, peak.area, peak.is_saturated))
   )

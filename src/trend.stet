@@ -1,12 +1,14 @@
-// Least-squares curves through evenly spaced points, for following a baseline as it drifts.
+// Least-squares curves, for following a baseline as it drifts.
 
-// A parabola. A position is a point's number, and may lie between two points.
+// The mean of a bunch of samples. Points are numbered from 0 in each run.
+pub data Point { number: Int, level: F64 }
+
+// A parabola. A position is a point's number, or lies between two of them.
 pub data Trend {
   center: F64,  // the position where `level` and `slope` apply
   level: F64,
   slope: F64,
-  bend: F64,     // the coefficient of the square
-  scatter: F64,  // the standard deviation of the fitted points around the curve
+  bend: F64,  // the coefficient of the square
 }
 
 pub fn Trend.level_at(self, position: F64) -> F64 {
@@ -16,56 +18,48 @@ pub fn Trend.level_at(self, position: F64) -> F64 {
 
 pub fn Trend.slope_at(self, position: F64) -> F64 { @slope + 2.0 * @bend * (position - @center) }
 
-// Returns the straight line that touches the curve at this position.
-pub fn Trend.tangent(self, position: F64) -> Trend {
-  Trend {
-    ..self,
-    center: position,
-    level: @level_at(position),
-    slope: @slope_at(position),
-    bend: 0.0,
-  }
+// Returns how far the point is above the curve.
+pub fn Trend.height(self, point: Point) -> F64 { point.level - @level_at(F64(point.number)) }
+
+// Returns the standard deviation of the points around a curve that was fitted to them.
+pub fn Trend.scatter(self, points: [Point]) -> F64 {
+  (points.sum(point => @height(point).powi(2)) / F64(points.size - 2)).sqrt()
 }
 
-// Fits the level and the slope, for a given bend. The points begin at number `first`.
-pub fn fit(points: [F64], first: Int, bend: F64 = 0.0) -> Trend {
+// Fits the level and the slope, for a given bend.
+pub fn fit(points: [Point], bend: F64 = 0.0) -> Trend {
   require points.size >= 3
 
-  count = F64(points.size)
-  middle = (count - 1.0) / 2.0
-  mean = points.sum() / count
-  var moment = 0.0
-  for at, point in points { moment += (F64(at) - middle) * (point - mean) }
-
-  var trend = Trend {
-    center: F64(first) + middle,
-    level: mean - bend * spread(count),
-    slope: moment / (count * spread(count)),
-    bend,
-    scatter: 0.0,
+  center = points.sum(point => F64(point.number)) / F64(points.size)
+  guess = Trend { center, level: points[0].level, slope: 0.0, bend }
+  var total = 0.0, moment = 0.0, spread = 0.0
+  for point in points {
+    offset = F64(point.number) - center
+    total += guess.height(point)
+    moment += offset * guess.height(point)
+    spread += offset * offset
   }
 
-  var squares = 0.0
-  for at, point in points { squares += (point - trend.level_at(F64(first + at))).powi(2) }
-  trend.scatter = (squares / (count - 2.0)).sqrt()
-  trend
+  Trend { center, level: guess.level + total / F64(points.size), slope: moment / spread, bend }
 }
 
-// Returns the bend that fits the points best, or 0 if their noise could explain it.
-pub fn find_bend(points: [F64], noise: F64) -> F64 {
-  require points.size >= 3
+// Fits the bend too, unless noise could explain it.
+pub fn fit_curve(points: [Point], noise: F64) -> Trend {
+  straight = fit(points)
+  bent = fit(points, 1.0)
 
-  count = F64(points.size)
+  // The heights above a fit change in proportion to its bend, so two fits give the best one.
   var moment = 0.0, weight = 0.0
-  for at, point in points {
-    shape = (F64(at) - (count - 1.0) / 2.0).powi(2) - spread(count)
-    moment += shape * (point - points[0])
-    weight += shape * shape
+  for point in points {
+    change = straight.height(point) - bent.height(point)
+    moment += change * straight.height(point)
+    weight += change * change
   }
 
   standard_error = noise / weight.sqrt()
-  if (moment / weight).abs() > 3.0 * standard_error { moment / weight } else { 0.0 }
+  if (moment / weight).abs() > 3.0 * standard_error {
+    fit(points, moment / weight)
+  } else {
+    straight
+  }
 }
-
-// The variance of this many consecutive positions.
-fn spread(count: F64) -> F64 { (count * count - 1.0) / 12.0 }

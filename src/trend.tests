@@ -1,26 +1,33 @@
 fn is_near(a: F64, b: F64) -> Bool { (a - b).abs() < 0.001 }
 
-test "a line is recovered, even far from zero" {
-  offset = each(0.0, 1e12)
-  line = fit(List.filled_by(16, at => offset + 3.0 * F64(at)), 100)
-  expect is_near(line.level_at(120.0), offset + 60.0)
-  expect is_near(line.slope, 3.0)
-  expect is_near(line.scatter, 0.0)
+fn points_of(numbers: [Int], curve: fn(F64) -> F64) -> List<Point> {
+  numbers.map(number => Point { number, level: curve(F64(number)) })
 }
 
-test "a parabola is recovered" {
-  points = List.filled_by(20, at => 0.5 * F64(at * at) - F64(at) + 7.0)
-  curve = fit(points, 0, find_bend(points, 1.0))
+test "a line is recovered, even far from zero" {
+  offset = each(0.0, 1e12)
+  points = points_of(List.filled_by(16, at => 100 + at), x => offset + 3.0 * (x - 100.0))
+  line = fit(points)
+  expect is_near(line.level_at(120.0), offset + 60.0)
+  expect is_near(line.slope, 3.0)
+  expect is_near(line.scatter(points), 0.0)
+}
+
+test "a parabola is recovered, across a gap" {
+  points = points_of([0, 1, 2, 3, 4, 17, 18, 19], x => 0.5 * x * x - x + 7.0)
+  curve = fit_curve(points, 1.0)
   expect is_near(curve.level_at(30.0), 427.0)
   expect is_near(curve.slope_at(30.0), 29.0)
-  expect is_near(curve.scatter, 0.0)
-  expect is_near(curve.tangent(30.0).level_at(32.0), 485.0)
+  expect is_near(curve.scatter(points), 0.0)
 }
 
 test "a bend that noise could explain is ignored" {
-  points = List.filled_by(20, at => 0.01 * F64(at * at))
-  expect find_bend(points, 1.0) == 0.0
-  expect is_near(find_bend(points, 0.1), 0.01)
+  points = points_of(List.filled_by(20, at => at), x => 0.01 * x * x)
+  expect fit_curve(points, 1.0).bend == 0.0
+  expect is_near(fit_curve(points, 0.1).bend, 0.01)
 }
 
-expect is_near(fit([1.0, -1.0, -1.0, 1.0], 0).scatter, F64(2).sqrt())
+test "scatter is a standard deviation" {
+  points = points_of([0, 1, 2, 3], x => if 0.0 < x < 3.0 { -1.0 } else { 1.0 })
+  expect is_near(fit(points).scatter(points), F64(2).sqrt())
+}

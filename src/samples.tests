@@ -1,0 +1,34 @@
+// Makes up chromatograms whose true peaks are known. Times and widths are in samples.
+import random
+import ./method { Count, max_count }
+
+// A Gaussian peak, whose width is at half of its height.
+pub data Bump { at: F64, height: F64, width: F64 = 10.0 }
+
+pub fn Bump.level(self, at: F64) -> F64 {
+  @height * F64(2).pow(-(2.0 * (at - @at) / @width).powi(2))
+}
+
+pub fn Bump.area(self) -> F64 { 1.06447 * @height * @width }
+
+// The detector clips the signal at `ceiling`.
+pub data Recipe {
+  size: Int,
+  bumps: List<Bump> = [],
+  noise: F64 = 5.0,
+  seed: Int = 0,
+  ceiling: Count = max_count,
+}
+
+pub fn Recipe.on(self, baseline: fn(F64) -> F64) -> List<Count> {
+  var rng = random.new(@seed), samples = List<Count>()
+  for number in 0..@size {
+    at = F64(number)
+    level = baseline(at) + @bumps.sum(bump => bump.level(at)) + @noise * rng.normal()
+    samples.push(level.round().to_int_clamped(-max_count, @ceiling))
+  }
+
+  samples
+}
+
+pub fn Recipe.flat(self) -> List<Count> { @on(_ => 1000.0) }

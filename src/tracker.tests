@@ -1,0 +1,165 @@
+import ./cluster { Peak }
+import ./method { Width }
+import ./samples { Bump, Recipe }
+
+// `delay` is how many samples came between the cluster's end and its report.
+data Report { cluster: Cluster, footing: Footing, delay: Int }
+
+fn track(samples: [Count], width: Width = 10, ceiling: Count = max_count) -> List<Report> {
+  var tracker = Tracker(Method { rate: 1, ceiling, width }), reports = List<Report>()
+  for at in 0..=samples.size {
+    findings = if at < samples.size { tracker.push(samples[at]) } else { tracker.flush() }
+    for found in findings.clusters {
+      reports.push(Report { cluster: found, footing: findings.footing, delay: at - found.end })
+    }
+  }
+
+  reports
+}
+
+fn peaks_of(reports: [Report]) -> List<Peak> { reports.flat_map(report => report.cluster.peaks) }
+
+// Expects just these peaks, each within a fifth of its width and this fraction of its area.
+fn expect_peaks(reports: [Report], bumps: [Bump], error: F64) {
+  peaks = peaks_of(reports)
+  expect peaks.size == bumps.size
+  for at, bump in bumps {
+    expect (F64(peaks[at].apex) - bump.at).abs() <= bump.width / 5.0
+    expect (F64(peaks[at].area) / bump.area() - 1.0).abs() <= error
+  }
+}
+
+fn row(count: Int, gap: F64, height: F64) -> List<Bump> {
+  List.filled_by(count, at => Bump { at: 300.0 + gap * F64(at), height })
+}
+
+// The baselines that every peak should be measured on.
+table drift(kind: Int, at: F64) -> F64 {
+  0 | _ => 1000.0
+  1 | _ => 3.0 * at
+  2 | _ => -3.0 * at
+  3 | _ => 2000.0 * (at / 600.0).sin()
+  _ | _ => 5000.0 * (-at / 800.0).exp()
+}
+
+test "separate peaks are measured on a drifting baseline, and reported promptly" {
+  kind = each(0..5)
+  bumps = row(8, 230.0, 2000.0)
+  recipe = Recipe { size: 2200, bumps, noise: each(0.0, 5.0), seed: each(0..4) }
+  reports = track(recipe.on(at => drift(kind, at)))
+  expect_peaks(reports, bumps, 0.02)
+  expect reports.size == 8
+  expect reports.all(report => report.footing is :steady and report.delay <= 60)
+}
+
+test "a crowded run keeps its baseline" {
+  kind = each(0..5)
+  bumps = row(25, 70.0, 2000.0)
+  samples = Recipe { size: 2200, bumps, seed: each(0..4) }.on(at => drift(kind, at))
+  expect_peaks(track(samples), bumps, 0.02)
+}
+
+test "drift and noise aren't peaks" {
+  kind = each(0..5)
+  recipe = Recipe { size: 5000, noise: each(0.0, 0.4, 5.0, 500.0), seed: each(0..4) }
+  expect peaks_of(track(recipe.on(at => drift(kind, at)))) == []
+}
+
+test "a step, a corner or a dip in the baseline isn't a peak" {
+  sign = each(1.0, -1.0)
+  recipe = Recipe { size: 1500, seed: each(0..8) }
+  expect peaks_of(track(recipe.on(at => if at < 500.0 { 0.0 } else { sign * 800.0 }))) == []
+  expect peaks_of(track(recipe.on(at => sign * 4.0 * max(at - 500.0, 0.0)))) == []
+  expect peaks_of(track(recipe.on(at => -Bump { at: 500.0, height: 900.0 }.level(at)))) == []
+}
+
+test "peaks are measured again after a step, and one on the step is marked" {
+  bumps = [Bump { at: 500.0, height: 2000.0 }, Bump { at: 1200.0, height: 2000.0 }]
+  recipe = Recipe { size: 1500, bumps, seed: each(0..8) }
+  reports = track(recipe.on(at => if at < 500.0 { 0.0 } else { 600.0 }))
+  expect reports.map(report => report.footing) == [:shifted, :steady]
+  expect_peaks(reports[1..], bumps[1..], 0.02)
+}
+
+test "touching peaks are one cluster, divided at their valleys" {
+  bumps = [
+    Bump { at: 300.0, height: 3000.0 },
+    Bump { at: 318.0, height: 2000.0 },
+    Bump { at: 336.0, height: 2500.0 },
+  ]
+  reports = track(Recipe { size: 600, bumps, seed: each(0..8) }.on(at => 2.0 * at))
+  expect reports.size == 1
+  expect_peaks(reports, bumps, 0.03)
+}
+
+test "a peak ten times the noise is found, even beside a huge one" {
+  bumps = [Bump { at: 300.0, height: 1e9 }, Bump { at: 380.0, height: 50.0 }]
+  expect_peaks(track(Recipe { size: 800, bumps, seed: each(0..8) }.flat()), bumps, 0.25)
+}
+
+test "a peak may be six times as wide as the run says" {
+  bumps = [Bump { at: 600.0, height: 1000.0, width: each(20.0, 40.0, 60.0) }]
+  expect_peaks(track(Recipe { size: 1200, bumps, seed: each(0..8) }.flat()), bumps, 0.03)
+}
+
+test "the rate of sampling doesn't matter" {
+  width: Width = each(3, 5, 9, 24, 100, 2500)
+  bumps = [Bump { at: 30.0 * F64(width), height: 2000.0, width: F64(width) }]
+  expect_peaks(track(Recipe { size: 45 * width + 1, bumps }.flat(), width), bumps, 0.02)
+}
+
+test "a flat top is one flagged peak, however long it lasts" {
+  bumps = [
+    Bump { at: 1500.0, height: 1e6, width: each(10.0, 300.0) },
+    Bump { at: 3000.0, height: 2000.0 },
+  ]
+  samples = Recipe { size: 3300, bumps, ceiling: 4095, seed: each(0..4) }.flat()
+  peaks = peaks_of(track(samples, ceiling: 4095))
+  expect peaks.map(peak => peak.is_saturated) == [true, false]
+  expect (peaks[0].apex - 1500).abs() <= 2
+}
+
+test "one sample at the ceiling is flagged, wherever it is and however little it stands out" {
+  at = each(0, 1, 20, 33, 200, 399, 400)
+  var samples = Recipe { size: 401, noise: 1.0 }.flat()
+  samples[at] = 1006
+  [peak] = peaks_of(track(samples, ceiling: 1006)) else panic("there should be one peak")
+  expect peak.is_saturated and peak.start <= at <= peak.end
+}
+
+test "a peak at either end of a run is reported as cut short" {
+  bump = Bump { at: each(0.0, 8.0, 492.0, 499.0), height: 2000.0 }
+  reports = track(Recipe { size: 500, bumps: [bump], seed: each(0..4) }.flat())
+  expect reports.map(report => (report.footing, report.cluster.peaks.size)) == [(:cut_short, 1)]
+  expect (F64(reports[0].cluster.peaks[0].apex) - bump.at).abs() <= 3.0
+}
+
+test "a signal that's stuck at the ceiling is reported in parts" {
+  bumps = [Bump { at: 260_500.0, height: 2000.0 }]
+  samples = Recipe { size: 261_000, bumps, ceiling: 4095 }.on(at => if 500.0 <= at < 260_000.0 {
+    9999.0
+  } else {
+    1000.0
+  })
+
+  reports = track(samples, ceiling: 4095)
+  expect reports.map(report => (report.footing, report.cluster.peaks[0].is_saturated))
+    == [(:cut_short, true), (:cut_short, true), (:steady, false)]
+  expect_peaks(reports[2..], bumps, 0.02)
+}
+
+// Holds a level, and adds a slope and a zigzag to it.
+data Segment { size: u8, level: Count, slope: i8, zigzag: u8 }
+
+test "any signal can be measured" (segments: List<Segment>, width: u8, ceiling: Count) {
+  var samples = List<Count>()
+  for segment in segments {
+    for at in 0..Int(segment.size) {
+      level = segment.level + at * segment.slope + at % 2 * segment.zigzag
+      samples.push(level.clamp(-max_count, max_count))
+    }
+  }
+
+  peaks = peaks_of(track(samples, 2 + Int(width) % 20, ceiling))
+  expect peaks.any(peak => peak.is_saturated) == samples.any(sample => sample >= ceiling)
+}
