@@ -1,5 +1,10 @@
 // These tests run the real main on a simulated network and clock.
+import json
+import tasks
 import server/scenarios { checkpoint, send_sigterm, wait, write_bytes }
+import ./method { Count }
+import ./reply { PeakReport, Reply }
+import ./samples { Bump, Recipe }
 
 const ready = "\{\"type\":\"ready\"}\n"
 
@@ -22,6 +27,105 @@ test "a connection carries one run after another" with scenarios {
     expect send("a", "signal 7 7 7\r\nsignal 7\n") == ""
     expect send("a", "end\n") == done_line(4)
     expect send("a", "run 10 65535 1\nend\n") == ready + done_line(0)
+  })
+}
+
+fn signal_lines(samples: [Count], per_line: Int = 100) -> Text {
+  var text = ""
+  for line in samples.chunks(per_line) {
+    text.add("signal {line.map(count => "{count}").join(" ")}\n")
+  }
+
+  text
+}
+
+fn decode(text: Str) -> List<Reply> { text.lines().map(line => json.decode<Reply>(line)) }
+
+fn peaks_in(text: Str) -> List<PeakReport> {
+  decode(text).filter_map(line => if line is :peak(peak) { peak } else { none })
+}
+
+test "a cluster is sent as soon as it's over" with scenarios {
+  with_server(() => {
+    level = signal_lines(List.filled(20, 10))
+    expect send("a", "run 2 100 1\nexpect 11 0.5 caffeine\n{level}") == ready
+    expect send("a", "signal 15 50 80 50 31 60 100 100 100 40 12\n") == ""
+    expect send("a", level).lines() == [
+      `{"type":"cluster","start":10.000,"end":15.000,"area":528,"peaks":2,"baseline_start":10,`
+        + `"baseline_end":10,"noise":0.5,"footing":"steady"}`,
+      `{"type":"peak","time":11.000,"start":10.000,"end":12.000,"height":70,"area":165,`
+        + `"saturated":false,"identity":"named","names":["caffeine"]}`,
+      `{"type":"peak","time":13.500,"start":12.000,"end":15.000,"height":90,"area":363,`
+        + `"saturated":true,"identity":"unknown","names":[]}`,
+    ]
+    expect send("a", "end\n") == done_line(51)
+  })
+}
+
+const tea_table = """
+  run 10 30000 1
+  expect 30 0.5 theobromine
+  expect 31.8 0.5 theophylline
+  expect 50 0.5 caffeine
+  expect 69.8 0.5 catechin
+  expect 70.4 0.5 "epi" catechin
+
+  """
+
+// A touching pair, a peak that saturates, an ambiguous one, and one that isn't in the table.
+fn tea(seed: Int) -> List<Count> {
+  bumps = [
+    Bump { at: 300.0, height: 9000.0 },
+    Bump { at: 318.0, height: 6000.0 },
+    Bump { at: 500.0, height: 80_000.0 },
+    Bump { at: 700.0, height: 2000.0 },
+    Bump { at: 900.0, height: 500.0 },
+  ]
+  Recipe { size: 1100, bumps, seed, ceiling: 30_000 }.on(at => 1000.0 + 2.0 * at)
+}
+
+test "a whole run is divided, flagged and named" with scenarios {
+  with_server(() => {
+    text = send("a", "{tea_table}{signal_lines(tea(0))}end\n")
+    peaks = peaks_in(text)
+    expect peaks.map(peak => (peak.time, peak.saturated, peak.identity, peak.names.join("|"))) == [
+      (30, false, :named, "theobromine"),
+      (31.8, false, :named, "theophylline"),
+      (50, true, :named, "caffeine"),
+      (70, false, :ambiguous, `catechin|"epi" catechin`),
+      (90, false, :unknown, ""),
+    ]
+
+    clusters = decode(text).filter_map(line => if line is :cluster(found) { found } else { none })
+    expect clusters.map(found => found.peaks) == [2, 1, 1, 1]
+    expect clusters[0].area == peaks[0].area + peaks[1].area
+    expect text.ends_with(done_line(1100))
+  })
+}
+
+test "results don't depend on how the signal is split, or on the run before" with scenarios {
+  with_server(() => {
+    whole = send("a", "{tea_table}{signal_lines(tea(1), 2000)}end\n")
+    expect send("a", "{tea_table}{signal_lines(tea(1), each(1, 7))}end\n") == whole
+
+    untabled = send("a", "run 10 30000 1\n{signal_lines(tea(1))}end\n")
+    expect peaks_in(untabled).map(peak => peak.names.size) == [0, 0, 0, 0, 0]
+  })
+}
+
+fn stream_tea(connection: Str, seed: Int) -> Text {
+  var text = send(connection, tea_table)
+  for part in tea(seed).chunks(400) { text.add(send(connection, signal_lines(part))) }
+  text + send(connection, "end\n")
+}
+
+test "runs at the same time don't affect each other" with scenarios {
+  with_server(() => {
+    alone = List.filled_by(3, seed => stream_tea("alone", seed))
+    expect alone[0] != alone[1]
+    together =
+      simulate(only: [], () => tasks.map_index(3, seed => stream_tea("client-{seed}", seed)))
+    expect together == alone
   })
 }
 

@@ -25,6 +25,15 @@ pub data Method {
 // width of any but the narrowest peaks, so that the search needn't know the rate.
 pub fn Method.bunch_size(self) -> Size { max(@width / 5, 1) }
 
+// Returns when a sample was taken, to the nearest millisecond. The first is at 0.
+pub fn Method.time_of(self, sample_number: Int) -> Time {
+  milliseconds = sample_number.mul_div(1_000_000, @rate.units, :half_up)
+    else panic("a run has fewer than nine trillion samples")
+  Seconds.units(milliseconds)
+}
+
+expect Method { rate: 3, ceiling: 0, width: 5 }.time_of(200) == 66.667
+
 // Returns the nearest whole number of samples, or none if that isn't a Width.
 pub fn width_in_samples(width: Seconds, rate: Rate) -> Width? {
   Width.of(try width.units.mul_div(rate.units, 1_000_000, :half_up))

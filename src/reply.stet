@@ -1,8 +1,36 @@
 // What the server sends: one JSON object on each line, whose "type" says which case it is.
 import json { Json }
+import ./cluster { Cluster, Peak }
+import ./method { Count, Method, Time }
+import ./names { Identity, Name, Table, fits }
+import ./passage { Footing }
 
-pub type Reply = ready | done(Summary) | error(Problem)
+pub type Reply = ready | cluster(ClusterReport) | peak(PeakReport) | done(Summary) | error(Problem)
 pub Reply is Json { tag = :member("type") }
+
+type Tenths = Decimal(1)
+
+pub data ClusterReport {
+  start: Time,
+  end: Time,
+  area: Int,
+  peaks: Int,  // how many peak lines follow
+  baseline_start: Count,
+  baseline_end: Count,
+  noise: Tenths,
+  footing: Footing,
+}
+
+pub data PeakReport {
+  time: Time,
+  start: Time,
+  end: Time,
+  height: Int,
+  area: Int,
+  saturated: Bool,
+  identity: Identity,
+  names: List<Name>,
+}
 
 pub data Summary { samples: Int }
 pub data Problem { reason: Text }
@@ -10,3 +38,51 @@ pub data Problem { reason: Text }
 pub fn Reply.line(self) -> Text { "{json.encode(self)}\n" }
 
 pub fn error(reason: Str) -> Reply { :error(Problem { reason }) }
+
+pub fn describe_cluster(
+  found: Cluster,
+  noise: F64,
+  footing: Footing,
+  method: Method,
+) -> ClusterReport {
+  claim result.area == found.peaks.sum(peak => peak.area) and result.peaks == found.peaks.size
+
+  ClusterReport {
+    start: method.time_of(found.start),
+    end: method.time_of(found.end),
+    area: found.area,
+    peaks: found.peaks.size,
+    baseline_start: found.baseline.from,
+    baseline_end: found.baseline.to,
+    noise: Tenths.from_float(noise, :half_even) else panic("noise is on the scale of a count"),
+    footing,
+  }
+}
+
+pub fn describe_peak(peak: Peak, method: Method, table: Table) -> PeakReport {
+  claim result.area == peak.area and result.saturated == peak.is_saturated
+  claim result.names
+    == table.entries.filter(entry => fits(entry, result.time)).map(entry => entry.name)
+  claim (result.identity is :unknown) == result.names.is_empty()
+  claim (result.identity is :ambiguous) == (result.names.size >= 2)
+
+  // Nobody is told that a peak is one substance when it could be another.
+  claim if result.identity is :named {
+    every entry in table.entries {
+      if fits(entry, result.time) { result.names == [entry.name] }
+    }
+  }
+
+  time = method.time_of(peak.apex)
+  fitting = table.names_at(time)
+  PeakReport {
+    time,
+    start: method.time_of(peak.start),
+    end: method.time_of(peak.end),
+    height: peak.height,
+    area: peak.area,
+    saturated: peak.is_saturated,
+    identity: names.identity(fitting.size),
+    names: fitting,
+  }
+}

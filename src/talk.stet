@@ -4,7 +4,8 @@ import tasks
 import server/listener
 import ./command { Command, Refusal }
 import ./names { Table }
-import ./reply { Summary }
+import ./reply { Reply, Summary }
+import ./tracker { Findings, Tracker }
 
 const max_line_size = 64 << 10
 
@@ -12,11 +13,11 @@ pub const options: listener.Options = listener.Options {
   idle_timeout: 10m,  // An instrument is silent while it prepares the next injection.
   shutdown_timeout: 4s,
   files_per_connection: 0,
-  memory_per_connection: 1 << 20,
-  limits: tasks.Limits { cpu: :per_slice(10s), memory: 2 << 20 },
+  memory_per_connection: 32 << 20,
+  limits: tasks.Limits { cpu: :per_slice(10s), memory: 64 << 20 },
 }
 
-type Run { table: Table = Table(), samples: Int = 0 }
+type Run { tracker: Tracker, table: Table = Table() }
 
 pub fn handle_connection(edit connection: listener.Connection) {
   var current: Run? = none
@@ -33,14 +34,14 @@ pub fn handle_connection(edit connection: listener.Connection) {
 
 fn obey(edit connection: listener.Connection, edit current: Run?, order: Command) {
   match order {
-    :run(_) => {
+    :run(method) => {
       if current is not none { fail Refusal { reason: "a run is already in progress" } }
-      current = Run {}
-      connection.send(reply.Reply.ready.line())
+      current = Run { tracker: Tracker(method) }
+      connection.send(Reply.ready.line())
     }
     :expected(entry) => {
       edit run = current else fail no_run()
-      if run.samples > 0 {
+      if run.tracker.sample_count() > 0 {
         fail Refusal { reason: "the table must come before the signal" }
       }
 
@@ -55,11 +56,28 @@ fn obey(edit connection: listener.Connection, edit current: Run?, order: Command
     }
     :signal(samples) => {
       edit run = current else fail no_run()
-      run.samples += samples.size
+      for sample in samples {
+        findings = run.tracker.push(sample)
+        report(edit connection, findings, run)
+      }
     }
     :end => {
-      run = current.take() else fail no_run()
-      connection.send(reply.Reply.done(Summary { samples: run.samples }).line())
+      var run = current.take() else fail no_run()
+      findings = run.tracker.flush()
+      report(edit connection, findings, run)
+      connection.send(Reply.done(Summary { samples: run.tracker.sample_count() }).line())
+    }
+  }
+}
+
+// Each peak has a line of its own, so a long cluster's names are never all in memory at once.
+fn report(edit connection: listener.Connection, findings: Findings, run: Run) {
+  method = run.tracker.method
+  for found in findings.clusters {
+    summary = reply.describe_cluster(found, findings.noise, findings.footing, method)
+    connection.send(Reply.cluster(summary).line())
+    for peak in found.peaks {
+      connection.send(Reply.peak(reply.describe_peak(peak, method, run.table)).line())
     }
   }
 }
