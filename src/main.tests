@@ -153,6 +153,29 @@ test "a refused line closes the connection" with scenarios {
   })
 }
 
+test "a run that's interrupted still reports the peak that it was in" with scenarios {
+  with_server(() => {
+    before = send("a", "{tea_table}{signal_lines(tea(0)[..502])}")
+    expect peaks_in(before).size == 2
+
+    cause = each("typo", "long line", "silence", "shutdown")
+    (last_line, reason) = match cause {
+      "typo" => ("signal 30000 3o000\n", "a count must be a whole number from -10^12 to 10^12")
+      "long line" => ("signal{" 1".repeat(33_000)}\n", "a line may have at most 65536 bytes")
+      "silence" => ("", "the connection was idle for too long")
+      else => ("", "the server is shutting down")
+    }
+
+    if cause == "silence" { wait(10m) }
+    if cause == "shutdown" { send_sigterm() }
+    text = send("a", last_line)
+    [:cluster(found), :peak(peak), :error(problem)] = decode(text) else panic("it sent {text}")
+    expect found.footing == :cut_short and found.end == 50.1
+    expect peak.saturated and peak.names == ["caffeine"]
+    expect problem.reason == reason
+  })
+}
+
 test "a client may be silent for ten minutes" with scenarios {
   with_server(() => {
     expect send("a", "run 10 65535 1\n") == ready

@@ -23,13 +23,32 @@ pub fn handle_connection(edit connection: listener.Connection) {
   var current: Run? = none
   loop {
     connection.mark_idle()
-    line = connection.read_line(max_line_size)
+    line = connection.read_line(max_line_size) catch reason {
+      if reason is not :aborted { salvage(edit connection, edit current) }
+      fail reason
+    }
 
     // A refused line closes the connection, since skipping samples would shift every later time.
     obey(edit connection, edit current, command.parse(line)) catch Refusal(refusal) {
+      salvage(edit connection, edit current)
       return connection.send(reply.error(refusal.reason).line())
     }
   }
+}
+
+// Reports what's held of a run that won't get its `end`. The sample may be used up, so the chemist
+// can't count on running it again.
+fn salvage(edit connection: listener.Connection, edit current: Run?) {
+  edit run = current else return
+  findings = run.tracker.flush()
+
+  // A shutdown has canceled this task by now.
+  as_cleanup(() => {
+    report(edit connection, findings, run)
+    connection.flush()
+  })
+
+  connection.mark_idle()
 }
 
 fn obey(edit connection: listener.Connection, edit current: Run?, order: Command) {
