@@ -161,15 +161,18 @@ fn Scout.age(self) -> F64 { F64(@pending.size - short_calm) }
 
 // Returns how many of the latest points make a new baseline, out of `length` that could.
 fn Scout.find_long_calm(self, length: Int) -> Int? {
-  if length < bend_span { return none }
-  window = if length < long_calm { @pending[..] } else { @pending.last_items(long_calm) }
+  // If a short excursion is all one curve, the drift only bent.
+  if length < long_calm {
+    if length < bend_span or @pending.size > lag + long_calm { return none }
+    if not @is_calm(@pending, trend.fit_curve(@pending, @noise())) { return none }
+    return @pending.size
+  }
+
+  window = @pending.last_items(long_calm)
   settled = trend.fit_curve(window, @noise())
   if not @is_calm(window, settled) { return none }
 
-  // If the whole excursion is one curve, the drift only bent.
-  if length < long_calm { return @pending.size }
-
-  // Otherwise a bend may be the end of a long tail, so half of the calm is left to the peak.
+  // A bend may be the end of a long tail, so half of such a calm is left to the peak.
   if settled.bend == 0.0 { long_calm - margin } else { long_calm / 2 }
 }
 
