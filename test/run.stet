@@ -1,0 +1,107 @@
+// Runs the built server on real sockets, with the largest inputs and many clients at once.
+import exec
+import json
+import net
+import settings
+import streams
+import tasks
+
+// What a client was sent in one run.
+data Tally { peaks: Int = 0, saturated: Int = 0, most_names: Int = 0, samples: Int? = none }
+
+// Sends a script, closes the sending side, and reads to the end. Every cluster has to add up.
+fn converse(port: net.Port, script: Str) -> Tally {
+  client = net.connect("127.0.0.1", port)
+  var tally = Tally {}
+  _ = tasks.all(
+    () => { tally = read_replies(client) },
+    () => {
+      client.add(script.bytes)
+      _ = Net.shutdown(client)
+    },
+  )
+
+  tally
+}
+
+fn read_replies(client: net.Conn) -> Tally {
+  var lines = streams.LineReader.new_fail_fast(max_line_bytes: 1 << 20)
+  var tally = Tally {}, undivided = 0
+  while client.next_line(edit lines) {
+    reply = json.parse(lines.line())
+    match reply.at("type").text() {
+      "ready" => {}
+      "cluster" => {
+        if undivided != 0 { panic("a cluster's peaks don't add up") }
+        undivided = reply.at("area").int()
+      }
+      "peak" => {
+        undivided -= reply.at("area").int()
+        tally.peaks += 1
+        if reply.at("saturated").bool() { tally.saturated += 1 }
+        tally.most_names = max(tally.most_names, reply.at("names").items().count())
+      }
+      "done" => tally.samples = reply.at("samples").int()
+      else => panic("unexpected reply: {lines.line().utf8_lossy()}")
+    }
+  }
+
+  if undivided != 0 { panic("the last cluster's peaks don't add up") }
+  tally
+}
+
+fn check(name: Str, got: Tally, wanted: Tally) {
+  if got != wanted { panic("{name}: got {got}, and not {wanted}") }
+}
+
+fn main() {
+  program = Env.get("PROGRAM") else panic("PROGRAM isn't set")
+  port = settings.port("PORT") else panic("PORT isn't set")
+  command = exec.any_program(program, ["--listen", "127.0.0.1:{port}"])
+  :started(server) = exec.start(command, exec.Start { output: :pipe, error: :inherit })
+    else panic("the server didn't start")
+  if Exec.stream(server, :output)?.next() is none { panic("the server didn't start") }
+
+  start = "run 10 100 0.5\n"
+  quiet = "signal{" 0".repeat(100)}\n"
+  pair = "signal 5 50 80 50 31 60 100 100 100 40 2\n"
+
+  check(
+    "a client that stops sending without `end`",
+    converse(port, "{start}{quiet}signal 5 50 100 100\n"),
+    Tally { peaks: 1, saturated: 1 },
+  )
+
+  script = "{start}{(quiet + pair).repeat(100)}{quiet}end\n"
+  for tally in tasks.map_index(50, _ => converse(port, script)) {
+    check("many clients", tally, Tally { peaks: 200, saturated: 100, samples: 11_200 })
+  }
+
+  // This has the most clusters that can be held at once, which takes the most memory.
+  comb = "signal{" 100 0".repeat(10_000)}\n".repeat(15)
+  check("a signal that never settles", converse(port, "{start}{quiet}{comb}{quiet}end\n"), Tally {
+    peaks: 150_000,
+    saturated: 150_000,
+    samples: 300_200,
+  })
+
+  table = List.filled_by(1000, number => "expect 0 9999 {number.zero_pad(200)}\n").join("")
+  check("the largest table", converse(port, "{start}{table}{quiet}{pair}{quiet}end\n"), Tally {
+    peaks: 2,
+    saturated: 1,
+    most_names: 1000,
+    samples: 211,
+  })
+
+  lowest = "signal{" -1000000000000".repeat(4000)}\n"
+  highest = "signal{" 1000000000000".repeat(4000)}\n"
+  widest =
+    "run 1000 1000000000000 2.5\n{lowest.repeat(5)}{highest.repeat(55)}{lowest.repeat(5)}end\n"
+  check("the largest area", converse(port, widest), Tally {
+    peaks: 1,
+    saturated: 1,
+    samples: 260_000,
+  })
+
+  if exec.stop(server, :term, 10s) is not :exited(0) { panic("the server didn't stop cleanly") }
+}
