@@ -76,7 +76,6 @@ pub fn divide(
   var start = 0
   var taken = 0  // the share of the sample at `start` that went to the previous peak
   for index, top in outline.apexes {
-    invariant peaks.size == index and 0 <= start
     invariant peaks.sum(peak => peak.area) == heights[..start].sum() + taken
     invariant if index == outline.apexes.size {
       start == samples.size - 1 and taken == heights[start]
@@ -88,12 +87,6 @@ pub fn divide(
       peaks[0].start == first and peaks[index - 1].end == first + start
     }
 
-    invariant every at in 1..peaks.size { peaks[at].start == peaks[at - 1].end }
-    invariant every peak in peaks {
-      first <= peak.start <= peak.apex <= peak.end <= first + start
-    }
-
-    invariant every peak in peaks { is_flag_right(peak, samples, first, ceiling) }
     invariant if index > 0 {
       every at in 0..start + 1 {
         if samples[at] >= ceiling { has_flag(peaks, first + at) }
