@@ -129,6 +129,18 @@ test "runs at the same time don't affect each other" with scenarios {
   })
 }
 
+// This is short, so that the simulation can try many orders.
+test "clients that end at once each get their own peak" with scenarios {
+  with_server(() => {
+    replies = simulate(only: [], () => tasks.map_index(3, client => {
+      ceiling = 100 + client
+      send("client-{client}", "run 1 {ceiling} 2\nsignal 0 {ceiling} 0\nend\n")
+    }))
+
+    expect replies.map(text => peaks_in(text).map(peak => peak.area)) == [[100], [101], [102]]
+  })
+}
+
 test "a refused line closes the connection" with scenarios {
   with_server(() => {
     (lines, answer) = each(
