@@ -31,4 +31,16 @@ pub fn Recipe.on(self, baseline: fn(F64) -> F64) -> List<Count> {
   samples
 }
 
+// Smears the samples as a column's dead volume does, which gives each peak a tail and keeps its
+// area. The tail falls by a factor of e in `length` samples.
+pub fn with_tails(samples: [Count], length: F64) -> List<Count> {
+  var level = F64(samples[0]), smeared = List<Count>()
+  for sample in samples {
+    level += (F64(sample) - level) / length
+    smeared.push(level.round().to_int_clamped(-max_count, max_count))
+  }
+
+  smeared
+}
+
 pub fn Recipe.flat(self) -> List<Count> { @on(_ => 1000.0) }

@@ -1,6 +1,6 @@
 import ./cluster { Peak }
 import ./method { Width }
-import ./samples { Bump, Recipe }
+import ./samples { Bump, Recipe, with_tails }
 
 // `delay` is how many samples came between the cluster's end and its report.
 data Report { cluster: Cluster, footing: Footing, delay: Int }
@@ -146,6 +146,28 @@ test "a signal that's stuck at the ceiling is reported in parts" {
   expect reports.map(report => (report.footing, report.cluster.peaks[0].is_saturated))
     == [(:cut_short, true), (:cut_short, true), (:steady, false)]
   expect_peaks(reports[2..], bumps, 0.02)
+}
+
+// The tests from here on use a lab's `run 10 1000000 6`, and give times in seconds.
+const lab_width = 60
+
+fn lab_peak(seconds: F64) -> Bump { Bump { at: 10.0 * seconds, height: 3000.0, width: 60.0 } }
+
+test "a peak of six widths is one peak, and not a drift" {
+  bumps = [Bump { ..lab_peak(400.0), width: 360.0 }]
+  recipe = Recipe { size: 9000, bumps, noise: each(0.0, 2.0, 5.0) }
+  reports = track(recipe.on(_ => 2000.0), lab_width)
+  expect_peaks(reports, bumps, 0.03)
+  expect (peaks_of(reports)[0].apex - 4000).abs() <= 5
+}
+
+test "a tail is part of its peak, and not a new baseline" {
+  bumps = [lab_peak(200.0), lab_peak(400.0)]
+  recipe = Recipe { size: 6000, bumps, noise: each(0.0, 5.0) }
+  reports = track(with_tails(recipe.on(_ => 2000.0), each(30.0, 60.0, 90.0)), lab_width)
+  expect reports.map(report => (report.footing, report.cluster.peaks.size))
+    == [(:steady, 1), (:steady, 1)]
+  expect reports.all(report => (F64(report.cluster.area) / bumps[0].area() - 1.0).abs() <= 0.03)
 }
 
 // Holds a level, and adds a slope and a zigzag to it.
