@@ -170,6 +170,53 @@ test "a tail is part of its peak, and not a new baseline" {
   expect reports.all(report => (F64(report.cluster.area) / bumps[0].area() - 1.0).abs() <= 0.03)
 }
 
+// Returns a peak at `first`, and another every `gap` until `last`.
+fn lab_peaks(first: F64, gap: F64, last: F64) -> List<Bump> {
+  var bumps = List<Bump>()
+  while first + gap * F64(bumps.size) <= last {
+    bumps.push(lab_peak(first + gap * F64(bumps.size)))
+  }
+
+  bumps
+}
+
+fn lab_track(recipe: Recipe, baseline: fn(F64) -> F64) -> List<Report> {
+  track(recipe.on(at => baseline(at / 10.0)), lab_width)
+}
+
+// Expects a cluster of just this peak, within half a second and 3%, and in twenty widths of its
+// end.
+fn expect_right(report: Report, bump: Bump) {
+  expect report.cluster.peaks.size == 1
+  expect (F64(report.cluster.peaks[0].apex) - bump.at).abs() <= 5.0
+  expect (F64(report.cluster.area) / bump.area() - 1.0).abs() <= 0.03
+  expect report.delay <= 20 * lab_width
+}
+
+// Expects each of the recipe's peaks to be right, and nothing else, with the peaks or without them.
+fn expect_all_right(recipe: Recipe, baseline: fn(F64) -> F64) {
+  reports = lab_track(recipe, baseline)
+  expect reports.size == recipe.bumps.size
+  for at, bump in recipe.bumps { expect_right(reports[at], bump) }
+  expect peaks_of(lab_track(Recipe { ..recipe, bumps: [] }, baseline)) == []
+}
+
+fn lab_recipe(seconds: Int, bumps: [Bump], draw: Int) -> Recipe {
+  Recipe { size: 10 * seconds, bumps, noise: [0.0, 2.0, 5.0][draw % 3], seed: draw }
+}
+
+test "the peaks after a step are right" {
+  level = each(3000.0, 1000.0)
+  recipe = lab_recipe(1200, lab_peaks(300.0, 90.0, 1020.0), each(0..24))
+  expect_all_right(recipe, time => if time < 240.0 { 2000.0 } else { level })
+}
+
+test "a peak after a corner is right" {
+  recipe = lab_recipe(600, [lab_peak(300.0)], each(0..24))
+  expect_all_right(recipe, time => 2000.0 + 20.0 * min(time, 240.0))
+  expect_all_right(recipe, time => 2000.0 + 20.0 * max(time - 240.0, 0.0))
+}
+
 // Holds a level, and adds a slope and a zigzag to it.
 data Segment { size: u8, level: Count, slope: i8, zigzag: u8 }
 
