@@ -1,3 +1,4 @@
+import random
 import ./cluster { Peak }
 import ./method { Width }
 import ./samples { Bump, Recipe, with_tails }
@@ -215,6 +216,76 @@ test "a peak after a corner is right" {
   recipe = lab_recipe(600, [lab_peak(300.0)], each(0..24))
   expect_all_right(recipe, time => 2000.0 + 20.0 * min(time, 240.0))
   expect_all_right(recipe, time => 2000.0 + 20.0 * max(time - 240.0, 0.0))
+}
+
+fn draw(edit rng: random.Rng, low: F64, high: F64) -> F64 { low + (high - low) * rng.float() }
+
+// Returns a number of either sign, whose size is as likely to be in any decade from `low` to
+// `high`.
+fn draw_size(edit rng: random.Rng, low: F64, high: F64) -> F64 {
+  size = draw(edit rng, low.ln(), high.ln()).exp()
+  if rng.chance(0.5) { size } else { -size }
+}
+
+// A step or a corner in the baseline. `turn` is in counts per second.
+data Shift { time: F64, step: F64 = 0.0, turn: F64 = 0.0 }
+
+fn Shift.level(self, time: F64) -> F64 {
+  if time < @time { 0.0 } else { @step + @turn * (time - @time) }
+}
+
+fn draw_shift(edit rng: random.Rng, time: F64) -> Shift {
+  if rng.chance(0.5) {
+    return Shift { time, step: draw_size(edit rng, 50.0, 30_000.0) }
+  }
+
+  Shift { time, turn: draw_size(edit rng, 1.0, 200.0) }
+}
+
+// A peak's cluster reaches 11 s each way, and README.md asks for four widths beyond that.
+const clearance = 35.0
+
+test "a peak with clear baseline on both sides is right, whatever shifts elsewhere" (seed: u32) {
+  var rng = random.new(Int(seed))
+  gap = draw(edit rng, 2.0 * clearance, 150.0)
+  bumps = lab_peaks(60.0, gap, 640.0)
+  slope = draw(edit rng, -20.0, 20.0)
+  var shifts = List<Shift>()
+  for bump in bumps[..bumps.size - 1] {
+    time = bump.at / 10.0 + draw(edit rng, clearance, gap - clearance)
+    if rng.chance(0.5) { shifts.push(draw_shift(edit rng, time)) }
+  }
+
+  recipe = lab_recipe(700, bumps, Int(seed))
+  expect_all_right(recipe, time => slope * time + shifts.sum(shift => shift.level(time)))
+}
+
+test "a shift beside a peak isn't a peak, and any area that it spoils is marked" (seed: u32) {
+  var rng = random.new(Int(seed))
+  bumps = lab_peaks(100.0, 100.0, 300.0)
+  offset = draw(edit rng, -clearance, clearance)
+  shift = draw_shift(edit rng, 200.0 + offset)
+  reports = lab_track(lab_recipe(360, bumps, Int(seed)), time => shift.level(time))
+  expect reports.size >= 3
+  expect_right(reports[0], bumps[0])
+  expect_right(reports[reports.size - 1], bumps[2])
+
+  // A step on a peak's flank makes a valley there, and that can't be told from any other.
+  middle = reports[1..reports.size - 1]
+  if offset.abs() > 11.0 { expect peaks_of(middle).size == 1 }
+  expect peaks_of(middle).any(peak => (peak.apex - 2000).abs() <= lab_width)
+  for report in middle {
+    if report.footing is not :shifted { expect_right(report, bumps[1]) }
+  }
+}
+
+test "a shift that's undone twelve widths later isn't a peak" (seed: u32) {
+  var rng = random.new(Int(seed))
+  time = draw(edit rng, 60.0, 120.0)
+  shift = draw_shift(edit rng, time)
+  undone = Shift { ..shift, time: time + 72.0 }
+  recipe = lab_recipe(400, [lab_peak(330.0)], Int(seed))
+  expect_all_right(recipe, now => shift.level(now) - undone.level(now))
 }
 
 // Holds a level, and adds a slope and a zigzag to it.
