@@ -1,5 +1,5 @@
 // Draws the baseline under a part of the signal, from the baselines on either side of it.
-import ./stretch
+import ./relief { Footprint, Relief }
 import ./trend { Point, Trend }
 
 // How well the baseline under some peaks is known.
@@ -16,14 +16,15 @@ pub fn quiet(end: Int, baseline: Trend) -> Passage {
   Passage { end, baseline, footing: :steady, has_peak: false }
 }
 
-// A passage in which it did. `before` and `after` are none if the run didn't show them.
+// The passages of a time when it did, which set its peaks apart from the rest. `before` and `after`
+// are none if the run didn't show them.
 pub fn bridge(
   points: [Point],
   before: Trend?,
   after: Trend?,
   footing: Footing,
   noise: F64,
-) -> Passage {
+) -> List<Passage> {
   head = points[0]
   tail = points[points.size - 1]
   left = F64(head.number)
@@ -34,32 +35,32 @@ pub fn bridge(
   right_level = after?.level_at(right) else min(tail.level, before?.level_at(right) else head.level)
   bend = if footing is :steady and after is some(side) { side.bend } else { 0.0 }
   slope = (right_level - left_level) / (right - left) - bend * (right - left)
+  baseline = Trend { center: left, level: left_level, slope, bend }
 
-  // A step or a bend in the baseline can stand above the bridge too, but only a peak both rises
-  // from the drift before it and falls to the drift after it.
-  levels = points.map(point => point.level)
-  rises = climbs(levels, before?.slope_at(left))
-  falls = climbs(levels.reversed(), after.map(side => -side.slope_at(right))).reversed()
-  sizes = List.filled_by(points.size, at => min(rises[at], falls[at]))
+  footprints = Relief {
+    heights: points.map(point => baseline.height(point)),
+    are_clipped: points.map(point => point.is_clipped),
+    drift_in: before.map(side => side.slope_at(left) - baseline.slope_at(left)),
+    drift_out: after.map(side => side.slope_at(right) - baseline.slope_at(right)),
+    has_shifted: footing is :shifted,
+    noise,
+  }.find_footprints()
 
-  Passage {
-    end: tail.number + 1,
-    baseline: Trend { center: left, level: left_level, slope, bend },
-    footing,
-    has_peak: sizes.any(size => size >= stretch.least_height(noise)),
+  bare = Passage { end: tail.number + 1, baseline, footing, has_peak: false }
+  var passages = List<Passage>()
+  for found in footprints {
+    passages.push(Passage { ..bare, end: head.number + found.start })
+    end = head.number + found.end + 1
+    passages.push(Passage { end, baseline: through_feet(baseline, found), footing, has_peak: true })
   }
+
+  passages.push(bare)
+  passages
 }
 
-// Returns how far each level is above the lowest before it, apart from the drift. On a side that
-// wasn't seen, the signal may have climbed any amount.
-fn climbs(levels: [F64], drift: F64?) -> List<F64> {
-  slope = drift else return List.filled(levels.size, F64.infinity())
-  var lowest = F64.infinity(), sizes = List<F64>()
-  for at, level in levels {
-    corrected = level - slope * F64(at)
-    lowest = min(lowest, corrected)
-    sizes.push(corrected - lowest)
-  }
-
-  sizes
+// Lifts and tilts a bridge, whose center is its first point, to meet the ends of a footprint.
+fn through_feet(bridge: Trend, found: Footprint) -> Trend {
+  tilt = (found.to - found.from) / F64(max(found.end - found.start, 1))
+  level = bridge.level + found.from - tilt * F64(found.start)
+  Trend { ..bridge, level, slope: bridge.slope + tilt }
 }

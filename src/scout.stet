@@ -38,9 +38,10 @@ pub fn Scout.new() -> Scout { Scout {} }
 
 pub fn Scout.noise(self) -> F64 { @gauge.noise }
 
-// Takes the next point. `is_clipped` says that one of its samples was at the ceiling.
-pub fn Scout.add(edit self, level: F64, is_clipped: Bool) -> Passage? {
-  point = @append(level)
+// Takes the next point, and returns the passages that are now over, in order. `is_clipped` says
+// that one of its samples was at the ceiling.
+pub fn Scout.add(edit self, level: F64, is_clipped: Bool) -> List<Passage> {
+  point = @append(level, is_clipped)
   if is_clipped { @gauge.skip_block() } else { @gauge.add(point) }
 
   match @state {
@@ -48,7 +49,7 @@ pub fn Scout.add(edit self, level: F64, is_clipped: Bool) -> Passage? {
       // The more a baseline bends, the less exactly it can be predicted.
       allowed = 5.0 * @noise() + 300.0 * baseline.bend.abs()
       has_left = is_clipped or baseline.height(point).abs() > allowed
-      if has_left { @leave(baseline, point) } else { @follow(baseline) }
+      if has_left { [@leave(baseline, point)] } else { @follow(baseline) }
     }
     :away(earlier) => {
       excursion = Excursion {
@@ -58,36 +59,36 @@ pub fn Scout.add(edit self, level: F64, is_clipped: Bool) -> Passage? {
       }
 
       @state = :away(excursion)
-      @settle(excursion, try @find_calm(excursion))
+      @settle(excursion, @find_calm(excursion) else return [])
     }
   }
 }
 
 // Gives up the pending points, of which there must be one, as at the end of a run. `last` is the
 // mean of an unfinished bunch. Whatever follows is taken as if it began a run.
-pub fn Scout.cut(edit self, last: F64?) -> Passage {
+pub fn Scout.cut(edit self, last: F64?) -> List<Passage> {
   if last is some(level) { _ = @append(level) }
   points = replace(edit @pending, [])
   match replace(edit @state, :away(Excursion { before: none, calm_from: @count })) {
-    :quiet(baseline) => Passage { ..passage.quiet(@count, baseline), footing: :cut_short }
+    :quiet(baseline) => [Passage { ..passage.quiet(@count, baseline), footing: :cut_short }]
     :away(excursion) => passage.bridge(points, excursion.before, none, :cut_short, @noise())
   }
 }
 
-fn Scout.append(edit self, level: F64) -> Point {
-  point = Point { number: @count, level }
+fn Scout.append(edit self, level: F64, is_clipped: Bool = false) -> Point {
+  point = Point { number: @count, level, is_clipped }
   @pending.push(point)
   @count += 1
   point
 }
 
 // After a quiet point, lets go of those that have waited long enough.
-fn Scout.follow(edit self, baseline: Trend) -> Passage? {
-  if @pending.size <= lag { return none }
+fn Scout.follow(edit self, baseline: Trend) -> List<Passage> {
+  if @pending.size <= lag { return [] }
   newest = @pending[@pending.size - lag - 1]
   @pending.remove_range(0, @pending.size - lag)
   if newest.number > @quiet[@quiet.size - 1].number { @state = :quiet(@learn([newest])) }
-  passage.quiet(newest.number + 1, baseline)
+  [passage.quiet(newest.number + 1, baseline)]
 }
 
 // Adds points to the baseline and refits it, forgetting those that are old or no longer fit.
@@ -112,14 +113,14 @@ fn Scout.leave(edit self, baseline: Trend, point: Point) -> Passage {
   passage.quiet(@pending[0].number, baseline)
 }
 
-fn Scout.settle(edit self, excursion: Excursion, calm: Calm) -> Passage? {
+fn Scout.settle(edit self, excursion: Excursion, calm: Calm) -> List<Passage> {
   latest = @pending.split_off(@pending.size - calm.size)
   points = replace(edit @pending, latest)
   if calm.footing is not :steady { @quiet.clear() }
 
   after = @learn(latest[..calm.size - margin])
   @state = :quiet(after)
-  if points.is_empty() { return none }
+  if points.is_empty() { return [] }
   passage.bridge(points, excursion.before, after, calm.footing, @noise())
 }
 

@@ -92,8 +92,8 @@ fn obey(edit connection: listener.Connection, edit current: Run?, order: Command
 // Each peak has a line of its own, so a long cluster's names are never all in memory at once.
 fn report(edit connection: listener.Connection, findings: Findings, run: Run) {
   method = run.tracker.method
-  for found in findings.clusters {
-    summary = reply.describe_cluster(found, findings.noise, findings.footing, method)
+  for at, found in findings.clusters {
+    summary = reply.describe_cluster(found, findings.noise, findings.footings[at], method)
     connection.send(Reply.cluster(summary).line())
     for peak in found.peaks {
       connection.send(Reply.peak(reply.describe_peak(peak, method, run.table)).line())

@@ -9,8 +9,8 @@ import ./stretch { accounts_for }
 // A signal that hasn't settled in this many samples is cut short, to bound a connection's memory.
 const max_held = 250_000
 
-// The clusters that have just come to an end, which is usually none.
-pub data Findings { clusters: List<Cluster> = [], noise: F64 = 0.0, footing: Footing = :steady }
+// The clusters that have just come to an end, which is usually none, and the footing of each.
+pub data Findings { clusters: List<Cluster> = [], footings: List<Footing> = [], noise: F64 = 0.0 }
 
 pub type Tracker {
   pub readonly method: Method,
@@ -40,9 +40,7 @@ pub fn Tracker.push(edit self, sample: Count) -> Findings {
 
   bunch = @held.last_items(@method.bunch_size())
   over = @scout.add(mean(bunch), @has_clipping(bunch))
-  if over is some(passed) {
-    return @release(passed.end * @method.bunch_size() - @first, passed)
-  }
+  if over.last() is some(passed) { return @release(@end_of(passed), over) }
 
   if @held.size >= max_held { @flush() } else { Findings {} }
 }
@@ -54,25 +52,49 @@ pub fn Tracker.flush(edit self) -> Findings {
 
   if @held.is_empty() { return Findings {} }
   unfinished = @held.last_items(@held.size % @method.bunch_size())
-  passed = @scout.cut(if unfinished.is_empty() { none } else { mean(unfinished) })
-  @release(@held.size, passed)
+  over = @scout.cut(if unfinished.is_empty() { none } else { mean(unfinished) })
+  @release(@held.size, over)
 }
 
-// Measures the first `size` samples, which make up the passage, and lets go of them.
-fn Tracker.release(edit self, size: Int, passed: Passage) -> Findings {
+// Measures the first `size` samples, which make up the passages, and lets go of them.
+fn Tracker.release(edit self, size: Int, over: [Passage]) -> Findings {
   claim @method == old @method and @first == old @first + size
   claim @has_kept_track(old @held, old @first, result)
 
   samples = @held[..size]
   var clusters = List<Cluster>()
-  if passed.has_peak or @has_clipping(samples) {
-    floor = List.filled_by(size, at => @baseline_at(@first + at, passed))
-    clusters = stretch.find_clusters(samples, @first, floor, @scout.noise(), @method)
+  if over.any(passed => passed.has_peak) or @has_clipping(samples) {
+    clusters = stretch.find_clusters(samples, @first, @floor_of(over), @scout.noise(), @method)
   }
 
+  footings = clusters.map(found => @footing_at(found.peaks[0].apex - @first, over))
   @held.remove_range(0, size)
   @first += size
-  Findings { clusters, noise: @scout.noise(), footing: passed.footing }
+  Findings { clusters, footings, noise: @scout.noise() }
+}
+
+// Returns how many held samples come before a passage's end. A run's last bunch may be unfinished.
+fn Tracker.end_of(self, passed: Passage) -> Int {
+  min(passed.end * @method.bunch_size() - @first, @held.size)
+}
+
+fn Tracker.footing_at(self, at: Int, over: [Passage]) -> Footing {
+  over[over.partition_point(passed => @end_of(passed) <= at)].footing
+}
+
+// Returns the baseline under each sample. Where there's no peak, it's too high for any to be found.
+fn Tracker.floor_of(self, over: [Passage]) -> List<Count> {
+  var floor = List<Count>()
+  for passed in over {
+    (start, end) = (floor.size, @end_of(passed))
+    if passed.has_peak or @has_clipping(@held[start..end]) {
+      for at in start..end { floor.push(@baseline_at(@first + at, passed)) }
+    } else {
+      floor.grow_to(end, max_count)
+    }
+  }
+
+  floor
 }
 
 fn Tracker.has_clipping(self, samples: [Count]) -> Bool {

@@ -10,8 +10,9 @@ fn track(samples: [Count], width: Width = 10, ceiling: Count = max_count) -> Lis
   var tracker = Tracker(Method { rate: 1, ceiling, width }), reports = List<Report>()
   for at in 0..=samples.size {
     findings = if at < samples.size { tracker.push(samples[at]) } else { tracker.flush() }
-    for found in findings.clusters {
-      reports.push(Report { cluster: found, footing: findings.footing, delay: at - found.end })
+    for index, found in findings.clusters {
+      footing = findings.footings[index]
+      reports.push(Report { cluster: found, footing, delay: at - found.end })
     }
   }
 
@@ -277,6 +278,16 @@ test "a shift beside a peak isn't a peak, and any area that it spoils is marked"
   for report in middle {
     if report.footing is not :shifted { expect_right(report, bumps[1]) }
   }
+}
+
+test "a long flat top is one flagged peak, though the baseline shifts under it" (seed: u32) {
+  var rng = random.new(Int(seed))
+  bumps = [Bump { at: 3000.0, height: 1e6, width: draw(edit rng, 60.0, 600.0) }]
+  time = draw(edit rng, 295.0, 305.0)
+  shift = Shift { time, step: draw(edit rng, -900.0, 900.0), turn: draw(edit rng, -10.0, 10.0) }
+  recipe = Recipe { ..lab_recipe(600, bumps, Int(seed)), ceiling: 6000 }
+  reports = track(recipe.on(at => shift.level(at / 10.0)), lab_width, 6000)
+  expect peaks_of(reports).count(peak => peak.is_saturated) == 1
 }
 
 test "a shift that's undone twelve widths later isn't a peak" (seed: u32) {

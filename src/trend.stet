@@ -1,7 +1,8 @@
 // Least-squares curves, for following a baseline as it drifts.
 
-// The mean of a bunch of samples. Points are numbered from 0 in each run.
-pub data Point { number: Int, level: F64 }
+// The mean of a bunch of samples. Points are numbered from 0 in each run, and one is clipped if any
+// of its samples was at the ceiling.
+pub data Point { number: Int, level: F64, is_clipped: Bool = false }
 
 // A parabola. A position is a point's number, or lies between two of them.
 pub data Trend {
