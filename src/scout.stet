@@ -5,24 +5,43 @@
 // tracker.tests holds both ends of that trade.
 import ./noise { Gauge }
 import ./passage { Footing, Passage }
+import ./stretch
 import ./trend { Point, Trend }
 
-const memory = 64      // how many quiet points the baseline is fitted to
-const lag = 16         // how long a point waits to join them, in case it's the foot of a peak
-const bend_span = 32   // the shortest span that shows a bend well enough to carry it forward
-const short_calm = 16  // how many points confirm a return to the same baseline
-const long_calm = 96   // and how many establish a different one
-const margin = 3       // how many at each end of a calm may still be the foot of a peak
+const memory = 64         // how many quiet points the baseline is fitted to
+const lag = 16            // how long a point waits to join them, in case it's the foot of a peak
+const bend_span = 32      // the shortest span that shows a bend well enough to carry it forward
+const short_calm = 16     // how many points confirm a return to the same baseline
+const straight_calm = 40  // how many establish a different one, after a plain step or corner
+const long_calm = 96      // and how many establish any
+const margin = 3          // how many at each end of a calm may still be the foot of a peak
+const lulls_kept = 5
+
+// A calm in an excursion, from point `start` until `end`. It may be a new baseline, or only the
+// flank or the tail of a broad peak. If the signal leaves it and then comes back to it, it was
+// baseline.
+data Lull {
+  start: Int,
+  end: Int,
+  trend: Trend,
+  reach: F64 = 0.0,  // the farthest that the signal has been from it since
+}
 
 // A time when the signal is away from its baseline.
 data Excursion {
-  before: Trend?,    // the baseline that it left, if one was known
-  calm_from: Int,    // the first point that could be baseline again
-  reach: F64 = 0.0,  // the farthest that the signal has been from `before`
+  before: Trend?,          // the baseline that it left, if one was known
+  calm_from: Int,          // the first point that could be baseline again
+  reach: F64 = 0.0,        // the farthest that the signal has been from `before`
+  lulls: List<Lull> = [],  // the latest, oldest first
 }
 
 // The end of an excursion, after which the latest `size` points are baseline.
-data Calm { size: Int, footing: Footing }
+data Calm {
+  size: Int,
+  footing: Footing,
+  lull: Lull? = none,       // the one that the signal came back to, in place of `before`
+  is_slight: Bool = false,  // whether a shift is too small to matter to the peaks' areas
+}
 
 type State = quiet(Trend) | away(Excursion)
 
@@ -52,14 +71,21 @@ pub fn Scout.add(edit self, level: F64, is_clipped: Bool) -> List<Passage> {
       if has_left { [@leave(baseline, point)] } else { @follow(baseline) }
     }
     :away(earlier) => {
-      excursion = Excursion {
+      var excursion = Excursion {
         before: earlier.before,
         calm_from: if is_clipped { @count } else { earlier.calm_from },
         reach: max(earlier.reach, earlier.before?.height(point).abs() else 0.0),
+        lulls: earlier.lulls,
       }
 
+      for edit lull in excursion.lulls {
+        lull.reach = max(lull.reach, lull.trend.height(point).abs())
+      }
+
+      calm = @find_calm(edit excursion)
+      before = excursion.before
       @state = :away(excursion)
-      @settle(excursion, @find_calm(excursion) else return [])
+      @settle(before, calm else return [])
     }
   }
 }
@@ -68,11 +94,24 @@ pub fn Scout.add(edit self, level: F64, is_clipped: Bool) -> List<Passage> {
 // mean of an unfinished bunch. Whatever follows is taken as if it began a run.
 pub fn Scout.cut(edit self, last: F64?) -> List<Passage> {
   if last is some(level) { _ = @append(level) }
-  points = replace(edit @pending, [])
-  match replace(edit @state, :away(Excursion { before: none, calm_from: @count })) {
+  passages = match replace(edit @state, :away(Excursion { before: none, calm_from: @count })) {
     :quiet(baseline) => [Passage { ..passage.quiet(@count, baseline), footing: :cut_short }]
-    :away(excursion) => passage.bridge(points, excursion.before, none, :cut_short, @noise())
+    :away(excursion) => @abandon(excursion)
   }
+
+  @pending.clear()
+  passages
+}
+
+// Nothing more will show which calms were baseline, so this takes the last to be.
+fn Scout.abandon(edit self, excursion: Excursion) -> List<Passage> {
+  var passages = List<Passage>(), before = excursion.before
+  if excursion.lulls.last() is some(lull) {
+    passages = @adopt(before, lull)
+    before = lull.trend
+  }
+
+  passages + passage.bridge(@pending, before, none, :cut_short, @noise())
 }
 
 fn Scout.append(edit self, level: F64, is_clipped: Bool = false) -> Point {
@@ -80,6 +119,11 @@ fn Scout.append(edit self, level: F64, is_clipped: Bool = false) -> Point {
   @pending.push(point)
   @count += 1
   point
+}
+
+// Returns the pending points from number `start` until `end`.
+fn Scout.between(self, start: Int, end: Int) -> [Point] {
+  @pending[start - @pending[0].number..end - @pending[0].number]
 }
 
 // After a quiet point, lets go of those that have waited long enough.
@@ -113,52 +157,129 @@ fn Scout.leave(edit self, baseline: Trend, point: Point) -> Passage {
   passage.quiet(@pending[0].number, baseline)
 }
 
-fn Scout.settle(edit self, excursion: Excursion, calm: Calm) -> List<Passage> {
+fn Scout.settle(edit self, left: Trend?, calm: Calm) -> List<Passage> {
+  var passages = List<Passage>(), before = left
+  if calm.lull is some(lull) {
+    passages = @adopt(before, lull)
+    before = lull.trend
+  }
+
   latest = @pending.split_off(@pending.size - calm.size)
   points = replace(edit @pending, latest)
   if calm.footing is not :steady { @quiet.clear() }
 
   after = @learn(latest[..calm.size - margin])
   @state = :quiet(after)
-  if points.is_empty() { return [] }
-  passage.bridge(points, excursion.before, after, calm.footing, @noise())
-}
+  if points.is_empty() { return passages }
 
-// Returns none unless the excursion is over.
-fn Scout.find_calm(self, excursion: Excursion) -> Calm? {
-  length = @count - excursion.calm_from
-  if length < short_calm or not @gauge.is_ready() { return none }
-
-  latest = @pending.last_items(short_calm)
-  recent = trend.fit(latest)
-  if not @is_calm(latest, recent) { return none }
-
-  size = if @pending.size == short_calm { short_calm } else { short_calm - margin }
-  before = excursion.before else return Calm { size, footing: :cut_short }
-  if @rejoins(before, recent, excursion.reach, 0.0) { return Calm { size, footing: :steady } }
-
-  // The older a baseline is, the less it says. Otherwise one wrong guess about its course would
-  // join all later peaks, in a run too crowded for a long calm.
-  doubt = 0.002 * @noise() * (@age() / 80.0).powi(2)
-  if @age() >= F64(long_calm) and @rejoins(before, recent, excursion.reach, doubt) {
-    return Calm { size, footing: :shifted }
+  var rest = passage.bridge(points, before, after, calm.footing, @noise())
+  if calm.is_slight {
+    for edit passed in rest { passed.footing = :steady }
   }
 
-  Calm { size: try @find_long_calm(length), footing: :shifted }
+  passages + rest
 }
 
-// Whether a straight piece of signal continues the baseline, whose bend may be out by `doubt`. It
-// takes both tests, as the top, flank and tail of a broad peak can each be straight for a while.
-fn Scout.rejoins(self, before: Trend, recent: Trend, reach: F64, doubt: F64) -> Bool {
-  gap = (recent.level - before.level_at(recent.center)).abs()
-  turn = (recent.slope - before.slope_at(recent.center)).abs()
-  bend_error = doubt + before.bend.abs() / 2.0
-  gap <= 4.0 * @noise() + reach / 10.0 + bend_error * @age().powi(2)
-    and turn <= 0.2 * @noise() + reach / 1000.0 + 2.0 * bend_error * @age()
+// Takes a lull as the baseline, and lets go of the points up to its end.
+fn Scout.adopt(edit self, before: Trend?, lull: Lull) -> List<Passage> {
+  (start, end) = (lull.start + margin, lull.end - margin)
+  shift = @between(@pending[0].number, start)
+  passages = passage.bridge(shift, before, lull.trend, :shifted, @noise())
+  @quiet = copy @between(start, end)
+  @pending.remove_range(0, end - @pending[0].number)
+  passages + [passage.quiet(end, lull.trend)]
 }
 
-// How many points the excursion had before the latest short calm.
-fn Scout.age(self) -> F64 { F64(@pending.size - short_calm) }
+// Returns none unless the excursion is over. If the signal is only in a lull, this notes that.
+fn Scout.find_calm(self, edit excursion: Excursion) -> Calm? {
+  length = @count - excursion.calm_from
+  if length < short_calm or not @gauge.is_ready() or not @is_line(short_calm) { return none }
+
+  before = excursion.before else {
+    size = if @pending.size == short_calm { short_calm } else { short_calm - margin }
+    return Calm { size, footing: :cut_short }
+  }
+
+  // A lull that reaches into the latest points is still going on.
+  var start = @count - short_calm
+  if excursion.lulls.last() is some(last) and last.end > start {
+    start = last.start
+    excursion.lulls.pop()
+  }
+
+  if @find_return(before, excursion) is some(calm) { return calm }
+
+  lull = @find_lull(start)
+  if excursion.lulls.size == lulls_kept { excursion.lulls.remove(0) }
+  excursion.lulls.push(lull)
+  size = if @is_plain_shift(lull, before) {
+    straight_calm - margin
+  } else {
+    try @find_long_calm(length)
+  }
+
+  Calm { size, footing: :shifted }
+}
+
+// Returns none unless the latest points are back on the baseline that the excursion left, or on one
+// of its lulls.
+fn Scout.find_return(self, before: Trend, excursion: Excursion) -> Calm? {
+  home = @rejoin(before, @pending[0].number, excursion.reach)
+  newest = @pending[@pending.size - 1]
+  for lull in reverse excursion.lulls {
+    if lull.reach < stretch.least_height(@noise()) { continue }
+
+    is_nearer = lull.trend.height(newest).abs() + 4.0 * @noise() < before.height(newest).abs()
+    is_back = (home is none or is_nearer)
+      and (@rejoin(lull.trend, lull.end - margin, lull.reach)?.is_slight else false)
+    if is_back {
+      return Calm { size: short_calm - margin, footing: :steady, lull }
+    }
+  }
+
+  home
+}
+
+// Returns none unless the latest points continue a baseline that was left at point `from`. It takes
+// both the gap and the turn, as the top, flank and tail of a broad peak can each be straight for a
+// while.
+fn Scout.rejoin(self, before: Trend, from: Int, reach: F64) -> Calm? {
+  recent = trend.fit(@pending.last_items(short_calm))
+  age = F64(@count - short_calm - from)
+  gap = recent.level - before.level_at(recent.center)
+  turn = recent.slope - before.slope_at(recent.center)
+  gap_error = 4.0 * @noise() + before.bend.abs() / 2.0 * age.powi(2)
+  turn_error = 0.2 * @noise() + before.bend.abs() * age
+  if gap.abs() > gap_error + reach / 10.0 or turn.abs() > turn_error + reach / 1000.0 {
+    return none
+  }
+
+  // A gap that's closing is a tail. Any other is a step, however small beside the peaks.
+  tail = if gap * turn < 0.0 { 100.0 * turn.abs() } else { 0.0 }
+  step = gap.abs() - gap_error - 0.2 * @noise() * age - tail
+  Calm {
+    size: short_calm - margin,
+    footing: if step <= 0.0 { :steady } else { :shifted },
+    is_slight: step <= reach / 60.0 + turn.abs() * age,
+  }
+}
+
+// Returns the lull that ends with the latest points, and starts no earlier than point `from`.
+fn Scout.find_lull(self, from: Int) -> Lull {
+  var size = min(@count - from, straight_calm)
+  while not @is_line(size) { size -= 1 }
+
+  inner = @between(@count - size + margin, @count - margin)
+  Lull { start: @count - size, end: @count, trend: trend.fit(inner) }
+}
+
+// Whether a lull is too straight, for so long and so far from the baseline, to be part of a peak.
+fn Scout.is_plain_shift(self, lull: Lull, before: Trend) -> Bool {
+  if lull.end - lull.start < straight_calm { return false }
+  points = @between(lull.start, lull.end)
+  before.height(points[0]).abs() >= 30.0 * @noise()
+    or before.height(points[straight_calm - 1]).abs() >= 100.0 * @noise()
+}
 
 // Returns how many of the latest points make a new baseline, out of `length` that could.
 fn Scout.find_long_calm(self, length: Int) -> Int? {
@@ -175,6 +296,12 @@ fn Scout.find_long_calm(self, length: Int) -> Int? {
 
   // A bend may be the end of a long tail, so half of such a calm is left to the peak.
   if settled.bend == 0.0 { long_calm - margin } else { long_calm / 2 }
+}
+
+// Whether the latest `size` points lie on a line.
+fn Scout.is_line(self, size: Int) -> Bool {
+  points = @pending.last_items(size)
+  @is_calm(points, trend.fit(points))
 }
 
 fn Scout.is_calm(self, points: [Point], fitted: Trend) -> Bool {
