@@ -299,6 +299,20 @@ test "a shift that's undone twelve widths later isn't a peak" (seed: u32) {
   expect_all_right(recipe, now => shift.level(now) - undone.level(now))
 }
 
+fn gradient(time: F64, middle: F64) -> F64 { 20_000.0 / (1.0 + ((middle - time) / 150.0).exp()) }
+
+fn bleed(time: F64) -> F64 { 30_000.0 * ((time - 1800.0) / 220.0).exp() }
+
+test "the peaks on a gradient are right" {
+  recipe = lab_recipe(1800, lab_peaks(150.0, 150.0, 1500.0), each(0..24))
+  expect_all_right(recipe, time => 1000.0 + gradient(time, 900.0))
+}
+
+test "the peaks on column bleed are right" {
+  recipe = lab_recipe(1800, lab_peaks(150.0, 150.0, 1500.0), each(0..24))
+  expect_all_right(recipe, time => 1000.0 + bleed(time))
+}
+
 // Holds a level, and adds a slope and a zigzag to it.
 data Segment { size: u8, level: Count, slope: i8, zigzag: u8 }
 
