@@ -313,6 +313,38 @@ test "the peaks on column bleed are right" {
   expect_all_right(recipe, time => 1000.0 + bleed(time))
 }
 
+// A gradient or a bleed in a run of 1800 s. It may be upside down or back to front.
+data Drift { is_gradient: Bool, is_reversed: Bool, scale: F64, middle: F64 }
+
+fn Drift.level(self, time: F64) -> F64 {
+  along = if @is_reversed { 1800.0 - time } else { time }
+  @scale * if @is_gradient { gradient(along, @middle) } else { bleed(along) }
+}
+
+fn draw_drift(edit rng: random.Rng, most: F64) -> Drift {
+  is_gradient = rng.chance(0.5)
+  is_reversed = rng.chance(0.5)
+  scale = draw_size(edit rng, 0.1, most)
+  Drift { is_gradient, is_reversed, scale, middle: draw(edit rng, 200.0, 1600.0) }
+}
+
+// Twice the bleed is the sharpest curve that README.md allows.
+test "the peaks on any smooth drift are right" (seed: u32) {
+  var rng = random.new(Int(seed))
+  curve = draw_drift(edit rng, 2.0)
+  first = draw(edit rng, 60.0, 200.0)
+  bumps = lab_peaks(first, draw(edit rng, 60.0, 150.0), 1740.0)
+  expect_all_right(lab_recipe(1800, bumps, Int(seed)), time => curve.level(time))
+}
+
+test "a curve under a broad peak isn't part of its area" (seed: u32) {
+  var rng = random.new(Int(seed))
+  curve = draw_drift(edit rng, 1.0)
+  bumps = lab_peaks(draw(edit rng, 200.0, 400.0), 300.0, 1600.0)
+    .map(bump => Bump { ..bump, width: 180.0 })
+  expect_all_right(lab_recipe(1800, bumps, Int(seed)), time => curve.level(time))
+}
+
 // Holds a level, and adds a slope and a zigzag to it.
 data Segment { size: u8, level: Count, slope: i8, zigzag: u8 }
 
