@@ -1,6 +1,6 @@
 // Finds the clusters in a stretch of signal, once its baseline and noise are known.
 import ./cluster { Baseline, Cluster, has_flag, is_flag_right }
-import ./method { Count, Method }
+import ./method { Count, Method, max_count }
 import ./outline
 
 // The least height of a peak, and the least depth of a valley.
@@ -38,7 +38,7 @@ pub spec fn is_flagged(clusters: [Cluster], at: Int) -> Bool {
 
 // A cluster lasts from where the smoothed signal leaves the baseline until it's back. One that hit
 // the ceiling is kept however low it is, since its true height is unknown. `floor` has the
-// baseline's level at each sample, and a cluster is measured from a straight line between two.
+// baseline's level at each sample, and a cluster is measured from a straight line along it.
 pub fn find_clusters(
   samples: [Count],
   first: Int,
@@ -66,8 +66,7 @@ pub fn find_clusters(
 
     if samples[start..end].any(sample => sample >= method.ceiling)
         or levels[start..end].any(level => level >= least_height(noise)) {
-      under = Baseline { from: floor[start], to: floor[end - 1] }
-
+      under = straighten(floor[start..end])
       shape = outline.trace_outline(levels[start..end], least_height(noise))
       clusters.push(
         cluster.divide(samples[start..end], first + start, under, shape, method.ceiling)
@@ -78,4 +77,17 @@ pub fn find_clusters(
   }
 
   clusters
+}
+
+// Returns a straight line with the same area under it as the floor, to within a count of its level.
+// One between the ends of a curved floor would add the curve to a cluster's area, or take it away.
+fn straighten(floor: [Count]) -> Baseline {
+  (from, to) = (floor[0], floor[floor.size - 1])
+  bulge = (2 * floor.sum() - (from + to) * floor.size) / (2 * floor.size)
+
+  // The line may pass outside the range of the signal, where no baseline can be.
+  Baseline {
+    from: (from + bulge).clamp(-max_count, max_count),
+    to: (to + bulge).clamp(-max_count, max_count),
+  }
 }

@@ -27,3 +27,11 @@ test "a touch of the ceiling is a peak, however low" {
   expect peaks_in([99, 100, 99], Baseline { from: 99, to: 99 }) == [[(1, 1, 1, true)]]
   expect peaks_in([100, 100], Baseline { from: 100, to: 100 }) == [[(0, 1, 0, true)]]
 }
+
+test "a curved baseline adds nothing to an area" {
+  sign = each(1, -1)
+  floor: List<Count> = List.filled_by(21, at => 1000 + sign * 3 * (at - 10) * (at - 10))
+  samples: List<Count> = floor.map(level => level + 50)
+  clusters = find_clusters(samples, 0, floor, 1.0, Method { rate: 1, ceiling: 9999, width: 2 })
+  expect clusters.map(found => found.area) == [21 * 50]
+}
