@@ -22,10 +22,17 @@ pub fn Gauge.add(edit self, point: Point) {
   @block.push(point)
   if @block.size < block_size { return }
 
+  rough = max(roughness(@block.map(each => each.level)), least_noise)
+  straight = trend.fit(@block).scatter(@block)
+  curved = trend.fit_curve(@block, rough).scatter(@block)
+
+  // A drift's bend isn't noise. The foot of a peak bends too, but leaves more than roughness over.
+  is_bend = straight > 2.0 * curved and (curved <= 1.2 * rough or not @is_ready())
+  scatter = if is_bend { curved } else { straight }
+
   // Noise is rough and peaks are smooth, so a block that strays far more than its roughness
   // explains has part of a peak in it.
-  scatter = trend.fit(@block).scatter(@block)
-  if scatter <= 3.0 * max(roughness(@block.map(each => each.level)), least_noise) {
+  if scatter <= 3.0 * rough {
     if @scatters.size == blocks_kept { @scatters.remove(0) }
     @scatters.push(scatter)
 

@@ -15,6 +15,13 @@ test "noise is measured on a steep drift" {
   expect gauge.is_ready() and 8.5 < gauge.noise < 11.5
 }
 
+test "a drift's bend isn't taken for noise" {
+  var gauge = Gauge()
+  bend = each(0.3, -2.0)
+  gauge.feed(500, 2.0, at => bend * at * at)
+  expect gauge.is_ready() and 1.6 < gauge.noise < 2.4
+}
+
 test "a long crowd of peaks isn't taken for noise" {
   var gauge = Gauge()
   gauge.feed(64, 10.0, _ => 0.0)

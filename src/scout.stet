@@ -11,6 +11,7 @@ import ./trend { Point, Trend }
 const memory = 64         // how many quiet points the baseline is fitted to
 const lag = 16            // how long a point waits to join them, in case it's the foot of a peak
 const bend_span = 32      // the shortest span that shows a bend well enough to carry it forward
+const twist_span = 48     // and a twist
 const short_calm = 16     // how many points confirm a return to the same baseline
 const straight_calm = 40  // how many establish a different one, after a plain step or corner
 const long_calm = 96      // and how many establish any
@@ -131,17 +132,22 @@ fn Scout.follow(edit self, baseline: Trend) -> List<Passage> {
   if @pending.size <= lag { return [] }
   newest = @pending[@pending.size - lag - 1]
   @pending.remove_range(0, @pending.size - lag)
-  if newest.number > @quiet[@quiet.size - 1].number { @state = :quiet(@learn([newest])) }
+  if newest.number > @quiet[@quiet.size - 1].number { @state = :quiet(@learn([newest], true)) }
   [passage.quiet(newest.number + 1, baseline)]
 }
 
 // Adds points to the baseline and refits it, forgetting those that are old or no longer fit.
-fn Scout.learn(edit self, points: [Point]) -> Trend {
+fn Scout.learn(edit self, points: [Point], may_twist: Bool) -> Trend {
   @quiet.extend(points)
   @quiet.remove_range(0, max(@quiet.size - memory, 0))
   loop {
     span = @quiet[@quiet.size - 1].number - @quiet[0].number
-    fitted = if span >= bend_span { trend.fit_curve(@quiet, @noise()) } else { trend.fit(@quiet) }
+    fitted = if span < bend_span and @is_calm(@quiet, trend.fit(@quiet)) {
+      trend.fit(@quiet)
+    } else {
+      trend.fit_curve(@quiet, @noise(), may_twist and span >= twist_span)
+    }
+
     if @quiet.size <= short_calm - 2 * margin { return fitted }
     if span <= 2 * memory and @is_calm(@quiet, fitted) { return fitted }
     @quiet.remove(0)
@@ -168,7 +174,8 @@ fn Scout.settle(edit self, left: Trend?, calm: Calm) -> List<Passage> {
   points = replace(edit @pending, latest)
   if calm.footing is not :steady { @quiet.clear() }
 
-  after = @learn(latest[..calm.size - margin])
+  // The end of a tail would pass for a twist, so there's none unless the drift already had one.
+  after = @learn(latest[..calm.size - margin], (before?.twist else 0.0) != 0.0)
   @state = :quiet(after)
   if points.is_empty() { return passages }
 
@@ -291,7 +298,7 @@ fn Scout.find_long_calm(self, length: Int) -> Int? {
   }
 
   window = @pending.last_items(long_calm)
-  settled = trend.fit_curve(window, @noise())
+  settled = trend.fit_curve(window, @noise(), true)
   if not @is_calm(window, settled) { return none }
 
   // A bend may be the end of a long tail, so half of such a calm is left to the peak.

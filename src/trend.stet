@@ -4,20 +4,26 @@
 // of its samples was at the ceiling.
 pub data Point { number: Int, level: F64, is_clipped: Bool = false }
 
-// A parabola. A position is a point's number, or lies between two of them.
+// A cubic. A position is a point's number, or lies between two of them.
 pub data Trend {
   center: F64,  // the position where `level` and `slope` apply
   level: F64,
   slope: F64,
-  bend: F64,  // the coefficient of the square
+  bend: F64,         // the coefficient of the square
+  twist: F64 = 0.0,  // and of the cube
 }
 
 pub fn Trend.level_at(self, position: F64) -> F64 {
   offset = position - @center
-  @level + (@slope + @bend * offset) * offset
+  @level + (@slope + (@bend + @twist * offset) * offset) * offset
 }
 
-pub fn Trend.slope_at(self, position: F64) -> F64 { @slope + 2.0 * @bend * (position - @center) }
+pub fn Trend.slope_at(self, position: F64) -> F64 {
+  offset = position - @center
+  @slope + (2.0 * @bend + 3.0 * @twist * offset) * offset
+}
+
+pub fn Trend.bend_at(self, position: F64) -> F64 { @bend + 3.0 * @twist * (position - @center) }
 
 // Returns how far the point is above the curve.
 pub fn Trend.height(self, point: Point) -> F64 { point.level - @level_at(F64(point.number)) }
@@ -44,23 +50,43 @@ pub fn fit(points: [Point], bend: F64 = 0.0) -> Trend {
   Trend { center, level: guess.level + total / F64(points.size), slope: moment / spread, bend }
 }
 
-// Fits the bend too, unless noise could explain it.
-pub fn fit_curve(points: [Point], noise: F64) -> Trend {
+// Fits the bend too, and the twist if it `may_twist`, unless noise could explain them.
+pub fn fit_curve(points: [Point], noise: F64, may_twist: Bool = false) -> Trend {
   straight = fit(points)
-  bent = fit(points, 1.0)
-
-  // The heights above a fit change in proportion to its bend, so two fits give the best one.
-  var moment = 0.0, weight = 0.0
+  var squares = 0.0, cubes = 0.0, fourths = 0.0, fifths = 0.0, sixths = 0.0
+  var bend_moment = 0.0, twist_moment = 0.0
   for point in points {
-    change = straight.height(point) - bent.height(point)
-    moment += change * straight.height(point)
-    weight += change * change
+    offset = F64(point.number) - straight.center
+    square = offset * offset
+    cube = square * offset
+    squares += square
+    cubes += cube
+    fourths += square * square
+    fifths += square * cube
+    sixths += cube * cube
+    bend_moment += square * straight.height(point)
+    twist_moment += cube * straight.height(point)
   }
 
-  standard_error = noise / weight.sqrt()
-  if (moment / weight).abs() > 3.0 * standard_error {
-    fit(points, moment / weight)
-  } else {
-    straight
+  // These are the normal equations, once the level and the slope have been eliminated.
+  count = F64(points.size)
+  bend_weight = fourths - squares * squares / count - cubes * cubes / squares
+  overlap = fifths - squares * cubes / count - cubes * fourths / squares
+  twist_weight =
+    sixths - cubes * cubes / count - fourths * fourths / squares - overlap * overlap / bend_weight
+  twist_moment -= overlap * bend_moment / bend_weight
+
+  // A false twist does more harm than a false bend when it's carried forward, so its bar is higher.
+  has_twist = may_twist and twist_moment.abs() > 4.5 * noise * twist_weight.sqrt()
+  if not (has_twist or bend_moment.abs() > 3.0 * noise * bend_weight.sqrt()) { return straight }
+
+  twist = if has_twist { twist_moment / twist_weight } else { 0.0 }
+  bend = (bend_moment - overlap * twist) / bend_weight
+  Trend {
+    center: straight.center,
+    level: straight.level - (bend * squares + twist * cubes) / count,
+    slope: straight.slope - (bend * cubes + twist * fourths) / squares,
+    bend,
+    twist,
   }
 }

@@ -27,6 +27,16 @@ test "a bend that noise could explain is ignored" {
   expect is_near(fit_curve(points, 0.1).bend, 0.01)
 }
 
+test "a twist is recovered, across a gap, only if it's asked for" {
+  points = points_of([0, 1, 2, 3, 4, 17, 18, 19], x => 0.1 * x * x * x - x * x + 7.0)
+  curve = fit_curve(points, 1.0, may_twist: true)
+  expect is_near(curve.level_at(30.0), 1807.0)
+  expect is_near(curve.slope_at(30.0), 210.0)
+  expect is_near(curve.bend_at(30.0), 8.0)
+  expect fit_curve(points, 1.0).twist == 0.0
+  expect fit_curve(points, 100.0, may_twist: true).twist == 0.0
+}
+
 test "scatter is a standard deviation" {
   points = points_of([0, 1, 2, 3], x => if 0.0 < x < 3.0 { -1.0 } else { 1.0 })
   expect is_near(fit(points).scatter(points), F64(2).sqrt())
