@@ -33,7 +33,7 @@ pub fn bridge(
   // A baseline that wasn't seen is carried on from the other side, but never above the signal.
   left_level = before?.level_at(left) else min(head.level, after?.level_at(left) else tail.level)
   right_level = after?.level_at(right) else min(tail.level, before?.level_at(right) else head.level)
-  bend = if footing is :steady and after is some(side) { side.bend } else { 0.0 }
+  bend = bend_between(before, left, after, right) else 0.0
   slope = (right_level - left_level) / (right - left) - bend * (right - left)
   baseline = Trend { center: left, level: left_level, slope, bend }
 
@@ -56,6 +56,17 @@ pub fn bridge(
 
   passages.push(bare)
   passages
+}
+
+// Returns none unless the drift was already bending, and didn't then bend the other way. The feet
+// of a broad peak bend up while it turns the drift down, so over a long way the turn must agree.
+fn bend_between(before: Trend?, left: F64, after: Trend?, right: F64) -> F64? {
+  (first, second) = (try before, try after)
+  (early, late) = (first.bend_at(left), second.bend_at(right))
+  mean = (second.slope_at(right) - first.slope_at(left)) / (2.0 * (right - left))
+  if early == 0.0 or early * late < 0.0 { return none }
+  if early * mean <= 0.0 and right - left > 56.0 { return none }
+  mean.clamp(min(early, late), max(early, late))
 }
 
 // Lifts and tilts a bridge, whose center is its first point, to meet the ends of a footprint.

@@ -25,7 +25,8 @@ data Lull {
   start: Int,
   end: Int,
   trend: Trend,
-  reach: F64 = 0.0,  // the farthest that the signal has been from it since
+  is_straight: Bool,  // apart from the bend that the drift already had
+  reach: F64 = 0.0,   // the farthest that the signal has been from it since
 }
 
 // A time when the signal is away from its baseline.
@@ -96,7 +97,7 @@ pub fn Scout.add(edit self, level: F64, is_clipped: Bool) -> List<Passage> {
 pub fn Scout.cut(edit self, last: F64?) -> List<Passage> {
   if last is some(level) { _ = @append(level) }
   passages = match replace(edit @state, :away(Excursion { before: none, calm_from: @count })) {
-    :quiet(baseline) => [Passage { ..passage.quiet(@count, baseline), footing: :cut_short }]
+    :quiet(baseline) => [@unfinished(baseline)]
     :away(excursion) => @abandon(excursion)
   }
 
@@ -104,10 +105,19 @@ pub fn Scout.cut(edit self, last: F64?) -> List<Passage> {
   passages
 }
 
-// Nothing more will show which calms were baseline, so this takes the last to be.
+fn Scout.unfinished(self, baseline: Trend) -> Passage {
+  Passage { ..passage.quiet(@count, baseline), footing: :cut_short }
+}
+
+// Nothing more will show which calms were baseline, so this goes by how they look.
 fn Scout.abandon(edit self, excursion: Excursion) -> List<Passage> {
   var passages = List<Passage>(), before = excursion.before
-  if excursion.lulls.last() is some(lull) {
+  if before is not none and @fit_across(@quiet, @pending) is some(drift) {
+    return [@unfinished(drift)]
+  }
+
+  last = excursion.lulls.last_where(lull => lull.is_straight or lull.end - lull.start >= bend_span)
+  if last is some(lull) {
     passages = @adopt(before, lull)
     before = lull.trend
   }
@@ -200,12 +210,10 @@ fn Scout.adopt(edit self, before: Trend?, lull: Lull) -> List<Passage> {
 // Returns none unless the excursion is over. If the signal is only in a lull, this notes that.
 fn Scout.find_calm(self, edit excursion: Excursion) -> Calm? {
   length = @count - excursion.calm_from
-  if length < short_calm or not @gauge.is_ready() or not @is_line(short_calm) { return none }
+  if length < short_calm or not @gauge.is_ready() or not @is_curve(short_calm) { return none }
 
-  before = excursion.before else {
-    size = if @pending.size == short_calm { short_calm } else { short_calm - margin }
-    return Calm { size, footing: :cut_short }
-  }
+  before = excursion.before
+    else return Calm { size: try @find_first_calm(length), footing: :cut_short }
 
   // A lull that reaches into the latest points is still going on.
   var start = @count - short_calm
@@ -216,7 +224,7 @@ fn Scout.find_calm(self, edit excursion: Excursion) -> Calm? {
 
   if @find_return(before, excursion) is some(calm) { return calm }
 
-  lull = @find_lull(start)
+  lull = @find_lull(start, before)
   if excursion.lulls.size == lulls_kept { excursion.lulls.remove(0) }
   excursion.lulls.push(lull)
   size = if @is_plain_shift(lull, before) {
@@ -228,30 +236,54 @@ fn Scout.find_calm(self, edit excursion: Excursion) -> Calm? {
   Calm { size, footing: :shifted }
 }
 
+// Returns how many of the latest points make a run's first baseline, out of `length` that could.
+fn Scout.find_first_calm(self, length: Int) -> Int? {
+  is_all_drift = length == @pending.size
+    and length <= long_calm
+    and @is_calm(@pending, trend.fit_curve(@pending, @noise(), true))
+  if is_all_drift { return length }
+
+  latest = @pending.last_items(short_calm)
+  if @is_calm(latest, trend.fit(latest)) or (length >= bend_span and @is_curve(bend_span)) {
+    return short_calm - margin
+  }
+
+  none
+}
+
 // Returns none unless the latest points are back on the baseline that the excursion left, or on one
 // of its lulls.
 fn Scout.find_return(self, before: Trend, excursion: Excursion) -> Calm? {
   home = @rejoin(before, @pending[0].number, excursion.reach)
+  joined = Calm { size: short_calm - margin, footing: :steady }
   newest = @pending[@pending.size - 1]
   for lull in reverse excursion.lulls {
     if lull.reach < stretch.least_height(@noise()) { continue }
 
-    is_nearer = lull.trend.height(newest).abs() + 4.0 * @noise() < before.height(newest).abs()
-    is_back = (home is none or is_nearer)
-      and (@rejoin(lull.trend, lull.end - margin, lull.reach)?.is_slight else false)
-    if is_back {
-      return Calm { size: short_calm - margin, footing: :steady, lull }
+    // A lull's own bend may be a peak's, so it isn't carried forward.
+    (start, end) = (lull.start + margin, lull.end - margin)
+    is_back = if lull.is_straight {
+      is_nearer = lull.trend.height(newest).abs() + 4.0 * @noise() < before.height(newest).abs()
+      (home is none or is_nearer) and (@rejoin(lull.trend, end, lull.reach)?.is_slight else false)
+    } else {
+      home is none and @joins(@between(start, end), end)
     }
+
+    if is_back { return Calm { ..joined, lull } }
   }
 
-  home
+  if home?.footing == :steady { return home }
+  if before.bend != 0.0 and @joins(@quiet, @pending[0].number) { joined } else { home }
 }
 
 // Returns none unless the latest points continue a baseline that was left at point `from`. It takes
 // both the gap and the turn, as the top, flank and tail of a broad peak can each be straight for a
 // while.
 fn Scout.rejoin(self, before: Trend, from: Int, reach: F64) -> Calm? {
-  recent = trend.fit(@pending.last_items(short_calm))
+  latest = @pending.last_items(short_calm)
+  recent = trend.fit_along(latest, before)
+  if not @is_calm(latest, recent) { return none }
+
   age = F64(@count - short_calm - from)
   gap = recent.level - before.level_at(recent.center)
   turn = recent.slope - before.slope_at(recent.center)
@@ -271,18 +303,42 @@ fn Scout.rejoin(self, before: Trend, from: Int, reach: F64) -> Calm? {
   }
 }
 
-// Returns the lull that ends with the latest points, and starts no earlier than point `from`.
-fn Scout.find_lull(self, from: Int) -> Lull {
-  var size = min(@count - from, straight_calm)
-  while not @is_line(size) { size -= 1 }
+// Whether one curve passes through some earlier baseline and the latest points, with a plain peak
+// or dip between them from point `from`. Without that, they could be the foot of a low, broad peak.
+fn Scout.joins(self, earlier: [Point], from: Int) -> Bool {
+  away = @between(from, @count - short_calm)
+  if away.size > 4 * memory { return false }
+  drift = @fit_across(earlier, @pending.last_items(short_calm)) else return false
+  away.any(point => drift.height(point).abs() >= 30.0 * @noise())
+}
 
-  inner = @between(@count - size + margin, @count - margin)
-  Lull { start: @count - size, end: @count, trend: trend.fit(inner) }
+// Returns the drift that leads from the last of some points to some later ones, if any does.
+fn Scout.fit_across(self, earlier: [Point], later: [Point]) -> Trend? {
+  points = earlier.last_items(bend_span) + later
+  drift = trend.fit_curve(points, @noise(), true)
+  if @is_calm(points, drift) { drift } else { none }
+}
+
+// Returns the lull that ends with the latest points, and starts no earlier than point `from`.
+fn Scout.find_lull(self, from: Int, before: Trend) -> Lull {
+  var size = min(@count - from, straight_calm)
+  while not @is_curve(size) { size -= 1 }
+
+  points = @pending.last_items(size)
+  inner = points[margin..size - margin]
+  is_straight = @is_calm(points, trend.fit_along(points, before))
+  fitted = if is_straight {
+    trend.fit_along(inner, before)
+  } else {
+    trend.fit_curve(inner, @noise())
+  }
+
+  Lull { start: @count - size, end: @count, trend: fitted, is_straight }
 }
 
 // Whether a lull is too straight, for so long and so far from the baseline, to be part of a peak.
 fn Scout.is_plain_shift(self, lull: Lull, before: Trend) -> Bool {
-  if lull.end - lull.start < straight_calm { return false }
+  if not lull.is_straight or lull.end - lull.start < straight_calm { return false }
   points = @between(lull.start, lull.end)
   before.height(points[0]).abs() >= 30.0 * @noise()
     or before.height(points[straight_calm - 1]).abs() >= 100.0 * @noise()
@@ -293,8 +349,7 @@ fn Scout.find_long_calm(self, length: Int) -> Int? {
   // If a short excursion is all one curve, the drift only bent.
   if length < long_calm {
     if length < bend_span or @pending.size > lag + long_calm { return none }
-    if not @is_calm(@pending, trend.fit_curve(@pending, @noise())) { return none }
-    return @pending.size
+    return if @is_curve(@pending.size) { @pending.size } else { none }
   }
 
   window = @pending.last_items(long_calm)
@@ -305,10 +360,10 @@ fn Scout.find_long_calm(self, length: Int) -> Int? {
   if settled.bend == 0.0 { long_calm - margin } else { long_calm / 2 }
 }
 
-// Whether the latest `size` points lie on a line.
-fn Scout.is_line(self, size: Int) -> Bool {
+// Whether the latest `size` points lie on a line or a parabola.
+fn Scout.is_curve(self, size: Int) -> Bool {
   points = @pending.last_items(size)
-  @is_calm(points, trend.fit(points))
+  @is_calm(points, trend.fit_curve(points, @noise()))
 }
 
 fn Scout.is_calm(self, points: [Point], fitted: Trend) -> Bool {

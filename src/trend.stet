@@ -50,6 +50,13 @@ pub fn fit(points: [Point], bend: F64 = 0.0) -> Trend {
   Trend { center, level: guess.level + total / F64(points.size), slope: moment / spread, bend }
 }
 
+// Fits a curve that may bend the way that `drift` does there, and up to twice as much.
+pub fn fit_along(points: [Point], drift: Trend) -> Trend {
+  most = 2.0 * drift.bend_at(F64(points[0].number))
+  if most == 0.0 { return fit(points) }
+  fit(points, fit_curve(points, 0.0).bend.clamp(min(most, 0.0), max(most, 0.0)))
+}
+
 // Fits the bend too, and the twist if it `may_twist`, unless noise could explain them.
 pub fn fit_curve(points: [Point], noise: F64, may_twist: Bool = false) -> Trend {
   straight = fit(points)

@@ -41,3 +41,12 @@ test "scatter is a standard deviation" {
   points = points_of([0, 1, 2, 3], x => if 0.0 < x < 3.0 { -1.0 } else { 1.0 })
   expect is_near(fit(points).scatter(points), F64(2).sqrt())
 }
+
+test "a fit along a drift bends only its way, and at most twice as much" {
+  points = points_of(List.filled_by(16, at => at), x => 0.5 * x * x)
+  (bend, wanted) = each((0.4, 0.5), (0.1, 0.2), (0.0, 0.0), (-0.4, 0.0))
+  expect is_near(
+    fit_along(points, Trend { center: 0.0, level: 0.0, slope: 0.0, bend }).bend,
+    wanted,
+  )
+}
