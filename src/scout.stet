@@ -17,6 +17,7 @@ const straight_calm = 40  // how many establish a different one, after a plain s
 const long_calm = 96      // and how many establish any
 const margin = 3          // how many at each end of a calm may still be the foot of a peak
 const lulls_kept = 5
+const longest_tail = 100.0  // the most points that a tail would take to end, at its present slope
 
 // A calm in an excursion, from point `start` until `end`. It may be a new baseline, or only the
 // flank or the tail of a broad peak. If the signal leaves it and then comes back to it, it was
@@ -27,6 +28,14 @@ data Lull {
   trend: Trend,
   is_straight: Bool,  // apart from the bend that the drift already had
   reach: F64 = 0.0,   // the farthest that the signal has been from it since
+}
+
+// Whether it's above the old baseline and on its way back, as a tail is. Another peak may ride on
+// one.
+fn Lull.is_fading(self, before: Trend) -> Bool {
+  gap = @trend.level - before.level_at(@trend.center)
+  turn = @trend.slope - before.slope_at(@trend.center)
+  0.0 < gap < -longest_tail * turn
 }
 
 // A time when the signal is away from its baseline.
@@ -258,7 +267,7 @@ fn Scout.find_return(self, before: Trend, excursion: Excursion) -> Calm? {
   joined = Calm { size: short_calm - margin, footing: :steady }
   newest = @pending[@pending.size - 1]
   for lull in reverse excursion.lulls {
-    if lull.reach < stretch.least_height(@noise()) { continue }
+    if lull.reach < stretch.least_height(@noise()) or lull.is_fading(before) { continue }
 
     // A lull's own bend may be a peak's, so it isn't carried forward.
     (start, end) = (lull.start + margin, lull.end - margin)
@@ -294,7 +303,7 @@ fn Scout.rejoin(self, before: Trend, from: Int, reach: F64) -> Calm? {
   }
 
   // A gap that's closing is a tail. Any other is a step, however small beside the peaks.
-  tail = if gap * turn < 0.0 { 100.0 * turn.abs() } else { 0.0 }
+  tail = if gap * turn < 0.0 { longest_tail * turn.abs() } else { 0.0 }
   step = gap.abs() - gap_error - 0.2 * @noise() * age - tail
   Calm {
     size: short_calm - margin,

@@ -172,6 +172,13 @@ test "a tail is part of its peak, and not a new baseline" {
   expect reports.all(report => (F64(report.cluster.area) / bumps[0].area() - 1.0).abs() <= 0.03)
 }
 
+test "a broad peak isn't lost when a narrow one rides on its tail" {
+  broad = Bump { at: 2500.0, height: each(50.0, 450.0), width: 340.0 }
+  rider = Bump { at: each(2900.0, 3000.0), height: 160.0, width: 60.0 }
+  samples = Recipe { size: 6000, bumps: [broad, rider], seed: each(0..8) }.flat()
+  expect peaks_of(track(samples, lab_width)).size == 2
+}
+
 // Returns a peak at `first`, and another every `gap` until `last`.
 fn lab_peaks(first: F64, gap: F64, last: F64) -> List<Bump> {
   var bumps = List<Bump>()
