@@ -13,7 +13,7 @@ pub const options: listener.Options = listener.Options {
   idle_timeout: 10m,  // An instrument is silent while it prepares the next injection.
   shutdown_timeout: 4s,
   files_per_connection: 0,
-  memory_per_connection: 32 << 20,
+  memory_per_connection: 40 << 20,
   limits: tasks.Limits { cpu: :per_slice(10s), memory: 64 << 20 },
 }
 

@@ -77,12 +77,22 @@ fn main() {
     check("many clients", tally, Tally { peaks: 200, saturated: 100, samples: 11_200 })
   }
 
-  // This has the most clusters that can be held at once, which takes the most memory.
+  // This has the most clusters that can be held at once.
   comb = "signal{" 100 0".repeat(10_000)}\n".repeat(15)
   check("a signal that never settles", converse(port, "{start}{quiet}{comb}{quiet}end\n"), Tally {
     peaks: 150_000,
     saturated: 150_000,
     samples: 300_200,
+  })
+
+  // After a step, each of them has a baseline of its own, which takes the most memory.
+  teeth = "signal{" 100 0".repeat(100)}\n".repeat(1249)
+  lower = "signal{" -500".repeat(100)}\n"
+  stepped = "{start}{quiet}{teeth}{lower}end\n"
+  check("the longest shift", converse(port, stepped), Tally {
+    peaks: 124_900,
+    saturated: 124_900,
+    samples: 250_000,
   })
 
   table = List.filled_by(1000, number => "expect 0 9999 {number.zero_pad(200)}\n").join("")
