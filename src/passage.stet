@@ -2,6 +2,9 @@
 import ./relief { Footprint, Relief }
 import ./trend { Point, Trend }
 
+// Up to this many points, an excursion is too short to hold a broad peak.
+const short_way = 56.0
+
 // How well the baseline under some peaks is known.
 pub type Footing =
   | steady     // The signal returned to the baseline that it left.
@@ -58,14 +61,15 @@ pub fn bridge(
   passages
 }
 
-// Returns none unless the drift was already bending, and didn't then bend the other way. The feet
-// of a broad peak bend up while it turns the drift down, so over a long way the turn must agree.
+// Returns none unless the drift was already bending, and didn't then bend the other way. A broad
+// peak's feet bend up on both sides though its slope turns down between them, so over a long way
+// the turn has to agree with the bends.
 fn bend_between(before: Trend?, left: F64, after: Trend?, right: F64) -> F64? {
   (first, second) = (try before, try after)
   (early, late) = (first.bend_at(left), second.bend_at(right))
   mean = (second.slope_at(right) - first.slope_at(left)) / (2.0 * (right - left))
   if early == 0.0 or early * late < 0.0 { return none }
-  if early * mean <= 0.0 and right - left > 56.0 { return none }
+  if early * mean <= 0.0 and right - left > short_way { return none }
   mean.clamp(min(early, late), max(early, late))
 }
 

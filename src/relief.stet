@@ -22,8 +22,8 @@ pub data Relief {
 // Returns them in order.
 pub fn Relief.find_footprints(self) -> List<Footprint> {
   least = least_height(@noise)
-  level = @without_corner()
-  var sizes = level.sizes()
+  flat = @without_corner()
+  var sizes = flat.sizes()
 
   // The ceiling hides a peak's top, which must not then pass for a ledge.
   for at in 1..sizes.size - 1 {
@@ -32,7 +32,7 @@ pub fn Relief.find_footprints(self) -> List<Footprint> {
 
   last = sizes.find_last_where(size => size >= least) else return []
   (some(drift_in), some(drift_out)) =
-    (level.drift_in, level.drift_out) else return [Footprint { start: 0, end: sizes.size - 1 }]
+    (flat.drift_in, flat.drift_out) else return [Footprint { start: 0, end: sizes.size - 1 }]
 
   var footprints = List<Footprint>(), free = 0
   while sizes[free..].find_where(size => size >= least) is some(offset) {
@@ -43,8 +43,8 @@ pub fn Relief.find_footprints(self) -> List<Footprint> {
 
     // A shift under a peak hides the bottom of one flank from `sizes`.
     tallest = sizes[start..end + 1].max() else panic("a peak has a point")
-    left = level.heights[max(free, 1)..start + 2].reversed()
-    right = level.heights[end - 1..sizes.size - 1]
+    left = flat.heights[max(free, 1)..start + 2].reversed()
+    right = flat.heights[end - 1..sizes.size - 1]
     start -= @descend(left, max(drift_in, drift_out), tallest)
     end += @descend(right, -min(drift_in, drift_out), tallest)
 

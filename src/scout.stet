@@ -8,15 +8,15 @@ import ./passage { Footing, Passage }
 import ./stretch
 import ./trend { Point, Trend }
 
-const memory = 64         // how many quiet points the baseline is fitted to
-const lag = 16            // how long a point waits to join them, in case it's the foot of a peak
-const bend_span = 32      // the shortest span that shows a bend well enough to carry it forward
-const twist_span = 48     // and a twist
-const short_calm = 16     // how many points confirm a return to the same baseline
-const straight_calm = 40  // how many establish a different one, after a plain step or corner
-const long_calm = 96      // and how many establish any
-const margin = 3          // how many at each end of a calm may still be the foot of a peak
-const lulls_kept = 5
+const memory = 64           // how many quiet points the baseline is fitted to
+const lag = 16              // how long a point waits to join them, in case it's the foot of a peak
+const bend_span = 32        // the shortest span that shows a bend well enough to carry it forward
+const twist_span = 48       // and a twist
+const short_calm = 16       // how many points confirm a return to the same baseline
+const straight_calm = 40    // how many establish a different one, after a plain step or corner
+const long_calm = 96        // and how many establish any
+const margin = 3            // how many at each end of a calm may still be the foot of a peak
+const lulls_kept = 5        // a broad peak can put several between a baseline and the return to it
 const longest_tail = 100.0  // the most points that a tail would take to end, at its present slope
 
 // A calm in an excursion, from point `start` until `end`. It may be a new baseline, or only the
@@ -182,6 +182,7 @@ fn Scout.leave(edit self, baseline: Trend, point: Point) -> Passage {
   passage.quiet(@pending[0].number, baseline)
 }
 
+// Ends an excursion, which began by leaving the baseline `left`.
 fn Scout.settle(edit self, left: Trend?, calm: Calm) -> List<Passage> {
   var passages = List<Passage>(), before = left
   if calm.lull is some(lull) {
