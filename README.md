@@ -52,20 +52,44 @@ The server sends one JSON object to a line. Read them while you send.
 | `type` | When, and what it has |
 |-|-|
 | `ready` | After `run`. |
-| `cluster` | A group of touching peaks, or a single one. As many `peak` lines follow as its `peaks` says. Its `area` is the sum of its samples' heights above a straight line from `baseline_start` to `baseline_end`, in counts; divide by RATE for count-seconds. `noise` is the standard deviation of the signal when it's averaged over a fifth of WIDTH. |
+| `cluster` | A group of touching peaks, or a single one. As many `peak` lines follow as its `peaks` says. Its `area` is the sum of its samples' heights above a straight line from `baseline_start` to `baseline_end`, in counts; divide by RATE for count-seconds. On a curved baseline, that line has the same area under it as the curve. `noise` is the standard deviation of the signal when it's averaged over a fifth of WIDTH. |
 | `peak` | Its `time` and `height` at the apex, its `start`, `end` and `area`, and whether it's `saturated`. `names` has every name that fits, and `identity` is `unknown`, `named` or `ambiguous` for none, one or several. |
 | `done` | After `end` and the last peaks, with the number of `samples`. |
 | `error` | With a `reason`, after a bad line, ten minutes of silence or a shutdown. The connection then closes. |
 
 A cluster's `footing` says how far to trust its areas:
-- `steady`: the signal came back to the baseline that it left.
-- `shifted`: the baseline had stepped or turned, so its course under the peaks is a guess.
+- `steady`: the signal came back to the baseline that it left, or too near it to matter.
+- `shifted`: the baseline stepped or turned under the cluster or close beside it, or was lost for a
+  while, so its course under the peaks is a guess.
 - `cut_short`: the baseline wasn't seen on both sides, as at either end of a run. Part of a peak may
   be missing, and drift may have passed for one.
 
 For good results, sample at least five times in a WIDTH, and leave four WIDTHs of baseline at each
 end of a run. Peaks may be up to about six times WIDTH. A broader one may be taken for drift, so
-it's measured low or missed. Drift that curves sharply under crowded peaks can add to their areas.
+it's measured low or missed. So may a very low, broad peak that another rides on, or a top that's
+flat for more than four WIDTHs below the ceiling. A tail that takes more than about 1.5 WIDTHs to
+fall to a third is measured a few percent low, or more if it's much longer.
+
+## A moving baseline
+
+Within these limits, drift, steps and corners aren't reported as peaks. A peak with four WIDTHs of
+clear baseline on each side has its area within 3%, and arrives within twenty WIDTHs of its end.
+That's for peaks well above the noise. On a sharp curve, one that's only 200 times the `noise` high
+can be out by 7%.
+
+| Limit | What you get beyond it |
+|-|-|
+| A step or a corner is at least **four WIDTHs** from a cluster's `start` and `end`. | The cluster is marked `shifted`, unless the change is too small to move its area by more than about 3%. Its area is a guess, and it may wait for the next cluster to end. A change under it may also move a peak's time, or divide a peak in two. |
+| Steps and corners are at least **twelve WIDTHs** apart, or twenty if they move the baseline by less than 30 times the `noise`. | A rise and then a fall may be reported as a peak, and nearby clusters may be late. |
+| They're at least four WIDTHs from either end of the run. | One may be reported as a peak, marked `cut_short`. |
+| From one WIDTH to the next, the drift's rise per WIDTH changes by at most **80 times the `noise`**, which is 40 counts on a clean signal. Its shape changes over **25 WIDTHs** or more, as a time constant. | Up to about twice as sharp, or twice as fast, results are nearly always still right. Past that, areas can be out by more than 3%, even if they're marked `steady`. Far past it, the baseline is lost: clusters come late, marked `shifted` or `cut_short`, and peaks may be false or missed. |
+
+For example, with a WIDTH of 6 s, a bleed of 30,000 × e^((t − 1800)/220) reaches about half of that
+limit at 1800 s, and a gradient of 20,000 / (1 + e^((900 − t)/150)) is well inside it.
+
+A step or a corner on a drift that's also curving is the hardest case. In made-up runs of that kind,
+about one in a hundred had a fault, most often a false peak. For either alone, fewer than one in a
+thousand had any fault.
 
 ## What's proved
 
@@ -82,8 +106,9 @@ For any signal, wherever the baseline is judged to be:
 
 - Estimating noise and baseline, finding peaks, valleys and apexes, each peak's share of its
   cluster's area, and how soon it's reported. The tests use made-up signals with known peaks, on
-  straight and curved drift, where areas come within 2 or 3% for peaks well above the noise. No real
-  detector's data has been tried.
+  straight and curved drift and with steps and corners drawn at random, where areas come within 2 or
+  3% for peaks well above the noise. All of "A moving baseline" is tested or measured, and none of
+  it is proved. No real detector's data has been tried.
 - Parsing commands, turning sample numbers into times, and writing each result to the client.
 - That a run's results don't depend on how it's split into lines, or on other clients.
 
