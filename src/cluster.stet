@@ -8,6 +8,8 @@ pub data Baseline { from: Count, to: Count }
 // Returns the level under sample `at` of `size`, to the nearest count.
 pub fn Baseline.level(self, at: Int, size: Int) -> Count {
   require 0 <= at < size
+  claim if size == 1 { result == @from }
+  claim 2 * ((result - @from) * (size - 1) - (@to - @from) * at).abs() <= size - 1
 
   if size == 1 { return @from }
   @from + ((@to - @from).mul_div(at, size - 1, :half_even) else panic("at is less than size"))
@@ -55,6 +57,25 @@ pub spec fn is_flag_right(peak: Peak, samples: [Count], first: Int, ceiling: Int
       == any at in peak.start - first..peak.end - first + 1 { samples[at] >= ceiling }
 }
 
+// Whether the peak has its own height and area, and no part of a neighbor's. `heights` begin at
+// number `first`. Of the sample at a valley, the earlier peak has half, rounded toward zero, and
+// the later one has the rest.
+pub spec fn has_own_size(
+  peak: Peak,
+  heights: [Int],
+  first: Int,
+  is_first: Bool,
+  is_last: Bool,
+) -> Bool {
+  (start, apex, end) = (peak.start - first, peak.apex - first, peak.end - first)
+  if not (0 <= start <= apex <= end < heights.size) { return false }
+
+  to_earlier = if is_first { 0 } else { heights[start] / 2 }
+  to_later = if is_last { 0 } else { heights[end] - heights[end] / 2 }
+  peak.height == heights[apex]
+    and peak.area == heights[start..end + 1].sum() - to_earlier - to_later
+}
+
 // Measures a cluster whose samples begin at number `first`.
 pub fn divide(
   samples: [Count],
@@ -70,6 +91,18 @@ pub fn divide(
   }
 
   claim every peak in result.peaks { is_flag_right(peak, samples, first, ceiling) }
+  claim every index, peak in result.peaks {
+    has_own_size(peak, baseline.heights(samples), first, index == 0, index == result.peaks.size - 1)
+  }
+
+  // Where nothing dips below the baseline, no peak gets more than its own samples hold, or less
+  // than those that it doesn't share.
+  claim if baseline.heights(samples).all(height => height >= 0) {
+    every peak in result.peaks {
+      own = baseline.heights(samples)[peak.start - first..peak.end - first + 1]
+      own.sum() - own[0] - own[own.size - 1] <= peak.area <= own.sum()
+    }
+  }
 
   heights = baseline.heights(samples)
   var peaks = List<Peak>()
@@ -91,6 +124,14 @@ pub fn divide(
       every at in 0..start + 1 {
         if samples[at] >= ceiling { has_flag(peaks, first + at) }
       }
+    }
+
+    invariant if index < outline.apexes.size {
+      taken == if index == 0 { 0 } else { heights[start] / 2 }
+    }
+
+    invariant every at, peak in peaks {
+      has_own_size(peak, heights, first, at == 0, at == outline.valleys.size)
     }
 
     is_last = index == outline.valleys.size

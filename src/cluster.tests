@@ -17,6 +17,12 @@ test "neighbors share their valley's sample, and its odd count isn't lost" {
   expect cluster.peaks.map(peak => (peak.start, peak.end, peak.area)) == [(0, 2, 23), (2, 4, 24)]
 }
 
+test "a peak between two others shares both of its valleys, even one below the baseline" {
+  outline = Outline { apexes: [1, 3, 5], valleys: [2, 4] }
+  cluster = divide([11, 30, 15, 50, 7, 90, 12], 0, flat, outline, 99)
+  expect cluster.peaks.map(peak => (peak.height, peak.area)) == [(20, 23), (40, 42), (80, 80)]
+}
+
 test "only the peaks that reach the ceiling are flagged" {
   outline = Outline { apexes: [1, 3, 5], valleys: [2, 4] }
   cluster = divide([11, 99, 15, 98, 15, 100, 11], 0, flat, outline, 99)
