@@ -5,20 +5,33 @@ import ./method { Count }
 // A straight line under some samples, given by its levels at the first and the last of them.
 pub data Baseline { from: Count, to: Count }
 
-// Returns the level under sample `at` of `size`, to the nearest count.
+// The level under sample `at` of `size`, to the nearest count. A tie goes to the even rise.
+pub spec fn level_under(baseline: Baseline, at: Int, size: Int) -> Int {
+  if size <= 1 { return baseline.from }
+  rise = (baseline.to - baseline.from) * at
+  (whole, rest) = (rise.floor_div(size - 1), rise.floor_mod(size - 1))
+  rounds_up = 2 * rest > size - 1 or (2 * rest == size - 1 and whole % 2 != 0)
+  baseline.from + whole + if rounds_up { 1 } else { 0 }
+}
+
+// How far each sample is above the baseline.
+pub spec fn heights_above(baseline: Baseline, samples: [Count]) -> [Int] {
+  range_list(0, samples.size).map(at => samples[at] - level_under(baseline, at, samples.size))
+}
+
 pub fn Baseline.level(self, at: Int, size: Int) -> Count {
   require 0 <= at < size
-  claim if size == 1 { result == @from }
+  claim result == level_under(self, at, size)
+
+  // It's never more than half a count from the true line.
   claim 2 * ((result - @from) * (size - 1) - (@to - @from) * at).abs() <= size - 1
 
   if size == 1 { return @from }
   @from + ((@to - @from).mul_div(at, size - 1, :half_even) else panic("at is less than size"))
 }
 
-// Returns how far each sample is above the baseline.
 pub fn Baseline.heights(self, samples: [Count]) -> List<Int> {
-  claim result.size == samples.size
-  claim every at, height in result { height == samples[at] - @level(at, samples.size) }
+  claim result == heights_above(self, samples)
 
   List.filled_by(samples.size, at => samples[at] - @level(at, samples.size))
 }
@@ -76,6 +89,15 @@ pub spec fn has_own_size(
     and peak.area == heights[start..end + 1].sum() - to_earlier - to_later
 }
 
+// Whether the cluster's area, and each peak's height and area, are those of these samples.
+pub spec fn is_measured_from(found: Cluster, samples: [Count]) -> Bool {
+  opaque
+  heights = heights_above(found.baseline, samples)
+  found.area == heights.sum() and every index, peak in found.peaks {
+    has_own_size(peak, heights, found.start, index == 0, index == found.peaks.size - 1)
+  }
+}
+
 // Measures a cluster whose samples begin at number `first`.
 pub fn divide(
   samples: [Count],
@@ -85,21 +107,18 @@ pub fn divide(
   ceiling: Count,
 ) -> Cluster {
   claim result.start == first and result.end == first + samples.size - 1
-  claim result.baseline == baseline and result.area == baseline.heights(samples).sum()
+  claim result.baseline == baseline and is_measured_from(result, samples)
   claim every at, sample in samples {
     if sample >= ceiling { has_flag(result.peaks, first + at) }
   }
 
   claim every peak in result.peaks { is_flag_right(peak, samples, first, ceiling) }
-  claim every index, peak in result.peaks {
-    has_own_size(peak, baseline.heights(samples), first, index == 0, index == result.peaks.size - 1)
-  }
 
   // Where nothing dips below the baseline, no peak gets more than its own samples hold, or less
   // than those that it doesn't share.
-  claim if baseline.heights(samples).all(height => height >= 0) {
+  claim if heights_above(baseline, samples).all(height => height >= 0) {
     every peak in result.peaks {
-      own = baseline.heights(samples)[peak.start - first..peak.end - first + 1]
+      own = heights_above(baseline, samples)[peak.start - first..peak.end - first + 1]
       own.sum() - own[0] - own[own.size - 1] <= peak.area <= own.sum()
     }
   }

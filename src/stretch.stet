@@ -1,5 +1,5 @@
 // Finds the clusters in a stretch of signal, once its baseline and noise are known.
-import ./cluster { Baseline, Cluster, has_flag, is_flag_right }
+import ./cluster { Baseline, Cluster, has_flag, is_flag_right, is_measured_from }
 import ./method { Count, Method, max_count }
 import ./outline
 
@@ -9,6 +9,7 @@ pub fn least_height(noise: F64) -> F64 { 8.0 * noise }
 // Whether the clusters account truly for these samples, which begin at number `first`.
 pub spec fn accounts_for(clusters: [Cluster], samples: [Count], first: Int, ceiling: Int) -> Bool {
   is_in_order(clusters, first, first + samples.size)
+    and are_sizes_right(clusters, samples, first)
     and are_flags_right(clusters, samples, first, ceiling)
     and every at, sample in samples {
       if sample >= ceiling { is_flagged(clusters, first + at) }
@@ -19,6 +20,14 @@ pub spec fn accounts_for(clusters: [Cluster], samples: [Count], first: Int, ceil
 pub spec fn is_in_order(clusters: [Cluster], from: Int, to: Int) -> Bool {
   (every cluster in clusters { from <= cluster.start and cluster.end < to })
     and every at in 1..clusters.size { clusters[at - 1].end < clusters[at].start }
+}
+
+// Whether each cluster was measured from its own samples.
+pub spec fn are_sizes_right(clusters: [Cluster], samples: [Count], first: Int) -> Bool {
+  every cluster in clusters {
+    (start, end) = (cluster.start - first, cluster.end - first)
+    0 <= start <= end < samples.size and is_measured_from(cluster, samples[start..end + 1])
+  }
 }
 
 pub spec fn are_flags_right(
@@ -56,6 +65,7 @@ pub fn find_clusters(
   var start = 0
   while start < samples.size {
     invariant 0 <= start <= samples.size and is_in_order(clusters, first, first + start)
+    invariant are_sizes_right(clusters, samples, first)
     invariant are_flags_right(clusters, samples, first, method.ceiling)
     invariant every at in 0..start {
       if samples[at] >= method.ceiling { is_flagged(clusters, first + at) }
