@@ -25,14 +25,30 @@ pub data Method {
 // width of any but the narrowest peaks, so that the search needn't know the rate.
 pub fn Method.bunch_size(self) -> Size { max(@width / 5, 1) }
 
-// Returns when a sample was taken, to the nearest millisecond. The first is at 0.
+// Whether `time` is when a sample was taken, to the nearest millisecond, with a tie going to the
+// later one. The first sample is at 0. Times and rates are both counted in thousandths.
+pub spec fn is_time_of(time: Time, sample_number: Int, rate: Rate) -> Bool {
+  -rate.units < 2 * (time.units * rate.units - 1_000_000 * sample_number) <= rate.units
+}
+
+// A later sample always has a later time, so a time stands for just one sample.
+pub proof fn times_keep_order(a: Time, a_number: Int, b: Time, b_number: Int, rate: Rate) {
+  require is_time_of(a, a_number, rate), is_time_of(b, b_number, rate)
+  claim (a < b) == (a_number < b_number)
+  claim (a == b) == (a_number == b_number)
+}
+
 pub fn Method.time_of(self, sample_number: Int) -> Time {
+  claim is_time_of(result, sample_number, @rate)
+
   milliseconds = sample_number.mul_div(1_000_000, @rate.units, :half_up)
     else panic("a run has fewer than nine trillion samples")
   Seconds.units(milliseconds)
 }
 
 expect Method { rate: 3, ceiling: 0, width: 5 }.time_of(200) == 66.667
+expect Method { rate: 400, ceiling: 0, width: 5 }.time_of(1) == 0.003
+expect Method { rate: 0.001, ceiling: 0, width: 5 }.time_of(9_000_000_000) == 9_000_000_000_000
 
 // Returns the nearest whole number of samples, or none if that isn't a Width.
 pub fn width_in_samples(width: Seconds, rate: Rate) -> Width? {

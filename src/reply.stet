@@ -1,7 +1,7 @@
 // What the server sends: one JSON object on each line, whose "type" says which case it is.
 import json { Json }
 import ./cluster { Cluster, Peak }
-import ./method { Count, Method, Time }
+import ./method { Count, Method, Time, is_time_of }
 import ./names { Identity, Name, Table, fits }
 import ./passage { Footing }
 
@@ -39,6 +39,16 @@ pub fn Reply.line(self) -> Text { "{json.encode(self)}\n" }
 
 pub fn error(reason: Str) -> Reply { :error(Problem { reason }) }
 
+// Whether the report gives the cluster's own times, baseline and area, and counts its peaks.
+pub spec fn is_cluster_report(report: ClusterReport, found: Cluster, method: Method) -> Bool {
+  is_time_of(report.start, found.start, method.rate)
+    and is_time_of(report.end, found.end, method.rate)
+    and report.baseline_start == found.baseline.from
+    and report.baseline_end == found.baseline.to
+    and report.area == found.area
+    and report.peaks == found.peaks.size
+}
+
 pub fn describe_cluster(
   found: Cluster,
   noise: F64,
@@ -46,6 +56,7 @@ pub fn describe_cluster(
   method: Method,
 ) -> ClusterReport {
   claim result.area == found.peaks.sum(peak => peak.area) and result.peaks == found.peaks.size
+  claim is_cluster_report(result, found, method) and result.footing == footing
 
   ClusterReport {
     start: method.time_of(found.start),
@@ -59,12 +70,22 @@ pub fn describe_cluster(
   }
 }
 
+// Whether the report gives the peak's own times, size and flag, and just the names that fit it.
+pub spec fn is_peak_report(report: PeakReport, peak: Peak, method: Method, table: Table) -> Bool {
+  is_time_of(report.time, peak.apex, method.rate)
+    and is_time_of(report.start, peak.start, method.rate)
+    and is_time_of(report.end, peak.end, method.rate)
+    and report.height == peak.height
+    and report.area == peak.area
+    and report.saturated == peak.is_saturated
+    and report.names
+      == table.entries.filter(entry => fits(entry, report.time)).map(entry => entry.name)
+    and (report.identity is :unknown) == report.names.is_empty()
+    and (report.identity is :ambiguous) == (report.names.size >= 2)
+}
+
 pub fn describe_peak(peak: Peak, method: Method, table: Table) -> PeakReport {
-  claim result.area == peak.area and result.saturated == peak.is_saturated
-  claim result.names
-    == table.entries.filter(entry => fits(entry, result.time)).map(entry => entry.name)
-  claim (result.identity is :unknown) == result.names.is_empty()
-  claim (result.identity is :ambiguous) == (result.names.size >= 2)
+  claim is_peak_report(result, peak, method, table)
 
   // Nobody is told that a peak is one substance when it could be another.
   claim if result.identity is :named {
