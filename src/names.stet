@@ -20,6 +20,10 @@ pub fn Table.new() -> Table { Table {} }
 
 pub fn Table.add(edit self, take entry: Expected) {
   claim if succeeds { @entries == old @entries + [old entry] }
+  claim if fails { @entries == old @entries }
+  claim fails
+    == (old @entries.size >= max_entries
+      or (old @entries).any(listed => listed.name == (old entry).name))
 
   if @entries.any(listed => listed.name == entry.name) { fail TableError.repeated }
   if @entries.size >= max_entries { fail TableError.full }
