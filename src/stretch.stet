@@ -45,6 +45,18 @@ pub spec fn is_flagged(clusters: [Cluster], at: Int) -> Bool {
   any cluster in clusters { has_flag(cluster.peaks, at) }
 }
 
+// The accounts of a run so far and of its next stretch make an account of both.
+pub proof fn accounts_join(
+  earlier: [Cluster],
+  past: [Count],
+  later: [Cluster],
+  next: [Count],
+  ceiling: Int,
+) {
+  require accounts_for(earlier, past, 0, ceiling), accounts_for(later, next, past.size, ceiling)
+  claim accounts_for(earlier + later, past + next, 0, ceiling)
+}
+
 // A cluster lasts from where the smoothed signal leaves the baseline until it's back. One that hit
 // the ceiling is kept however low it is, since its true height is unknown. `floor` has the
 // baseline's level at each sample, and a cluster is measured from a straight line along it.

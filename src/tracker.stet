@@ -12,16 +12,31 @@ const max_held = 250_000
 // The clusters that have just come to an end, which is usually none, and the footing of each.
 pub data Findings { clusters: List<Cluster> = [], footings: List<Footing> = [], noise: F64 = 0.0 }
 
+// `signal` is every sample of the run so far, and `found` is every cluster that's been handed out.
 pub type Tracker {
   pub readonly method: Method,
+  pub readonly signal: ProofOnly<List<Count>> = proof_only([]),
+  pub readonly found: ProofOnly<List<Cluster>> = proof_only([]),
   held: List<Count> = [],
   first: Int = 0,  // the number of held[0]
   scout: Scout = Scout(),
 }
+  // Each sample of the run is either still held or accounted for by what's been handed out.
+  claim 0 <= @first <= @signal.size
+    and @held == @signal[@first..]
+    and accounts_for(@found, @signal[..@first], 0, @method.ceiling)
 
-pub fn Tracker.new(method: Method) -> Tracker { Tracker { method } }
+pub fn Tracker.new(method: Method) -> Tracker {
+  claim result.method == method and result.signal == [] and result.found == []
 
-pub fn Tracker.sample_count(self) -> Int { @first + @held.size }
+  Tracker { method }
+}
+
+pub fn Tracker.sample_count(self) -> Int {
+  claim result == @signal.size
+
+  @first + @held.size
+}
 
 // Whether each of these samples is either still held or accounted for by the findings.
 spec fn Tracker.has_kept_track(self, samples: [Count], first: Int, findings: Findings) -> Bool {
@@ -34,7 +49,9 @@ spec fn Tracker.has_kept_track(self, samples: [Count], first: Int, findings: Fin
 pub fn Tracker.push(edit self, sample: Count) -> Findings {
   claim @method == old @method
   claim @has_kept_track(old @held + [sample], old @first, result)
+  claim @signal == old @signal + [sample] and @found == old @found + result.clusters
 
+  @signal = proof_only(@signal + [sample])
   @held.push(sample)
   if @held.size % @method.bunch_size() != 0 { return Findings {} }
 
@@ -49,6 +66,8 @@ pub fn Tracker.push(edit self, sample: Count) -> Findings {
 pub fn Tracker.flush(edit self) -> Findings {
   claim @method == old @method and @held.is_empty()
   claim @has_kept_track(old @held, old @first, result)
+  claim @signal == old @signal and @found == old @found + result.clusters
+  claim accounts_for(@found, @signal, 0, @method.ceiling)
 
   if @held.is_empty() { return Findings {} }
   unfinished = @held.last_items(@held.size % @method.bunch_size())
@@ -60,6 +79,7 @@ pub fn Tracker.flush(edit self) -> Findings {
 fn Tracker.release(edit self, size: Int, over: [Passage]) -> Findings {
   claim @method == old @method and @first == old @first + size
   claim @has_kept_track(old @held, old @first, result)
+  claim @signal == old @signal and @found == old @found + result.clusters
 
   samples = @held[..size]
   var clusters = List<Cluster>()
@@ -68,6 +88,9 @@ fn Tracker.release(edit self, size: Int, over: [Passage]) -> Findings {
   }
 
   footings = clusters.map(found => @footing_at(found.peaks[0].apex - @first, over))
+  proof stretch.accounts_join(@found, @signal[..@first], clusters, samples, @method.ceiling)
+  prove @signal[..@first] + samples == @signal[..@first + size]
+  @found = proof_only(@found + clusters)
   @held.remove_range(0, size)
   @first += size
   Findings { clusters, footings, noise: @scout.noise() }
