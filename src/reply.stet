@@ -35,7 +35,16 @@ pub data PeakReport {
 pub data Summary { samples: Int }
 pub data Problem { reason: Text }
 
-pub fn Reply.line(self) -> Text { "{json.encode(self)}\n" }
+// Whether the bytes are one line of JSON, which means the reply to any reader.
+pub spec fn is_line_of(bytes: [u8], reply: Reply) -> Bool {
+  bytes.last() == '\n' and json.spells(bytes[..bytes.size - 1], reply)
+}
+
+pub fn Reply.line(self) -> Text {
+  claim is_line_of(result.bytes, self)
+
+  "{json.encode(self)}\n"
+}
 
 pub fn error(reason: Str) -> Reply { :error(Problem { reason }) }
 

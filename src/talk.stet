@@ -3,9 +3,10 @@ import net
 import tasks
 import server/listener
 import ./command { Command, Refusal }
-import ./names { Table }
-import ./reply { Reply, Summary }
-import ./tracker { Findings, Tracker }
+import ./names
+import ./reply { Summary }
+import ./run { Run }
+import ./transcript { Transcript, notify }
 
 const max_line_size = 64 << 10
 
@@ -17,9 +18,16 @@ pub const options: listener.Options = listener.Options {
   limits: tasks.Limits { cpu: :per_slice(10s), memory: 64 << 20 },
 }
 
-type Run { tracker: Tracker, table: Table = Table() }
-
 pub fn handle_connection(edit connection: listener.Connection) {
+  // A result can only be sent through a transcript, and only a run has one.
+  claim never uses network except [
+    listener.Connection.read_line,
+    listener.Connection.flush,
+    Transcript.send,
+    notify,
+  ]
+  claim never uses Transcript.send except [Run.add_samples, Run.flush]
+
   var current: Run? = none
   loop {
     connection.mark_idle()
@@ -31,7 +39,7 @@ pub fn handle_connection(edit connection: listener.Connection) {
     // A refused line closes the connection, since skipping samples would shift every later time.
     obey(edit connection, edit current, command.parse(line)) catch Refusal(refusal) {
       salvage(edit connection, edit current)
-      return connection.send(reply.error(refusal.reason).line())
+      return notify(edit connection, reply.error(refusal.reason))
     }
   }
 }
@@ -40,11 +48,10 @@ pub fn handle_connection(edit connection: listener.Connection) {
 // can't count on running it again.
 fn salvage(edit connection: listener.Connection, edit current: Run?) {
   edit run = current else return
-  findings = run.tracker.flush()
 
   // A shutdown has canceled this task by now.
   as_cleanup(() => {
-    report(edit connection, findings, run)
+    run.flush(edit connection)
     connection.flush()
   })
 
@@ -55,8 +62,8 @@ fn obey(edit connection: listener.Connection, edit current: Run?, order: Command
   match order {
     :run(method) => {
       if current is not none { fail Refusal { reason: "a run is already in progress" } }
-      current = Run { tracker: Tracker(method) }
-      connection.send(Reply.ready.line())
+      current = Run(method)
+      notify(edit connection, :ready)
     }
     :expected(entry) => {
       edit run = current else fail no_run()
@@ -64,7 +71,7 @@ fn obey(edit connection: listener.Connection, edit current: Run?, order: Command
         fail Refusal { reason: "the table must come before the signal" }
       }
 
-      run.table.add(entry) catch e {
+      run.add_name(entry) catch e {
         reason = match e {
           :repeated => "that name is already in the table"
           :full => "a table may have at most {names.max_entries} names"
@@ -75,28 +82,12 @@ fn obey(edit connection: listener.Connection, edit current: Run?, order: Command
     }
     :signal(samples) => {
       edit run = current else fail no_run()
-      for sample in samples {
-        findings = run.tracker.push(sample)
-        report(edit connection, findings, run)
-      }
+      run.add_samples(edit connection, samples)
     }
     :end => {
       var run = current.take() else fail no_run()
-      findings = run.tracker.flush()
-      report(edit connection, findings, run)
-      connection.send(Reply.done(Summary { samples: run.tracker.sample_count() }).line())
-    }
-  }
-}
-
-// Each peak has a line of its own, so a long cluster's names are never all in memory at once.
-fn report(edit connection: listener.Connection, findings: Findings, run: Run) {
-  method = run.tracker.method
-  for at, found in findings.clusters {
-    summary = reply.describe_cluster(found, findings.noise, findings.footings[at], method)
-    connection.send(Reply.cluster(summary).line())
-    for peak in found.peaks {
-      connection.send(Reply.peak(reply.describe_peak(peak, method, run.table)).line())
+      run.flush(edit connection)
+      notify(edit connection, :done(Summary { samples: run.tracker.sample_count() }))
     }
   }
 }
