@@ -28,6 +28,17 @@ pub fn handle_connection(edit connection: listener.Connection) {
   ]
   claim never uses Transcript.send except [Run.add_samples, Run.flush]
 
+  // Each line is obeyed before the next is read, and none is read after a refusal.
+  claim before listener.Connection.read_line(_, _) {
+    obey.calls.size == listener.Connection.read_line.calls.size and not obey failed _
+  }
+
+  // Unless the connection breaks, it doesn't end without reporting what's held.
+  claim if succeeds { salvage returned _ }
+  claim salvage called
+    or obey failed listener.EndReason(_)
+    or listener.Connection.read_line failed :aborted
+
   var current: Run? = none
   loop {
     connection.mark_idle()
@@ -47,6 +58,10 @@ pub fn handle_connection(edit connection: listener.Connection) {
 // Reports what's held of a run that won't get its `end`. The sample may be used up, so the chemist
 // can't count on running it again.
 fn salvage(edit connection: listener.Connection, edit current: Run?) {
+  claim if succeeds and old current is some(before) {
+    current is some(run) and run.is_complete() and run.tracker.signal == before.tracker.signal
+  }
+
   edit run = current else return
 
   // A shutdown has canceled this task by now.
@@ -59,6 +74,28 @@ fn salvage(edit connection: listener.Connection, edit current: Run?) {
 }
 
 fn obey(edit connection: listener.Connection, edit current: Run?, order: Command) {
+  // A run is let go only at its `end`, and it takes just the samples that it's sent.
+  claim if old current is some(before) and order is not :end {
+    added = if succeeds and order is :signal(samples) { samples } else { [] }
+    fails listener.EndReason(_)
+      or (current is some(run) and run.tracker.signal == before.tracker.signal + added)
+  }
+
+  // `done` says that every sample has been measured, and that every result has been sent.
+  claim before notify(_, line) {
+    if line is :done(summary) {
+      any Run.flush(run, _) returned _ {
+        run.is_complete()
+          and summary.samples == run.tracker.signal.size
+          and (old current is some(before) and run.tracker.signal == before.tracker.signal)
+      }
+    }
+  }
+
+  claim if succeeds and order is :end {
+    any notify(_, line) returned _ { line is :done(_) }
+  }
+
   match order {
     :run(method) => {
       if current is not none { fail Refusal { reason: "a run is already in progress" } }
