@@ -1,7 +1,9 @@
 // One run, from its samples to the lines that its client is sent.
+part proofs/run
+
 import server/listener
 import ./cluster { Cluster }
-import ./method { Count, Method }
+import ./method { Count, Method, Time, is_time_of, times_keep_order }
 import ./names { Expected, Table }
 import ./reply { Reply, Summary, is_cluster_report, is_peak_report }
 import ./stretch { accounts_for }
@@ -32,6 +34,61 @@ pub spec fn tells(lines: [Reply], found: Cluster, method: Method, table: Table) 
     and every at, peak in found.peaks {
       lines[1 + at] is :peak(report) and is_peak_report(report, peak, method, table)
     }
+}
+
+// Whether no sample is in two of the clusters that a client reads, going by their times alone.
+pub spec fn are_apart(lines: [Reply]) -> Bool {
+  every later in 0..lines.size {
+    every earlier in 0..later {
+      if lines[earlier] is :cluster(a) and lines[later] is :cluster(b) { a.end < b.start }
+    }
+  }
+}
+
+// Whether each cluster's line is followed by as many peaks as it says, which add up to its area.
+pub spec fn do_add_up(lines: [Reply]) -> Bool {
+  every at, line in lines {
+    if line is :cluster(summary) {
+      0 < summary.peaks < lines.size - at
+        and lines[at + 1..at + 1 + summary.peaks].all(next => next is :peak(_))
+        and lines[at + 1..at + 1 + summary.peaks].sum(next => peak_area(next)) == summary.area
+    }
+  }
+}
+
+spec fn peak_area(line: Reply) -> Int {
+  if line is :peak(report) { report.area } else { 0 }
+}
+
+// Whether a client reads that the detector was saturated at this time.
+pub spec fn warns_of(lines: [Reply], time: Time) -> Bool {
+  any line in lines {
+    line is :peak(report) and report.saturated and report.start <= time <= report.end
+  }
+}
+
+// These say what a client can rely on, in terms of the lines alone.
+pub proof fn no_time_is_counted_twice(run: Run) {
+  require not run.sent.is_cut_off
+  claim are_apart(run.sent.lines)
+
+  order_is_told(run.sent.lines, run.tracker.found, run.tracker.method, run.table)
+}
+
+pub proof fn areas_add_up(run: Run) {
+  require not run.sent.is_cut_off
+  claim do_add_up(run.sent.lines)
+
+  sums_are_told(run.sent.lines, run.tracker.found, run.tracker.method, run.table)
+}
+
+pub proof fn no_saturation_is_missed(run: Run, at: Int, time: Time) {
+  require not run.sent.is_cut_off, run.is_complete(), 0 <= at < run.tracker.signal.size
+  require run.tracker.signal[at] >= run.tracker.method.ceiling
+  require is_time_of(time, at, run.tracker.method.rate)
+  claim warns_of(run.sent.lines, time)
+
+  flag_is_told(run.sent.lines, run.tracker.found, run.tracker.method, run.table, at, time)
 }
 
 // Whether no sample is still waiting to be measured.
