@@ -1,9 +1,10 @@
 // These tests run the real main on a simulated network and clock.
 import json
+import random
 import tasks
 import server/scenarios { checkpoint, send_sigterm, wait, write_bytes }
-import ./method { Count }
-import ./reply { PeakReport, Reply }
+import ./method { Count, Time }
+import ./reply { ClusterReport, PeakReport, Reply }
 import ./samples { Bump, Recipe }
 
 const ready = "\{\"type\":\"ready\"}\n"
@@ -121,6 +122,73 @@ test "results don't depend on how the signal is split, or on the run before" wit
 
     untabled = send("a", "run 10 30000 1\n{signal_lines(tea(1))}end\n")
     expect peaks_in(untabled).map(peak => peak.names.size) == [0, 0, 0, 0, 0]
+  })
+}
+
+// Returns the sample that was taken at this time, as a client would work it out.
+fn sample_at(time: Time, rate: F64) -> Int {
+  exact = F64(time.units) / 1000.0 * rate
+  expect (exact - exact.round()).abs() <= rate / 2000.0 + 1e-9
+  exact.round().to_int() else panic("a time is finite")
+}
+
+// Checks a cluster's lines against the samples that were sent, by README.md and none of the code.
+fn audit(found: ClusterReport, peaks: [PeakReport], samples: [Count], rate: F64, ceiling: Count) {
+  (start, end) = (sample_at(found.start, rate), sample_at(found.end, rate))
+  slope = F64(found.baseline_end - found.baseline_start) / F64(max(end - start, 1))
+  heights = List.filled_by(end - start + 1, at => {
+    F64(samples[start + at] - found.baseline_start) - slope * F64(at)
+  })
+
+  expect peaks.size == found.peaks and peaks.sum(peak => peak.area) == found.area
+  expect [found.start] + peaks.map(peak => peak.end) == peaks.map(peak => peak.start) + [found.end]
+  for peak in peaks {
+    (from, to) = (sample_at(peak.start, rate) - start, sample_at(peak.end, rate) - start)
+    var area = heights[from..to + 1].sum(height => height)
+    if peak.start != found.start { area -= heights[from] / 2.0 }
+    if peak.end != found.end { area -= heights[to] / 2.0 }
+
+    // The baseline is rounded at each sample.
+    expect (F64(peak.area) - area).abs() <= F64(to - from + 2) / 2.0
+    expect (F64(peak.height) - heights[sample_at(peak.time, rate) - start]).abs() <= 0.5 + 1e-9
+    expect peak.saturated == samples[start + from..start + to + 1].has(ceiling)
+  }
+}
+
+test "every result can be worked out from the signal, however it's split" (seed: u32)
+    with scenarios {
+  var rng = random.new(Int(seed))
+  (rate, width) =
+    [("0.003", "3000"), ("7", "1.5"), ("12.5", "0.8"), ("999.999", "0.01")][rng.below(4)]
+  bumps = List.filled_by(12, _ => Bump { at: 700.0 * rng.float(), height: 5000.0 * rng.float() })
+  slope = 4.0 * rng.float() - 2.0
+  samples = Recipe { size: 700, bumps, seed: Int(seed), ceiling: 4000 }.on(at => slope * at)
+  with_server(() => {
+    start = "run {rate} 4000 {width}\n"
+    text = send("a", "{start}{signal_lines(samples, 700)}end\n")
+    expect send("b", "{start}{signal_lines(samples, 1 + rng.below(50))}end\n") == text
+
+    replies = decode(text)
+    hertz = rate.to_float() else panic("a rate is a number")
+    var lines = 2, last_end = -1, clipped = 0
+    for at, line in replies {
+      :cluster(found) = line else continue
+      peaks = replies[at + 1..at + 1 + found.peaks].filter_map(next => if next is :peak(peak) {
+        peak
+      } else {
+        none
+      })
+
+      audit(found, peaks, samples, hertz, 4000)
+
+      expect last_end < sample_at(found.start, hertz)
+      last_end = sample_at(found.end, hertz)
+      clipped += samples[sample_at(found.start, hertz)..last_end + 1].count(count => count == 4000)
+      lines += 1 + found.peaks
+    }
+
+    expect lines > 2 and replies.size == lines and text.ends_with(done_line(700))
+    expect clipped == samples.count(count => count == 4000)
   })
 }
 
