@@ -91,6 +91,23 @@ A step or a corner on a drift that's also curving is the hardest case. In made-u
 about one in a hundred had a fault, most often a false peak. For either alone, fewer than one in a
 thousand had any fault.
 
+## Filtered noise
+
+A detector's filter makes its noise smooth, and so more like a peak. The server measures how smooth
+it is, and allows for that in `noise`, which is then rougher: it can be half as high again as the
+truth, so a peak may need twelve times the true noise to be found, in place of eight.
+
+The filter's time constant may be up to **a third of WIDTH**. With a WIDTH of 60 samples, that's a
+correlation of 0.95 from one sample to the next. If it has several stages, their time constants may
+add up to **a quarter of WIDTH**. These are the false peaks in made-up blank runs of 300 WIDTHs:
+
+| Filter | Runs with a false peak |
+|-|-|
+| At either limit | About 1 in 10,000 |
+| One stage of 1.7 WIDTHs, which is a correlation of 0.99 at 60 samples | About 1 in 300, in the first 25 WIDTHs, while the noise is still being learned |
+| Two stages of a third of WIDTH each | About 1 in 20 |
+| Two stages of a WIDTH each, or four of a third | Most. That noise has the shape of peaks, so give a larger WIDTH or filter less. |
+
 ## What's proved
 
 For any signal, wherever the baseline is judged to be:

@@ -7,16 +7,19 @@ const blocks_kept = 32
 // A signal comes in whole counts, so it's never known more finely than this.
 const least_noise = 0.5
 
+// What a block that held only noise showed.
+data Reading { scatter: F64, correlation: F64 }
+
 pub type Gauge {
   block: List<Point> = [],
-  scatters: List<F64> = [],               // of the latest blocks that held only noise
+  readings: List<Reading> = [],           // the latest
   pub readonly noise: F64 = least_noise,  // the standard deviation of a point
 }
 
 pub fn Gauge.new() -> Gauge { Gauge {} }
 
 // Whether `noise` has been measured yet.
-pub fn Gauge.is_ready(self) -> Bool { not @scatters.is_empty() }
+pub fn Gauge.is_ready(self) -> Bool { not @readings.is_empty() }
 
 pub fn Gauge.add(edit self, point: Point) {
   @block.push(point)
@@ -33,12 +36,9 @@ pub fn Gauge.add(edit self, point: Point) {
   // Noise is rough and peaks are smooth, so a block that strays far more than its roughness
   // explains has part of a peak in it.
   if scatter <= 3.0 * rough {
-    if @scatters.size == blocks_kept { @scatters.remove(0) }
-    @scatters.push(scatter)
-
-    // An estimate from few blocks errs on the high side, since a low one would invent peaks.
-    caution = 1.0 + 0.5 / F64(@scatters.size)
-    @noise = max(median(@scatters) * caution, least_noise)
+    if @readings.size == blocks_kept { @readings.remove(0) }
+    @readings.push(Reading { scatter, correlation: correlation(@block) })
+    @noise = max(estimate(@readings), least_noise)
   }
 
   @block.clear()
@@ -46,6 +46,29 @@ pub fn Gauge.add(edit self, point: Point) {
 
 // Drops the unfinished block. The ceiling flattens the signal, which would make it seem quiet.
 pub fn Gauge.skip_block(edit self) { @block.clear() }
+
+fn estimate(readings: [Reading]) -> F64 {
+  count = F64(readings.size)
+
+  // An estimate from few blocks errs on the high side, since a low one would invent peaks.
+  caution = 1.0 + 0.5 / count
+
+  // Filtered noise wanders farther than one block shows. White noise is left as it is, since its
+  // correlation around a fitted curve is about -0.2.
+  shared = readings.sum(reading => reading.correlation) / count
+  wander = 1.0 + 4.0 * max(shared, 0.0)
+  median(readings.map(reading => reading.scatter)) * caution * wander
+}
+
+// Returns how much each point's noise follows the last one's, from -1 to 1. A drift isn't counted,
+// and rounding to whole counts hardly is.
+fn correlation(points: [Point]) -> F64 {
+  drift = trend.fit_curve(points, 0.0)
+  errors = points.map(point => drift.height(point))
+  var shared = 0.0
+  for at in 1..errors.size { shared += errors[at - 1] * errors[at] }
+  shared / errors.sum(error => error.powi(2) + least_noise.powi(2))
+}
 
 // Estimates the standard deviation of white noise from third differences, whose median size is 3
 // deviations. Second differences would let a crowd of narrow peaks pass for noise.

@@ -38,6 +38,23 @@ test "the estimate follows a change in the noise" {
   expect 0.85 < gauge.noise / new_noise < 1.15
 }
 
+// Returns the estimate of a noise of ten, whose points each keep this much of the last.
+fn estimate_filtered(kept: F64, seed: Int) -> F64 {
+  var gauge = Gauge(), rng = random.new(seed), level = 0.0
+  for number in 0..600 {
+    level = kept * level + 10.0 * (1.0 - kept * kept).sqrt() * rng.normal()
+    gauge.add(Point { number, level })
+  }
+
+  gauge.noise
+}
+
+// One estimate can be a third out either way, so this takes the middle of many.
+test "filtered noise is measured at about its full size, and white noise at no more" {
+  (kept, low, high) = each((0.0, 9.5, 10.5), (0.5, 9.5, 12.0), (0.8, 9.0, 12.0), (0.9, 7.0, 10.0))
+  expect low < median(List.filled_by(31, seed => estimate_filtered(kept, seed))) < high
+}
+
 test "a perfectly clean signal has half a count of noise" {
   var gauge = Gauge()
   gauge.feed(16, 0.0, _ => 7.0)

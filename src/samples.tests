@@ -16,15 +16,18 @@ pub data Recipe {
   size: Int,
   bumps: List<Bump> = [],
   noise: F64 = 5.0,
+  correlation: F64 = 0.0,  // of each sample's noise with the last one's
   seed: Int = 0,
   ceiling: Count = max_count,
 }
 
 pub fn Recipe.on(self, baseline: fn(F64) -> F64) -> List<Count> {
-  var rng = random.new(@seed), samples = List<Count>()
+  var rng = random.new(@seed), samples = List<Count>(), hiss = 0.0
   for number in 0..@size {
     at = F64(number)
-    level = baseline(at) + @bumps.sum(bump => bump.level(at)) + @noise * rng.normal()
+    kept = if number == 0 { 0.0 } else { @correlation }
+    hiss = kept * hiss + (1.0 - kept * kept).sqrt() * rng.normal()
+    level = baseline(at) + @bumps.sum(bump => bump.level(at)) + @noise * hiss
     samples.push(level.round().to_int_clamped(-max_count, @ceiling))
   }
 

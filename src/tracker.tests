@@ -352,6 +352,39 @@ test "a curve under a broad peak isn't part of its area" (seed: u32) {
   expect_all_right(lab_recipe(1800, bumps, Int(seed)), time => curve.level(time))
 }
 
+// This is far beyond README.md's limit, where about one run in three hundred has a false peak.
+test "noise that's correlated 0.99 from sample to sample isn't a peak" {
+  recipe = Recipe { size: 18_000, noise: 20.0, correlation: 0.99, seed: each(0..20) }
+  expect peaks_of(track(recipe.flat(), lab_width)) == []
+}
+
+// The limits are README.md's: a third of a width for one stage, and a quarter in all for two.
+test "a detector's filter makes no false peak, and spoils no area" (seed: u32) {
+  var rng = random.new(Int(seed))
+  width: Width = [5, 9, 14, 60][rng.below(4)]
+  has_two_stages = rng.chance(0.5)
+  lag = F64(width) * if has_two_stages { 0.125 } else { draw(edit rng, 0.1, 1.0 / 3.0) }
+  noise = draw(edit rng, 1.0, 50.0)
+  bumps = List.filled_by(each(0, 4), at => {
+    Bump { at: F64((60 * at + 30) * width), height: 2000.0 * noise, width: F64(width) }
+  })
+
+  // The second stage is left to settle before the run starts.
+  correlation = (-1.0 / lag).exp()
+  recipe = Recipe { size: 240 * width, bumps, noise, correlation, seed: Int(seed) }
+  samples = with_tails(recipe.flat(), if has_two_stages { max(lag, 1.0) } else { 1.0 })
+  reports = track(samples[width..], width)
+  expect_peaks(reports, bumps.map(bump => Bump { ..bump, at: bump.at - F64(width) }), 0.03)
+  expect reports.all(report => report.delay <= 20 * width)
+}
+
+test "a peak twenty times the noise is found, though the noise is filtered" {
+  bumps = [Bump { ..lab_peak(400.0), height: 100.0 }]
+  recipe = Recipe { size: 6000, bumps, correlation: each(0.9, 0.95, 0.99), seed: each(0..8) }
+  expect peaks_of(track(recipe.flat(), lab_width)).map(peak => (peak.apex - 4000).abs() <= 12)
+    == [true]
+}
+
 // Holds a level, and adds a slope and a zigzag to it.
 data Segment { size: u8, level: Count, slope: i8, zigzag: u8 }
 
