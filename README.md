@@ -103,9 +103,9 @@ add up to **a quarter of WIDTH**. These are the false peaks in made-up blank run
 
 | Filter | Runs with a false peak |
 |-|-|
-| At either limit | About 1 in 10,000 |
-| One stage of 1.7 WIDTHs, which is a correlation of 0.99 at 60 samples | About 1 in 300, in the first 25 WIDTHs, while the noise is still being learned |
-| Two stages of a third of WIDTH each | About 1 in 20 |
+| At either limit | About 1 in 5,000 |
+| One stage of 1.7 WIDTHs, which is a correlation of 0.99 at 60 samples | About 1 in 170, mostly in the first 25 WIDTHs, while the noise is still being learned |
+| Two stages of a third of WIDTH each | About 1 in 15 |
 | Two stages of a WIDTH each, or four of a third | Most. That noise has the shape of peaks, so give a larger WIDTH or filter less. |
 
 ## What's proved

@@ -54,8 +54,8 @@ fn estimate(readings: [Reading]) -> F64 {
   caution = 1.0 + 0.5 / count
 
   // Filtered noise wanders farther than one block shows. White noise is left as it is, since its
-  // correlation around a fitted curve is about -0.2.
-  shared = readings.sum(reading => reading.correlation) / count
+  // correlation around a fitted curve is about -0.2, though a few blocks may show more by chance.
+  shared = (readings.sum(reading => reading.correlation) - 0.15) / count
   wander = 1.0 + 4.0 * max(shared, 0.0)
   median(readings.map(reading => reading.scatter)) * caution * wander
 }

@@ -352,7 +352,7 @@ test "a curve under a broad peak isn't part of its area" (seed: u32) {
   expect_all_right(lab_recipe(1800, bumps, Int(seed)), time => curve.level(time))
 }
 
-// This is far beyond README.md's limit, where about one run in three hundred has a false peak.
+// This is far beyond README.md's limit, where about one run in 170 has a false peak.
 test "noise that's correlated 0.99 from sample to sample isn't a peak" {
   recipe = Recipe { size: 18_000, noise: 20.0, correlation: 0.99, seed: each(0..20) }
   expect peaks_of(track(recipe.flat(), lab_width)) == []
