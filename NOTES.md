@@ -1,7 +1,14 @@
 # Notes
 
 ## Open questions
-None.
+- Are rules 5 and 8 met well enough where a step or a corner is on a curving drift? Both are still
+  broken there in about one made-up run in 150, most often by a false peak. The cause is that the
+  bridge in src/passage.stet can't follow the curve across a shift, so a ledge stands above it.
+  Stricter tests of a peak's shape removed at most 40% of those faults, and lost real, low peaks, so
+  none is used. src/tracker.tests holds the rate, and has two such runs.
+- Must a low peak be found on a sharp curve? Today one under about 600 times the `noise` can be
+  missed there, since the scout allows for its own error on a bend. A smaller allowance finds more
+  of them, but gives more false peaks and wrong areas.
 
 ## Rules that must always hold
 1. The areas of divided peaks add up exactly to their cluster's area, in whole counts.
@@ -15,13 +22,13 @@ None.
 8. A peak with clear baseline on both sides has the same area, within 3%, whatever the baseline did
    earlier in the run.
 
-README.md gives the limits of rules 5 and 8, under "A moving baseline".
+README.md gives the limits of rules 5 and 8, under "A moving baseline" and "Filtered noise".
 
 ## Other rules
 - Two peaks may get the same name, since each is named by its own time.
-- A peak must stand 8 times the noise above the baseline, unless it hit the ceiling. A valley must be
-  that deep on both sides, and at least 1% as deep as the signal there is high. So a shoulder with no
-  valley is part of its neighbor.
+- A peak must stand 8 times the noise above the baseline, or more on a curving drift, unless it hit
+  the ceiling. A valley must be 8 times the noise deep on both sides, and at least 1% as deep as the
+  signal there is high. So a shoulder with no valley is part of its neighbor.
 - The noise is never taken as less than half a count. That's also its value until about three widths
   of baseline have been seen, so a shorter run may report noise as peaks, marked `cut_short`.
 - Two peaks each get half of the sample at their valley, and the later one gets an odd count.

@@ -74,8 +74,9 @@ fall to a third is measured a few percent low, or more if it's much longer.
 
 Within these limits, drift, steps and corners aren't reported as peaks. A peak with four WIDTHs of
 clear baseline on each side has its area within 3%, and arrives within twenty WIDTHs of its end.
-That's for peaks well above the noise. On a sharp curve, one that's only 200 times the `noise` high
-can be out by 7%.
+That's for peaks at least 500 times the `noise` high, or 2,000 times on a drift that curves. On the
+sharpest curves, one of 600 times can be out by 15%, or a few WIDTHs late. One that's lower still can
+be out by half, or missed altogether.
 
 | Limit | What you get beyond it |
 |-|-|
@@ -89,7 +90,9 @@ limit at 1800 s, and a gradient of 20,000 / (1 + e^((900 − t)/150)) is well in
 
 A step or a corner on a drift that's also curving is the hardest case. In made-up runs of that kind,
 about one in a hundred had a fault, most often a false peak. For either alone, fewer than one in a
-thousand had any fault.
+thousand had any fault. The worst fault is that the ledge beside a step joins the next peak, which
+can multiply a low one's area or hide it. On a curve, that's under one run in a thousand, and the
+cluster is usually marked `shifted`, but not always.
 
 ## Filtered noise
 

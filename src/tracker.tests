@@ -352,6 +352,145 @@ test "a curve under a broad peak isn't part of its area" (seed: u32) {
   expect_all_right(lab_recipe(1800, bumps, Int(seed)), time => curve.level(time))
 }
 
+// A made-up run of 300 widths, within README.md's limits. Its baseline is the lab's, stretched to
+// suit the width. Each peak has a height of its own.
+data Trial { width: Width, recipe: Recipe, curve: Drift, slope: F64, shifts: List<Shift> }
+
+type Course = shifting | curving | both
+
+// `lowest` and `highest` are the range of the heights, as multiples of the `noise` that's reported.
+fn draw_trial(seed: Int, course: Course, width: Width, lowest: F64, highest: F64) -> Trial {
+  var rng = random.new(seed)
+  per_second = F64(width) / 6.0
+  noise = [0.0, 0.6, 1.5][rng.below(3)]
+  gap = draw(edit rng, 2.0 * clearance, 150.0)
+  times = lab_peaks(draw(edit rng, 60.0, 200.0), gap, 1740.0).map(bump => bump.at / 10.0)
+  bumps = times.map(time => {
+    height = max(noise, 0.5) * draw_size(edit rng, lowest, highest).abs()
+    Bump { at: time * per_second, height, width: F64(width) }
+  })
+
+  // Shifts are in every third gap at most, which keeps them twenty widths apart.
+  gaps = match course {
+    :shifting => List.filled_by((times.size - 1) / 3, at => 3 * at + 1)
+    :curving => []
+    :both => [rng.below(times.size - 1)]
+  }
+
+  shifts = gaps.map(at => {
+    time = times[at] + draw(edit rng, clearance, gap - clearance)
+    draw_shift(edit rng, time)
+  })
+
+  curve = draw_drift(edit rng, 2.0)
+  Trial {
+    width,
+    recipe: Recipe { size: 300 * width, bumps, noise: noise * F64(max(width / 5, 1)).sqrt(), seed },
+    curve: if course is :shifting { Drift { ..curve, scale: 0.0 } } else { curve },
+    slope: draw(edit rng, -20.0, 20.0),
+    shifts,
+  }
+}
+
+fn Trial.reports(self) -> List<Report> {
+  samples = @recipe.on(at => {
+    time = 6.0 * at / F64(@width)
+    @slope * time + @curve.level(time) + @shifts.sum(shift => shift.level(time))
+  })
+
+  track(samples, @width)
+}
+
+// Whether the peak is within a fifth of the bump's width, and this fraction of its area.
+fn is_match(peak: Peak, bump: Bump, error: F64) -> Bool {
+  (F64(peak.apex) - bump.at).abs() <= bump.width / 5.0
+    and (F64(peak.area) / bump.area() - 1.0).abs() <= error
+}
+
+// Whether it gives just its own peaks, within 3% and twenty widths.
+fn Trial.is_right(self) -> Bool {
+  reports = @reports()
+  reports.size == @recipe.bumps.size and @recipe.bumps.all(bump => reports.any(report => {
+    report.cluster.peaks is [peak] and is_match(peak, bump, 0.03) and report.delay <= 20 * @width
+  }))
+}
+
+// Nine samples to a width are nine points, which is the most, and ten are five.
+fn trial_width(seed: Int) -> Width { [5, 6, 7, 9, 10, 14, 19, 25][seed % 8] }
+
+// README.md gives these as rates, so they're counted over fixed seeds.
+test "a moving baseline seldom gives a fault, at any width and any height well above the noise" {
+  set_time_limit(120s)
+  (course, most_faults) = each((Course.shifting, 1), (Course.curving, 1), (Course.both, 10))
+  var faults = List<Int>()
+  for seed in 0..1000 {
+    trial = draw_trial(seed, course, trial_width(seed), 2000.0, 1e7)
+    blank = Trial { ..trial, recipe: Recipe { ..trial.recipe, bumps: [] } }
+    if not (trial.is_right() and blank.is_right()) { faults.push(seed) }
+  }
+
+  expect faults.size <= most_faults
+}
+
+test "a moving baseline is followed at the largest widths too" {
+  set_time_limit(120s)
+  expect draw_trial(1, each(Course.all), each(251, 2500), 2000.0, 1e7).is_right()
+}
+
+// Whether each of its peaks is found once, with its area out by no more than this fraction.
+fn Trial.has_every_peak(self, error: F64) -> Bool {
+  peaks = peaks_of(@reports())
+  @recipe.bumps.all(bump => peaks.count(peak => is_match(peak, bump, error)) == 1)
+}
+
+test "a curve doesn't lose a peak, or put it far out" (seed: u32) {
+  (lowest, highest, error) = each((2000.0, 1e7, 0.05), (600.0, 2000.0, 0.15))
+  trial = draw_trial(Int(seed), :curving, trial_width(Int(seed)), lowest, highest)
+  expect trial.has_every_peak(error)
+}
+
+test "white noise that looks filtered at first doesn't lose the curve" {
+  expect draw_trial(745_039, :curving, 25, 2000.0, 1e7).is_right()
+}
+
+// Expects each of its peaks to be found once, and to be marked if its area is out by over 5%.
+fn Trial.expect_right_or_marked(self) {
+  reports = @reports()
+  for bump in @recipe.bumps {
+    expect peaks_of(reports).count(peak => is_match(peak, bump, F64.infinity())) == 1
+    expect reports.any(report => {
+      error = if report.footing is :shifted { F64.infinity() } else { 0.05 }
+      report.cluster.peaks.any(peak => is_match(peak, bump, error))
+    })
+  }
+}
+
+test "shifts don't lose a peak, or put it far out without a mark" (seed: u32) {
+  draw_trial(Int(seed), :shifting, trial_width(Int(seed)), 500.0, 1e7).expect_right_or_marked()
+}
+
+// Here the ledge after a step passes for a peak, and adds to the next one. That's a known fault.
+test "a peak that a ledge has joined is marked" {
+  draw_trial(3_493_580_989, :shifting, 14, 500.0, 1e7).expect_right_or_marked()
+
+  trial = draw_trial(1_937_142_562, :both, 7, 600.0, 2000.0)
+  spoiled = trial.reports().filter(report => report.cluster.start <= 1942 <= report.cluster.end)
+  expect spoiled.map(report => report.footing) == [:shifted]
+}
+
+// It should be never. NOTES.md has this as an open question.
+test "a shift on a curve seldom loses a lower peak, or puts it far out" {
+  set_time_limit(120s)
+  var faults = List<Int>()
+  for seed in 0..1000 {
+    if not draw_trial(seed, :both, trial_width(seed), 600.0, 2000.0).has_every_peak(0.15) {
+      faults.push(seed)
+    }
+  }
+
+  expect faults.size <= 2
+}
+
 // This is far beyond README.md's limit, where about one run in 170 has a false peak.
 test "noise that's correlated 0.99 from sample to sample isn't a peak" {
   recipe = Recipe { size: 18_000, noise: 20.0, correlation: 0.99, seed: each(0..20) }
