@@ -81,6 +81,21 @@ fn obey(edit connection: listener.Connection, edit current: Run?, order: Command
       or (current is some(run) and run.tracker.signal == before.tracker.signal + added)
   }
 
+  // It begins empty, with the method that was asked for, and has just the names that it's sent.
+  claim if succeeds and order is :run(method) {
+    old current is none
+      and current is some(run)
+      and run.tracker.method == method
+      and run.tracker.signal == []
+      and run.table.entries == []
+  }
+
+  claim if succeeds and old current is some(before) and current is some(run) {
+    added = if order is :expected(entry) { [entry] } else { [] }
+    run.table.entries == before.table.entries + added
+      and run.tracker.method == before.tracker.method
+  }
+
   // `done` says that every sample has been measured, and that every result has been sent.
   claim before notify(_, line) {
     if line is :done(summary) {

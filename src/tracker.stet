@@ -46,7 +46,8 @@ spec fn Tracker.has_kept_track(self, samples: [Count], first: Int, findings: Fin
     and accounts_for(findings.clusters, samples[..released], first, @method.ceiling)
 }
 
-pub fn Tracker.push(edit self, sample: Count) -> Findings {
+// Results can't depend on the time or on another client, since this and `flush` can reach neither.
+pub fn Tracker.push(edit self, sample: Count) -> Findings uses nothing {
   claim @method == old @method
   claim @has_kept_track(old @held + [sample], old @first, result)
   claim @signal == old @signal + [sample] and @found == old @found + result.clusters
@@ -63,7 +64,7 @@ pub fn Tracker.push(edit self, sample: Count) -> Findings {
 }
 
 // Measures whatever is held, without waiting for it to end.
-pub fn Tracker.flush(edit self) -> Findings {
+pub fn Tracker.flush(edit self) -> Findings uses nothing {
   claim @method == old @method and @held.is_empty()
   claim @has_kept_track(old @held, old @first, result)
   claim @signal == old @signal and @found == old @found + result.clusters
