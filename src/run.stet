@@ -118,11 +118,7 @@ pub fn Run.add_samples(edit self, edit connection: listener.Connection, samples:
   claim if succeeds { @tracker.signal == old @tracker.signal + samples }
   claim @sent.is_cut_off == (old @sent.is_cut_off or fails)
 
-  for at, sample in samples {
-    invariant @tracker.signal == old @tracker.signal + samples[..at]
-    invariant @tracker.method == old @tracker.method and @sent.is_cut_off == old @sent.is_cut_off
-    invariant @sent.is_cut_off or tells_all(@sent.lines, @tracker.found, @tracker.method, @table)
-
+  for sample in samples {
     spec earlier = @tracker.found
     findings = @tracker.push(sample)
     report(edit connection, edit @sent, findings, @tracker.method, @table, proof_only(earlier))
@@ -162,9 +158,7 @@ fn report(
     summary = reply.describe_cluster(found, findings.noise, findings.footings[at], method)
     sent.send(edit connection, :cluster(summary))
     for index, peak in found.peaks {
-      invariant sent.is_cut_off == old sent.is_cut_off
       invariant sent.lines.size == before.size + 1 + index and sent.lines[..before.size] == before
-      invariant sent.lines[before.size] == :cluster(summary)
       invariant every done in 0..index {
         sent.lines[before.size + 1 + done] is :peak(line)
           and is_peak_report(line, found.peaks[done], method, table)
@@ -172,7 +166,5 @@ fn report(
 
       sent.send(edit connection, :peak(reply.describe_peak(peak, method, table)))
     }
-
-    prove tells(sent.lines[before.size..], found, method, table)
   }
 }

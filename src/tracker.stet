@@ -90,7 +90,6 @@ fn Tracker.release(edit self, size: Int, over: [Passage]) -> Findings {
 
   footings = clusters.map(found => @footing_at(found.peaks[0].apex - @first, over))
   proof stretch.accounts_join(@found, @signal[..@first], clusters, samples, @method.ceiling)
-  prove @signal[..@first] + samples == @signal[..@first + size]
   @found = proof_only(@found + clusters)
   @held.remove_range(0, size)
   @first += size

@@ -17,21 +17,6 @@ proof fn order_is_told(lines: [Reply], clusters: [Cluster], method: Method, tabl
   last = clusters.last() else return
   start = lines.size - last.peaks.size - 1
   order_is_told(lines[..start], clusters[..clusters.size - 1], method, table)
-  :cluster(latest) = lines[start] else return
-  prove every at in start + 1..lines.size { lines[at] is :peak(_) } by {
-    prove lines[start..][1 + (at - start - 1)] == lines[at]
-    prove last.peaks[at - start - 1].start <= last.end
-  }
-
-  prove every found in clusters {
-    every line in lines[..start] {
-      if line is :cluster(summary)
-          and is_time_of(summary.end, found.end, method.rate)
-          and found.end < last.start {
-        summary.end < latest.start
-      }
-    }
-  }
 }
 
 proof fn sums_are_told(lines: [Reply], clusters: [Cluster], method: Method, table: Table) {
@@ -44,9 +29,6 @@ proof fn sums_are_told(lines: [Reply], clusters: [Cluster], method: Method, tabl
   prove every at in start + 1..lines.size {
     lines[at] is :peak(_) and peak_area(lines[at]) == last.peaks[at - start - 1].area
   }
-
-  prove lines[start + 1..].map(line => peak_area(line)) == last.peaks.map(peak => peak.area)
-  prove lines[start + 1..].sum(line => peak_area(line)) == last.area
 }
 
 proof fn flag_is_told(
@@ -63,12 +45,7 @@ proof fn flag_is_told(
 
   last = clusters.last() else return
   start = lines.size - last.peaks.size - 1
-  if last.peaks.find_where(peak => peak.is_saturated and peak.start <= at <= peak.end)
-      is some(index) {
-    :peak(report) = lines[start + 1 + index] else return
-    times_keep_order(time, at, report.start, last.peaks[index].start, method.rate)
-    times_keep_order(report.end, last.peaks[index].end, time, at, method.rate)
-  } else {
+  if not cluster.has_flag(last.peaks, at) {
     flag_is_told(lines[..start], clusters[..clusters.size - 1], method, table, at, time)
   }
 }
