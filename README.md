@@ -75,8 +75,8 @@ fall to a third is measured a few percent low, or more if it's much longer.
 Within these limits, drift, steps and corners aren't reported as peaks. A peak with four WIDTHs of
 clear baseline on each side has its area within 3%, and arrives within twenty WIDTHs of its end.
 That's for peaks at least 500 times the `noise` high, or 2,000 times on a drift that curves. On the
-sharpest curves, one of 600 times can be out by 15%, or a few WIDTHs late. One that's lower still can
-be out by half, or missed altogether.
+sharpest curves, one of 600 times can be out by 15%, or a few WIDTHs late. One that's lower still
+can be out by half, or missed altogether.
 
 | Limit | What you get beyond it |
 |-|-|
@@ -113,23 +113,50 @@ add up to **a quarter of WIDTH**. These are the false peaks in made-up blank run
 
 ## What's proved
 
-For any signal, wherever the baseline is judged to be:
+These hold for any signal, wherever the baseline is judged to be, and over a whole run.
+
+What's measured:
+- A cluster's area is the sum of its own samples' heights above the line that it reports, which is
+  rounded to a whole count at each sample.
+- A peak's area is the sum of its own samples' heights, with half of each valley that it shares. Its
+  height is that of the sample at its `time`.
 - The areas of a cluster's peaks add up exactly to the cluster's area, and the peaks cover it with
   no gap or overlap.
-- A sample at the ceiling is never let go except as part of a flagged peak, and none is still held
-  once a run ends. A peak is flagged only if it has such a sample.
-- No sample is in two clusters.
+- Every sample at the ceiling is in a flagged peak by the time that its run ends. A peak is flagged
+  only if it has such a sample.
 - A peak is given exactly the names that fit its reported time. It's ambiguous just when there are
-  two or more, and it's never named as one substance when another fits too.
+  two or more, and it's never named as one substance when another fits too. The table refuses a name
+  only if it's full or has that name, and can't be added to once the signal has begun.
+
+What's sent, unless a write to the client fails:
+- Each cluster that's found is sent once and in order, followed by all of its peaks, before the next
+  line is read. No other `cluster` or `peak` line is sent. Each is a line of JSON with the values
+  above.
+- Each `time`, `start` and `end` is its sample's, to the nearest millisecond, and no two samples
+  have the same time. So each cluster starts after the last one's `end`, and no sample is in two.
+- A run gets just the method, names and samples that its commands give. `done` is sent only after
+  all of its results, and has its number of samples.
+- After a bad line, silence, a shutdown or the client closing its side, what's held is reported.
+
+The proofs begin at a parsed command, and end where a line is handed to the listener. They say
+nothing of a connection that's stopped by a panic or a limit. Nor do they say that a peak below the
+ceiling is found, or that a baseline is right.
+
+The compiler also checks that finding and measuring peaks reads no clock, and nothing that's shared
+with another client.
 
 ## What's only tested
 
-- Estimating noise and baseline, finding peaks, valleys and apexes, each peak's share of its
-  cluster's area, and how soon it's reported. The tests use made-up signals with known peaks, on
-  straight and curved drift and with steps and corners drawn at random, where areas come within 2 or
-  3% for peaks well above the noise. All of "A moving baseline" is tested or measured, and none of
-  it is proved. No real detector's data has been tried.
-- Parsing commands, turning sample numbers into times, and writing each result to the client.
+- Estimating noise and baseline, finding peaks, valleys and apexes, a cluster's `noise` and
+  `footing`, and how soon it's found. The tests use made-up signals with known peaks, where areas
+  come within 2 or 3% for peaks well above the noise. No real detector's data has been tried.
+- All of "A moving baseline" and "Filtered noise" is tested or measured, and none of it is proved.
+  Steps, corners and curves are drawn at random, alone and together, at WIDTHs of 5 to 60 samples
+  and heights of up to ten million times the noise. A few runs have WIDTHs of up to 2,500. A test
+  counts the faults in a thousand runs of each kind. The rates for filtered noise were measured by
+  hand.
+- Parsing commands and passing them on, and the listener's delivery of each line. One test works out
+  every area, height and flag again from the signal that it sent.
 - That a run's results don't depend on how it's split into lines, or on other clients.
 
 That an apex lies between its valleys is checked at run time.
