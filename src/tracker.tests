@@ -320,6 +320,12 @@ test "the peaks on column bleed are right" {
   expect_all_right(recipe, time => 1000.0 + bleed(time))
 }
 
+// No baseline is seen for twenty widths here, and the bleed's bend grows by 70% meanwhile.
+test "equal peaks that touch on column bleed have equal areas" {
+  recipe = lab_recipe(1800, lab_peaks(1500.0, 13.0, 1591.0), each(0..3))
+  expect_peaks(lab_track(recipe, time => 1000.0 + bleed(time)), recipe.bumps, 0.05)
+}
+
 // A gradient or a bleed in a run of 1800 s. It may be upside down or back to front.
 data Drift { is_gradient: Bool, is_reversed: Bool, scale: F64, middle: F64 }
 
