@@ -1,3 +1,5 @@
+import ./cluster { Peak }
+
 // Returns each cluster's peaks as (start, end, area, is_saturated), with a noise of one count.
 fn peaks_in(samples: [Count], baseline: Baseline) -> List<List<(Int, Int, Int, Bool)>> {
   floor = List.filled_by(samples.size, at => baseline.level(at, samples.size))
@@ -34,4 +36,21 @@ test "a curved baseline adds nothing to an area" {
   samples: List<Count> = floor.map(level => level + 50)
   clusters = find_clusters(samples, 0, floor, 1.0, Method { rate: 1, ceiling: 9999, width: 2 })
   expect clusters.map(found => found.area) == [21 * 50]
+}
+
+// Returns the peaks of some heights that stand on a floor.
+fn peaks_on(floor: [Count], heights: [Int]) -> List<Peak> {
+  samples: List<Count> = List.filled_by(floor.size, at => floor[at] + heights[at])
+  method = Method { rate: 1, ceiling: max_count, width: 2 }
+  find_clusters(samples, 0, floor, 1.0, method).flat_map(found => found.peaks)
+}
+
+test "every peak is the same on any parabola as on a level baseline" (
+  heights: List<u8>,
+  slope: i16,
+  bend: i8,
+) {
+  floor: List<Count> = List.filled_by(heights.size, at => (Int(slope) + 4 * at * bend) * at)
+  signal = heights.map(height => Int(height))
+  expect peaks_on(floor, signal) == peaks_on(floor.map(_ => 0), signal)
 }

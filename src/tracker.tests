@@ -358,6 +358,19 @@ test "a curve under a broad peak isn't part of its area" (seed: u32) {
   expect_all_right(lab_recipe(1800, bumps, Int(seed)), time => curve.level(time))
 }
 
+// This is the sharpest part of the bleed, either way up and either way round.
+test "a curve moves no area between peaks that touch" (seed: u32) {
+  var rng = random.new(Int(seed))
+  (scale, is_reversed) = (draw_size(edit rng, 0.5, 2.0), rng.chance(0.5))
+  first = draw(edit rng, 150.0, 200.0)
+  bumps = lab_peaks(first, draw(edit rng, 11.0, 14.0), first + draw(edit rng, 15.0, 55.0))
+  reports = lab_track(lab_recipe(400, bumps, Int(seed)), time => {
+    scale * bleed(if is_reversed { 1800.0 - time } else { 1400.0 + time })
+  })
+
+  expect_peaks(reports, bumps, 0.04)
+}
+
 // A made-up run of 300 widths, within README.md's limits. Its baseline is the lab's, stretched to
 // suit the width. Each peak has a height of its own.
 data Trial { width: Width, recipe: Recipe, curve: Drift, slope: F64, shifts: List<Shift> }
