@@ -28,7 +28,7 @@ head -n 5 <&3
 
 ```json
 {"type":"ready"}
-{"type":"cluster","start":10.000,"end":15.000,"area":528,"peaks":2,"baseline_start":10,"baseline_end":10,"noise":0.5,"footing":"steady"}
+{"type":"cluster","start":10.000,"end":15.000,"area":528,"peaks":2,"baseline_start":10,"baseline_end":10,"baseline_sag":0,"noise":0.5,"footing":"steady"}
 {"type":"peak","time":11.000,"start":10.000,"end":12.000,"height":70,"area":165,"saturated":false,"identity":"named","names":["caffeine"]}
 {"type":"peak","time":13.500,"start":12.000,"end":15.000,"height":90,"area":363,"saturated":true,"identity":"ambiguous","names":["catechin","gallic acid"]}
 {"type":"done","samples":51}
@@ -52,7 +52,7 @@ The server sends one JSON object to a line. Read them while you send.
 | `type` | When, and what it has |
 |-|-|
 | `ready` | After `run`. |
-| `cluster` | A group of touching peaks, or a single one. As many `peak` lines follow as its `peaks` says. Its `area` is the sum of its samples' heights above a straight line from `baseline_start` to `baseline_end`, in counts; divide by RATE for count-seconds. On a curved baseline, that line has the same area under it as the curve. `noise` is the standard deviation of the signal when it's averaged over a fifth of WIDTH. |
+| `cluster` | A group of touching peaks, or a single one. As many `peak` lines follow as its `peaks` says. Its `area` is the sum of its samples' heights above its baseline, in counts; divide by RATE for count-seconds. The baseline is a parabola from `baseline_start` to `baseline_end`, whose middle is `baseline_sag` below the straight line between them. `noise` is the standard deviation of the signal when it's averaged over a fifth of WIDTH. |
 | `peak` | Its `time` and `height` at the apex, its `start`, `end` and `area`, and whether it's `saturated`. `names` has every name that fits, and `identity` is `unknown`, `named` or `ambiguous` for none, one or several. |
 | `done` | After `end` and the last peaks, with the number of `samples`. |
 | `error` | With a `reason`, after a bad line, ten minutes of silence or a shutdown. The connection then closes. |
@@ -116,8 +116,8 @@ add up to **a quarter of WIDTH**. These are the false peaks in made-up blank run
 These hold for any signal, wherever the baseline is judged to be, and over a whole run.
 
 What's measured:
-- A cluster's area is the sum of its own samples' heights above the line that it reports, which is
-  rounded to a whole count at each sample.
+- A cluster's area is the sum of its own samples' heights above the baseline that it reports, which
+  is rounded to a whole count at each sample.
 - A peak's area is the sum of its own samples' heights, with half of each valley that it shares. Its
   height is that of the sample at its `time`.
 - The areas of a cluster's peaks add up exactly to the cluster's area, and the peaks cover it with

@@ -2,16 +2,22 @@
 // Positions here are sample numbers, which start from 0 in each run.
 import ./method { Count }
 
-// A straight line under some samples, given by its levels at the first and the last of them.
-pub data Baseline { from: Count, to: Count }
+// A parabola under some samples. `from` and `to` are its levels at the first and the last of them,
+// and `sag` is how far its middle is below the straight line between those.
+pub data Baseline { from: Count, to: Count, sag: Int = 0 }
 
 // The level under sample `at` of `size`, to the nearest count. A tie goes to the even rise.
 pub spec fn level_under(baseline: Baseline, at: Int, size: Int) -> Int {
   if size <= 1 { return baseline.from }
-  rise = (baseline.to - baseline.from) * at
-  (whole, rest) = (rise.floor_div(size - 1), rise.floor_mod(size - 1))
-  rounds_up = 2 * rest > size - 1 or (2 * rest == size - 1 and whole % 2 != 0)
+  (rise, scale) = (scaled_rise(baseline, at, size - 1), (size - 1) * (size - 1))
+  (whole, rest) = (rise.floor_div(scale), rise.floor_mod(scale))
+  rounds_up = 2 * rest > scale or (2 * rest == scale and whole % 2 != 0)
   baseline.from + whole + if rounds_up { 1 } else { 0 }
+}
+
+// How far the true parabola has risen at sample `at`, times the square of the `last` one's index.
+pub spec fn scaled_rise(baseline: Baseline, at: Int, last: Int) -> Int {
+  (baseline.to - baseline.from) * at * last - 4 * baseline.sag * at * (last - at)
 }
 
 // How far each sample is above the baseline.
@@ -19,15 +25,18 @@ pub spec fn heights_above(baseline: Baseline, samples: [Count]) -> [Int] {
   range_list(0, samples.size).map(at => samples[at] - level_under(baseline, at, samples.size))
 }
 
-pub fn Baseline.level(self, at: Int, size: Int) -> Count {
+pub fn Baseline.level(self, at: Int, size: Int) -> Int {
   require 0 <= at < size
   claim result == level_under(self, at, size)
 
-  // It's never more than half a count from the true line.
-  claim 2 * ((result - @from) * (size - 1) - (@to - @from) * at).abs() <= size - 1
+  // It's never more than half a count from the true parabola.
+  claim 2 * ((result - @from) * (size - 1) * (size - 1) - scaled_rise(self, at, size - 1)).abs()
+    <= (size - 1) * (size - 1)
 
   if size == 1 { return @from }
-  @from + ((@to - @from).mul_div(at, size - 1, :half_even) else panic("at is less than size"))
+  last = size - 1
+  chord = (@to - @from) * last - 4 * @sag * (last - at)
+  @from + (chord.mul_div(at, last * last, :half_even) else panic("at is less than size"))
 }
 
 pub fn Baseline.heights(self, samples: [Count]) -> List<Int> {

@@ -2,6 +2,7 @@ const flat = Baseline { from: 10, to: 10 }
 
 expect Baseline { from: 10, to: 20 }.heights([10, 20, 30, 20, 20]) == [0, 8, 15, 2, 0]
 expect Baseline { from: 0, to: -10 }.heights([0, 0, 0, 0]) == [0, 3, 7, 10]
+expect Baseline { from: 0, to: 8, sag: 4 }.heights([0, 0, 0, 0, 0]) == [0, 1, 0, -3, -8]
 expect flat.heights([7]) == [-3]
 
 test "a single peak has all of its cluster's area" {

@@ -53,7 +53,7 @@ test "a cluster is sent as soon as it's over" with scenarios {
     expect send("a", "signal 15 50 80 50 31 60 100 100 100 40 12\n") == ""
     expect send("a", level).lines() == [
       `{"type":"cluster","start":10.000,"end":15.000,"area":528,"peaks":2,"baseline_start":10,`
-        + `"baseline_end":10,"noise":0.5,"footing":"steady"}`,
+        + `"baseline_end":10,"baseline_sag":0,"noise":0.5,"footing":"steady"}`,
       `{"type":"peak","time":11.000,"start":10.000,"end":12.000,"height":70,"area":165,`
         + `"saturated":false,"identity":"named","names":["caffeine"]}`,
       `{"type":"peak","time":13.500,"start":12.000,"end":15.000,"height":90,"area":363,`
@@ -135,9 +135,10 @@ fn sample_at(time: Time, rate: F64) -> Int {
 // Checks a cluster's lines against the samples that were sent, by README.md and none of the code.
 fn audit(found: ClusterReport, peaks: [PeakReport], samples: [Count], rate: F64, ceiling: Count) {
   (start, end) = (sample_at(found.start, rate), sample_at(found.end, rate))
-  slope = F64(found.baseline_end - found.baseline_start) / F64(max(end - start, 1))
+  (rise, sag) = (F64(found.baseline_end - found.baseline_start), F64(found.baseline_sag))
   heights = List.filled_by(end - start + 1, at => {
-    F64(samples[start + at] - found.baseline_start) - slope * F64(at)
+    x = F64(at) / F64(max(end - start, 1))
+    F64(samples[start + at] - found.baseline_start) - rise * x + 4.0 * sag * x * (1.0 - x)
   })
 
   expect peaks.size == found.peaks and peaks.sum(peak => peak.area) == found.area
@@ -162,7 +163,10 @@ test "every result can be worked out from the signal, however it's split" (seed:
     [("0.003", "3000"), ("7", "1.5"), ("12.5", "0.8"), ("999.999", "0.01")][rng.below(4)]
   bumps = List.filled_by(12, _ => Bump { at: 700.0 * rng.float(), height: 5000.0 * rng.float() })
   slope = 4.0 * rng.float() - 2.0
-  samples = Recipe { size: 700, bumps, seed: Int(seed), ceiling: 4000 }.on(at => slope * at)
+  bend = if rng.chance(0.5) { 0.0 } else { 0.04 * rng.float() - 0.02 }
+  samples = Recipe { size: 700, bumps, seed: Int(seed), ceiling: 4000 }.on(
+    at => slope * at + bend * (at - 350.0).powi(2)
+  )
   with_server(() => {
     start = "run {rate} 4000 {width}\n"
     text = send("a", "{start}{signal_lines(samples, 700)}end\n")

@@ -17,6 +17,7 @@ pub data ClusterReport {
   peaks: Int,  // how many peak lines follow
   baseline_start: Count,
   baseline_end: Count,
+  baseline_sag: Int,
   noise: Tenths,
   footing: Footing,
 }
@@ -54,6 +55,7 @@ pub spec fn is_cluster_report(report: ClusterReport, found: Cluster, method: Met
     and is_time_of(report.end, found.end, method.rate)
     and report.baseline_start == found.baseline.from
     and report.baseline_end == found.baseline.to
+    and report.baseline_sag == found.baseline.sag
     and report.area == found.area
     and report.peaks == found.peaks.size
 }
@@ -74,6 +76,7 @@ pub fn describe_cluster(
     peaks: found.peaks.size,
     baseline_start: found.baseline.from,
     baseline_end: found.baseline.to,
+    baseline_sag: found.baseline.sag,
     noise: Tenths.from_float(noise, :half_even) else panic("noise is on the scale of a count"),
     footing,
   }

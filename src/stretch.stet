@@ -1,6 +1,6 @@
 // Finds the clusters in a stretch of signal, once its baseline and noise are known.
 import ./cluster { Baseline, Cluster, has_flag, is_flag_right, is_measured_from }
-import ./method { Count, Method, max_count }
+import ./method { Count, Method }
 import ./outline
 
 // The least height of a peak, and the least depth of a valley.
@@ -59,7 +59,7 @@ pub proof fn accounts_join(
 
 // A cluster lasts from where the smoothed signal leaves the baseline until it's back. One that hit
 // the ceiling is kept however low it is, since its true height is unknown. `floor` has the
-// baseline's level at each sample, and a cluster is measured from a straight line along it.
+// baseline's level at each sample, and a cluster is measured from a parabola along it.
 pub fn find_clusters(
   samples: [Count],
   first: Int,
@@ -88,7 +88,7 @@ pub fn find_clusters(
 
     if samples[start..end].any(sample => sample >= method.ceiling)
         or levels[start..end].any(level => level >= least_height(noise)) {
-      under = straighten(floor[start..end])
+      under = fit_baseline(floor[start..end])
       shape = outline.trace_outline(levels[start..end], least_height(noise))
       clusters.push(
         cluster.divide(samples[start..end], first + start, under, shape, method.ceiling)
@@ -101,15 +101,15 @@ pub fn find_clusters(
   clusters
 }
 
-// Returns a straight line with the same area under it as the floor, to within a count of its level.
-// One between the ends of a curved floor would add the curve to a cluster's area, or take it away.
-fn straighten(floor: [Count]) -> Baseline {
-  (from, to) = (floor[0], floor[floor.size - 1])
-  bulge = (2 * floor.sum() - (from + to) * floor.size) / (2 * floor.size)
+// Returns the parabola that has the floor's ends and the same area under it, to within a third of a
+// count at each sample.
+fn fit_baseline(floor: [Count]) -> Baseline {
+  (from, to, size) = (floor[0], floor[floor.size - 1], floor.size)
+  if size < 3 { return Baseline { from, to } }
 
-  // The line may pass outside the range of the signal, where no baseline can be.
-  Baseline {
-    from: (from + bulge).clamp(-max_count, max_count),
-    to: (to + bulge).clamp(-max_count, max_count),
-  }
+  // A sag of one count takes 2 * size * (size - 2) / (3 * (size - 1)) from the area under the line.
+  twice_gap = (from + to) * size - 2 * floor.sum()
+  sag = twice_gap.mul_div(3 * (size - 1), 4 * size * (size - 2), :half_even)
+    else panic("a sag is on the scale of a count")
+  Baseline { from, to, sag }
 }

@@ -1,8 +1,9 @@
 import ./cluster { Peak }
+import ./method { max_count }
 
 // Returns each cluster's peaks as (start, end, area, is_saturated), with a noise of one count.
 fn peaks_in(samples: [Count], baseline: Baseline) -> List<List<(Int, Int, Int, Bool)>> {
-  floor = List.filled_by(samples.size, at => baseline.level(at, samples.size))
+  floor: List<Count> = List.filled_by(samples.size, at => baseline.level(at, samples.size))
   clusters = find_clusters(samples, 0, floor, 1.0, Method { rate: 1, ceiling: 100, width: 2 })
   clusters.map(
     found => found.peaks.map(peak => (peak.start, peak.end, peak.area, peak.is_saturated))
@@ -53,4 +54,15 @@ test "every peak is the same on any parabola as on a level baseline" (
   floor: List<Count> = List.filled_by(heights.size, at => (Int(slope) + 4 * at * bend) * at)
   signal = heights.map(height => Int(height))
   expect peaks_on(floor, signal) == peaks_on(floor.map(_ => 0), signal)
+}
+
+test "the longest and deepest parabola can be measured" {
+  sign = each(1, -1)
+  size = 250_500
+  floor: List<Count> = List.filled_by(size, at => {
+    sign * if 0 < at < size - 1 { -max_count } else { max_count }
+  })
+
+  baseline = fit_baseline(floor)
+  expect baseline.heights(floor).sum().abs() <= size
 }
