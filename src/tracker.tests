@@ -75,6 +75,18 @@ test "a step, a corner or a dip in the baseline isn't a peak" {
   expect peaks_of(track(recipe.on(at => -Bump { at: 500.0, height: 900.0 }.level(at)))) == []
 }
 
+test "the baseline between two dips isn't a peak" {
+  dips = [Bump { at: 500.0, height: -2000.0 }, Bump { at: 540.0, height: -2000.0 }]
+  expect peaks_of(track(Recipe { size: 1000, bumps: dips, seed: each(0..4) }.flat())) == []
+}
+
+test "a peak between two dips isn't measured from their bottoms" {
+  bumps = [Bump { at: 500.0, height: 2000.0 }]
+  dips = [Bump { at: 455.0, height: -20_000.0 }, Bump { at: 545.0, height: -20_000.0 }]
+  samples = Recipe { size: 1000, bumps: bumps[..] + dips, seed: each(0..4) }.flat()
+  expect_peaks(track(samples), bumps, 0.03)
+}
+
 test "peaks are measured again after a step, and one on the step is marked" {
   bumps = [Bump { at: 500.0, height: 2000.0 }, Bump { at: 1200.0, height: 2000.0 }]
   recipe = Recipe { size: 1500, bumps, seed: each(0..8) }
