@@ -522,6 +522,58 @@ test "a shift on a curve seldom loses a lower peak, or puts it far out" {
   expect faults.size <= 2
 }
 
+// Whether a row of peaks and dips gives just what stands above the true baseline, within 3%.
+fn is_right_among_dips(seed: Int) -> Bool {
+  var rng = random.new(seed)
+  width = trial_width(seed)
+  noise = [0.0, 0.6, 1.5][rng.below(3)]
+  var bumps = List<Bump>(), at = 30.0 * F64(width)
+  for _ in 0..2 + rng.below(4) {
+    is_dip = rng.chance(0.6)
+    size = max(noise, 0.5) * draw_size(edit rng, if is_dip { 10.0 } else { 2000.0 }, 1e5).abs()
+    bumps.push(Bump { at, height: if is_dip { -size } else { size }, width: F64(width) })
+    at += draw(edit rng, 3.5, 7.0) * F64(width)
+
+    // A dip that touches a peak hides part of it.
+    if not is_dip and rng.chance(0.5) {
+      offset = draw_size(edit rng, 1.0, 2.0) * F64(width)
+      bumps.push(Bump { at: bumps[bumps.size - 1].at + offset, height: -size, width: F64(width) })
+    }
+  }
+
+  slope = draw(edit rng, -100.0, 100.0) / F64(width)
+  hiss = noise * F64(max(width / 5, 1)).sqrt()
+  samples = Recipe { size: 90 * width, bumps, noise: hiss, seed }.on(number => slope * number)
+  peaks = peaks_of(track(samples, width))
+  real = bumps.filter(bump => bump.height > 0.0)
+  peaks.size == real.size and List.filled_by(real.size, index => index).all(index => {
+    middle = real[index].at.to_int() else panic("a time is finite")
+    area = List
+      .filled_by(7 * width / 2, number => F64(middle - 7 * width / 4 + number))
+      .sum(time => max(bumps.sum(bump => bump.level(time)), 0.0))
+    (F64(peaks[index].area) / area - 1.0).abs() <= 0.03
+  })
+}
+
+test "dips in any order make no peak, and add nothing to one" {
+  var faults = List<Int>()
+  for seed in 0..1000 {
+    if not is_right_among_dips(seed) { faults.push(seed) }
+  }
+
+  expect faults.size <= 1
+}
+
+// This passes for two dips, except that its bottom is flat.
+test "peaks in a trough between two steps stand on its bottom" (seed: u32) {
+  var rng = random.new(Int(seed))
+  bumps = lab_peaks(200.0, draw(edit rng, 27.0, 40.0), draw(edit rng, 200.0, 340.0))
+  (from, to) = (180.0, bumps[bumps.size - 1].at / 10.0 + 20.0)
+  depth = draw_size(edit rng, 100.0, 30_000.0).abs()
+  recipe = lab_recipe(500, bumps, Int(seed))
+  expect_peaks(lab_track(recipe, time => if from < time < to { -depth } else { 0.0 }), bumps, 0.03)
+}
+
 // This is far beyond README.md's limit, where about one run in 170 has a false peak.
 test "noise that's correlated 0.99 from sample to sample isn't a peak" {
   recipe = Recipe { size: 18_000, noise: 20.0, correlation: 0.99, seed: each(0..20) }
