@@ -32,7 +32,9 @@ README.md gives the limits of rules 5 and 8, under "A moving baseline" and "Filt
 - The noise is never taken as less than half a count. That's also its value until about three widths
   of baseline have been seen, so a shorter run may report noise as peaks, marked `cut_short`.
 - Two peaks each get half of the sample at their valley, and the later one gets an odd count.
-- A sample below the baseline takes away from its peak's area. Dips aren't reported.
+- A sample below the baseline takes away from its peak's area. Dips aren't reported, and a peak that
+  touches one has only what's above the baseline. A hollow with a flat bottom isn't a dip but a lower
+  baseline, and the peaks in it stand on that.
 - A peak's time is the center of its top quarter, to the nearest sample. A saturated peak's is the
   middle of its samples at the ceiling, and its height and area are only what was recorded.
 - A cluster is known to be over after about three widths of quiet baseline. If the baseline has

@@ -40,18 +40,18 @@ pub fn bridge(
   slope = (right_level - left_level) / (right - left) - bend * (right - left)
   baseline = Trend { center: left, level: left_level, slope, bend }
 
-  footprints = Relief {
+  shape = Relief {
     heights: points.map(point => baseline.height(point)),
     are_clipped: points.map(point => point.is_clipped),
     drift_in: before.map(side => side.slope_at(left) - baseline.slope_at(left)),
     drift_out: after.map(side => side.slope_at(right) - baseline.slope_at(right)),
     has_shifted: footing is :shifted,
     noise,
-  }.find_footprints()
+  }
 
   bare = Passage { end: tail.number + 1, baseline, footing, has_peak: false }
   var passages = List<Passage>()
-  for found in footprints {
+  for found in shape.without_dips().find_footprints() {
     passages.push(Passage { ..bare, end: head.number + found.start })
     end = head.number + found.end + 1
     passages.push(Passage { end, baseline: through_feet(baseline, found), footing, has_peak: true })

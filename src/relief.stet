@@ -19,6 +19,42 @@ pub data Relief {
   noise: F64,
 }
 
+// Fills in each dip. Otherwise its bottom would pass for a peak's foot, and the baseline between
+// two dips for a peak.
+pub fn Relief.without_dips(self) -> Relief {
+  (some(drift_in), some(drift_out)) = (@drift_in, @drift_out) else return self
+
+  // A baseline that sags stays above both of the drifts, if they're carried on. One that steps or
+  // twists stays above at least one, so only a point that's below both is surely in a dip.
+  var depths = List<F64>(), are_sunk = List<Bool>()
+  for at, height in @heights {
+    (onward, backward) = (drift_in * F64(at), drift_out * F64(at - @heights.size))
+    (low, high) = (min(min(onward, backward), 0.0), min(max(onward, backward), 0.0))
+    depths.push((if @has_shifted { low } else { high }) - height)
+    are_sunk.push(height <= low - least_height(@noise) / 2.0)
+  }
+
+  var heights = @heights, start = 0
+  for hollow in depths.chunks_by(depth => depth > 0.0) {
+    if are_sunk[start..start + hollow.size].has(true) and not is_flat_bottomed(hollow) {
+      for at, depth in hollow { heights[start + at] += depth }
+    }
+
+    start += hollow.size
+  }
+
+  Relief { ..self, heights }
+}
+
+// Such a hollow isn't a dip, but a lower baseline between two steps. A bell has 40% of its body
+// within a tenth of its bottom.
+fn is_flat_bottomed(depths: [F64]) -> Bool {
+  deepest = depths.max() else panic("a hollow has a point")
+  bottom = depths.count(depth => depth >= 0.9 * deepest)
+  body = depths.count(depth => depth >= 0.5 * deepest)
+  bottom >= 5 and F64(bottom) >= 0.55 * F64(body)
+}
+
 // Returns them in order.
 pub fn Relief.find_footprints(self) -> List<Footprint> {
   least = least_height(@noise)
