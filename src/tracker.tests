@@ -116,6 +116,11 @@ test "a peak may be six times as wide as the run says" {
   expect_peaks(track(Recipe { size: 1200, bumps, seed: each(0..8) }.flat()), bumps, 0.03)
 }
 
+test "a broad peak is found when a width is nine samples" {
+  bumps = [Bump { at: 540.0, height: 500.0, width: 45.0 }]
+  expect_peaks(track(Recipe { size: 1080, bumps, seed: each(0..4) }.flat(), 9), bumps, 0.1)
+}
+
 test "the rate of sampling doesn't matter" {
   width: Width = each(3, 5, 9, 24, 100, 2500)
   bumps = [Bump { at: 30.0 * F64(width), height: 2000.0, width: F64(width) }]
