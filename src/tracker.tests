@@ -121,6 +121,23 @@ test "a broad peak is found when a width is nine samples" {
   expect_peaks(track(Recipe { size: 1080, bumps, seed: each(0..4) }.flat(), 9), bumps, 0.1)
 }
 
+// From 25 samples on, a width has between five and six points.
+test "a peak of up to six widths is found, however many samples a width has" {
+  width: Width = each(5..=25)
+  var rng = random.new(width)
+  for seed in 0..40 {
+    bump = Bump {
+      at: draw(edit rng, 40.0, 45.0) * F64(width),
+      height: 2.0 * draw_size(edit rng, 100.0, 1000.0).abs(),
+      width: draw(edit rng, 1.0, 6.0) * F64(width),
+    }
+
+    noise = 2.0 * F64(width / 5).sqrt()
+    samples = Recipe { size: 85 * width, bumps: [bump], noise, seed }.flat()
+    expect_peaks(track(samples, width), [bump], 0.1)
+  }
+}
+
 test "the rate of sampling doesn't matter" {
   width: Width = each(3, 5, 9, 24, 100, 2500)
   bumps = [Bump { at: 30.0 * F64(width), height: 2000.0, width: F64(width) }]
