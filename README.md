@@ -66,9 +66,10 @@ A cluster's `footing` says how far to trust its areas:
 
 For good results, sample at least five times in a WIDTH, and leave four WIDTHs of baseline at each
 end of a run. Peaks may be up to about six times WIDTH. A broader one may be taken for drift, so
-it's measured low or missed. So may a very low, broad peak that another rides on, or a top that's
-flat for more than four WIDTHs below the ceiling. A tail that takes more than about 1.5 WIDTHs to
-fall to a third is measured a few percent low, or more if it's much longer.
+it's measured low or missed. So may a broad peak that's under 100 times the `noise`, above all if
+WIDTH is 8 or 9 samples or another peak rides on it, or a top that's flat for more than four WIDTHs
+below the ceiling. A tail that takes more than about 1.5 WIDTHs to fall to a third is measured a few
+percent low, or more if it's much longer.
 
 ## A moving baseline
 

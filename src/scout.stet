@@ -1,5 +1,6 @@
 // Follows the baseline, and notices when the signal leaves it and when it's back. It works on
-// points, each the mean of a bunch of samples, so its lengths are in proportion to a peak's width.
+// points, each the mean of a bunch of samples, so its lengths are roughly in proportion to a peak's
+// width, which is five to nine points.
 //
 // The numbers here trade tolerance of a curving drift against sensitivity to low, broad peaks.
 // tracker.tests holds both ends of that trade.
@@ -57,6 +58,7 @@ data Calm {
 type State = quiet(Trend) | away(Excursion)
 
 pub type Scout {
+  least_bend: Int,  // how many points must lie on a new curve to show that the drift only bent
   gauge: Gauge = Gauge(),
   count: Int = 0,
   pending: List<Point> = [],  // the latest points, which aren't in a passage yet
@@ -64,7 +66,12 @@ pub type Scout {
   state: State = :away(Excursion { before: none, calm_from: 0 }),
 }
 
-pub fn Scout.new() -> Scout { Scout {} }
+// `width` is in points. The foot of a broad peak lies on one curve too, so the more points it has,
+// the longer it takes to tell from a bend.
+pub fn Scout.new(width: F64) -> Scout {
+  span = F64(bend_span) * max(width / 5.0, 1.0)
+  Scout { least_bend: span.to_int() else panic("a width is finite") }
+}
 
 pub fn Scout.noise(self) -> F64 { @gauge.noise }
 
@@ -358,7 +365,7 @@ fn Scout.is_plain_shift(self, lull: Lull, before: Trend) -> Bool {
 fn Scout.find_long_calm(self, length: Int) -> Int? {
   // If a short excursion is all one curve, the drift only bent.
   if length < long_calm {
-    if length < bend_span or @pending.size > lag + long_calm { return none }
+    if length < @least_bend or @pending.size > lag + long_calm { return none }
     return if @is_curve(@pending.size) { @pending.size } else { none }
   }
 

@@ -19,7 +19,7 @@ pub type Tracker {
   pub readonly found: ProofOnly<List<Cluster>> = proof_only([]),
   held: List<Count> = [],
   first: Int = 0,  // the number of held[0]
-  scout: Scout = Scout(),
+  scout: Scout,
 }
   // Each sample of the run is either still held or accounted for by what's been handed out.
   claim 0 <= @first <= @signal.size
@@ -29,7 +29,7 @@ pub type Tracker {
 pub fn Tracker.new(method: Method) -> Tracker {
   claim result.method == method and result.signal == [] and result.found == []
 
-  Tracker { method }
+  Tracker { method, scout: Scout(F64(method.width) / F64(method.bunch_size())) }
 }
 
 pub fn Tracker.sample_count(self) -> Int {
