@@ -137,6 +137,7 @@ What's sent, unless a write to the client fails:
   have the same time. So each cluster starts after the last one's `end`, and no sample is in two.
 - A run gets just the method, names and samples that its commands give. `done` is sent only after
   all of its results, and has its number of samples.
+- A well-formed command is refused only if it's out of turn, or the table refuses its name.
 - After a bad line, silence, a shutdown or the client closing its side, what's held is reported.
 
 The proofs begin at a parsed command, and end where a line is handed to the listener. They say

@@ -16,14 +16,17 @@ pub type Table { pub readonly entries: List<Expected> = [] }
 
 pub type TableError = full | repeated
 
+// Whether the table is full, or already has the entry's name.
+pub spec fn has_no_room(entries: [Expected], entry: Expected) -> Bool {
+  entries.size >= max_entries or entries.any(listed => listed.name == entry.name)
+}
+
 pub fn Table.new() -> Table { Table {} }
 
 pub fn Table.add(edit self, take entry: Expected) {
   claim if succeeds { @entries == old @entries + [old entry] }
   claim if fails { @entries == old @entries }
-  claim fails
-    == (old @entries.size >= max_entries
-      or (old @entries).any(listed => listed.name == (old entry).name))
+  claim fails == has_no_room(old @entries, old entry)
 
   if @entries.any(listed => listed.name == entry.name) { fail TableError.repeated }
   if @entries.size >= max_entries { fail TableError.full }

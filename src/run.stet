@@ -109,6 +109,7 @@ pub fn Run.add_name(edit self, take entry: Expected) {
   claim identical(@tracker, old @tracker) and @sent.is_cut_off == old @sent.is_cut_off
   claim @table.entries
     == if succeeds { old @table.entries + [old entry] } else { old @table.entries }
+  claim fails == names.has_no_room(old @table.entries, old entry)
 
   @table.add(entry)
 }

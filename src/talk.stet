@@ -73,7 +73,20 @@ fn salvage(edit connection: listener.Connection, edit current: Run?) {
   connection.mark_idle()
 }
 
+// Whether README.md allows this command at this point.
+spec fn is_allowed(order: Command, current: Run?) -> Bool {
+  run = current else return order is :run(_)
+  match order {
+    :run(_) => false
+    :expected(entry) => run.tracker.signal == [] and not names.has_no_room(run.table.entries, entry)
+    :signal(_) | :end => true
+  }
+}
+
 fn obey(edit connection: listener.Connection, edit current: Run?, order: Command) {
+  // The claims below would let it refuse everything.
+  claim (fails Refusal(_)) == not is_allowed(order, old current)
+
   // A run is let go only at its `end`, and it takes just the samples that it's sent.
   claim if old current is some(before) and order is not :end {
     added = if succeeds and order is :signal(samples) { samples } else { [] }
