@@ -9,6 +9,17 @@
 - Must a low peak be found on a sharp curve? Today one under about 600 times the `noise` can be
   missed there, since the scout allows for its own error on a bend. A smaller allowance finds more
   of them, but gives more false peaks and wrong areas.
+- Must a crowd of peaks between a step up and a step back be marked? Today the plateau adds to their
+  areas, and they're marked `steady`, since it looks like their own overlap. To mark it would also
+  mark real clusters whose valleys are high and flat.
+- How right must touching peaks be on a curve? A parabola can't follow one for long. On curves up to
+  README.md's limit, a quarter of made-up crowds had an area out by over 5%, and one in seven runs
+  with several dips had a fault. A cubic might do better, but would need another field in `cluster`.
+- Can a detector's counts move in steps of more than one, or be clipped at zero? If that hides most
+  of the noise, what's left is reported as peaks, against rule 5. Guessing the step from the signal
+  would lose clean, low peaks, so the alternative is to add it, and a floor, to `run`.
+- Should spikes, dropouts and bursts of noise be filtered out? Today they're peaks or valleys, and
+  aren't marked. A least width would drop most, and any real peak that's much narrower than WIDTH.
 
 ## Rules that must always hold
 1. The areas of divided peaks add up exactly to their cluster's area, in whole counts.
@@ -22,7 +33,8 @@
 8. A peak with clear baseline on both sides has the same area, within 3%, whatever the baseline did
    earlier in the run.
 
-README.md gives the limits of rules 5 and 8, under "A moving baseline" and "Filtered noise".
+README.md gives the limits of rules 5 and 8, under "A moving baseline", "Filtered noise" and
+"Other noise".
 
 ## Other rules
 - Two peaks may get the same name, since each is named by its own time.

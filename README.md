@@ -82,7 +82,8 @@ can be out by half, or missed altogether.
 | Limit | What you get beyond it |
 |-|-|
 | A step or a corner is at least **four WIDTHs** from a cluster's `start` and `end`. | The cluster is marked `shifted`, unless the change is too small to move its area by more than about 3%. Its area is a guess, and it may wait for the next cluster to end. A change under it may also move a peak's time, or divide a peak in two. |
-| Steps and corners are at least **twelve WIDTHs** apart, or twenty if they move the baseline by less than 30 times the `noise`. | A rise and then a fall may be reported as a peak, and nearby clusters may be late. |
+| Steps and corners are at least **twelve WIDTHs** apart, or twenty if they move the baseline by less than 30 times the `noise`. | A rise and then a fall may be reported as a peak, and so may a step and a corner at the same time. Nearby clusters may be late. |
+| Between a step and the step back, there are **four WIDTHs** of clear baseline. | Neither is noticed, and the plateau adds to the areas of the peaks on it, though they're marked `steady`. |
 | They're at least four WIDTHs from either end of the run. | One may be reported as a peak, marked `cut_short`. |
 | From one WIDTH to the next, the drift's rise per WIDTH changes by at most **80 times the `noise`**, which is 40 counts on a clean signal. Its shape changes over **25 WIDTHs** or more, as a time constant. | Up to about twice as sharp, or twice as fast, results are nearly always still right. Past that, areas can be out by more than 3%, even if they're marked `steady`. Far past it, the baseline is lost: clusters come late, marked `shifted` or `cut_short`, and peaks may be false or missed. |
 
@@ -94,6 +95,14 @@ about one in a hundred had a fault, most often a false peak. For either alone, f
 thousand had any fault. The worst fault is that the ledge beside a step joins the next peak, which
 can multiply a low one's area or hide it. On a curve, that's under one run in a thousand, and the
 cluster is usually marked `shifted`, but not always.
+
+Under peaks that touch, the baseline is judged from the two ends, so on a curve a longer cluster is
+less exact. On the bleed above, with peaks 3,000 counts high, areas are within about 3% in a cluster
+of eight, and can be out by 10% in one of twelve. Just past a gradient's middle, six can be out by
+20%, though that's rare. Lower peaks and sharper curves do worse, and are still marked `steady`.
+
+Dips aren't reported, and don't add to a peak beside them. On a straight baseline, that fails in
+about one made-up run in a thousand. On a sharp curve, several dips in a row often leave a false peak.
 
 ## Filtered noise
 
@@ -111,6 +120,19 @@ add up to **a quarter of WIDTH**. These are the false peaks in made-up blank run
 | One stage of 1.7 WIDTHs, which is a correlation of 0.99 at 60 samples | About 1 in 170, mostly in the first 25 WIDTHs, while the noise is still being learned |
 | Two stages of a third of WIDTH each | About 1 in 15 |
 | Two stages of a WIDTH each, or four of a third | Most. That noise has the shape of peaks, so give a larger WIDTH or filter less. |
+
+## Other noise
+
+The server takes noise to be even, and to change slowly. It doesn't recognize these, and what they
+give is usually marked `steady`:
+
+| In the signal | What you get |
+|-|-|
+| Counts that move in steps of more than one, with noise of under half a step | A flicker of one step may be a peak. Divide the counts by the step before you send them. |
+| A baseline that's clipped at zero | The noise that shows above it may be peaks. |
+| A spike, or a sample that drops out | A spike is a peak, and a dropout divides the peak that it's in. |
+| A burst of noise, of up to about twenty WIDTHs | False peaks. After a longer one, `noise` stays high for up to fifty WIDTHs, and low peaks are missed. |
+| A pump's ripple, with a period of a WIDTH or more | Each wave may be a peak, and the baseline may never be found, so that all are `cut_short`. |
 
 ## What's proved
 
@@ -152,11 +174,11 @@ with another client.
 - Estimating noise and baseline, finding peaks, valleys and apexes, a cluster's `noise` and
   `footing`, and how soon it's found. The tests use made-up signals with known peaks, where areas
   come within 2 or 3% for peaks well above the noise. No real detector's data has been tried.
-- All of "A moving baseline" and "Filtered noise" is tested or measured, and none of it is proved.
-  Steps, corners and curves are drawn at random, alone and together, at WIDTHs of 5 to 60 samples
-  and heights of up to ten million times the noise. A few runs have WIDTHs of up to 2,500. A test
-  counts the faults in a thousand runs of each kind. The rates for filtered noise were measured by
-  hand.
+- All of "A moving baseline" and the two sections on noise is tested or measured, and none of it is
+  proved. Steps, corners and curves are drawn at random, alone and together, at WIDTHs of 5 to 60
+  samples and heights of up to ten million times the noise. A few runs have WIDTHs of up to 2,500.
+  Tests count the faults in a thousand runs of each kind, and of dips on a straight baseline. The
+  rates for filtered noise, "Other noise" and the longest clusters were measured by hand.
 - Parsing commands and passing them on, and the listener's delivery of each line. One test works out
   every area, height and flag again from the signal that it sent.
 - That a run's results don't depend on how it's split into lines, or on other clients.
