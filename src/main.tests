@@ -196,6 +196,14 @@ test "every result can be worked out from the signal, however it's split" (seed:
   })
 }
 
+test "a run of three samples gives no peak with a negative area" with scenarios {
+  with_server(() => {
+    text = send("a", "run 1 1000 10\nsignal 200 0 200\nend\n")
+    expect peaks_in(text).all(peak => peak.height > 0 and peak.area > 0)
+    expect text.ends_with(done_line(3))
+  })
+}
+
 fn stream_tea(connection: Str, seed: Int) -> Text {
   var text = send(connection, tea_table)
   for part in tea(seed).chunks(400) { text.add(send(connection, signal_lines(part))) }

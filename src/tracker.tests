@@ -629,6 +629,19 @@ test "a peak twenty times the noise is found, though the noise is filtered" {
     == [true]
 }
 
+// Returns 600 s of these peaks on a clean baseline of 1000, with some samples replaced.
+fn spoiled(bumps: [Bump], changes: [(Int, Count)]) -> List<Count> {
+  var samples = Recipe { size: 6000, bumps, noise: 0.0 }.flat()
+  for (at, count) in changes { samples[at] = count }
+  samples
+}
+
+test "two samples that drop out at an apex leave no peak below the baseline" {
+  peaks = peaks_of(track(spoiled([lab_peak(300.0)], [(3000, 0), (3001, 0)]), lab_width))
+  expect peaks.any(peak => (peak.apex - 3000).abs() <= 50)
+  expect peaks.all(peak => peak.height > 0 and peak.area > 0)
+}
+
 // Holds a level, and adds a slope and a zigzag to it.
 data Segment { size: u8, level: Count, slope: i8, zigzag: u8 }
 
