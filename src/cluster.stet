@@ -65,6 +65,8 @@ pub type Cluster {
   claim @peaks.size > 0 and @peaks[0].start == @start and @peaks[@peaks.size - 1].end == @end
   claim every at in 1..@peaks.size { @peaks[at].start == @peaks[at - 1].end }
   claim every peak in @peaks { @start <= peak.start <= peak.apex <= peak.end <= @end }
+  // There's something in every peak. A saturated one is kept even if nothing was recorded of it.
+  claim every peak in @peaks { peak.is_saturated or (peak.height > 0 and peak.area > 0) }
 
 // Whether sample number `at` is part of a peak that's flagged as saturated.
 pub spec fn has_flag(peaks: [Peak], at: Int) -> Bool {

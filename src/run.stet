@@ -60,6 +60,13 @@ spec fn peak_area(line: Reply) -> Int {
   if line is :peak(report) { report.area } else { 0 }
 }
 
+// Whether each peak that isn't saturated has a height and an area above zero.
+pub spec fn are_above_zero(lines: [Reply]) -> Bool {
+  every line in lines {
+    if line is :peak(report) { report.saturated or (report.height > 0 and report.area > 0) }
+  }
+}
+
 // Whether a client reads that the detector was saturated at this time.
 pub spec fn warns_of(lines: [Reply], time: Time) -> Bool {
   any line in lines {
@@ -80,6 +87,13 @@ pub proof fn areas_add_up(run: Run) {
   claim do_add_up(run.sent.lines)
 
   sums_are_told(run.sent.lines, run.tracker.found, run.tracker.method, run.table)
+}
+
+pub proof fn no_peak_is_empty(run: Run) {
+  require not run.sent.is_cut_off
+  claim are_above_zero(run.sent.lines)
+
+  signs_are_told(run.sent.lines, run.tracker.found, run.tracker.method, run.table)
 }
 
 pub proof fn no_saturation_is_missed(run: Run, at: Int, time: Time) {

@@ -31,6 +31,15 @@ proof fn sums_are_told(lines: [Reply], clusters: [Cluster], method: Method, tabl
   }
 }
 
+proof fn signs_are_told(lines: [Reply], clusters: [Cluster], method: Method, table: Table) {
+  require tells_all(lines, clusters, method, table)
+  claim are_above_zero(lines)
+
+  last = clusters.last() else return
+  start = lines.size - last.peaks.size - 1
+  signs_are_told(lines[..start], clusters[..clusters.size - 1], method, table)
+}
+
 proof fn flag_is_told(
   lines: [Reply],
   clusters: [Cluster],
