@@ -32,6 +32,7 @@
    connected.
 8. A peak with clear baseline on both sides has the same area, within 3%, whatever the baseline did
    earlier in the run.
+9. A peak that isn't saturated has a height and an area above zero.
 
 README.md gives the limits of rules 5 and 8, under "A moving baseline", "Filtered noise" and
 "Other noise".
@@ -47,8 +48,11 @@ README.md gives the limits of rules 5 and 8, under "A moving baseline", "Filtere
 - A sample below the baseline takes away from its peak's area. Dips aren't reported, and a peak that
   touches one has only what's above the baseline. A hollow with a flat bottom isn't a dip but a lower
   baseline, and the peaks in it stand on that.
-- A peak's time is the center of its top quarter, to the nearest sample. A saturated peak's is the
-  middle of its samples at the ceiling, and its height and area are only what was recorded.
+- A peak's time is the center of its top quarter, to the nearest sample, or that of its highest
+  sample if the center isn't above the baseline. A saturated peak's is the middle of its samples at
+  the ceiling, and its height and area are only what was recorded.
+- An unsaturated peak whose area would be zero or less joins the one before it in its cluster, or
+  else the next. If nothing above zero is left, the cluster isn't reported.
 - A cluster is known to be over after about three widths of quiet baseline. If the baseline has
   shifted, it takes about eight, or up to twenty if the shift is small or the baseline curves, unless
   the signal comes back to the new baseline after another peak. Clusters with less quiet between

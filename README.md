@@ -142,7 +142,7 @@ What's measured:
 - A cluster's area is the sum of its own samples' heights above the baseline that it reports, which
   is rounded to a whole count at each sample.
 - A peak's area is the sum of its own samples' heights, with half of each valley that it shares. Its
-  height is that of the sample at its `time`.
+  height is that of the sample at its `time`. Both are above zero, unless it's saturated.
 - The areas of a cluster's peaks add up exactly to the cluster's area, and the peaks cover it with
   no gap or overlap.
 - Every sample at the ceiling is in a flagged peak by the time that its run ends. A peak is flagged

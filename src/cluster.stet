@@ -109,26 +109,34 @@ pub spec fn is_measured_from(found: Cluster, samples: [Count]) -> Bool {
   }
 }
 
-// Measures a cluster whose samples begin at number `first`.
+// Measures a cluster whose samples begin at number `first`, or returns none if there's nothing in
+// it. The outline is that of the smoothed signal, so the samples may not bear it out.
 pub fn divide(
   samples: [Count],
   first: Int,
   baseline: Baseline,
   outline: Outline,
   ceiling: Count,
-) -> Cluster {
-  claim result.start == first and result.end == first + samples.size - 1
-  claim result.baseline == baseline and is_measured_from(result, samples)
-  claim every at, sample in samples {
-    if sample >= ceiling { has_flag(result.peaks, first + at) }
+) -> Cluster? {
+  claim if result is none {
+    heights_above(baseline, samples).sum() <= 0 and every sample in samples { sample < ceiling }
   }
 
-  claim every peak in result.peaks { is_flag_right(peak, samples, first, ceiling) }
+  claim if result is some(found) {
+    found.start == first
+      and found.end == first + samples.size - 1
+      and found.baseline == baseline
+      and is_measured_from(found, samples)
+      and (every peak in found.peaks { is_flag_right(peak, samples, first, ceiling) })
+      and every at, sample in samples {
+        if sample >= ceiling { has_flag(found.peaks, first + at) }
+      }
+  }
 
   // Where nothing dips below the baseline, no peak gets more than its own samples hold, or less
   // than those that it doesn't share.
-  claim if heights_above(baseline, samples).all(height => height >= 0) {
-    every peak in result.peaks {
+  claim if result is some(found) and heights_above(baseline, samples).all(height => height >= 0) {
+    every peak in found.peaks {
       own = heights_above(baseline, samples)[peak.start - first..peak.end - first + 1]
       own.sum() - own[0] - own[own.size - 1] <= peak.area <= own.sum()
     }
@@ -144,12 +152,7 @@ pub fn divide(
       start == samples.size - 1 and taken == heights[start]
     }
 
-    invariant if index == 0 {
-      start == 0
-    } else {
-      peaks[0].start == first and peaks[index - 1].end == first + start
-    }
-
+    invariant peaks.is_empty() == (index == 0) and leads_to(peaks, first, first + start)
     invariant if index > 0 {
       every at in 0..start + 1 {
         if samples[at] >= ceiling { has_flag(peaks, first + at) }
@@ -161,31 +164,81 @@ pub fn divide(
     }
 
     invariant every at, peak in peaks {
-      has_own_size(peak, heights, first, at == 0, at == outline.valleys.size)
+      is_final = at == peaks.size - 1 and index == outline.apexes.size
+      has_own_size(peak, heights, first, at == 0, is_final)
+        and is_flag_right(peak, samples, first, ceiling)
+        and has_apex(peak)
+        and (peaks.size == 1 or not peak.is_empty())
     }
 
     is_last = index == outline.valleys.size
     end = if is_last { samples.size - 1 } else { outline.valleys[index] }
     if not (start <= top <= end) { panic("an apex lies between its valleys") }
     clipped = find_clipping(samples[start..end + 1], ceiling)
-    apex = if clipped is some(middle) { start + middle } else { top }
+    apex = start + (clipped else raise_apex(heights[start..end + 1], top - start))
 
     // Neighbors take half each of their valley's sample, and the later one gets an odd count.
     share = if is_last { heights[end] } else { heights[end] / 2 }
-    peaks.push(Peak {
+    var next = Peak {
       start: first + start,
       apex: first + apex,
       end: first + end,
       height: heights[apex],
       area: heights[start..end].sum() - taken + share,
       is_saturated: clipped is not none,
-    })
+    }
 
+    while peaks.last() is some(earlier) and (earlier.is_empty() or next.is_empty()) {
+      invariant peaks.sum(peak => peak.area) + next.area == heights[..end].sum() + share
+      invariant leads_to(peaks, first, next.start) and next.end == first + end
+      invariant has_own_size(next, heights, first, peaks.is_empty(), is_last)
+      invariant is_flag_right(next, samples, first, ceiling) and has_apex(next)
+      invariant every at in 0..next.start - first {
+        if samples[at] >= ceiling { has_flag(peaks, first + at) }
+      }
+
+      invariant every at, peak in peaks {
+        has_own_size(peak, heights, first, at == 0, false)
+          and is_flag_right(peak, samples, first, ceiling)
+          and has_apex(peak)
+          and (peaks.size == 1 or not peak.is_empty())
+      }
+
+      next = join(earlier, next)
+      peaks.pop()
+    }
+
+    peaks.push(next)
     start = end
     taken = share
   }
 
+  if peaks[0].is_empty() { return none }
   Cluster { start: first, end: first + samples.size - 1, baseline, area: heights.sum(), peaks }
+}
+
+// Whether the peaks cover `from` to `to`, each starting where the last one ends.
+spec fn leads_to(peaks: [Peak], from: Int, to: Int) -> Bool {
+  last = peaks.last() else return from == to
+  peaks[0].start == from
+    and last.end == to
+    and (every at in 1..peaks.size { peaks[at].start == peaks[at - 1].end })
+}
+
+spec fn has_apex(peak: Peak) -> Bool { peak.is_saturated or peak.area <= 0 or peak.height > 0 }
+
+fn Peak.is_empty(self) -> Bool { not @is_saturated and @area <= 0 }
+
+// Makes one peak of two neighbors, one of which is empty.
+fn join(earlier: Peak, later: Peak) -> Peak {
+  kept = if earlier.is_empty() { later } else { earlier }
+  Peak { ..kept, start: earlier.start, end: later.end, area: earlier.area + later.area }
+}
+
+// Returns `top`, or the highest sample if that one isn't above the baseline.
+fn raise_apex(heights: [Int], top: Int) -> Int {
+  if heights[top] > 0 { return top }
+  heights.find_max_by(height => height) else panic("a peak has a sample")
 }
 
 // Returns the middle of the samples at the ceiling. That's the best guess at a flattened apex,

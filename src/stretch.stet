@@ -90,9 +90,8 @@ pub fn find_clusters(
         or levels[start..end].any(level => level >= least_height(noise)) {
       under = fit_baseline(floor[start..end])
       shape = outline.trace_outline(levels[start..end], least_height(noise))
-      clusters.push(
-        cluster.divide(samples[start..end], first + start, under, shape, method.ceiling)
-      )
+      measured = cluster.divide(samples[start..end], first + start, under, shape, method.ceiling)
+      if measured is some(found) { clusters.push(found) }
     }
 
     start = max(end, start + 1)
