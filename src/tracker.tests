@@ -642,6 +642,23 @@ test "two samples that drop out at an apex leave no peak below the baseline" {
   expect peaks.all(peak => peak.height > 0 and peak.area > 0)
 }
 
+test "one high sample in a blank isn't a peak" {
+  expect peaks_of(track(spoiled([], [(3000, 4000)]), lab_width)) == []
+}
+
+test "one sample that drops out at an apex doesn't divide its peak" {
+  reports = track(spoiled([lab_peak(300.0)], [(3000, 0)]), lab_width)
+  expect reports.map(report => report.footing) == [:steady]
+  expect peaks_of(reports).map(peak => (peak.apex, peak.height, peak.area))
+    == [(3000, 2998, 191_604)]
+}
+
+test "one high sample on a flank adds nothing to its peak" {
+  reports = track(spoiled([lab_peak(300.0)], [(3040, 90_000)]), lab_width)
+  expect reports.map(report => report.footing) == [:steady]
+  expect peaks_of(reports).map(peak => (peak.height, peak.area)) == [(3000, 191_607)]
+}
+
 // Holds a level, and adds a slope and a zigzag to it.
 data Segment { size: u8, level: Count, slope: i8, zigzag: u8 }
 
