@@ -659,6 +659,30 @@ test "one high sample on a flank adds nothing to its peak" {
   expect peaks_of(reports).map(peak => (peak.height, peak.area)) == [(3000, 191_607)]
 }
 
+// Widths at which glitches and jumps are looked for.
+fn draw_fine_width(edit rng: random.Rng) -> Width { [10, 11, 14, 15, 19, 25, 60][rng.below(7)] }
+
+// They're on flanks and apexes, on the baseline, and next to the run's first and last samples.
+test "bad samples anywhere give just what their neighbors' means would" (seed: u32) {
+  var rng = random.new(Int(seed))
+  width = draw_fine_width(edit rng)
+  height = draw_size(edit rng, 100.0, 1e6).abs()
+  bumps = [20.0, 21.8, 40.0].map(at => Bump { at: at * F64(width), height, width: F64(width) })
+  noise = [0.0, 1.0, 5.0][rng.below(3)]
+  slope = draw(edit rng, -100.0, 100.0) / F64(width)
+  var good = Recipe { size: 60 * width, bumps, noise, seed: Int(seed) }.on(at => slope * at)
+  var bad = copy good
+
+  near_peaks = [19, 21, 39].map(widths => widths * width + rng.below(2 * width - 3))
+  for at in [1, 30 * width, 30 * width + 3, good.size - 2] + near_peaks {
+    error = draw_size(edit rng, height + 200.0, 1e9).to_int() else panic("an error is finite")
+    good[at] = (good[at - 1] + good[at + 1]).floor_div(2)
+    bad[at] = good[at] + error
+  }
+
+  expect track(bad, width) == track(good, width)
+}
+
 // Holds a level, and adds a slope and a zigzag to it.
 data Segment { size: u8, level: Count, slope: i8, zigzag: u8 }
 
