@@ -18,8 +18,6 @@
 - Can a detector's counts move in steps of more than one, or be clipped at zero? If that hides most
   of the noise, what's left is reported as peaks, against rule 5. Guessing the step from the signal
   would lose clean, low peaks, so the alternative is to add it, and a floor, to `run`.
-- Should spikes, dropouts and bursts of noise be filtered out? Today they're peaks or valleys, and
-  aren't marked. A least width would drop most, and any real peak that's much narrower than WIDTH.
 
 ## Rules that must always hold
 1. The areas of divided peaks add up exactly to their cluster's area, in whole counts.
@@ -33,6 +31,8 @@
 8. A peak with clear baseline on both sides has the same area, within 3%, whatever the baseline did
    earlier in the run.
 9. A peak that isn't saturated has a height and an area above zero.
+10. I can work every area out again from my signal and the reply: no sample in a peak is changed
+    unless its time is in `glitches`.
 
 README.md gives the limits of rules 5 and 8, under "A moving baseline", "Filtered noise" and
 "Other noise".
@@ -53,6 +53,8 @@ README.md gives the limits of rules 5 and 8, under "A moving baseline", "Filtere
   the ceiling, and its height and area are only what was recorded.
 - An unsaturated peak whose area would be zero or less joins the one before it in its cluster, or
   else the next. If nothing above zero is left, the cluster isn't reported.
+- A glitch at a valley is listed in both peaks, and one outside any peak isn't reported. A dropout
+  in a flat top is mended to the ceiling, and counts as being there.
 - A cluster is known to be over after about three widths of quiet baseline. If the baseline has
   shifted, it takes about eight, or up to twenty if the shift is small or the baseline curves, unless
   the signal comes back to the new baseline after another peak. Clusters with less quiet between

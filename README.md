@@ -29,8 +29,8 @@ head -n 5 <&3
 ```json
 {"type":"ready"}
 {"type":"cluster","start":10.000,"end":15.000,"area":528,"peaks":2,"baseline_start":10,"baseline_end":10,"baseline_sag":0,"noise":0.5,"footing":"steady"}
-{"type":"peak","time":11.000,"start":10.000,"end":12.000,"height":70,"area":165,"saturated":false,"identity":"named","names":["caffeine"]}
-{"type":"peak","time":13.500,"start":12.000,"end":15.000,"height":90,"area":363,"saturated":true,"identity":"ambiguous","names":["catechin","gallic acid"]}
+{"type":"peak","time":11.000,"start":10.000,"end":12.000,"height":70,"area":165,"saturated":false,"identity":"named","names":["caffeine"],"glitches":[]}
+{"type":"peak","time":13.500,"start":12.000,"end":15.000,"height":90,"area":363,"saturated":true,"identity":"ambiguous","names":["catechin","gallic acid"],"glitches":[]}
 {"type":"done","samples":51}
 ```
 
@@ -53,7 +53,7 @@ The server sends one JSON object to a line. Read them while you send.
 |-|-|
 | `ready` | After `run`. |
 | `cluster` | A group of touching peaks, or a single one. As many `peak` lines follow as its `peaks` says. Its `area` is the sum of its samples' heights above its baseline, in counts; divide by RATE for count-seconds. The baseline is a parabola from `baseline_start` to `baseline_end`, whose middle is `baseline_sag` below the straight line between them. `noise` is the standard deviation of the signal when it's averaged over a fifth of WIDTH. |
-| `peak` | Its `time` and `height` at the apex, its `start`, `end` and `area`, and whether it's `saturated`. `names` has every name that fits, and `identity` is `unknown`, `named` or `ambiguous` for none, one or several. |
+| `peak` | Its `time` and `height` at the apex, its `start`, `end` and `area`, and whether it's `saturated`. `names` has every name that fits, and `identity` is `unknown`, `named` or `ambiguous` for none, one or several. `glitches` has the times of the bad samples that were mended, from its `start` to its `end` inclusive, in order. |
 | `done` | After `end` and the last peaks, with the number of `samples`. |
 | `error` | With a `reason`, after a bad line, ten minutes of silence or a shutdown. The connection then closes. |
 
@@ -104,6 +104,30 @@ of eight, and can be out by 10% in one of twelve. Just past a gradient's middle,
 Dips aren't reported, and don't add to a peak beside them. On a straight baseline, that fails in
 about one made-up run in a thousand. On a sharp curve, several dips in a row often leave a false peak.
 
+## Glitches and jumps
+
+These are looked for only where WIDTH is **ten samples** or more. The *bend* at a sample is the size
+of its neighbors' sum less twice itself. The *roughness* is the median bend among 64 nearby samples,
+plus one count. In white noise, that's about 1.65 times the standard deviation of a sample.
+
+A **glitch** is a sample that's above both of its neighbors, or below both, by more than
+- six times the roughness, and
+- twice the bend that each neighbor would have, if the sample were mended.
+
+It's mended by taking it as the mean of its neighbors, rounded down, for every purpose. To work an
+area out again, do the same at each time in `glitches`. A run's first and last samples are never
+glitches, and nor is a sample at the ceiling. The limits of that test are:
+- In white noise, a glitch is caught if it's out by about 20 deviations of a sample and a few counts.
+  On a peak, it must also clear the slope and the curve: at the apex, that takes a sixth of the
+  height if WIDTH is ten samples, and 0.5% at sixty. No sample of made-up noise passed for one, in
+  300 million.
+- Two bad samples need two good ones between them, unless one is several times worse, and then that
+  one is mended. None is found in a run of under nine samples, or where more than about one sample
+  in six is bad.
+- A peak that's under two samples wide may be a glitch, and so may a step's overshoot that's larger
+  than the step.
+- A sample is judged when two more have arrived, and a run's first ones when 64 have.
+
 ## Filtered noise
 
 A detector's filter makes its noise smooth, and so more like a peak. The server measures how smooth
@@ -130,7 +154,7 @@ give is usually marked `steady`:
 |-|-|
 | Counts that move in steps of more than one, with noise of under half a step | A flicker of one step may be a peak. Divide the counts by the step before you send them. |
 | A baseline that's clipped at zero | The noise that shows above it may be peaks. |
-| A spike, or a sample that drops out | A spike is a peak, and a dropout divides the peak that it's in. |
+| A spike or a dropout that isn't a glitch | A spike is a peak, and a dropout divides the peak that it's in. |
 | A burst of noise, of up to about twenty WIDTHs | False peaks. After a longer one, `noise` stays high for up to fifty WIDTHs, and low peaks are missed. |
 | A pump's ripple, with a period of a WIDTH or more | Each wave may be a peak, and the baseline may never be found, so that all are `cut_short`. |
 
@@ -139,6 +163,10 @@ give is usually marked `steady`:
 These hold for any signal, wherever the baseline is judged to be, and over a whole run.
 
 What's measured:
+- No sample in a peak is changed unless its time is in the peak's `glitches`. Each of those is taken
+  as the mean of its neighbors, rounded down, and that's the sample that the points below speak of.
+  It was above both or below both, and wasn't at the ceiling, at either end of its run, or in a run
+  with under ten samples to a WIDTH. `glitches` is in order, and has no other time.
 - A cluster's area is the sum of its own samples' heights above the baseline that it reports, which
   is rounded to a whole count at each sample.
 - A peak's area is the sum of its own samples' heights, with half of each valley that it shares. Its
@@ -179,6 +207,8 @@ with another client.
   samples and heights of up to ten million times the noise. A few runs have WIDTHs of up to 2,500.
   Tests count the faults in a thousand runs of each kind, and of dips on a straight baseline. The
   rates for filtered noise, "Other noise" and the longest clusters were measured by hand.
+- Which samples are glitches. Bad samples are drawn anywhere in a run, and must give just what the
+  good signal does.
 - Parsing commands and passing them on, and the listener's delivery of each line. One test works out
   every area, height and flag again from the signal that it sent.
 - That a run's results don't depend on how it's split into lines, or on other clients.

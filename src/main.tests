@@ -5,7 +5,7 @@ import tasks
 import server/scenarios { checkpoint, send_sigterm, wait, write_bytes }
 import ./method { Count, Time }
 import ./reply { ClusterReport, PeakReport, Reply }
-import ./samples { Bump, Recipe }
+import ./samples { Bump, Recipe, spoiled }
 
 const ready = "\{\"type\":\"ready\"}\n"
 
@@ -55,9 +55,9 @@ test "a cluster is sent as soon as it's over" with scenarios {
       `{"type":"cluster","start":10.000,"end":15.000,"area":528,"peaks":2,"baseline_start":10,`
         + `"baseline_end":10,"baseline_sag":0,"noise":0.5,"footing":"steady"}`,
       `{"type":"peak","time":11.000,"start":10.000,"end":12.000,"height":70,"area":165,`
-        + `"saturated":false,"identity":"named","names":["caffeine"]}`,
+        + `"saturated":false,"identity":"named","names":["caffeine"],"glitches":[]}`,
       `{"type":"peak","time":13.500,"start":12.000,"end":15.000,"height":90,"area":363,`
-        + `"saturated":true,"identity":"unknown","names":[]}`,
+        + `"saturated":true,"identity":"unknown","names":[],"glitches":[]}`,
     ]
     expect send("a", "end\n") == done_line(51)
   })
@@ -133,7 +133,15 @@ fn sample_at(time: Time, rate: F64) -> Int {
 }
 
 // Checks a cluster's lines against the samples that were sent, by README.md and none of the code.
-fn audit(found: ClusterReport, peaks: [PeakReport], samples: [Count], rate: F64, ceiling: Count) {
+fn audit(found: ClusterReport, peaks: [PeakReport], sent: [Count], rate: F64, ceiling: Count) {
+  var samples = copy sent
+  for peak in peaks {
+    expect peak.glitches.is_sorted() and peak.glitches.all(time => peak.start <= time <= peak.end)
+    for at in peak.glitches.map(time => sample_at(time, rate)) {
+      samples[at] = (sent[at - 1] + sent[at + 1]).floor_div(2)
+    }
+  }
+
   (start, end) = (sample_at(found.start, rate), sample_at(found.end, rate))
   (rise, sag) = (F64(found.baseline_end - found.baseline_start), F64(found.baseline_sag))
   heights = List.filled_by(end - start + 1, at => {
@@ -164,9 +172,10 @@ test "every result can be worked out from the signal, however it's split" (seed:
   bumps = List.filled_by(12, _ => Bump { at: 700.0 * rng.float(), height: 5000.0 * rng.float() })
   slope = 4.0 * rng.float() - 2.0
   bend = if rng.chance(0.5) { 0.0 } else { 0.04 * rng.float() - 0.02 }
-  samples = Recipe { size: 700, bumps, seed: Int(seed), ceiling: 4000 }.on(
+  var samples = Recipe { size: 700, bumps, seed: Int(seed), ceiling: 4000 }.on(
     at => slope * at + bend * (at - 350.0).powi(2)
   )
+  for _ in 0..each(0, 20) { samples[rng.below(700)] = rng.below(8000) - 4000 }
   with_server(() => {
     start = "run {rate} 4000 {width}\n"
     text = send("a", "{start}{signal_lines(samples, 700)}end\n")
@@ -201,6 +210,62 @@ test "a run of three samples gives no peak with a negative area" with scenarios 
     text = send("a", "run 1 1000 10\nsignal 200 0 200\nend\n")
     expect peaks_in(text).all(peak => peak.height > 0 and peak.area > 0)
     expect text.ends_with(done_line(3))
+  })
+}
+
+const caffeine = Bump { at: 3000.0, height: 3000.0, width: 60.0 }
+
+fn lab_run(samples: [Count], per_line: Int = 1000) -> Text {
+  send("a", "run 10 1000000 6\nexpect 300 5 caffeine\n{signal_lines(samples, per_line)}end\n")
+}
+
+test "a glitch in a blank is nothing, unless it's at the ceiling" with scenarios {
+  with_server(() => {
+    expect lab_run(spoiled([], [(3000, 4000)])) == ready + done_line(6000)
+    peaks = peaks_in(lab_run(spoiled([], [(3000, 1_000_000)])))
+    expect peaks.map(peak => (peak.saturated, peak.glitches.size)) == [(true, 0)]
+  })
+}
+
+test "a peak's line gives its glitches, however the signal is split" with scenarios {
+  with_server(() => {
+    samples = spoiled([caffeine], [(3000, 0)])
+    text = lab_run(samples)
+    expect text.contains(`"footing":"steady"`) and peaks_in(text).size == 1
+    expect text.contains(`"time":300.000,`) and text.contains(`"height":2998,"area":191604,`)
+    expect text.contains(`"identity":"named","names":["caffeine"],"glitches":[300.000]}`)
+    expect lab_run(samples, 1) == text
+
+    expect peaks_in(lab_run(spoiled([caffeine], [(3040, 90_000)]))).map(peak => peak.glitches)
+      == [[304]]
+  })
+}
+
+test "a glitch at a valley is in both peaks, and one on the baseline is in neither" with scenarios {
+  with_server(() => {
+    bumps = [caffeine, Bump { ..caffeine, at: 3100.0 }]
+    valley = peaks_in(lab_run(spoiled(bumps, [])))[0].end
+    changes: List<(Int, Count)> = [500, 2950, sample_at(valley, 10.0), 3100].map(at => (at, 0))
+    expect peaks_in(lab_run(spoiled(bumps, changes))).map(peak => peak.glitches)
+      == [[295, valley], [valley, 310]]
+  })
+}
+
+test "glitches aren't looked for under ten samples to a width" with scenarios {
+  with_server(() => {
+    (width, area) = each((9, 3000), (10, 0))
+    text = send("a", "run 1 9999 {width}\n{signal_lines(spoiled([], [(3000, 4000)]))}end\n")
+    expect peaks_in(text).sum(peak => peak.area) == area
+  })
+}
+
+test "a run that's interrupted mends all but its last sample" with scenarios {
+  with_server(() => {
+    samples = spoiled([caffeine], [(2999, 0)])
+    (size, glitches) = each((3000, 0), (3001, 1))
+    [peak] = peaks_in(send("a", "run 10 1000000 6\n{signal_lines(samples[..size])}oops\n"))
+      else panic("there should be one peak")
+    expect peak.glitches.size == glitches and sample_at(peak.end, 10.0) == size - 1
   })
 }
 

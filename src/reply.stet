@@ -31,6 +31,7 @@ pub data PeakReport {
   saturated: Bool,
   identity: Identity,
   names: List<Name>,
+  glitches: List<Time>,
 }
 
 pub data Summary { samples: Int }
@@ -96,8 +97,8 @@ pub spec fn is_peak_report(report: PeakReport, peak: Peak, method: Method, table
     and (report.identity is :ambiguous) == (report.names.size >= 2)
 }
 
-pub fn describe_peak(peak: Peak, method: Method, table: Table) -> PeakReport {
-  claim is_peak_report(result, peak, method, table)
+pub fn describe_peak(peak: Peak, glitches: [Time], method: Method, table: Table) -> PeakReport {
+  claim is_peak_report(result, peak, method, table) and result.glitches == glitches
 
   // Nobody is told that a peak is one substance when it could be another.
   claim if result.identity is :named {
@@ -117,5 +118,6 @@ pub fn describe_peak(peak: Peak, method: Method, table: Table) -> PeakReport {
     saturated: peak.is_saturated,
     identity: names.identity(fitting.size),
     names: fitting,
+    glitches,
   }
 }

@@ -2,38 +2,68 @@
 part proofs/run
 
 import server/listener
-import ./cluster { Cluster }
+import ./cluster { Cluster, Peak }
 import ./method { Count, Method, Time, is_time_of, times_keep_order }
 import ./names { Expected, Table }
-import ./reply { Reply, Summary, is_cluster_report, is_peak_report }
+import ./reply { PeakReport, Reply, Summary, is_cluster_report, is_peak_report }
+import ./screen { Screen, are_marked_times, is_mending }
 import ./stretch { accounts_for }
 import ./tracker { Findings, Tracker }
 import ./transcript { Transcript }
 
 pub type Run {
+  pub readonly screen: Screen,
   pub readonly tracker: Tracker,
   pub readonly table: Table = Table(),
   pub readonly sent: Transcript = Transcript(),
 }
+  // What's measured is the signal with its glitches mended, which are known until they're sent.
+  claim @tracker.signal == @screen.mended
+    and @tracker.method == @screen.method
+    and @screen.first <= @tracker.first
   // Each cluster is sent once, with all of its peaks, as soon as the tracker hands it out.
-  claim @sent.is_cut_off or tells_all(@sent.lines, @tracker.found, @tracker.method, @table)
+  claim @sent.is_cut_off
+    or tells_all(@sent.lines, @tracker.found, @screen.marks, @tracker.method, @table)
 
 // Whether the lines tell of just these clusters, each once and in order.
-pub spec fn tells_all(lines: [Reply], clusters: [Cluster], method: Method, table: Table) -> Bool {
+pub spec fn tells_all(
+  lines: [Reply],
+  clusters: [Cluster],
+  marks: [Bool],
+  method: Method,
+  table: Table,
+) -> Bool {
   last = clusters.last() else return lines.is_empty()
   at = lines.size - last.peaks.size - 1
   at >= 0
-    and tells_all(lines[..at], clusters[..clusters.size - 1], method, table)
-    and tells(lines[at..], last, method, table)
+    and tells_all(lines[..at], clusters[..clusters.size - 1], marks, method, table)
+    and tells(lines[at..], last, marks, method, table)
 }
 
 // Whether the lines are the cluster's own, and then one for each of its peaks.
-pub spec fn tells(lines: [Reply], found: Cluster, method: Method, table: Table) -> Bool {
+pub spec fn tells(
+  lines: [Reply],
+  found: Cluster,
+  marks: [Bool],
+  method: Method,
+  table: Table,
+) -> Bool {
   lines.size == 1 + found.peaks.size
     and (lines[0] is :cluster(summary) and is_cluster_report(summary, found, method))
     and every at, peak in found.peaks {
-      lines[1 + at] is :peak(report) and is_peak_report(report, peak, method, table)
+      lines[1 + at] is :peak(report) and tells_peak(report, peak, marks, method, table)
     }
+}
+
+pub spec fn tells_peak(
+  report: PeakReport,
+  peak: Peak,
+  marks: [Bool],
+  method: Method,
+  table: Table,
+) -> Bool {
+  is_peak_report(report, peak, method, table)
+    and are_marked_times(report.glitches, marks, peak.start, peak.end, method.rate)
 }
 
 // Whether no sample is in two of the clusters that a client reads, going by their times alone.
@@ -79,48 +109,69 @@ pub proof fn no_time_is_counted_twice(run: Run) {
   require not run.sent.is_cut_off
   claim are_apart(run.sent.lines)
 
-  order_is_told(run.sent.lines, run.tracker.found, run.tracker.method, run.table)
+  order_is_told(run.sent.lines, run.tracker.found, run.screen.marks, run.tracker.method, run.table)
 }
 
 pub proof fn areas_add_up(run: Run) {
   require not run.sent.is_cut_off
   claim do_add_up(run.sent.lines)
 
-  sums_are_told(run.sent.lines, run.tracker.found, run.tracker.method, run.table)
+  sums_are_told(run.sent.lines, run.tracker.found, run.screen.marks, run.tracker.method, run.table)
 }
 
 pub proof fn no_peak_is_empty(run: Run) {
   require not run.sent.is_cut_off
   claim are_above_zero(run.sent.lines)
 
-  signs_are_told(run.sent.lines, run.tracker.found, run.tracker.method, run.table)
+  signs_are_told(run.sent.lines, run.tracker.found, run.screen.marks, run.tracker.method, run.table)
 }
 
 pub proof fn no_saturation_is_missed(run: Run, at: Int, time: Time) {
-  require not run.sent.is_cut_off, run.is_complete(), 0 <= at < run.tracker.signal.size
-  require run.tracker.signal[at] >= run.tracker.method.ceiling
+  require not run.sent.is_cut_off, run.is_complete(), 0 <= at < run.screen.signal.size
+  require run.screen.signal[at] >= run.tracker.method.ceiling
   require is_time_of(time, at, run.tracker.method.rate)
   claim warns_of(run.sent.lines, time)
 
-  flag_is_told(run.sent.lines, run.tracker.found, run.tracker.method, run.table, at, time)
+  flag_is_told(
+    run.sent.lines, run.tracker.found, run.screen.marks, run.tracker.method, run.table, at, time,
+  )
+}
+
+// A sample in a peak was measured as it was sent, unless the peak's line has its time.
+pub proof fn no_change_is_hidden(run: Run, report: PeakReport, at: Int, time: Time) {
+  require not run.sent.is_cut_off, run.sent.lines.has(:peak(report))
+  require is_time_of(time, at, run.tracker.method.rate), report.start <= time <= report.end
+  claim 0 <= at < run.tracker.signal.size
+    and if report.glitches.has(time) {
+      is_mending(run.tracker.signal[at], run.screen.signal, at, run.tracker.method)
+    } else {
+      run.tracker.signal[at] == run.screen.signal[at]
+    }
+
+  mark_is_told(
+    run.sent.lines, run.tracker.found, run.screen.marks, run.tracker.method, run.table, report, at,
+    time,
+  )
 }
 
 // Whether no sample is still waiting to be measured.
 pub spec fn Run.is_complete(self) -> Bool {
-  accounts_for(@tracker.found, @tracker.signal, 0, @tracker.method.ceiling)
+  @tracker.signal.size == @screen.signal.size
+    and accounts_for(@tracker.found, @tracker.signal, 0, @tracker.method.ceiling)
 }
 
 pub fn Run.new(method: Method) -> Run {
-  claim result.tracker.method == method and result.tracker.signal == []
+  claim result.tracker.method == method and result.screen.signal == []
   claim result.table.entries == [] and not result.sent.is_cut_off
 
-  Run { tracker: Tracker(method) }
+  Run { screen: Screen(method), tracker: Tracker(method) }
 }
 
 // A name can't come later, since it might fit a peak that's been sent without it.
 pub fn Run.add_name(edit self, take entry: Expected) {
-  proved require @tracker.signal == []
-  claim identical(@tracker, old @tracker) and @sent.is_cut_off == old @sent.is_cut_off
+  proved require @screen.signal == []
+  claim identical(@screen, old @screen) and identical(@tracker, old @tracker)
+  claim @sent.is_cut_off == old @sent.is_cut_off
   claim @table.entries
     == if succeeds { old @table.entries + [old entry] } else { old @table.entries }
   claim fails == names.has_no_room(old @table.entries, old entry)
@@ -130,25 +181,45 @@ pub fn Run.add_name(edit self, take entry: Expected) {
 
 pub fn Run.add_samples(edit self, edit connection: listener.Connection, samples: [Count]) {
   claim @tracker.method == old @tracker.method and @table == old @table
-  claim if succeeds { @tracker.signal == old @tracker.signal + samples }
+  claim if succeeds { @screen.signal == old @screen.signal + samples }
   claim @sent.is_cut_off == (old @sent.is_cut_off or fails)
 
   for sample in samples {
-    spec earlier = @tracker.found
-    findings = @tracker.push(sample)
-    report(edit connection, edit @sent, findings, @tracker.method, @table, proof_only(earlier))
+    @screen.push(sample)
+    @track(edit connection, is_over: false)
   }
 }
 
 // Reports whatever is held, without waiting for it to end.
 pub fn Run.flush(edit self, edit connection: listener.Connection) {
   claim @tracker.method == old @tracker.method and @table == old @table
-  claim @tracker.signal == old @tracker.signal and @is_complete()
+  claim @screen.signal == old @screen.signal and (fails or @is_complete())
   claim @sent.is_cut_off == (old @sent.is_cut_off or fails)
 
+  @track(edit connection, is_over: true)
   spec earlier = @tracker.found
   findings = @tracker.flush()
-  report(edit connection, edit @sent, findings, @tracker.method, @table, proof_only(earlier))
+  report(edit connection, edit @sent, findings, @screen, @table, proof_only(earlier))
+}
+
+// Passes on each sample that the screen has judged, and reports the clusters that they end.
+fn Run.track(edit self, edit connection: listener.Connection, is_over: Bool) {
+  claim @tracker.method == old @tracker.method and @table == old @table
+  claim @screen.signal == old @screen.signal
+  claim if succeeds and is_over { @tracker.signal.size == @screen.signal.size }
+  claim @sent.is_cut_off == (old @sent.is_cut_off or fails)
+
+  loop {
+    spec earlier = @tracker.found
+    spec marks = @screen.marks
+    sample = @screen.next(is_over) else return
+    proof later_marks_change_nothing(
+      @sent.lines, earlier, marks, @screen.marks, @screen.method, @table,
+    )
+    findings = @tracker.push(sample)
+    report(edit connection, edit @sent, findings, @screen, @table, proof_only(earlier))
+    @screen.forget(@tracker.first)
+  }
 }
 
 // Each peak has a line of its own, so a long cluster's names are never all in memory at once.
@@ -156,18 +227,22 @@ fn report(
   edit connection: listener.Connection,
   edit sent: Transcript,
   findings: Findings,
-  method: Method,
+  screen: Screen,
   table: Table,
   earlier: ProofOnly<List<Cluster>>,
 ) {
-  proved require sent.is_cut_off or tells_all(sent.lines, earlier, method, table)
-  claim sent.is_cut_off or tells_all(sent.lines, earlier + findings.clusters, method, table)
+  proved require stretch.is_in_order(findings.clusters, screen.first, screen.marks.size)
+  proved require sent.is_cut_off
+    or tells_all(sent.lines, earlier, screen.marks, screen.method, table)
+  claim sent.is_cut_off
+    or tells_all(sent.lines, earlier + findings.clusters, screen.marks, screen.method, table)
   claim sent.is_cut_off == (old sent.is_cut_off or fails)
 
+  method = screen.method
   for at, found in findings.clusters {
     invariant sent.is_cut_off == old sent.is_cut_off
     invariant sent.is_cut_off
-      or tells_all(sent.lines, earlier + findings.clusters[..at], method, table)
+      or tells_all(sent.lines, earlier + findings.clusters[..at], screen.marks, method, table)
 
     spec before = sent.lines
     summary = reply.describe_cluster(found, findings.noise, findings.footings[at], method)
@@ -176,10 +251,11 @@ fn report(
       invariant sent.lines.size == before.size + 1 + index and sent.lines[..before.size] == before
       invariant every done in 0..index {
         sent.lines[before.size + 1 + done] is :peak(line)
-          and is_peak_report(line, found.peaks[done], method, table)
+          and tells_peak(line, found.peaks[done], screen.marks, method, table)
       }
 
-      sent.send(edit connection, :peak(reply.describe_peak(peak, method, table)))
+      glitches = screen.glitch_times(peak.start, peak.end)
+      sent.send(edit connection, :peak(reply.describe_peak(peak, glitches, method, table)))
     }
   }
 }

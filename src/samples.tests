@@ -47,3 +47,10 @@ pub fn with_tails(samples: [Count], length: F64) -> List<Count> {
 }
 
 pub fn Recipe.flat(self) -> List<Count> { @on(_ => 1000.0) }
+
+// Returns 6000 samples of these peaks on a clean baseline, with some of them replaced.
+pub fn spoiled(bumps: [Bump], changes: [(Int, Count)]) -> List<Count> {
+  var samples = Recipe { size: 6000, bumps, noise: 0.0 }.flat()
+  for (at, count) in changes { samples[at] = count }
+  samples
+}

@@ -59,7 +59,7 @@ pub fn handle_connection(edit connection: listener.Connection) {
 // can't count on running it again.
 fn salvage(edit connection: listener.Connection, edit current: Run?) {
   claim if succeeds and old current is some(before) {
-    current is some(run) and run.is_complete() and run.tracker.signal == before.tracker.signal
+    current is some(run) and run.is_complete() and run.screen.signal == before.screen.signal
   }
 
   edit run = current else return
@@ -78,7 +78,7 @@ spec fn is_allowed(order: Command, current: Run?) -> Bool {
   run = current else return order is :run(_)
   match order {
     :run(_) => false
-    :expected(entry) => run.tracker.signal == [] and not names.has_no_room(run.table.entries, entry)
+    :expected(entry) => run.screen.signal == [] and not names.has_no_room(run.table.entries, entry)
     :signal(_) | :end => true
   }
 }
@@ -91,7 +91,7 @@ fn obey(edit connection: listener.Connection, edit current: Run?, order: Command
   claim if old current is some(before) and order is not :end {
     added = if succeeds and order is :signal(samples) { samples } else { [] }
     fails listener.EndReason(_)
-      or (current is some(run) and run.tracker.signal == before.tracker.signal + added)
+      or (current is some(run) and run.screen.signal == before.screen.signal + added)
   }
 
   // It begins empty, with the method that was asked for, and has just the names that it's sent.
@@ -99,7 +99,7 @@ fn obey(edit connection: listener.Connection, edit current: Run?, order: Command
     old current is none
       and current is some(run)
       and run.tracker.method == method
-      and run.tracker.signal == []
+      and run.screen.signal == []
       and run.table.entries == []
   }
 
@@ -114,8 +114,8 @@ fn obey(edit connection: listener.Connection, edit current: Run?, order: Command
     if line is :done(summary) {
       any Run.flush(run, _) returned _ {
         run.is_complete()
-          and summary.samples == run.tracker.signal.size
-          and (old current is some(before) and run.tracker.signal == before.tracker.signal)
+          and summary.samples == run.screen.signal.size
+          and (old current is some(before) and run.screen.signal == before.screen.signal)
       }
     }
   }
@@ -132,7 +132,7 @@ fn obey(edit connection: listener.Connection, edit current: Run?, order: Command
     }
     :expected(entry) => {
       edit run = current else fail no_run()
-      if run.tracker.sample_count() > 0 {
+      if run.screen.count > 0 {
         fail Refusal { reason: "the table must come before the signal" }
       }
 
@@ -152,7 +152,7 @@ fn obey(edit connection: listener.Connection, edit current: Run?, order: Command
     :end => {
       var run = current.take() else fail no_run()
       run.flush(edit connection)
-      notify(edit connection, :done(Summary { samples: run.tracker.sample_count() }))
+      notify(edit connection, :done(Summary { samples: run.screen.count }))
     }
   }
 }

@@ -18,7 +18,7 @@ pub type Tracker {
   pub readonly signal: ProofOnly<List<Count>> = proof_only([]),
   pub readonly found: ProofOnly<List<Cluster>> = proof_only([]),
   held: List<Count> = [],
-  first: Int = 0,  // the number of held[0]
+  pub readonly first: Int = 0,  // the number of held[0]
   scout: Scout,
 }
   // Each sample of the run is either still held or accounted for by what's been handed out.
@@ -30,12 +30,6 @@ pub fn Tracker.new(method: Method) -> Tracker {
   claim result.method == method and result.signal == [] and result.found == []
 
   Tracker { method, scout: Scout(F64(method.width) / F64(method.bunch_size())) }
-}
-
-pub fn Tracker.sample_count(self) -> Int {
-  claim result == @signal.size
-
-  @first + @held.size
 }
 
 // Whether each of these samples is either still held or accounted for by the findings.

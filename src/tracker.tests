@@ -1,22 +1,31 @@
 import random
 import ./cluster { Peak }
 import ./method { Width }
-import ./samples { Bump, Recipe, with_tails }
+import ./samples { Bump, Recipe, spoiled, with_tails }
+import ./screen { Screen }
 
 // `delay` is how many samples came between the cluster's end and its report.
 data Report { cluster: Cluster, footing: Footing, delay: Int }
 
+// The samples go through a screen first, as a run's do.
 fn track(samples: [Count], width: Width = 10, ceiling: Count = max_count) -> List<Report> {
-  var tracker = Tracker(Method { rate: 1, ceiling, width }), reports = List<Report>()
+  method = Method { rate: 1, ceiling, width }
+  var screen = Screen(method), tracker = Tracker(method), reports = List<Report>()
   for at in 0..=samples.size {
-    findings = if at < samples.size { tracker.push(samples[at]) } else { tracker.flush() }
-    for index, found in findings.clusters {
-      footing = findings.footings[index]
-      reports.push(Report { cluster: found, footing, delay: at - found.end })
-    }
+    is_over = at == samples.size
+    if not is_over { screen.push(samples[at]) }
+    while screen.next(is_over) is some(sample) { note(edit reports, tracker.push(sample), at) }
   }
 
+  note(edit reports, tracker.flush(), samples.size)
   reports
+}
+
+fn note(edit reports: List<Report>, findings: Findings, now: Int) {
+  for index, found in findings.clusters {
+    footing = findings.footings[index]
+    reports.push(Report { cluster: found, footing, delay: now - found.end })
+  }
 }
 
 fn peaks_of(reports: [Report]) -> List<Peak> { reports.flat_map(report => report.cluster.peaks) }
@@ -627,13 +636,6 @@ test "a peak twenty times the noise is found, though the noise is filtered" {
   recipe = Recipe { size: 6000, bumps, correlation: each(0.9, 0.95, 0.99), seed: each(0..8) }
   expect peaks_of(track(recipe.flat(), lab_width)).map(peak => (peak.apex - 4000).abs() <= 12)
     == [true]
-}
-
-// Returns 600 s of these peaks on a clean baseline of 1000, with some samples replaced.
-fn spoiled(bumps: [Bump], changes: [(Int, Count)]) -> List<Count> {
-  var samples = Recipe { size: 6000, bumps, noise: 0.0 }.flat()
-  for (at, count) in changes { samples[at] = count }
-  samples
 }
 
 test "two samples that drop out at an apex leave no peak below the baseline" {

@@ -1,8 +1,14 @@
 // Carries what's proved of a run's clusters over to the lines that tell of them.
 part of run
 
-proof fn order_is_told(lines: [Reply], clusters: [Cluster], method: Method, table: Table) {
-  require tells_all(lines, clusters, method, table)
+proof fn order_is_told(
+  lines: [Reply],
+  clusters: [Cluster],
+  marks: [Bool],
+  method: Method,
+  table: Table,
+) {
+  require tells_all(lines, clusters, marks, method, table)
   require every at in 1..clusters.size { clusters[at - 1].end < clusters[at].start }
   claim are_apart(lines)
   claim every line in lines {
@@ -16,45 +22,115 @@ proof fn order_is_told(lines: [Reply], clusters: [Cluster], method: Method, tabl
 
   last = clusters.last() else return
   start = lines.size - last.peaks.size - 1
-  order_is_told(lines[..start], clusters[..clusters.size - 1], method, table)
+  order_is_told(lines[..start], clusters[..clusters.size - 1], marks, method, table)
 }
 
-proof fn sums_are_told(lines: [Reply], clusters: [Cluster], method: Method, table: Table) {
-  require tells_all(lines, clusters, method, table)
+proof fn sums_are_told(
+  lines: [Reply],
+  clusters: [Cluster],
+  marks: [Bool],
+  method: Method,
+  table: Table,
+) {
+  require tells_all(lines, clusters, marks, method, table)
   claim do_add_up(lines)
 
   last = clusters.last() else return
   start = lines.size - last.peaks.size - 1
-  sums_are_told(lines[..start], clusters[..clusters.size - 1], method, table)
+  sums_are_told(lines[..start], clusters[..clusters.size - 1], marks, method, table)
   prove every at in start + 1..lines.size {
     lines[at] is :peak(_) and peak_area(lines[at]) == last.peaks[at - start - 1].area
   }
 }
 
-proof fn signs_are_told(lines: [Reply], clusters: [Cluster], method: Method, table: Table) {
-  require tells_all(lines, clusters, method, table)
+proof fn signs_are_told(
+  lines: [Reply],
+  clusters: [Cluster],
+  marks: [Bool],
+  method: Method,
+  table: Table,
+) {
+  require tells_all(lines, clusters, marks, method, table)
   claim are_above_zero(lines)
 
   last = clusters.last() else return
   start = lines.size - last.peaks.size - 1
-  signs_are_told(lines[..start], clusters[..clusters.size - 1], method, table)
+  signs_are_told(lines[..start], clusters[..clusters.size - 1], marks, method, table)
 }
 
 proof fn flag_is_told(
   lines: [Reply],
   clusters: [Cluster],
+  marks: [Bool],
   method: Method,
   table: Table,
   at: Int,
   time: Time,
 ) {
-  require tells_all(lines, clusters, method, table), stretch.is_flagged(clusters, at)
+  require tells_all(lines, clusters, marks, method, table), stretch.is_flagged(clusters, at)
   require is_time_of(time, at, method.rate)
   claim warns_of(lines, time)
 
   last = clusters.last() else return
   start = lines.size - last.peaks.size - 1
   if not cluster.has_flag(last.peaks, at) {
-    flag_is_told(lines[..start], clusters[..clusters.size - 1], method, table, at, time)
+    flag_is_told(lines[..start], clusters[..clusters.size - 1], marks, method, table, at, time)
+  }
+}
+
+proof fn mark_is_told(
+  lines: [Reply],
+  clusters: [Cluster],
+  marks: [Bool],
+  method: Method,
+  table: Table,
+  report: PeakReport,
+  at: Int,
+  time: Time,
+) {
+  require tells_all(lines, clusters, marks, method, table), lines.has(:peak(report))
+  require is_time_of(time, at, method.rate), report.start <= time <= report.end
+  claim 0 <= at < marks.size and report.glitches.has(time) == marks[at]
+
+  last = clusters.last() else return
+  start = lines.size - last.peaks.size - 1
+  if lines[..start].has(:peak(report)) {
+    mark_is_told(
+      lines[..start],
+      clusters[..clusters.size - 1],
+      marks,
+      method,
+      table,
+      report,
+      at,
+      time,
+    )
+  }
+}
+
+proof fn later_marks_change_nothing(
+  lines: [Reply],
+  clusters: [Cluster],
+  marks: [Bool],
+  more: [Bool],
+  method: Method,
+  table: Table,
+) {
+  require marks.size <= more.size, more[..marks.size] == marks
+  claim if tells_all(lines, clusters, marks, method, table) {
+    tells_all(lines, clusters, more, method, table)
+  }
+
+  last = clusters.last() else return
+  start = lines.size - last.peaks.size - 1
+  if start >= 0 {
+    later_marks_change_nothing(
+      lines[..start],
+      clusters[..clusters.size - 1],
+      marks,
+      more,
+      method,
+      table,
+    )
   }
 }
