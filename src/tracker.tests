@@ -685,6 +685,28 @@ test "bad samples anywhere give just what their neighbors' means would" (seed: u
   expect track(bad, width) == track(good, width)
 }
 
+// A baseline of 1000, except from one time until just before another.
+fn plateau(time: F64, from: F64, until: F64, level: F64) -> F64 {
+  if from <= time < until { level } else { 1000.0 }
+}
+
+fn expect_shifted(reports: [Report]) {
+  expect reports.size > 0 and reports.all(report => report.footing is :shifted)
+}
+
+test "the peaks on a plateau are marked" {
+  one = Recipe { size: 6000, bumps: [lab_peak(300.0)], noise: 0.0 }
+  expect_shifted(lab_track(one, time => plateau(time, 280.0, 320.0, 3000.0)))
+
+  (level, noise) = each((3000.0, 0.0), (1300.0, 5.0))
+  six = Recipe { size: 6000, bumps: lab_peaks(240.0, 15.0, 315.0), noise, seed: each(0..8) }
+  expect_shifted(lab_track(six, time => plateau(time, 220.0, 335.0, level)))
+}
+
+test "a peak that two samples drop out of is marked" {
+  expect_shifted(track(spoiled([lab_peak(300.0)], [(3000, 0), (3001, 0)]), lab_width))
+}
+
 // Holds a level, and adds a slope and a zigzag to it.
 data Segment { size: u8, level: Count, slope: i8, zigzag: u8 }
 
