@@ -707,6 +707,33 @@ test "a peak that two samples drop out of is marked" {
   expect_shifted(track(spoiled([lab_peak(300.0)], [(3000, 0), (3001, 0)]), lab_width))
 }
 
+// The steps are up and back or down and back, beside the peaks or under them, and take up to four
+// samples. On a flank, one has to be several times as steep as the peak.
+test "a cluster is right or marked, wherever the baseline jumps and jumps back" (seed: u32) {
+  var rng = random.new(Int(seed))
+  width = draw_fine_width(edit rng)
+  (unit, noise) = (F64(width), [0.0, 1.0, 5.0][rng.below(3)])
+  gap = draw(edit rng, 2.0, 4.0)
+  bumps = List.filled_by(1 + rng.below(3), at => {
+    Bump { at: (30.0 + gap * F64(at)) * unit, height: 3000.0, width: unit }
+  })
+
+  first = bumps[0].at - draw(edit rng, -0.5, 5.0) * unit
+  second = bumps[bumps.size - 1].at + draw(edit rng, 1.5, 5.0) * unit
+  edge = F64(1 + rng.below(4))
+  is_under = first > bumps[0].at - 2.0 * unit or second < bumps[bumps.size - 1].at + 2.0 * unit
+  step = edge * draw_size(edit rng, if is_under { 30_000.0 / unit } else { 200.0 }, 100_000.0)
+  samples = Recipe { size: 70 * width, bumps, noise, seed: Int(seed) }.on(at => {
+    up = ((at - first.round()) / edge).clamp(0.0, 1.0)
+    step * (up - ((at - second.round()) / edge).clamp(0.0, 1.0))
+  })
+
+  for report in track(samples, width) {
+    expect report.footing is not :steady
+      or report.cluster.peaks.all(peak => bumps.any(bump => is_match(peak, bump, 0.03)))
+  }
+}
+
 // Holds a level, and adds a slope and a zigzag to it.
 data Segment { size: u8, level: Count, slope: i8, zigzag: u8 }
 
