@@ -9,9 +9,6 @@
 - Must a low peak be found on a sharp curve? Today one under about 600 times the `noise` can be
   missed there, since the scout allows for its own error on a bend. A smaller allowance finds more
   of them, but gives more false peaks and wrong areas.
-- Must a crowd of peaks between a step up and a step back be marked? Today the plateau adds to their
-  areas, and they're marked `steady`, since it looks like their own overlap. To mark it would also
-  mark real clusters whose valleys are high and flat.
 - How right must touching peaks be on a curve? A parabola can't follow one for long. On curves up to
   README.md's limit, a quarter of made-up crowds had an area out by over 5%, and one in seven runs
   with several dips had a fault. A cubic might do better, but would need another field in `cluster`.
@@ -33,6 +30,8 @@
 9. A peak that isn't saturated has a height and an area above zero.
 10. I can work every area out again from my signal and the reply: no sample in a peak is changed
     unless its time is in `glitches`.
+11. A cluster with a jump in it is never `steady`, unless the jump is too small to move an area by
+    about 3%.
 
 README.md gives the limits of rules 5 and 8, under "A moving baseline", "Filtered noise" and
 "Other noise".

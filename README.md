@@ -59,8 +59,8 @@ The server sends one JSON object to a line. Read them while you send.
 
 A cluster's `footing` says how far to trust its areas:
 - `steady`: the signal came back to the baseline that it left, or too near it to matter.
-- `shifted`: the baseline stepped or turned under the cluster or close beside it, or was lost for a
-  while, so its course under the peaks is a guess.
+- `shifted`: the baseline stepped or turned under the cluster or close beside it, or the signal
+  jumped there, or the baseline was lost for a while, so its course under the peaks is a guess.
 - `cut_short`: the baseline wasn't seen on both sides, as at either end of a run. Part of a peak may
   be missing, and drift may have passed for one.
 
@@ -83,7 +83,7 @@ can be out by half, or missed altogether.
 |-|-|
 | A step or a corner is at least **four WIDTHs** from a cluster's `start` and `end`. | The cluster is marked `shifted`, unless the change is too small to move its area by more than about 3%. Its area is a guess, and it may wait for the next cluster to end. A change under it may also move a peak's time, or divide a peak in two. |
 | Steps and corners are at least **twelve WIDTHs** apart, or twenty if they move the baseline by less than 30 times the `noise`. | A rise and then a fall may be reported as a peak, and so may a step and a corner at the same time. Nearby clusters may be late. |
-| Between a step and the step back, there are **four WIDTHs** of clear baseline. | Neither is noticed, and the plateau adds to the areas of the peaks on it, though they're marked `steady`. |
+| Between a step and the step back, there are **four WIDTHs** of clear baseline. | The plateau adds to the areas of the peaks on it. They're marked `shifted` if a step is a jump, as below, but `steady` if both are gradual or WIDTH is under ten samples. |
 | They're at least four WIDTHs from either end of the run. | One may be reported as a peak, marked `cut_short`. |
 | From one WIDTH to the next, the drift's rise per WIDTH changes by at most **80 times the `noise`**, which is 40 counts on a clean signal. Its shape changes over **25 WIDTHs** or more, as a time constant. | Up to about twice as sharp, or twice as fast, results are nearly always still right. Past that, areas can be out by more than 3%, even if they're marked `steady`. Far past it, the baseline is lost: clusters come late, marked `shifted` or `cut_short`, and peaks may be false or missed. |
 
@@ -128,6 +128,22 @@ glitches, and nor is a sample at the ceiling. The limits of that test are:
   than the step.
 - A sample is judged when two more have arrived, and a run's first ones when 64 have.
 
+A **jump** is a change from one sample to the next, once glitches are mended, that's
+- at least eight times the `noise`, and over eight times the roughness, and
+- over three times as large as most of the changes within a fifth of WIDTH of it, or within four
+  samples if that's more. If one of those samples is at the ceiling, it must also be over twelve
+  times as large as either change next to it that goes the same way.
+
+A cluster that would be `steady` is `shifted` if it has jumps in it, or within four WIDTHs with no
+settled baseline between, or if it's in a trough or on a plateau whose edges are jumps. That's unless
+they're too small to matter: their height, at each sample of any of its peaks, would come to no more
+than 2.5% of that peak's area. Its areas aren't corrected. The limits of that test are:
+- A step that's spread over more than a fifth of WIDTH, and over more than four samples, is no jump.
+  Nor is one that's under about 13 deviations of white noise, or under 9 counts.
+- On a flank or a steep drift, a step must be two to four times the signal's own change per sample.
+- A peak that's under about a fifth of WIDTH wide may be marked, and so may saturated peaks whose
+  valley only just comes down from the ceiling.
+
 ## Filtered noise
 
 A detector's filter makes its noise smooth, and so more like a peak. The server measures how smooth
@@ -154,7 +170,7 @@ give is usually marked `steady`:
 |-|-|
 | Counts that move in steps of more than one, with noise of under half a step | A flicker of one step may be a peak. Divide the counts by the step before you send them. |
 | A baseline that's clipped at zero | The noise that shows above it may be peaks. |
-| A spike or a dropout that isn't a glitch | A spike is a peak, and a dropout divides the peak that it's in. |
+| A spike or a dropout that isn't a glitch | A spike is a peak, and a dropout divides the peak that it's in. They're marked `shifted` if they have a jump. |
 | A burst of noise, of up to about twenty WIDTHs | False peaks. After a longer one, `noise` stays high for up to fifty WIDTHs, and low peaks are missed. |
 | A pump's ripple, with a period of a WIDTH or more | Each wave may be a peak, and the baseline may never be found, so that all are `cut_short`. |
 
@@ -207,8 +223,9 @@ with another client.
   samples and heights of up to ten million times the noise. A few runs have WIDTHs of up to 2,500.
   Tests count the faults in a thousand runs of each kind, and of dips on a straight baseline. The
   rates for filtered noise, "Other noise" and the longest clusters were measured by hand.
-- Which samples are glitches. Bad samples are drawn anywhere in a run, and must give just what the
-  good signal does.
+- Which samples are glitches, and which changes are jumps. Bad samples are drawn anywhere in a run,
+  and must give just what the good signal does. Plateaus and troughs are drawn around peaks, and
+  each cluster must be right or marked.
 - Parsing commands and passing them on, and the listener's delivery of each line. One test works out
   every area, height and flag again from the signal that it sent.
 - That a run's results don't depend on how it's split into lines, or on other clients.

@@ -1,5 +1,7 @@
 // Tells changes that are too abrupt to be peaks or noise. README.md gives these tests to the user.
+import ./cluster { Cluster }
 import ./method { Count, Method }
+import ./stretch { least_height }
 
 // How many samples show how rough the signal is.
 pub const span = 64
@@ -26,10 +28,77 @@ pub fn mean_of_neighbors(samples: [Count], at: Int) -> Count {
   (samples[at - 1] + samples[at + 1]).floor_div(2)
 }
 
+// A change from the sample before `at`, with the totals of the jumps up and down until then.
+pub data Jump { at: Int, risen: Int = 0, fallen: Int = 0 }
+
+fn Jump.net(self) -> Int { @risen - @fallen }
+
+// Returns the changes that are far beyond the noise and anything that a peak there could make.
+pub fn find_jumps(samples: [Count], noise: F64, method: Method) -> List<Jump> {
+  if not is_looked_for(method) { return [] }
+  unclipped = samples.filter(sample => sample < method.ceiling)
+  var jumps = List<Jump>(), passed = 0
+  for at in 1..samples.size {
+    if samples[at - 1] < method.ceiling { passed += 1 }
+    rise = change(samples, at)
+    if F64(rise.abs()) < least_height(noise) or could_be_flank(samples, at, method) { continue }
+
+    nearby = unclipped.first_items(max(passed + span / 2, span)).last_items(span)
+    if rise.abs() <= 8 * roughness(nearby) { continue }
+
+    last = jumps.last() else Jump { at }
+    jumps.push(Jump { at, risen: last.risen + max(rise, 0), fallen: last.fallen - min(rise, 0) })
+  }
+
+  jumps
+}
+
+// A peak's slope lasts, so it's never much steeper than most of the changes around it.
+fn could_be_flank(samples: [Count], at: Int, method: Method) -> Bool {
+  reach = max(method.width / 5, 4)
+  (from, to) = (max(at - reach, 1), min(at + reach + 1, samples.size))
+  rise = change(samples, at)
+  var gentle = 0
+  for other in from..to {
+    if 3 * change(samples, other).abs() < rise.abs() { gentle += 1 }
+  }
+
+  if 2 * gentle <= to - from { return true }
+
+  // The ceiling hides the rest of a flank. Below it, one can get six times as steep at each sample,
+  // and noise adds to that.
+  samples[from - 1..to].any(sample => sample >= method.ceiling) and [at - 1, at + 1].any(next => {
+    from <= next < to and 12 * change(samples, next) * rise.sign() >= rise.abs()
+  })
+}
+
+fn change(samples: [Count], at: Int) -> Int { samples[at] - samples[at - 1] }
+
+// Whether jumps could move one of a cluster's areas by about 3%. Those that count are in it or
+// within four widths of it, or else on both sides, where the later ones undo the earlier. They were
+// found in samples that begin at number `first`.
+pub fn could_spoil(jumps: [Jump], first: Int, found: Cluster, method: Method) -> Bool {
+  last = jumps.last() else return false
+  early = last_until(jumps, found.start - first - 4 * method.width)
+  late = last_until(jumps, found.end - first + 4 * method.width)
+  near = max(late.risen - early.risen, late.fallen - early.fallen)
+  (before, after) = (early.net(), last.net() - late.net())
+  undone = max(min(before, -after), min(-before, after))
+  shift = F64(max(near, undone))
+  shift > 0.0 and found.peaks.any(peak => {
+    shift * F64(peak.end - peak.start + 1) > 0.025 * F64(peak.area)
+  })
+}
+
+fn last_until(jumps: [Jump], at: Int) -> Jump {
+  jumps[..jumps.partition_point(jump => jump.at <= at)].last() else Jump { at }
+}
+
 fn bend(before: Count, level: Count, after: Count) -> Int { (before - 2 * level + after).abs() }
 
 // Returns the median bend, which is 1.65 deviations of white noise, and a count more for rounding.
 fn roughness(samples: [Count]) -> Int {
+  if samples.size < 3 { return 1 }
   bends =
     List.filled_by(samples.size - 2, at => bend(samples[at], samples[at + 1], samples[at + 2]))
   median(bends) + 1

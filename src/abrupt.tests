@@ -1,4 +1,5 @@
-import ./method { max_count }
+import random
+import ./method { Width, max_count }
 import ./samples { Bump, Recipe, with_tails }
 
 // Returns the samples between two level stretches, which carry on from their ends.
@@ -53,3 +54,47 @@ test "noise isn't a glitch, however large or filtered" {
 }
 
 expect mean_of_neighbors([-1, 99, -2], 1) == -2
+
+// Returns where the jumps are, given a `noise` of half a count.
+fn jumps_in(samples: [Count], width: Width = 10, ceiling: Count = max_count) -> List<Int> {
+  find_jumps(samples, 0.5, Method { rate: 1, ceiling, width }).map(jump => jump.at)
+}
+
+test "a step is a jump if it's over eight counts on a clean signal, and the width is ten" {
+  sign = each(1, -1)
+  expect jumps_in(padded([0, sign * 9])) == [31]
+  expect jumps_in(padded([0, sign * 8])) == []
+  expect jumps_in(padded([0, sign * 900]), 9) == []
+}
+
+test "bad samples that aren't glitches are jumps" {
+  expect jumps_in(padded([0, 900, 900, 0])) == [31, 33]
+  expect jumps_in(padded([0, 900, 0, 900, 0]), ceiling: each(900, 901)) == [31, 32, 33, 34]
+}
+
+test "an edge may take four samples, or a fifth of a width" {
+  (width, length): (Width, Int) = each((10, 4), (60, 12))
+  expect jumps_in(padded(List.filled_by(length + 1, at => 100 * at)), width).size == length
+  expect jumps_in(padded(List.filled_by(length + 2, at => 100 * at)), width) == []
+}
+
+test "peaks and noise have no jump, at any height and under any ceiling" (seed: u32) {
+  var rng = random.new(Int(seed))
+  width: Width = [10, 11, 14, 25, 60][rng.below(5)]
+  ceiling: Count = 1000 + Int(10).pow(2 + rng.below(10))
+  var bumps = List<Bump>()
+  for _ in 0..1 + rng.below(3) {
+    at = (20.0 + 4.0 * rng.float()) * F64(width)
+    height = F64(10).pow(1.0 + 10.0 * rng.float())
+    bumps.push(Bump { at, height, width: (1.0 + rng.float()) * F64(width) })
+  }
+
+  noise = [0.0, 1.0, 30.0][rng.below(3)]
+  samples = Recipe { size: 45 * width, bumps, noise, seed: Int(seed), ceiling }.flat()
+
+  // A valley that only just comes down from the ceiling can't be told from a dropout.
+  reach = max(width / 5, 4)
+  for at in jumps_in(samples, width, ceiling) {
+    expect samples[at - reach - 1..at].has(ceiling) and samples[at..at + reach + 1].has(ceiling)
+  }
+}

@@ -8,7 +8,7 @@ const short_way = 56.0
 // How well the baseline under some peaks is known.
 pub type Footing =
   | steady     // The signal returned to the baseline that it left.
-  | shifted    // It settled on a different one, and where the change came is a guess.
+  | shifted    // It settled on a different one or jumped, so the course between is a guess.
   | cut_short  // The baseline wasn't seen on both sides, so part of a peak may be missing too.
 
 // A part of the signal that's over. It ends before point number `end`.

@@ -1,5 +1,6 @@
 // Turns a stream of samples into clusters, holding each sample only until its cluster is over.
 // The scout proposes where the baseline lies. The claims here hold whatever it proposes.
+import ./abrupt
 import ./cluster { Cluster }
 import ./method { Count, Method, max_count }
 import ./passage { Footing, Passage }
@@ -82,7 +83,7 @@ fn Tracker.release(edit self, size: Int, over: [Passage]) -> Findings {
     clusters = stretch.find_clusters(samples, @first, @floor_of(over), @scout.noise(), @method)
   }
 
-  footings = clusters.map(found => @footing_at(found.peaks[0].apex - @first, over))
+  footings = @footings_of(clusters, over)
   proof stretch.accounts_join(@found, @signal[..@first], clusters, samples, @method.ceiling)
   @found = proof_only(@found + clusters)
   @held.remove_range(0, size)
@@ -93,6 +94,17 @@ fn Tracker.release(edit self, size: Int, over: [Passage]) -> Findings {
 // Returns how many held samples come before a passage's end. A run's last bunch may be unfinished.
 fn Tracker.end_of(self, passed: Passage) -> Int {
   min(passed.end * @method.bunch_size() - @first, @held.size)
+}
+
+// The scout compares only the two ends of an excursion, so it can't see a step that another undoes.
+fn Tracker.footings_of(self, clusters: [Cluster], over: [Passage]) -> List<Footing> {
+  if clusters.is_empty() { return [] }
+  jumps = abrupt.find_jumps(@held, @scout.noise(), @method)
+  clusters.map(found => {
+    footing = @footing_at(found.peaks[0].apex - @first, over)
+    is_spoiled = footing is :steady and abrupt.could_spoil(jumps, @first, found, @method)
+    if is_spoiled { :shifted } else { footing }
+  })
 }
 
 fn Tracker.footing_at(self, at: Int, over: [Passage]) -> Footing {

@@ -734,6 +734,49 @@ test "a cluster is right or marked, wherever the baseline jumps and jumps back" 
   }
 }
 
+fn footings(
+  samples: [Count],
+  width: Width = lab_width,
+  ceiling: Count = max_count,
+) -> List<Footing> {
+  track(samples, width, ceiling).map(report => report.footing)
+}
+
+test "peaks that are crowded, narrow or cut off at the ceiling are steady" {
+  expect footings(spoiled(lab_peaks(240.0, 8.0, 280.0), [])) == [:steady]
+
+  narrow = spoiled([Bump { ..lab_peak(300.0), width: 20.0 }], [])
+  expect track(narrow, lab_width).map(report => (report.footing, report.cluster.area))
+    == [(:steady, 63_872)]
+
+  bumps = [Bump { ..lab_peak(300.0), height: 1e8 }]
+  tall = Recipe { size: 6000, bumps, noise: 0.0, ceiling: 1_000_000 }.flat()
+  expect footings(tall, ceiling: 1_000_000) == [:steady]
+}
+
+test "a jump is marked only if it could move an area by about 3%" {
+  recipe = Recipe { size: 6000, bumps: [lab_peak(300.0)], noise: 0.0 }
+  (level, footing) = each((1010.0, Footing.steady), (1016.0, Footing.shifted))
+  expect footings(recipe.on(at => plateau(at, 2850.0, 3200.0, level))) == [footing]
+}
+
+test "a jump marks no cluster that's four widths away, though they're reported together" {
+  samples = spoiled(lab_peaks(240.0, 32.0, 336.0), [(2400, 0), (2401, 0)])
+  expect footings(samples) == [:shifted, :shifted, :steady, :steady]
+}
+
+// This trough passes for dips, so only the tops of the peaks are measured.
+test "a cluster in a trough is marked, however far it is from the steps" {
+  recipe = Recipe { size: 6000, bumps: lab_peaks(180.0, 20.0, 220.0), noise: 0.0 }
+  expect_shifted(lab_track(recipe, time => plateau(time, 172.0, 236.0, -500.0)))
+}
+
+test "a plateau at the ceiling is marked" {
+  length = each(1.0, 2.0, 400.0)
+  samples = Recipe { size: 6000 }.on(at => plateau(at, 3000.0, 3000.0 + length, 9000.0))
+  expect footings(samples.map(count => min(count, 4095)), ceiling: 4095) == [:shifted]
+}
+
 // Holds a level, and adds a slope and a zigzag to it.
 data Segment { size: u8, level: Count, slope: i8, zigzag: u8 }
 
