@@ -106,13 +106,13 @@ about one made-up run in a thousand. On a sharp curve, several dips in a row oft
 
 ## Glitches and jumps
 
-These are looked for only where WIDTH is **ten samples** or more. The *bend* at a sample is the size
-of its neighbors' sum less twice itself. The *roughness* is the median bend among 64 nearby samples,
-plus one count. In white noise, that's about 1.65 times the standard deviation of a sample.
+These are looked for only where WIDTH is **ten samples** or more. The *roughness* is the median size of
+the third differences of 64 nearby samples, plus two counts. In white noise, that's about three
+times the standard deviation of a sample.
 
 A **glitch** is a sample that's above both of its neighbors, or below both, by more than
-- six times the roughness, and
-- twice the bend that each neighbor would have, if the sample were mended.
+- three times the roughness, and
+- twice the size of the second difference at each neighbor, if the sample were mended.
 
 It's mended by taking it as the mean of its neighbors, rounded down, for every purpose. To work an
 area out again, do the same at each time in `glitches`. A run's first and last samples are never
@@ -129,7 +129,7 @@ glitches, and nor is a sample at the ceiling. The limits of that test are:
 - A sample is judged when two more have arrived, and a run's first ones when 64 have.
 
 A **jump** is a change from one sample to the next, once glitches are mended, that's
-- at least eight times the `noise`, and over eight times the roughness, and
+- at least eight times the `noise`, and over four times the roughness, and
 - over three times as large as most of the changes within a fifth of WIDTH of it, or within four
   samples if that's more. If one of those samples is at the ceiling, it must also be over twelve
   times as large as either change next to it that goes the same way.

@@ -21,7 +21,7 @@ pub fn is_glitch(samples: [Count], at: Int, ceiling: Count) -> Bool {
   mean = mean_of_neighbors(samples, at)
   if at >= 2 and gap <= 2 * bend(samples[at - 2], before, mean) { return false }
   if at + 2 < samples.size and gap <= 2 * bend(mean, after, samples[at + 2]) { return false }
-  gap > 6 * roughness(samples)
+  gap > 3 * roughness(samples)
 }
 
 pub fn mean_of_neighbors(samples: [Count], at: Int) -> Count {
@@ -44,7 +44,7 @@ pub fn find_jumps(samples: [Count], noise: F64, method: Method) -> List<Jump> {
     if F64(rise.abs()) < least_height(noise) or could_be_flank(samples, at, method) { continue }
 
     nearby = unclipped.first_items(max(passed + span / 2, span)).last_items(span)
-    if rise.abs() <= 8 * roughness(nearby) { continue }
+    if rise.abs() <= 4 * roughness(nearby) { continue }
 
     last = jumps.last() else Jump { at }
     jumps.push(Jump { at, risen: last.risen + max(rise, 0), fallen: last.fallen - min(rise, 0) })
@@ -96,13 +96,13 @@ fn last_until(jumps: [Jump], at: Int) -> Jump {
 
 fn bend(before: Count, level: Count, after: Count) -> Int { (before - 2 * level + after).abs() }
 
-// Returns the median bend, which is 1.65 deviations of white noise, and a count more for rounding.
+// Returns the median size of the third differences, which is 3 deviations of white noise, and two
+// counts more for rounding. Second differences would let a crowd of narrow peaks pass for noise.
 fn roughness(samples: [Count]) -> Int {
-  if samples.size < 3 { return 1 }
-  bends =
-    List.filled_by(samples.size - 2, at => bend(samples[at], samples[at + 1], samples[at + 2]))
-  median(bends) + 1
-}
+  if samples.size < 4 { return 2 }
+  kinks = List.filled_by(samples.size - 3, at => {
+    (samples[at + 3] - samples[at] - 3 * (samples[at + 2] - samples[at + 1])).abs()
+  })
 
-// Of two middle values, this returns the higher.
-fn median(values: [Int]) -> Int { values.sorted()[values.size / 2] }
+  kinks.sorted()[kinks.size / 2] + 2
+}

@@ -78,8 +78,10 @@ test "an edge may take four samples, or a fifth of a width" {
   expect jumps_in(padded(List.filled_by(length + 2, at => 100 * at)), width) == []
 }
 
-test "peaks and noise have no jump, at any height and under any ceiling" (seed: u32) {
-  var rng = random.new(Int(seed))
+// Noise passes for one in about a run in 100,000, so the seeds are fixed.
+test "peaks and noise have no jump, at any height and under any ceiling" {
+  seed = each(0..1000)
+  var rng = random.new(seed)
   width: Width = [10, 11, 14, 25, 60][rng.below(5)]
   ceiling: Count = 1000 + Int(10).pow(2 + rng.below(10))
   var bumps = List<Bump>()
@@ -90,11 +92,11 @@ test "peaks and noise have no jump, at any height and under any ceiling" (seed: 
   }
 
   noise = [0.0, 1.0, 30.0][rng.below(3)]
-  samples = Recipe { size: 45 * width, bumps, noise, seed: Int(seed), ceiling }.flat()
+  samples = Recipe { size: 45 * width, bumps, noise, seed, ceiling }.flat()
 
   // A valley that only just comes down from the ceiling can't be told from a dropout.
   reach = max(width / 5, 4)
-  for at in jumps_in(samples, width, ceiling) {
-    expect samples[at - reach - 1..at].has(ceiling) and samples[at..at + reach + 1].has(ceiling)
-  }
+  expect jumps_in(samples, width, ceiling).all(at => {
+    samples[at - reach - 1..at].has(ceiling) and samples[at..at + reach + 1].has(ceiling)
+  })
 }

@@ -771,6 +771,11 @@ test "a cluster in a trough is marked, however far it is from the steps" {
   expect_shifted(lab_track(recipe, time => plateau(time, 172.0, 236.0, -500.0)))
 }
 
+test "a crowd of narrow peaks doesn't hide the jumps beside it" {
+  recipe = Recipe { size: 700, bumps: row(3, 22.0, 3000.0), seed: each(0..8) }
+  expect_shifted(track(recipe.on(at => plateau(at, 280.0, 365.0, 700.0))))
+}
+
 test "a plateau at the ceiling is marked" {
   length = each(1.0, 2.0, 400.0)
   samples = Recipe { size: 6000 }.on(at => plateau(at, 3000.0, 3000.0 + length, 9000.0))
