@@ -107,8 +107,8 @@ about one made-up run in a thousand. On a sharp curve, several dips in a row oft
 ## Glitches and jumps
 
 These are looked for only where WIDTH is **ten samples** or more. The *roughness* is the median size of
-the third differences of 64 nearby samples, plus two counts. In white noise, that's about three
-times the standard deviation of a sample.
+the third differences of 64 nearby samples below the ceiling, plus two counts. In white noise, that's
+about three times the standard deviation of a sample.
 
 A **glitch** is a sample that's above both of its neighbors, or below both, by more than
 - three times the roughness, and

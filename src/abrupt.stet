@@ -11,7 +11,8 @@ pub fn is_looked_for(method: Method) -> Bool { method.width >= 10 }
 
 // Whether the sample at `at` is a lone one, far above or below both of its neighbors, where the
 // signal is otherwise smooth. `samples` should reach two beyond it, unless the run ends first.
-pub fn is_glitch(samples: [Count], at: Int, ceiling: Count) -> Bool {
+// `unclipped` is the latest `span` that were below the ceiling, since a flat top hides the noise.
+pub fn is_glitch(samples: [Count], at: Int, unclipped: [Count], ceiling: Count) -> Bool {
   if not (0 < at < samples.size - 1) or samples[at] >= ceiling { return false }
   (before, after) = (samples[at - 1], samples[at + 1])
   gap = max(min(before, after) - samples[at], samples[at] - max(before, after))
@@ -21,7 +22,7 @@ pub fn is_glitch(samples: [Count], at: Int, ceiling: Count) -> Bool {
   mean = mean_of_neighbors(samples, at)
   if at >= 2 and gap <= 2 * bend(samples[at - 2], before, mean) { return false }
   if at + 2 < samples.size and gap <= 2 * bend(mean, after, samples[at + 2]) { return false }
-  gap > 3 * roughness(samples)
+  gap > 3 * roughness(unclipped)
 }
 
 pub fn mean_of_neighbors(samples: [Count], at: Int) -> Count {

@@ -1,17 +1,22 @@
 import random
 import ./method { Width, max_count }
 import ./samples { Bump, Recipe, with_tails }
+import ./screen { Screen }
 
 // Returns the samples between two level stretches, which carry on from their ends.
 fn padded(middle: [Count]) -> List<Count> {
   List.filled(30, middle[0]) + middle + List.filled(30, middle[middle.size - 1])
 }
 
+// Returns where a screen changes the samples.
 fn glitches_in(samples: [Count], ceiling: Count = max_count) -> List<Int> {
-  List.filled_by(samples.size, at => at).filter(at => {
-    from = max(min(at + 3, samples.size) - span, 0)
-    is_glitch(samples[from..min(from + span, samples.size)], at - from, ceiling)
-  })
+  var screen = Screen(Method { rate: 1, ceiling, width: 10 }), mended = List<Count>()
+  for at, sample in samples {
+    screen.push(sample)
+    while screen.next(at == samples.size - 1) is some(next) { mended.push(next) }
+  }
+
+  List.filled_by(samples.size, at => at).filter(at => mended[at] != samples[at])
 }
 
 test "a lone sample is a glitch if it's over six counts from a clean signal" {
@@ -51,6 +56,12 @@ test "noise isn't a glitch, however large or filtered" {
   (correlation, tail) = each((0.0, 1.0), (0.95, 1.0), (0.88, 8.0))
   recipe = Recipe { size: 50_000, noise: each(0.3, 1.0, 5.0, 5000.0), correlation }
   expect glitches_in(with_tails(recipe.flat(), tail)) == []
+}
+
+test "noise that comes down from the ceiling isn't a glitch" {
+  bumps = [Bump { at: 3000.0, height: 3000.0, width: 600.0 }]
+  recipe = Recipe { size: 6000, bumps, noise: 30.0, ceiling: each(3000, 3950), seed: each(0..8) }
+  expect glitches_in(recipe.flat(), recipe.ceiling) == []
 }
 
 expect mean_of_neighbors([-1, 99, -2], 1) == -2

@@ -13,6 +13,7 @@ pub type Screen {
   pub readonly first: Int = 0,  // the number of the sample that kept_marks[0] is for
   kept_marks: List<Bool> = [],
   recent: List<Count> = [],
+  unclipped: List<Count> = [],  // the latest that were below the ceiling
 }
   claim @count == @signal.size
     and @recent.size <= @count
@@ -68,10 +69,16 @@ pub fn Screen.push(edit self, sample: Count) uses nothing {
   claim @method == old @method and @first == old @first and @signal == old @signal + [sample]
   claim @mended == old @mended and @marks == old @marks
 
-  if @recent.size == 2 * abrupt.span { @recent.remove_range(0, abrupt.span) }
-  @recent.push(sample)
+  keep_latest(edit @recent, sample)
+  if sample < @method.ceiling { keep_latest(edit @unclipped, sample) }
   @signal = proof_only(@signal + [sample])
   @count += 1
+}
+
+// Adds a sample, and now and then drops those that are no longer needed.
+fn keep_latest(edit samples: List<Count>, sample: Count) {
+  if samples.size == 2 * abrupt.span { samples.remove_range(0, abrupt.span) }
+  samples.push(sample)
 }
 
 // Hands out the next sample, unless more must arrive before it can be judged.
@@ -94,10 +101,10 @@ pub fn Screen.next(edit self, is_over: Bool) -> Count? uses nothing {
     return none
   }
 
-  nearby = @recent.last_items(abrupt.span)
-  at = nearby.size - waiting
-  is_glitch = is_looking and abrupt.is_glitch(nearby, at, @method.ceiling)
-  sample = if is_glitch { abrupt.mean_of_neighbors(nearby, at) } else { nearby[at] }
+  at = @recent.size - waiting
+  unclipped = @unclipped.last_items(abrupt.span)
+  is_glitch = is_looking and abrupt.is_glitch(@recent, at, unclipped, @method.ceiling)
+  sample = if is_glitch { abrupt.mean_of_neighbors(@recent, at) } else { @recent[at] }
   @kept_marks.push(is_glitch)
   @marks = proof_only(@marks + [is_glitch])
   @mended = proof_only(@mended + [sample])
