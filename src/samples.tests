@@ -54,3 +54,23 @@ pub fn spoiled(bumps: [Bump], changes: [(Int, Count)]) -> List<Count> {
   for (at, count) in changes { samples[at] = count }
   samples
 }
+
+// Returns white noise that has passed through stages with these time constants, and has then been
+// scaled to a standard deviation of 20 counts.
+pub fn filtered_noise(size: Int, lags: [F64], seed: Int) -> List<F64> {
+  settling = 200
+  var rng = random.new(seed)
+  var levels = List.filled_by(settling + size, _ => rng.normal())
+  for lag in lags {
+    kept = (-1.0 / lag).exp()
+    for at in 1..levels.size { levels[at] += kept * levels[at - 1] }
+  }
+
+  scale = 20.0 / deviation(levels[settling..])
+  levels[settling..].map(level => scale * level)
+}
+
+// Around zero.
+pub fn deviation(levels: [F64]) -> F64 {
+  (levels.sum(level => level * level) / F64(levels.size)).sqrt()
+}

@@ -1,7 +1,7 @@
 import random
 import ./cluster { Peak }
 import ./method { Width }
-import ./samples { Bump, Recipe, spoiled, with_tails }
+import ./samples { Bump, Recipe, filtered_noise, spoiled, with_tails }
 import ./screen { Screen }
 
 // `delay` is how many samples came between the cluster's end and its report.
@@ -629,6 +629,38 @@ test "a detector's filter makes no false peak, and spoils no area" (seed: u32) {
   reports = track(samples[width..], width)
   expect_peaks(reports, bumps.map(bump => Bump { ..bump, at: bump.at - F64(width) }), 0.03)
   expect reports.all(report => report.delay <= 20 * width)
+}
+
+// Returns how many peaks are found in the noise, of six that are forty widths apart.
+fn count_found(noise: [F64], height: F64, width: Width) -> Int {
+  var levels = copy noise
+  middles = List.filled_by(6, at => 40 * (at + 1) * width)
+  for middle in middles {
+    bump = Bump { at: F64(middle), height, width: F64(width) }
+    for at in middle - 3 * width..middle + 3 * width { levels[at] += bump.level(F64(at)) }
+  }
+
+  peaks = peaks_in_noise(levels, width)
+  middles.count(middle => peaks.any(peak => (peak.apex - middle).abs() <= width / 2))
+}
+
+fn peaks_in_noise(levels: [F64], width: Width) -> List<Peak> {
+  samples: List<Count> = levels.map(level => (1000.0 + level).round().to_int_clamped(0, max_count))
+  peaks_of(track(samples, width))
+}
+
+test "a lab's filters lose under one low peak in twenty, and seldom make one" {
+  set_time_limit(120s)
+  lags = if each(false, true) { [7.5, 7.5][..] } else { [20.0][..] }
+  var found = 0, faults = 0
+  for seed in 0..100 {
+    noise = filtered_noise(18_000, lags, seed)
+    found += count_found(noise, 240.0, lab_width)
+    if not peaks_in_noise(noise, lab_width).is_empty() { faults += 1 }
+  }
+
+  expect found >= 570
+  expect faults <= 1
 }
 
 test "a peak twenty times the noise is found, though the noise is filtered" {
