@@ -1,7 +1,7 @@
 import random
 import ./cluster { Peak }
 import ./method { Width }
-import ./samples { Bump, Recipe, filtered_noise, spoiled, with_tails }
+import ./samples { Bump, Recipe, deviation, filtered_noise, spoiled, with_tails }
 import ./screen { Screen }
 
 // `delay` is how many samples came between the cluster's end and its report.
@@ -657,6 +657,26 @@ test "a lab's filters lose under one low peak in twenty, and seldom make one" {
     noise = filtered_noise(18_000, lags, seed)
     found += count_found(noise, 240.0, lab_width)
     if not peaks_in_noise(noise, lab_width).is_empty() { faults += 1 }
+  }
+
+  expect found >= 570
+  expect faults <= 1
+}
+
+// The filters are at README.md's limits or within them, as fractions of a width. Nine samples to a
+// width are the most points, so they're the most alike.
+test "twelve times the true noise is enough behind any allowed filter, at any width" {
+  set_time_limit(120s)
+  width: Width = each(5, 9, 14, 25)
+  (stages, total) = each((0, 0.0), (1, 0.15), (1, 1.0 / 3.0), (2, 0.25), (4, 0.25))
+  lags = List.filled(stages, total * F64(width) / F64(max(stages, 1)))
+  var found = 0, faults = 0
+  for seed in 0..100 {
+    noise = filtered_noise(300 * width, lags, seed)
+    truth =
+      deviation(noise.chunks(width / 5).map(bunch => bunch.sum(level => level) / F64(bunch.size)))
+    found += count_found(noise, 12.0 * truth, width)
+    if not peaks_in_noise(noise, width).is_empty() { faults += 1 }
   }
 
   expect found >= 570
