@@ -1,6 +1,9 @@
 # Notes
 
 ## Open questions
+- Must rule 12 hold in a run's first fifteen widths, and for a long row of low peaks that are under
+  ten widths apart? About 9 in 10 are found there, with or without a filter. The noise is taken on
+  the high side until it's well known, and less caution would give more false peaks.
 - Are rules 5 and 8 met well enough where a step or a corner is on a curving drift? Both are still
   broken there in about one made-up run in 150, most often by a false peak. The cause is that the
   bridge in src/passage.stet can't follow the curve across a shift, so a ledge stands above it.
@@ -32,9 +35,10 @@
     unless its time is in `glitches`.
 11. A cluster with a jump in it is never `steady`, unless the jump is too small to move an area by
     about 3%.
+12. Within the filter limits, at least 19 in 20 peaks of twelve times the true noise are found, and
+    at most one blank run in 100 has a false peak.
 
-README.md gives the limits of rules 5 and 8, under "A moving baseline", "Filtered noise" and
-"Other noise".
+README.md gives the limits of rules 5, 8, 11 and 12, from "A moving baseline" to "Other noise".
 
 ## Other rules
 - Two peaks may get the same name, since each is named by its own time.

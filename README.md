@@ -147,19 +147,25 @@ than 2.5% of that peak's area. Its areas aren't corrected. The limits of that te
 ## Filtered noise
 
 A detector's filter makes its noise smooth, and so more like a peak. The server measures how smooth
-it is, and allows for that in `noise`, which is then rougher: it can be half as high again as the
-truth, so a peak may need twelve times the true noise to be found, in place of eight.
+it is, and allows for that in `noise`, which is then rougher: it's nearly always between two thirds
+of the truth and a fifth above it.
 
 The filter's time constant may be up to **a third of WIDTH**. With a WIDTH of 60 samples, that's a
 correlation of 0.95 from one sample to the next. If it has several stages, their time constants may
-add up to **a quarter of WIDTH**. These are the false peaks in made-up blank runs of 300 WIDTHs:
+add up to **a quarter of WIDTH**.
+
+Within those limits, about 99 in 100 peaks of **twelve times the true noise** are found. With or
+without a filter, it's about 9 in 10 in a run's first fifteen WIDTHs, while the noise is still being
+learned, or in a long row of such low peaks that are under ten WIDTHs apart, since they raise the
+`noise`. These are the false peaks in made-up blank runs of 300 WIDTHs:
 
 | Filter | Runs with a false peak |
 |-|-|
-| At either limit | About 1 in 5,000 |
-| One stage of 1.7 WIDTHs, which is a correlation of 0.99 at 60 samples | About 1 in 170, mostly in the first 25 WIDTHs, while the noise is still being learned |
-| Two stages of a third of WIDTH each | About 1 in 15 |
-| Two stages of a WIDTH each, or four of a third | Most. That noise has the shape of peaks, so give a larger WIDTH or filter less. |
+| At either limit | About 1 in 1,000, and up to 1 in 400 if WIDTH is 7 to 9 samples |
+| One stage of two thirds of WIDTH | About 1 in 250 |
+| One stage of 1.7 WIDTHs, which is a correlation of 0.99 at 60 samples | About 1 in 11 |
+| Two stages of a third of WIDTH each | About 1 in 4 |
+| Two stages of a WIDTH each, or four of a third | Nearly all. That noise has the shape of peaks, so give a larger WIDTH or filter less. |
 
 ## Other noise
 
@@ -221,8 +227,9 @@ with another client.
 - All of "A moving baseline" and the two sections on noise is tested or measured, and none of it is
   proved. Steps, corners and curves are drawn at random, alone and together, at WIDTHs of 5 to 60
   samples and heights of up to ten million times the noise. A few runs have WIDTHs of up to 2,500.
-  Tests count the faults in a thousand runs of each kind, and of dips on a straight baseline. The
-  rates for filtered noise, "Other noise" and the longest clusters were measured by hand.
+  Tests count the faults in a thousand runs of each kind, and of dips on a straight baseline. Within
+  the filter limits, they ask for 19 low peaks in 20, and a false one in at most 1 blank run in 100.
+  The finer rates for noise, and those for the longest clusters, were measured by hand.
 - Which samples are glitches, and which changes are jumps. Bad samples are drawn anywhere in a run,
   and must give just what the good signal does. Plateaus and troughs are drawn around peaks, and
   each cluster must be right or marked.

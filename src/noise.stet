@@ -14,6 +14,7 @@ pub type Gauge {
   block: List<Point> = [],
   readings: List<Reading> = [],           // the latest
   pub readonly noise: F64 = least_noise,  // the standard deviation of a point
+  pub readonly sway: F64 = least_noise,   // and that of white noise which would bend a fit as much
 }
 
 pub fn Gauge.new() -> Gauge { Gauge {} }
@@ -38,7 +39,7 @@ pub fn Gauge.add(edit self, point: Point) {
   if scatter <= 3.0 * rough {
     if @readings.size == blocks_kept { @readings.remove(0) }
     @readings.push(Reading { scatter, correlation: correlation(@block) })
-    @noise = max(estimate(@readings), least_noise)
+    @estimate()
   }
 
   @block.clear()
@@ -47,17 +48,22 @@ pub fn Gauge.add(edit self, point: Point) {
 // Drops the unfinished block. The ceiling flattens the signal, which would make it seem quiet.
 pub fn Gauge.skip_block(edit self) { @block.clear() }
 
-fn estimate(readings: [Reading]) -> F64 {
-  count = F64(readings.size)
+fn Gauge.estimate(edit self) {
+  count = F64(@readings.size)
+  scatter = median(@readings.map(reading => reading.scatter))
 
   // An estimate from few blocks errs on the high side, since a low one would invent peaks.
   caution = 1.0 + 0.5 / count
 
-  // Filtered noise wanders farther than one block shows. White noise is left as it is, since its
-  // correlation around a fitted curve is about -0.2, though a few blocks may show more by chance.
-  shared = (readings.sum(reading => reading.correlation) - 0.15) / count
-  wander = 1.0 + 4.0 * max(shared, 0.0)
-  median(readings.map(reading => reading.scatter)) * caution * wander
+  // White noise is left as it is, since its correlation around a fitted curve is about -0.2, though
+  // a few blocks may show more by chance.
+  shared = max((@readings.sum(reading => reading.correlation) - 0.15) / count, 0.0)
+
+  // Filtered noise wanders farther than one block shows. Low peaks add to the correlation too, so
+  // allowing for more than a fifth would lose them. But a bend that's only noise leads the baseline
+  // astray, so a fit allows for it all.
+  @noise = max(scatter * max(caution, 1.0 + min(shared, 0.2)), least_noise)
+  @sway = max(scatter * caution * (1.0 + 4.0 * shared), least_noise)
 }
 
 // Returns how much each point's noise follows the last one's, from -1 to 1. A drift isn't counted,

@@ -38,21 +38,26 @@ test "the estimate follows a change in the noise" {
   expect 0.85 < gauge.noise / new_noise < 1.15
 }
 
-// Returns the estimate of a noise of ten, whose points each keep this much of the last.
-fn estimate_filtered(kept: F64, seed: Int) -> F64 {
+// Returns a gauge that has seen a noise of ten, whose points each keep this much of the last.
+fn gauge_filtered(kept: F64, seed: Int) -> Gauge {
   var gauge = Gauge(), rng = random.new(seed), level = 0.0
   for number in 0..600 {
     level = kept * level + 10.0 * (1.0 - kept * kept).sqrt() * rng.normal()
     gauge.add(Point { number, level })
   }
 
-  gauge.noise
+  gauge
+}
+
+test "noise is never measured far from its full size, if it's filtered within the limit" {
+  kept = each(0.0, 0.3, 0.5, 0.7)
+  expect 6.5 < gauge_filtered(kept, each(0..31)).noise < 12.0
 }
 
 // One estimate can be a third out either way, so this takes the middle of many.
-test "filtered noise is measured at about its full size, and white noise at no more" {
+test "a fit allows for all of filtered noise, and for no more than white noise" {
   (kept, low, high) = each((0.0, 9.5, 10.5), (0.5, 9.5, 12.0), (0.8, 9.0, 12.0), (0.9, 7.0, 10.0))
-  expect low < median(List.filled_by(31, seed => estimate_filtered(kept, seed))) < high
+  expect low < median(List.filled_by(31, seed => gauge_filtered(kept, seed).sway)) < high
 }
 
 test "a perfectly clean signal has half a count of noise" {

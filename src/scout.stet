@@ -171,7 +171,7 @@ fn Scout.learn(edit self, points: [Point], may_twist: Bool) -> Trend {
     fitted = if span < bend_span and @is_calm(@quiet, trend.fit(@quiet)) {
       trend.fit(@quiet)
     } else {
-      trend.fit_curve(@quiet, @noise(), may_twist and span >= twist_span)
+      trend.fit_curve(@quiet, @gauge.sway, may_twist and span >= twist_span)
     }
 
     if @quiet.size <= short_calm - 2 * margin { return fitted }
