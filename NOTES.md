@@ -4,20 +4,6 @@
 - Must rule 12 hold in a run's first fifteen widths, and for a long row of low peaks that are under
   ten widths apart? About 9 in 10 are found there, with or without a filter. The noise is taken on
   the high side until it's well known, and less caution would give more false peaks.
-- Are rules 5 and 8 met well enough where a step or a corner is on a curving drift? Both are still
-  broken there in about one made-up run in 150, most often by a false peak. The cause is that the
-  bridge in src/passage.stet can't follow the curve across a shift, so a ledge stands above it.
-  Stricter tests of a peak's shape removed at most 40% of those faults, and lost real, low peaks, so
-  none is used. src/tracker.tests holds the rate, and has two such runs.
-- Must a low peak be found on a sharp curve? Today one under about 600 times the `noise` can be
-  missed there, since the scout allows for its own error on a bend. A smaller allowance finds more
-  of them, but gives more false peaks and wrong areas.
-- How right must touching peaks be on a curve? A parabola can't follow one for long. On curves up to
-  README.md's limit, a quarter of made-up crowds had an area out by over 5%, and one in seven runs
-  with several dips had a fault. A cubic might do better, but would need another field in `cluster`.
-- Can a detector's counts move in steps of more than one, or be clipped at zero? If that hides most
-  of the noise, what's left is reported as peaks, against rule 5. Guessing the step from the signal
-  would lose clean, low peaks, so the alternative is to add it, and a floor, to `run`.
 
 ## Rules that must always hold
 1. The areas of divided peaks add up exactly to their cluster's area, in whole counts.

@@ -540,7 +540,7 @@ test "a peak that a ledge has joined is marked" {
   expect spoiled.map(report => report.footing) == [:shifted]
 }
 
-// It should be never. NOTES.md has this as an open question.
+// README.md has this as a limit.
 test "a shift on a curve seldom loses a lower peak, or puts it far out" {
   set_time_limit(120s)
   var faults = List<Int>()
