@@ -122,8 +122,8 @@ glitches, and nor is a sample at the ceiling. The limits of that test are:
   height if WIDTH is ten samples, and 0.5% at sixty. No sample of made-up noise passed for one, in
   300 million.
 - Two bad samples need two good ones between them, unless one is several times worse, and then that
-  one is mended. None is found in a run of under nine samples, or where more than about one sample
-  in six is bad.
+  one is mended. They may be missed in a run of under twelve samples, or where more than about one
+  sample in eight is bad.
 - A peak that's under two samples wide may be a glitch, and so may a step's overshoot that's larger
   than the step.
 - A sample is judged when two more have arrived, and a run's first ones when 64 have.

@@ -22,7 +22,9 @@ pub fn is_glitch(samples: [Count], at: Int, unclipped: [Count], ceiling: Count) 
   mean = mean_of_neighbors(samples, at)
   if at >= 2 and gap <= 2 * bend(samples[at - 2], before, mean) { return false }
   if at + 2 < samples.size and gap <= 2 * bend(mean, after, samples[at + 2]) { return false }
-  gap > 3 * roughness(unclipped)
+
+  // A run may be at the ceiling from its start.
+  is_beyond_noise(gap, 3, if unclipped.size >= 4 { unclipped } else { samples })
 }
 
 pub fn mean_of_neighbors(samples: [Count], at: Int) -> Count {
@@ -45,7 +47,7 @@ pub fn find_jumps(samples: [Count], noise: F64, method: Method) -> List<Jump> {
     if F64(rise.abs()) < least_height(noise) or could_be_flank(samples, at, method) { continue }
 
     nearby = unclipped.first_items(max(passed + span / 2, span)).last_items(span)
-    if rise.abs() <= 4 * roughness(nearby) { continue }
+    if not is_beyond_noise(rise.abs(), 4, nearby) { continue }
 
     last = jumps.last() else Jump { at }
     jumps.push(Jump { at, risen: last.risen + max(rise, 0), fallen: last.fallen - min(rise, 0) })
@@ -97,13 +99,15 @@ fn last_until(jumps: [Jump], at: Int) -> Jump {
 
 fn bend(before: Count, level: Count, after: Count) -> Int { (before - 2 * level + after).abs() }
 
-// Returns the median size of the third differences, which is 3 deviations of white noise, and two
-// counts more for rounding. Second differences would let a crowd of narrow peaks pass for noise.
-fn roughness(samples: [Count]) -> Int {
-  if samples.size < 4 { return 2 }
-  kinks = List.filled_by(samples.size - 3, at => {
-    (samples[at + 3] - samples[at] - 3 * (samples[at + 2] - samples[at + 1])).abs()
-  })
+// Whether `size` is over so many times the roughness. That's the median size of the third
+// differences, which is 3 deviations of white noise, and two counts more for rounding. Second
+// differences would let a crowd of narrow peaks pass for noise.
+fn is_beyond_noise(size: Int, times: Int, samples: [Count]) -> Bool {
+  var votes = 0
+  for at in 3..samples.size {
+    kink = samples[at] - samples[at - 3] - 3 * (samples[at - 1] - samples[at - 2])
+    votes += if size > times * (kink.abs() + 2) { 1 } else { -1 }
+  }
 
-  kinks.sorted()[kinks.size / 2] + 2
+  votes > 0
 }

@@ -46,6 +46,10 @@ test "the first and last samples aren't glitches, but their neighbors can be" {
   expect glitches_in([0, 900] + level + [900, 0]) == [1, 22]
 }
 
+test "three samples can't show that one is beyond the noise" {
+  expect glitches_in([200, 0, 200]) == []
+}
+
 test "the top of a peak isn't a glitch, though it's two samples wide" {
   (width, height) = (each(2.0, 3.3, 10.0, 60.0), each(30.0, 3000.0, 1e11))
   bump = Bump { at: each(300.0, 300.25, 300.5), height: height * each(1.0, -1.0), width }
