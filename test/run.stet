@@ -7,7 +7,13 @@ import streams
 import tasks
 
 // What a client was sent in one run.
-data Tally { peaks: Int = 0, saturated: Int = 0, most_names: Int = 0, samples: Int? = none }
+data Tally {
+  peaks: Int = 0,
+  saturated: Int = 0,
+  most_names: Int = 0,
+  glitches: Int = 0,
+  samples: Int? = none,
+}
 
 // Sends a script, closes the sending side, and reads to the end. Every cluster has to add up.
 fn converse(port: net.Port, script: Str) -> Tally {
@@ -39,6 +45,7 @@ fn read_replies(client: net.Conn) -> Tally {
         undivided -= reply.at("area").int()
         tally.peaks += 1
         if reply.at("saturated").bool() { tally.saturated += 1 }
+        tally.glitches += reply.at("glitches").items().count()
         tally.most_names = max(tally.most_names, reply.at("names").items().count())
       }
       "done" => tally.samples = reply.at("samples").int()
@@ -94,6 +101,14 @@ fn main() {
     saturated: 124_900,
     samples: 250_000,
   })
+
+  // This is about the longest `peak` line.
+  dropouts = "signal{" 100 100 0".repeat(1000)}\n".repeat(83)
+  check(
+    "the most glitches",
+    converse(port, "run 10 100 1\n{quiet}{dropouts}signal 100 100\n{quiet}end\n"),
+    Tally { peaks: 1, saturated: 1, glitches: 83_000, samples: 249_202 },
+  )
 
   table = List.filled_by(1000, number => "expect 0 9999 {number.zero_pad(200)}\n").join("")
   check("the largest table", converse(port, "{start}{table}{quiet}{pair}{quiet}end\n"), Tally {
