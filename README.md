@@ -106,9 +106,9 @@ about one made-up run in a thousand. On a sharp curve, several dips in a row oft
 
 ## Glitches and jumps
 
-These are looked for only where WIDTH is **ten samples** or more. The *roughness* is the median size of
-the third differences of 64 nearby samples below the ceiling, plus two counts. In white noise, that's
-about three times the standard deviation of a sample.
+These are looked for only where WIDTH is **ten samples** or more. The *roughness* is the median size
+of the third differences of 64 nearby samples below the ceiling, plus two counts. In white noise,
+that's about three times the standard deviation of a sample.
 
 A **glitch** is a sample that's above both of its neighbors, or below both, by more than
 - three times the roughness, and
@@ -117,10 +117,10 @@ A **glitch** is a sample that's above both of its neighbors, or below both, by m
 It's mended by taking it as the mean of its neighbors, rounded down, for every purpose. To work an
 area out again, do the same at each time in `glitches`. A run's first and last samples are never
 glitches, and nor is a sample at the ceiling. The limits of that test are:
-- In white noise, a glitch is caught if it's out by about 20 deviations of a sample and a few counts.
-  On a peak, it must also clear the slope and the curve: at the apex, that takes a sixth of the
-  height if WIDTH is ten samples, and 0.5% at sixty. No sample of made-up noise passed for one, in
-  300 million.
+- In white noise, a glitch is caught if it's out by about 20 deviations of a sample and a few
+  counts. No sample of made-up noise passed for one, in 300 million.
+- On a peak, it must also clear the slope and the curve. At the apex, that takes a sixth of the
+  height if WIDTH is ten samples, and 0.5% at sixty.
 - Two bad samples need two good ones between them, unless one is several times worse, and then that
   one is mended. They may be missed in a run of under twelve samples, or where more than about one
   sample in eight is bad.
@@ -134,15 +134,16 @@ A **jump** is a change from one sample to the next, once glitches are mended, th
   samples if that's more. If one of those samples is at the ceiling, it must also be over twelve
   times as large as either change next to it that goes the same way.
 
-A cluster that would be `steady` is `shifted` if it has jumps in it, or within four WIDTHs with no
-settled baseline between, or if it's in a trough or on a plateau whose edges are jumps. That's unless
-they're too small to matter: their height, at each sample of any of its peaks, would come to no more
-than 2.5% of that peak's area. Its areas aren't corrected. The limits of that test are:
+A cluster that would be `steady` is `shifted` if it has a jump in it. So it is if one is within four
+WIDTHs, or if it lies between a jump and the jump back, unless the baseline settled in between.
+Jumps are too small to count if their height, added to every sample of a peak, would change none of
+the cluster's areas by more than 2.5%. Areas aren't corrected. The limits of that test are:
 - A step that's spread over more than a fifth of WIDTH, and over more than four samples, is no jump.
   Nor is one that's under about 13 deviations of white noise, or under 9 counts.
 - On a flank or a steep drift, a step must be two to four times the signal's own change per sample.
 - A peak that's under about a fifth of WIDTH wide may be marked, and so may saturated peaks whose
-  valley only just comes down from the ceiling.
+  valley only just comes down from the ceiling. Noise passes for a jump in about one short run in
+  100,000.
 
 ## Filtered noise
 
@@ -232,7 +233,8 @@ with another client.
   The finer rates for noise, and those for the longest clusters, were measured by hand.
 - Which samples are glitches, and which changes are jumps. Bad samples are drawn anywhere in a run,
   and must give just what the good signal does. Plateaus and troughs are drawn around peaks, and
-  each cluster must be right or marked.
+  each cluster must be right or marked. The limits under "Glitches and jumps" that no test holds
+  were measured or worked out by hand.
 - Parsing commands and passing them on, and the listener's delivery of each line. One test works out
   every area, height and flag again from the signal that it sent.
 - That a run's results don't depend on how it's split into lines, or on other clients.
