@@ -4,6 +4,9 @@
 - Must rule 12 hold in a run's first fifteen widths, and for a long row of low peaks that are under
   ten widths apart? About 9 in 10 are found there, with or without a filter. The noise is taken on
   the high side until it's well known, and less caution would give more false peaks.
+- Does rule 2 go by the mended signal? Today it does, since a glitch is its neighbors' mean for every
+  purpose. It matters only where counts go above CEILING: a glitch beside one may be mended to the
+  ceiling or more, and at a valley it then flags a peak in which no sample that was sent is so high.
 
 ## Rules that must always hold
 1. The areas of divided peaks add up exactly to their cluster's area, in whole counts.
@@ -42,8 +45,8 @@ README.md gives the limits of rules 5, 8, 11 and 12, from "A moving baseline" to
   the ceiling, and its height and area are only what was recorded.
 - An unsaturated peak whose area would be zero or less joins the one before it in its cluster, or
   else the next. If nothing above zero is left, the cluster isn't reported.
-- A glitch at a valley is listed in both peaks, and one outside any peak isn't reported. A dropout
-  in a flat top is mended to the ceiling, and counts as being there.
+- A glitch at a valley is listed in both peaks, and one outside any peak isn't reported. One whose
+  neighbors' mean reaches the ceiling counts as being there, so it flags any peak that it's in.
 - A cluster is known to be over after about three widths of quiet baseline. If the baseline has
   shifted, it takes about eight, or up to twenty if the shift is small or the baseline curves, unless
   the signal comes back to the new baseline after another peak. Clusters with less quiet between
