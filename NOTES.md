@@ -1,12 +1,7 @@
 # Notes
 
 ## Open questions
-- Must rule 12 hold in a run's first fifteen widths, and for a long row of low peaks that are under
-  ten widths apart? About 9 in 10 are found there, with or without a filter. The noise is taken on
-  the high side until it's well known, and less caution would give more false peaks.
-- Does rule 2 go by the mended signal? Today it does, since a glitch is its neighbors' mean for every
-  purpose. It matters only where counts go above CEILING: a glitch beside one may be mended to the
-  ceiling or more, and at a valley it then flags a peak in which no sample that was sent is so high.
+None.
 
 ## Rules that must always hold
 1. The areas of divided peaks add up exactly to their cluster's area, in whole counts.
@@ -26,8 +21,13 @@
     about 3%.
 12. Within the filter limits, at least 19 in 20 peaks of twelve times the true noise are found, and
     at most one blank run in 100 has a false peak.
+13. Skimming only moves area from riders to their parent. Together they have exactly the area that
+    they'd have without `skim`, and every other peak is unchanged.
+14. On a tail that halves in half a width to four widths, take one rider that's up to 1.5 widths wide
+    and 500 times the noise high. If it has a valley and meets RATIO, its area is within 10% in at
+    least 19 runs of 20.
 
-README.md gives the limits of rules 5, 8, 11 and 12, from "A moving baseline" to "Other noise".
+README.md gives the limits of rules 5, 8, 11, 12 and 14, from "A moving baseline" to "Skimming".
 
 ## Other rules
 - Two peaks may get the same name, since each is named by its own time.
@@ -45,6 +45,10 @@ README.md gives the limits of rules 5, 8, 11 and 12, from "A moving baseline" to
   the ceiling, and its height and area are only what was recorded.
 - An unsaturated peak whose area would be zero or less joins the one before it in its cluster, or
   else the next. If nothing above zero is left, the cluster isn't reported.
+- With `skim`, a later peak in a cluster rides on the nearest main peak before it, if that one has a
+  tail and is RATIO times as high. A rider is never saturated, and gets only what's above the tail.
+  One that would have nothing, or leave an unsaturated parent nothing, is main.
+- A jump is weighed against a cluster's areas both before and after they're skimmed.
 - A glitch at a valley is listed in both peaks, and one outside any peak isn't reported. One whose
   neighbors' mean reaches the ceiling counts as being there, so it flags any peak that it's in.
 - A cluster is known to be over after about three widths of quiet baseline. If the baseline has
