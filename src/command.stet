@@ -1,8 +1,8 @@
 // Parses the lines that a client sends.
-import ./method { Count, Hertz, Method, Rate, Seconds, Time }
+import ./method { Count, Hertz, Method, Rate, Ratio, Seconds, Time }
 import ./names { Expected, Name }
 
-pub type Command = run(Method) | expected(Expected) | signal(List<Count>) | end
+pub type Command = run(Method) | expected(Expected) | skim(Ratio) | signal(List<Count>) | end
 
 // Why a line was refused, in words for the client.
 pub data Refusal { reason: Text }
@@ -13,6 +13,7 @@ pub fn parse(line: [u8]) -> Command {
   match verb {
     "run" => :run(parse_method(rest))
     "expect" => :expected(parse_expected(rest))
+    "skim" => :skim(parse_ratio(rest))
     "signal" => :signal(rest.words().map(word => parse_count(word)))
     "end" if rest.is_empty() => :end
     else => fail Refusal { reason: "unknown command" }
@@ -49,6 +50,11 @@ fn parse_expected(text: Str) -> Expected {
 }
 
 fn parse_rate(word: Str) -> Rate? { Rate.of(try Hertz.read(word)) }
+
+fn parse_ratio(text: Str) -> Ratio {
+  if text.to_int() is some(number) and Ratio.of(number) is some(ratio) { return ratio }
+  fail Refusal { reason: "the ratio must be a whole number from 2 to 1000" }
+}
 
 fn parse_count(word: Str) -> Count {
   if word.to_int() is some(number) and Count.of(number) is some(count) { return count }

@@ -8,6 +8,7 @@ expect parse("signal 1000000000000 -1000000000000")
 expect parse("expect 61.5  0.25 2,4-D methyl ester ")
   == :expected(Expected { name: "2,4-D methyl ester", time: 61.5, tolerance: 0.25 })
 
+expect parse(" skim  10 ") == :skim(10)
 expect parse("end ") == :end
 
 test "a malformed line is refused" {
@@ -30,6 +31,8 @@ test "a malformed line is refused" {
     "expect 60 -1 caffeine",
     "expect 60.0001 1 caffeine",
     "expect 60 1 {"x".repeat(201)}",
+    "skim -10",
+    "skim 10 20",
     "signal 1 two",
     "signal 1.5",
     "signal 1000000000001",

@@ -314,10 +314,35 @@ test "a refused line closes the connection" with scenarios {
         ready + error_line("the table must come before the signal"),
       ),
       ("signal{" 1".repeat(33_000)}\n", error_line("a line may have at most 65536 bytes")),
+      ("skim 10\n", error_line("no run is in progress")),
+      ("run 10 99 1\nskim 10\nskim 10\n", ready + error_line("skim is already set")),
+      (
+        "run 10 9999 1\nsignal 1000\nskim 10\n",
+        ready + error_line("skim must come before the signal"),
+      ),
     )
     reply = write_bytes("a", lines + "run 10 99 1\n", 1s)
     expect reply.bytes().utf8_lossy() == answer
     expect reply.is_closed()
+  })
+}
+
+test "a ratio is a whole number from 2 to 1000" with scenarios {
+  with_server(() => {
+    line = each("skim", "skim 1", "skim 1001", "skim 2.5")
+    reply = write_bytes("a", "run 10 99 1\n{line}\n", 1s)
+    expect reply.bytes().utf8_lossy()
+      == ready + error_line("the ratio must be a whole number from 2 to 1000")
+    expect reply.is_closed()
+  })
+}
+
+test "skim is taken with no reply, before or after a name" with scenarios {
+  with_server(() => {
+    (skim, name) = ("skim {each(2, 1000)}\n", "expect 1 1 a\n")
+    expect send("a", "run 1 99 2\n") == ready
+    expect send("a", each(skim + name, name + skim)) == ""
+    expect peaks_in(send("a", "signal 0 99 0\nend\n")).map(peak => peak.names) == [["a"]]
   })
 }
 

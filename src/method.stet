@@ -15,10 +15,14 @@ pub type Rate = Hertz where 0.001 <= it <= 1000
 // A peak's width at half of its height, in samples.
 pub type Width = Int where 2 <= it <= max_width
 
+// How many times as high as a peak another must be, for it to be skimmed off that one's tail.
+pub type Ratio = Int where 2 <= it <= 1000
+
 pub data Method {
   rate: Rate,
   ceiling: Count,  // the highest level that the detector can report
   width: Width,    // of the narrowest peaks
+  skim: Ratio? = none,
 }
 
 // How many samples are averaged to look for peaks. This leaves five to nine such bunches in the

@@ -3,7 +3,7 @@ part proofs/run
 
 import server/listener
 import ./cluster { Cluster, Peak }
-import ./method { Count, Method, Time, is_time_of, times_keep_order }
+import ./method { Count, Method, Ratio, Time, is_time_of, times_keep_order }
 import ./names { Expected, Table }
 import ./reply { PeakReport, Reply, Summary, is_cluster_report, is_peak_report }
 import ./screen { Screen, are_marked_times, is_mending }
@@ -177,6 +177,17 @@ pub fn Run.add_name(edit self, take entry: Expected) {
   claim fails == names.has_no_room(old @table.entries, old entry)
 
   @table.add(entry)
+}
+
+// This can't come later either, since a peak may have been sent unskimmed.
+pub fn Run.set_skim(edit self, ratio: Ratio) {
+  proved require @screen.signal == []
+  claim @tracker.method == Method { ..old @tracker.method, skim: ratio }
+  claim @screen.signal == [] and @table == old @table and @sent.is_cut_off == old @sent.is_cut_off
+
+  method = Method { ..@tracker.method, skim: ratio }
+  @screen = Screen(method)
+  @tracker = Tracker(method)
 }
 
 pub fn Run.add_samples(edit self, edit connection: listener.Connection, samples: [Count]) {

@@ -3,6 +3,7 @@ import net
 import tasks
 import server/listener
 import ./command { Command, Refusal }
+import ./method { Method }
 import ./names
 import ./reply { Summary }
 import ./run { Run }
@@ -79,6 +80,7 @@ spec fn is_allowed(order: Command, current: Run?) -> Bool {
   match order {
     :run(_) => false
     :expected(entry) => run.screen.signal == [] and not names.has_no_room(run.table.entries, entry)
+    :skim(_) => run.screen.signal == [] and run.tracker.method.skim is none
     :signal(_) | :end => true
   }
 }
@@ -105,8 +107,9 @@ fn obey(edit connection: listener.Connection, edit current: Run?, order: Command
 
   claim if succeeds and old current is some(before) and current is some(run) {
     added = if order is :expected(entry) { [entry] } else { [] }
+    skim = if order is :skim(ratio) { some(ratio) } else { before.tracker.method.skim }
     run.table.entries == before.table.entries + added
-      and run.tracker.method == before.tracker.method
+      and run.tracker.method == Method { ..before.tracker.method, skim }
   }
 
   // `done` says that every sample has been measured, and that every result has been sent.
@@ -144,6 +147,12 @@ fn obey(edit connection: listener.Connection, edit current: Run?, order: Command
 
         fail Refusal { reason }
       }
+    }
+    :skim(ratio) => {
+      edit run = current else fail no_run()
+      if run.screen.count > 0 { fail Refusal { reason: "skim must come before the signal" } }
+      if run.tracker.method.skim is not none { fail Refusal { reason: "skim is already set" } }
+      run.set_skim(ratio)
     }
     :signal(samples) => {
       edit run = current else fail no_run()
