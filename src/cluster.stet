@@ -50,17 +50,37 @@ pub fn Baseline.heights(self, samples: [Count]) -> List<Int> {
 pub data Outline { apexes: List<Int>, valleys: List<Int> } where apexes.size == valleys.size + 1
 
 // A peak includes its `end`. The sample at a valley ends one peak and starts the next.
-pub data Peak { start: Int, apex: Int, end: Int, height: Int, area: Int, is_saturated: Bool }
+pub data Peak {
+  start: Int,
+  apex: Int,
+  end: Int,
+  height: Int,
+  area: Int,  // without its riders'
+  is_saturated: Bool,
+  riders: List<Rider> = [],
+}
+
+// A small peak that's been skimmed off a big one's tail. `tail` has that tail's height above the
+// baseline at each of its samples, and it has only what stands above that.
+pub data Rider { start: Int, apex: Int, end: Int, height: Int, area: Int, tail: List<Size> }
+
+pub fn Rider.as_peak(self) -> Peak {
+  Peak { start: @start, apex: @apex, end: @end, height: @height, area: @area, is_saturated: false }
+}
+
+pub spec fn area_with_riders(peak: Peak) -> Int { peak.area + peak.riders.sum(rider => rider.area) }
+
+pub spec fn count_with_riders(peaks: [Peak]) -> Int { peaks.sum(peak => 1 + peak.riders.size) }
 
 pub type Cluster {
   pub readonly start: Int,
   pub readonly end: Int,
   pub readonly baseline: Baseline,
   pub readonly area: Int,
-  pub readonly peaks: List<Peak>,
+  pub readonly peaks: List<Peak>,  // the main ones
 }
   // The areas of divided peaks add up exactly to their cluster's area.
-  claim @peaks.sum(peak => peak.area) == @area
+  claim @peaks.sum(peak => area_with_riders(peak)) == @area
   // The peaks cover the cluster, with no gap and no overlap.
   claim @peaks.size > 0 and @peaks[0].start == @start and @peaks[@peaks.size - 1].end == @end
   claim every at in 1..@peaks.size { @peaks[at].start == @peaks[at - 1].end }
@@ -97,7 +117,7 @@ pub spec fn has_own_size(
   to_earlier = if is_first { 0 } else { heights[start] / 2 }
   to_later = if is_last { 0 } else { heights[end] - heights[end] / 2 }
   peak.height == heights[apex]
-    and peak.area == heights[start..end + 1].sum() - to_earlier - to_later
+    and area_with_riders(peak) == heights[start..end + 1].sum() - to_earlier - to_later
 }
 
 // Whether the cluster's area, and each peak's height and area, are those of these samples.
@@ -231,8 +251,9 @@ fn Peak.is_empty(self) -> Bool { not @is_saturated and @area <= 0 }
 
 // Makes one peak of two neighbors, one of which is empty.
 fn join(earlier: Peak, later: Peak) -> Peak {
-  kept = if earlier.is_empty() { later } else { earlier }
-  Peak { ..kept, start: earlier.start, end: later.end, area: earlier.area + later.area }
+  Peak { apex, height, is_saturated, .. } = if earlier.is_empty() { later } else { earlier }
+  area = earlier.area + later.area
+  Peak { start: earlier.start, apex, end: later.end, height, area, is_saturated }
 }
 
 // Returns `top`, or the highest sample if that one isn't above the baseline.

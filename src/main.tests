@@ -55,9 +55,10 @@ test "a cluster is sent as soon as it's over" with scenarios {
       `{"type":"cluster","start":10.000,"end":15.000,"area":528,"peaks":2,"baseline_start":10,`
         + `"baseline_end":10,"baseline_sag":0,"noise":0.5,"footing":"steady"}`,
       `{"type":"peak","time":11.000,"start":10.000,"end":12.000,"height":70,"area":165,`
-        + `"saturated":false,"identity":"named","names":["caffeine"],"glitches":[]}`,
+        + `"saturated":false,"identity":"named","names":["caffeine"],"glitches":[],`
+        + `"parent":null,"tail":[]}`,
       `{"type":"peak","time":13.500,"start":12.000,"end":15.000,"height":90,"area":363,`
-        + `"saturated":true,"identity":"unknown","names":[],"glitches":[]}`,
+        + `"saturated":true,"identity":"unknown","names":[],"glitches":[],"parent":null,"tail":[]}`,
     ]
     expect send("a", "end\n") == done_line(51)
   })
@@ -233,7 +234,7 @@ test "a peak's line gives its glitches, however the signal is split" with scenar
     text = lab_run(samples)
     expect text.contains(`"footing":"steady"`) and peaks_in(text).size == 1
     expect text.contains(`"time":300.000,`) and text.contains(`"height":2998,"area":191604,`)
-    expect text.contains(`"identity":"named","names":["caffeine"],"glitches":[300.000]}`)
+    expect text.contains(`"identity":"named","names":["caffeine"],"glitches":[300.000],`)
     expect lab_run(samples, 1) == text
 
     expect peaks_in(lab_run(spoiled([caffeine], [(3040, 90_000)]))).map(peak => peak.glitches)

@@ -1,6 +1,6 @@
 // What the server sends: one JSON object on each line, whose "type" says which case it is.
 import json { Json }
-import ./cluster { Cluster, Peak }
+import ./cluster { Cluster, Peak, Rider, area_with_riders, count_with_riders }
 import ./method { Count, Method, Time, is_time_of }
 import ./names { Identity, Name, Table, fits }
 import ./passage { Footing }
@@ -32,7 +32,11 @@ pub data PeakReport {
   identity: Identity,
   names: List<Name>,
   glitches: List<Time>,
+  parent: Time?,
+  tail: List<Size>,
 }
+
+pub PeakReport is Json { writes_null = true }
 
 pub data Summary { samples: Int }
 pub data Problem { reason: Text }
@@ -58,7 +62,7 @@ pub spec fn is_cluster_report(report: ClusterReport, found: Cluster, method: Met
     and report.baseline_end == found.baseline.to
     and report.baseline_sag == found.baseline.sag
     and report.area == found.area
-    and report.peaks == found.peaks.size
+    and report.peaks == count_with_riders(found.peaks)
 }
 
 pub fn describe_cluster(
@@ -67,14 +71,14 @@ pub fn describe_cluster(
   footing: Footing,
   method: Method,
 ) -> ClusterReport {
-  claim result.area == found.peaks.sum(peak => peak.area) and result.peaks == found.peaks.size
+  claim result.area == found.peaks.sum(peak => area_with_riders(peak))
   claim is_cluster_report(result, found, method) and result.footing == footing
 
   ClusterReport {
     start: method.time_of(found.start),
     end: method.time_of(found.end),
     area: found.area,
-    peaks: found.peaks.size,
+    peaks: found.peaks.sum(peak => 1 + peak.riders.size),
     baseline_start: found.baseline.from,
     baseline_end: found.baseline.to,
     baseline_sag: found.baseline.sag,
@@ -99,6 +103,7 @@ pub spec fn is_peak_report(report: PeakReport, peak: Peak, method: Method, table
 
 pub fn describe_peak(peak: Peak, glitches: [Time], method: Method, table: Table) -> PeakReport {
   claim is_peak_report(result, peak, method, table) and result.glitches == glitches
+  claim result.parent is none and result.tail == []
 
   // Nobody is told that a peak is one substance when it could be another.
   claim if result.identity is :named {
@@ -119,5 +124,36 @@ pub fn describe_peak(peak: Peak, glitches: [Time], method: Method, table: Table)
     identity: names.identity(fitting.size),
     names: fitting,
     glitches,
+    parent: none,
+    tail: [],
+  }
+}
+
+// Whether the report is the rider's, with its tail and its parent's time.
+pub spec fn is_rider_report(
+  report: PeakReport,
+  rider: Rider,
+  parent: Peak,
+  method: Method,
+  table: Table,
+) -> Bool {
+  is_peak_report(report, rider.as_peak(), method, table)
+    and (report.parent is some(time) and is_time_of(time, parent.apex, method.rate))
+    and report.tail == rider.tail
+}
+
+pub fn describe_rider(
+  rider: Rider,
+  parent: Peak,
+  glitches: [Time],
+  method: Method,
+  table: Table,
+) -> PeakReport {
+  claim is_rider_report(result, rider, parent, method, table) and result.glitches == glitches
+
+  PeakReport {
+    ..describe_peak(rider.as_peak(), glitches, method, table),
+    parent: method.time_of(parent.apex),
+    tail: rider.tail,
   }
 }

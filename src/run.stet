@@ -2,10 +2,10 @@
 part proofs/run
 
 import server/listener
-import ./cluster { Cluster, Peak }
+import ./cluster { Cluster, Peak, count_with_riders }
 import ./method { Count, Method, Ratio, Time, is_time_of, times_keep_order }
 import ./names { Expected, Table }
-import ./reply { PeakReport, Reply, Summary, is_cluster_report, is_peak_report }
+import ./reply { PeakReport, Reply, Summary, is_cluster_report, is_peak_report, is_rider_report }
 import ./screen { Screen, are_marked_times, is_mending }
 import ./stretch { accounts_for }
 import ./tracker { Findings, Tracker }
@@ -34,8 +34,8 @@ pub spec fn tells_all(
   table: Table,
 ) -> Bool {
   last = clusters.last() else return lines.is_empty()
-  at = lines.size - last.peaks.size - 1
-  at >= 0
+  at = lines.size - count_with_riders(last.peaks) - 1
+  0 <= at < lines.size
     and tells_all(lines[..at], clusters[..clusters.size - 1], marks, method, table)
     and tells(lines[at..], last, marks, method, table)
 }
@@ -48,22 +48,44 @@ pub spec fn tells(
   method: Method,
   table: Table,
 ) -> Bool {
-  lines.size == 1 + found.peaks.size
+  lines.size > 0
     and (lines[0] is :cluster(summary) and is_cluster_report(summary, found, method))
-    and every at, peak in found.peaks {
-      lines[1 + at] is :peak(report) and tells_peak(report, peak, marks, method, table)
-    }
+    and tells_peaks(lines[1..], found.peaks, marks, method, table)
 }
 
+pub spec fn tells_peaks(
+  lines: [Reply],
+  peaks: [Peak],
+  marks: [Bool],
+  method: Method,
+  table: Table,
+) -> Bool {
+  last = peaks.last() else return lines.is_empty()
+  at = lines.size - last.riders.size - 1
+  at >= 0
+    and tells_peaks(lines[..at], peaks[..peaks.size - 1], marks, method, table)
+    and tells_peak(lines[at..], last, marks, method, table)
+}
+
+// Whether the lines are a main peak's own, and then one for each of its riders.
 pub spec fn tells_peak(
-  report: PeakReport,
+  lines: [Reply],
   peak: Peak,
   marks: [Bool],
   method: Method,
   table: Table,
 ) -> Bool {
-  is_peak_report(report, peak, method, table)
-    and are_marked_times(report.glitches, marks, peak.start, peak.end, method.rate)
+  lines.size == 1 + peak.riders.size
+    and (lines[0] is :peak(report)
+      and is_peak_report(report, peak, method, table)
+      and are_marked_times(report.glitches, marks, peak.start, peak.end, method.rate)
+      and report.parent is none
+      and report.tail == [])
+    and every at, rider in peak.riders {
+      lines[1 + at] is :peak(later)
+        and is_rider_report(later, rider, peak, method, table)
+        and are_marked_times(later.glitches, marks, rider.start, rider.end, method.rate)
+    }
 }
 
 // Whether no sample is in two of the clusters that a client reads, going by their times alone.
@@ -259,14 +281,44 @@ fn report(
     summary = reply.describe_cluster(found, findings.noise, findings.footings[at], method)
     sent.send(edit connection, :cluster(summary))
     for index, peak in found.peaks {
-      invariant sent.lines.size == before.size + 1 + index and sent.lines[..before.size] == before
-      invariant every done in 0..index {
-        sent.lines[before.size + 1 + done] is :peak(line)
-          and tells_peak(line, found.peaks[done], screen.marks, method, table)
-      }
+      invariant sent.is_cut_off == old sent.is_cut_off
+      invariant sent.lines.size > before.size
+        and sent.lines[..before.size + 1] == before + [:cluster(summary)]
+      invariant tells_peaks(
+        sent.lines[before.size + 1..],
+        found.peaks[..index],
+        screen.marks,
+        method,
+        table,
+      )
 
-      glitches = screen.glitch_times(peak.start, peak.end)
-      sent.send(edit connection, :peak(reply.describe_peak(peak, glitches, method, table)))
+      report_peak(edit connection, edit sent, peak, screen, table)
     }
+  }
+}
+
+fn report_peak(
+  edit connection: listener.Connection,
+  edit sent: Transcript,
+  peak: Peak,
+  screen: Screen,
+  table: Table,
+) {
+  proved require screen.first <= peak.start <= peak.end < screen.marks.size
+  proved require every rider in peak.riders { peak.start <= rider.start <= rider.end <= peak.end }
+  claim sent.is_cut_off == (old sent.is_cut_off or fails)
+  claim if succeeds {
+    size = (old sent.lines).size
+    sent.lines.size > size
+      and sent.lines[..size] == old sent.lines
+      and tells_peak(sent.lines[size..], peak, screen.marks, screen.method, table)
+  }
+
+  method = screen.method
+  glitches = screen.glitch_times(peak.start, peak.end)
+  sent.send(edit connection, :peak(reply.describe_peak(peak, glitches, method, table)))
+  for rider in peak.riders {
+    own = screen.glitch_times(rider.start, rider.end)
+    sent.send(edit connection, :peak(reply.describe_rider(rider, peak, own, method, table)))
   }
 }
