@@ -48,7 +48,7 @@ fn ripple(level: F64) -> F64 { level / 100.0 }
 
 // Returns the center of mass of the peak's top quarter. That's steadier in noise than the highest
 // sample.
-fn find_apex(levels: [F64]) -> Int {
+pub fn find_apex(levels: [F64]) -> Int {
   highest = levels.find_max_by(level => level) else panic("a peak has a sample")
   shoulder = max(levels[0], levels[levels.size - 1])
   cut = levels[highest] - (levels[highest] - shoulder) / 4.0

@@ -2,11 +2,13 @@
 import random
 import ./method { Count, max_count }
 
-// A Gaussian peak, whose width is at half of its height.
-pub data Bump { at: F64, height: F64, width: F64 = 10.0 }
+// A Gaussian peak, whose width is at half of its height. If it has a `tail`, that halves in about
+// so many samples, and `area` leaves it out.
+pub data Bump { at: F64, height: F64, width: F64 = 10.0, tail: F64 = 0.0 }
 
 pub fn Bump.level(self, at: F64) -> F64 {
-  @height * F64(2).pow(-(2.0 * (at - @at) / @width).powi(2))
+  stretch = 1.0 + 4.0 * @tail * max(at - @at, 0.0) / (@width * @width)
+  @height * F64(2).pow(-(2.0 * (at - @at) / @width).powi(2) / stretch)
 }
 
 pub fn Bump.area(self) -> F64 { 1.06447 * @height * @width }
