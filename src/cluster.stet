@@ -1,6 +1,10 @@
 // Measures a cluster of touching peaks, and divides its area among them, all in whole counts.
 // Positions here are sample numbers, which start from 0 in each run.
-import ./method { Count }
+part skim
+
+import ./method { Count, Method, Ratio }
+import ./outline
+import ./tail { Skim, Span }
 
 // A parabola under some samples. `from` and `to` are its levels at the first and the last of them,
 // and `sag` is how far its middle is below the straight line between those.
@@ -118,6 +122,15 @@ pub spec fn has_own_size(
   to_later = if is_last { 0 } else { heights[end] - heights[end] / 2 }
   peak.height == heights[apex]
     and area_with_riders(peak) == heights[start..end + 1].sum() - to_earlier - to_later
+}
+
+// Whether the rider has just what stands above its tail. `heights` begin at number `first`.
+pub spec fn is_above_tail(rider: Rider, heights: [Int], first: Int) -> Bool {
+  (start, apex, end) = (rider.start - first, rider.apex - first, rider.end - first)
+  0 <= start <= apex <= end < heights.size
+    and rider.tail.size == end - start + 1
+    and rider.height == heights[apex] - rider.tail[apex - start]
+    and rider.area == heights[start..end + 1].sum() - rider.tail.sum()
 }
 
 // Whether the cluster's area, and each peak's height and area, are those of these samples.

@@ -390,3 +390,145 @@ test "a shutdown doesn't wait for an idle client" with scenarios {
     expect send("a", "") == error_line("the server is shutting down")
   })
 }
+
+// From here on, peaks are skimmed. This one is at `time`, and its tail halves in `tail` seconds.
+fn lab_bump(time: F64, height: F64, tail: F64 = 0.0) -> Bump {
+  Bump { at: 10.0 * time, height, width: 60.0, tail: 10.0 * tail }
+}
+
+const big = lab_bump(200.0, 1e6, 5.0)
+const impurity = lab_bump(240.0, 1e4)
+const impurity_area = 638_674
+
+fn lab_signal(bumps: [Bump], ceiling: Count = 10_000_000) -> List<Count> {
+  List.filled_by(9000, at => {
+    level = 1000.0 + bumps.sum(bump => bump.level(F64(at)).round_half_even())
+    level.to_int_clamped(0, ceiling)
+  })
+}
+
+// Has no `skim` line if the ratio is none.
+fn skim_run(
+  samples: [Count],
+  ratio: Int? = 10,
+  ceiling: Count = 10_000_000,
+  per_line: Int = 1000,
+) -> Text {
+  skim = if ratio is some(number) { "skim {number}\n" } else { "" }
+  start = "run 10 {ceiling} 6\n{skim}expect 240 0.3 impurity\n"
+  send("a", "{start}{signal_lines(samples, per_line)}end\n")
+}
+
+fn is_within(got: Int, percent: Int, wanted: Int) -> Bool {
+  100 * (got - wanted).abs() <= percent * wanted
+}
+
+fn only_cluster(text: Str) -> ClusterReport {
+  [found] = decode(text).filter_map(line => if line is :cluster(each) { each } else { none })
+    else panic("there should be one cluster")
+  found
+}
+
+test "an impurity on a big peak's tail gets only what stands above it" with scenarios {
+  with_server(() => {
+    samples = lab_signal([big, impurity])
+    plain = skim_run(samples, none)
+    expect plain.contains(`"time":239.500,`)
+      and plain.contains(
+        `"height":15123,"area":1303400,"saturated":false,"identity":"unknown","names":[],`
+          + `"glitches":[],"parent":null,"tail":[]}`
+      )
+
+    text = skim_run(samples)
+    [parent, rider] = peaks_in(text) else panic("there should be two peaks")
+    expect rider.names == ["impurity"] and text.contains(`"parent":200.400,"tail":[`)
+    expect 239.8 <= rider.time <= 240.2
+    expect is_within(rider.height, 5, 10_000) and is_within(rider.area, 5, impurity_area)
+    expect parent.time == 200.4 and parent.height == 989_969 and parent.end == 290.3
+    expect parent.parent is none and parent.tail == []
+    expect parent.area + rider.area == 117_868_511
+
+    found = only_cluster(text)
+    expect found == only_cluster(plain) and found.footing == :steady and found.peaks == 2
+    expect skim_run(samples, per_line: 1) == text
+  })
+}
+
+test "an impurity is skimmed in noise too" with scenarios {
+  with_server(() => {
+    samples = Recipe { size: 9000, bumps: [big, impurity], seed: each(0..3) }.flat()
+    expect is_within(peaks_in(skim_run(samples))[1].area, 5, impurity_area)
+  })
+}
+
+test "a peak rides only if it meets its own run's ratio" with scenarios {
+  with_server(() => {
+    samples = lab_signal([big, impurity])
+    plain = skim_run(samples, none)
+    expect skim_run(samples, 66) == plain
+    expect skim_run(samples, 65) == skim_run(samples, 10)
+    expect skim_run(samples, none) == plain
+  })
+}
+
+test "peaks ride on a solvent front that's cut off at the ceiling" with scenarios {
+  with_server(() => {
+    bells = [300.0, 340.0, 380.0].map(time => lab_bump(time, 5000.0))
+    samples = lab_signal([lab_bump(100.0, 5e6, 20.0)] + bells, 1_000_000)
+    expect peaks_in(skim_run(samples, none, 1_000_000))[1..].map(peak => peak.area)
+      == [1_622_644, 650_753, 398_867]
+
+    peaks = peaks_in(skim_run(samples, 10, 1_000_000))
+    expect peaks.map(peak => peak.saturated) == [true, false, false, false]
+    expect peaks[1..].all(peak => peak.parent == 121.2 and is_within(peak.area, 5, 319_338))
+    expect peaks.sum(peak => peak.area) == 815_072_506
+  })
+}
+
+test "riders that touch share no sample" with scenarios {
+  with_server(() => {
+    peaks = peaks_in(skim_run(lab_signal([big, lab_bump(242.0, 1e4), lab_bump(252.0, 1e4)])))
+    expect peaks.size == 3 and peaks[1].end == 246.9 and peaks[2].start == 247
+    expect peaks[1..].all(peak => peak.parent == 200.4 and is_within(peak.area, 10, impurity_area))
+    expect peaks.sum(peak => peak.area) == 118_507_185
+  })
+}
+
+test "the main peaks around a parent and its rider are unchanged" with scenarios {
+  with_server(() => {
+    samples = lab_signal([lab_bump(180.0, 1e4), big, impurity, lab_bump(265.0, 2e5)])
+    plain = peaks_in(skim_run(samples, none))
+    [early, parent, rider, late] = peaks_in(skim_run(samples)) else panic("there should be four")
+    expect early == plain[0] and early.area == 638_480
+    expect late == plain[3] and late.area == 12_819_197
+    expect parent.end == 254.6 and parent.area + rider.area == 117_821_711
+    expect rider.parent == parent.time and is_within(rider.area, 5, impurity_area)
+  })
+}
+
+test "nothing rides on a plain bell, and a saturated peak rides on nothing" with scenarios {
+  with_server(() => {
+    (bumps, ceiling, saturated, area) = each(
+      ([lab_bump(200.0, 1e6), lab_bump(215.0, 1e4)], Count(10_000_000), false, 629_330),
+      ([big, impurity], Count(15_000), true, 1_303_400),
+    )
+    samples = lab_signal(bumps)
+    text = skim_run(samples, 10, ceiling)
+    expect text == skim_run(samples, none, ceiling)
+    expect peaks_in(text).map(peak => peak.saturated) == [saturated, saturated]
+    expect peaks_in(text)[1].area == area
+  })
+}
+
+test "a glitch in a rider is listed in its parent too" with scenarios {
+  with_server(() => {
+    var samples = lab_signal([big, impurity])
+    samples[2400] = 0
+    peaks = peaks_in(skim_run(samples))
+    expect peaks.map(peak => peak.glitches) == [[240], [240]] and peaks[1].parent == 200.4
+    expect peaks.sum(peak => peak.area) == 117_868_503
+
+    samples[2400] = 15_952
+    expect peaks.map(peak => PeakReport { ..peak, glitches: [] }) == peaks_in(skim_run(samples))
+  })
+}

@@ -1,6 +1,6 @@
 // Finds the clusters in a stretch of signal, once its baseline and noise are known.
 import ./cluster { Baseline, Cluster, has_flag, is_flag_right, is_measured_from }
-import ./method { Count, Method }
+import ./method { Count, Method, Ratio }
 import ./outline
 
 // The least height of a peak, and the least depth of a valley.
@@ -98,6 +98,21 @@ pub fn find_clusters(
   }
 
   clusters
+}
+
+// Skims the clusters that were found in these samples, which begin at number `first`.
+pub fn skim_clusters(
+  edit clusters: List<Cluster>,
+  samples: [Count],
+  first: Int,
+  noise: F64,
+  ratio: Ratio,
+  method: Method,
+) {
+  for edit found in clusters {
+    if found.peaks.size == 1 { continue }
+    found = found.skim(samples[found.start - first..found.end - first + 1], noise, ratio, method)
+  }
 }
 
 // Returns the parabola that has the floor's ends and the same area under it, to within a third of a

@@ -1,9 +1,9 @@
 // Draws a big peak's tail under the small peaks that follow it. It works on a cluster's smoothed
 // heights, and positions are indexes into those. It only proposes, and the cluster then measures.
 //
-// The numbers here were chosen on made-up runs, like those that skim.tests draws.
+// The numbers here were chosen on made-up runs, like those that tracker.tests draws.
 import ./hull
-import ./method { Method }
+import ./method { Count, Method }
 import ./outline
 import ./stretch { least_height }
 
@@ -13,9 +13,26 @@ pub data Span { start: Int, apex: Int, end: Int }
 // Where a rider stands, and the tail under each of its samples.
 pub data Skim { start: Int, apex: Int, tail: List<Size> }
 
+// Returns a skim for each of the peaks next after a parent, until one has nothing above its tail.
+// Each peak must be lower than the parent, and unsaturated.
+pub fn propose(
+  samples: [Count],
+  levels: [F64],
+  parent: Span,
+  peaks: [Span],
+  noise: F64,
+  method: Method,
+) -> List<Skim> {
+  if peaks.is_empty() or not has_tail(levels, parent, noise) { return [] }
+
+  // A flat top hides the apex, so the tail is followed from where it leaves the ceiling.
+  flat = samples[parent.apex..parent.end + 1].find_last_where(sample => sample >= method.ceiling)
+  find_skims(levels, parent.apex + (flat else 0), peaks, noise, method)
+}
+
 // Whether a peak's back is longer than its front. They're compared well above its valleys, where a
 // neighbor adds little. The apex is only the nearest sample, so a bell's sides may differ by one.
-pub fn has_tail(levels: [F64], peak: Span, noise: F64) -> Bool {
+fn has_tail(levels: [F64], peak: Span, noise: F64) -> Bool {
   valley = max(max(levels[peak.start], levels[peak.end]), least_height(noise))
   bar = min(2.0 * valley, (valley + levels[peak.apex]) / 2.0)
   front = levels[peak.start..peak.apex].count(level => level > bar)
@@ -27,15 +44,7 @@ pub fn has_tail(levels: [F64], peak: Span, noise: F64) -> Bool {
 // level is raised by `lift`.
 data Tail { levels: [F64], origin: Int, summit: F64, lift: F64, width: Int }
 
-// Returns a skim for each of the peaks in turn, until one has nothing above the tail. They must be
-// those next after a parent whose top ends at `origin`, and each must have its apex after that.
-pub fn find_skims(
-  levels: [F64],
-  origin: Int,
-  peaks: [Span],
-  noise: F64,
-  method: Method,
-) -> List<Skim> {
+fn find_skims(levels: [F64], origin: Int, peaks: [Span], noise: F64, method: Method) -> List<Skim> {
   tail = follow(levels, origin, peaks, noise, method)
 
   // The parent's top is no guide to its tail, so no rider starts until halfway down to the valley.

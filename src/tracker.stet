@@ -84,6 +84,10 @@ fn Tracker.release(edit self, size: Int, over: [Passage]) -> Findings {
   }
 
   footings = @footings_of(clusters, over)
+  if @method.skim is some(ratio) {
+    stretch.skim_clusters(edit clusters, samples, @first, @scout.noise(), ratio, @method)
+  }
+
   proof stretch.accounts_join(@found, @signal[..@first], clusters, samples, @method.ceiling)
   @found = proof_only(@found + clusters)
   @held.remove_range(0, size)
