@@ -1,7 +1,6 @@
 // Finds where the peaks stand in an excursion, from the heights of its points above the bridge
 // that was drawn across it. A step or a corner in the baseline can stand above the bridge too, but
 // only a peak both rises from the drift before it and falls to the drift after it.
-import ./hull
 import ./stretch { least_height }
 
 // Peaks that are this many points long have feet so gentle that they may pass for drift.
@@ -180,13 +179,25 @@ fn climbs(levels: [F64], drift: F64?) -> List<F64> {
 }
 
 // Returns how far each level is above a string that's pulled tight under them all.
-fn above_hull(levels: [F64]) -> List<F64> {
-  touches = hull.find_touches(levels)
+pub fn above_hull(levels: [F64]) -> List<F64> {
+  var touches = List<Int>()
+  for at in 0..levels.size {
+    while touches.last_items(2) is [from, via] and above_line(levels, via, from, at) >= 0.0 {
+      touches.pop()
+    }
+
+    touches.push(at)
+  }
+
   var heights: List<F64> = [0.0]
   for index in 1..touches.size {
     (from, to) = (touches[index - 1], touches[index])
-    for at in from + 1..=to { heights.push(hull.above_line(levels, at, from, to)) }
+    for at in from + 1..=to { heights.push(above_line(levels, at, from, to)) }
   }
 
   heights
+}
+
+fn above_line(levels: [F64], at: Int, from: Int, to: Int) -> F64 {
+  levels[at] - levels[from] - (levels[to] - levels[from]) * F64(at - from) / F64(to - from)
 }

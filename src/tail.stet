@@ -2,9 +2,9 @@
 // heights, and positions are indexes into those. It only proposes, and the cluster then measures.
 //
 // The numbers here were chosen on made-up runs, like those that tracker.tests draws.
-import ./hull
 import ./method { Count, Method }
 import ./outline
+import ./relief { above_hull }
 import ./stretch { least_height }
 
 // A peak, or the samples around one. It includes its `end`.
@@ -37,7 +37,7 @@ fn has_tail(levels: [F64], peak: Span, noise: F64) -> Bool {
   bar = min(2.0 * valley, (valley + levels[peak.apex]) / 2.0)
   front = levels[peak.start..peak.apex].count(level => level > bar)
   back = levels[peak.apex + 1..peak.end + 1].count(level => level > bar)
-  100 * (back - 1) > 115 * front
+  10 * (back - 1) > 11 * front
 }
 
 // A tail that falls from `summit`, at `origin`. It's followed by its logarithm, for which every
@@ -85,39 +85,37 @@ fn Tail.depth_of(self, level: F64) -> F64 { ((@summit + @lift) / (max(level, 0.0
 
 fn Tail.level_of(self, depth: F64) -> F64 { max((@summit + @lift) * (-depth).exp() - @lift, 0.0) }
 
+// Returns how much deeper it got at each of the `size` samples that lead to `at`.
+fn Tail.pace_before(self, at: Int, size: Int) -> F64 {
+  earlier = max(at - size, @origin)
+  (@depth_of(@levels[at]) - @depth_of(@levels[earlier])) / F64(at - earlier)
+}
+
 // Returns the tail's level at each sample from `start` to `wanted`, or to `last` if that's sooner.
 fn Tail.draw(self, start: Int, wanted: Int, last: Int) -> List<F64> {
   end = min(wanted, last)
   var depths = @levels[start..end + 1].map(level => @depth_of(level))
 
-  // The next peak or the end of the run then hides the tail, which goes on falling as it did.
-  if last < wanted {
-    earlier = max(start - @width, @origin)
-    pace = (depths[0] - @depth_of(@levels[earlier])) / F64(start - earlier)
+  // What shows at the end may be the front of the next peak, or the rider's own tail. So the tail
+  // goes on falling as it did, unless it was slowing and there's nothing else in the way.
+  pace = @pace_before(start, @width)
+  if last < wanted or @pace_before(start, @width / 2) >= 0.995 * pace {
     onward = min(depths[0] + pace * F64(end - start), @depth_of(0.0))
     depths[end - start] = max(depths[end - start], onward)
   }
 
-  // At x from the apex, a bell's depth is x² / a, and a tailing peak's is near x² / (a + b × x). So
-  // x² / depth is a straight line along a tail, on which each rider is a bump.
+  // A slow tail after a sharp drop is a plain exponential, whose logarithm is a straight line.
   distances = List.filled_by(depths.size, at => F64(start + at - @origin))
-  spreads = List.filled_by(depths.size, at => distances[at].powi(2) / depths[at])
-  touches = hull.find_touches(spreads)
-  for index in 1..touches.size {
-    (from, to) = (touches[index - 1], touches[index])
-
-    // A slow tail after a sharp drop doesn't fit that, and is a plain exponential.
-    has_slowed = depths[to] / distances[to] < depths[from] / distances[from]
-    for at in from + 1..to {
-      depths[at] = if has_slowed {
-        depths[at] - hull.above_line(depths, at, from, to)
-      } else {
-        distances[at].powi(2) / (spreads[at] - hull.above_line(spreads, at, from, to))
-      }
-    }
+  if depths[end - start] / distances[end - start] < depths[0] / distances[0] {
+    bumps = above_hull(depths.map(depth => -depth))
+    return List.filled_by(depths.size, at => @level_of(depths[at] + bumps[at]))
   }
 
-  depths.map(depth => @level_of(depth))
+  // Any other still bends as its peak did. At x from the apex, a bell's depth is x² / a, and a
+  // tail's is near x² / (a + b × x). So it's x² / depth that's straight, with each rider a bump.
+  spreads = List.filled_by(depths.size, at => distances[at].powi(2) / depths[at])
+  bumps = above_hull(spreads)
+  List.filled_by(depths.size, at => @level_of(distances[at].powi(2) / (spreads[at] - bumps[at])))
 }
 
 // Returns how far the signal is above a tail that was drawn from `start`.
@@ -135,9 +133,10 @@ fn Tail.surround(self, peak: Span, first: Int) -> Span {
     own = max(peak.start - start, 0)
     top = own + (rises[own..].find_max_by(rise => rise) else panic("a window has its apex"))
 
-    // A rider may have a tail too, so it's given more room behind.
-    front = descend(rises[..top + 1].reversed(), rises[top] / 10.0)
+    // A rider may have a tail too, so it's given more room behind. A front that's longer than its
+    // back is only a misfit, which would grow with the window.
     back = descend(rises[top..], rises[top] / 10.0)
+    front = min(descend(rises[..top + 1].reversed(), rises[top] / 10.0), max(back, @width))
     apex = start + top
     window = Span { start: apex - (8 * front).ceil_div(5), apex, end: apex + 2 * back }
   }

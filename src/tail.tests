@@ -64,6 +64,21 @@ test "a tail goes on falling under the front of the next main peak" {
   _ = expect_tails([big(20.0), small(250.0), next], 1, 0.03)
 }
 
+test "a rider keeps its own tail" {
+  _ = expect_tails([big(10.0), Bump { ..small(190.0), tail: 6.0 }], 1, 0.05)
+}
+
+test "a slow tail after a sharp drop is followed too" {
+  levels = List.filled_by(600, at => {
+    slow = Bump { ..big(60.0), height: 1e5 }
+    [big(0.0), slow, small(240.0)].sum(bump => bump.level(F64(at)))
+  })
+
+  [skim] = find_skims(levels, 100, spans_of(levels)[1..], 0.5, lab) else panic("there's one rider")
+  own = levels[skim.start..skim.start + skim.tail.size]
+  expect ((own.sum(level => level) - F64(skim.tail.sum())) / small(0.0).area() - 1.0).abs() <= 0.03
+}
+
 test "a peak with nothing above the tail isn't skimmed" {
   levels = List.filled_by(100, at => if at < 10 { 1000.0 } else { 0.0 })
   expect find_skims(levels, 5, [Span { start: 50, apex: 60, end: 70 }], 0.5, lab) == []
