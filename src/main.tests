@@ -4,6 +4,7 @@ import random
 import tasks
 import server/scenarios { checkpoint, send_sigterm, wait, write_bytes }
 import ./method { Count, Time }
+import ./passage { Footing }
 import ./reply { ClusterReport, PeakReport, Reply }
 import ./samples { Bump, Recipe, spoiled }
 
@@ -530,5 +531,22 @@ test "a glitch in a rider is listed in its parent too" with scenarios {
 
     samples[2400] = 15_952
     expect peaks.map(peak => PeakReport { ..peak, glitches: [] }) == peaks_in(skim_run(samples))
+  })
+}
+
+test "a jump is weighed against the areas both with and without skimming" with scenarios {
+  with_server(() => {
+    // The next peak leaves the impurity few samples, but by itself it has all of the tail's.
+    (next, jump, plain, skimmed) = each(
+      (2e5, 60, Footing.steady, Footing.steady),
+      (2e5, 130, Footing.steady, Footing.shifted),
+      (0.0, 70, Footing.shifted, Footing.shifted),
+    )
+    var samples = lab_signal([big, impurity, lab_bump(265.0, next)])
+    for edit sample in samples[1800..2850] { sample += jump }
+    expect only_cluster(skim_run(samples, none)).footing == plain
+
+    text = skim_run(samples)
+    expect only_cluster(text).footing == skimmed and peaks_in(text)[1].parent is not none
   })
 }

@@ -83,9 +83,14 @@ fn Tracker.release(edit self, size: Int, over: [Passage]) -> Findings {
     clusters = stretch.find_clusters(samples, @first, @floor_of(over), @scout.noise(), @method)
   }
 
-  footings = @footings_of(clusters, over)
+  var footings = @footings_of(clusters, over)
   if @method.skim is some(ratio) {
     stretch.skim_clusters(edit clusters, samples, @first, @scout.noise(), ratio, @method)
+
+    // A jump is weighed against the areas both before and after they're skimmed.
+    for at, footing in @footings_of(clusters, over) {
+      if footings[at] is :steady { footings[at] = footing }
+    }
   }
 
   proof stretch.accounts_join(@found, @signal[..@first], clusters, samples, @method.ceiling)
