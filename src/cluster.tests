@@ -65,3 +65,29 @@ test "samples with no area are no cluster, unless one is at the ceiling" {
   expect divide([0, 30, 0], 0, flat, outline, 99) is none
   expect measure([0, 30, 0], 0, flat, outline, 30).area == 0
 }
+
+const parent = Peak { start: 0, apex: 5, end: 20, height: 90, area: 500, is_saturated: false }
+const next = Peak { start: 20, apex: 25, end: 40, height: 9, area: 100, is_saturated: false }
+const rider = Rider { start: 18, apex: 19, end: 20, height: 5, area: 40, tail: [6, 5, 4] }
+
+test "a parent gets what its rider doesn't, and may have nothing only if it's saturated" {
+  (is_saturated, area) = each((false, 40), (false, 599), (true, 700))
+  var main = Peak { ..parent, is_saturated }
+  expect main.carry(next, Rider { ..rider, area })
+  expect main.end == 40 and main.area == 600 - area and main.riders.size == 1
+}
+
+test "a rider is refused if it doesn't fit, or if it or its parent would have nothing" {
+  var main = parent
+  expect not main.carry(
+    next,
+    each(
+      Rider { ..rider, start: 5 },
+      Rider { ..rider, end: 40 },
+      Rider { ..rider, height: 0 },
+      Rider { ..rider, area: 0 },
+      Rider { ..rider, area: 600 },
+    ),
+  )
+  expect main == parent
+}

@@ -152,16 +152,32 @@ fn audit(found: ClusterReport, peaks: [PeakReport], sent: [Count], rate: F64, ce
   })
 
   expect peaks.size == found.peaks and peaks.sum(peak => peak.area) == found.area
-  expect [found.start] + peaks.map(peak => peak.end) == peaks.map(peak => peak.start) + [found.end]
+  mains = peaks.filter(peak => peak.parent is none)
+  expect [found.start] + mains.map(peak => peak.end) == mains.map(peak => peak.start) + [found.end]
+  var main = peaks[0], taken = main.time
   for peak in peaks {
     (from, to) = (sample_at(peak.start, rate) - start, sample_at(peak.end, rate) - start)
-    var area = heights[from..to + 1].sum(height => height)
-    if peak.start != found.start { area -= heights[from] / 2.0 }
-    if peak.end != found.end { area -= heights[to] / 2.0 }
+    apex = sample_at(peak.time, rate) - start
+    var area = heights[from..to + 1].sum(level => level), height = heights[apex]
+    if peak.parent is some(time) {
+      expect time == main.time and taken < peak.start and peak.end < main.end
+      expect peak.tail.size == to - from + 1 and not peak.saturated
+      expect peak.glitches == main.glitches.filter(each => peak.start <= each <= peak.end)
+      area -= F64(peak.tail.sum())
+      height -= F64(peak.tail[apex - from])
+      taken = peak.end
+    } else {
+      expect peak.tail == []
+      if peak.start != found.start { area -= heights[from] / 2.0 }
+      if peak.end != found.end { area -= heights[to] / 2.0 }
+      area -= F64(peaks.filter(other => other.parent == peak.time).sum(rider => rider.area))
+      main = peak
+      taken = peak.time
+    }
 
     // The baseline is rounded at each sample.
     expect (F64(peak.area) - area).abs() <= F64(to - from + 2) / 2.0
-    expect (F64(peak.height) - heights[sample_at(peak.time, rate) - start]).abs() <= 0.5 + 1e-9
+    expect (F64(peak.height) - height).abs() <= 0.5 + 1e-9
     expect peak.saturated == samples[start + from..start + to + 1].has(ceiling)
   }
 }
@@ -171,7 +187,14 @@ test "every result can be worked out from the signal, however it's split" (seed:
   var rng = random.new(Int(seed))
   (rate, width) =
     [("0.003", "3000"), ("7", "1.5"), ("12.5", "0.8"), ("999.999", "0.01")][rng.below(4)]
-  bumps = List.filled_by(12, _ => Bump { at: 700.0 * rng.float(), height: 5000.0 * rng.float() })
+  var bumps =
+    List.filled_by(12, _ => Bump { at: 700.0 * rng.float(), height: 5000.0 * rng.float() })
+  (skim, fronts) = each(("", 0), ("skim 2\n", 2))
+  for _ in 0..fronts {
+    bumps.push(Bump { at: 700.0 * rng.float(), height: 8000.0 * rng.float(), tail: 15.0 })
+    bumps.push(Bump { at: bumps[bumps.size - 1].at + 60.0, height: 500.0 })
+  }
+
   slope = 4.0 * rng.float() - 2.0
   bend = if rng.chance(0.5) { 0.0 } else { 0.04 * rng.float() - 0.02 }
   var samples = Recipe { size: 700, bumps, seed: Int(seed), ceiling: 4000 }.on(
@@ -179,7 +202,7 @@ test "every result can be worked out from the signal, however it's split" (seed:
   )
   for _ in 0..each(0, 20) { samples[rng.below(700)] = rng.below(8000) - 4000 }
   with_server(() => {
-    start = "run {rate} 4000 {width}\n"
+    start = "run {rate} 4000 {width}\n{skim}"
     text = send("a", "{start}{signal_lines(samples, 700)}end\n")
     expect send("b", "{start}{signal_lines(samples, 1 + rng.below(50))}end\n") == text
 
@@ -452,6 +475,7 @@ test "an impurity on a big peak's tail gets only what stands above it" with scen
     found = only_cluster(text)
     expect found == only_cluster(plain) and found.footing == :steady and found.peaks == 2
     expect skim_run(samples, per_line: 1) == text
+    audit(found, [parent, rider], samples, 10.0, 10_000_000)
   })
 }
 
