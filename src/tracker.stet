@@ -1,6 +1,6 @@
 // Turns a stream of samples into clusters, holding each sample only until its cluster is over.
 // The scout proposes where the baseline lies. The claims here hold whatever it proposes.
-import ./abrupt
+import ./abrupt { Jump }
 import ./cluster { Cluster }
 import ./method { Count, Method, max_count }
 import ./passage { Footing, Passage }
@@ -78,17 +78,18 @@ fn Tracker.release(edit self, size: Int, over: [Passage]) -> Findings {
   claim @signal == old @signal and @found == old @found + result.clusters
 
   samples = @held[..size]
-  var clusters = List<Cluster>()
+  var clusters = List<Cluster>(), jumps = List<Jump>()
   if over.any(passed => passed.has_peak) or @has_clipping(samples) {
     clusters = stretch.find_clusters(samples, @first, @floor_of(over), @scout.noise(), @method)
+    if not clusters.is_empty() { jumps = abrupt.find_jumps(@held, @scout.noise(), @method) }
   }
 
-  var footings = @footings_of(clusters, over)
+  var footings = @footings_of(clusters, over, jumps)
   if @method.skim is some(ratio) {
     stretch.skim_clusters(edit clusters, samples, @first, @scout.noise(), ratio, @method)
 
     // A jump is weighed against the areas both before and after they're skimmed.
-    for at, footing in @footings_of(clusters, over) {
+    for at, footing in @footings_of(clusters, over, jumps) {
       if footings[at] is :steady { footings[at] = footing }
     }
   }
@@ -106,9 +107,7 @@ fn Tracker.end_of(self, passed: Passage) -> Int {
 }
 
 // The scout compares only the two ends of an excursion, so it can't see a step that another undoes.
-fn Tracker.footings_of(self, clusters: [Cluster], over: [Passage]) -> List<Footing> {
-  if clusters.is_empty() { return [] }
-  jumps = abrupt.find_jumps(@held, @scout.noise(), @method)
+fn Tracker.footings_of(self, clusters: [Cluster], over: [Passage], jumps: [Jump]) -> List<Footing> {
   clusters.map(found => {
     footing = @footing_at(found.peaks[0].apex - @first, over)
     is_spoiled = footing is :steady and abrupt.could_spoil(jumps, @first, found, @method)
