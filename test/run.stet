@@ -12,6 +12,7 @@ data Tally {
   saturated: Int = 0,
   most_names: Int = 0,
   glitches: Int = 0,
+  riders: Int = 0,
   samples: Int? = none,
 }
 
@@ -46,6 +47,7 @@ fn read_replies(client: net.Conn) -> Tally {
         tally.peaks += 1
         if reply.at("saturated").bool() { tally.saturated += 1 }
         tally.glitches += reply.at("glitches").items().count()
+        if reply.at("tail").items().count() > 0 { tally.riders += 1 }
         tally.most_names = max(tally.most_names, reply.at("names").items().count())
       }
       "done" => tally.samples = reply.at("samples").int()
@@ -108,6 +110,15 @@ fn main() {
     "the most glitches",
     converse(port, "run 10 100 1\n{quiet}{dropouts}signal 100 100\n{quiet}end\n"),
     Tally { peaks: 1, saturated: 1, glitches: 83_000, samples: 249_202 },
+  )
+
+  // This has about the most riders, since a faster ripple is noise. One tail is under them all.
+  front = "signal 9000 90000 60000 40000 25000 16000 10000 6000 4000 2500 1600 1000\n"
+  row = "signal{" 100 250 589 860 860 589 250".repeat(100)}\n".repeat(356)
+  check(
+    "the most riders",
+    converse(port, "run 10 1000000 0.2\nskim 2\n{quiet}{front}{row}{quiet}end\n"),
+    Tally { peaks: 35_601, riders: 35_600, samples: 249_412 },
   )
 
   table = List.filled_by(1000, number => "expect 0 9999 {number.zero_pad(200)}\n").join("")
