@@ -1,6 +1,6 @@
 // Measures a cluster of touching peaks, and divides its area among them, all in whole counts.
 // Positions here are sample numbers, which start from 0 in each run.
-part skim
+part skim, proofs/skim
 
 import ./method { Count, Method, Ratio }
 import ./outline
@@ -91,18 +91,40 @@ pub type Cluster {
   claim every peak in @peaks { @start <= peak.start <= peak.apex <= peak.end <= @end }
   // There's something in every peak. A saturated one is kept even if nothing was recorded of it.
   claim every peak in @peaks { peak.is_saturated or (peak.height > 0 and peak.area > 0) }
+  claim every peak in @peaks { are_riders_in_place(peak) }
+
+// Whether a peak's riders lie between its apex and its end, share no sample, and have something.
+pub spec fn are_riders_in_place(peak: Peak) -> Bool {
+  (every rider in peak.riders {
+    peak.apex < rider.start <= rider.apex <= rider.end < peak.end
+      and rider.height > 0
+      and rider.area > 0
+  }) and every at in 1..peak.riders.size { peak.riders[at - 1].end < peak.riders[at].start }
+}
+
+pub spec fn has_no_riders(found: Cluster) -> Bool {
+  every peak in found.peaks { peak.riders == [] }
+}
 
 // Whether sample number `at` is part of a peak that's flagged as saturated.
 pub spec fn has_flag(peaks: [Peak], at: Int) -> Bool {
   any peak in peaks { peak.is_saturated and peak.start <= at <= peak.end }
 }
 
-// Whether the peak is flagged just if it hit the ceiling. `samples` begin at number `first`.
+// Whether the peak is flagged just if it hit the ceiling, which none of its riders did. `samples`
+// begin at number `first`.
 pub spec fn is_flag_right(peak: Peak, samples: [Count], first: Int, ceiling: Int) -> Bool {
   first <= peak.start
     and peak.end < first + samples.size
+    and (every rider in peak.riders { is_unclipped(rider, samples, first, ceiling) })
     and peak.is_saturated
       == any at in peak.start - first..peak.end - first + 1 { samples[at] >= ceiling }
+}
+
+pub spec fn is_unclipped(rider: Rider, samples: [Count], first: Int, ceiling: Int) -> Bool {
+  first <= rider.start
+    and rider.end < first + samples.size
+    and every at in rider.start - first..rider.end - first + 1 { samples[at] < ceiling }
 }
 
 // Whether the peak has its own height and area, and no part of a neighbor's. `heights` begin at
@@ -122,6 +144,7 @@ pub spec fn has_own_size(
   to_later = if is_last { 0 } else { heights[end] - heights[end] / 2 }
   peak.height == heights[apex]
     and area_with_riders(peak) == heights[start..end + 1].sum() - to_earlier - to_later
+    and every rider in peak.riders { is_above_tail(rider, heights, first) }
 }
 
 // Whether the rider has just what stands above its tail. `heights` begin at number `first`.
@@ -160,6 +183,7 @@ pub fn divide(
       and found.end == first + samples.size - 1
       and found.baseline == baseline
       and is_measured_from(found, samples)
+      and has_no_riders(found)
       and (every peak in found.peaks { is_flag_right(peak, samples, first, ceiling) })
       and every at, sample in samples {
         if sample >= ceiling { has_flag(found.peaks, first + at) }
@@ -180,7 +204,8 @@ pub fn divide(
   var start = 0
   var taken = 0  // the share of the sample at `start` that went to the previous peak
   for index, top in outline.apexes {
-    invariant peaks.sum(peak => peak.area) == heights[..start].sum() + taken
+    invariant peaks.sum(peak => area_with_riders(peak)) == heights[..start].sum() + taken
+    invariant every peak in peaks { peak.riders == [] }
     invariant if index == outline.apexes.size {
       start == samples.size - 1 and taken == heights[start]
     }
@@ -222,7 +247,9 @@ pub fn divide(
     }
 
     while peaks.last() is some(earlier) and (earlier.is_empty() or next.is_empty()) {
-      invariant peaks.sum(peak => peak.area) + next.area == heights[..end].sum() + share
+      invariant peaks.sum(peak => area_with_riders(peak)) + next.area
+        == heights[..end].sum() + share
+      invariant next.riders == [] and every peak in peaks { peak.riders == [] }
       invariant leads_to(peaks, first, next.start) and next.end == first + end
       invariant has_own_size(next, heights, first, peaks.is_empty(), is_last)
       invariant is_flag_right(next, samples, first, ceiling) and has_apex(next)

@@ -2,7 +2,7 @@
 part proofs/run
 
 import server/listener
-import ./cluster { Cluster, Peak, count_with_riders }
+import ./cluster { Cluster, Peak, Rider, count_with_riders }
 import ./method { Count, Method, Ratio, Time, is_time_of, times_keep_order }
 import ./names { Expected, Table }
 import ./reply { PeakReport, Reply, Summary, is_cluster_report, is_peak_report, is_rider_report }
@@ -60,6 +60,8 @@ pub spec fn tells_peaks(
   method: Method,
   table: Table,
 ) -> Bool {
+  claim if result { lines.size == count_with_riders(peaks) }
+
   last = peaks.last() else return lines.is_empty()
   at = lines.size - last.riders.size - 1
   at >= 0
@@ -82,10 +84,21 @@ pub spec fn tells_peak(
       and report.parent is none
       and report.tail == [])
     and every at, rider in peak.riders {
-      lines[1 + at] is :peak(later)
-        and is_rider_report(later, rider, peak, method, table)
-        and are_marked_times(later.glitches, marks, rider.start, rider.end, method.rate)
+      tells_rider(lines[1 + at], rider, peak, marks, method, table)
     }
+}
+
+pub spec fn tells_rider(
+  line: Reply,
+  rider: Rider,
+  parent: Peak,
+  marks: [Bool],
+  method: Method,
+  table: Table,
+) -> Bool {
+  line is :peak(report)
+    and is_rider_report(report, rider, parent, method, table)
+    and are_marked_times(report.glitches, marks, rider.start, rider.end, method.rate)
 }
 
 // Whether no sample is in two of the clusters that a client reads, going by their times alone.
@@ -294,6 +307,10 @@ fn report(
 
       report_peak(edit connection, edit sent, peak, screen, table)
     }
+
+    prove tells(sent.lines[before.size..], found, screen.marks, method, table)
+    prove sent.lines[..before.size] == before
+    prove sent.lines.size == before.size + 1 + count_with_riders(found.peaks)
   }
 }
 
@@ -317,7 +334,21 @@ fn report_peak(
   method = screen.method
   glitches = screen.glitch_times(peak.start, peak.end)
   sent.send(edit connection, :peak(reply.describe_peak(peak, glitches, method, table)))
-  for rider in peak.riders {
+  spec before = sent.lines
+  for index, rider in peak.riders {
+    invariant sent.is_cut_off == old sent.is_cut_off
+    invariant sent.lines.size == before.size + index and sent.lines[..before.size] == before
+    invariant every done in 0..index {
+      tells_rider(
+        sent.lines[before.size + done],
+        peak.riders[done],
+        peak,
+        screen.marks,
+        method,
+        table,
+      )
+    }
+
     own = screen.glitch_times(rider.start, rider.end)
     sent.send(edit connection, :peak(reply.describe_rider(rider, peak, own, method, table)))
   }

@@ -29,40 +29,100 @@ pub spec fn stands_for(main: Peak, divided: [Peak], ratio: Int) -> Bool {
     and every at in 1..divided.size { is_small_beside(divided[at], divided[0], ratio) }
 }
 
-// Skims a cluster that's just been divided. `samples` are its own.
+// Whether the cluster has the sizes and flags of these samples, which are its own.
+pub spec fn is_true_to(found: Cluster, samples: [Count], ceiling: Int) -> Bool {
+  is_measured_from(found, samples)
+    and every peak in found.peaks { is_flag_right(peak, samples, found.start, ceiling) }
+}
+
+// A cluster's samples, which begin at number `first`, with their heights and those smoothed.
+data Signal { first: Int, samples: [Count], heights: [Int], levels: [F64], noise: F64 }
+
+// Skims a cluster that's just been divided.
 pub fn Cluster.skim(self, samples: [Count], noise: F64, ratio: Ratio, method: Method) -> Cluster {
-  claim is_skimming_of(result.peaks, @peaks, ratio)
+  proved require has_no_riders(self) and is_true_to(self, samples, method.ceiling)
+  claim is_skimming_of(result.peaks, @peaks, ratio) and is_true_to(result, samples, method.ceiling)
   claim result.start == @start and result.end == @end
   claim result.baseline == @baseline and result.area == @area
+  claim every at in @start..@end + 1 {
+    if has_flag(@peaks, at) { has_flag(result.peaks, at) }
+  }
 
   heights = @baseline.heights(samples)
   levels = outline.smooth(heights, method.bunch_size() / 2)
+  signal = Signal { first: @start, samples, heights, levels, noise }
+  prove every index, peak in @peaks {
+    has_own_size(peak, heights, @start, index == 0, index == @peaks.size - 1)
+  }
+
   var mains = List<Peak>(), next = 0
   while next < @peaks.size {
-    var parent = @peaks[next]
-    next += 1
-    small = @peaks[next..next + count_small(@peaks[next..], parent, ratio)]
-    skims = tail.propose(
-      samples,
-      levels,
-      parent.span(@start),
-      small.map(peak => peak.span(@start)),
-      noise,
-      method,
-    )
-    for index, proposed in skims {
-      rider = measure_rider(proposed, heights, @start)
-      is_clipped = samples[rider.start - @start..rider.end - @start + 1].any(
-        sample => sample >= method.ceiling
-      )
-      if is_clipped or not parent.carry(small[index], rider) { break }
-      next += 1
+    invariant 0 <= next <= @peaks.size and mains.is_empty() == (next == 0)
+    invariant is_skimming_of(mains, @peaks[..next], ratio)
+    invariant mains.sum(peak => area_with_riders(peak))
+      == @peaks[..next].sum(peak => area_with_riders(peak))
+    invariant leads_to(mains, @start, if next == 0 { @start } else { @peaks[next - 1].end })
+    invariant every peak in mains {
+      @start <= peak.start <= peak.apex <= peak.end <= @end
+        and (peak.is_saturated or (peak.height > 0 and peak.area > 0))
+        and are_riders_in_place(peak)
+        and is_flag_right(peak, samples, @start, method.ceiling)
     }
 
-    mains.push(parent)
+    invariant every at, peak in mains {
+      has_own_size(peak, heights, @start, at == 0, at == mains.size - 1 and next == @peaks.size)
+    }
+
+    invariant every at in @start..@end + 1 {
+      if has_flag(@peaks[..next], at) { has_flag(mains, at) }
+    }
+
+    main = gather(@peaks[next..], signal, ratio, method)
+    size = 1 + main.riders.size
+    proof family_is_true(main, self, next, samples, heights, ratio, method.ceiling)
+    prove area_with_riders(main) == @peaks[next..next + size].sum(peak => peak.area)
+    prove @peaks[next..next + size].sum(peak => area_with_riders(peak))
+      == @peaks[next..next + size].sum(peak => peak.area)
+    mains.push(main)
+    next += size
   }
 
   Cluster { start: @start, end: @end, baseline: @baseline, area: @area, peaks: mains }
+}
+
+// Returns the first of the peaks, carrying as many of the next ones as can ride on it.
+fn gather(peaks: [Peak], signal: Signal, ratio: Ratio, method: Method) -> Peak {
+  proved require peaks.size > 0 and peaks[0].riders == []
+  proved require every at in 1..peaks.size { peaks[at - 1].end <= peaks[at].end }
+  claim result.riders.size < peaks.size
+    and stands_for(result, peaks[..1 + result.riders.size], ratio)
+    and are_riders_in_place(result)
+    and (result.is_saturated or result.area > 0 or result.riders == [])
+  claim every rider in result.riders {
+    is_above_tail(rider, signal.heights, signal.first)
+      and is_unclipped(rider, signal.samples, signal.first, method.ceiling)
+  }
+
+  var main = peaks[0]
+  small = peaks[1..1 + count_small(peaks[1..], peaks[0], ratio)]
+  spans = small.map(peak => peak.span(signal.first))
+  parent = main.span(signal.first)
+  skims = tail.propose(signal.samples, signal.levels, parent, spans, signal.noise, method)
+  for at, proposed in skims {
+    invariant main.riders.size == at and at <= small.size
+    invariant stands_for(main, peaks[..1 + at], ratio) and are_riders_in_place(main)
+    invariant main.is_saturated or main.area > 0 or at == 0
+    invariant every rider in main.riders {
+      is_above_tail(rider, signal.heights, signal.first)
+        and is_unclipped(rider, signal.samples, signal.first, method.ceiling)
+    }
+
+    own = signal.samples[proposed.start..proposed.start + proposed.tail.size]
+    if own.any(sample => sample >= method.ceiling) { break }
+    if not main.carry(small[at], measure_rider(proposed, signal.heights, signal.first)) { break }
+  }
+
+  main
 }
 
 // Returns how many peaks come before the first that's saturated, or too high to ride on the parent.
@@ -81,6 +141,7 @@ fn Peak.span(self, first: Int) -> Span {
 
 fn measure_rider(proposed: Skim, heights: [Int], first: Int) -> Rider {
   claim is_above_tail(result, heights, first)
+  claim result.start == first + proposed.start and result.tail == proposed.tail
 
   (start, size) = (proposed.start, proposed.tail.size)
   own = heights[start..start + size]

@@ -1,5 +1,7 @@
 // Finds the clusters in a stretch of signal, once its baseline and noise are known.
-import ./cluster { Baseline, Cluster, has_flag, is_flag_right, is_measured_from }
+import ./cluster {
+  Baseline, Cluster, has_flag, has_no_riders, is_flag_right, is_measured_from, is_skimming_of,
+}
 import ./method { Count, Method, Ratio }
 import ./outline
 
@@ -68,6 +70,7 @@ pub fn find_clusters(
   method: Method,
 ) -> List<Cluster> {
   claim accounts_for(result, samples, first, method.ceiling)
+  claim every found in result { has_no_riders(found) }
 
   levels = outline.smooth(
     List.filled_by(samples.size, at => samples[at] - floor[at]),
@@ -78,6 +81,7 @@ pub fn find_clusters(
   while start < samples.size {
     invariant 0 <= start <= samples.size and is_in_order(clusters, first, first + start)
     invariant are_sizes_right(clusters, samples, first)
+    invariant every found in clusters { has_no_riders(found) }
     invariant are_flags_right(clusters, samples, first, method.ceiling)
     invariant every at in 0..start {
       if samples[at] >= method.ceiling { is_flagged(clusters, first + at) }
@@ -109,9 +113,22 @@ pub fn skim_clusters(
   ratio: Ratio,
   method: Method,
 ) {
-  for edit found in clusters {
-    if found.peaks.size == 1 { continue }
-    found = found.skim(samples[found.start - first..found.end - first + 1], noise, ratio, method)
+  proved require accounts_for(clusters, samples, first, method.ceiling)
+  proved require every found in clusters { has_no_riders(found) }
+  claim accounts_for(clusters, samples, first, method.ceiling)
+  claim clusters.size == (old clusters).size
+    and every at, found in clusters { is_skimming_of(found.peaks, (old clusters)[at].peaks, ratio) }
+
+  for at in 0..clusters.size {
+    invariant clusters.size == (old clusters).size and clusters[at..] == (old clusters)[at..]
+    invariant accounts_for(clusters, samples, first, method.ceiling)
+    invariant every done in 0..at {
+      is_skimming_of(clusters[done].peaks, (old clusters)[done].peaks, ratio)
+    }
+
+    if clusters[at].peaks.size == 1 { continue }
+    own = samples[clusters[at].start - first..clusters[at].end - first + 1]
+    clusters[at] = clusters[at].skim(own, noise, ratio, method)
   }
 }
 

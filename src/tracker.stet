@@ -26,6 +26,8 @@ pub type Tracker {
   claim 0 <= @first <= @signal.size
     and @held == @signal[@first..]
     and accounts_for(@found, @signal[..@first], 0, @method.ceiling)
+  // Nothing is skimmed unless the run asks for it.
+  claim @method.skim is not none or every each in @found { cluster.has_no_riders(each) }
 
 pub fn Tracker.new(method: Method) -> Tracker {
   claim result.method == method and result.signal == [] and result.found == []

@@ -21,7 +21,8 @@ proof fn order_is_told(
   }
 
   last = clusters.last() else return
-  start = lines.size - last.peaks.size - 1
+  start = lines.size - count_with_riders(last.peaks) - 1
+  peaks_are_told(lines[start + 1..], last.peaks, marks, method, table)
   order_is_told(lines[..start], clusters[..clusters.size - 1], marks, method, table)
 }
 
@@ -36,11 +37,9 @@ proof fn sums_are_told(
   claim do_add_up(lines)
 
   last = clusters.last() else return
-  start = lines.size - last.peaks.size - 1
+  start = lines.size - count_with_riders(last.peaks) - 1
   sums_are_told(lines[..start], clusters[..clusters.size - 1], marks, method, table)
-  prove every at in start + 1..lines.size {
-    lines[at] is :peak(_) and peak_area(lines[at]) == last.peaks[at - start - 1].area
-  }
+  peaks_are_told(lines[start + 1..], last.peaks, marks, method, table)
 }
 
 proof fn signs_are_told(
@@ -54,7 +53,8 @@ proof fn signs_are_told(
   claim are_above_zero(lines)
 
   last = clusters.last() else return
-  start = lines.size - last.peaks.size - 1
+  start = lines.size - count_with_riders(last.peaks) - 1
+  peak_signs_are_told(lines[start + 1..], last.peaks, marks, method, table)
   signs_are_told(lines[..start], clusters[..clusters.size - 1], marks, method, table)
 }
 
@@ -72,9 +72,11 @@ proof fn flag_is_told(
   claim warns_of(lines, time)
 
   last = clusters.last() else return
-  start = lines.size - last.peaks.size - 1
+  start = lines.size - count_with_riders(last.peaks) - 1
   if not cluster.has_flag(last.peaks, at) {
     flag_is_told(lines[..start], clusters[..clusters.size - 1], marks, method, table, at, time)
+  } else {
+    peak_flag_is_told(lines[start + 1..], last.peaks, marks, method, table, at, time)
   }
 }
 
@@ -93,7 +95,7 @@ proof fn mark_is_told(
   claim 0 <= at < marks.size and report.glitches.has(time) == marks[at]
 
   last = clusters.last() else return
-  start = lines.size - last.peaks.size - 1
+  start = lines.size - count_with_riders(last.peaks) - 1
   if lines[..start].has(:peak(report)) {
     mark_is_told(
       lines[..start],
@@ -105,6 +107,8 @@ proof fn mark_is_told(
       at,
       time,
     )
+  } else {
+    peak_mark_is_told(lines[start + 1..], last.peaks, marks, method, table, report, at, time)
   }
 }
 
@@ -122,8 +126,9 @@ proof fn later_marks_change_nothing(
   }
 
   last = clusters.last() else return
-  start = lines.size - last.peaks.size - 1
-  if start >= 0 {
+  start = lines.size - count_with_riders(last.peaks) - 1
+  if 0 <= start < lines.size {
+    later_marks_change_no_peak(lines[start + 1..], last.peaks, marks, more, method, table)
     later_marks_change_nothing(
       lines[..start],
       clusters[..clusters.size - 1],
@@ -132,5 +137,122 @@ proof fn later_marks_change_nothing(
       method,
       table,
     )
+  }
+}
+
+// The same again, for the peaks of one cluster.
+proof fn peaks_are_told(
+  lines: [Reply],
+  peaks: [Peak],
+  marks: [Bool],
+  method: Method,
+  table: Table,
+) {
+  require tells_peaks(lines, peaks, marks, method, table)
+  claim lines.all(line => line is :peak(_)) and lines.size >= peaks.size
+  claim lines.sum(line => peak_area(line)) == peaks.sum(peak => cluster.area_with_riders(peak))
+
+  last = peaks.last() else return
+  start = lines.size - last.riders.size - 1
+  peaks_are_told(lines[..start], peaks[..peaks.size - 1], marks, method, table)
+  prove every at in start + 1..lines.size {
+    lines[at] is :peak(_) and peak_area(lines[at]) == last.riders[at - start - 1].area
+  }
+
+  prove lines[start + 1..].sum(line => peak_area(line)) == last.riders.sum(rider => rider.area)
+}
+
+proof fn peak_signs_are_told(
+  lines: [Reply],
+  peaks: [Peak],
+  marks: [Bool],
+  method: Method,
+  table: Table,
+) {
+  require tells_peaks(lines, peaks, marks, method, table)
+  require every peak in peaks {
+    (peak.is_saturated or (peak.height > 0 and peak.area > 0)) and cluster.are_riders_in_place(peak)
+  }
+
+  claim are_above_zero(lines)
+
+  last = peaks.last() else return
+  start = lines.size - last.riders.size - 1
+  peak_signs_are_told(lines[..start], peaks[..peaks.size - 1], marks, method, table)
+  prove every at in start + 1..lines.size {
+    lines[at] is :peak(report)
+      and is_rider_report(report, last.riders[at - start - 1], last, method, table)
+  }
+}
+
+proof fn peak_flag_is_told(
+  lines: [Reply],
+  peaks: [Peak],
+  marks: [Bool],
+  method: Method,
+  table: Table,
+  at: Int,
+  time: Time,
+) {
+  require tells_peaks(lines, peaks, marks, method, table)
+  require cluster.has_flag(peaks, at), is_time_of(time, at, method.rate)
+  claim warns_of(lines, time)
+
+  last = peaks.last() else return
+  start = lines.size - last.riders.size - 1
+  if not (last.is_saturated and last.start <= at <= last.end) {
+    peak_flag_is_told(lines[..start], peaks[..peaks.size - 1], marks, method, table, at, time)
+  }
+}
+
+proof fn peak_mark_is_told(
+  lines: [Reply],
+  peaks: [Peak],
+  marks: [Bool],
+  method: Method,
+  table: Table,
+  report: PeakReport,
+  at: Int,
+  time: Time,
+) {
+  require tells_peaks(lines, peaks, marks, method, table)
+  require lines.has(:peak(report)),
+    is_time_of(time, at, method.rate),
+    report.start <= time <= report.end
+  claim 0 <= at < marks.size and report.glitches.has(time) == marks[at]
+
+  last = peaks.last() else return
+  start = lines.size - last.riders.size - 1
+  if lines[..start].has(:peak(report)) {
+    peak_mark_is_told(
+      lines[..start],
+      peaks[..peaks.size - 1],
+      marks,
+      method,
+      table,
+      report,
+      at,
+      time,
+    )
+  }
+}
+
+proof fn later_marks_change_no_peak(
+  lines: [Reply],
+  peaks: [Peak],
+  marks: [Bool],
+  more: [Bool],
+  method: Method,
+  table: Table,
+) {
+  require marks.size <= more.size, more[..marks.size] == marks
+  claim if tells_peaks(lines, peaks, marks, method, table) {
+    tells_peaks(lines, peaks, more, method, table)
+  }
+
+  last = peaks.last() else return
+  start = lines.size - last.riders.size - 1
+  if start >= 0 {
+    later_marks_change_no_peak(lines[..start], peaks[..peaks.size - 1], marks, more, method, table)
   }
 }
