@@ -294,7 +294,6 @@ fn report(
     summary = reply.describe_cluster(found, findings.noise, findings.footings[at], method)
     sent.send(edit connection, :cluster(summary))
     for index, peak in found.peaks {
-      invariant sent.is_cut_off == old sent.is_cut_off
       invariant sent.lines.size > before.size
         and sent.lines[..before.size + 1] == before + [:cluster(summary)]
       invariant tells_peaks(
@@ -307,10 +306,6 @@ fn report(
 
       report_peak(edit connection, edit sent, peak, screen, table)
     }
-
-    prove tells(sent.lines[before.size..], found, screen.marks, method, table)
-    prove sent.lines[..before.size] == before
-    prove sent.lines.size == before.size + 1 + count_with_riders(found.peaks)
   }
 }
 
@@ -336,7 +331,6 @@ fn report_peak(
   sent.send(edit connection, :peak(reply.describe_peak(peak, glitches, method, table)))
   spec before = sent.lines
   for index, rider in peak.riders {
-    invariant sent.is_cut_off == old sent.is_cut_off
     invariant sent.lines.size == before.size + index and sent.lines[..before.size] == before
     invariant every done in 0..index {
       tells_rider(

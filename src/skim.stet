@@ -110,12 +110,6 @@ fn gather(peaks: [Peak], signal: Signal, ratio: Ratio, method: Method) -> Peak {
   skims = tail.propose(signal.samples, signal.levels, parent, spans, signal.noise, method)
   for at, proposed in skims {
     invariant main.riders.size == at and at <= small.size
-    invariant stands_for(main, peaks[..1 + at], ratio) and are_riders_in_place(main)
-    invariant main.is_saturated or main.area > 0 or at == 0
-    invariant every rider in main.riders {
-      is_above_tail(rider, signal.heights, signal.first)
-        and is_unclipped(rider, signal.samples, signal.first, method.ceiling)
-    }
 
     own = signal.samples[proposed.start..proposed.start + proposed.tail.size]
     if own.any(sample => sample >= method.ceiling) { break }

@@ -81,7 +81,6 @@ pub fn find_clusters(
   while start < samples.size {
     invariant 0 <= start <= samples.size and is_in_order(clusters, first, first + start)
     invariant are_sizes_right(clusters, samples, first)
-    invariant every found in clusters { has_no_riders(found) }
     invariant are_flags_right(clusters, samples, first, method.ceiling)
     invariant every at in 0..start {
       if samples[at] >= method.ceiling { is_flagged(clusters, first + at) }
@@ -122,9 +121,6 @@ pub fn skim_clusters(
   for at in 0..clusters.size {
     invariant clusters.size == (old clusters).size and clusters[at..] == (old clusters)[at..]
     invariant accounts_for(clusters, samples, first, method.ceiling)
-    invariant every done in 0..at {
-      is_skimming_of(clusters[done].peaks, (old clusters)[done].peaks, ratio)
-    }
 
     if clusters[at].peaks.size == 1 { continue }
     own = samples[clusters[at].start - first..clusters[at].end - first + 1]

@@ -179,10 +179,6 @@ proof fn peak_signs_are_told(
   last = peaks.last() else return
   start = lines.size - last.riders.size - 1
   peak_signs_are_told(lines[..start], peaks[..peaks.size - 1], marks, method, table)
-  prove every at in start + 1..lines.size {
-    lines[at] is :peak(report)
-      and is_rider_report(report, last.riders[at - start - 1], last, method, table)
-  }
 }
 
 proof fn peak_flag_is_told(

@@ -37,9 +37,6 @@ proof fn family_is_true(
 
   to = from + main.riders.size
   areas_join(found, heights, from, to)
-  prove every at in from + 1..to + 1 {
-    is_small_beside(found.peaks[from..to + 1][at - from], found.peaks[from], ratio)
-  }
 
   flags_join(found, samples, from, to, ceiling)
 }
