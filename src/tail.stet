@@ -34,7 +34,7 @@ pub fn propose(
 // neighbor adds little. The apex is only the nearest sample, so a bell's sides may differ by one.
 fn has_tail(levels: [F64], peak: Span, noise: F64) -> Bool {
   valley = max(max(levels[peak.start], levels[peak.end]), least_height(noise))
-  bar = min(2.0 * valley, (valley + levels[peak.apex]) / 2.0)
+  bar = min(2.0 * valley, valley + (levels[peak.apex] - valley) / 3.0)
   front = levels[peak.start..peak.apex].count(level => level > bar)
   back = levels[peak.apex + 1..peak.end + 1].count(level => level > bar)
   10 * (back - 1) > 11 * front
@@ -76,7 +76,7 @@ fn follow(levels: [F64], origin: Int, peaks: [Span], noise: F64, method: Method)
   valley = peaks[0].start
   fall = (summit / max(levels[valley], noise)).ln()
   slowness = F64(valley - origin) / F64(method.bunch_size()) / fall
-  lift = min(noise * (1.0 + slowness.powi(2) / 10.0), summit)
+  lift = min(noise * (0.5 + max(slowness - 2.5, 0.0).powi(2) / 6.0), summit)
   Tail { levels, origin, summit, lift, width: method.width }
 }
 
@@ -99,7 +99,7 @@ fn Tail.draw(self, start: Int, wanted: Int, last: Int) -> List<F64> {
   // What shows at the end may be the front of the next peak, or the rider's own tail. So the tail
   // goes on falling as it did, unless it was slowing and there's nothing else in the way.
   pace = @pace_before(start, @width)
-  if last < wanted or @pace_before(start, @width / 2) >= 0.995 * pace {
+  if last < wanted or @pace_before(start, @width / 2) >= 0.99 * pace {
     onward = min(depths[0] + pace * F64(end - start), @depth_of(0.0))
     depths[end - start] = max(depths[end - start], onward)
   }

@@ -923,8 +923,10 @@ fn skim_error(seed: Int, halving: F64, is_smeared: Bool) -> F64? {
   width = trial_width(seed)
   size = F64(width)
 
-  // The `noise` is about two counts, so the lowest riders are 500 times that.
-  height = if seed % 3 == 0 { 1000.0 } else { draw_size(edit rng, 1e3, 1e5).abs() }
+  // A third of the riders are as low and as broad as they may be. The `noise` is about two counts.
+  is_hardest = seed % 3 == 0
+  breadth = if is_hardest { 1.5 } else { draw(edit rng, 1.0, 1.5) }
+  height = if is_hardest { 1000.0 } else { draw_size(edit rng, 1e3, 1e5).abs() }
   parent = Bump {
     at: draw(edit rng, 20.0, 21.0) * size,
     height: height * draw_size(edit rng, 4.0, 2000.0).abs(),
@@ -941,7 +943,7 @@ fn skim_error(seed: Int, halving: F64, is_smeared: Bool) -> F64? {
   // Beyond a few times its own height, the tail leaves a rider no valley.
   beneath = height * draw_size(edit rng, 0.01, 2.0 * halving).abs()
   at = try under.find_last_where(level => F64(level) >= beneath)
-  rider = Bump { at: F64(at) + rng.float(), height, width: draw(edit rng, 1.0, 1.5) * size }
+  rider = Bump { at: F64(at) + rng.float(), height, width: breadth * size }
   recipe = Recipe { size: length, bumps: [rider], noise: 2.0 * F64(width / 5).sqrt(), seed }
   samples = recipe.on(time => 1000.0 + F64(under[time.to_int_clamped()]))
 
@@ -956,7 +958,7 @@ fn skim_error(seed: Int, halving: F64, is_smeared: Bool) -> F64? {
 test "a rider's area is within 10% in 19 runs of 20, on any allowed tail" {
   set_time_limit(120s)
   (halving, is_smeared) = (each(0.5, 1.0, 2.0, 4.0), each(false, true))
-  errors = List.filled_by(160, seed => skim_error(seed, halving, is_smeared)).filter_map(it => it)
+  errors = List.filled_by(200, seed => skim_error(seed, halving, is_smeared)).filter_map(it => it)
   expect errors.size >= 80
   expect 20 * errors.count(error => error.abs() > 0.1) <= errors.size
 }
