@@ -1,7 +1,9 @@
 # Notes
 
 ## Open questions
-None.
+- Must rule 14 hold on the fastest tail when the parent is only about four times as high, or three
+  widths wide? About 9 in 10 are right there, and the rest keep the drop, since such a parent is
+  nearly a bell. An easier test for a tail would skim more plain bells.
 
 ## Rules that must always hold
 1. The areas of divided peaks add up exactly to their cluster's area, in whole counts.
@@ -36,7 +38,7 @@ README.md gives the limits of rules 5, 8, 11, 12 and 14, from "A moving baseline
   signal there is high. So a shoulder with no valley is part of its neighbor.
 - The noise is never taken as less than half a count. That's also its value until about three widths
   of baseline have been seen, so a shorter run may report noise as peaks, marked `cut_short`.
-- Two peaks each get half of the sample at their valley, and the later one gets an odd count.
+- Two main peaks each get half of the sample at their valley, and the later one gets an odd count.
 - A sample below the baseline takes away from its peak's area. Dips aren't reported, and a peak that
   touches one has only what's above the baseline. A hollow with a flat bottom isn't a dip but a lower
   baseline, and the peaks in it stand on that.
@@ -45,10 +47,8 @@ README.md gives the limits of rules 5, 8, 11, 12 and 14, from "A moving baseline
   the ceiling, and its height and area are only what was recorded.
 - An unsaturated peak whose area would be zero or less joins the one before it in its cluster, or
   else the next. If nothing above zero is left, the cluster isn't reported.
-- With `skim`, a later peak in a cluster rides on the nearest main peak before it, if that one has a
-  tail and is RATIO times as high. A rider is never saturated, and gets only what's above the tail.
-  One that would have nothing, or leave an unsaturated parent nothing, is main.
-- A jump is weighed against a cluster's areas both before and after they're skimmed.
+- A rider starts only once its parent is halfway down to their valley, and ends before the valley
+  with the next peak. Where that's a main peak, it keeps whatever of the rider lies beyond.
 - A glitch at a valley is listed in both peaks, and one outside any peak isn't reported. One whose
   neighbors' mean reaches the ceiling counts as being there, so it flags any peak that it's in.
 - A cluster is known to be over after about three widths of quiet baseline. If the baseline has

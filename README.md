@@ -2,7 +2,8 @@
 
 A TCP server that turns a chromatography detector's streaming signal into measured peaks. It
 estimates the noise, follows a drifting baseline, divides touching peaks at their valleys, and names
-them from a table of expected times. Each cluster is reported once it's over, while the run goes on.
+them from a table of expected times. It can also skim small peaks off a big one's tail. Each cluster
+is reported once it's over, while the run goes on.
 
 ## Running it
 
@@ -29,8 +30,8 @@ head -n 5 <&3
 ```json
 {"type":"ready"}
 {"type":"cluster","start":10.000,"end":15.000,"area":528,"peaks":2,"baseline_start":10,"baseline_end":10,"baseline_sag":0,"noise":0.5,"footing":"steady"}
-{"type":"peak","time":11.000,"start":10.000,"end":12.000,"height":70,"area":165,"saturated":false,"identity":"named","names":["caffeine"],"glitches":[]}
-{"type":"peak","time":13.500,"start":12.000,"end":15.000,"height":90,"area":363,"saturated":true,"identity":"ambiguous","names":["catechin","gallic acid"],"glitches":[]}
+{"type":"peak","time":11.000,"start":10.000,"end":12.000,"height":70,"area":165,"saturated":false,"identity":"named","names":["caffeine"],"glitches":[],"parent":null,"tail":[]}
+{"type":"peak","time":13.500,"start":12.000,"end":15.000,"height":90,"area":363,"saturated":true,"identity":"ambiguous","names":["catechin","gallic acid"],"glitches":[],"parent":null,"tail":[]}
 {"type":"done","samples":51}
 ```
 
@@ -44,6 +45,7 @@ from -10^12 to 10^12.
 |-|-|
 | `run RATE CEILING WIDTH` | Starts a run. RATE is in samples per second, up to 1000. A count of CEILING or more is saturated. WIDTH is the width of the narrowest peaks at half their height, in seconds, and must come to between 2 and 2,500 samples. |
 | `expect TIME TOLERANCE NAME` | Adds a name to this run's table, before any signal. It fits a peak within TOLERANCE of TIME, inclusive. A table holds up to 1,000 different names of up to 200 bytes. |
+| `skim RATIO` | Skims small peaks off a big one's tail in this run, as "Skimming" says. It may come once, before any signal. RATIO is a whole number from 2 to 1000. |
 | `signal COUNT …` | The next samples, as many to a line as you like. |
 | `end` | Ends the run. |
 
@@ -53,7 +55,7 @@ The server sends one JSON object to a line. Read them while you send.
 |-|-|
 | `ready` | After `run`. |
 | `cluster` | A group of touching peaks, or a single one. As many `peak` lines follow as its `peaks` says. Its `area` is the sum of its samples' heights above its baseline, in counts; divide by RATE for count-seconds. The baseline is a parabola from `baseline_start` to `baseline_end`, whose middle is `baseline_sag` below the straight line between them. `noise` is the standard deviation of the signal when it's averaged over a fifth of WIDTH. |
-| `peak` | Its `time` and `height` at the apex, its `start`, `end` and `area`, and whether it's `saturated`. `names` has every name that fits, and `identity` is `unknown`, `named` or `ambiguous` for none, one or several. `glitches` has the times of the bad samples that were mended, from its `start` to its `end` inclusive, in order. |
+| `peak` | Its `time` and `height` at the apex, its `start`, `end` and `area`, and whether it's `saturated`. `names` has every name that fits, and `identity` is `unknown`, `named` or `ambiguous` for none, one or several. `glitches` has the times of the bad samples that were mended, from its `start` to its `end` inclusive, in order. `parent` and `tail` are `null` and `[]` unless it was skimmed. |
 | `done` | After `end` and the last peaks, with the number of `samples`. |
 | `error` | With a `reason`, after a bad line, ten minutes of silence or a shutdown. The connection then closes. |
 
@@ -137,7 +139,8 @@ A **jump** is a change from one sample to the next, once glitches are mended, th
 A cluster that would be `steady` is `shifted` if it has a jump in it. So it is if one is within four
 WIDTHs, or if it lies between a jump and the jump back, unless the baseline settled in between.
 Jumps are too small to count if their height, added to every sample of a peak, would change none of
-the cluster's areas by more than 2.5%. Areas aren't corrected. The limits of that test are:
+the cluster's areas by more than 2.5%, with or without skimming. Areas aren't corrected. The
+limits of that test are:
 - A step that's spread over more than a fifth of WIDTH, and over more than four samples, is no jump.
   Nor is one that's under about 13 deviations of white noise, or under 9 counts.
 - On a flank or a steep drift, a step must be two to four times the signal's own change per sample.
@@ -181,6 +184,58 @@ give is usually marked `steady`:
 | A burst of noise, of up to about twenty WIDTHs | False peaks. After a longer one, `noise` stays high for up to fifty WIDTHs, and low peaks are missed. |
 | A pump's ripple, with a period of a WIDTH or more | Each wave may be a peak, and the baseline may never be found, so that all are `cut_short`. |
 
+## Skimming
+
+The straight drop at a valley gives a small peak all of a big one's tail beneath it. With
+`skim RATIO`, clusters are found and divided as usual, and then their peaks are taken in order. The
+first is a *main* peak. A later one is a *rider* on the nearest main peak before it, its *parent*, if
+all of these hold, and otherwise it's main:
+- The parent is at least RATIO times as high, by their heights without `skim`.
+- It isn't saturated, though its parent may be.
+- The parent has a tail.
+- Skimming leaves it a height and an area above zero, and an unsaturated parent too.
+
+A peak **has a tail** if its back is over a tenth longer than its front, and one sample more. Those
+are the numbers of its samples after and before its `time` that are above a bar, when the signal is
+averaged over a fifth of WIDTH. The bar is twice as high as the peak's higher edge, or a third of the
+way from there to its top if that's lower. An edge counts as at least eight times the `noise`.
+
+Riders follow their parent in the reply, and count in `peaks`.
+- A rider's `parent` is its parent's `time`. Its `tail` is the tail's height above the baseline at
+  each sample from its `start` to its `end` inclusive, in whole counts that are never below zero.
+- Its `area` is the sum of those samples' heights above the baseline, less the sum of `tail`. Its
+  `time` and `height` are taken above the tail too, and it's named by that `time`.
+- Its `start` and `end` are its feet, where it's down to a thousandth of its height, and may be
+  before the valley. Riders that touch are divided at their valley above the tail, whose sample goes
+  to the later one.
+- A parent ends where its last rider would without `skim`. Its `area` is that of all its samples, as
+  for any main peak, less its riders'. Its `glitches` include theirs.
+
+The tail is a curve that touches the signal on both sides of a rider. It's exponential, with as much
+of the parent's rounding as is left there. A shoulder with no valley is still part of its neighbor,
+and nothing is skimmed off a peak's front.
+
+Take a tail that halves in **half a WIDTH to four WIDTHs**, and one rider with a valley that's up to
+**1.5 WIDTHs** wide and at least **500 times the `noise`** high. Its area is within 10% in over 99
+made-up runs of 100, and usually within 1%. On the fastest tail, it's 96 in 100 for the lowest and
+broadest riders. These do worse, and are still marked `steady`:
+
+| In the signal | Runs within 10% | What the others get |
+|-|-|-|
+| The fastest tail, if the parent is only four times as high, or is three WIDTHs wide | 9 in 10 | The parent passes for a bell, so the drop is kept. |
+| A tail that halves in a quarter of WIDTH | 17 in 20 | The same, or about 15% low |
+| A tail that halves in eight WIDTHs | 99 in 100 | |
+| A tail that keeps slowing, or a low one after a sharp drop | 17 in 20 | It may be missed, or drawn too low, so the area can be several times too high. |
+| A rider of 30 to 100 times the `noise` | 17 in 20 | About 20% out |
+| A rider three WIDTHs wide, or six | 9 in 10, or half | About 15% low, or 35% |
+| A rider that tails as its parent does, halving in up to a WIDTH, or in two | 9 in 10, or 2 in 3 | About 15% low, or 20% |
+| A main peak three WIDTHs after the rider, or 2.2 | 99 in 100, or 1 in 3 | Up to a third low, since the rider ends at their valley |
+
+One curve is drawn under a whole row of riders that are under about three of their widths apart, so
+a long row is less exact. A dozen were within about 5%. A tail may be missed if the run begins at the
+parent's top. About one bell in 150 passes for having a tail, mostly where WIDTH is ten samples or
+fewer, and the small peak after it may then be over 50% low.
+
 ## What's proved
 
 These hold for any signal, wherever the baseline is judged to be, and over a whole run.
@@ -192,10 +247,17 @@ What's measured:
   with under ten samples to a WIDTH. `glitches` is in order, and has no other time.
 - A cluster's area is the sum of its own samples' heights above the baseline that it reports, which
   is rounded to a whole count at each sample.
-- A peak's area is the sum of its own samples' heights, with half of each valley that it shares. Its
-  height is that of the sample at its `time`. Both are above zero, unless it's saturated.
-- The areas of a cluster's peaks add up exactly to the cluster's area, and the peaks cover it with
-  no gap or overlap.
+- A main peak's area is the sum of its own samples' heights, with half of each valley that it shares,
+  less its riders' areas. Its height is that of the sample at its `time`. Both are above zero, unless
+  it's saturated.
+- A rider's area and height are those of its own samples, less its `tail`, and are above zero. It
+  starts after its parent's `time` and ends before its parent's `end`. None of its samples is at the
+  ceiling, or in another rider.
+- The areas of a cluster's peaks add up exactly to the cluster's area, and the main peaks cover it
+  with no gap or overlap.
+- Skimming a divided cluster only moves area from riders to their parent, which keeps its `start`,
+  `time`, `height` and flag. Any other peak is unchanged. Each rider was unsaturated, and its parent
+  was at least RATIO times as high. A run without `skim` has no riders.
 - Every sample at the ceiling is in a flagged peak by the time that its run ends. A peak is flagged
   only if it has such a sample.
 - A peak is given exactly the names that fit its reported time. It's ambiguous just when there are
@@ -204,18 +266,18 @@ What's measured:
 
 What's sent, unless a write to the client fails:
 - Each cluster that's found is sent once and in order, followed by all of its peaks, before the next
-  line is read. No other `cluster` or `peak` line is sent. Each is a line of JSON with the values
-  above.
+  line is read. Riders follow their parent, and have its `time`. No other `cluster` or `peak` line
+  is sent. Each is a line of JSON with the values above.
 - Each `time`, `start` and `end` is its sample's, to the nearest millisecond, and no two samples
   have the same time. So each cluster starts after the last one's `end`, and no sample is in two.
-- A run gets just the method, names and samples that its commands give. `done` is sent only after
+- A run gets just the method, ratio, names and samples that its commands give. `done` is sent only after
   all of its results, and has its number of samples.
 - A well-formed command is refused only if it's out of turn, or the table refuses its name.
 - After a bad line, silence, a shutdown or the client closing its side, what's held is reported.
 
 The proofs begin at a parsed command, and end where a line is handed to the listener. They say
 nothing of a connection that's stopped by a panic or a limit. Nor do they say that a peak below the
-ceiling is found, or that a baseline is right.
+ceiling is found, that one is skimmed when it should be, or that a baseline or a tail is right.
 
 The compiler also checks that finding and measuring peaks reads no clock, and nothing that's shared
 with another client.
@@ -235,8 +297,13 @@ with another client.
   and must give just what the good signal does. Plateaus and troughs are drawn around peaks, and
   each cluster must be right or marked. The limits under "Glitches and jumps" that no test holds
   were measured or worked out by hand.
+- Which parents have a tail, how it's drawn, and a rider's feet and apex. Tests count the riders
+  that are over 10% out, on tails of two shapes that halve in half a WIDTH to four. They also run
+  drawn signals with and without `skim`, which must give the same clusters just as soon. The finer
+  rates under "Skimming" were measured by hand.
 - Parsing commands and passing them on, and the listener's delivery of each line. One test works out
   every area, height and flag again from the signal that it sent.
 - That a run's results don't depend on how it's split into lines, or on other clients.
 
-That an apex lies between its valleys is checked at run time.
+That an apex lies between its valleys is checked at run time. So is each rider's place and size,
+and a peak that fails those checks stays main.
