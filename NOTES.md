@@ -25,9 +25,9 @@
     at most one blank run in 100 has a false peak.
 13. Skimming only moves area from riders to their parent. Together they have exactly the area that
     they'd have without `skim`, and every other peak is unchanged.
-14. On a tail that halves in half a width to four widths, take one rider that's up to 1.5 widths wide
-    and 500 times the noise high. If it has a valley and meets RATIO, its area is within 10% in at
-    least 19 runs of 20.
+14. On a tail that halves in half a width to four widths, take one rider that's up to 1.5 widths
+    wide and 500 times the noise high. If it has a valley and meets RATIO, its area is within 10% in
+    at least 19 runs of 20.
 
 README.md gives the limits of rules 5, 8, 11, 12 and 14, from "A moving baseline" to "Skimming".
 

@@ -186,10 +186,10 @@ give is usually marked `steady`:
 
 ## Skimming
 
-The straight drop at a valley gives a small peak all of a big one's tail beneath it. With
-`skim RATIO`, clusters are found and divided as usual, and then their peaks are taken in order. The
-first is a *main* peak. A later one is a *rider* on the nearest main peak before it, its *parent*, if
-all of these hold, and otherwise it's main:
+The straight drop at a valley gives a small peak all of a big one's tail beneath it. With `skim
+RATIO`, clusters are found and divided as usual, and then their peaks are taken in order. The first
+is a *main* peak. A later one is a *rider* on the nearest main peak before it, its *parent*, if all
+of these hold, and otherwise it's main:
 - The parent is at least RATIO times as high, by their heights without `skim`.
 - It isn't saturated, though its parent may be.
 - The parent has a tail.
@@ -197,8 +197,8 @@ all of these hold, and otherwise it's main:
 
 A peak **has a tail** if its back is over a tenth longer than its front, and one sample more. Those
 are the numbers of its samples after and before its `time` that are above a bar, when the signal is
-averaged over a fifth of WIDTH. The bar is twice as high as the peak's higher edge, or a third of the
-way from there to its top if that's lower. An edge counts as at least eight times the `noise`.
+averaged over a fifth of WIDTH. The bar is twice as high as the peak's higher edge, or a third of
+the way from there to its top if that's lower. An edge counts as at least eight times the `noise`.
 
 Riders follow their parent in the reply, and count in `peaks`.
 - A rider's `parent` is its parent's `time`. Its `tail` is the tail's height above the baseline at
@@ -232,9 +232,9 @@ broadest riders. These do worse, and are still marked `steady`:
 | A main peak three WIDTHs after the rider, or 2.2 | 99 in 100, or 1 in 3 | Up to a third low, since the rider ends at their valley |
 
 One curve is drawn under a whole row of riders that are under about three of their widths apart, so
-a long row is less exact. A dozen were within about 5%. A tail may be missed if the run begins at the
-parent's top. About one bell in 150 passes for having a tail, mostly where WIDTH is ten samples or
-fewer, and the small peak after it may then be over 50% low.
+a long row is less exact. Rows of up to a dozen were within about 8%. A tail may be missed if the
+run begins at the parent's top. About one bell in 150 passes for having a tail, mostly where WIDTH
+is ten samples or fewer, and the small peak after it may then be over 50% low.
 
 ## What's proved
 
@@ -247,9 +247,9 @@ What's measured:
   with under ten samples to a WIDTH. `glitches` is in order, and has no other time.
 - A cluster's area is the sum of its own samples' heights above the baseline that it reports, which
   is rounded to a whole count at each sample.
-- A main peak's area is the sum of its own samples' heights, with half of each valley that it shares,
-  less its riders' areas. Its height is that of the sample at its `time`. Both are above zero, unless
-  it's saturated.
+- A main peak's area is the sum of its own samples' heights, with half of each valley that it
+  shares, less its riders' areas. Its height is that of the sample at its `time`. Both are above
+  zero, unless it's saturated.
 - A rider's area and height are those of its own samples, less its `tail`, and are above zero. It
   starts after its parent's `time` and ends before its parent's `end`. None of its samples is at the
   ceiling, or in another rider.
@@ -270,8 +270,8 @@ What's sent, unless a write to the client fails:
   is sent. Each is a line of JSON with the values above.
 - Each `time`, `start` and `end` is its sample's, to the nearest millisecond, and no two samples
   have the same time. So each cluster starts after the last one's `end`, and no sample is in two.
-- A run gets just the method, ratio, names and samples that its commands give. `done` is sent only after
-  all of its results, and has its number of samples.
+- A run gets just the method, ratio, names and samples that its commands give. `done` is sent only
+  after all of its results, and has its number of samples.
 - A well-formed command is refused only if it's out of turn, or the table refuses its name.
 - After a bad line, silence, a shutdown or the client closing its side, what's held is reported.
 
