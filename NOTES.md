@@ -1,14 +1,18 @@
 # Notes
 
 ## Open questions
-- Must rule 14 hold on the fastest tail when the parent is only about four times as high, or three
-  widths wide? About 9 in 10 are right there, and the rest keep the drop, since such a parent is
-  nearly a bell. An easier test for a tail would skim more plain bells.
+- Should `least` leave out a small peak that shares its cluster with a reported one? Today it's
+  reported, though the ticket asks otherwise. Without its line the areas wouldn't add up (rule 1),
+  and if it's a rider, its parent's area couldn't be worked out (rule 10). To leave it out, those
+  rules would have to change, as by giving the area that's left out in the `cluster` line.
+- Should `least` leave out a saturated peak whose recorded area is under AREA? Today it's reported,
+  with the rest of its cluster, by rule 2. Its true area may be far larger.
 
 ## Rules that must always hold
 1. The areas of divided peaks add up exactly to their cluster's area, in whole counts.
 2. A peak that hit the detector's ceiling is always reported and flagged, and no other peak is.
 3. A peak that fits two expected names is reported as ambiguous, and never as just one of them.
+   Names don't keep `least` from leaving it out.
 4. No part of my signal is counted twice.
 5. Drift, steps, corners and noise aren't reported as peaks, and drift doesn't add to a peak's area.
 6. I get a peak once its cluster is over, without waiting for the run to end.
@@ -28,6 +32,8 @@
 14. On a tail that halves in half a width to four widths, take one rider that's up to 1.5 widths
     wide and 500 times the noise high. If it has a valley and meets RATIO, its area is within 10% in
     at least 19 runs of 20.
+15. `least` never hides a peak whose area is AREA or more, or changes its time, height, area or
+    names. Without `least`, nothing is left out.
 
 README.md gives the limits of rules 5, 8, 11, 12 and 14, from "A moving baseline" to "Skimming".
 
@@ -56,6 +62,6 @@ README.md gives the limits of rules 5, 8, 11, 12 and 14, from "A moving baseline
   the signal comes back to the new baseline after another peak. Clusters with less quiet between
   them are reported together, after the last.
 - A signal that hasn't settled in 250,000 samples is reported as `cut_short`, and the run goes on. A
-  peak across that cut is reported in two parts.
+  peak across that cut is reported in two parts, and `least` judges each part by itself.
 - If a run is interrupted by a bad line, silence, a shutdown or the client closing its side, the
   peaks so far are still sent, but `done` isn't. No sample of a bad or unfinished line is used.
