@@ -231,6 +231,10 @@ broadest riders. These do worse, and are still marked `steady`:
 | A rider that tails as its parent does, halving in up to a WIDTH, or in two | 9 in 10, or 2 in 3 | About 15% low, or 20% |
 | A main peak three WIDTHs after the rider, or 2.2 | 99 in 100, or 1 in 3 | Up to a third low, since the rider ends at their valley |
 
+On a slight tail, which halves in about **a seventh of WIDTH**, the drop is the better choice. In 147
+made-up runs, the small peak was over 10% out in 25 with `skim 10`, by up to 27% low, and in 4
+without it.
+
 One curve is drawn under a whole row of riders that are under about three of their widths apart, so
 a long row is less exact. Rows of up to a dozen were within about 8%. A tail may be missed if the
 run begins at the parent's top. About one bell in 150 passes for having a tail, mostly where WIDTH
