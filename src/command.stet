@@ -1,8 +1,14 @@
 // Parses the lines that a client sends.
-import ./method { Count, Hertz, Method, Rate, Ratio, Seconds, Time }
+import ./method { Count, Hertz, Method, Rate, Ratio, Seconds, Threshold, Time }
 import ./names { Expected, Name }
 
-pub type Command = run(Method) | expected(Expected) | skim(Ratio) | signal(List<Count>) | end
+pub type Command =
+  | run(Method)
+  | expected(Expected)
+  | skim(Ratio)
+  | least(Threshold)
+  | signal(List<Count>)
+  | end
 
 // Why a line was refused, in words for the client.
 pub data Refusal { reason: Text }
@@ -14,6 +20,7 @@ pub fn parse(line: [u8]) -> Command {
     "run" => :run(parse_method(rest))
     "expect" => :expected(parse_expected(rest))
     "skim" => :skim(parse_ratio(rest))
+    "least" => :least(parse_threshold(rest))
     "signal" => :signal(rest.words().map(word => parse_count(word)))
     "end" if rest.is_empty() => :end
     else => fail Refusal { reason: "unknown command" }
@@ -54,6 +61,11 @@ fn parse_rate(word: Str) -> Rate? { Rate.of(try Hertz.read(word)) }
 fn parse_ratio(text: Str) -> Ratio {
   if text.to_int() is some(number) and Ratio.of(number) is some(ratio) { return ratio }
   fail Refusal { reason: "the ratio must be a whole number from 2 to 1000" }
+}
+
+fn parse_threshold(text: Str) -> Threshold {
+  if text.to_int() is some(number) and Threshold.of(number) is some(area) { return area }
+  fail Refusal { reason: "the area must be a whole number from 1 to 10^15" }
 }
 
 fn parse_count(word: Str) -> Count {

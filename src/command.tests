@@ -9,6 +9,8 @@ expect parse("expect 61.5  0.25 2,4-D methyl ester ")
   == :expected(Expected { name: "2,4-D methyl ester", time: 61.5, tolerance: 0.25 })
 
 expect parse(" skim  10 ") == :skim(10)
+expect parse("least 1") == :least(1)
+expect parse(" least  1000000000000000 ") == :least(1_000_000_000_000_000)
 expect parse("end ") == :end
 
 test "a malformed line is refused" {

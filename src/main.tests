@@ -345,6 +345,12 @@ test "a refused line closes the connection" with scenarios {
         "run 10 9999 1\nsignal 1000\nskim 10\n",
         ready + error_line("skim must come before the signal"),
       ),
+      ("least 10\n", error_line("no run is in progress")),
+      ("run 10 99 1\nleast 10\nleast 10\n", ready + error_line("least is already set")),
+      (
+        "run 10 9999 1\nsignal 1000\nleast 10\n",
+        ready + error_line("least must come before the signal"),
+      ),
     )
     reply = write_bytes("a", lines + "run 10 99 1\n", 1s)
     expect reply.bytes().utf8_lossy() == answer
@@ -367,6 +373,26 @@ test "skim is taken with no reply, before or after a name" with scenarios {
     (skim, name) = ("skim {each(2, 1000)}\n", "expect 1 1 a\n")
     expect send("a", "run 1 99 2\n") == ready
     expect send("a", each(skim + name, name + skim)) == ""
+    expect peaks_in(send("a", "signal 0 99 0\nend\n")).map(peak => peak.names) == [["a"]]
+  })
+}
+
+test "a least area is a whole number from 1 to 10^15" with scenarios {
+  with_server(() => {
+    line =
+      each("least", "least 0", "least -5", "least 2.5", "least 10 20", "least 1000000000000001")
+    reply = write_bytes("a", "run 10 99 1\n{line}\n", 1s)
+    expect reply.bytes().utf8_lossy()
+      == ready + error_line("the area must be a whole number from 1 to 10^15")
+    expect reply.is_closed()
+  })
+}
+
+test "least is taken with no reply, before or after a name" with scenarios {
+  with_server(() => {
+    (least, name) = ("least 1\n", "expect 1 1 a\n")
+    expect send("a", "run 1 99 2\n") == ready
+    expect send("a", each(least + name, name + least)) == ""
     expect peaks_in(send("a", "signal 0 99 0\nend\n")).map(peak => peak.names) == [["a"]]
   })
 }

@@ -18,6 +18,9 @@ pub type Width = Int where 2 <= it <= max_width
 // How many times as high as a peak another must be, for it to be skimmed off that one's tail.
 pub type Ratio = Int where 2 <= it <= 1000
 
+// The area that a peak needs to be worth reporting, in counts.
+pub type Threshold = Int where 1 <= it <= 1_000_000_000_000_000
+
 pub data Method {
   rate: Rate,
   ceiling: Count,  // the highest level that the detector can report

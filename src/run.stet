@@ -3,7 +3,7 @@ part proofs/run
 
 import server/listener
 import ./cluster { Cluster, Peak, Rider, count_with_riders }
-import ./method { Count, Method, Ratio, Time, is_time_of, times_keep_order }
+import ./method { Count, Method, Ratio, Threshold, Time, is_time_of, times_keep_order }
 import ./names { Expected, Table }
 import ./reply { PeakReport, Reply, Summary, is_cluster_report, is_peak_report, is_rider_report }
 import ./screen { Screen, are_marked_times, is_mending }
@@ -15,6 +15,8 @@ pub type Run {
   pub readonly screen: Screen,
   pub readonly tracker: Tracker,
   pub readonly table: Table = Table(),
+  // The tracker isn't given this, so it can't change what's measured.
+  pub readonly least: Threshold? = none,
   pub readonly sent: Transcript = Transcript(),
 }
   // What's measured is the signal with its glitches mended, which are known until they're sent.
@@ -197,7 +199,7 @@ pub spec fn Run.is_complete(self) -> Bool {
 
 pub fn Run.new(method: Method) -> Run {
   claim result.tracker.method == method and result.screen.signal == []
-  claim result.table.entries == [] and not result.sent.is_cut_off
+  claim result.table.entries == [] and result.least is none and not result.sent.is_cut_off
 
   Run { screen: Screen(method), tracker: Tracker(method) }
 }
@@ -206,7 +208,7 @@ pub fn Run.new(method: Method) -> Run {
 pub fn Run.add_name(edit self, take entry: Expected) {
   proved require @screen.signal == []
   claim identical(@screen, old @screen) and identical(@tracker, old @tracker)
-  claim @sent.is_cut_off == old @sent.is_cut_off
+  claim @least == old @least and @sent.is_cut_off == old @sent.is_cut_off
   claim @table.entries
     == if succeeds { old @table.entries + [old entry] } else { old @table.entries }
   claim fails == names.has_no_room(old @table.entries, old entry)
@@ -217,7 +219,7 @@ pub fn Run.add_name(edit self, take entry: Expected) {
 // This can't come later either, since a peak may have been sent unskimmed.
 pub fn Run.set_skim(edit self, ratio: Ratio) {
   proved require @screen.signal == []
-  claim @tracker.method == Method { ..old @tracker.method, skim: ratio }
+  claim @tracker.method == Method { ..old @tracker.method, skim: ratio } and @least == old @least
   claim @screen.signal == [] and @table == old @table and @sent.is_cut_off == old @sent.is_cut_off
 
   method = Method { ..@tracker.method, skim: ratio }
@@ -225,8 +227,16 @@ pub fn Run.set_skim(edit self, ratio: Ratio) {
   @tracker = Tracker(method)
 }
 
+// Nor can this, since a peak that's under it may have been sent.
+pub fn Run.set_least(edit self, area: Threshold) {
+  proved require @screen.signal == []
+  claim identical(self, Run { ..old self, least: area })
+
+  @least = area
+}
+
 pub fn Run.add_samples(edit self, edit connection: listener.Connection, samples: [Count]) {
-  claim @tracker.method == old @tracker.method and @table == old @table
+  claim @tracker.method == old @tracker.method and @table == old @table and @least == old @least
   claim if succeeds { @screen.signal == old @screen.signal + samples }
   claim @sent.is_cut_off == (old @sent.is_cut_off or fails)
 
@@ -238,7 +248,7 @@ pub fn Run.add_samples(edit self, edit connection: listener.Connection, samples:
 
 // Reports whatever is held, without waiting for it to end.
 pub fn Run.flush(edit self, edit connection: listener.Connection) {
-  claim @tracker.method == old @tracker.method and @table == old @table
+  claim @tracker.method == old @tracker.method and @table == old @table and @least == old @least
   claim @screen.signal == old @screen.signal and (fails or @is_complete())
   claim @sent.is_cut_off == (old @sent.is_cut_off or fails)
 
@@ -250,7 +260,7 @@ pub fn Run.flush(edit self, edit connection: listener.Connection) {
 
 // Passes on each sample that the screen has judged, and reports the clusters that they end.
 fn Run.track(edit self, edit connection: listener.Connection, is_over: Bool) {
-  claim @tracker.method == old @tracker.method and @table == old @table
+  claim @tracker.method == old @tracker.method and @table == old @table and @least == old @least
   claim @screen.signal == old @screen.signal
   claim if succeeds and is_over { @tracker.signal.size == @screen.signal.size }
   claim @sent.is_cut_off == (old @sent.is_cut_off or fails)

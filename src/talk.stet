@@ -81,6 +81,7 @@ spec fn is_allowed(order: Command, current: Run?) -> Bool {
     :run(_) => false
     :expected(entry) => run.screen.signal == [] and not names.has_no_room(run.table.entries, entry)
     :skim(_) => run.screen.signal == [] and run.tracker.method.skim is none
+    :least(_) => run.screen.signal == [] and run.least is none
     :signal(_) | :end => true
   }
 }
@@ -103,13 +104,16 @@ fn obey(edit connection: listener.Connection, edit current: Run?, order: Command
       and run.tracker.method == method
       and run.screen.signal == []
       and run.table.entries == []
+      and run.least is none
   }
 
   claim if succeeds and old current is some(before) and current is some(run) {
     added = if order is :expected(entry) { [entry] } else { [] }
     skim = if order is :skim(ratio) { some(ratio) } else { before.tracker.method.skim }
+    least = if order is :least(area) { some(area) } else { before.least }
     run.table.entries == before.table.entries + added
       and run.tracker.method == Method { ..before.tracker.method, skim }
+      and run.least == least
   }
 
   // `done` says that every sample has been measured, and that every result has been sent.
@@ -153,6 +157,12 @@ fn obey(edit connection: listener.Connection, edit current: Run?, order: Command
       if run.screen.count > 0 { fail Refusal { reason: "skim must come before the signal" } }
       if run.tracker.method.skim is not none { fail Refusal { reason: "skim is already set" } }
       run.set_skim(ratio)
+    }
+    :least(area) => {
+      edit run = current else fail no_run()
+      if run.screen.count > 0 { fail Refusal { reason: "least must come before the signal" } }
+      if run.least is not none { fail Refusal { reason: "least is already set" } }
+      run.set_least(area)
     }
     :signal(samples) => {
       edit run = current else fail no_run()
