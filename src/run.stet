@@ -23,9 +23,21 @@ pub type Run {
   claim @tracker.signal == @screen.mended
     and @tracker.method == @screen.method
     and @screen.first <= @tracker.first
-  // Each cluster is sent once, with all of its peaks, as soon as the tracker hands it out.
+  // Each cluster that's due is sent once, with all of its peaks, as soon as it's handed out.
   claim @sent.is_cut_off
-    or tells_all(@sent.lines, @tracker.found, @screen.marks, @tracker.method, @table)
+    or tells_all(@sent.lines, due(@tracker.found, @least), @screen.marks, @tracker.method, @table)
+
+// The clusters that `least` doesn't leave out.
+pub spec fn due(clusters: [Cluster], least: Threshold?) -> [Cluster] {
+  clusters.filter(found => is_due(found, least))
+}
+
+pub spec fn is_due(found: Cluster, least: Threshold?) -> Bool {
+  area = least else return true
+  any peak in found.peaks {
+    peak.is_saturated or peak.area >= area or any rider in peak.riders { rider.area >= area }
+  }
+}
 
 // Whether the lines tell of just these clusters, each once and in order.
 pub spec fn tells_all(
@@ -255,7 +267,7 @@ pub fn Run.flush(edit self, edit connection: listener.Connection) {
   @track(edit connection, is_over: true)
   spec earlier = @tracker.found
   findings = @tracker.flush()
-  report(edit connection, edit @sent, findings, @screen, @table, proof_only(earlier))
+  report(edit connection, edit @sent, findings, @screen, @table, @least, proof_only(earlier))
 }
 
 // Passes on each sample that the screen has judged, and reports the clusters that they end.
@@ -270,10 +282,15 @@ fn Run.track(edit self, edit connection: listener.Connection, is_over: Bool) {
     spec marks = @screen.marks
     sample = @screen.next(is_over) else return
     proof later_marks_change_nothing(
-      @sent.lines, earlier, marks, @screen.marks, @screen.method, @table,
+      @sent.lines,
+      due(earlier, @least),
+      marks,
+      @screen.marks,
+      @screen.method,
+      @table,
     )
     findings = @tracker.push(sample)
-    report(edit connection, edit @sent, findings, @screen, @table, proof_only(earlier))
+    report(edit connection, edit @sent, findings, @screen, @table, @least, proof_only(earlier))
     @screen.forget(@tracker.first)
   }
 }
@@ -285,21 +302,35 @@ fn report(
   findings: Findings,
   screen: Screen,
   table: Table,
+  least: Threshold?,
   earlier: ProofOnly<List<Cluster>>,
 ) {
   proved require stretch.is_in_order(findings.clusters, screen.first, screen.marks.size)
   proved require sent.is_cut_off
-    or tells_all(sent.lines, earlier, screen.marks, screen.method, table)
+    or tells_all(sent.lines, due(earlier, least), screen.marks, screen.method, table)
   claim sent.is_cut_off
-    or tells_all(sent.lines, earlier + findings.clusters, screen.marks, screen.method, table)
+    or tells_all(
+      sent.lines,
+      due(earlier + findings.clusters, least),
+      screen.marks,
+      screen.method,
+      table,
+    )
   claim sent.is_cut_off == (old sent.is_cut_off or fails)
 
   method = screen.method
   for at, found in findings.clusters {
     invariant sent.is_cut_off == old sent.is_cut_off
     invariant sent.is_cut_off
-      or tells_all(sent.lines, earlier + findings.clusters[..at], screen.marks, method, table)
+      or tells_all(
+        sent.lines,
+        due(earlier + findings.clusters[..at], least),
+        screen.marks,
+        method,
+        table,
+      )
 
+    if is_left_out(found, least) { continue }
     spec before = sent.lines
     summary = reply.describe_cluster(found, findings.noise, findings.footings[at], method)
     sent.send(edit connection, :cluster(summary))
@@ -317,6 +348,17 @@ fn report(
       report_peak(edit connection, edit sent, peak, screen, table)
     }
   }
+}
+
+// A cluster is left out whole or not at all, since its peaks' areas must add up to its own. One
+// that hit the ceiling is kept however small it is, since its true area is unknown.
+fn is_left_out(found: Cluster, least: Threshold?) -> Bool {
+  claim result == not is_due(found, least)
+
+  area = least else return false
+  found.peaks.all(peak => {
+    not peak.is_saturated and peak.area < area and peak.riders.all(rider => rider.area < area)
+  })
 }
 
 fn report_peak(
