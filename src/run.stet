@@ -153,26 +153,33 @@ pub spec fn warns_of(lines: [Reply], time: Time) -> Bool {
   }
 }
 
+pub spec fn has_line_for(lines: [Reply], peak: Peak, method: Method, table: Table) -> Bool {
+  any line in lines {
+    line is :peak(report) and is_peak_report(report, peak, method, table)
+  }
+}
+
 // These say what a client can rely on, in terms of the lines alone.
 pub proof fn no_time_is_counted_twice(run: Run) {
   require not run.sent.is_cut_off
   claim are_apart(run.sent.lines)
 
-  order_is_told(run.sent.lines, run.tracker.found, run.screen.marks, run.tracker.method, run.table)
+  due_are_in_order(run.tracker.found, run.least)
+  order_is_told(run.sent.lines, run.due(), run.screen.marks, run.tracker.method, run.table)
 }
 
 pub proof fn areas_add_up(run: Run) {
   require not run.sent.is_cut_off
   claim do_add_up(run.sent.lines)
 
-  sums_are_told(run.sent.lines, run.tracker.found, run.screen.marks, run.tracker.method, run.table)
+  sums_are_told(run.sent.lines, run.due(), run.screen.marks, run.tracker.method, run.table)
 }
 
 pub proof fn no_peak_is_empty(run: Run) {
   require not run.sent.is_cut_off
   claim are_above_zero(run.sent.lines)
 
-  signs_are_told(run.sent.lines, run.tracker.found, run.screen.marks, run.tracker.method, run.table)
+  signs_are_told(run.sent.lines, run.due(), run.screen.marks, run.tracker.method, run.table)
 }
 
 pub proof fn no_saturation_is_missed(run: Run, at: Int, time: Time) {
@@ -181,9 +188,7 @@ pub proof fn no_saturation_is_missed(run: Run, at: Int, time: Time) {
   require is_time_of(time, at, run.tracker.method.rate)
   claim warns_of(run.sent.lines, time)
 
-  flag_is_told(
-    run.sent.lines, run.tracker.found, run.screen.marks, run.tracker.method, run.table, at, time,
-  )
+  flag_is_told(run.sent.lines, run.due(), run.screen.marks, run.tracker.method, run.table, at, time)
 }
 
 // A sample in a peak was measured as it was sent, unless the peak's line has its time.
@@ -198,10 +203,37 @@ pub proof fn no_change_is_hidden(run: Run, report: PeakReport, at: Int, time: Ti
     }
 
   mark_is_told(
-    run.sent.lines, run.tracker.found, run.screen.marks, run.tracker.method, run.table, report, at,
+    run.sent.lines,
+    run.due(),
+    run.screen.marks,
+    run.tracker.method,
+    run.table,
+    report,
+    at,
     time,
   )
 }
+
+// Whatever `least` is, a peak with that much area has a line with its own time, size and names.
+pub proof fn no_large_peak_is_hidden(run: Run, found: Cluster, main: Peak, peak: Peak) {
+  require not run.sent.is_cut_off, run.tracker.found.has(found), found.peaks.has(main)
+  require peak == main or any rider in main.riders { peak == rider.as_peak() }
+  require if run.least is some(area) { peak.area >= area }
+  claim has_line_for(run.sent.lines, peak, run.tracker.method, run.table)
+
+  line_is_told(
+    run.sent.lines,
+    run.due(),
+    run.screen.marks,
+    run.tracker.method,
+    run.table,
+    found,
+    main,
+    peak,
+  )
+}
+
+spec fn Run.due(self) -> [Cluster] { due(@tracker.found, @least) }
 
 // Whether no sample is still waiting to be measured.
 pub spec fn Run.is_complete(self) -> Bool {

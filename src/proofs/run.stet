@@ -1,6 +1,17 @@
 // Carries what's proved of a run's clusters over to the lines that tell of them.
 part of run
 
+proof fn due_are_in_order(clusters: [Cluster], least: Threshold?) {
+  require every at in 1..clusters.size { clusters[at - 1].end < clusters[at].start }
+  claim {
+    kept = due(clusters, least)
+    (every at in 1..kept.size { kept[at - 1].end < kept[at].start })
+      and every found in kept { found.end <= clusters[clusters.size - 1].end }
+  }
+
+  if clusters.size > 0 { due_are_in_order(clusters[..clusters.size - 1], least) }
+}
+
 proof fn order_is_told(
   lines: [Reply],
   clusters: [Cluster],
@@ -109,6 +120,39 @@ proof fn mark_is_told(
     )
   } else {
     peak_mark_is_told(lines[start + 1..], last.peaks, marks, method, table, report, at, time)
+  }
+}
+
+proof fn line_is_told(
+  lines: [Reply],
+  clusters: [Cluster],
+  marks: [Bool],
+  method: Method,
+  table: Table,
+  found: Cluster,
+  main: Peak,
+  peak: Peak,
+) {
+  require tells_all(lines, clusters, marks, method, table)
+  require clusters.has(found), found.peaks.has(main)
+  require peak == main or any rider in main.riders { peak == rider.as_peak() }
+  claim has_line_for(lines, peak, method, table)
+
+  last = clusters.last() else return
+  start = lines.size - count_with_riders(last.peaks) - 1
+  if last != found {
+    line_is_told(
+      lines[..start],
+      clusters[..clusters.size - 1],
+      marks,
+      method,
+      table,
+      found,
+      main,
+      peak,
+    )
+  } else {
+    peak_line_is_told(lines[start + 1..], last.peaks, marks, method, table, main, peak)
   }
 }
 
@@ -230,6 +274,26 @@ proof fn peak_mark_is_told(
       at,
       time,
     )
+  }
+}
+
+proof fn peak_line_is_told(
+  lines: [Reply],
+  peaks: [Peak],
+  marks: [Bool],
+  method: Method,
+  table: Table,
+  main: Peak,
+  peak: Peak,
+) {
+  require tells_peaks(lines, peaks, marks, method, table), peaks.has(main)
+  require peak == main or any rider in main.riders { peak == rider.as_peak() }
+  claim has_line_for(lines, peak, method, table)
+
+  last = peaks.last() else return
+  start = lines.size - last.riders.size - 1
+  if last != main {
+    peak_line_is_told(lines[..start], peaks[..peaks.size - 1], marks, method, table, main, peak)
   }
 }
 
