@@ -121,6 +121,20 @@ fn main() {
     Tally { peaks: 35_601, riders: 35_600, samples: 249_412 },
   )
 
+  // Every rider has to be looked at before their cluster is left out.
+  highest_least = "least 1000000000000000\n"
+  check(
+    "the most riders left out",
+    converse(port, "run 10 1000000 0.2\nskim 2\n{highest_least}{quiet}{front}{row}{quiet}end\n"),
+    Tally { samples: 249_412 },
+  )
+
+  check(
+    "the most small peaks kept for being saturated",
+    converse(port, "{start}{highest_least}{quiet}{comb}{quiet}end\n"),
+    Tally { peaks: 150_000, saturated: 150_000, samples: 300_200 },
+  )
+
   table = List.filled_by(1000, number => "expect 0 9999 {number.zero_pad(200)}\n").join("")
   check("the largest table", converse(port, "{start}{table}{quiet}{pair}{quiet}end\n"), Tally {
     peaks: 2,
