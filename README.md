@@ -2,8 +2,9 @@
 
 A TCP server that turns a chromatography detector's streaming signal into measured peaks. It
 estimates the noise, follows a drifting baseline, divides touching peaks at their valleys, and names
-them from a table of expected times. It can also skim small peaks off a big one's tail. Each cluster
-is reported once it's over, while the run goes on.
+them from a table of expected times. It can also skim small peaks off a big one's tail, and leave
+out those that are too small to report. Each cluster is reported once it's over, while the run goes
+on.
 
 ## Running it
 
@@ -46,6 +47,7 @@ from -10^12 to 10^12.
 | `run RATE CEILING WIDTH` | Starts a run. RATE is in samples per second, up to 1000. A count of CEILING or more is saturated. WIDTH is the width of the narrowest peaks at half their height, in seconds, and must come to between 2 and 2,500 samples. |
 | `expect TIME TOLERANCE NAME` | Adds a name to this run's table, before any signal. It fits a peak within TOLERANCE of TIME, inclusive. A table holds up to 1,000 different names of up to 200 bytes. |
 | `skim RATIO` | Skims small peaks off a big one's tail in this run, as "Skimming" says. It may come once, before any signal. RATIO is a whole number from 2 to 1000. |
+| `least AREA` | Leaves out small peaks in this run, as "Leaving out small peaks" says. It may come once, before any signal. AREA is in the same counts as a peak's `area`, and is a whole number from 1 to 10^15. |
 | `signal COUNT …` | The next samples, as many to a line as you like. |
 | `end` | Ends the run. |
 
@@ -231,14 +233,28 @@ broadest riders. These do worse, and are still marked `steady`:
 | A rider that tails as its parent does, halving in up to a WIDTH, or in two | 9 in 10, or 2 in 3 | About 15% low, or 20% |
 | A main peak three WIDTHs after the rider, or 2.2 | 99 in 100, or 1 in 3 | Up to a third low, since the rider ends at their valley |
 
-On a slight tail, which halves in about **a seventh of WIDTH**, the drop is the better choice. In 147
-made-up runs, the small peak was over 10% out in 25 with `skim 10`, by up to 27% low, and in 4
+On a slight tail, which halves in about **a seventh of WIDTH**, the drop is the better choice. In
+147 made-up runs, the small peak was over 10% out in 25 with `skim 10`, by up to 27% low, and in 4
 without it.
 
 One curve is drawn under a whole row of riders that are under about three of their widths apart, so
 a long row is less exact. Rows of up to a dozen were within about 8%. A tail may be missed if the
 run begins at the parent's top. About one bell in 150 passes for having a tail, mostly where WIDTH
 is ten samples or fewer, and the small peak after it may then be over 50% low.
+
+## Leaving out small peaks
+
+With `least AREA`, peaks are found, divided and skimmed as usual. Then a cluster is left out, with
+all of its peaks, if each of them has an area under AREA and none is saturated. It makes no
+difference whether names fit them, or what they add up to. This also goes for what's sent when a run
+is interrupted, where a peak that's cut short is judged by the part that was seen. Every other line
+is the same as without `least`, and arrives as soon.
+
+So you still get a peak that's under AREA in two cases:
+- **It's saturated.** Its `area` is only what was recorded, and the true one may be far larger.
+- **Another peak in its cluster is saturated, or has AREA or more.** A cluster is sent whole, so
+  that its peaks add up to its `area`, and a parent's can be worked out from its riders' lines. So a
+  small rider on a large peak is still reported.
 
 ## What's proved
 
@@ -270,12 +286,15 @@ What's measured:
 
 What's sent, unless a write to the client fails:
 - Each cluster that's found is sent once and in order, followed by all of its peaks, before the next
-  line is read. Riders follow their parent, and have its `time`. No other `cluster` or `peak` line
-  is sent. Each is a line of JSON with the values above.
+  line is read, unless `least` leaves it out. Riders follow their parent, and have its `time`. No
+  other `cluster` or `peak` line is sent. Each is a line of JSON with the values above.
+- A cluster is left out just if its run has `least`, and each of its peaks, riders too, is
+  unsaturated and under AREA. So a peak that's found with AREA or more is always sent, with the
+  time, height and area that were measured and the names that fit, and so is every flagged peak.
 - Each `time`, `start` and `end` is its sample's, to the nearest millisecond, and no two samples
   have the same time. So each cluster starts after the last one's `end`, and no sample is in two.
-- A run gets just the method, ratio, names and samples that its commands give. `done` is sent only
-  after all of its results, and has its number of samples.
+- A run gets just the method, ratio, least area, names and samples that its commands give. `done` is
+  sent only after all of its results, and has its number of samples.
 - A well-formed command is refused only if it's out of turn, or the table refuses its name.
 - After a bad line, silence, a shutdown or the client closing its side, what's held is reported.
 
@@ -305,6 +324,8 @@ with another client.
   that are over 10% out, on tails of two shapes that halve in half a WIDTH to four. They also run
   drawn signals with and without `skim`, which must give the same clusters just as soon. The finer
   rates under "Skimming" were measured by hand.
+- That a reply with `least` is the one without it, less the clusters that are left out. Tests
+  compare the two on drawn signals. The code that finds and measures peaks is never given AREA.
 - Parsing commands and passing them on, and the listener's delivery of each line. One test works out
   every area, height and flag again from the signal that it sent.
 - That a run's results don't depend on how it's split into lines, or on other clients.
