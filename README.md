@@ -258,13 +258,15 @@ So you still get a peak that's under AREA in two cases:
 
 ## What's proved
 
-These hold for any signal, wherever the baseline is judged to be, and over a whole run.
+These hold for any signal, over a whole run. They say that each area agrees with your samples and
+the baseline that's reported. They don't say that a baseline, a tail or a `footing` is right, that a
+peak below the ceiling is found, or that one is divided or skimmed where it should be.
 
 What's measured:
-- No sample in a peak is changed unless its time is in the peak's `glitches`. Each of those is taken
-  as the mean of its neighbors, rounded down, and that's the sample that the points below speak of.
-  It was above both or below both, and wasn't at the ceiling, at either end of its run, or in a run
-  with under ten samples to a WIDTH. `glitches` is in order, and has no other time.
+- A peak's `glitches` lists just the samples in it that were changed, in order. Each is taken as the
+  mean of its neighbors, rounded down, and the rules below use that value.
+- A sample is changed only if it's above both of its neighbors or below both. It's never changed if
+  it's at the ceiling or at either end of its run, or if WIDTH is under ten samples.
 - A cluster's area is the sum of its own samples' heights above the baseline that it reports, which
   is rounded to a whole count at each sample.
 - A main peak's area is the sum of its own samples' heights, with half of each valley that it
@@ -272,14 +274,17 @@ What's measured:
   zero, unless it's saturated.
 - A rider's area and height are those of its own samples, less its `tail`, and are above zero. It
   starts after its parent's `time` and ends before its parent's `end`. None of its samples is at the
-  ceiling, or in another rider.
-- The areas of a cluster's peaks add up exactly to the cluster's area, and the main peaks cover it
-  with no gap or overlap.
-- Skimming a divided cluster only moves area from riders to their parent, which keeps its `start`,
-  `time`, `height` and flag. Any other peak is unchanged. Each rider was unsaturated, and its parent
-  was at least RATIO times as high. A run without `skim` has no riders.
-- Every sample at the ceiling is in a flagged peak by the time that its run ends. A peak is flagged
-  only if it has such a sample.
+  ceiling, or in another rider. Its place, and that its size is above zero, are checked each time a
+  peak is skimmed, and a peak that fails stays main.
+- The areas of a cluster's peaks add up exactly to the cluster's area. The main peaks cover it, and
+  each starts where the last one ends.
+- The skimming step only moves area from riders to their parent, which keeps its `start`, `time`,
+  `height` and `saturated`. Any other peak is unchanged. Before that step, each rider was
+  unsaturated, and its parent was at least RATIO times as high. It's only tested that the step gets
+  your run's RATIO, and starts from the peaks that you'd get without `skim`.
+- A run without `skim` has no riders.
+- Every sample at the ceiling is in a `saturated` peak by the time that its run ends. A peak is
+  `saturated` only if it has such a sample.
 - A peak is given exactly the names that fit its reported time. It's ambiguous just when there are
   two or more, and it's never named as one substance when another fits too. The table refuses a name
   only if it's full or has that name, and can't be added to once the signal has begun.
@@ -290,17 +295,18 @@ What's sent, unless a write to the client fails:
   other `cluster` or `peak` line is sent. Each is a line of JSON with the values above.
 - A cluster is left out just if its run has `least`, and each of its peaks, riders too, is
   unsaturated and under AREA. So a peak that's found with AREA or more is always sent, with the
-  time, height and area that were measured and the names that fit, and so is every flagged peak.
+  time, height and area that were measured and the names that fit, and so is every saturated peak.
 - Each `time`, `start` and `end` is its sample's, to the nearest millisecond, and no two samples
   have the same time. So each cluster starts after the last one's `end`, and no sample is in two.
 - A run gets just the method, ratio, least area, names and samples that its commands give. `done` is
   sent only after all of its results, and has its number of samples.
 - A well-formed command is refused only if it's out of turn, or the table refuses its name.
-- After a bad line, silence, a shutdown or the client closing its side, what's held is reported.
+- After a bad line, silence, a shutdown or the client closing its side, the samples so far are
+  measured, and their clusters are sent as above.
 
-The proofs begin at a parsed command, and end where a line is handed to the listener. They say
-nothing of a connection that's stopped by a panic or a limit. Nor do they say that a peak below the
-ceiling is found, that one is skimmed when it should be, or that a baseline or a tail is right.
+The proofs begin once a line has been parsed, and end where a reply is handed to the network
+library. They say nothing of a connection that's stopped by a panic, or by its limit on time or
+memory.
 
 The compiler also checks that finding and measuring peaks reads no clock, and nothing that's shared
 with another client.
@@ -326,9 +332,8 @@ with another client.
   rates under "Skimming" were measured by hand.
 - That a reply with `least` is the one without it, less the clusters that are left out. Tests
   compare the two on drawn signals. The code that finds and measures peaks is never given AREA.
-- Parsing commands and passing them on, and the listener's delivery of each line. One test works out
-  every area, height and flag again from the signal that it sent.
+- Parsing commands and passing them on, and the delivery of each reply. One test works out every
+  area, height and flag again from the signal that it sent.
 - That a run's results don't depend on how it's split into lines, or on other clients.
 
-That an apex lies between its valleys is checked at run time. So is each rider's place and size,
-and a peak that fails those checks stays main.
+That an apex lies between its valleys is checked each time a cluster is divided.
