@@ -23,7 +23,7 @@ t = n / 10, and is rounded once. A peak (c, H) adds H × 2^(−(t − c)² / 9),
   that falls by 100 a second from t = 318. The small peak has 224,399, which is 76% high, and is
   `steady`. Without the tall peak it's `shifted`.
 - It isn't rare. With noise of 5 counts, all of 18 runs were `steady`, with steps of 300, 1,000 or
-  −1,000 at three times, beside a peak of 100,000 or 1,000,000. In 10 the area was over 10% out.
+  −1,000 at three times, beside a peak of 100,000 or 1,000,000. In 11 the area was over 10% out.
 
 **2. Two dips that overlap make a false peak, and add to a true one.**
 - Input: `expect 294 0.5 caffeine`, a flat baseline of 10,000, the dips (280, 5,000) and
