@@ -6,7 +6,7 @@ import server/scenarios { checkpoint, send_sigterm, wait, write_bytes }
 import ./method { Count, Time }
 import ./passage { Footing }
 import ./reply { ClusterReport, PeakReport, Reply }
-import ./samples { Bump, Recipe, spoiled }
+import ./samples { Bump, Fin, Recipe, spoiled }
 
 const ready = "\{\"type\":\"ready\"}\n"
 
@@ -774,5 +774,30 @@ test "least takes just the clusters of small peaks from a reply, and no others" 
 
     expect send("b", "{start}least {least}\n{signal_lines(samples)}{ending}")
       == with_clusters(plain, kept)
+  })
+}
+
+// From here on, a run lasts 900 s, and is tried with and without noise. `under` gives the rest of
+// its signal at each time in seconds.
+fn long_run(bumps: [Bump], table: Str, under: fn(F64) -> F64) -> Text {
+  samples = Recipe { size: 9000, bumps, noise: each(0.0, 5.0) }.on(at => under(at / 10.0))
+  send("a", "run 10 10000000 6\n{table}{signal_lines(samples)}end\n")
+}
+
+test "an overloaded peak is found, whichever of its sides is the long one" with scenarios {
+  with_server(() => {
+    (rise, fall, area) =
+      each((3.0, 51.0, 27_000_000), (51.0, 3.0, 27_000_000), (3.0, 63.0, 33_000_000))
+    fin = Fin { at: 300.0, height: 1e5, rise, fall }
+    peaks = peaks_in(long_run([], "expect 300 6 caffeine\n", time => 1000.0 + fin.level(time)))
+    expect peaks.map(peak => peak.names) == [["caffeine"]]
+    expect is_within(peaks[0].area, 3, area)
+  })
+}
+
+test "a rise that never falls is no peak" with scenarios {
+  with_server(() => {
+    fin = Fin { at: 300.0, height: 1e5, rise: each(3.0, 51.0), fall: F64.infinity() }
+    expect long_run([], "", time => 1000.0 + fin.level(time)) == ready + done_line(9000)
   })
 }

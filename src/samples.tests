@@ -13,6 +13,13 @@ pub fn Bump.level(self, at: F64) -> F64 {
 
 pub fn Bump.area(self) -> F64 { 1.06447 * @height * @width }
 
+// An overloaded peak, with straight sides that take `rise` and `fall` samples.
+pub data Fin { at: F64, height: F64, rise: F64, fall: F64 }
+
+pub fn Fin.level(self, at: F64) -> F64 {
+  @height * max(min(1.0 + (at - @at) / @rise, 1.0 - (at - @at) / @fall), 0.0)
+}
+
 // The detector clips the signal at `ceiling`.
 pub data Recipe {
   size: Int,
