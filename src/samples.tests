@@ -20,6 +20,8 @@ pub fn Fin.level(self, at: F64) -> F64 {
   @height * max(min(1.0 + (at - @at) / @rise, 1.0 - (at - @at) / @fall), 0.0)
 }
 
+pub fn Fin.area(self) -> F64 { @height * (@rise + @fall) / 2.0 }
+
 // The detector clips the signal at `ceiling`.
 pub data Recipe {
   size: Int,

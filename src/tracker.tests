@@ -1,7 +1,7 @@
 import random
 import ./cluster { Peak }
 import ./method { Ratio, Width }
-import ./samples { Bump, Recipe, deviation, filtered_noise, spoiled, with_tails }
+import ./samples { Bump, Fin, Recipe, deviation, filtered_noise, spoiled, with_tails }
 import ./screen { Screen }
 
 // `delay` is how many samples came between the cluster's end and its report.
@@ -980,4 +980,122 @@ test "nothing rides on a bell of any width, whether or not it's saturated" (seed
   ceiling = Count(each(300_000, max_count))
   recipe = Recipe { size: 3500, bumps: [bell, small], seed: Int(seed), ceiling }
   expect peaks_of(track(recipe.flat(), lab_width, ceiling, 2)).all(peak => peak.riders.is_empty())
+}
+
+// Returns those of the first `count` seeds that go wrong.
+fn faults_among(count: Int, is_right: fn(Int) -> Bool) -> List<Int> {
+  List.filled_by(count, seed => seed).filter(seed => not is_right(seed))
+}
+
+// How a made-up run is sampled. `noise` is the one that should be reported.
+data Detector { width: Width, noise: F64, hiss: F64, seed: Int }
+
+fn draw_detector(edit rng: random.Rng, seed: Int) -> Detector {
+  width: Width = if seed % 11 == 0 { lab_width } else { trial_width(seed) }
+  noise = [0.0, 0.6, 1.5][rng.below(3)]
+  Detector { width, noise: max(noise, 0.5), hiss: noise * F64(width / 5).sqrt(), seed }
+}
+
+// Returns a length in samples, of `low` to `high` widths.
+fn Detector.draw_length(self, edit rng: random.Rng, low: F64, high: F64) -> F64 {
+  F64(@width) * draw(edit rng, low, high)
+}
+
+// Returns a height of `low` to `high` times the noise.
+fn Detector.draw_height(self, edit rng: random.Rng, low: F64, high: F64) -> F64 {
+  @noise * draw_size(edit rng, low, high).abs()
+}
+
+fn Detector.run(self, length: F64, bumps: [Bump], under: fn(F64) -> F64) -> List<Report> {
+  recipe = Recipe { size: length.to_int_clamped(), bumps, noise: @hiss, seed: @seed }
+  track(recipe.on(under), @width)
+}
+
+// Returns a triangle of any lean that begins at `start`, and is up to `widest` widths wide.
+fn Detector.draw_fin(self, edit rng: random.Rng, start: F64, widest: F64, lowest: F64) -> Fin {
+  base = 2.0 * @draw_length(edit rng, 1.0, widest)
+  steep = if rng.chance(0.8) { @draw_length(edit rng, 0.2, 1.0) } else { base / 3.0 }
+  rise = if rng.chance(0.5) { steep } else { base - steep }
+  Fin { at: start + rise, height: @draw_height(edit rng, lowest, 1e7), rise, fall: base - rise }
+}
+
+fn is_about(area: Int, truth: F64) -> Bool { (F64(area) / truth - 1.0).abs() <= 0.03 }
+
+test "a tall peak of any lean, up to six widths, is found promptly and has its area" {
+  expect faults_among(1000, seed => {
+    var rng = random.new(seed)
+    detector = draw_detector(edit rng, seed)
+    fin = detector.draw_fin(edit rng, detector.draw_length(edit rng, 4.0, 40.0), 6.0, 500.0)
+    slope = draw(edit rng, -100.0, 100.0) / F64(detector.width)
+    length = fin.at + fin.fall + detector.draw_length(edit rng, 4.0, 30.0)
+    [report] = detector.run(length, [], at => slope * at + fin.level(at)) else return false
+    report.cluster.peaks is [peak]
+      and is_about(peak.area, fin.area())
+      and report.delay <= 20 * detector.width
+  }) == []
+}
+
+test "a tall peak of any lean has its area four widths after a step or a corner" {
+  expect faults_among(500, seed => {
+    var rng = random.new(seed)
+    detector = draw_detector(edit rng, seed)
+    (per_second, shift) = (F64(detector.width) / 6.0, draw_shift(edit rng, 120.0))
+    start = shift.time * per_second + detector.draw_length(edit rng, 4.0, 12.0)
+    fin = detector.draw_fin(edit rng, start, 6.0, 5000.0)
+    reports =
+      detector.run(400.0 * per_second, [], at => { shift.level(at / per_second) + fin.level(at) })
+
+    peaks_of(reports) is [peak] and is_about(peak.area, fin.area())
+  }) == []
+}
+
+// They may overlap, and the run may end once the last is halfway down.
+test "no tall peak is lost from a crowd of bells and overloaded peaks" {
+  expect faults_among(500, seed => {
+    var rng = random.new(seed), bumps = List<Bump>(), fins = List<Fin>()
+    detector = draw_detector(edit rng, seed)
+    var start = detector.draw_length(edit rng, 4.0, 30.0)
+    for _ in 0..1 + rng.below(6) {
+      if rng.chance(0.5) {
+        width = detector.draw_length(edit rng, 1.0, 3.0)
+        height = detector.draw_height(edit rng, 2000.0, 1e7)
+        bumps.push(Bump { at: start + 3.0 * width, height, width })
+        start += 3.0 * width + detector.draw_length(edit rng, 0.0, 7.0)
+      }
+
+      fin = detector.draw_fin(edit rng, start, 5.5, 2000.0)
+      fins.push(fin)
+      start = fin.at + fin.fall + detector.draw_length(edit rng, -0.5, 6.0)
+    }
+
+    last = fins[fins.size - 1]
+    length = last.at + last.fall / 2.0 + detector.draw_length(edit rng, 0.5, 12.0)
+    reports = detector.run(length, bumps, at => fins.sum(fin => fin.level(at)))
+    (bumps.map(bump => bump.at) + fins.map(fin => fin.at)).all(apex => {
+      reports.any(report => F64(report.cluster.start) <= apex <= F64(report.cluster.end))
+    })
+  }) == []
+}
+
+// This has the front of an overloaded peak, until it lasts too long.
+test "a corner up is no peak, whatever the baseline does twelve widths later" {
+  expect faults_among(500, seed => {
+    var rng = random.new(seed)
+    detector = draw_detector(edit rng, seed)
+    corner = Shift {
+      time: draw(edit rng, 60.0, 120.0),
+      turn: draw_size(edit rng, 5.0, 2000.0).abs(),
+    }
+
+    time = corner.time + 72.0
+    next = [
+      draw_shift(edit rng, time),
+      Shift { time, step: -72.0 * corner.turn },
+      Shift { time, turn: -2.0 * corner.turn },
+    ][rng.below(3)]
+    per_second = F64(detector.width) / 6.0
+    length = (time + draw(edit rng, 24.0, 120.0)) * per_second
+    detector.run(length, [], at => corner.level(at / per_second) + next.level(at / per_second))
+      == []
+  }) == []
 }
