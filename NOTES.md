@@ -34,8 +34,9 @@
     at least 19 runs of 20.
 15. `least` never hides a peak whose area is AREA or more, or changes its time, height, area or
     names. Without `least`, nothing is left out.
+16. A tall peak on a flat baseline is never silently lost, alone or in a row.
 
-README.md gives the limits of rules 5, 8, 11, 12 and 14, from "A moving baseline" to "Skimming".
+README.md gives the limits of rules 5, 8, 11, 12, 14 and 16, from "Overloaded peaks" to "Skimming".
 
 ## Other rules
 - Two peaks may get the same name, since each is named by its own time.
@@ -59,8 +60,8 @@ README.md gives the limits of rules 5, 8, 11, 12 and 14, from "A moving baseline
   neighbors' mean reaches the ceiling counts as being there, so it flags any peak that it's in.
 - A cluster is known to be over after about three widths of quiet baseline. If the baseline has
   shifted, it takes about eight, or up to twenty if the shift is small or the baseline curves, unless
-  the signal comes back to the new baseline after another peak. Clusters with less quiet between
-  them are reported together, after the last.
+  the signal comes back to the new baseline after another peak. After a corner up, it takes up to
+  sixteen either way. Clusters with less quiet between them are reported together, after the last.
 - A signal that hasn't settled in 250,000 samples is reported as `cut_short`, and the run goes on. A
   peak across that cut is reported in two parts, and `least` judges each part by itself.
 - If a run is interrupted by a bad line, silence, a shutdown or the client closing its side, the

@@ -75,6 +75,20 @@ WIDTH is 8 or 9 samples or another peak rides on it, or a top that's flat for mo
 below the ceiling. A tail that takes more than about 1.5 WIDTHs to fall to a third is measured a few
 percent low, or more if it's much longer.
 
+## Overloaded peaks
+
+An overloaded peak is like a shark's fin, with one long, straight side that looks like a new
+baseline. So a calm that's above the baseline, and slopes so as to meet it within **twelve WIDTHs**,
+is taken for a peak's side. A back is followed down to the baseline. A front is a corner unless the
+signal falls again in that time. So a fin of up to six WIDTHs is found whichever way it leans, and a
+rise that never falls is no peak. The limits of that rule are:
+- A straight front of over **eleven WIDTHs** needs four WIDTHs of clear baseline after its peak, and
+  no rider near its top. Otherwise it can't be told from a corner and a step, and may be missed.
+- A fin that's under about 2,000 times the `noise` may be missed if it's within four WIDTHs of a
+  much taller peak. That happened in about one made-up crowd in a thousand.
+- A step up and a corner down at the same time are a peak, if the signal is back on its old baseline
+  within twelve WIDTHs and stays there.
+
 ## A moving baseline
 
 Within these limits, drift, steps and corners aren't reported as peaks. A peak with four WIDTHs of
@@ -322,6 +336,9 @@ with another client.
   Tests count the faults in a thousand runs of each kind, and of dips on a straight baseline. Within
   the filter limits, they ask for 19 low peaks in 20, and a false one in at most 1 blank run in 100.
   The finer rates for noise, and those for the longest clusters, were measured by hand.
+- That an overloaded peak is found. Triangles of any lean are drawn alone, after a shift and in
+  crowds, and corners are drawn twelve WIDTHs before another change. The limits under "Overloaded
+  peaks" were measured by hand.
 - Which samples are glitches, and which changes are jumps. Bad samples are drawn anywhere in a run,
   and must give just what the good signal does. Plateaus and troughs are drawn around peaks, and
   each cluster must be right or marked. The limits under "Glitches and jumps" that no test holds

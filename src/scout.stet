@@ -6,6 +6,7 @@
 // tracker.tests holds both ends of that trade.
 import ./noise { Gauge }
 import ./passage { Footing, Passage }
+import ./side { Side }
 import ./stretch
 import ./trend { Point, Trend }
 
@@ -45,19 +46,28 @@ data Excursion {
   calm_from: Int,          // the first point that could be baseline again
   reach: F64 = 0.0,        // the farthest that the signal has been from `before`
   lulls: List<Lull> = [],  // the latest, oldest first
+  ramp: Ramp? = none,
 }
 
-// The end of an excursion, after which the latest `size` points are baseline.
+// The latest `size` points, when they look like baseline.
 data Calm {
   size: Int,
   footing: Footing,
   lull: Lull? = none,       // the one that the signal came back to, in place of `before`
   is_slight: Bool = false,  // whether a shift is too small to matter to the peaks' areas
+  is_new: Bool = false,     // whether it's on no baseline or lull that was seen before
 }
+
+// The end of an excursion, with a calm that was found just before point number `end`.
+data Ending { calm: Calm, end: Int }
+
+// An ending that has to wait, since its calm may be the front of an overloaded peak.
+data Ramp { ending: Ending, front: Side }
 
 type State = quiet(Trend) | away(Excursion)
 
 pub type Scout {
+  width: F64,       // in points
   least_bend: Int,  // how many points must lie on a new curve to show that the drift only bent
   gauge: Gauge = Gauge(),
   count: Int = 0,
@@ -66,11 +76,11 @@ pub type Scout {
   state: State = :away(Excursion { before: none, calm_from: 0 }),
 }
 
-// `width` is in points. The foot of a broad peak lies on one curve too, so the more points it has,
-// the longer it takes to tell from a bend.
+// The foot of a broad peak lies on one curve too, so the more points a width has, the longer it
+// takes to tell from a bend.
 pub fn Scout.new(width: F64) -> Scout {
   span = F64(bend_span) * max(width / 5.0, 1.0)
-  Scout { least_bend: span.to_int() else panic("a width is finite") }
+  Scout { width, least_bend: span.to_int() else panic("a width is finite") }
 }
 
 pub fn Scout.noise(self) -> F64 { @gauge.noise }
@@ -80,30 +90,35 @@ pub fn Scout.noise(self) -> F64 { @gauge.noise }
 pub fn Scout.add(edit self, level: F64, is_clipped: Bool) -> List<Passage> {
   point = @append(level, is_clipped)
   if is_clipped { @gauge.skip_block() } else { @gauge.add(point) }
+  @advance(point)
+}
 
+// Acts on the point that's just been appended.
+fn Scout.advance(edit self, point: Point) -> List<Passage> {
   match @state {
     :quiet(baseline) => {
       // The more a baseline bends, the less exactly it can be predicted.
       allowed = 5.0 * @noise() + 300.0 * baseline.bend.abs()
-      has_left = is_clipped or baseline.height(point).abs() > allowed
+      has_left = point.is_clipped or baseline.height(point).abs() > allowed
       if has_left { [@leave(baseline, point)] } else { @follow(baseline) }
     }
     :away(earlier) => {
       var excursion = Excursion {
         before: earlier.before,
-        calm_from: if is_clipped { @count } else { earlier.calm_from },
+        calm_from: if point.is_clipped { @count } else { earlier.calm_from },
         reach: max(earlier.reach, earlier.before?.height(point).abs() else 0.0),
         lulls: earlier.lulls,
+        ramp: earlier.ramp,
       }
 
       for edit lull in excursion.lulls {
         lull.reach = max(lull.reach, lull.trend.height(point).abs())
       }
 
-      calm = @find_calm(edit excursion)
+      ending = @find_ending(edit excursion, point)
       before = excursion.before
       @state = :away(excursion)
-      @settle(before, calm else return [])
+      @end_with(before, ending else return [])
     }
   }
 }
@@ -111,8 +126,14 @@ pub fn Scout.add(edit self, level: F64, is_clipped: Bool) -> List<Passage> {
 // Gives up the pending points, of which there must be one, as at the end of a run. `last` is the
 // mean of an unfinished bunch. Whatever follows is taken as if it began a run.
 pub fn Scout.cut(edit self, last: F64?) -> List<Passage> {
+  // A ramp that hasn't fallen by now is a corner.
+  var passages = List<Passage>()
+  while @state is :away(Excursion { before, ramp: some(ramp), .. }) {
+    passages += @end_with(before, ramp.ending)
+  }
+
   if last is some(level) { _ = @append(level) }
-  passages = match replace(edit @state, :away(Excursion { before: none, calm_from: @count })) {
+  passages += match replace(edit @state, :away(Excursion { before: none, calm_from: @count })) {
     :quiet(baseline) => [@unfinished(baseline)]
     :away(excursion) => @abandon(excursion)
   }
@@ -132,13 +153,25 @@ fn Scout.abandon(edit self, excursion: Excursion) -> List<Passage> {
     return [@unfinished(drift)]
   }
 
-  last = excursion.lulls.last_where(lull => lull.is_straight or lull.end - lull.start >= bend_span)
+  last = excursion.lulls.last_where(lull => {
+    (lull.is_straight or lull.end - lull.start >= bend_span) and not @was_side(lull, before)
+  })
+
   if last is some(lull) {
     passages = @adopt(before, lull)
     before = lull.trend
   }
 
   passages + passage.bridge(@pending, before, none, :cut_short, @noise())
+}
+
+// Whether a lull was the back of an overloaded peak, or a front that has since fallen.
+fn Scout.was_side(self, lull: Lull, before: Trend?) -> Bool {
+  found = side.find(lull.trend, before else return false, @width, @noise()) else return false
+  if not found.is_front() { return not found.could_be_tail(@pending.size, @noise()) }
+
+  // One low point may just be a run's unfinished bunch, on a steep drift.
+  @between(lull.end, @count).count(point => found.has_fallen(point, @width, @noise())) > 1
 }
 
 fn Scout.append(edit self, level: F64, is_clipped: Bool = false) -> Point {
@@ -189,6 +222,15 @@ fn Scout.leave(edit self, baseline: Trend, point: Point) -> Passage {
   passage.quiet(@pending[0].number, baseline)
 }
 
+// Goes back to an ending, settles there, and takes any later points again.
+fn Scout.end_with(edit self, left: Trend?, ending: Ending) -> List<Passage> {
+  later = @pending.split_off(ending.end - @pending[0].number)
+  @count = ending.end
+  var passages = @settle(left, ending.calm)
+  for point in later { passages += @advance(@append(point.level, point.is_clipped)) }
+  passages
+}
+
 // Ends an excursion, which began by leaving the baseline `left`.
 fn Scout.settle(edit self, left: Trend?, calm: Calm) -> List<Passage> {
   var passages = List<Passage>(), before = left
@@ -224,7 +266,49 @@ fn Scout.adopt(edit self, before: Trend?, lull: Lull) -> List<Passage> {
   passages + [passage.quiet(end, lull.trend)]
 }
 
-// Returns none unless the excursion is over. If the signal is only in a lull, this notes that.
+// Returns none unless the excursion is over. The side of an overloaded peak is calm too, so this
+// waits for a back to reach the baseline, and for a front to fall or else go on too long.
+fn Scout.find_ending(self, edit excursion: Excursion, newest: Point) -> Ending? {
+  calm = @find_calm(edit excursion)
+  if excursion.ramp is some(Ramp { ending, front }) {
+    is_calm = calm is not none
+    if not (front.has_fallen(newest, @width, @noise()) or (is_calm and front.is_home(newest))) {
+      deadline = front.last_end(@width) + if is_calm { 0.0 } else { F64(short_calm) }
+      return if F64(newest.number) > deadline { ending } else { none }
+    }
+
+    excursion.ramp = none
+  }
+
+  ending = Ending { calm: try calm, end: @count }
+  found = @find_side(excursion, ending.calm) else return ending
+  if found.is_front() {
+    excursion.ramp = Ramp { ending, front: found }
+    return none
+  }
+
+  if not ending.calm.is_new and found.could_be_tail(@pending.size, @noise()) { return ending }
+  excursion.calm_from = found.foot.to_int() else panic("a foot is near its side")
+  none
+}
+
+// Returns the side that the latest points could be. After a shift, its peak may stand on a lull.
+fn Scout.find_side(self, excursion: Excursion, calm: Calm) -> Side? {
+  before = try excursion.before
+  var bases: List<Trend> = [before]
+  if calm.is_new {
+    for lull in excursion.lulls {
+      if lull.end < @count and lull.is_straight and not lull.is_fading(before) {
+        bases.push(lull.trend)
+      }
+    }
+  }
+
+  latest = @pending.last_items(short_calm)
+  bases.filter_map(base => side.find(trend.fit_along(latest, base), base, @width, @noise())).last()
+}
+
+// Returns none unless the signal has settled. If it's only in a lull, this notes that.
 fn Scout.find_calm(self, edit excursion: Excursion) -> Calm? {
   length = @count - excursion.calm_from
   if length < short_calm or not @gauge.is_ready() or not @is_curve(short_calm) { return none }
@@ -232,11 +316,13 @@ fn Scout.find_calm(self, edit excursion: Excursion) -> Calm? {
   before = excursion.before
     else return Calm { size: try @find_first_calm(length), footing: :cut_short }
 
-  // A lull that reaches into the latest points is still going on.
+  // A lull that reaches into the latest points is still going on. One that barely does is kept as
+  // well, since it may have ended at a corner.
   var start = @count - short_calm
   if excursion.lulls.last() is some(last) and last.end > start {
+    is_replaced = last.end > start + margin
     start = last.start
-    excursion.lulls.pop()
+    if is_replaced { excursion.lulls.pop() }
   }
 
   if @find_return(before, excursion) is some(calm) { return calm }
@@ -250,7 +336,7 @@ fn Scout.find_calm(self, edit excursion: Excursion) -> Calm? {
     try @find_long_calm(length)
   }
 
-  Calm { size, footing: :shifted }
+  Calm { size, footing: :shifted, is_new: true }
 }
 
 // Returns how many of the latest points make a run's first baseline, out of `length` that could.

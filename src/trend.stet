@@ -23,6 +23,9 @@ pub fn Trend.slope_at(self, position: F64) -> F64 {
   @slope + (2.0 * @bend + 3.0 * @twist * offset) * offset
 }
 
+// Returns how much the slope changes from the center to a position.
+pub fn Trend.turn_until(self, position: F64) -> F64 { @slope_at(position) - @slope }
+
 pub fn Trend.bend_at(self, position: F64) -> F64 { @bend + 3.0 * @twist * (position - @center) }
 
 // Returns how far the point is above the curve.
