@@ -43,6 +43,10 @@ fn signal_lines(samples: [Count], per_line: Int = 100) -> Text {
 
 fn decode(text: Str) -> List<Reply> { text.lines().map(line => json.decode<Reply>(line)) }
 
+fn clusters_in(text: Str) -> List<ClusterReport> {
+  decode(text).filter_map(line => if line is :cluster(found) { found } else { none })
+}
+
 fn peaks_in(text: Str) -> List<PeakReport> {
   decode(text).filter_map(line => if line is :peak(peak) { peak } else { none })
 }
@@ -110,7 +114,7 @@ test "a whole run is divided, flagged and named" with scenarios {
       (90, false, :unknown, ""),
     ]
 
-    clusters = decode(text).filter_map(line => if line is :cluster(found) { found } else { none })
+    clusters = clusters_in(text)
     expect clusters.map(found => found.peaks) == [2, 1, 1, 1]
     expect clusters[0].area == peaks[0].area + peaks[1].area
     expect text.ends_with(done_line(1100))
@@ -474,8 +478,7 @@ fn is_within(got: Int, percent: Int, wanted: Int) -> Bool {
 }
 
 fn only_cluster(text: Str) -> ClusterReport {
-  [found] = decode(text).filter_map(line => if line is :cluster(each) { each } else { none })
-    else panic("there should be one cluster")
+  [found] = clusters_in(text) else panic("there should be one cluster")
   found
 }
 
@@ -799,5 +802,26 @@ test "a rise that never falls is no peak" with scenarios {
   with_server(() => {
     fin = Fin { at: 300.0, height: 1e5, rise: each(3.0, 51.0), fall: F64.infinity() }
     expect long_run([], "", time => 1000.0 + fin.level(time)) == ready + done_line(9000)
+  })
+}
+
+fn lab_row(count: Int, first: F64, gap: F64) -> List<Bump> {
+  List.filled_by(count, at => lab_bump(first + gap * F64(at), 80_000.0))
+}
+
+test "a close row of tall peaks is reported, and so is a lone peak after it" with scenarios {
+  with_server(() => {
+    text = long_run(lab_row(20, 60.0, 7.0) + [lab_bump(270.0, 2000.0)], "", _ => 1000.0)
+    expect clusters_in(text).map(found => found.peaks) == [20, 1]
+    expect areas_in(text)[..20].all(area => is_within(area, 3, 5_109_430))
+    expect is_within(areas_in(text)[20], 3, 127_732)
+  })
+}
+
+test "every peak of a close row is reported, however early or long it is" with scenarios {
+  with_server(() => {
+    (count, first, gap) = each((10, 40.0, 7.0), (50, 300.0, 7.2))
+    areas = areas_in(long_run(lab_row(count, first, gap), "", _ => 1000.0))
+    expect areas.size == count and areas.all(area => is_within(area, 3, 5_109_430))
   })
 }
