@@ -65,3 +65,19 @@ test "a perfectly clean signal has half a count of noise" {
   gauge.feed(16, 0.0, _ => 7.0)
   expect gauge.is_ready() and gauge.noise == 0.5
 }
+
+// A width is at least five points, and peaks that are under 0.8 of one apart have no valley.
+test "no row of peaks is taken for noise, however close" {
+  (gap, height) = (F64(each(8..=30)) / 2.0, each(1e4, 1e8))
+  var gauge = Gauge()
+  gauge.feed(block_size, 10.0, _ => 0.0)
+  before = gauge.noise
+  gauge.feed(2000, 10.0, at => {
+    [-2.0, -1.0, 0.0, 1.0, 2.0, 3.0].sum(peak => {
+      offset = at - gap * ((at / gap).floor() + peak)
+      height * (-(offset / 2.5).powi(2)).exp2()
+    })
+  })
+
+  expect gauge.noise == before
+}

@@ -1099,3 +1099,44 @@ test "a corner up is no peak, whatever the baseline does twelve widths later" {
       == []
   }) == []
 }
+
+// The closest have only just got valleys. Half of the rows are even, and the rest nearly so.
+test "a row of tall peaks has its area, however close, and leaves a later peak its own" {
+  expect faults_among(500, seed => {
+    var rng = random.new(seed), bumps = List<Bump>()
+    detector = draw_detector(edit rng, seed)
+    width = F64(detector.width)
+    gap = detector.draw_length(edit rng, 0.8, 1.6)
+    height = detector.draw_height(edit rng, 500.0, 1e7)
+    spread = if rng.chance(0.5) { 0.0 } else { draw(edit rng, 0.0, 0.05) }
+    var at = detector.draw_length(edit rng, 6.5, 40.0)
+    for _ in 0..3 + rng.below(50) {
+      bumps.push(Bump { at, height: height * (1.0 + 2.0 * draw(edit rng, -spread, spread)), width })
+      at += gap * (1.0 + draw(edit rng, -spread, spread))
+    }
+
+    lone = Bump { at: at + 12.0 * width, height: 1000.0 * detector.noise, width }
+    peaks = peaks_of(detector.run(lone.at + 10.0 * width, bumps + [lone], _ => 1000.0))
+    last = peaks.last() else return false
+    is_match(last, lone, 0.03)
+      and is_about(peaks.sum(peak => peak.area) - last.area, bumps.sum(bump => bump.area()))
+      and (gap < width or peaks.size == bumps.size + 1)
+  }) == []
+}
+
+// This holds the other side of that trade, since louder noise is as rough as such a row.
+test "a run recovers from noise that grows twentyfold, even at a step" {
+  (width, step) = (trial_width(each(0..8)), each(0.0, 1000.0))
+  (stages, lag) = each((0, 0.0), (1, 1.0 / 3.0), (2, 0.125))
+  bumps = [Bump { at: F64(340 * width), height: 1e5, width: F64(width) }]
+  noise = filtered_noise(400 * width, List.filled(stages, lag * F64(width)), width)
+  samples = Recipe { size: noise.size, bumps, noise: 0.0 }.on(at => {
+    hiss = noise[at.to_int_clamped()]
+    if at < F64(120 * width) { 0.1 * hiss } else { step + 2.0 * hiss }
+  })
+
+  recovered = (120 + if step == 0.0 { 75 } else { 200 }) * width
+  late = track(samples, width).filter(report => report.cluster.end > recovered)
+  expect_peaks(late, bumps, 0.03)
+  expect late[0].delay <= 20 * width
+}
