@@ -36,7 +36,8 @@
     names. Without `least`, nothing is left out.
 16. A tall peak on a flat baseline is never silently lost, alone or in a row.
 
-README.md gives the limits of rules 5, 8, 11, 12, 14 and 16, from "Overloaded peaks" to "Skimming".
+README.md gives the limits of rules 5, 8, 11, 12, 14 and 16, from "Overloaded peaks and close rows"
+to "Skimming".
 
 ## Other rules
 - Two peaks may get the same name, since each is named by its own time.

@@ -75,7 +75,7 @@ WIDTH is 8 or 9 samples or another peak rides on it, or a top that's flat for mo
 below the ceiling. A tail that takes more than about 1.5 WIDTHs to fall to a third is measured a few
 percent low, or more if it's much longer.
 
-## Overloaded peaks
+## Overloaded peaks and close rows
 
 An overloaded peak is like a shark's fin, with one long, straight side that looks like a new
 baseline. So a calm that's above the baseline, and slopes so as to meet it within **twelve WIDTHs**,
@@ -88,6 +88,15 @@ rise that never falls is no peak. The limits of that rule are:
   much taller peak. That happened in about one made-up crowd in a thousand.
 - A step up and a corner down at the same time are a peak, if the signal is back on its old baseline
   within twelve WIDTHs and stays there.
+
+A close row of peaks is as rough as noise. So where the signal gets over three times as rough while
+it's off its baseline, that counts as noise only if it's also rough from each fifth of WIDTH to the
+next. A row of tall peaks is then found however long it is, so long as it has valleys, which takes
+a gap of about **0.8 WIDTHs**. Without them it's a flat top. The limits of that rule are:
+- A row that's under about 1.8 WIDTHs apart may still be missed if its peaks have sharp corners, as
+  triangles do, or are narrower than WIDTH.
+- A long row that grows slowly out of the noise may be measured low, as a broad peak is.
+- Noise that grows suddenly at a step may give false peaks for up to 200 WIDTHs.
 
 ## A moving baseline
 
@@ -336,9 +345,9 @@ with another client.
   Tests count the faults in a thousand runs of each kind, and of dips on a straight baseline. Within
   the filter limits, they ask for 19 low peaks in 20, and a false one in at most 1 blank run in 100.
   The finer rates for noise, and those for the longest clusters, were measured by hand.
-- That an overloaded peak is found. Triangles of any lean are drawn alone, after a shift and in
-  crowds, and corners are drawn twelve WIDTHs before another change. The limits under "Overloaded
-  peaks" were measured by hand.
+- That an overloaded peak or a close row is found. Triangles of any lean are drawn alone, after a
+  shift and in crowds, and corners are drawn twelve WIDTHs before another change. Rows of up to
+  fifty are drawn from 0.8 WIDTHs apart. The limits of both rules were measured by hand.
 - Which samples are glitches, and which changes are jumps. Bad samples are drawn anywhere in a run,
   and must give just what the good signal does. Plateaus and troughs are drawn around peaks, and
   each cluster must be right or marked. The limits under "Glitches and jumps" that no test holds

@@ -1,5 +1,5 @@
 // Estimates the noise of a signal as it arrives, without being told where its peaks are.
-import ./trend { Point }
+import ./trend { Point, Trend }
 
 pub const block_size = 16
 const blocks_kept = 32
@@ -22,7 +22,8 @@ pub fn Gauge.new() -> Gauge { Gauge {} }
 // Whether `noise` has been measured yet.
 pub fn Gauge.is_ready(self) -> Bool { not @readings.is_empty() }
 
-pub fn Gauge.add(edit self, point: Point) {
+// `baseline` is the latest that was known.
+pub fn Gauge.add(edit self, point: Point, baseline: Trend? = none) {
   @block.push(point)
   if @block.size < block_size { return }
 
@@ -36,13 +37,22 @@ pub fn Gauge.add(edit self, point: Point) {
 
   // Noise is rough and peaks are smooth, so a block that strays far more than its roughness
   // explains has part of a peak in it.
-  if scatter <= 3.0 * rough {
+  if scatter <= 3.0 * rough and not @is_row(scatter, baseline) {
     if @readings.size == blocks_kept { @readings.remove(0) }
     @readings.push(Reading { scatter, correlation: correlation(@block) })
     @estimate()
   }
 
   @block.clear()
+}
+
+// Whether the block is part of a close row of peaks, which is as rough as noise. But louder noise
+// would lie on both sides of the baseline, and even after a step it would have more grain.
+fn Gauge.is_row(self, scatter: F64, baseline: Trend?) -> Bool {
+  if not @is_ready() or scatter <= 3.0 * @noise { return false }
+  is_centered = baseline is some(known)
+    and @block.sum(point => known.height(point)).abs() < F64(block_size) * scatter
+  not is_centered and grain(@block.map(point => point.level)) < 2.0 * @noise + scatter / 8.0
 }
 
 // Drops the unfinished block. The ceiling flattens the signal, which would make it seem quiet.
@@ -84,6 +94,19 @@ fn roughness(points: [F64]) -> F64 {
   })
 
   median(kinks) / 3.0
+}
+
+// Estimates the standard deviation of white noise from tenth differences, which are 430 times as
+// large. They show only what changes from each point to the next, and hardly any of a wave that's
+// four points long or more.
+fn grain(points: [F64]) -> F64 {
+  var changes = copy points
+  for _ in 0..10 {
+    for at in 1..changes.size { changes[at - 1] -= changes[at] }
+    changes.pop()
+  }
+
+  (changes.sum(change => change.powi(2)) / F64(changes.size)).sqrt() / 430.0
 }
 
 // Of two middle values, this returns the lower.

@@ -89,8 +89,16 @@ pub fn Scout.noise(self) -> F64 { @gauge.noise }
 // that one of its samples was at the ceiling.
 pub fn Scout.add(edit self, level: F64, is_clipped: Bool) -> List<Passage> {
   point = @append(level, is_clipped)
-  if is_clipped { @gauge.skip_block() } else { @gauge.add(point) }
+  if is_clipped { @gauge.skip_block() } else { @gauge.add(point, @baseline()) }
   @advance(point)
+}
+
+// Returns the baseline that the signal is on, or else the one that it left.
+fn Scout.baseline(self) -> Trend? {
+  match @state {
+    :quiet(baseline) => baseline
+    :away(excursion) => excursion.before
+  }
 }
 
 // Acts on the point that's just been appended.
