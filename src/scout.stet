@@ -102,6 +102,7 @@ fn Scout.baseline(self) -> Trend? {
 }
 
 // Acts on the point that's just been appended.
+// allow(may-not-terminate): each ending is later than the last, and a ramp waits only so long
 fn Scout.advance(edit self, point: Point) -> List<Passage> {
   match @state {
     :quiet(baseline) => {
