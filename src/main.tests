@@ -825,3 +825,31 @@ test "every peak of a close row is reported, however early or long it is" with s
     expect areas.size == count and areas.all(area => is_within(area, 3, 5_109_430))
   })
 }
+
+// Expects the small peak of 2,000 to be marked or right, and to be both steady and right if the
+// baseline keeps its first level.
+fn expect_right_or_marked(bumps: [Bump], baseline: fn(F64) -> F64) {
+  is_flat = each(false, true)
+  text = long_run(bumps, "", time => baseline(if is_flat { 0.0 } else { time }))
+  [_, area] = areas_in(text) else panic("there should be two peaks")
+  footing = clusters_in(text).last()?.footing
+  expect (footing == :steady and is_within(area, 3, 127_732))
+    or (footing == :shifted and not is_flat)
+}
+
+test "a tall peak doesn't hide a step under a small one" with scenarios {
+  with_server(() => {
+    (small, fall) = each((318.0, 322.0), (335.0, 339.0))
+    expect_right_or_marked([lab_bump(300.0, 1e5), lab_bump(small, 2000.0)], time => {
+      10_000.0 - 1000.0 * ((time - fall) / 6.0).clamp(0.0, 1.0)
+    })
+  })
+}
+
+test "a tall peak doesn't hide a corner under a small one" with scenarios {
+  with_server(() => {
+    expect_right_or_marked([lab_bump(300.0, 1e6), lab_bump(318.0, 2000.0)], time => {
+      100_000.0 - 100.0 * max(time - 318.0, 0.0)
+    })
+  })
+}
