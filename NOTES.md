@@ -35,9 +35,10 @@
 15. `least` never hides a peak whose area is AREA or more, or changes its time, height, area or
     names. Without `least`, nothing is left out.
 16. A tall peak on a flat baseline is never silently lost, alone or in a row.
+17. A tall neighbor never makes a small peak's wrong area pass for `steady`.
 
-README.md gives the limits of rules 5, 8, 11, 12, 14 and 16, from "Overloaded peaks and close rows"
-to "Skimming".
+README.md gives the limits of rules 5, 8, 11, 12, 14, 16 and 17, from "Overloaded peaks and close
+rows" to "Skimming".
 
 ## Other rules
 - Two peaks may get the same name, since each is named by its own time.

@@ -108,7 +108,7 @@ can be out by half, or missed altogether.
 
 | Limit | What you get beyond it |
 |-|-|
-| A step or a corner is at least **four WIDTHs** from a cluster's `start` and `end`. | The cluster is marked `shifted`, unless the change is too small to move its area by more than about 3%. Its area is a guess, and it may wait for the next cluster to end. A change under it may also move a peak's time, or divide a peak in two. |
+| A step or a corner is at least **four WIDTHs** from a cluster's `start` and `end`. | The cluster is marked `shifted`, unless the change is too small to move any of its peaks' areas by more than about 3%. Its areas are a guess, and it may wait for the next cluster to end. A change under it may also move a peak's time, or divide a peak in two. |
 | Steps and corners are at least **twelve WIDTHs** apart, or twenty if they move the baseline by less than 30 times the `noise`. | A rise and then a fall may be reported as a peak, and so may a step and a corner at the same time. Nearby clusters may be late. |
 | Between a step and the step back, there are **four WIDTHs** of clear baseline. | The plateau adds to the areas of the peaks on it. They're marked `shifted` if a step is a jump, as below, but `steady` if both are gradual or WIDTH is under ten samples. |
 | They're at least four WIDTHs from either end of the run. | One may be reported as a peak, marked `cut_short`. |
@@ -116,6 +116,14 @@ can be out by half, or missed altogether.
 
 For example, with a WIDTH of 6 s, a bleed of 30,000 × e^((t − 1800)/220) reaches about half of that
 limit at 1800 s, and a gradient of 20,000 / (1 + e^((900 − t)/150)) is well inside it.
+
+Each peak and rider is weighed by its own area, however tall its neighbors are. But a change can't
+be told from drift if it's under about **five times the `noise`, and half of it more for each
+WIDTH** that the signal is off its baseline. A neighbor's tail can hide up to about 100 times the
+`noise`, and a curve several hundred. For a small peak of at least 500 times the `noise` with a
+change nearby, that left an area over 3.5% out and `steady` in about 1 made-up run in 1,000 beside a
+bell, 1 in 150 beside a broad peak, a row or a tail, and 1 in 40 on a curve. A curve may also pass
+for a corner, and mark a low peak that's right.
 
 A step or a corner on a drift that's also curving is the hardest case. In made-up runs of that kind,
 about one in a hundred had a fault, most often a false peak. For either alone, fewer than one in a
@@ -126,7 +134,7 @@ cluster is usually marked `shifted`, but not always.
 Under peaks that touch, the baseline is judged from the two ends, so on a curve a longer cluster is
 less exact. On the bleed above, with peaks 3,000 counts high, areas are within about 3% in a cluster
 of eight, and can be out by 10% in one of twelve. Just past a gradient's middle, six can be out by
-20%, though that's rare. Lower peaks and sharper curves do worse, and are still marked `steady`.
+20%, though that's rare. Lower peaks and sharper curves do worse, and are usually still `steady`.
 
 Dips aren't reported, and don't add to a peak beside them. On a straight baseline, that fails in
 about one made-up run in a thousand. On a sharp curve, several dips in a row often leave a false peak.
@@ -342,9 +350,10 @@ with another client.
 - All of "A moving baseline" and the two sections on noise is tested or measured, and none of it is
   proved. Steps, corners and curves are drawn at random, alone and together, at WIDTHs of 5 to 60
   samples and heights of up to ten million times the noise. A few runs have WIDTHs of up to 2,500.
-  Tests count the faults in a thousand runs of each kind, and of dips on a straight baseline. Within
-  the filter limits, they ask for 19 low peaks in 20, and a false one in at most 1 blank run in 100.
-  The finer rates for noise, and those for the longest clusters, were measured by hand.
+  Tests count the faults in a thousand runs of each kind, of dips on a straight baseline, and of
+  small peaks that a shift spoils beside tall ones. Within the filter limits, they ask for 19 low
+  peaks in 20, and a false one in at most 1 blank run in 100. The finer rates for noise, and those
+  for the longest clusters, were measured by hand.
 - That an overloaded peak or a close row is found. Triangles of any lean are drawn alone, after a
   shift and in crowds, and corners are drawn twelve WIDTHs before another change. Rows of up to
   fifty are drawn from 0.8 WIDTHs apart. The limits of both rules were measured by hand.

@@ -1,5 +1,5 @@
 // Tells changes that are too abrupt to be peaks or noise. README.md gives these tests to the user.
-import ./cluster { Cluster, Peak }
+import ./cluster { Cluster }
 import ./method { Count, Method }
 import ./stretch { least_height }
 
@@ -88,13 +88,7 @@ pub fn could_spoil(jumps: [Jump], first: Int, found: Cluster, method: Method) ->
   (before, after) = (early.net(), last.net() - late.net())
   undone = max(min(before, -after), min(-before, after))
   shift = F64(max(near, undone))
-  shift > 0.0 and found.peaks.any(peak => {
-    would_move(shift, peak) or peak.riders.any(rider => would_move(shift, rider.as_peak()))
-  })
-}
-
-fn would_move(shift: F64, peak: Peak) -> Bool {
-  shift * F64(peak.end - peak.start + 1) > 0.025 * F64(peak.area)
+  shift > 0.0 and found.is_moved_by(_ => shift)
 }
 
 fn last_until(jumps: [Jump], at: Int) -> Jump {

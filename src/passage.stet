@@ -1,4 +1,5 @@
 // Draws the baseline under a part of the signal, from the baselines on either side of it.
+import ./doubt { Doubt }
 import ./relief { Footprint, Relief }
 import ./trend { Point, Trend }
 
@@ -12,7 +13,13 @@ pub type Footing =
   | cut_short  // The baseline wasn't seen on both sides, so part of a peak may be missing too.
 
 // A part of the signal that's over. It ends before point number `end`.
-pub data Passage { end: Int, baseline: Trend, footing: Footing, has_peak: Bool }
+pub data Passage {
+  end: Int,
+  baseline: Trend,
+  footing: Footing,
+  has_peak: Bool,
+  doubt: Doubt? = none,  // which may spoil a small peak, though the footing is steady
+}
 
 // A passage in which the signal never left the baseline.
 pub fn quiet(end: Int, baseline: Trend) -> Passage {

@@ -4,6 +4,7 @@
 //
 // The numbers here trade tolerance of a curving drift against sensitivity to low, broad peaks.
 // tracker.tests holds both ends of that trade.
+import ./doubt
 import ./noise { Gauge }
 import ./passage { Footing, Passage }
 import ./side { Side }
@@ -54,7 +55,7 @@ data Calm {
   size: Int,
   footing: Footing,
   lull: Lull? = none,       // the one that the signal came back to, in place of `before`
-  is_slight: Bool = false,  // whether a shift is too small to matter to the peaks' areas
+  is_slight: Bool = false,  // whether a shift is too small to matter to the tallest peak
   is_new: Bool = false,     // whether it's on no baseline or lull that was seen before
 }
 
@@ -248,6 +249,13 @@ fn Scout.settle(edit self, left: Trend?, calm: Calm) -> List<Passage> {
     before = lull.trend
   }
 
+  (from, has_shifted) = (@pending[0].number, calm.footing is :shifted)
+  unsure = if before is some(earlier) {
+    doubt.find(earlier, from, @pending.last_items(short_calm), has_shifted, @noise())
+  } else {
+    none
+  }
+
   latest = @pending.split_off(@pending.size - calm.size)
   points = replace(edit @pending, latest)
   if calm.footing is not :steady { @quiet.clear() }
@@ -258,8 +266,9 @@ fn Scout.settle(edit self, left: Trend?, calm: Calm) -> List<Passage> {
   if points.is_empty() { return passages }
 
   var rest = passage.bridge(points, before, after, calm.footing, @noise())
-  if calm.is_slight {
-    for edit passed in rest { passed.footing = :steady }
+  for edit passed in rest {
+    if calm.is_slight { passed.footing = :steady }
+    passed.doubt = unsure
   }
 
   passages + rest

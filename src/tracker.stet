@@ -90,7 +90,7 @@ fn Tracker.release(edit self, size: Int, over: [Passage]) -> Findings {
   if @method.skim is some(ratio) {
     stretch.skim_clusters(edit clusters, samples, @first, @scout.noise(), ratio, @method)
 
-    // A jump is weighed against the areas both before and after they're skimmed.
+    // A shift is weighed against the areas both before and after they're skimmed.
     for at, footing in @footings_of(clusters, over, jumps) {
       if footings[at] is :steady { footings[at] = footing }
     }
@@ -109,16 +109,19 @@ fn Tracker.end_of(self, passed: Passage) -> Int {
 }
 
 // The scout compares only the two ends of an excursion, so it can't see a step that another undoes.
+// Nor does it know how small the smallest peak is.
 fn Tracker.footings_of(self, clusters: [Cluster], over: [Passage], jumps: [Jump]) -> List<Footing> {
   clusters.map(found => {
-    footing = @footing_at(found.peaks[0].apex - @first, over)
-    is_spoiled = footing is :steady and abrupt.could_spoil(jumps, @first, found, @method)
-    if is_spoiled { :shifted } else { footing }
+    passed = @passage_at(found.peaks[0].apex - @first, over)
+    if passed.footing is not :steady { return passed.footing }
+    is_spoiled = abrupt.could_spoil(jumps, @first, found, @method)
+      or (passed.doubt is some(doubt) and found.is_moved_by(at => doubt.at(@position_of(at))))
+    if is_spoiled { :shifted } else { :steady }
   })
 }
 
-fn Tracker.footing_at(self, at: Int, over: [Passage]) -> Footing {
-  over[over.partition_point(passed => @end_of(passed) <= at)].footing
+fn Tracker.passage_at(self, at: Int, over: [Passage]) -> Passage {
+  over[over.partition_point(passed => @end_of(passed) <= at)]
 }
 
 // Returns the baseline under each sample. Where there's no peak, it's too high for any to be found.
@@ -142,8 +145,13 @@ fn Tracker.has_clipping(self, samples: [Count]) -> Bool {
 
 // A fitted curve can pass outside the range of the signal, where no baseline can be.
 fn Tracker.baseline_at(self, sample_number: Int, passed: Passage) -> Count {
-  position = (F64(sample_number) + 0.5) / F64(@method.bunch_size()) - 0.5
-  passed.baseline.level_at(position).round().to_int_clamped(-max_count, max_count)
+  level = passed.baseline.level_at(@position_of(sample_number))
+  level.round().to_int_clamped(-max_count, max_count)
+}
+
+// Returns where a sample is among the scout's points.
+fn Tracker.position_of(self, sample_number: Int) -> F64 {
+  (F64(sample_number) + 0.5) / F64(@method.bunch_size()) - 0.5
 }
 
 fn mean(samples: [Count]) -> F64 { F64(samples.sum()) / F64(samples.size) }
