@@ -853,3 +853,33 @@ test "a tall peak doesn't hide a corner under a small one" with scenarios {
     })
   })
 }
+
+// Returns the peak of a run that has just the big one, whose top is flat from 192.9 s to 230.2 s at
+// the lower ceiling.
+fn named_peak(table: Str, ceiling: Count = 20_000) -> PeakReport {
+  text = send("a", "run 10 {ceiling} 6\n{table}{signal_lines(lab_signal([big], ceiling))}end\n")
+  [peak] = peaks_in(text) else panic("there should be one peak")
+  peak
+}
+
+test "a saturated peak has every name that's expected under its flat top" with scenarios {
+  with_server(() => {
+    both = "expect 200 3 caffeine\nexpect 211 3 catechin\n"
+    peak = named_peak(both)
+    expect peak.saturated and peak.time == 211.5
+    expect peak.names == ["caffeine", "catechin"] and peak.identity == :ambiguous
+    expect named_peak("expect 200 3 caffeine\n")
+      == PeakReport { ..peak, names: ["caffeine"], identity: :named }
+
+    whole = named_peak(both, 10_000_000)
+    expect whole.time == 200.4 and whole.names == ["caffeine"] and whole.identity == :named
+  })
+}
+
+test "a flat top includes its first and last samples at the ceiling, and no more" with scenarios {
+  with_server(() => {
+    peak =
+      named_peak("expect 191.899 1 a\nexpect 191.9 1 b\nexpect 231.2 1 c\nexpect 231.201 1 d\n")
+    expect peak.names == ["b", "c"] and peak.identity == :ambiguous
+  })
+}
