@@ -60,16 +60,21 @@ pub data Peak {
   end: Int,
   height: Int,
   area: Int,  // without its riders'
-  is_saturated: Bool,
+  flat_top: FlatTop? = none,
   riders: List<Rider> = [],
 }
+
+// A peak's first and last samples at the ceiling. Its true apex may be anywhere between them.
+pub data FlatTop { first: Int, last: Int }
+
+pub fn Peak.is_saturated(self) -> Bool { @flat_top is not none }
 
 // A small peak that's been skimmed off a big one's tail. `tail` has that tail's height above the
 // baseline at each of its samples, and it has only what stands above that.
 pub data Rider { start: Int, apex: Int, end: Int, height: Int, area: Int, tail: List<Size> }
 
 pub fn Rider.as_peak(self) -> Peak {
-  Peak { start: @start, apex: @apex, end: @end, height: @height, area: @area, is_saturated: false }
+  Peak { start: @start, apex: @apex, end: @end, height: @height, area: @area }
 }
 
 pub spec fn area_with_riders(peak: Peak) -> Int { peak.area + peak.riders.sum(rider => rider.area) }
@@ -90,7 +95,7 @@ pub type Cluster {
   claim every at in 1..@peaks.size { @peaks[at].start == @peaks[at - 1].end }
   claim every peak in @peaks { @start <= peak.start <= peak.apex <= peak.end <= @end }
   // There's something in every peak. A saturated one is kept even if nothing was recorded of it.
-  claim every peak in @peaks { peak.is_saturated or (peak.height > 0 and peak.area > 0) }
+  claim every peak in @peaks { peak.is_saturated() or (peak.height > 0 and peak.area > 0) }
   claim every peak in @peaks { are_riders_in_place(peak) }
 
 // Whether any peak's or rider's area would move by about 3%, if the baseline were out by so many
@@ -121,17 +126,25 @@ pub spec fn has_no_riders(found: Cluster) -> Bool {
 
 // Whether sample number `at` is part of a peak that's flagged as saturated.
 pub spec fn has_flag(peaks: [Peak], at: Int) -> Bool {
-  any peak in peaks { peak.is_saturated and peak.start <= at <= peak.end }
+  any peak in peaks { peak.is_saturated() and peak.start <= at <= peak.end }
 }
 
-// Whether the peak is flagged just if it hit the ceiling, which none of its riders did. `samples`
-// begin at number `first`.
+// Whether the peak is flagged just if it hit the ceiling, which none of its riders did, and has the
+// whole of its flat top. `samples` begin at number `first`.
 pub spec fn is_flag_right(peak: Peak, samples: [Count], first: Int, ceiling: Int) -> Bool {
   first <= peak.start
     and peak.end < first + samples.size
     and (every rider in peak.riders { is_unclipped(rider, samples, first, ceiling) })
-    and peak.is_saturated
-      == any at in peak.start - first..peak.end - first + 1 { samples[at] >= ceiling }
+    and peak.is_saturated()
+      == (any at in peak.start - first..peak.end - first + 1 { samples[at] >= ceiling })
+    and if peak.flat_top is some(top) {
+      peak.start <= top.first <= peak.apex <= top.last <= peak.end
+        and samples[top.first - first] >= ceiling
+        and samples[top.last - first] >= ceiling
+        and every at in peak.start - first..peak.end - first + 1 {
+          if samples[at] >= ceiling { top.first <= first + at <= top.last }
+        }
+    }
 }
 
 pub spec fn is_unclipped(rider: Rider, samples: [Count], first: Int, ceiling: Int) -> Bool {
@@ -245,8 +258,14 @@ pub fn divide(
     is_last = index == outline.valleys.size
     end = if is_last { samples.size - 1 } else { outline.valleys[index] }
     if not (start <= top <= end) { panic("an apex lies between its valleys") }
-    clipped = find_clipping(samples[start..end + 1], ceiling)
-    apex = start + (clipped else raise_apex(heights[start..end + 1], top - start))
+    flat_top = find_flat_top(samples[start..end + 1], first + start, ceiling)
+
+    // The heights along a flat top show only the baseline's slope, so its middle is the best guess.
+    apex = if flat_top is some(flat) {
+      flat.first - first + (flat.last - flat.first) / 2
+    } else {
+      start + raise_apex(heights[start..end + 1], top - start)
+    }
 
     // Neighbors take half each of their valley's sample, and the later one gets an odd count.
     share = if is_last { heights[end] } else { heights[end] / 2 }
@@ -256,7 +275,7 @@ pub fn divide(
       end: first + end,
       height: heights[apex],
       area: heights[start..end].sum() - taken + share,
-      is_saturated: clipped is not none,
+      flat_top,
     }
 
     while peaks.last() is some(earlier) and (earlier.is_empty() or next.is_empty()) {
@@ -298,15 +317,15 @@ spec fn leads_to(peaks: [Peak], from: Int, to: Int) -> Bool {
     and (every at in 1..peaks.size { peaks[at].start == peaks[at - 1].end })
 }
 
-spec fn has_apex(peak: Peak) -> Bool { peak.is_saturated or peak.area <= 0 or peak.height > 0 }
+spec fn has_apex(peak: Peak) -> Bool { peak.is_saturated() or peak.area <= 0 or peak.height > 0 }
 
-fn Peak.is_empty(self) -> Bool { not @is_saturated and @area <= 0 }
+fn Peak.is_empty(self) -> Bool { not @is_saturated() and @area <= 0 }
 
 // Makes one peak of two neighbors, one of which is empty.
 fn join(earlier: Peak, later: Peak) -> Peak {
-  Peak { apex, height, is_saturated, .. } = if earlier.is_empty() { later } else { earlier }
+  Peak { apex, height, flat_top, .. } = if earlier.is_empty() { later } else { earlier }
   area = earlier.area + later.area
-  Peak { start: earlier.start, apex, end: later.end, height, area, is_saturated }
+  Peak { start: earlier.start, apex, end: later.end, height, area, flat_top }
 }
 
 // Returns `top`, or the highest sample if that one isn't above the baseline.
@@ -315,10 +334,9 @@ fn raise_apex(heights: [Int], top: Int) -> Int {
   heights.find_max_by(height => height) else panic("a peak has a sample")
 }
 
-// Returns the middle of the samples at the ceiling. That's the best guess at a flattened apex,
-// since the heights along a flat top show only the baseline's slope.
-fn find_clipping(samples: [Count], ceiling: Count) -> Int? {
-  first = try samples.find_where(sample => sample >= ceiling)
-  last = samples.find_last_where(sample => sample >= ceiling) else panic("there's a first")
-  (first + last) / 2
+// The samples begin at number `first`.
+fn find_flat_top(samples: [Count], first: Int, ceiling: Count) -> FlatTop? {
+  from = try samples.find_where(sample => sample >= ceiling)
+  to = samples.find_last_where(sample => sample >= ceiling) else panic("there's a first")
+  FlatTop { first: first + from, last: first + to }
 }

@@ -18,8 +18,7 @@ fn measure(
 test "a single peak has all of its cluster's area" {
   cluster = measure([11, 15, 30, 15, 9], 100, flat, Outline { apexes: [2], valleys: [] }, 99)
   expect cluster.area == 30
-  expect cluster.peaks
-    == [Peak { start: 100, apex: 102, end: 104, height: 20, area: 30, is_saturated: false }]
+  expect cluster.peaks == [Peak { start: 100, apex: 102, end: 104, height: 20, area: 30 }]
 }
 
 test "neighbors share their valley's sample, and its odd count isn't lost" {
@@ -37,14 +36,14 @@ test "a peak between two others shares both of its valleys, even one below the b
 test "only the peaks that reach the ceiling are flagged" {
   outline = Outline { apexes: [1, 3, 5], valleys: [2, 4] }
   cluster = measure([11, 99, 15, 98, 15, 100, 11], 0, flat, outline, 99)
-  expect cluster.peaks.map(peak => peak.is_saturated) == [true, false, true]
+  expect cluster.peaks.map(peak => peak.is_saturated()) == [true, false, true]
 }
 
 test "a saturated peak's apex is the middle of its flat top" {
   sloping = Baseline { from: 0, to: 60 }
   cluster =
     measure([1, 99, 99, 99, 99, 99, 61], 0, sloping, Outline { apexes: [1], valleys: [] }, 99)
-  expect cluster.peaks[0].apex == 3
+  expect cluster.peaks[0].apex == 3 and cluster.peaks[0].flat_top == FlatTop { first: 1, last: 5 }
 }
 
 test "an apex that isn't above the baseline moves to the peak's highest sample" {
@@ -66,13 +65,14 @@ test "samples with no area are no cluster, unless one is at the ceiling" {
   expect measure([0, 30, 0], 0, flat, outline, 30).area == 0
 }
 
-const parent = Peak { start: 0, apex: 5, end: 20, height: 90, area: 500, is_saturated: false }
-const next = Peak { start: 20, apex: 25, end: 40, height: 9, area: 100, is_saturated: false }
+const parent = Peak { start: 0, apex: 5, end: 20, height: 90, area: 500 }
+const next = Peak { start: 20, apex: 25, end: 40, height: 9, area: 100 }
 const rider = Rider { start: 18, apex: 19, end: 20, height: 5, area: 40, tail: [6, 5, 4] }
 
 test "a parent gets what its rider doesn't, and may have nothing only if it's saturated" {
-  (is_saturated, area) = each((false, 40), (false, 599), (true, 700))
-  var main = Peak { ..parent, is_saturated }
+  (flat_top, area) =
+    each<(FlatTop?, Int)>((none, 40), (none, 599), (FlatTop { first: 5, last: 5 }, 700))
+  var main = Peak { ..parent, flat_top }
   expect main.carry(next, Rider { ..rider, area })
   expect main.end == 40 and main.area == 600 - area and main.riders.size == 1
 }

@@ -94,7 +94,7 @@ pub spec fn is_peak_report(report: PeakReport, peak: Peak, method: Method, table
     and is_time_of(report.end, peak.end, method.rate)
     and report.height == peak.height
     and report.area == peak.area
-    and report.saturated == peak.is_saturated
+    and report.saturated == peak.is_saturated()
     and report.names
       == table.entries.filter(entry => fits(entry, report.time)).map(entry => entry.name)
     and (report.identity is :unknown) == report.names.is_empty()
@@ -112,6 +112,17 @@ pub fn describe_peak(peak: Peak, glitches: [Time], method: Method, table: Table)
     }
   }
 
+  // Nor is a name left out that fits any moment where the ceiling may have hidden the apex.
+  claim if peak.flat_top is some(top) and top.first <= peak.apex <= top.last {
+    every moment: Time {
+      every entry in table.entries {
+        if method.time_of(top.first) <= moment <= method.time_of(top.last) and fits(entry, moment) {
+          result.names.has(entry.name) and (result.names.size == 1 or result.identity is :ambiguous)
+        }
+      }
+    }
+  }
+
   time = method.time_of(peak.apex)
   fitting = table.names_at(time)
   PeakReport {
@@ -120,7 +131,7 @@ pub fn describe_peak(peak: Peak, glitches: [Time], method: Method, table: Table)
     end: method.time_of(peak.end),
     height: peak.height,
     area: peak.area,
-    saturated: peak.is_saturated,
+    saturated: peak.is_saturated(),
     identity: names.identity(fitting.size),
     names: fitting,
     glitches,

@@ -35,7 +35,7 @@ pub spec fn due(clusters: [Cluster], least: Threshold?) -> [Cluster] {
 pub spec fn is_due(found: Cluster, least: Threshold?) -> Bool {
   area = least else return true
   any peak in found.peaks {
-    peak.is_saturated or peak.area >= area or any rider in peak.riders { rider.area >= area }
+    peak.is_saturated() or peak.area >= area or any rider in peak.riders { rider.area >= area }
   }
 }
 
@@ -389,7 +389,7 @@ fn is_left_out(found: Cluster, least: Threshold?) -> Bool {
 
   area = least else return false
   found.peaks.all(peak => {
-    not peak.is_saturated and peak.area < area and peak.riders.all(rider => rider.area < area)
+    not peak.is_saturated() and peak.area < area and peak.riders.all(rider => rider.area < area)
   })
 }
 

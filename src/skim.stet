@@ -4,7 +4,7 @@ part of cluster
 
 // Whether a peak, as it was divided at its valleys, is small enough to ride on another.
 pub spec fn is_small_beside(peak: Peak, parent: Peak, ratio: Int) -> Bool {
-  not peak.is_saturated and parent.height >= ratio * peak.height
+  not peak.is_saturated() and parent.height >= ratio * peak.height
 }
 
 // Whether the main peaks and their riders are just the `divided` peaks, in order.
@@ -23,7 +23,7 @@ pub spec fn stands_for(main: Peak, divided: [Peak], ratio: Int) -> Bool {
     and main.start == divided[0].start
     and main.apex == divided[0].apex
     and main.height == divided[0].height
-    and main.is_saturated == divided[0].is_saturated
+    and main.flat_top == divided[0].flat_top
     and main.end == divided[divided.size - 1].end
     and area_with_riders(main) == divided.sum(peak => peak.area)
     and every at in 1..divided.size { is_small_beside(divided[at], divided[0], ratio) }
@@ -64,7 +64,7 @@ pub fn Cluster.skim(self, samples: [Count], noise: F64, ratio: Ratio, method: Me
     invariant leads_to(mains, @start, if next == 0 { @start } else { @peaks[next - 1].end })
     invariant every peak in mains {
       @start <= peak.start <= peak.apex <= peak.end <= @end
-        and (peak.is_saturated or (peak.height > 0 and peak.area > 0))
+        and (peak.is_saturated() or (peak.height > 0 and peak.area > 0))
         and are_riders_in_place(peak)
         and is_flag_right(peak, samples, @start, method.ceiling)
     }
@@ -97,7 +97,7 @@ fn gather(peaks: [Peak], signal: Signal, ratio: Ratio, method: Method) -> Peak {
   claim result.riders.size < peaks.size
     and stands_for(result, peaks[..1 + result.riders.size], ratio)
     and are_riders_in_place(result)
-    and (result.is_saturated or result.area > 0 or result.riders == [])
+    and (result.is_saturated() or result.area > 0 or result.riders == [])
   claim every rider in result.riders {
     is_above_tail(rider, signal.heights, signal.first)
       and is_unclipped(rider, signal.samples, signal.first, method.ceiling)
@@ -125,7 +125,8 @@ fn count_small(peaks: [Peak], parent: Peak, ratio: Ratio) -> Int {
   claim every at in 0..result { is_small_beside(peaks[at], parent, ratio) }
   claim result == peaks.size or not is_small_beside(peaks[result], parent, ratio)
 
-  peaks.find_where(peak => peak.is_saturated or parent.height < ratio * peak.height) else peaks.size
+  peaks.find_where(peak => peak.is_saturated() or parent.height < ratio * peak.height)
+    else peaks.size
 }
 
 // The cluster begins at sample number `first`.
@@ -157,7 +158,7 @@ fn Peak.carry(edit self, next: Peak, take rider: Rider) -> Bool {
   after = @riders.last()?.end else @apex
   area = @area + next.area - rider.area
   if rider.start <= after or rider.end >= next.end { return false }
-  if rider.height <= 0 or rider.area <= 0 or (area <= 0 and not @is_saturated) { return false }
+  if rider.height <= 0 or rider.area <= 0 or (area <= 0 and not @is_saturated()) { return false }
 
   @end = next.end
   @area = area

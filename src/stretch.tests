@@ -6,7 +6,7 @@ fn peaks_in(samples: [Count], baseline: Baseline) -> List<List<(Int, Int, Int, B
   floor: List<Count> = List.filled_by(samples.size, at => baseline.level(at, samples.size))
   clusters = find_clusters(samples, 0, floor, 1.0, Method { rate: 1, ceiling: 100, width: 2 })
   clusters.map(
-    found => found.peaks.map(peak => (peak.start, peak.end, peak.area, peak.is_saturated))
+    found => found.peaks.map(peak => (peak.start, peak.end, peak.area, peak.is_saturated()))
   )
 }
 

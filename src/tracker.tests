@@ -165,7 +165,7 @@ test "a flat top is one flagged peak, however long it lasts" {
   ]
   samples = Recipe { size: 3300, bumps, ceiling: 4095, seed: each(0..4) }.flat()
   peaks = peaks_of(track(samples, ceiling: 4095))
-  expect peaks.map(peak => peak.is_saturated) == [true, false]
+  expect peaks.map(peak => peak.is_saturated()) == [true, false]
   expect (peaks[0].apex - 1500).abs() <= 2
 }
 
@@ -174,7 +174,7 @@ test "one sample at the ceiling is flagged, wherever it is and however little it
   var samples = Recipe { size: 401, noise: 1.0 }.flat()
   samples[at] = 1006
   [peak] = peaks_of(track(samples, ceiling: 1006)) else panic("there should be one peak")
-  expect peak.is_saturated and peak.start <= at <= peak.end
+  expect peak.is_saturated() and peak.start <= at <= peak.end
 }
 
 test "a peak at either end of a run is reported as cut short" {
@@ -193,7 +193,7 @@ test "a signal that's stuck at the ceiling is reported in parts" {
   })
 
   reports = track(samples, ceiling: 4095)
-  expect reports.map(report => (report.footing, report.cluster.peaks[0].is_saturated))
+  expect reports.map(report => (report.footing, report.cluster.peaks[0].is_saturated()))
     == [(:cut_short, true), (:cut_short, true), (:steady, false)]
   expect_peaks(reports[2..], bumps, 0.02)
 }
@@ -342,7 +342,7 @@ test "a long flat top is one flagged peak, though the baseline shifts under it" 
   shift = Shift { time, step: draw(edit rng, -900.0, 900.0), turn: draw(edit rng, -10.0, 10.0) }
   recipe = Recipe { ..lab_recipe(600, bumps, Int(seed)), ceiling: 6000 }
   reports = track(recipe.on(at => shift.level(at / 10.0)), lab_width, 6000)
-  expect peaks_of(reports).count(peak => peak.is_saturated) == 1
+  expect peaks_of(reports).count(peak => peak.is_saturated()) == 1
 }
 
 test "a shift that's undone twelve widths later isn't a peak" (seed: u32) {
@@ -858,7 +858,7 @@ test "any signal can be measured" (segments: List<Segment>, width: u8, ceiling: 
   }
 
   peaks = peaks_of(track(samples, 2 + Int(width) % 20, ceiling))
-  expect peaks.any(peak => peak.is_saturated) == samples.any(sample => sample >= ceiling)
+  expect peaks.any(peak => peak.is_saturated()) == samples.any(sample => sample >= ceiling)
   _ = expect_only_skimmed(samples, 2 + Int(width) % 20, ceiling, 2)
 }
 
@@ -881,7 +881,7 @@ fn expect_only_skimmed(samples: [Count], width: Width, ceiling: Count, ratio: Ra
     own = divided[next..next + 1 + peak.riders.size]
     area = own.sum(each => each.area) - peak.riders.sum(rider => rider.area)
     expect peak == Peak { ..own[0], end: own[own.size - 1].end, area, riders: peak.riders }
-    expect own[1..].all(each => not each.is_saturated and ratio * each.height <= peak.height)
+    expect own[1..].all(each => not each.is_saturated() and ratio * each.height <= peak.height)
     next += own.size
   }
 

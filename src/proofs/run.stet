@@ -215,7 +215,8 @@ proof fn peak_signs_are_told(
 ) {
   require tells_peaks(lines, peaks, marks, method, table)
   require every peak in peaks {
-    (peak.is_saturated or (peak.height > 0 and peak.area > 0)) and cluster.are_riders_in_place(peak)
+    (peak.is_saturated() or (peak.height > 0 and peak.area > 0))
+      and cluster.are_riders_in_place(peak)
   }
 
   claim are_above_zero(lines)
@@ -240,7 +241,7 @@ proof fn peak_flag_is_told(
 
   last = peaks.last() else return
   start = lines.size - last.riders.size - 1
-  if not (last.is_saturated and last.start <= at <= last.end) {
+  if not (last.is_saturated() and last.start <= at <= last.end) {
     peak_flag_is_told(lines[..start], peaks[..peaks.size - 1], marks, method, table, at, time)
   }
 }

@@ -62,7 +62,7 @@ proof fn areas_join(found: Cluster, heights: [Int], from: Int, to: Int) {
 proof fn flags_join(found: Cluster, samples: [Count], from: Int, to: Int, ceiling: Int) {
   require 0 <= from <= to < found.peaks.size
   require every peak in found.peaks { is_flag_right(peak, samples, found.start, ceiling) }
-  require every at in from + 1..to + 1 { not found.peaks[at].is_saturated }
+  require every at in from + 1..to + 1 { not found.peaks[at].is_saturated() }
   claim every at in found.peaks[from].end - found.start + 1..found.peaks[to].end - found.start + 1 {
     samples[at] < ceiling
   }
