@@ -36,12 +36,13 @@
     names. Without `least`, nothing is left out.
 16. A tall peak on a flat baseline is never silently lost, alone or in a row.
 17. A tall neighbor never makes a small peak's wrong area pass for `steady`.
+18. A saturated peak is never named as one substance when another is expected under its flat top.
 
 README.md gives the limits of rules 5, 8, 11, 12, 14, 16 and 17, from "Overloaded peaks and close
 rows" to "Skimming".
 
 ## Other rules
-- Two peaks may get the same name, since each is named by its own time.
+- Two peaks may get the same name, since each is named by its own time or flat top.
 - A peak must stand 8 times the noise above the baseline, or more on a curving drift, unless it hit
   the ceiling. A valley must be 8 times the noise deep on both sides, and at least 1% as deep as the
   signal there is high. So a shoulder with no valley is part of its neighbor.

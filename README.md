@@ -45,7 +45,7 @@ from -10^12 to 10^12.
 | Line | Meaning |
 |-|-|
 | `run RATE CEILING WIDTH` | Starts a run. RATE is in samples per second, up to 1000. A count of CEILING or more is saturated. WIDTH is the width of the narrowest peaks at half their height, in seconds, and must come to between 2 and 2,500 samples. |
-| `expect TIME TOLERANCE NAME` | Adds a name to this run's table, before any signal. It fits a peak within TOLERANCE of TIME, inclusive. A table holds up to 1,000 different names of up to 200 bytes. |
+| `expect TIME TOLERANCE NAME` | Adds a name to this run's table, before any signal. It fits a peak whose `time` is within TOLERANCE of TIME, inclusive, or a saturated one as below. A table holds up to 1,000 different names of up to 200 bytes. |
 | `skim RATIO` | Skims small peaks off a big one's tail in this run, as "Skimming" says. It may come once, before any signal. RATIO is a whole number from 2 to 1000. |
 | `least AREA` | Leaves out small peaks in this run, as "Leaving out small peaks" says. It may come once, before any signal. AREA is in the same counts as a peak's `area`, and is a whole number from 1 to 10^15. |
 | `signal COUNT …` | The next samples, as many to a line as you like. |
@@ -60,6 +60,10 @@ The server sends one JSON object to a line. Read them while you send.
 | `peak` | Its `time` and `height` at the apex, its `start`, `end` and `area`, and whether it's `saturated`. `names` has every name that fits, and `identity` is `unknown`, `named` or `ambiguous` for none, one or several. `glitches` has the times of the bad samples that were mended, from its `start` to its `end` inclusive, in order. `parent` and `tail` are `null` and `[]` unless it was skimmed. |
 | `done` | After `end` and the last peaks, with the number of `samples`. |
 | `error` | With a `reason`, after a bad line, ten minutes of silence or a shutdown. The connection then closes. |
+
+A **saturated** peak's true apex can't be known, and its `time` is just the middle of its flat top.
+So it fits a name if any moment from its first sample at the ceiling to its last is within TOLERANCE
+of TIME, inclusive. Those samples' times are taken to the nearest millisecond, as all times are.
 
 A cluster's `footing` says how far to trust its areas:
 - `steady`: the signal came back to the baseline that it left, or too near it to matter.
@@ -310,15 +314,16 @@ What's measured:
 - The areas of a cluster's peaks add up exactly to the cluster's area. The main peaks cover it, and
   each starts where the last one ends.
 - The skimming step only moves area from riders to their parent, which keeps its `start`, `time`,
-  `height` and `saturated`. Any other peak is unchanged. Before that step, each rider was
-  unsaturated, and its parent was at least RATIO times as high. It's only tested that the step gets
-  your run's RATIO, and starts from the peaks that you'd get without `skim`.
+  `height` and flat top. Any other peak is unchanged. Before that step, each rider was unsaturated,
+  and its parent was at least RATIO times as high. It's only tested that the step gets your run's
+  RATIO, and starts from the peaks that you'd get without `skim`.
 - A run without `skim` has no riders.
 - Every sample at the ceiling is in a `saturated` peak by the time that its run ends. A peak is
   `saturated` only if it has such a sample.
-- A peak is given exactly the names that fit its reported time. It's ambiguous just when there are
-  two or more, and it's never named as one substance when another fits too. The table refuses a name
-  only if it's full or has that name, and can't be added to once the signal has begun.
+- A peak is given exactly the names that fit its reported time, or if it's saturated, any moment
+  from its first sample at the ceiling to its last. It's ambiguous just when there are two or more,
+  and it's never named as one substance when another fits too. The table refuses a name only if it's
+  full or has that name, and can't be added to once the signal has begun.
 
 What's sent, unless a write to the client fails:
 - Each cluster that's found is sent once and in order, followed by all of its peaks, before the next

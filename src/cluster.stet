@@ -96,7 +96,12 @@ pub type Cluster {
   claim every peak in @peaks { @start <= peak.start <= peak.apex <= peak.end <= @end }
   // There's something in every peak. A saturated one is kept even if nothing was recorded of it.
   claim every peak in @peaks { peak.is_saturated() or (peak.height > 0 and peak.area > 0) }
-  claim every peak in @peaks { are_riders_in_place(peak) }
+  claim every peak in @peaks { are_riders_in_place(peak) and is_apex_on_top(peak) }
+
+// Whether a saturated peak's apex is on its flat top.
+pub spec fn is_apex_on_top(peak: Peak) -> Bool {
+  if peak.flat_top is some(top) { top.first <= peak.apex <= top.last }
+}
 
 // Whether any peak's or rider's area would move by about 3%, if the baseline were out by so many
 // counts at its apex, and so under all of it.
@@ -138,7 +143,7 @@ pub spec fn is_flag_right(peak: Peak, samples: [Count], first: Int, ceiling: Int
     and peak.is_saturated()
       == (any at in peak.start - first..peak.end - first + 1 { samples[at] >= ceiling })
     and if peak.flat_top is some(top) {
-      peak.start <= top.first <= peak.apex <= top.last <= peak.end
+      peak.start <= top.first <= top.last <= peak.end
         and samples[top.first - first] >= ceiling
         and samples[top.last - first] >= ceiling
         and every at in peak.start - first..peak.end - first + 1 {
@@ -317,7 +322,9 @@ spec fn leads_to(peaks: [Peak], from: Int, to: Int) -> Bool {
     and (every at in 1..peaks.size { peaks[at].start == peaks[at - 1].end })
 }
 
-spec fn has_apex(peak: Peak) -> Bool { peak.is_saturated() or peak.area <= 0 or peak.height > 0 }
+spec fn has_apex(peak: Peak) -> Bool {
+  is_apex_on_top(peak) and (peak.is_saturated() or peak.area <= 0 or peak.height > 0)
+}
 
 fn Peak.is_empty(self) -> Bool { not @is_saturated() and @area <= 0 }
 

@@ -38,11 +38,27 @@ pub spec fn fits(entry: Expected, time: Time) -> Bool {
   entry.time.units - entry.tolerance.units <= time.units <= entry.time.units + entry.tolerance.units
 }
 
-// Returns every name that fits a peak at this time, in the table's order.
-pub fn Table.names_at(self, time: Time) -> List<Name> {
-  claim result == @entries.filter(entry => fits(entry, time)).map(entry => entry.name)
+// Whether the entry's window starts by `to`, and ends no earlier than `from`.
+pub spec fn meets(entry: Expected, from: Time, to: Time) -> Bool {
+  entry.time.units - entry.tolerance.units <= to.units
+    and from.units <= entry.time.units + entry.tolerance.units
+}
 
-  @entries.filter(entry => (time - entry.time).abs() <= entry.tolerance).map(entry => entry.name)
+// That's so just if some moment from the one to the other fits.
+pub proof fn meets_where_a_moment_fits(entry: Expected, from: Time, to: Time) {
+  require from <= to
+  claim meets(entry, from, to) == any moment: Time { from <= moment <= to and fits(entry, moment) }
+
+  prove if meets(entry, from, to) { fits(entry, min(max(entry.time, from), to)) }
+}
+
+// Returns every name that fits a moment from `from` to `to`, in the table's order.
+pub fn Table.names_between(self, from: Time, to: Time) -> List<Name> {
+  claim result == @entries.filter(entry => meets(entry, from, to)).map(entry => entry.name)
+
+  @entries
+    .filter(entry => max(entry.time - to, from - entry.time) <= entry.tolerance)
+    .map(entry => entry.name)
 }
 
 pub type Identity = unknown | named | ambiguous

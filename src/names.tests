@@ -1,5 +1,7 @@
 import ./method { Seconds }
 
+fn Table.names_at(self, time: Time) -> List<Name> { @names_between(time, time) }
+
 fn sweeteners() -> Table {
   var table = Table()
   table.add(Expected { name: "saccharin", time: 60, tolerance: 2 })
@@ -19,6 +21,14 @@ test "a window includes both of its ends" {
 
 test "a time in two windows gets both names, however much closer one is" {
   expect sweeteners().names_at(each(58, 58.5)) == ["saccharin", "cyclamate"]
+}
+
+test "a span of time gets each name whose window it touches or holds" {
+  table = sweeteners()
+  expect table.names_between(12.001, 55.499) == []
+  expect table.names_between(12, 55.5) == ["aspartame", "cyclamate"]
+  expect table.names_between(59, 61) == ["saccharin"]
+  expect table.names_between(0, 99) == ["saccharin", "aspartame", "cyclamate"]
 }
 
 test "the largest times don't overflow" {

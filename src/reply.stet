@@ -1,8 +1,8 @@
 // What the server sends: one JSON object on each line, whose "type" says which case it is.
 import json { Json }
-import ./cluster { Cluster, Peak, Rider, area_with_riders, count_with_riders }
+import ./cluster { Cluster, FlatTop, Peak, Rider, area_with_riders, count_with_riders }
 import ./method { Count, Method, Time, is_time_of }
-import ./names { Identity, Name, Table, fits }
+import ./names { Identity, Name, Table, fits, meets }
 import ./passage { Footing }
 
 pub type Reply = ready | cluster(ClusterReport) | peak(PeakReport) | done(Summary) | error(Problem)
@@ -95,13 +95,29 @@ pub spec fn is_peak_report(report: PeakReport, peak: Peak, method: Method, table
     and report.height == peak.height
     and report.area == peak.area
     and report.saturated == peak.is_saturated()
-    and report.names
-      == table.entries.filter(entry => fits(entry, report.time)).map(entry => entry.name)
+    and (if peak.flat_top is some(top) {
+      are_names_under(report.names, top, method, table)
+    } else {
+      report.names
+        == table.entries.filter(entry => fits(entry, report.time)).map(entry => entry.name)
+    })
     and (report.identity is :unknown) == report.names.is_empty()
     and (report.identity is :ambiguous) == (report.names.size >= 2)
 }
 
+// Whether these are just the names that fit some moment of a flat top.
+pub spec fn are_names_under(given: [Name], top: FlatTop, method: Method, table: Table) -> Bool {
+  any from: Time {
+    any to: Time {
+      is_time_of(from, top.first, method.rate)
+        and is_time_of(to, top.last, method.rate)
+        and given == table.entries.filter(entry => meets(entry, from, to)).map(entry => entry.name)
+    }
+  }
+}
+
 pub fn describe_peak(peak: Peak, glitches: [Time], method: Method, table: Table) -> PeakReport {
+  proved require cluster.is_apex_on_top(peak)
   claim is_peak_report(result, peak, method, table) and result.glitches == glitches
   claim result.parent is none and result.tail == []
 
@@ -113,7 +129,7 @@ pub fn describe_peak(peak: Peak, glitches: [Time], method: Method, table: Table)
   }
 
   // Nor is a name left out that fits any moment where the ceiling may have hidden the apex.
-  claim if peak.flat_top is some(top) and top.first <= peak.apex <= top.last {
+  claim if peak.flat_top is some(top) {
     every moment: Time {
       every entry in table.entries {
         if method.time_of(top.first) <= moment <= method.time_of(top.last) and fits(entry, moment) {
@@ -123,10 +139,10 @@ pub fn describe_peak(peak: Peak, glitches: [Time], method: Method, table: Table)
     }
   }
 
-  time = method.time_of(peak.apex)
-  fitting = table.names_at(time)
+  (first, last) = (peak.flat_top?.first else peak.apex, peak.flat_top?.last else peak.apex)
+  fitting = table.names_between(method.time_of(first), method.time_of(last))
   PeakReport {
-    time,
+    time: method.time_of(peak.apex),
     start: method.time_of(peak.start),
     end: method.time_of(peak.end),
     height: peak.height,

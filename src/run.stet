@@ -401,6 +401,7 @@ fn report_peak(
   table: Table,
 ) {
   proved require screen.first <= peak.start <= peak.end < screen.marks.size
+  proved require cluster.is_apex_on_top(peak)
   proved require every rider in peak.riders { peak.start <= rider.start <= rider.end <= peak.end }
   claim sent.is_cut_off == (old sent.is_cut_off or fails)
   claim if succeeds {

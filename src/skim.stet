@@ -66,6 +66,7 @@ pub fn Cluster.skim(self, samples: [Count], noise: F64, ratio: Ratio, method: Me
       @start <= peak.start <= peak.apex <= peak.end <= @end
         and (peak.is_saturated() or (peak.height > 0 and peak.area > 0))
         and are_riders_in_place(peak)
+        and is_apex_on_top(peak)
         and is_flag_right(peak, samples, @start, method.ceiling)
     }
 
