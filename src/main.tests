@@ -883,3 +883,15 @@ test "a flat top includes its first and last samples at the ceiling, and no more
     expect peak.names == ["b", "c"] and peak.identity == :ambiguous
   })
 }
+
+test "two dips that overlap make no peak, and add nothing to one" with scenarios {
+  with_server(() => {
+    dips: List<Bump> = [lab_bump(280.0, -5000.0), lab_bump(286.0, -5000.0)]
+    table = "expect 294 0.5 caffeine\n"
+    [peak] = peaks_in(long_run(dips + [lab_bump(315.0, 2000.0)], table, _ => 10_000.0))
+      else panic("there should be one peak")
+    expect peak.identity == :unknown and 314.8 <= peak.time <= 315.2
+    expect is_within(peak.area, 3, 127_732)
+    expect long_run(dips, table, _ => 10_000.0) == ready + done_line(9000)
+  })
+}
