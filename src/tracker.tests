@@ -1208,3 +1208,36 @@ test "a step that matters only to a small peak doesn't mark a tall one's own clu
   expect reports[0].footing == :steady
   expect_right(reports[0], bumps[0])
 }
+
+// Whether some dips that overlap give nothing but the peak that may be before or after them.
+fn is_right_beside_dips(seed: Int, count: Int, widest: F64) -> Bool {
+  var rng = random.new(seed), bumps = List<Bump>()
+  detector = draw_detector(edit rng, seed)
+  depth = detector.draw_height(edit rng, 10.0, 1e5)
+  breadth = detector.draw_length(edit rng, 1.0, widest)
+  var at = detector.draw_length(edit rng, 40.0, 41.0)
+  for _ in 0..count {
+    at += breadth * draw(edit rng, 0.5, 1.5)
+    share = if seed % 2 == 0 { 1.0 } else { draw(edit rng, 0.7, 1.0) }
+    bumps.push(Bump { at, height: -share * depth, width: breadth })
+  }
+
+  width = F64(detector.width)
+  gap = 2.0 * breadth + detector.draw_length(edit rng, 1.5, 5.0)
+  real = List.filled_by(rng.below(2), _ => Bump {
+    at: if rng.chance(0.5) { at + gap } else { bumps[0].at - gap },
+    height: detector.draw_height(edit rng, 1000.0, 1e5),
+    width,
+  })
+
+  slope = draw(edit rng, -100.0, 100.0) / width
+  peaks = peaks_of(detector.run(100.0 * width, bumps + real, number => slope * number))
+  peaks.size == real.size and real.all(bump => is_match(peaks[0], bump, 0.03))
+}
+
+// README.md gives these as rates. Shallow dips can be as level as a baseline, if they're broad or
+// there are several.
+test "dips that overlap make no peak, and add nothing to one" {
+  (count, widest, most_faults) = each((2, 1.0, 0), (2, 3.0, 5), (4, 1.0, 5))
+  expect faults_among(1000, seed => is_right_beside_dips(seed, count, widest)).size <= most_faults
+}
