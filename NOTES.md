@@ -50,8 +50,8 @@ rows" to "Skimming".
   of baseline have been seen, so a shorter run may report noise as peaks, marked `cut_short`.
 - Two main peaks each get half of the sample at their valley, and the later one gets an odd count.
 - A sample below the baseline takes away from its peak's area. Dips aren't reported, and a peak that
-  touches one has only what's above the baseline. A hollow with a flat bottom isn't a dip but a lower
-  baseline, and the peaks in it stand on that.
+  touches one has only what's above the baseline. A hollow with a level bottom isn't a dip but a
+  lower baseline, and the peaks in it stand on that.
 - A peak's time is the center of its top quarter, to the nearest sample, or that of its highest
   sample if the center isn't above the baseline. A saturated peak's is the middle of its samples at
   the ceiling, and its height and area are only what was recorded.

@@ -140,8 +140,12 @@ less exact. On the bleed above, with peaks 3,000 counts high, areas are within a
 of eight, and can be out by 10% in one of twelve. Just past a gradient's middle, six can be out by
 20%, though that's rare. Lower peaks and sharper curves do worse, and are usually still `steady`.
 
-Dips aren't reported, and don't add to a peak beside them. On a straight baseline, that fails in
-about one made-up run in a thousand. On a sharp curve, several dips in a row often leave a false peak.
+Dips aren't reported, and don't add to a peak beside them, even if they overlap. On a straight
+baseline, that fails in about one made-up run in a thousand. A hollow is a lower baseline only if
+the signal stays level down there, to within eight times the `noise`, for **1.4 WIDTHs** (or as
+little as 0.8, if WIDTH is under 25 samples). Shallow dips can pass for that if they're broad or
+there are several together, in about three runs in a thousand. On a sharp curve, several dips in a
+row often leave a false peak.
 
 ## Glitches and jumps
 

@@ -6,6 +6,9 @@ import ./stretch { least_height }
 // Peaks that are this many points long have feet so gentle that they may pass for drift.
 const broad = 48
 
+// The signal is level for this many points on a baseline, but not at the bottom of dips.
+const shortest_floor = 7
+
 // The points from `start` to `end`, inclusive, which hold one or more peaks. `from` and `to` say
 // how far the baseline is above the bridge at those two.
 pub data Footprint { start: Int, end: Int, from: F64 = 0.0, to: F64 = 0.0 }
@@ -34,9 +37,10 @@ pub fn Relief.without_dips(self) -> Relief {
     are_sunk.push(height <= low - least_height(@noise) / 2.0)
   }
 
+  floor = deepest_floor(depths, @noise)
   var heights = @heights, start = 0
   for hollow in depths.chunks_by(depth => depth > 0.0) {
-    if are_sunk[start..start + hollow.size].has(true) and not is_flat_bottomed(hollow) {
+    if are_sunk[start..start + hollow.size].has(true) and not is_trough(hollow, floor) {
       for at, depth in hollow { heights[start + at] += depth }
     }
 
@@ -46,13 +50,25 @@ pub fn Relief.without_dips(self) -> Relief {
   Relief { ..self, heights }
 }
 
-// Such a hollow isn't a dip, but a lower baseline between two steps. A bell has 40% of its body
-// within a tenth of its bottom.
-fn is_flat_bottomed(depths: [F64]) -> Bool {
+// Returns the greatest depth at which the signal stays level, or zero.
+fn deepest_floor(depths: [F64], noise: F64) -> F64 {
+  var floor = 0.0
+  for end in shortest_floor..=depths.size {
+    part = depths[end - shortest_floor..end]
+    deepest = part.max() else panic("a floor has a point")
+    if part.all(depth => deepest - depth < least_height(noise)) { floor = max(floor, deepest) }
+  }
+
+  floor
+}
+
+// Whether a hollow isn't a dip, but a lower baseline between two steps. A bell has only 40% of its
+// body within a tenth of its bottom. Dips that overlap have more, but they don't reach a `floor`.
+fn is_trough(depths: [F64], floor: F64) -> Bool {
   deepest = depths.max() else panic("a hollow has a point")
   bottom = depths.count(depth => depth >= 0.9 * deepest)
   body = depths.count(depth => depth >= 0.5 * deepest)
-  bottom >= 5 and F64(bottom) >= 0.55 * F64(body)
+  floor >= 0.9 * deepest and bottom >= 5 and F64(bottom) >= 0.55 * F64(body)
 }
 
 // Returns them in order.
