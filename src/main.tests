@@ -895,3 +895,15 @@ test "two dips that overlap make no peak, and add nothing to one" with scenarios
     expect long_run(dips, table, _ => 10_000.0) == ready + done_line(9000)
   })
 }
+
+test "three samples with a high one in the middle are one peak" with scenarios {
+  with_server(() => {
+    text = send("a", "run 10 100 1\nsignal 1 100 2\nend\n")
+    found = only_cluster(text)
+    expect found.footing == :cut_short
+    expect peaks_in(text).map(peak => (peak.time, peak.saturated, peak.area))
+      == [(0.1, true, found.area)]
+
+    expect peaks_in(send("a", "run 10 100 1\nsignal 1 50 1\nend\n")).size <= 1
+  })
+}
