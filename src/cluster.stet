@@ -94,9 +94,15 @@ pub type Cluster {
   claim @peaks.size > 0 and @peaks[0].start == @start and @peaks[@peaks.size - 1].end == @end
   claim every at in 1..@peaks.size { @peaks[at].start == @peaks[at - 1].end }
   claim every peak in @peaks { @start <= peak.start <= peak.apex <= peak.end <= @end }
+  // No peak is reported twice.
+  claim have_own_apexes(@peaks)
   // There's something in every peak. A saturated one is kept even if nothing was recorded of it.
   claim every peak in @peaks { peak.is_saturated() or (peak.height > 0 and peak.area > 0) }
   claim every peak in @peaks { are_riders_in_place(peak) and is_apex_on_top(peak) }
+
+pub spec fn have_own_apexes(peaks: [Peak]) -> Bool {
+  every at in 1..peaks.size { peaks[at - 1].apex < peaks[at].apex }
+}
 
 // Whether a saturated peak's apex is on its flat top.
 pub spec fn is_apex_on_top(peak: Peak) -> Bool {

@@ -1241,3 +1241,14 @@ test "dips that overlap make no peak, and add nothing to one" {
   (count, widest, most_faults) = each((2, 1.0, 0), (2, 3.0, 5), (4, 1.0, 5))
   expect faults_among(1000, seed => is_right_beside_dips(seed, count, widest)).size <= most_faults
 }
+
+// These runs are too short to show a baseline, so it's level, and adds no valley of its own.
+test "a short run that rises once and falls once has at most one peak" {
+  expect faults_among(5000, seed => {
+    var rng = random.new(seed)
+    width: Width = 2 + rng.below(60)
+    sides = List.filled_by(2, _ => List.filled_by(rng.below(8), _ => rng.below(100)).sorted())
+    samples = (sides[0] + [100] + sides[1].reversed()).map(level => Count(level))
+    peaks_of(track(samples, width, 100 + rng.below(2))).size <= 1
+  }) == []
+}
