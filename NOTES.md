@@ -56,7 +56,8 @@ rows" to "Skimming".
   sample if the center isn't above the baseline. A saturated peak's is the middle of its samples at
   the ceiling, and its height and area are only what was recorded.
 - An unsaturated peak whose area would be zero or less joins the one before it in its cluster, or
-  else the next. If nothing above zero is left, the cluster isn't reported.
+  else the next. If nothing above zero is left, the cluster isn't reported. Two neighbors that would
+  have the same time are one peak.
 - A rider starts only once its parent is halfway down to their valley, and ends before the valley
   with the next peak. Where that's a main peak, it keeps whatever of the rider lies beyond.
 - A glitch at a valley is listed in both peaks, and one outside any peak isn't reported. One whose

@@ -316,7 +316,7 @@ What's measured:
   ceiling, or in another rider. Its place, and that its size is above zero, are checked each time a
   peak is skimmed, and a peak that fails stays main.
 - The areas of a cluster's peaks add up exactly to the cluster's area. The main peaks cover it, and
-  each starts where the last one ends.
+  each starts where the last one ends. No two of a cluster's main peaks have the same `time`.
 - The skimming step only moves area from riders to their parent, which keeps its `start`, `time`,
   `height` and flat top. Any other peak is unchanged. Before that step, each rider was unsaturated,
   and its parent was at least RATIO times as high. It's only tested that the step gets your run's

@@ -242,7 +242,7 @@ pub fn divide(
   var taken = 0  // the share of the sample at `start` that went to the previous peak
   for index, top in outline.apexes {
     invariant peaks.sum(peak => area_with_riders(peak)) == heights[..start].sum() + taken
-    invariant every peak in peaks { peak.riders == [] }
+    invariant have_own_apexes(peaks) and every peak in peaks { peak.riders == [] }
     invariant if index == outline.apexes.size {
       start == samples.size - 1 and taken == heights[start]
     }
@@ -289,7 +289,8 @@ pub fn divide(
       flat_top,
     }
 
-    while peaks.last() is some(earlier) and (earlier.is_empty() or next.is_empty()) {
+    while peaks.last() is some(earlier) and belong_together(earlier, next) {
+      invariant have_own_apexes(peaks)
       invariant peaks.sum(peak => area_with_riders(peak)) + next.area
         == heights[..end].sum() + share
       invariant next.riders == [] and every peak in peaks { peak.riders == [] }
@@ -334,9 +335,20 @@ spec fn has_apex(peak: Peak) -> Bool {
 
 fn Peak.is_empty(self) -> Bool { not @is_saturated() and @area <= 0 }
 
-// Makes one peak of two neighbors, one of which is empty.
+// Neighbors have the same apex if the sample at their valley is the top of both.
+fn belong_together(earlier: Peak, later: Peak) -> Bool {
+  earlier.is_empty() or later.is_empty() or earlier.apex == later.apex
+}
+
+// Makes one peak of two neighbors that belong together.
 fn join(earlier: Peak, later: Peak) -> Peak {
-  Peak { apex, height, flat_top, .. } = if earlier.is_empty() { later } else { earlier }
+  Peak { apex, height, .. } = if earlier.is_empty() { later } else { earlier }
+  flat_top = if earlier.flat_top is some(early) and later.flat_top is some(late) {
+    FlatTop { first: early.first, last: late.last }
+  } else {
+    earlier.flat_top else later.flat_top
+  }
+
   area = earlier.area + later.area
   Peak { start: earlier.start, apex, end: later.end, height, area, flat_top }
 }

@@ -59,6 +59,12 @@ test "a peak with no area is part of the one before it, or of the next if it's t
     == [(0, 3, 6, 27), (6, 7, 8, 75)]
 }
 
+test "neighbors whose top is the sample at their valley are one peak" {
+  outline = Outline { apexes: [0, 4], valleys: [2] }
+  cluster = measure([9, 10, 99, 10, 9], 0, flat, outline, each(99, 100))
+  expect cluster.peaks.map(peak => (peak.start, peak.apex, peak.end, peak.area)) == [(0, 2, 4, 87)]
+}
+
 test "samples with no area are no cluster, unless one is at the ceiling" {
   outline = Outline { apexes: [1], valleys: [] }
   expect divide([0, 30, 0], 0, flat, outline, 99) is none

@@ -58,7 +58,8 @@ pub fn Cluster.skim(self, samples: [Count], noise: F64, ratio: Ratio, method: Me
   var mains = List<Peak>(), next = 0
   while next < @peaks.size {
     invariant 0 <= next <= @peaks.size and mains.is_empty() == (next == 0)
-    invariant is_skimming_of(mains, @peaks[..next], ratio)
+    invariant is_skimming_of(mains, @peaks[..next], ratio) and have_own_apexes(mains)
+    invariant if 0 < next < @peaks.size { mains[mains.size - 1].apex < @peaks[next].apex }
     invariant mains.sum(peak => area_with_riders(peak))
       == @peaks[..next].sum(peak => area_with_riders(peak))
     invariant leads_to(mains, @start, if next == 0 { @start } else { @peaks[next - 1].end })
