@@ -1,12 +1,7 @@
 # Notes
 
 ## Open questions
-- Should `least` leave out a small peak that shares its cluster with a reported one? Today it's
-  reported, though the ticket asks otherwise. Without its line the areas wouldn't add up (rule 1),
-  and if it's a rider, its parent's area couldn't be worked out (rule 10). To leave it out, those
-  rules would have to change, as by giving the area that's left out in the `cluster` line.
-- Should `least` leave out a saturated peak whose recorded area is under AREA? Today it's reported,
-  with the rest of its cluster, by rule 2. Its true area may be far larger.
+None.
 
 ## Rules that must always hold
 1. The areas of divided peaks add up exactly to their cluster's area, in whole counts.
