@@ -135,6 +135,24 @@ fn main() {
     Tally { peaks: 150_000, saturated: 150_000, samples: 300_200 },
   )
 
+  // Each corner up could begin an overloaded peak, so the signal after it is gone over twice.
+  ramp = List.filled_by(65, at => " {1000 * at}").join("")
+  fall = List.filled_by(65, at => " {1000 * (65 - at)}").join("")
+  zigzag = "signal{ramp}{fall}\n".repeat(4000)
+  check("the most corners", converse(port, "run 10 99999 0.5\n{quiet}{zigzag}{quiet}end\n"), Tally {
+    samples: 520_200,
+  })
+
+  // These are as broad as a peak may be, at the largest width.
+  side = List.filled_by(29_000, at => 1000 * at)
+  fin = side.chunks(5000).map(part => "signal {part.map(count => "{count}").join(" ")}\n").join("")
+  blank = "signal{" 0".repeat(15_000)}\n"
+  check(
+    "the longest fronts",
+    converse(port, "run 1000 99999999 2.5\n{blank}{(fin + blank).repeat(10)}end\n"),
+    Tally { peaks: 10, samples: 455_000 },
+  )
+
   table = List.filled_by(1000, number => "expect 0 9999 {number.zero_pad(200)}\n").join("")
   check("the largest table", converse(port, "{start}{table}{quiet}{pair}{quiet}end\n"), Tally {
     peaks: 2,
