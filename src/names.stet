@@ -48,8 +48,6 @@ pub spec fn meets(entry: Expected, from: Time, to: Time) -> Bool {
 pub proof fn meets_where_a_moment_fits(entry: Expected, from: Time, to: Time) {
   require from <= to
   claim meets(entry, from, to) == any moment: Time { from <= moment <= to and fits(entry, moment) }
-
-  prove if meets(entry, from, to) { fits(entry, min(max(entry.time, from), to)) }
 }
 
 // Returns every name that fits a moment from `from` to `to`, in the table's order.

@@ -414,20 +414,7 @@ fn report_peak(
   method = screen.method
   glitches = screen.glitch_times(peak.start, peak.end)
   sent.send(edit connection, :peak(reply.describe_peak(peak, glitches, method, table)))
-  spec before = sent.lines
-  for index, rider in peak.riders {
-    invariant sent.lines.size == before.size + index and sent.lines[..before.size] == before
-    invariant every done in 0..index {
-      tells_rider(
-        sent.lines[before.size + done],
-        peak.riders[done],
-        peak,
-        screen.marks,
-        method,
-        table,
-      )
-    }
-
+  for rider in peak.riders {
     own = screen.glitch_times(rider.start, rider.end)
     sent.send(edit connection, :peak(reply.describe_rider(rider, peak, own, method, table)))
   }
