@@ -1,15 +1,12 @@
 // Finds the valleys and apexes of a cluster, from its smoothed heights above the baseline.
 import ./cluster { Outline }
 
-// Returns the mean of each height and those within `radius` of it. Near an end there are fewer,
-// which can lift both sides of a very short hump above its top. So if there's no more than about a
-// width of heights, each mean is of the nearest full set.
-pub fn smooth(heights: [Int], radius: Size) -> List<F64> {
+// Returns the mean of each height and those within `radius` of it. Near an end there are fewer, and
+// more are taken from the other side to make up `least`.
+pub fn smooth(heights: [Int], radius: Size, least: Size = 0) -> List<F64> {
   var totals: List<Int> = [0]
   for at, height in heights { totals.push(totals[at] + height) }
 
-  full = 2 * radius + 1
-  least = if heights.size <= 5 * full { full } else { 0 }
   List.filled_by(heights.size, at => {
     low = max(min(at - radius, heights.size - least), 0)
     high = min(max(at + radius + 1, least), heights.size)

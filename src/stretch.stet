@@ -72,10 +72,12 @@ pub fn find_clusters(
   claim accounts_for(result, samples, first, method.ceiling)
   claim every found in result { has_no_riders(found) }
 
-  levels = outline.smooth(
-    List.filled_by(samples.size, at => samples[at] - floor[at]),
-    method.bunch_size() / 2,
-  )
+  // In a run of a width or so, means of fewer samples could lift both ends of a hump above its top.
+  radius = method.bunch_size() / 2
+  full = 2 * radius + 1
+  least = if first == 0 and samples.size <= 5 * full { full } else { 0 }
+  heights = List.filled_by(samples.size, at => samples[at] - floor[at])
+  levels = outline.smooth(heights, radius, least)
   var clusters = List<Cluster>()
   var start = 0
   while start < samples.size {

@@ -1252,3 +1252,8 @@ test "a short run that rises once and falls once has at most one peak" {
     peaks_of(track(samples, width, 100 + rng.below(2))).size <= 1
   }) == []
 }
+
+test "a peak that's cut off as it begins to rise has its time at the run's end" {
+  samples = Recipe { size: 2940, bumps: [lab_peak(300.0)], noise: 0.0 }.flat()
+  expect peaks_of(track(samples, lab_width)).map(peak => peak.apex) == [2939]
+}
