@@ -21,7 +21,7 @@ pub fn find(line: Trend, base: Trend, width: F64, noise: F64) -> Side? {
   slope = line.slope - base.slope_at(center)
 
   // A curve that's carried forward can stray as steeply as a low peak's side.
-  least_slope = max(60.0 * noise / length, base.turn_until(center).abs())
+  least_slope = max(60.0 * noise / length, 2.0 * base.turn_until(center).abs())
   if slope.abs() <= least_slope or not (0.0 < gap < slope.abs() * length) { return none }
   Side { base, center, foot: center - gap / slope, slope }
 }

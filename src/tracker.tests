@@ -345,13 +345,21 @@ test "a long flat top is one flagged peak, though the baseline shifts under it" 
   expect peaks_of(reports).count(peak => peak.is_saturated()) == 1
 }
 
-test "a shift that's undone twelve widths later isn't a peak" (seed: u32) {
-  var rng = random.new(Int(seed))
+fn expect_undone_shift_right(seed: Int) {
+  var rng = random.new(seed)
   time = draw(edit rng, 60.0, 120.0)
   shift = draw_shift(edit rng, time)
   undone = Shift { ..shift, time: time + 72.0 }
-  recipe = lab_recipe(400, [lab_peak(330.0)], Int(seed))
+  recipe = lab_recipe(400, [lab_peak(330.0)], seed)
   expect_all_right(recipe, now => shift.level(now) - undone.level(now))
+}
+
+test "a shift that's undone twelve widths later isn't a peak" (seed: u32) {
+  expect_undone_shift_right(Int(seed))
+}
+
+test "a false bend before a step down doesn't pass for a peak's front" {
+  expect_undone_shift_right(each(10_628, 84_460))
 }
 
 fn gradient(time: F64, middle: F64) -> F64 { 20_000.0 / (1.0 + ((middle - time) / 150.0).exp()) }
