@@ -334,10 +334,10 @@ fn Scout.find_calm(self, edit excursion: Excursion) -> Calm? {
   before = excursion.before
     else return Calm { size: try @find_first_calm(length), footing: :cut_short }
 
-  // A lull that reaches into the latest points is still going on. One that barely does is kept as
-  // well, since it may have ended at a corner.
+  // A lull that reaches well into the latest points is still going on. One that ended a little
+  // before may be too, if noise broke it off, but it's kept in case that was a corner.
   var start = @count - short_calm
-  if excursion.lulls.last() is some(last) and last.end > start {
+  if excursion.lulls.last() is some(last) and last.end > start - short_calm {
     is_replaced = last.end > start + margin
     start = last.start
     if is_replaced { excursion.lulls.pop() }

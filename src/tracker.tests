@@ -358,6 +358,8 @@ test "a shift that's undone twelve widths later isn't a peak" (seed: u32) {
   expect_undone_shift_right(Int(seed))
 }
 
+test "a few noisy points don't hide a plateau's baseline" { expect_undone_shift_right(8252) }
+
 test "a false bend before a step down doesn't pass for a peak's front" {
   expect_undone_shift_right(each(10_628, 84_460))
 }
