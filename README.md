@@ -82,10 +82,10 @@ percent low, or more if it's much longer.
 ## Overloaded peaks and close rows
 
 An overloaded peak is like a shark's fin, with one long, straight side that looks like a new
-baseline. So a calm that's above the baseline, and slopes so as to meet it within **twelve WIDTHs**,
-is taken for a peak's side. A back is followed down to the baseline. A front is a corner unless the
-signal falls again in that time. So a fin of up to six WIDTHs is found whichever way it leans, and a
-rise that never falls is no peak. The limits of that rule are:
+baseline. So a straight stretch that's above the baseline, and slopes so as to meet it within
+**twelve WIDTHs**, is taken for a peak's side. A back is followed down to the baseline. A front is a
+corner unless the signal falls again in that time. So a fin of up to six WIDTHs is found whichever
+way it leans, and a rise that never falls is no peak. The limits of that rule are:
 - A straight front of over **eleven WIDTHs** needs four WIDTHs of clear baseline after its peak, and
   no rider near its top. Otherwise it can't be told from a corner and a step, and may be missed.
 - A fin that's under about 2,000 times the `noise` may be missed if it's within four WIDTHs of a
@@ -95,8 +95,8 @@ rise that never falls is no peak. The limits of that rule are:
 
 A close row of peaks is as rough as noise. So where the signal gets over three times as rough while
 it's off its baseline, that counts as noise only if it's also rough from each fifth of WIDTH to the
-next. A row of tall peaks is then found however long it is, so long as it has valleys, which takes
-a gap of about **0.8 WIDTHs**. Without them it's a flat top. The limits of that rule are:
+next. A long row of tall peaks is then found, so long as it has valleys, which takes a gap of about
+**0.8 WIDTHs**. Without them it's a flat top. The limits of that rule are:
 - A row that's under about 1.8 WIDTHs apart may still be missed if its peaks have sharp corners, as
   triangles do, or are narrower than WIDTH.
 - A long row that grows slowly out of the noise may be measured low, as a broad peak is.
@@ -142,8 +142,8 @@ of eight, and can be out by 10% in one of twelve. Just past a gradient's middle,
 
 Dips aren't reported, and don't add to a peak beside them, even if they overlap. On a straight
 baseline, that fails in about one made-up run in a thousand. A hollow is a lower baseline only if
-the signal stays level down there, to within eight times the `noise`, for **1.4 WIDTHs** (or as
-little as 0.8, if WIDTH is under 25 samples). Shallow dips can pass for that if they're broad or
+the signal stays level down there, to within eight times the `noise`, for about **1.3 WIDTHs** (or
+as little as 0.8, if WIDTH is under 25 samples). Shallow dips can pass for that if they're broad or
 there are several together, in about three runs in a thousand. On a sharp curve, several dips in a
 row often leave a false peak.
 
