@@ -907,3 +907,43 @@ test "three samples with a high one in the middle are one peak" with scenarios {
     expect peaks_in(send("a", "run 10 100 1\nsignal 1 50 1\nend\n")).size <= 1
   })
 }
+
+// Returns bells that are `gap` seconds apart from 60 s, and have these heights in turn.
+fn in_turn(count: Int, gap: F64, heights: [F64]) -> List<Bump> {
+  List.filled_by(count, at => lab_bump(60.0 + gap * F64(at), heights[at % heights.size]))
+}
+
+// Returns each bell's footing, and whether its area is right. Their tails are `smear` samples long.
+fn tailing_run(bumps: [Bump], smear: F64, baseline: fn(F64) -> F64) -> List<(Footing, Bool)> {
+  samples = Recipe { size: 9000, bumps, noise: 0.0, smear }.on(at => baseline(at / 10.0))
+  text = send("a", "run 10 10000000 6\n{signal_lines(samples)}end\n")
+  footings = clusters_in(text).flat_map(found => List.filled(found.peaks, found.footing))
+  areas = areas_in(text)
+  List.filled_by(areas.size, at => {
+    (footings[at], is_within(areas[at], 3, bumps[at].area().to_int_clamped()))
+  })
+}
+
+test "a right peak on a flat baseline is steady, though it follows a tailing one" with scenarios {
+  with_server(() => {
+    (smear, bumps) = each(
+      (50.0, in_turn(2, 100.0, [1e4])),
+      (50.0, in_turn(2, 100.0, [1e4]).split_off(1)),
+      (60.0, in_turn(6, 110.0, [1e5, 3000.0])),
+      (70.0, in_turn(6, 90.0, [1e6, 1e4])),
+    )
+    expect tailing_run(bumps, smear, _ => 1000.0) == List.filled(bumps.size, (Footing.steady, true))
+  })
+}
+
+test "a tailing peak doesn't hide a step or a corner under the next one" with scenarios {
+  with_server(() => {
+    (level, step, turn) = each((1e4, 1000.0, 0.0), (1e4, 300.0, 0.0), (1e5, 0.0, 20.0))
+    [first, (footing, is_right)] = tailing_run(in_turn(2, 110.0, [1e5, 3000.0]), 60.0, time => {
+      level - step * ((time - 174.0) / 6.0).clamp(0.0, 1.0) - turn * max(time - 174.0, 0.0)
+    }) else panic("there should be two peaks")
+
+    expect first == (:steady, true)
+    expect footing == :shifted or is_right
+  })
+}

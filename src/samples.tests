@@ -30,15 +30,17 @@ pub data Recipe {
   correlation: F64 = 0.0,  // of each sample's noise with the last one's
   seed: Int = 0,
   ceiling: Count = max_count,
+  smear: F64 = 1.0,  // the length of the bumps' tails, as for `with_tails`
 }
 
 pub fn Recipe.on(self, baseline: fn(F64) -> F64) -> List<Count> {
-  var rng = random.new(@seed), samples = List<Count>(), hiss = 0.0
+  var rng = random.new(@seed), samples = List<Count>(), hiss = 0.0, smeared = 0.0
   for number in 0..@size {
     at = F64(number)
     kept = if number == 0 { 0.0 } else { @correlation }
     hiss = kept * hiss + (1.0 - kept * kept).sqrt() * rng.normal()
-    level = baseline(at) + @bumps.sum(bump => bump.level(at)) + @noise * hiss
+    smeared = smeared * (1.0 - 1.0 / @smear) + @bumps.sum(bump => bump.level(at)) / @smear
+    level = baseline(at) + smeared + @noise * hiss
     samples.push(level.round().to_int_clamped(-max_count, @ceiling))
   }
 

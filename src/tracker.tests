@@ -1267,3 +1267,20 @@ test "a peak that's cut off as it begins to rise has its time at the run's end" 
   samples = Recipe { size: 2940, bumps: [lab_peak(300.0)], noise: 0.0 }.flat()
   expect peaks_of(track(samples, lab_width)).map(peak => peak.apex) == [2939]
 }
+
+test "tall and small peaks that tail in turn are right, and seldom marked in noise" {
+  bumps = List.filled_by(6, at => {
+    Bump { ..lab_peak(60.0 + 80.0 * F64(at)), height: if at % 2 == 0 { 1e6 } else { 1e4 } }
+  })
+
+  var marked = 0
+  for seed in 0..100 {
+    reports = track(Recipe { size: 9000, bumps, seed, smear: 60.0 }.flat(), lab_width)
+    peaks = peaks_of(reports)
+    expect peaks.size == 6
+    for at, peak in peaks { expect is_about(peak.area, bumps[at].area()) }
+    marked += peaks_of(reports.filter(report => report.footing is not :steady)).size
+  }
+
+  expect marked <= 12
+}
