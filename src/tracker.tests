@@ -1284,3 +1284,101 @@ test "tall and small peaks that tail in turn are right, and seldom marked in noi
 
   expect marked <= 12
 }
+
+// Peaks that all tail alike.
+data Train { detector: Detector, bumps: List<Bump>, smear: F64 }
+
+// The tails take `shortest` to 1.5 widths to fall to a third. The peaks are up to `broadest` widths
+// wide, and twelve to `farthest` apart.
+fn draw_train(seed: Int, count: Int, shortest: F64, broadest: F64, farthest: F64) -> Train {
+  var rng = random.new(seed), bumps = List<Bump>()
+  detector = draw_detector(edit rng, seed)
+  var at = detector.draw_length(edit rng, 5.0 + 3.0 * broadest, 30.0)
+  for _ in 0..count {
+    width = detector.draw_length(edit rng, 1.0, broadest)
+    bumps.push(Bump { at, height: detector.draw_height(edit rng, 500.0, 1e6), width })
+    at += detector.draw_length(edit rng, 12.0, farthest)
+  }
+
+  Train { detector, bumps, smear: max(detector.draw_length(edit rng, shortest, 1.5), 1.0) }
+}
+
+// A peak as it was reported, and how far out its area is.
+data Outcome { bump: Bump, footing: Footing, error: F64, is_alone: Bool }
+
+// Returns the outcome of each bump that was found.
+fn Train.run(self, baseline: fn(F64) -> F64) -> List<Outcome> {
+  Detector { width, hiss, seed, .. } = @detector
+  size = @bumps[@bumps.size - 1].at.to_int_clamped() + 35 * width
+  reports =
+    track(Recipe { size, bumps: @bumps, noise: hiss, seed, smear: @smear }.on(baseline), width)
+  @bumps.flat_map(bump => reports.filter_map(report => {
+    peak =
+      try report.cluster.peaks.first_where(it => (F64(it.apex) - bump.at).abs() <= 2.0 * bump.width)
+    error = (F64(peak.area) / bump.area() - 1.0).abs()
+    Outcome { bump, footing: report.footing, error, is_alone: report.cluster.peaks.size == 1 }
+  }))
+}
+
+// README.md gives this as a rate, so it's counted over fixed seeds. The second kind of run is the
+// hardest, and the last are long enough for one mistake to lead to another.
+test "at most one right peak in fifty is marked on a straight baseline, whatever came before it" {
+  set_time_limit(120s)
+  (runs, count, shortest, broadest, farthest, slope) = each(
+    (200, 8, 0.0, 1.0, 18.0, 0.0),
+    (200, 8, 1.2, 1.0, 12.5, 0.0),
+    (200, 8, 0.0, 4.0, 24.0, 0.0),
+    (200, 8, 0.5, 1.0, 18.0, -3.0),
+    (40, 40, 1.0, 1.0, 15.0, 0.0),
+  )
+  outcomes = List
+    .filled_by(runs, seed => draw_train(seed, count, shortest, broadest, farthest))
+    .flat_map(train => train.run(at => slope * at))
+  right = outcomes.filter(outcome => outcome.error <= 0.03)
+  expect outcomes.size == runs * count and 10 * right.size >= 8 * outcomes.size
+  expect 50 * right.count(outcome => outcome.footing is not :steady) <= right.size
+}
+
+// By itself, such a peak is within 4%. One that touches a tail gets what's beneath it. README.md
+// has the rate, and each run has three of them.
+test "the tails around a small peak seldom put it out without a mark" {
+  set_time_limit(120s)
+  faults = faults_among(500, seed => {
+    train = draw_train(seed, 6, 0.0, 1.0, 18.0)
+    (noise, width) = (train.detector.noise, F64(train.detector.width))
+    bumps = List.filled_by(6, at => {
+      Bump {
+        ..train.bumps[at],
+        height: if at % 2 == 0 { train.bumps[at].height } else { 1000.0 * noise },
+      }
+    })
+
+    Train { ..train, bumps, smear: width }.run(_ => 1000.0).all(outcome => {
+      outcome.footing is :shifted or not outcome.is_alone or outcome.error <= 0.04
+    })
+  })
+
+  expect faults.size <= 35
+}
+
+// The rate is README.md's. The shift is near the last peak, which is the small one.
+test "a small peak is right or marked when the baseline shifts, also after tailing peaks" {
+  set_time_limit(120s)
+  faults = faults_among(1500, seed => {
+    var train = draw_train(seed, 2 + seed % 3, 0.0, 1.0, 18.0), rng = random.new(-seed)
+    detector = train.detector
+    train.bumps[train.bumps.size - 1].height = detector.draw_height(edit rng, 3000.0, 1e4)
+    small = train.bumps[train.bumps.size - 1]
+    time = small.at + detector.draw_length(edit rng, -6.0, 6.0)
+    size = small.height * draw_size(edit rng, 0.003, 2.0)
+    length = if rng.chance(0.5) { detector.draw_length(edit rng, 0.01, 2.0) } else { 0.0 }
+    outcomes = train.run(at => {
+      since = max(at - time, 0.0)
+      size * if length > 0.0 { min(since / length, 1.0) } else { since / small.width }
+    })
+
+    outcomes.all(it => it.bump != small or it.footing is not :steady or it.error <= 0.035)
+  })
+
+  expect faults.size <= 10
+}
