@@ -1,7 +1,9 @@
 # Notes
 
 ## Open questions
-None.
+- Should a small peak that touches a far taller one's tail be marked, in a run without `skim`? The
+  straight drop gives it the tail beneath it, which can nearly double its area. The baseline didn't
+  move, so it's `steady`, and rule 17 is read as being about shifts.
 
 ## Rules that must always hold
 1. The areas of divided peaks add up exactly to their cluster's area, in whole counts.
@@ -32,9 +34,10 @@ None.
 16. A tall peak on a flat baseline is never silently lost, alone or in a row.
 17. A tall neighbor never makes a small peak's wrong area pass for `steady`.
 18. A saturated peak is never named as one substance when another is expected under its flat top.
+19. A right peak on a flat baseline is seldom marked `shifted`, whatever peaks came before it.
 
-README.md gives the limits of rules 5, 8, 11, 12, 14, 16 and 17, from "Overloaded peaks and close
-rows" to "Skimming".
+README.md gives the limits of rules 5, 8, 11, 12, 14, 16, 17 and 19, from "Overloaded peaks and
+close rows" to "Skimming".
 
 ## Other rules
 - Two peaks may get the same name, since each is named by its own time or flat top.

@@ -77,7 +77,8 @@ end of a run. Peaks may be up to about six times WIDTH. A broader one may be tak
 it's measured low or missed. So may a broad peak that's under 100 times the `noise`, above all if
 WIDTH is 8 or 9 samples or another peak rides on it, or a top that's flat for more than four WIDTHs
 below the ceiling. A tail that takes more than about 1.5 WIDTHs to fall to a third is measured a few
-percent low, or more if it's much longer.
+percent low, or more if it's much longer. A peak under about 5,000 times the `noise` can be 3 to 5%
+low with a tail of one to 1.5 WIDTHs too.
 
 ## Overloaded peaks and close rows
 
@@ -146,6 +147,34 @@ the signal stays level down there, to within eight times the `noise`, for about 
 as little as 0.8, if WIDTH is under 25 samples). Shallow dips can pass for that if they're broad or
 there are several together, in about three runs in a thousand. On a sharp curve, several dips in a
 row often leave a false peak.
+
+## After a tailing peak
+
+The end of a tail looks like a falling baseline. So the next peak is judged by the straight baseline
+that lies **under the tail**, if it starts from that within about twenty WIDTHs. It's `steady` if
+the signal comes back to that line, and a step or a corner is weighed from there. A lone peak is
+also measured from that line, where it would otherwise lose part of its own tail.
+
+Take a flat or straight baseline, and peaks that are at least **twelve WIDTHs** apart and **500
+times the `noise`** high, with tails that fall to a third in up to **1.5 WIDTHs**. At most about one
+right peak in fifty is marked `shifted`. If the line can't be followed from one peak's foot to the
+next, the tail is taken for the baseline, and the warning wins. That's so after a shift, on a curve,
+and where the run began too late to show its slope. A peak that starts over 30 times the `noise`
+above the line is marked if that could matter. These are the rates in made-up runs:
+
+| In the signal | Right peaks that are marked |
+|-|-|
+| Peaks 12 to 18 WIDTHs apart, with any allowed tail | About 1 in 500 |
+| The longest tails, twelve WIDTHs apart | About 1 in 100, or 1 in 50 if the first peak is under seven WIDTHs into the run |
+| Tailing peaks up to four WIDTHs wide, or six | About 1 in 100, or 1 in 50 |
+| Tails of up to four WIDTHs | About 1 in 25 |
+| A dip that tails, before the peak | About 1 in 13 |
+| Tailing peaks on a curve | Up to 1 in 10 |
+
+`steady` doesn't promise that no tail is in an area. A small peak that touches a far taller one's
+tail gets what's beneath it, unless it's skimmed, and with a thousand times the height that can be
+so twelve WIDTHs later. Among tails of one WIDTH, about one lone peak in fifty that's 1,000 times
+the `noise` high is 4 to 8% out.
 
 ## Glitches and jumps
 
@@ -363,6 +392,9 @@ with another client.
   small peaks that a shift spoils beside tall ones. Within the filter limits, they ask for 19 low
   peaks in 20, and a false one in at most 1 blank run in 100. The finer rates for noise, and those
   for the longest clusters, were measured by hand.
+- All of "After a tailing peak". Tests count the right peaks that are marked in trains of up to
+  forty, the small ones that tails put out, and those that a shift spoils with no mark. The finer
+  rates in its table were measured by hand.
 - That an overloaded peak or a close row is found. Triangles of any lean are drawn alone, after a
   shift and in crowds, and corners are drawn twelve WIDTHs before another change. Rows of up to
   fifty are drawn from 0.8 WIDTHs apart. The limits of both rules were measured by hand.

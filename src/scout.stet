@@ -4,7 +4,8 @@
 //
 // The numbers here trade tolerance of a curving drift against sensitivity to low, broad peaks.
 // tracker.tests holds both ends of that trade.
-import ./doubt
+import ./doubt { Doubt }
+import ./ground { Ground }
 import ./noise { Gauge }
 import ./passage { Footing, Passage }
 import ./side { Side }
@@ -74,6 +75,7 @@ pub type Scout {
   count: Int = 0,
   pending: List<Point> = [],  // the latest points, which aren't in a passage yet
   quiet: List<Point> = [],    // the latest that were baseline, with gaps where peaks were
+  ground: Ground? = none,     // what's under the latest tail
   state: State = :away(Excursion { before: none, calm_from: 0 }),
 }
 
@@ -249,13 +251,7 @@ fn Scout.settle(edit self, left: Trend?, calm: Calm) -> List<Passage> {
     before = lull.trend
   }
 
-  (from, has_shifted) = (@pending[0].number, calm.footing is :shifted)
-  unsure = if before is some(earlier) {
-    doubt.find(earlier, from, @pending.last_items(short_calm), has_shifted, @noise())
-  } else {
-    none
-  }
-
+  unsure = @weigh(before, calm.footing is :shifted)
   latest = @pending.split_off(@pending.size - calm.size)
   points = replace(edit @pending, latest)
   if calm.footing is not :steady { @quiet.clear() }
@@ -271,7 +267,23 @@ fn Scout.settle(edit self, left: Trend?, calm: Calm) -> List<Passage> {
     passed.doubt = unsure
   }
 
+  if unsure is none and @ground is some(under) and under.is_sure {
+    rest = under.bear(rest, points, @noise())
+  }
+
   passages + rest
+}
+
+// Returns how far the baseline may have shifted in the excursion that's ending, and brings `ground`
+// up to date. If the baseline that it `left` was a tail, this goes by what was under that.
+fn Scout.weigh(edit self, left: Trend?, has_shifted: Bool) -> Doubt? {
+  earlier = @ground.take()
+  (before, foot, latest) = (try left, @pending[0], @pending.last_items(short_calm))
+  under = earlier?.reach(foot, @noise()) else Ground(before)
+  known = if under.is_sure { under.line } else { before }
+  unsure = doubt.find(known, foot.number, latest, has_shifted, @noise())
+  @ground = under.after(latest, unsure is not none, @width, @noise())
+  unsure
 }
 
 // Takes a lull as the baseline, and lets go of the points up to its end.

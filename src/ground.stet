@@ -1,0 +1,116 @@
+// Remembers the straight baseline that lies under a tail. The scout takes the end of a tail for
+// baseline once it's calm, and so learns a slope that the drift doesn't have. The next peak has to
+// be judged by what's underneath. Positions here are those of points, and `width` is in points.
+import ./doubt { Doubt }
+import ./outline
+import ./passage { Passage }
+import ./stretch { least_height }
+import ./trend { Point, Trend }
+
+// After this many points, a tail has ended and the scout has forgotten it.
+const lifetime = 128.0
+
+// These describe the end of a tail, in multiples of the noise. A fall is from one point to the
+// next, and a lift is a height above the ground. Less than the least of either may be noise.
+const least_fall = 0.15
+const most_fall = 4.0
+const least_lift = 4.0
+const most_lift = 30.0
+
+// A tail that was `height` above the ground at `center`, and falling by `fall` at each point.
+data Fade { center: F64, height: F64 = 0.0, fall: F64 = 0.0 }
+
+fn Fade.height_at(self, position: F64) -> F64 {
+  if @height <= 0.0 { return 0.0 }
+  drop = @fall * (position - @center)
+  if drop < 0.0 { @height - drop } else { @height * (-drop / @height).exp() }
+}
+
+pub type Ground {
+  pub readonly line: Trend,            // whose center is where it was last seen
+  pub readonly is_sure: Bool = false,  // whether it was on its old course there
+  since: F64,                          // where its course began
+  fade: Fade,                          // what was left of the last peak
+  may_have_stepped: Bool = false,      // under that peak
+}
+
+pub fn Ground.new(baseline: Trend) -> Ground {
+  center = baseline.center
+  Ground { line: Trend { ..baseline, bend: 0.0, twist: 0.0 }, since: center, fade: Fade { center } }
+}
+
+// Follows it to the next peak's foot, or returns none if the last peak is long over. If the foot is
+// off its course and no step explains that, its slope was wrong.
+pub fn Ground.reach(self, foot: Point, noise: F64) -> Ground? {
+  center = F64(foot.number)
+  if center - @fade.center > lifetime { return none }
+
+  level = foot.level - @fade.height_at(center)
+  gap = level - @line.level_at(center)
+  is_sure = gap.abs() <= (3.0 + least_fall * (center - @line.center)) * noise
+  since = if is_sure { @since } else if @may_have_stepped { center } else { @line.center }
+  slope = @line.slope + if since < center { gap / (center - since) } else { 0.0 }
+  Ground { ..self, line: Trend { ..@line, center, level, slope }, is_sure, since }
+}
+
+// Returns what's to be remembered once a peak has ended with the `latest` points. That's none
+// unless they're the end of a tail, or run along a ground that's sure.
+pub fn Ground.after(self, latest: [Point], is_in_doubt: Bool, width: F64, noise: F64) -> Ground? {
+  recent = trend.fit(latest)
+  fall = @line.slope - recent.slope
+  least = if @is_sure { -least_fall } else { least_fall }
+  if not (least * noise < fall < most_fall * noise) { return none }
+
+  // More height than the slowest tail would have is a step.
+  height = min(recent.level - @line.level_at(recent.center), 1.5 * width * fall)
+  fade = Fade { center: recent.center, height, fall }
+  Ground { ..self, fade, may_have_stepped: is_in_doubt }
+}
+
+// Corrects the passages of an excursion that left the ground and came back to it. Their baselines
+// were drawn from tail to tail, which can take several percent from a small peak.
+pub fn Ground.bear(self, passages: [Passage], points: [Point], noise: F64) -> List<Passage> {
+  var borne = List<Passage>(), start = 0
+  for passed in passages {
+    end = passed.end - points[0].number
+    borne += @bear_passage(Passage { ..passed, footing: :steady }, points[start..end], noise)
+    start = end
+  }
+
+  borne
+}
+
+// The clusters stay apart, though a tail may join them above the ground.
+fn Ground.bear_passage(self, drawn: Passage, points: [Point], noise: F64) -> List<Passage> {
+  if not drawn.has_peak { return [drawn] }
+  (early, late) = @lifts(drawn.baseline, points)
+  if max(early.abs(), late) <= least_lift * noise { return [drawn] }
+
+  points.chunks_by(point => drawn.baseline.height(point) > 0.0).map(part => {
+    end = part[part.size - 1].number + 1
+    if drawn.baseline.height(part[0]) <= 0.0 { return passage.quiet(end, drawn.baseline) }
+    @bear_cluster(Passage { ..drawn, end }, part, noise)
+  })
+}
+
+// Only a lone peak is measured from the ground, since one that touches another would gain its tail.
+// So would one that starts high on a tail, and its area is in doubt either way.
+fn Ground.bear_cluster(self, drawn: Passage, points: [Point], noise: F64) -> Passage {
+  (early, late) = @lifts(drawn.baseline, points)
+  if early.abs() > most_lift * noise {
+    (start, end, sag) = (F64(points[0].number), F64(drawn.end), (early + late).abs() / 2.0)
+    return Passage { ..drawn, doubt: Doubt { start, end, step: 0.0, sag } }
+  }
+
+  heights = points.map(point => @line.height(point))
+  is_cut_off = late > least_lift * noise
+    and heights.any(height => height > 100.0 * noise)
+    and outline.trace_outline(heights, least_height(noise)).valleys.is_empty()
+  if is_cut_off { Passage { ..drawn, baseline: @line } } else { drawn }
+}
+
+// Returns how far a baseline is above the ground at the first and the last of these points.
+fn Ground.lifts(self, baseline: Trend, points: [Point]) -> (F64, F64) {
+  (first, last) = (points[0], points[points.size - 1])
+  (@line.height(first) - baseline.height(first), @line.height(last) - baseline.height(last))
+}
