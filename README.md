@@ -151,9 +151,9 @@ row often leave a false peak.
 ## After a tailing peak
 
 The end of a tail looks like a falling baseline. So the next peak is judged by the straight baseline
-that lies **under the tail**, if it starts from that within about twenty WIDTHs. It's `steady` if
-the signal comes back to that line, and a step or a corner is weighed from there. A lone peak is
-also measured from that line, where it would otherwise lose part of its own tail.
+that lies **under the tail**, if it starts within about twenty WIDTHs of the tail's end. It's
+`steady` if the signal comes back to that line, and a step or a corner is weighed from there. A lone
+peak is also measured from that line, where it would otherwise lose part of its own tail.
 
 Take a flat or straight baseline, and peaks that are at least **twelve WIDTHs** apart and **500
 times the `noise`** high, with tails that fall to a third in up to **1.5 WIDTHs**. At most about one
