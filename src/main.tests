@@ -51,11 +51,16 @@ fn peaks_in(text: Str) -> List<PeakReport> {
   decode(text).filter_map(line => if line is :peak(peak) { peak } else { none })
 }
 
+// The signal of README.md's example: two peaks that touch, with a level baseline on each side.
+const quiet: List<Count> = List.filled(20, 10)
+const pair: List<Count> = [15, 50, 80, 50, 31, 60, 100, 100, 100, 40, 12]
+const example = quiet + pair + quiet
+
 test "a cluster is sent as soon as it's over" with scenarios {
   with_server(() => {
-    level = signal_lines(List.filled(20, 10))
+    level = signal_lines(quiet)
     expect send("a", "run 2 100 1\nexpect 11 0.5 caffeine\n{level}") == ready
-    expect send("a", "signal 15 50 80 50 31 60 100 100 100 40 12\n") == ""
+    expect send("a", signal_lines(pair)) == ""
     expect send("a", level).lines() == [
       `{"type":"cluster","start":10.000,"end":15.000,"area":528,"peaks":2,"baseline_start":10,`
         + `"baseline_end":10,"baseline_sag":0,"noise":0.5,"footing":"steady"}`,
@@ -66,6 +71,58 @@ test "a cluster is sent as soon as it's over" with scenarios {
         + `"saturated":true,"identity":"unknown","names":[],"glitches":[],"parent":null,"tail":[]}`,
     ]
     expect send("a", "end\n") == done_line(51)
+  })
+}
+
+test "two peaks may get the same name" with scenarios {
+  with_server(() => {
+    text = send("a", "run 2 100 1\nexpect 12 1.5 caffeine\n{signal_lines(example)}end\n")
+    expect peaks_in(text).map(peak => (peak.time, peak.area)) == [(11, 165), (13.5, 363)]
+    expect peaks_in(text).all(peak => peak.identity is :named and peak.names == ["caffeine"])
+  })
+}
+
+test "a count above the ceiling is measured as it was sent" with scenarios {
+  with_server(() => {
+    text = send("a", "run 2 100 1\n{signal_lines(quiet + [20, 60, 150, 60, 20] + quiet)}end\n")
+    expect peaks_in(text).map(peak => (peak.time, peak.height, peak.area, peak.saturated))
+      == [(11, 140, 260, true)]
+  })
+}
+
+test "counts and the ceiling may be below zero" with scenarios {
+  with_server(() => {
+    samples: List<Count> = example.map(count => count - 1000)
+    text = send("a", "run 2 -900 1\n{signal_lines(samples)}end\n")
+    expect only_cluster(text).baseline_start == -990 and only_cluster(text).baseline_end == -990
+    expect peaks_in(text).map(peak => (peak.time, peak.area, peak.saturated))
+      == [(11, 165, false), (13.5, 363, true)]
+  })
+}
+
+test "a width is rounded to the nearest sample, with a half going up" with scenarios {
+  with_server(() => {
+    expect send("a", "run 10 100 {each("0.15", "250.049")}\n") == ready
+    expect send("b", "run 10 100 {each("0.149", "250.05")}\n")
+      == error_line("the width must come to between 2 and 2500 samples")
+  })
+}
+
+test "a name's limit is in bytes" with scenarios {
+  with_server(() => {
+    name = "é".repeat(100)
+    text = send("a", "run 2 100 1\nexpect 11 0 {name}\n{signal_lines(example)}end\n")
+    expect peaks_in(text).map(peak => peak.names) == [[name], []]
+    expect send("a", "run 2 100 1\nexpect 11 0 {name}é\n")
+      == ready + error_line("a name may have at most 200 bytes")
+  })
+}
+
+test "a table's 1,001st name is refused" with scenarios {
+  with_server(() => {
+    table = List.filled_by(1000, number => "expect 1 1 {number}\n").join("")
+    expect send("a", "run 2 100 1\n{table}") == ready
+    expect send("a", "expect 1 1 more\n") == error_line("a table may have at most 1000 names")
   })
 }
 
@@ -330,6 +387,13 @@ test "a refused line closes the connection" with scenarios {
   with_server(() => {
     (lines, answer) = each(
       ("hello\n", error_line("unknown command")),
+      ("run 10 100\n", error_line("usage: run RATE CEILING WIDTH")),
+      ("run 0 100 1\n", error_line("the rate must be from 0.001 to 1000, with up to 3 decimals")),
+      ("run 2 100 1\nexpect 60 1\n", ready + error_line("usage: expect TIME TOLERANCE NAME")),
+      (
+        "run 2 100 1\nexpect -1 1 a\n",
+        ready + error_line("a time must be 0 or more seconds, with up to 3 decimals"),
+      ),
       ("signal 1\n", error_line("no run is in progress")),
       ("end\n", error_line("no run is in progress")),
       ("run 10 99 1\nrun 10 99 1\n", ready + error_line("a run is already in progress")),

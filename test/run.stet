@@ -63,6 +63,24 @@ fn check(name: Str, got: Tally, wanted: Tally) {
   if got != wanted { panic("{name}: got {got}, and not {wanted}") }
 }
 
+// This is here since a scene can't close just the sending side of a connection.
+fn check_unfinished_line(port: net.Port) {
+  client = net.connect("127.0.0.1", port)
+  client.add("run 2 100 1\nsignal{" 10".repeat(20)}\nsignal 15 50 80 50\nsignal 100 100")
+  _ = Net.shutdown(client)
+
+  var lines = streams.LineReader.new_fail_fast(max_line_bytes: 1 << 20), replies = List<Text>()
+  while client.next_line(edit lines) { replies.push(lines.line().utf8_lossy()) }
+  is_right = replies is [ready, cluster, peak]
+    and ready == `{"type":"ready"}`
+    and cluster.contains(`"footing":"cut_short"`)
+    and peak.contains(`"end":11.500,`)
+    and peak.contains(`"area":155,"saturated":false,`)
+  if not is_right {
+    panic("no sample of an unfinished line should be used: got {replies}")
+  }
+}
+
 fn main() {
   program = Env.get("PROGRAM") else panic("PROGRAM isn't set")
   port = settings.port("PORT") else panic("PORT isn't set")
@@ -80,6 +98,8 @@ fn main() {
     converse(port, "{start}{quiet}signal 5 50 100 100\n"),
     Tally { peaks: 1, saturated: 1 },
   )
+
+  check_unfinished_line(port)
 
   script = "{start}{(quiet + pair).repeat(100)}{quiet}end\n"
   for tally in tasks.map_index(50, _ => converse(port, script)) {
