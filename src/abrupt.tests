@@ -1,6 +1,6 @@
 import random
 import ./method { Width, max_count }
-import ./samples { Bump, Recipe, with_tails }
+import ./samples { Bump, Recipe }
 import ./screen { Screen }
 
 // Returns the samples between two level stretches, which carry on from their ends.
@@ -57,9 +57,9 @@ test "the top of a peak isn't a glitch, though it's two samples wide" {
 }
 
 test "noise isn't a glitch, however large or filtered" {
-  (correlation, tail) = each((0.0, 1.0), (0.95, 1.0), (0.88, 8.0))
-  recipe = Recipe { size: 50_000, noise: each(0.3, 1.0, 5.0, 5000.0), correlation }
-  expect glitches_in(with_tails(recipe.flat(), tail)) == []
+  (correlation, lag) = each((0.0, 1.0), (0.95, 1.0), (0.88, 8.0))
+  recipe = Recipe { size: 50_000, noise: each(0.3, 1.0, 5.0, 5000.0), correlation, lag }
+  expect glitches_in(recipe.flat()) == []
 }
 
 test "noise that comes down from the ceiling isn't a glitch" {

@@ -22,7 +22,8 @@ pub fn Fin.level(self, at: F64) -> F64 {
 
 pub fn Fin.area(self) -> F64 { @height * (@rise + @fall) / 2.0 }
 
-// The detector clips the signal at `ceiling`.
+// The detector clips the signal at `ceiling`. `smear` and `lag` are the lengths of tails that fall
+// by a factor of e and keep each peak's area. A length of one sample is no tail.
 pub data Recipe {
   size: Int,
   bumps: List<Bump> = [],
@@ -30,33 +31,28 @@ pub data Recipe {
   correlation: F64 = 0.0,  // of each sample's noise with the last one's
   seed: Int = 0,
   ceiling: Count = max_count,
-  smear: F64 = 1.0,  // the length of the bumps' tails, as for `with_tails`
+  smear: F64 = 1.0,  // from the column's dead volume, which acts on the bumps
+  lag: F64 = 1.0,    // from a filter, which acts on the counts
 }
 
 pub fn Recipe.on(self, baseline: fn(F64) -> F64) -> List<Count> {
-  var rng = random.new(@seed), samples = List<Count>(), hiss = 0.0, smeared = 0.0
+  var rng = random.new(@seed), samples = List<Count>(), hiss = 0.0, smeared = 0.0, filtered = 0.0
   for number in 0..@size {
     at = F64(number)
     kept = if number == 0 { 0.0 } else { @correlation }
     hiss = kept * hiss + (1.0 - kept * kept).sqrt() * rng.normal()
-    smeared = smeared * (1.0 - 1.0 / @smear) + @bumps.sum(bump => bump.level(at)) / @smear
-    level = baseline(at) + smeared + @noise * hiss
-    samples.push(level.round().to_int_clamped(-max_count, @ceiling))
+    smeared = approach(smeared, @bumps.sum(bump => bump.level(at)), @smear)
+    count = min((baseline(at) + smeared + @noise * hiss).round(), F64(@ceiling))
+    filtered = if number == 0 { count } else { approach(filtered, count, @lag) }
+    samples.push(filtered.round().to_int_clamped(-max_count, max_count))
   }
 
   samples
 }
 
-// Smears the samples as a column's dead volume does, which gives each peak a tail and keeps its
-// area. The tail falls by a factor of e in `length` samples.
-pub fn with_tails(samples: [Count], length: F64) -> List<Count> {
-  var level = F64(samples[0]), smeared = List<Count>()
-  for sample in samples {
-    level += (F64(sample) - level) / length
-    smeared.push(level.round().to_int_clamped(-max_count, max_count))
-  }
-
-  smeared
+// Moves a level one sample toward its target, along a tail of this length.
+fn approach(level: F64, target: F64, length: F64) -> F64 {
+  level * (1.0 - 1.0 / length) + target / length
 }
 
 pub fn Recipe.flat(self) -> List<Count> { @on(_ => 1000.0) }

@@ -1,7 +1,7 @@
 import random
 import ./cluster { Peak }
 import ./method { Ratio, Width }
-import ./samples { Bump, Fin, Recipe, deviation, filtered_noise, spoiled, with_tails }
+import ./samples { Bump, Fin, Recipe, deviation, filtered_noise, spoiled }
 import ./screen { Screen }
 
 // `delay` is how many samples came between the cluster's end and its report.
@@ -213,8 +213,8 @@ test "a peak of six widths is one peak, and not a drift" {
 
 test "a tail is part of its peak, and not a new baseline" {
   bumps = [lab_peak(200.0), lab_peak(400.0)]
-  recipe = Recipe { size: 6000, bumps, noise: each(0.0, 5.0) }
-  reports = track(with_tails(recipe.on(_ => 2000.0), each(30.0, 60.0, 90.0)), lab_width)
+  recipe = Recipe { size: 6000, bumps, noise: each(0.0, 5.0), lag: each(30.0, 60.0, 90.0) }
+  reports = track(recipe.on(_ => 2000.0), lab_width)
   expect reports.map(report => (report.footing, report.cluster.peaks.size))
     == [(:steady, 1), (:steady, 1)]
   expect reports.all(report => (F64(report.cluster.area) / bumps[0].area() - 1.0).abs() <= 0.03)
@@ -642,8 +642,8 @@ test "a detector's filter makes no false peak, and spoils no area" {
 
   // The second stage is left to settle before the run starts.
   correlation = (-1.0 / lag).exp()
-  recipe = Recipe { size: 240 * width, bumps, noise, correlation, seed }
-  samples = with_tails(recipe.flat(), if has_two_stages { max(lag, 1.0) } else { 1.0 })
+  second = if has_two_stages { max(lag, 1.0) } else { 1.0 }
+  samples = Recipe { size: 240 * width, bumps, noise, correlation, seed, lag: second }.flat()
   reports = track(samples[width..], width)
   expect_peaks(reports, bumps.map(bump => Bump { ..bump, at: bump.at - F64(width) }), 0.03)
   expect reports.all(report => report.delay <= 20 * width)
@@ -945,10 +945,8 @@ fn skim_error(seed: Int, halving: F64, is_smeared: Bool) -> F64? {
   }
 
   length = (40.0 + 25.0 * halving).to_int_clamped() * width
-  var under = Recipe { size: length, bumps: [parent], noise: 0.0 }.on(_ => 0.0)
-  if is_smeared {
-    under = with_tails(under, 1.0 / (1.0 - (-1.0 / (halving * size)).exp2()))
-  }
+  lag = if is_smeared { 1.0 / (1.0 - (-1.0 / (halving * size)).exp2()) } else { 1.0 }
+  under = Recipe { size: length, bumps: [parent], noise: 0.0, lag }.on(_ => 0.0)
 
   // Beyond a few times its own height, the tail leaves a rider no valley.
   beneath = height * draw_size(edit rng, 0.01, 2.0 * halving).abs()
