@@ -6,7 +6,7 @@ import server/scenarios { checkpoint, send_sigterm, wait, write_bytes }
 import ./method { Count, Time }
 import ./passage { Footing }
 import ./reply { ClusterReport, PeakReport, Reply }
-import ./samples { Bump, Fin, Recipe, spoiled }
+import ./samples { Bump, Fin, Recipe, lab_peak, row, spoiled }
 
 const ready = "\{\"type\":\"ready\"}\n"
 
@@ -128,7 +128,7 @@ test "a table's 1,001st name is refused" with scenarios {
 
 test "a peak after a step is sent without waiting for later ones" with scenarios {
   with_server(() => {
-    bumps = [3000.0, 3900.0].map(at => Bump { at, height: 3000.0, width: 60.0 })
+    bumps = [lab_peak(300.0), lab_peak(390.0)]
     recipe = Recipe { size: 4500, bumps, noise: 0.0 }
     samples = recipe.on(at => if at < 2400.0 { 2000.0 } else { 3000.0 })
     peaks = peaks_in(send("a", "run 10 1000000 6\n{signal_lines(samples)}"))
@@ -299,7 +299,7 @@ test "a run of three samples gives no peak with a negative area" with scenarios 
   })
 }
 
-const caffeine = Bump { at: 3000.0, height: 3000.0, width: 60.0 }
+const caffeine = lab_peak(300.0)
 
 fn lab_run(samples: [Count], per_line: Int = 1000) -> Text {
   send("a", "run 10 1000000 6\nexpect 300 5 caffeine\n{signal_lines(samples, per_line)}end\n")
@@ -509,13 +509,8 @@ test "a shutdown doesn't wait for an idle client" with scenarios {
   })
 }
 
-// From here on, peaks are skimmed. This one is at `time`, and its tail halves in `tail` seconds.
-fn lab_bump(time: F64, height: F64, tail: F64 = 0.0) -> Bump {
-  Bump { at: 10.0 * time, height, width: 60.0, tail: 10.0 * tail }
-}
-
-const big = lab_bump(200.0, 1e6, 5.0)
-const impurity = lab_bump(240.0, 1e4)
+const big = lab_peak(200.0, 1e6, 5.0)
+const impurity = lab_peak(240.0, 1e4)
 const impurity_area = 638_674
 
 fn lab_signal(bumps: [Bump], ceiling: Count = 10_000_000) -> List<Count> {
@@ -591,8 +586,8 @@ test "a peak rides only if it meets its own run's ratio" with scenarios {
 
 test "peaks ride on a solvent front that's cut off at the ceiling" with scenarios {
   with_server(() => {
-    bells = [300.0, 340.0, 380.0].map(time => lab_bump(time, 5000.0))
-    samples = lab_signal([lab_bump(100.0, 5e6, 20.0)] + bells, 1_000_000)
+    bells = [300.0, 340.0, 380.0].map(time => lab_peak(time, 5000.0))
+    samples = lab_signal([lab_peak(100.0, 5e6, 20.0)] + bells, 1_000_000)
     expect peaks_in(skim_run(samples, none, 1_000_000))[1..].map(peak => peak.area)
       == [1_622_644, 650_753, 398_867]
 
@@ -605,7 +600,7 @@ test "peaks ride on a solvent front that's cut off at the ceiling" with scenario
 
 test "riders that touch share no sample" with scenarios {
   with_server(() => {
-    peaks = peaks_in(skim_run(lab_signal([big, lab_bump(242.0, 1e4), lab_bump(252.0, 1e4)])))
+    peaks = peaks_in(skim_run(lab_signal([big, lab_peak(242.0, 1e4), lab_peak(252.0, 1e4)])))
     expect peaks.size == 3 and peaks[1].end == 246.9 and peaks[2].start == 247
     expect peaks[1..].all(peak => peak.parent == 200.4 and is_within(peak.area, 10, impurity_area))
     expect peaks.sum(peak => peak.area) == 118_507_185
@@ -614,7 +609,7 @@ test "riders that touch share no sample" with scenarios {
 
 test "the main peaks around a parent and its rider are unchanged" with scenarios {
   with_server(() => {
-    samples = lab_signal([lab_bump(180.0, 1e4), big, impurity, lab_bump(265.0, 2e5)])
+    samples = lab_signal([lab_peak(180.0, 1e4), big, impurity, lab_peak(265.0, 2e5)])
     plain = peaks_in(skim_run(samples, none))
     [early, parent, rider, late] = peaks_in(skim_run(samples)) else panic("there should be four")
     expect early == plain[0] and early.area == 638_480
@@ -627,7 +622,7 @@ test "the main peaks around a parent and its rider are unchanged" with scenarios
 test "nothing rides on a plain bell, and a saturated peak rides on nothing" with scenarios {
   with_server(() => {
     (bumps, ceiling, saturated, area) = each(
-      ([lab_bump(200.0, 1e6), lab_bump(215.0, 1e4)], Count(10_000_000), false, 629_330),
+      ([lab_peak(200.0, 1e6), lab_peak(215.0, 1e4)], Count(10_000_000), false, 629_330),
       ([big, impurity], Count(15_000), true, 1_303_400),
     )
     samples = lab_signal(bumps)
@@ -659,7 +654,7 @@ test "a jump is weighed against the areas both with and without skimming" with s
       (2e5, 130, Footing.steady, Footing.shifted),
       (0.0, 70, Footing.shifted, Footing.shifted),
     )
-    var samples = lab_signal([big, impurity, lab_bump(265.0, next)])
+    var samples = lab_signal([big, impurity, lab_peak(265.0, next)])
     for edit sample in samples[1800..2850] { sample += jump }
     expect only_cluster(skim_run(samples, none)).footing == plain
 
@@ -670,10 +665,10 @@ test "a jump is weighed against the areas both with and without skimming" with s
 
 // From here on, small peaks are left out.
 const four_peaks: List<Bump> = [
-  lab_bump(100.0, 100.0),
-  lab_bump(300.0, 1e4),
-  lab_bump(500.0, 200.0),
-  lab_bump(700.0, 1000.0),
+  lab_peak(100.0, 100.0),
+  lab_peak(300.0, 1e4),
+  lab_peak(500.0, 200.0),
+  lab_peak(700.0, 1000.0),
 ]
 
 fn trace_start(settings: Str, ceiling: Count = 10_000_000) -> Text {
@@ -739,8 +734,8 @@ test "a peak of exactly the least area is reported, and each run has its own" wi
 
 test "a cluster of small peaks gets no lines, even if they add up to enough" with scenarios {
   with_server(() => {
-    small = [lab_bump(100.0, 100.0), lab_bump(110.0, 100.0)]
-    samples = lab_signal([small[0], small[1], lab_bump(300.0, 1e4), lab_bump(310.0, 5000.0)])
+    small = [lab_peak(100.0, 100.0), lab_peak(110.0, 100.0)]
+    samples = lab_signal([small[0], small[1], lab_peak(300.0, 1e4), lab_peak(310.0, 5000.0)])
     plain = trace_run(samples)
     expect areas_in(plain).size == 4 and areas_in(plain)[..2].sum() > 10_000
 
@@ -753,7 +748,7 @@ test "a cluster of small peaks gets no lines, even if they add up to enough" wit
 test "a peak is judged by its area, and not its height" with scenarios {
   with_server(() => {
     samples =
-      lab_signal([lab_bump(100.0, 2000.0), Bump { ..lab_bump(400.0, 1000.0), width: 180.0 }])
+      lab_signal([lab_peak(100.0, 2000.0), Bump { ..lab_peak(400.0, 1000.0), width: 180.0 }])
     expect areas_in(trace_run(samples)) == [127_732, 191_585]
     expect peaks_in(trace_run(samples, "least 150000\n")).map(peak => peak.time) == [400]
   })
@@ -761,7 +756,7 @@ test "a peak is judged by its area, and not its height" with scenarios {
 
 test "skim and least may come in either order" with scenarios {
   with_server(() => {
-    samples = lab_signal([big, impurity, lab_bump(600.0, 100.0)])
+    samples = lab_signal([big, impurity, lab_peak(600.0, 100.0)])
     skimmed = trace_run(samples, "skim 10\n")
     expect peaks_in(skimmed)[2].time == 600
 
@@ -796,8 +791,8 @@ test "least delays nothing, and holds when a run is interrupted" with scenarios 
 test "a small peak is kept if its cluster is reported, so that the areas add up" with scenarios {
   with_server(() => {
     (bumps, skim) = each(
-      ([lab_bump(300.0, 1e6), lab_bump(315.0, 1e4)], ""),
-      ([lab_bump(285.0, 1e4), lab_bump(300.0, 1e6)], ""),
+      ([lab_peak(300.0, 1e6), lab_peak(315.0, 1e4)], ""),
+      ([lab_peak(285.0, 1e4), lab_peak(300.0, 1e6)], ""),
       ([big, impurity], "skim 10\n"),
     )
     samples = lab_signal(bumps)
@@ -810,7 +805,7 @@ test "a small peak is kept if its cluster is reported, so that the areas add up"
 test "a saturated peak is kept however small it is, and so is its cluster" with scenarios {
   with_server(() => {
     samples =
-      lab_signal([lab_bump(100.0, 100.0), lab_bump(300.0, 1e4), lab_bump(315.0, 100.0)], 2000)
+      lab_signal([lab_peak(100.0, 100.0), lab_peak(300.0, 1e4), lab_peak(315.0, 100.0)], 2000)
     text = trace_run(samples, "least 1000000000000000\n", 2000)
     expect text == with_clusters(trace_run(samples, "", 2000), [1])
     expect peaks_in(text).map(peak => peak.saturated) == [true, false]
@@ -847,7 +842,7 @@ test "least takes just the clusters of small peaks from a reply, and no others" 
 // From here on, a run lasts 900 s, and is tried with and without noise. `under` gives the rest of
 // its signal at each time in seconds.
 fn long_run(bumps: [Bump], table: Str, under: fn(F64) -> F64) -> Text {
-  samples = Recipe { size: 9000, bumps, noise: each(0.0, 5.0) }.on(at => under(at / 10.0))
+  samples = Recipe { size: 9000, bumps, noise: each(0.0, 5.0) }.over_time(under)
   send("a", "run 10 10000000 6\n{table}{signal_lines(samples)}end\n")
 }
 
@@ -869,13 +864,9 @@ test "a rise that never falls is no peak" with scenarios {
   })
 }
 
-fn lab_row(count: Int, first: F64, gap: F64) -> List<Bump> {
-  List.filled_by(count, at => lab_bump(first + gap * F64(at), 80_000.0))
-}
-
 test "a close row of tall peaks is reported, and so is a lone peak after it" with scenarios {
   with_server(() => {
-    text = long_run(lab_row(20, 60.0, 7.0) + [lab_bump(270.0, 2000.0)], "", _ => 1000.0)
+    text = long_run(row(60.0, 7.0, 193.0, [80_000.0]) + [lab_peak(270.0, 2000.0)], "", _ => 1000.0)
     expect clusters_in(text).map(found => found.peaks) == [20, 1]
     expect areas_in(text)[..20].all(area => is_within(area, 3, 5_109_430))
     expect is_within(areas_in(text)[20], 3, 127_732)
@@ -884,8 +875,8 @@ test "a close row of tall peaks is reported, and so is a lone peak after it" wit
 
 test "every peak of a close row is reported, however early or long it is" with scenarios {
   with_server(() => {
-    (count, first, gap) = each((10, 40.0, 7.0), (50, 300.0, 7.2))
-    areas = areas_in(long_run(lab_row(count, first, gap), "", _ => 1000.0))
+    (count, first, gap, last) = each((10, 40.0, 7.0, 103.0), (50, 300.0, 7.2, 653.0))
+    areas = areas_in(long_run(row(first, gap, last, [80_000.0]), "", _ => 1000.0))
     expect areas.size == count and areas.all(area => is_within(area, 3, 5_109_430))
   })
 }
@@ -904,7 +895,7 @@ fn expect_right_or_marked(bumps: [Bump], baseline: fn(F64) -> F64) {
 test "a tall peak doesn't hide a step under a small one" with scenarios {
   with_server(() => {
     (small, fall) = each((318.0, 322.0), (335.0, 339.0))
-    expect_right_or_marked([lab_bump(300.0, 1e5), lab_bump(small, 2000.0)], time => {
+    expect_right_or_marked([lab_peak(300.0, 1e5), lab_peak(small, 2000.0)], time => {
       10_000.0 - 1000.0 * ((time - fall) / 6.0).clamp(0.0, 1.0)
     })
   })
@@ -912,7 +903,7 @@ test "a tall peak doesn't hide a step under a small one" with scenarios {
 
 test "a tall peak doesn't hide a corner under a small one" with scenarios {
   with_server(() => {
-    expect_right_or_marked([lab_bump(300.0, 1e6), lab_bump(318.0, 2000.0)], time => {
+    expect_right_or_marked([lab_peak(300.0, 1e6), lab_peak(318.0, 2000.0)], time => {
       100_000.0 - 100.0 * max(time - 318.0, 0.0)
     })
   })
@@ -950,9 +941,9 @@ test "a flat top includes its first and last samples at the ceiling, and no more
 
 test "two dips that overlap make no peak, and add nothing to one" with scenarios {
   with_server(() => {
-    dips: List<Bump> = [lab_bump(280.0, -5000.0), lab_bump(286.0, -5000.0)]
+    dips: List<Bump> = [lab_peak(280.0, -5000.0), lab_peak(286.0, -5000.0)]
     table = "expect 294 0.5 caffeine\n"
-    [peak] = peaks_in(long_run(dips + [lab_bump(315.0, 2000.0)], table, _ => 10_000.0))
+    [peak] = peaks_in(long_run(dips + [lab_peak(315.0, 2000.0)], table, _ => 10_000.0))
       else panic("there should be one peak")
     expect peak.identity == :unknown and 314.8 <= peak.time <= 315.2
     expect is_within(peak.area, 3, 127_732)
@@ -972,14 +963,9 @@ test "three samples with a high one in the middle are one peak" with scenarios {
   })
 }
 
-// Returns bells that are `gap` seconds apart from 60 s, and have these heights in turn.
-fn in_turn(count: Int, gap: F64, heights: [F64]) -> List<Bump> {
-  List.filled_by(count, at => lab_bump(60.0 + gap * F64(at), heights[at % heights.size]))
-}
-
 // Returns each bell's footing, and whether its area is right. Their tails are `smear` samples long.
 fn tailing_run(bumps: [Bump], smear: F64, baseline: fn(F64) -> F64) -> List<(Footing, Bool)> {
-  samples = Recipe { size: 9000, bumps, noise: 0.0, smear }.on(at => baseline(at / 10.0))
+  samples = Recipe { size: 9000, bumps, noise: 0.0, smear }.over_time(baseline)
   text = send("a", "run 10 10000000 6\n{signal_lines(samples)}end\n")
   footings = clusters_in(text).flat_map(found => List.filled(found.peaks, found.footing))
   areas = areas_in(text)
@@ -991,10 +977,10 @@ fn tailing_run(bumps: [Bump], smear: F64, baseline: fn(F64) -> F64) -> List<(Foo
 test "a right peak on a flat baseline is steady, though it follows a tailing one" with scenarios {
   with_server(() => {
     (smear, bumps) = each(
-      (50.0, in_turn(2, 100.0, [1e4])),
-      (50.0, in_turn(2, 100.0, [1e4]).split_off(1)),
-      (60.0, in_turn(6, 110.0, [1e5, 3000.0])),
-      (70.0, in_turn(6, 90.0, [1e6, 1e4])),
+      (50.0, row(60.0, 100.0, 160.0, [1e4])),
+      (50.0, row(60.0, 100.0, 160.0, [1e4]).split_off(1)),
+      (60.0, row(60.0, 110.0, 610.0, [1e5, 3000.0])),
+      (70.0, row(60.0, 90.0, 510.0, [1e6, 1e4])),
     )
     expect tailing_run(bumps, smear, _ => 1000.0) == List.filled(bumps.size, (Footing.steady, true))
   })
@@ -1003,9 +989,13 @@ test "a right peak on a flat baseline is steady, though it follows a tailing one
 test "a tailing peak doesn't hide a step or a corner under the next one" with scenarios {
   with_server(() => {
     (level, step, turn) = each((1e4, 1000.0, 0.0), (1e4, 300.0, 0.0), (1e5, 0.0, 20.0))
-    [first, (footing, is_right)] = tailing_run(in_turn(2, 110.0, [1e5, 3000.0]), 60.0, time => {
-      level - step * ((time - 174.0) / 6.0).clamp(0.0, 1.0) - turn * max(time - 174.0, 0.0)
-    }) else panic("there should be two peaks")
+    [first, (footing, is_right)] = tailing_run(
+      row(60.0, 110.0, 170.0, [1e5, 3000.0]),
+      60.0,
+      time => {
+        level - step * ((time - 174.0) / 6.0).clamp(0.0, 1.0) - turn * max(time - 174.0, 0.0)
+      },
+    ) else panic("there should be two peaks")
 
     expect first == (:steady, true)
     expect footing == :shifted or is_right

@@ -1,4 +1,5 @@
-// Makes up chromatograms whose true peaks are known. Times and widths are in samples.
+// Makes up chromatograms whose true peaks are known. Times and widths are in samples, unless
+// they're said to be in seconds.
 import random
 import ./method { Count, max_count }
 
@@ -12,6 +13,33 @@ pub fn Bump.level(self, at: F64) -> F64 {
 }
 
 pub fn Bump.area(self) -> F64 { 1.06447 * @height * @width }
+
+// Seconds are those of a lab that takes ten samples in each, and whose WIDTH is six.
+pub const lab_rate = 10.0
+pub const lab_width = 60
+
+// `time` and `tail` are in seconds.
+pub fn lab_peak(time: F64, height: F64 = 3000.0, tail: F64 = 0.0) -> Bump {
+  Bump { at: lab_rate * time, height, width: F64(lab_width), tail: lab_rate * tail }
+}
+
+// Returns a peak at `first` and another every `gap` until `last`, which have the heights in turn.
+// Those times and the width are in seconds.
+pub fn row(
+  first: F64,
+  gap: F64,
+  last: F64,
+  heights: [F64] = [3000.0],
+  width: F64 = 6.0,
+) -> List<Bump> {
+  var bumps = List<Bump>()
+  loop {
+    time = first + gap * F64(bumps.size)
+    if time > last { return bumps }
+    height = heights[bumps.size % heights.size]
+    bumps.push(Bump { at: lab_rate * time, height, width: lab_rate * width })
+  }
+}
 
 // An overloaded peak, with straight sides that take `rise` and `fall` samples.
 pub data Fin { at: F64, height: F64, rise: F64, fall: F64 }
@@ -53,6 +81,11 @@ pub fn Recipe.on(self, baseline: fn(F64) -> F64) -> List<Count> {
 // Moves a level one sample toward its target, along a tail of this length.
 fn approach(level: F64, target: F64, length: F64) -> F64 {
   level * (1.0 - 1.0 / length) + target / length
+}
+
+// This baseline takes a time in seconds.
+pub fn Recipe.over_time(self, baseline: fn(F64) -> F64) -> List<Count> {
+  @on(at => baseline(at / lab_rate))
 }
 
 pub fn Recipe.flat(self) -> List<Count> { @on(_ => 1000.0) }

@@ -1,7 +1,7 @@
 import random
 import ./cluster { Peak }
 import ./method { Ratio, Width }
-import ./samples { Bump, Fin, Recipe, deviation, filtered_noise, spoiled }
+import ./samples { Bump, Fin, Recipe, deviation, filtered_noise, lab_peak, lab_width, row, spoiled }
 import ./screen { Screen }
 
 // `delay` is how many samples came between the cluster's end and its report.
@@ -45,10 +45,6 @@ fn expect_peaks(reports: [Report], bumps: [Bump], error: F64) {
   }
 }
 
-fn row(count: Int, gap: F64, height: F64) -> List<Bump> {
-  List.filled_by(count, at => Bump { at: 300.0 + gap * F64(at), height })
-}
-
 // The baselines that every peak should be measured on.
 table drift(kind: Int, at: F64) -> F64 {
   0 | _ => 1000.0
@@ -60,7 +56,7 @@ table drift(kind: Int, at: F64) -> F64 {
 
 test "separate peaks are measured on a drifting baseline, and reported promptly" {
   kind = each(0..5)
-  bumps = row(8, 230.0, 2000.0)
+  bumps = row(30.0, 23.0, 191.0, [2000.0], width: 1.0)
   recipe = Recipe { size: 2200, bumps, noise: each(0.0, 5.0), seed: each(0..4) }
   reports = track(recipe.on(at => drift(kind, at)))
   expect_peaks(reports, bumps, 0.02)
@@ -70,7 +66,7 @@ test "separate peaks are measured on a drifting baseline, and reported promptly"
 
 test "a crowded run keeps its baseline" {
   kind = each(0..5)
-  bumps = row(25, 70.0, 2000.0)
+  bumps = row(30.0, 7.0, 198.0, [2000.0], width: 1.0)
   samples = Recipe { size: 2200, bumps, seed: each(0..4) }.on(at => drift(kind, at))
   expect_peaks(track(samples), bumps, 0.02)
 }
@@ -198,11 +194,6 @@ test "a signal that's stuck at the ceiling is reported in parts" {
   expect_peaks(reports[2..], bumps, 0.02)
 }
 
-// The tests from here on use a lab's `run 10 1000000 6`, and give times in seconds.
-const lab_width = 60
-
-fn lab_peak(seconds: F64) -> Bump { Bump { at: 10.0 * seconds, height: 3000.0, width: 60.0 } }
-
 test "a peak of six widths is one peak, and not a drift" {
   bumps = [Bump { ..lab_peak(400.0), width: 360.0 }]
   recipe = Recipe { size: 9000, bumps, noise: each(0.0, 2.0, 5.0) }
@@ -227,18 +218,8 @@ test "a broad peak isn't lost when a narrow one rides on its tail" {
   expect peaks_of(track(samples, lab_width)).size == 2
 }
 
-// Returns a peak at `first`, and another every `gap` until `last`.
-fn lab_peaks(first: F64, gap: F64, last: F64) -> List<Bump> {
-  var bumps = List<Bump>()
-  while first + gap * F64(bumps.size) <= last {
-    bumps.push(lab_peak(first + gap * F64(bumps.size)))
-  }
-
-  bumps
-}
-
 fn lab_track(recipe: Recipe, baseline: fn(F64) -> F64) -> List<Report> {
-  track(recipe.on(at => baseline(at / 10.0)), lab_width)
+  track(recipe.over_time(baseline), lab_width)
 }
 
 // Expects a cluster of just this peak, within half a second and 3%, and in twenty widths of its
@@ -264,7 +245,7 @@ fn lab_recipe(seconds: Int, bumps: [Bump], draw: Int) -> Recipe {
 
 test "the peaks after a step are right" {
   level = each(3000.0, 1000.0)
-  recipe = lab_recipe(1200, lab_peaks(300.0, 90.0, 1020.0), each(0..24))
+  recipe = lab_recipe(1200, row(300.0, 90.0, 1020.0), each(0..24))
   expect_all_right(recipe, time => if time < 240.0 { 2000.0 } else { level })
 }
 
@@ -304,7 +285,7 @@ const clearance = 35.0
 test "a peak with clear baseline on both sides is right, whatever shifts elsewhere" (seed: u32) {
   var rng = random.new(Int(seed))
   gap = draw(edit rng, 2.0 * clearance, 150.0)
-  bumps = lab_peaks(60.0, gap, 640.0)
+  bumps = row(60.0, gap, 640.0)
   slope = draw(edit rng, -20.0, 20.0)
   var shifts = List<Shift>()
   for bump in bumps[..bumps.size - 1] {
@@ -318,7 +299,7 @@ test "a peak with clear baseline on both sides is right, whatever shifts elsewhe
 
 test "a shift beside a peak isn't a peak, and any area that it spoils is marked" (seed: u32) {
   var rng = random.new(Int(seed))
-  bumps = lab_peaks(100.0, 100.0, 300.0)
+  bumps = row(100.0, 100.0, 300.0)
   offset = draw(edit rng, -clearance, clearance)
   shift = draw_shift(edit rng, 200.0 + offset)
   reports = lab_track(lab_recipe(360, bumps, Int(seed)), time => shift.level(time))
@@ -341,7 +322,7 @@ test "a long flat top is one flagged peak, though the baseline shifts under it" 
   time = draw(edit rng, 295.0, 305.0)
   shift = Shift { time, step: draw(edit rng, -900.0, 900.0), turn: draw(edit rng, -10.0, 10.0) }
   recipe = Recipe { ..lab_recipe(600, bumps, Int(seed)), ceiling: 6000 }
-  reports = track(recipe.on(at => shift.level(at / 10.0)), lab_width, 6000)
+  reports = track(recipe.over_time(now => shift.level(now)), lab_width, 6000)
   expect peaks_of(reports).count(peak => peak.is_saturated()) == 1
 }
 
@@ -369,18 +350,18 @@ fn gradient(time: F64, middle: F64) -> F64 { 20_000.0 / (1.0 + ((middle - time) 
 fn bleed(time: F64) -> F64 { 30_000.0 * ((time - 1800.0) / 220.0).exp() }
 
 test "the peaks on a gradient are right" {
-  recipe = lab_recipe(1800, lab_peaks(150.0, 150.0, 1500.0), each(0..24))
+  recipe = lab_recipe(1800, row(150.0, 150.0, 1500.0), each(0..24))
   expect_all_right(recipe, time => 1000.0 + gradient(time, 900.0))
 }
 
 test "the peaks on column bleed are right" {
-  recipe = lab_recipe(1800, lab_peaks(150.0, 150.0, 1500.0), each(0..24))
+  recipe = lab_recipe(1800, row(150.0, 150.0, 1500.0), each(0..24))
   expect_all_right(recipe, time => 1000.0 + bleed(time))
 }
 
 // No baseline is seen for twenty widths here, and the bleed's bend grows by 70% meanwhile.
 test "equal peaks that touch on column bleed have equal areas" {
-  recipe = lab_recipe(1800, lab_peaks(1500.0, 13.0, 1591.0), each(0..3))
+  recipe = lab_recipe(1800, row(1500.0, 13.0, 1591.0), each(0..3))
   expect_peaks(lab_track(recipe, time => 1000.0 + bleed(time)), recipe.bumps, 0.05)
 }
 
@@ -404,15 +385,15 @@ test "the peaks on any smooth drift are right" (seed: u32) {
   var rng = random.new(Int(seed))
   curve = draw_drift(edit rng, 2.0)
   first = draw(edit rng, 60.0, 200.0)
-  bumps = lab_peaks(first, draw(edit rng, 60.0, 150.0), 1740.0)
+  bumps = row(first, draw(edit rng, 60.0, 150.0), 1740.0)
   expect_all_right(lab_recipe(1800, bumps, Int(seed)), time => curve.level(time))
 }
 
 test "a curve under a broad peak isn't part of its area" (seed: u32) {
   var rng = random.new(Int(seed))
   curve = draw_drift(edit rng, 1.0)
-  bumps = lab_peaks(draw(edit rng, 200.0, 400.0), 300.0, 1600.0)
-    .map(bump => Bump { ..bump, width: 180.0 })
+  bumps =
+    row(draw(edit rng, 200.0, 400.0), 300.0, 1600.0).map(bump => Bump { ..bump, width: 180.0 })
   expect_all_right(lab_recipe(1800, bumps, Int(seed)), time => curve.level(time))
 }
 
@@ -421,7 +402,7 @@ test "a curve moves no area between peaks that touch" (seed: u32) {
   var rng = random.new(Int(seed))
   (scale, is_reversed) = (draw_size(edit rng, 0.5, 2.0), rng.chance(0.5))
   first = draw(edit rng, 150.0, 200.0)
-  bumps = lab_peaks(first, draw(edit rng, 11.0, 14.0), first + draw(edit rng, 15.0, 55.0))
+  bumps = row(first, draw(edit rng, 11.0, 14.0), first + draw(edit rng, 15.0, 55.0))
   reports = lab_track(lab_recipe(400, bumps, Int(seed)), time => {
     scale * bleed(if is_reversed { 1800.0 - time } else { 1400.0 + time })
   })
@@ -441,7 +422,7 @@ fn draw_trial(seed: Int, course: Course, width: Width, lowest: F64, highest: F64
   per_second = F64(width) / 6.0
   noise = [0.0, 0.6, 1.5][rng.below(3)]
   gap = draw(edit rng, 2.0 * clearance, 150.0)
-  times = lab_peaks(draw(edit rng, 60.0, 200.0), gap, 1740.0).map(bump => bump.at / 10.0)
+  times = row(draw(edit rng, 60.0, 200.0), gap, 1740.0).map(bump => bump.at / 10.0)
   bumps = times.map(time => {
     height = max(noise, 0.5) * draw_size(edit rng, lowest, highest).abs()
     Bump { at: time * per_second, height, width: F64(width) }
@@ -613,7 +594,7 @@ test "dips in any order make no peak, and add nothing to one" {
 // This passes for two dips, except that its bottom is flat.
 test "peaks in a trough between two steps stand on its bottom" (seed: u32) {
   var rng = random.new(Int(seed))
-  bumps = lab_peaks(200.0, draw(edit rng, 27.0, 40.0), draw(edit rng, 200.0, 340.0))
+  bumps = row(200.0, draw(edit rng, 27.0, 40.0), draw(edit rng, 200.0, 340.0))
   (from, to) = (180.0, bumps[bumps.size - 1].at / 10.0 + 20.0)
   depth = draw_size(edit rng, 100.0, 30_000.0).abs()
   recipe = lab_recipe(500, bumps, Int(seed))
@@ -702,7 +683,7 @@ test "twelve times the true noise is enough behind any allowed filter, at any wi
 }
 
 test "a peak twenty times the noise is found, though the noise is filtered" {
-  bumps = [Bump { ..lab_peak(400.0), height: 100.0 }]
+  bumps = [lab_peak(400.0, 100.0)]
   recipe = Recipe { size: 6000, bumps, correlation: each(0.9, 0.95, 0.99), seed: each(0..8) }
   peaks = peaks_of(track(recipe.flat(), lab_width))
   expect peaks.count(peak => (peak.apex - 4000).abs() <= 12) == 1
@@ -772,7 +753,7 @@ test "the peaks on a plateau are marked" {
   expect_shifted(lab_track(one, time => plateau(time, 280.0, 320.0, 3000.0)))
 
   (level, noise) = each((3000.0, 0.0), (1300.0, 5.0))
-  six = Recipe { size: 6000, bumps: lab_peaks(240.0, 15.0, 315.0), noise, seed: each(0..8) }
+  six = Recipe { size: 6000, bumps: row(240.0, 15.0, 315.0), noise, seed: each(0..8) }
   expect_shifted(lab_track(six, time => plateau(time, 220.0, 335.0, level)))
 }
 
@@ -816,13 +797,13 @@ fn footings(
 }
 
 test "peaks that are crowded, narrow or cut off at the ceiling are steady" {
-  expect footings(spoiled(lab_peaks(240.0, 8.0, 280.0), [])) == [:steady]
+  expect footings(spoiled(row(240.0, 8.0, 280.0), [])) == [:steady]
 
   narrow = spoiled([Bump { ..lab_peak(300.0), width: 20.0 }], [])
   expect track(narrow, lab_width).map(report => (report.footing, report.cluster.area))
     == [(:steady, 63_872)]
 
-  bumps = [Bump { ..lab_peak(300.0), height: 1e8 }]
+  bumps = [lab_peak(300.0, 1e8)]
   tall = Recipe { size: 6000, bumps, noise: 0.0, ceiling: 1_000_000 }.flat()
   expect footings(tall, ceiling: 1_000_000) == [:steady]
 }
@@ -834,18 +815,18 @@ test "a jump is marked only if it could move an area by about 3%" {
 }
 
 test "a jump marks no cluster that's four widths away, though they're reported together" {
-  samples = spoiled(lab_peaks(240.0, 32.0, 336.0), [(2400, 0), (2401, 0)])
+  samples = spoiled(row(240.0, 32.0, 336.0), [(2400, 0), (2401, 0)])
   expect footings(samples) == [:shifted, :shifted, :steady, :steady]
 }
 
 // This trough passes for dips, so only the tops of the peaks are measured.
 test "a cluster in a trough is marked, however far it is from the steps" {
-  recipe = Recipe { size: 6000, bumps: lab_peaks(180.0, 20.0, 220.0), noise: 0.0 }
+  recipe = Recipe { size: 6000, bumps: row(180.0, 20.0, 220.0), noise: 0.0 }
   expect_shifted(lab_track(recipe, time => plateau(time, 172.0, 236.0, -500.0)))
 }
 
 test "a crowd of narrow peaks doesn't hide the jumps beside it" {
-  recipe = Recipe { size: 700, bumps: row(3, 22.0, 3000.0), seed: each(0..8) }
+  recipe = Recipe { size: 700, bumps: row(30.0, 2.2, 35.0, width: 1.0), seed: each(0..8) }
   expect_shifted(track(recipe.on(at => plateau(at, 280.0, 365.0, 700.0))))
 }
 
@@ -1208,7 +1189,7 @@ test "peaks on a flat baseline are seldom marked, however unequal they are" {
 }
 
 test "a step that matters only to a small peak doesn't mark a tall one's own cluster" {
-  bumps = [Bump { ..lab_peak(300.0), height: 1e5 }, lab_peak(335.0)]
+  bumps = [lab_peak(300.0, 1e5), lab_peak(335.0)]
   reports = lab_track(lab_recipe(600, bumps, each(0..3)), time => {
     -500.0 * ((time - 339.0) / 6.0).clamp(0.0, 1.0)
   })
@@ -1267,10 +1248,7 @@ test "a peak that's cut off as it begins to rise has its time at the run's end" 
 }
 
 test "tall and small peaks that tail in turn are right, and seldom marked in noise" {
-  bumps = List.filled_by(6, at => {
-    Bump { ..lab_peak(60.0 + 80.0 * F64(at)), height: if at % 2 == 0 { 1e6 } else { 1e4 } }
-  })
-
+  bumps = row(60.0, 80.0, 460.0, [1e6, 1e4])
   var marked = 0
   for seed in 0..100 {
     reports = track(Recipe { size: 9000, bumps, seed, smear: 60.0 }.flat(), lab_width)
