@@ -6,7 +6,7 @@ import server/scenarios { checkpoint, send_sigterm, wait, write_bytes }
 import ./method { Count, Time }
 import ./passage { Footing }
 import ./reply { ClusterReport, PeakReport, Reply }
-import ./samples { Bump, Fin, Recipe, lab_peak, row, spoiled }
+import ./samples { Bump, Fin, Recipe, is_within, lab_peak, row, spoiled }
 
 const ready = "\{\"type\":\"ready\"}\n"
 
@@ -511,7 +511,7 @@ test "a shutdown doesn't wait for an idle client" with scenarios {
 
 const big = lab_peak(200.0, 1e6, 5.0)
 const impurity = lab_peak(240.0, 1e4)
-const impurity_area = 638_674
+const impurity_area = 638_674.0
 
 fn lab_signal(bumps: [Bump], ceiling: Count = 10_000_000) -> List<Count> {
   List.filled_by(9000, at => {
@@ -530,10 +530,6 @@ fn skim_run(
   skim = if ratio is some(number) { "skim {number}\n" } else { "" }
   start = "run 10 {ceiling} 6\n{skim}expect 240 0.3 impurity\n"
   send("a", "{start}{signal_lines(samples, per_line)}end\n")
-}
-
-fn is_within(got: Int, percent: Int, wanted: Int) -> Bool {
-  100 * (got - wanted).abs() <= percent * wanted
 }
 
 fn only_cluster(text: Str) -> ClusterReport {
@@ -555,7 +551,7 @@ test "an impurity on a big peak's tail gets only what stands above it" with scen
     [parent, rider] = peaks_in(text) else panic("there should be two peaks")
     expect rider.names == ["impurity"] and text.contains(`"parent":200.400,"tail":[`)
     expect 239.8 <= rider.time <= 240.2
-    expect is_within(rider.height, 5, 10_000) and is_within(rider.area, 5, impurity_area)
+    expect is_within(rider.height, 0.05, 10_000.0) and is_within(rider.area, 0.05, impurity_area)
     expect parent.time == 200.4 and parent.height == 989_969 and parent.end == 290.3
     expect parent.parent is none and parent.tail == []
     expect parent.area + rider.area == 117_868_511
@@ -570,7 +566,7 @@ test "an impurity on a big peak's tail gets only what stands above it" with scen
 test "an impurity is skimmed in noise too" with scenarios {
   with_server(() => {
     samples = Recipe { size: 9000, bumps: [big, impurity], seed: each(0..3) }.flat()
-    expect is_within(peaks_in(skim_run(samples))[1].area, 5, impurity_area)
+    expect is_within(peaks_in(skim_run(samples))[1].area, 0.05, impurity_area)
   })
 }
 
@@ -593,7 +589,7 @@ test "peaks ride on a solvent front that's cut off at the ceiling" with scenario
 
     peaks = peaks_in(skim_run(samples, 10, 1_000_000))
     expect peaks.map(peak => peak.saturated) == [true, false, false, false]
-    expect peaks[1..].all(peak => peak.parent == 121.2 and is_within(peak.area, 5, 319_338))
+    expect peaks[1..].all(peak => peak.parent == 121.2 and is_within(peak.area, 0.05, 319_338.0))
     expect peaks.sum(peak => peak.area) == 815_072_506
   })
 }
@@ -602,7 +598,7 @@ test "riders that touch share no sample" with scenarios {
   with_server(() => {
     peaks = peaks_in(skim_run(lab_signal([big, lab_peak(242.0, 1e4), lab_peak(252.0, 1e4)])))
     expect peaks.size == 3 and peaks[1].end == 246.9 and peaks[2].start == 247
-    expect peaks[1..].all(peak => peak.parent == 200.4 and is_within(peak.area, 10, impurity_area))
+    expect peaks[1..].all(peak => peak.parent == 200.4 and is_within(peak.area, 0.1, impurity_area))
     expect peaks.sum(peak => peak.area) == 118_507_185
   })
 }
@@ -615,7 +611,7 @@ test "the main peaks around a parent and its rider are unchanged" with scenarios
     expect early == plain[0] and early.area == 638_480
     expect late == plain[3] and late.area == 12_819_197
     expect parent.end == 254.6 and parent.area + rider.area == 117_821_711
-    expect rider.parent == parent.time and is_within(rider.area, 5, impurity_area)
+    expect rider.parent == parent.time and is_within(rider.area, 0.05, impurity_area)
   })
 }
 
@@ -848,12 +844,11 @@ fn long_run(bumps: [Bump], table: Str, under: fn(F64) -> F64) -> Text {
 
 test "an overloaded peak is found, whichever of its sides is the long one" with scenarios {
   with_server(() => {
-    (rise, fall, area) =
-      each((3.0, 51.0, 27_000_000), (51.0, 3.0, 27_000_000), (3.0, 63.0, 33_000_000))
+    (rise, fall, area) = each((3.0, 51.0, 2.7e7), (51.0, 3.0, 2.7e7), (3.0, 63.0, 3.3e7))
     fin = Fin { at: 300.0, height: 1e5, rise, fall }
     peaks = peaks_in(long_run([], "expect 300 6 caffeine\n", time => 1000.0 + fin.level(time)))
     expect peaks.map(peak => peak.names) == [["caffeine"]]
-    expect is_within(peaks[0].area, 3, area)
+    expect is_within(peaks[0].area, 0.03, area)
   })
 }
 
@@ -868,8 +863,8 @@ test "a close row of tall peaks is reported, and so is a lone peak after it" wit
   with_server(() => {
     text = long_run(row(60.0, 7.0, 193.0, [80_000.0]) + [lab_peak(270.0, 2000.0)], "", _ => 1000.0)
     expect clusters_in(text).map(found => found.peaks) == [20, 1]
-    expect areas_in(text)[..20].all(area => is_within(area, 3, 5_109_430))
-    expect is_within(areas_in(text)[20], 3, 127_732)
+    expect areas_in(text)[..20].all(area => is_within(area, 0.03, 5_109_430.0))
+    expect is_within(areas_in(text)[20], 0.03, 127_732.0)
   })
 }
 
@@ -877,7 +872,7 @@ test "every peak of a close row is reported, however early or long it is" with s
   with_server(() => {
     (count, first, gap, last) = each((10, 40.0, 7.0, 103.0), (50, 300.0, 7.2, 653.0))
     areas = areas_in(long_run(row(first, gap, last, [80_000.0]), "", _ => 1000.0))
-    expect areas.size == count and areas.all(area => is_within(area, 3, 5_109_430))
+    expect areas.size == count and areas.all(area => is_within(area, 0.03, 5_109_430.0))
   })
 }
 
@@ -888,7 +883,7 @@ fn expect_right_or_marked(bumps: [Bump], baseline: fn(F64) -> F64) {
   text = long_run(bumps, "", time => baseline(if is_flat { 0.0 } else { time }))
   [_, area] = areas_in(text) else panic("there should be two peaks")
   footing = clusters_in(text).last()?.footing
-  expect (footing == :steady and is_within(area, 3, 127_732))
+  expect (footing == :steady and is_within(area, 0.03, 127_732.0))
     or (footing == :shifted and not is_flat)
 }
 
@@ -946,7 +941,7 @@ test "two dips that overlap make no peak, and add nothing to one" with scenarios
     [peak] = peaks_in(long_run(dips + [lab_peak(315.0, 2000.0)], table, _ => 10_000.0))
       else panic("there should be one peak")
     expect peak.identity == :unknown and 314.8 <= peak.time <= 315.2
-    expect is_within(peak.area, 3, 127_732)
+    expect is_within(peak.area, 0.03, 127_732.0)
     expect long_run(dips, table, _ => 10_000.0) == ready + done_line(9000)
   })
 }
@@ -969,9 +964,7 @@ fn tailing_run(bumps: [Bump], smear: F64, baseline: fn(F64) -> F64) -> List<(Foo
   text = send("a", "run 10 10000000 6\n{signal_lines(samples)}end\n")
   footings = clusters_in(text).flat_map(found => List.filled(found.peaks, found.footing))
   areas = areas_in(text)
-  List.filled_by(areas.size, at => {
-    (footings[at], is_within(areas[at], 3, bumps[at].area().to_int_clamped()))
-  })
+  List.filled_by(areas.size, at => { (footings[at], is_within(areas[at], 0.03, bumps[at].area())) })
 }
 
 test "a right peak on a flat baseline is steady, though it follows a tailing one" with scenarios {

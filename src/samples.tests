@@ -116,3 +116,10 @@ pub fn filtered_noise(size: Int, lags: [F64], seed: Int) -> List<F64> {
 pub fn deviation(levels: [F64]) -> F64 {
   (levels.sum(level => level * level) / F64(levels.size)).sqrt()
 }
+
+// Returns how far out an area or a height is, as a fraction of the truth.
+pub fn error_of(measured: Int, truth: F64) -> F64 { (F64(measured) / truth - 1.0).abs() }
+
+pub fn is_within(measured: Int, error: F64, truth: F64) -> Bool {
+  error_of(measured, truth) <= error
+}

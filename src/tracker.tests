@@ -1,7 +1,10 @@
 import random
 import ./cluster { Peak }
 import ./method { Ratio, Width }
-import ./samples { Bump, Fin, Recipe, deviation, filtered_noise, lab_peak, lab_width, row, spoiled }
+import ./samples {
+  Bump, Fin, Recipe, deviation, error_of, filtered_noise, is_within, lab_peak, lab_width, row,
+  spoiled,
+}
 import ./screen { Screen }
 
 // `delay` is how many samples came between the cluster's end and its report.
@@ -35,14 +38,21 @@ fn note(edit reports: List<Report>, findings: Findings, now: Int) {
 
 fn peaks_of(reports: [Report]) -> List<Peak> { reports.flat_map(report => report.cluster.peaks) }
 
-// Expects just these peaks, each within a fifth of its width and this fraction of its area.
+// Whether the peak is within a fifth of the bump's width, and this fraction of its area.
+fn is_match(peak: Peak, bump: Bump, error: F64) -> Bool {
+  (F64(peak.apex) - bump.at).abs() <= bump.width / 5.0 and is_within(peak.area, error, bump.area())
+}
+
+// Expects a match for each bump in turn, and no other peak.
 fn expect_peaks(reports: [Report], bumps: [Bump], error: F64) {
   peaks = peaks_of(reports)
   expect peaks.size == bumps.size
-  for at, bump in bumps {
-    expect (F64(peaks[at].apex) - bump.at).abs() <= bump.width / 5.0
-    expect (F64(peaks[at].area) / bump.area() - 1.0).abs() <= error
-  }
+  for at, bump in bumps { expect is_match(peaks[at], bump, error) }
+}
+
+// Returns those of the first `count` seeds that go wrong.
+fn faults_among(count: Int, is_right: fn(Int) -> Bool) -> List<Int> {
+  List.filled_by(count, seed => seed).filter(seed => not is_right(seed))
 }
 
 // The baselines that every peak should be measured on.
@@ -208,7 +218,7 @@ test "a tail is part of its peak, and not a new baseline" {
   reports = track(recipe.on(_ => 2000.0), lab_width)
   expect reports.map(report => (report.footing, report.cluster.peaks.size))
     == [(:steady, 1), (:steady, 1)]
-  expect reports.all(report => (F64(report.cluster.area) / bumps[0].area() - 1.0).abs() <= 0.03)
+  expect reports.all(report => is_within(report.cluster.area, 0.03, bumps[0].area()))
 }
 
 test "a broad peak isn't lost when a narrow one rides on its tail" {
@@ -227,7 +237,7 @@ fn lab_track(recipe: Recipe, baseline: fn(F64) -> F64) -> List<Report> {
 fn expect_right(report: Report, bump: Bump) {
   expect report.cluster.peaks.size == 1
   expect (F64(report.cluster.peaks[0].apex) - bump.at).abs() <= 5.0
-  expect (F64(report.cluster.area) / bump.area() - 1.0).abs() <= 0.03
+  expect is_within(report.cluster.area, 0.03, bump.area())
   expect report.delay <= 20 * lab_width
 }
 
@@ -459,12 +469,6 @@ fn Trial.reports(self) -> List<Report> {
   track(samples, @width)
 }
 
-// Whether the peak is within a fifth of the bump's width, and this fraction of its area.
-fn is_match(peak: Peak, bump: Bump, error: F64) -> Bool {
-  (F64(peak.apex) - bump.at).abs() <= bump.width / 5.0
-    and (F64(peak.area) / bump.area() - 1.0).abs() <= error
-}
-
 // Whether it gives just its own peaks, within 3% and twenty widths.
 fn Trial.is_right(self) -> Bool {
   reports = @reports()
@@ -480,12 +484,11 @@ fn trial_width(seed: Int) -> Width { [5, 6, 7, 9, 10, 14, 19, 25][seed % 8] }
 test "a moving baseline seldom gives a fault, at any width and any height well above the noise" {
   set_time_limit(120s)
   (course, most_faults) = each((Course.shifting, 1), (Course.curving, 1), (Course.both, 10))
-  var faults = List<Int>()
-  for seed in 0..1000 {
+  faults = faults_among(1000, seed => {
     trial = draw_trial(seed, course, trial_width(seed), 2000.0, 1e7)
     blank = Trial { ..trial, recipe: Recipe { ..trial.recipe, bumps: [] } }
-    if not (trial.is_right() and blank.is_right()) { faults.push(seed) }
-  }
+    trial.is_right() and blank.is_right()
+  })
 
   expect faults.size <= most_faults
 }
@@ -539,12 +542,9 @@ test "a peak that a ledge has joined is marked" {
 // README.md has this as a limit.
 test "a shift on a curve seldom loses a lower peak, or puts it far out" {
   set_time_limit(120s)
-  var faults = List<Int>()
-  for seed in 0..1000 {
-    if not draw_trial(seed, :both, trial_width(seed), 600.0, 2000.0).has_every_peak(0.15) {
-      faults.push(seed)
-    }
-  }
+  faults = faults_among(1000, seed => {
+    draw_trial(seed, :both, trial_width(seed), 600.0, 2000.0).has_every_peak(0.15)
+  })
 
   expect faults.size <= 2
 }
@@ -578,17 +578,12 @@ fn is_right_among_dips(seed: Int) -> Bool {
     area = List
       .filled_by(7 * width / 2, number => F64(middle - 7 * width / 4 + number))
       .sum(time => max(bumps.sum(bump => bump.level(time)), 0.0))
-    (F64(peaks[index].area) / area - 1.0).abs() <= 0.03
+    is_within(peaks[index].area, 0.03, area)
   })
 }
 
 test "dips in any order make no peak, and add nothing to one" {
-  var faults = List<Int>()
-  for seed in 0..1000 {
-    if not is_right_among_dips(seed) { faults.push(seed) }
-  }
-
-  expect faults.size <= 1
+  expect faults_among(1000, is_right_among_dips).size <= 1
 }
 
 // This passes for two dips, except that its bottom is flat.
@@ -604,8 +599,8 @@ test "peaks in a trough between two steps stand on its bottom" (seed: u32) {
 // This is far beyond README.md's limit, where about one run in 11 has a false peak.
 test "noise that's correlated 0.99 from sample to sample is seldom a peak" {
   recipe = Recipe { size: 18_000, noise: 20.0, correlation: 0.99 }
-  runs = List.filled_by(100, seed => track(Recipe { ..recipe, seed }.flat(), lab_width))
-  expect runs.count(reports => not reports.is_empty()) <= 12
+  faults = faults_among(100, seed => track(Recipe { ..recipe, seed }.flat(), lab_width).is_empty())
+  expect faults.size <= 12
 }
 
 // The limits are README.md's: a third of a width for one stage, and a quarter in all for two.
@@ -648,18 +643,18 @@ fn peaks_in_noise(levels: [F64], width: Width) -> List<Peak> {
   peaks_of(track(samples, width))
 }
 
+// Expects 19 in 20 low peaks to be found in a hundred runs of noise, and a false one in at most one
+// blank run. `height_in` gives the peaks' height for a run's noise.
+fn expect_low_peaks_found(width: Width, lags: [F64], height_in: fn([F64]) -> F64) {
+  runs = List.filled_by(100, seed => filtered_noise(300 * width, lags, seed))
+  expect runs.sum(noise => count_found(noise, height_in(noise), width)) >= 570
+  expect faults_among(100, seed => peaks_in_noise(runs[seed], width).is_empty()).size <= 1
+}
+
 test "a lab's filters lose under one low peak in twenty, and seldom make one" {
   set_time_limit(120s)
   lags = if each(false, true) { [7.5, 7.5][..] } else { [20.0][..] }
-  var found = 0, faults = 0
-  for seed in 0..100 {
-    noise = filtered_noise(18_000, lags, seed)
-    found += count_found(noise, 240.0, lab_width)
-    if not peaks_in_noise(noise, lab_width).is_empty() { faults += 1 }
-  }
-
-  expect found >= 570
-  expect faults <= 1
+  expect_low_peaks_found(lab_width, lags, _ => 240.0)
 }
 
 // The filters are at README.md's limits or within them, as fractions of a width. Nine samples to a
@@ -669,17 +664,10 @@ test "twelve times the true noise is enough behind any allowed filter, at any wi
   width: Width = each(5, 9, 14, 25)
   (stages, total) = each((0, 0.0), (1, 0.15), (1, 1.0 / 3.0), (2, 0.25), (4, 0.25))
   lags = List.filled(stages, total * F64(width) / F64(max(stages, 1)))
-  var found = 0, faults = 0
-  for seed in 0..100 {
-    noise = filtered_noise(300 * width, lags, seed)
-    truth =
-      deviation(noise.chunks(width / 5).map(bunch => bunch.sum(level => level) / F64(bunch.size)))
-    found += count_found(noise, 12.0 * truth, width)
-    if not peaks_in_noise(noise, width).is_empty() { faults += 1 }
-  }
-
-  expect found >= 570
-  expect faults <= 1
+  expect_low_peaks_found(width, lags, noise => {
+    means = noise.chunks(width / 5).map(bunch => bunch.sum(level => level) / F64(bunch.size))
+    12.0 * deviation(means)
+  })
 }
 
 test "a peak twenty times the noise is found, though the noise is filtered" {
@@ -904,7 +892,7 @@ test "a long row of riders is skimmed off one tail" {
   samples = Recipe { size: 1500, bumps }.flat()
   expect expect_only_skimmed(samples, 10, max_count, 10) == 12
   riders = peaks_of(track(samples, skim: 10))[0].riders
-  expect riders.all(rider => (F64(rider.area) / bumps[1].area() - 1.0).abs() <= 0.1)
+  expect riders.all(rider => is_within(rider.area, 0.1, bumps[1].area()))
 }
 
 // Returns how far out a rider's area is, on a tail that halves in so many widths. It's none if the
@@ -940,7 +928,7 @@ fn skim_error(seed: Int, halving: F64, is_smeared: Bool) -> F64? {
   [first, second] = report.cluster.peaks else return none
   if first.height < 2 * second.height { return none }
   area = peaks_of(track(samples, width, skim: 2))[0].riders.first()?.area else second.area
-  F64(area) / rider.area() - 1.0
+  error_of(area, rider.area())
 }
 
 // README.md gives this as a rate, so it's counted over fixed seeds.
@@ -949,7 +937,7 @@ test "a rider's area is within 10% in 19 runs of 20, on any allowed tail" {
   (halving, is_smeared) = (each(0.5, 1.0, 2.0, 4.0), each(false, true))
   errors = List.filled_by(200, seed => skim_error(seed, halving, is_smeared)).filter_map(it => it)
   expect errors.size >= 80
-  expect 20 * errors.count(error => error.abs() > 0.1) <= errors.size
+  expect 20 * errors.count(error => error > 0.1) <= errors.size
 }
 
 test "nothing rides on a bell of any width, whether or not it's saturated" (seed: u32) {
@@ -969,11 +957,6 @@ test "nothing rides on a bell of any width, whether or not it's saturated" (seed
   ceiling = Count(each(300_000, max_count))
   recipe = Recipe { size: 3500, bumps: [bell, small], seed: Int(seed), ceiling }
   expect peaks_of(track(recipe.flat(), lab_width, ceiling, 2)).all(peak => peak.riders.is_empty())
-}
-
-// Returns those of the first `count` seeds that go wrong.
-fn faults_among(count: Int, is_right: fn(Int) -> Bool) -> List<Int> {
-  List.filled_by(count, seed => seed).filter(seed => not is_right(seed))
 }
 
 // How a made-up run is sampled. `noise` is the one that should be reported.
@@ -1008,8 +991,6 @@ fn Detector.draw_fin(self, edit rng: random.Rng, start: F64, widest: F64, lowest
   Fin { at: start + rise, height: @draw_height(edit rng, lowest, 1e7), rise, fall: base - rise }
 }
 
-fn is_about(area: Int, truth: F64) -> Bool { (F64(area) / truth - 1.0).abs() <= 0.03 }
-
 test "a tall peak of any lean, up to six widths, is found promptly and has its area" {
   expect faults_among(1000, seed => {
     var rng = random.new(seed)
@@ -1019,7 +1000,7 @@ test "a tall peak of any lean, up to six widths, is found promptly and has its a
     length = fin.at + fin.fall + detector.draw_length(edit rng, 4.0, 30.0)
     [report] = detector.run(length, [], at => slope * at + fin.level(at)) else return false
     report.cluster.peaks is [peak]
-      and is_about(peak.area, fin.area())
+      and is_within(peak.area, 0.03, fin.area())
       and report.delay <= 20 * detector.width
   }) == []
 }
@@ -1034,7 +1015,7 @@ test "a tall peak of any lean has its area four widths after a step or a corner"
     reports =
       detector.run(400.0 * per_second, [], at => { shift.level(at / per_second) + fin.level(at) })
 
-    peaks_of(reports) is [peak] and is_about(peak.area, fin.area())
+    peaks_of(reports) is [peak] and is_within(peak.area, 0.03, fin.area())
   }) == []
 }
 
@@ -1107,8 +1088,9 @@ test "a row of tall peaks has its area, however close, and leaves a later peak i
     lone = Bump { at: at + 12.0 * width, height: 1000.0 * detector.noise, width }
     peaks = peaks_of(detector.run(lone.at + 10.0 * width, bumps + [lone], _ => 1000.0))
     last = peaks.last() else return false
+    row_area = peaks.sum(peak => peak.area) - last.area
     is_match(last, lone, 0.03)
-      and is_about(peaks.sum(peak => peak.area) - last.area, bumps.sum(bump => bump.area()))
+      and is_within(row_area, 0.03, bumps.sum(bump => bump.area()))
       and (gap < width or peaks.size == bumps.size + 1)
   }) == []
 }
@@ -1171,7 +1153,8 @@ test "a small peak is right or marked, whatever stands beside it and however the
   faults = faults_among(2000, seed => {
     drawn = draw_neighbors(seed)
     peaks_of(drawn.reports().filter(report => report.footing is :steady)).all(peak => {
-      not is_match(peak, drawn.small, F64.infinity()) or is_about(peak.area, drawn.small.area())
+      not is_match(peak, drawn.small, F64.infinity())
+        or is_within(peak.area, 0.03, drawn.small.area())
     })
   })
 
@@ -1254,7 +1237,7 @@ test "tall and small peaks that tail in turn are right, and seldom marked in noi
     reports = track(Recipe { size: 9000, bumps, seed, smear: 60.0 }.flat(), lab_width)
     peaks = peaks_of(reports)
     expect peaks.size == 6
-    for at, peak in peaks { expect is_about(peak.area, bumps[at].area()) }
+    for at, peak in peaks { expect is_within(peak.area, 0.03, bumps[at].area()) }
     marked += peaks_of(reports.filter(report => report.footing is not :steady)).size
   }
 
@@ -1291,7 +1274,7 @@ fn Train.run(self, baseline: fn(F64) -> F64) -> List<Outcome> {
   @bumps.flat_map(bump => reports.filter_map(report => {
     peak =
       try report.cluster.peaks.first_where(it => (F64(it.apex) - bump.at).abs() <= 2.0 * bump.width)
-    error = (F64(peak.area) / bump.area() - 1.0).abs()
+    error = error_of(peak.area, bump.area())
     Outcome { bump, footing: report.footing, error, is_alone: report.cluster.peaks.size == 1 }
   }))
 }
