@@ -422,20 +422,19 @@ test "a curve moves no area between peaks that touch" (seed: u32) {
 
 // A made-up run of 300 widths, within README.md's limits. Its baseline is the lab's, stretched to
 // suit the width. Each peak has a height of its own.
-data Trial { width: Width, recipe: Recipe, curve: Drift, slope: F64, shifts: List<Shift> }
+data Trial { detector: Detector, bumps: List<Bump>, curve: Drift, slope: F64, shifts: List<Shift> }
 
 type Course = shifting | curving | both
 
 // `lowest` and `highest` are the range of the heights, as multiples of the `noise` that's reported.
 fn draw_trial(seed: Int, course: Course, width: Width, lowest: F64, highest: F64) -> Trial {
   var rng = random.new(seed)
-  per_second = F64(width) / 6.0
-  noise = [0.0, 0.6, 1.5][rng.below(3)]
+  detector = draw_detector(edit rng, seed, width)
   gap = draw(edit rng, 2.0 * clearance, 150.0)
   times = row(draw(edit rng, 60.0, 200.0), gap, 1740.0).map(bump => bump.at / 10.0)
   bumps = times.map(time => {
-    height = max(noise, 0.5) * draw_size(edit rng, lowest, highest).abs()
-    Bump { at: time * per_second, height, width: F64(width) }
+    height = detector.draw_height(edit rng, lowest, highest)
+    Bump { at: time * detector.per_second(), height, width: F64(width) }
   })
 
   // Shifts are in every third gap at most, which keeps them twenty widths apart.
@@ -452,8 +451,8 @@ fn draw_trial(seed: Int, course: Course, width: Width, lowest: F64, highest: F64
 
   curve = draw_drift(edit rng, 2.0)
   Trial {
-    width,
-    recipe: Recipe { size: 300 * width, bumps, noise: noise * F64(max(width / 5, 1)).sqrt(), seed },
+    detector,
+    bumps,
     curve: if course is :shifting { Drift { ..curve, scale: 0.0 } } else { curve },
     slope: draw(edit rng, -20.0, 20.0),
     shifts,
@@ -461,32 +460,33 @@ fn draw_trial(seed: Int, course: Course, width: Width, lowest: F64, highest: F64
 }
 
 fn Trial.reports(self) -> List<Report> {
-  samples = @recipe.on(at => {
-    time = 6.0 * at / F64(@width)
+  width = F64(@detector.width)
+  @detector.run(300.0 * width, @bumps, at => {
+    time = 6.0 * at / width
     @slope * time + @curve.level(time) + @shifts.sum(shift => shift.level(time))
   })
-
-  track(samples, @width)
 }
 
 // Whether it gives just its own peaks, within 3% and twenty widths.
 fn Trial.is_right(self) -> Bool {
   reports = @reports()
-  reports.size == @recipe.bumps.size and @recipe.bumps.all(bump => reports.any(report => {
-    report.cluster.peaks is [peak] and is_match(peak, bump, 0.03) and report.delay <= 20 * @width
+  reports.size == @bumps.size and @bumps.all(bump => reports.any(report => {
+    report.cluster.peaks is [peak]
+      and is_match(peak, bump, 0.03)
+      and report.delay <= 20 * @detector.width
   }))
 }
 
 // Nine samples to a width are nine points, which is the most, and ten are five.
-fn trial_width(seed: Int) -> Width { [5, 6, 7, 9, 10, 14, 19, 25][seed % 8] }
+fn small_width(seed: Int) -> Width { [5, 6, 7, 9, 10, 14, 19, 25][seed % 8] }
 
 // README.md gives these as rates, so they're counted over fixed seeds.
 test "a moving baseline seldom gives a fault, at any width and any height well above the noise" {
   set_time_limit(120s)
   (course, most_faults) = each((Course.shifting, 1), (Course.curving, 1), (Course.both, 10))
   faults = faults_among(1000, seed => {
-    trial = draw_trial(seed, course, trial_width(seed), 2000.0, 1e7)
-    blank = Trial { ..trial, recipe: Recipe { ..trial.recipe, bumps: [] } }
+    trial = draw_trial(seed, course, small_width(seed), 2000.0, 1e7)
+    blank = Trial { ..trial, bumps: [] }
     trial.is_right() and blank.is_right()
   })
 
@@ -501,12 +501,12 @@ test "a moving baseline is followed at the largest widths too" {
 // Whether each of its peaks is found once, with its area out by no more than this fraction.
 fn Trial.has_every_peak(self, error: F64) -> Bool {
   peaks = peaks_of(@reports())
-  @recipe.bumps.all(bump => peaks.count(peak => is_match(peak, bump, error)) == 1)
+  @bumps.all(bump => peaks.count(peak => is_match(peak, bump, error)) == 1)
 }
 
 test "a curve doesn't lose a peak, or put it far out" (seed: u32) {
   (lowest, highest, error) = each((2000.0, 1e7, 0.05), (600.0, 2000.0, 0.15))
-  trial = draw_trial(Int(seed), :curving, trial_width(Int(seed)), lowest, highest)
+  trial = draw_trial(Int(seed), :curving, small_width(Int(seed)), lowest, highest)
   expect trial.has_every_peak(error)
 }
 
@@ -517,7 +517,7 @@ test "white noise that looks filtered at first doesn't lose the curve" {
 // Expects each of its peaks to be found once, and to be marked if its area is out by over 5%.
 fn Trial.expect_right_or_marked(self) {
   reports = @reports()
-  for bump in @recipe.bumps {
+  for bump in @bumps {
     expect peaks_of(reports).count(peak => is_match(peak, bump, F64.infinity())) == 1
     expect reports.any(report => {
       error = if report.footing is :shifted { F64.infinity() } else { 0.05 }
@@ -527,7 +527,7 @@ fn Trial.expect_right_or_marked(self) {
 }
 
 test "shifts don't lose a peak, or put it far out without a mark" (seed: u32) {
-  draw_trial(Int(seed), :shifting, trial_width(Int(seed)), 500.0, 1e7).expect_right_or_marked()
+  draw_trial(Int(seed), :shifting, small_width(Int(seed)), 500.0, 1e7).expect_right_or_marked()
 }
 
 // Here the ledge after a step passes for a peak, and adds to the next one. That's a known fault.
@@ -543,7 +543,7 @@ test "a peak that a ledge has joined is marked" {
 test "a shift on a curve seldom loses a lower peak, or puts it far out" {
   set_time_limit(120s)
   faults = faults_among(1000, seed => {
-    draw_trial(seed, :both, trial_width(seed), 600.0, 2000.0).has_every_peak(0.15)
+    draw_trial(seed, :both, small_width(seed), 600.0, 2000.0).has_every_peak(0.15)
   })
 
   expect faults.size <= 2
@@ -552,12 +552,12 @@ test "a shift on a curve seldom loses a lower peak, or puts it far out" {
 // Whether a row of peaks and dips gives just what stands above the true baseline, within 3%.
 fn is_right_among_dips(seed: Int) -> Bool {
   var rng = random.new(seed)
-  width = trial_width(seed)
-  noise = [0.0, 0.6, 1.5][rng.below(3)]
+  width = small_width(seed)
+  detector = draw_detector(edit rng, seed, width)
   var bumps = List<Bump>(), at = 30.0 * F64(width)
   for _ in 0..2 + rng.below(4) {
     is_dip = rng.chance(0.6)
-    size = max(noise, 0.5) * draw_size(edit rng, if is_dip { 10.0 } else { 2000.0 }, 1e5).abs()
+    size = detector.draw_height(edit rng, if is_dip { 10.0 } else { 2000.0 }, 1e5)
     bumps.push(Bump { at, height: if is_dip { -size } else { size }, width: F64(width) })
     at += draw(edit rng, 3.5, 7.0) * F64(width)
 
@@ -568,10 +568,8 @@ fn is_right_among_dips(seed: Int) -> Bool {
     }
   }
 
-  slope = draw(edit rng, -100.0, 100.0) / F64(width)
-  hiss = noise * F64(max(width / 5, 1)).sqrt()
-  samples = Recipe { size: 90 * width, bumps, noise: hiss, seed }.on(number => slope * number)
-  peaks = peaks_of(track(samples, width))
+  slope = detector.draw_slope(edit rng)
+  peaks = peaks_of(detector.run(90.0 * F64(width), bumps, number => slope * number))
   real = bumps.filter(bump => bump.height > 0.0)
   peaks.size == real.size and List.filled_by(real.size, index => index).all(index => {
     middle = real[index].at.to_int() else panic("a time is finite")
@@ -870,7 +868,7 @@ fn expect_only_skimmed(samples: [Count], width: Width, ceiling: Count, ratio: Ra
 
 test "skimming a crowd of peaks only moves area from riders to their parents" (seed: u32) {
   var rng = random.new(Int(seed))
-  width = trial_width(Int(seed))
+  width = small_width(Int(seed))
   size = F64(width)
   bumps = List.filled_by(2 + rng.below(20), _ => Bump {
     at: draw(edit rng, -2.0, 70.0) * size,
@@ -899,7 +897,7 @@ test "a long row of riders is skimmed off one tail" {
 // rider has no valley, or is too high to ride.
 fn skim_error(seed: Int, halving: F64, is_smeared: Bool) -> F64? {
   var rng = random.new(seed)
-  width = trial_width(seed)
+  width = small_width(seed)
   size = F64(width)
 
   // A third of the riders are as low and as broad as they may be. The `noise` is about two counts.
@@ -959,13 +957,31 @@ test "nothing rides on a bell of any width, whether or not it's saturated" (seed
   expect peaks_of(track(recipe.flat(), lab_width, ceiling, 2)).all(peak => peak.riders.is_empty())
 }
 
-// How a made-up run is sampled. `noise` is the one that should be reported.
-data Detector { width: Width, noise: F64, hiss: F64, seed: Int }
+// How a made-up run is sampled.
+data Detector {
+  width: Width,
+  noise: F64,  // that should be reported
+  hiss: F64,   // the noise of one sample
+  seed: Int,
+  smear: F64 = 1.0,  // as in a recipe
+}
 
-fn draw_detector(edit rng: random.Rng, seed: Int) -> Detector {
-  width: Width = if seed % 11 == 0 { lab_width } else { trial_width(seed) }
+fn draw_detector(edit rng: random.Rng, seed: Int, width: Width) -> Detector {
   noise = [0.0, 0.6, 1.5][rng.below(3)]
   Detector { width, noise: max(noise, 0.5), hiss: noise * F64(width / 5).sqrt(), seed }
+}
+
+// The lab's width makes a long run, so it's only one in eleven.
+fn any_width(seed: Int) -> Width {
+  if seed % 11 == 0 { lab_width } else { small_width(seed) }
+}
+
+// Returns how many samples stand for one of the lab's seconds.
+fn Detector.per_second(self) -> F64 { F64(@width) / 6.0 }
+
+// Returns a straight drift, in counts per sample.
+fn Detector.draw_slope(self, edit rng: random.Rng) -> F64 {
+  draw(edit rng, -100.0, 100.0) / F64(@width)
 }
 
 // Returns a length in samples, of `low` to `high` widths.
@@ -979,7 +995,7 @@ fn Detector.draw_height(self, edit rng: random.Rng, low: F64, high: F64) -> F64 
 }
 
 fn Detector.run(self, length: F64, bumps: [Bump], under: fn(F64) -> F64) -> List<Report> {
-  recipe = Recipe { size: length.to_int_clamped(), bumps, noise: @hiss, seed: @seed }
+  recipe = Recipe { size: length.to_int_clamped(), bumps, noise: @hiss, seed: @seed, smear: @smear }
   track(recipe.on(under), @width)
 }
 
@@ -994,9 +1010,9 @@ fn Detector.draw_fin(self, edit rng: random.Rng, start: F64, widest: F64, lowest
 test "a tall peak of any lean, up to six widths, is found promptly and has its area" {
   expect faults_among(1000, seed => {
     var rng = random.new(seed)
-    detector = draw_detector(edit rng, seed)
+    detector = draw_detector(edit rng, seed, any_width(seed))
     fin = detector.draw_fin(edit rng, detector.draw_length(edit rng, 4.0, 40.0), 6.0, 500.0)
-    slope = draw(edit rng, -100.0, 100.0) / F64(detector.width)
+    slope = detector.draw_slope(edit rng)
     length = fin.at + fin.fall + detector.draw_length(edit rng, 4.0, 30.0)
     [report] = detector.run(length, [], at => slope * at + fin.level(at)) else return false
     report.cluster.peaks is [peak]
@@ -1008,8 +1024,8 @@ test "a tall peak of any lean, up to six widths, is found promptly and has its a
 test "a tall peak of any lean has its area four widths after a step or a corner" {
   expect faults_among(500, seed => {
     var rng = random.new(seed)
-    detector = draw_detector(edit rng, seed)
-    (per_second, shift) = (F64(detector.width) / 6.0, draw_shift(edit rng, 120.0))
+    detector = draw_detector(edit rng, seed, any_width(seed))
+    (per_second, shift) = (detector.per_second(), draw_shift(edit rng, 120.0))
     start = shift.time * per_second + detector.draw_length(edit rng, 4.0, 12.0)
     fin = detector.draw_fin(edit rng, start, 6.0, 5000.0)
     reports =
@@ -1023,7 +1039,7 @@ test "a tall peak of any lean has its area four widths after a step or a corner"
 test "no tall peak is lost from a crowd of bells and overloaded peaks" {
   expect faults_among(500, seed => {
     var rng = random.new(seed), bumps = List<Bump>(), fins = List<Fin>()
-    detector = draw_detector(edit rng, seed)
+    detector = draw_detector(edit rng, seed, any_width(seed))
     var start = detector.draw_length(edit rng, 4.0, 30.0)
     for _ in 0..1 + rng.below(6) {
       if rng.chance(0.5) {
@@ -1051,7 +1067,7 @@ test "no tall peak is lost from a crowd of bells and overloaded peaks" {
 test "a corner up is no peak, whatever the baseline does twelve widths later" {
   expect faults_among(500, seed => {
     var rng = random.new(seed)
-    detector = draw_detector(edit rng, seed)
+    detector = draw_detector(edit rng, seed, any_width(seed))
     corner = Shift {
       time: draw(edit rng, 60.0, 120.0),
       turn: draw_size(edit rng, 5.0, 2000.0).abs(),
@@ -1063,7 +1079,7 @@ test "a corner up is no peak, whatever the baseline does twelve widths later" {
       Shift { time, step: -72.0 * corner.turn },
       Shift { time, turn: -2.0 * corner.turn },
     ][rng.below(3)]
-    per_second = F64(detector.width) / 6.0
+    per_second = detector.per_second()
     length = (time + draw(edit rng, 24.0, 120.0)) * per_second
     detector.run(length, [], at => corner.level(at / per_second) + next.level(at / per_second))
       == []
@@ -1074,7 +1090,7 @@ test "a corner up is no peak, whatever the baseline does twelve widths later" {
 test "a row of tall peaks has its area, however close, and leaves a later peak its own" {
   expect faults_among(500, seed => {
     var rng = random.new(seed), bumps = List<Bump>()
-    detector = draw_detector(edit rng, seed)
+    detector = draw_detector(edit rng, seed, any_width(seed))
     width = F64(detector.width)
     gap = detector.draw_length(edit rng, 0.8, 1.6)
     height = detector.draw_height(edit rng, 500.0, 1e7)
@@ -1097,7 +1113,7 @@ test "a row of tall peaks has its area, however close, and leaves a later peak i
 
 // This holds the other side of that trade, since louder noise is as rough as such a row.
 test "a run recovers from noise that grows twentyfold, even at a step" {
-  (width, step) = (trial_width(each(0..8)), each(0.0, 1000.0))
+  (width, step) = (small_width(each(0..8)), each(0.0, 1000.0))
   (stages, lag) = each((0, 0.0), (1, 1.0 / 3.0), (2, 0.125))
   bumps = [Bump { at: F64(340 * width), height: 1e5, width: F64(width) }]
   noise = filtered_noise(400 * width, List.filled(stages, lag * F64(width)), width)
@@ -1118,7 +1134,7 @@ data Neighbors { detector: Detector, small: Bump, bumps: List<Bump>, shift: Shif
 
 fn draw_neighbors(seed: Int) -> Neighbors {
   var rng = random.new(seed)
-  detector = draw_detector(edit rng, seed)
+  detector = draw_detector(edit rng, seed, any_width(seed))
   width = F64(detector.width)
   small = Bump { at: 55.0 * width, height: detector.draw_height(edit rng, 2000.0, 1e4), width }
   height = small.height * draw_size(edit rng, 2.0, 2000.0).abs()
@@ -1184,7 +1200,7 @@ test "a step that matters only to a small peak doesn't mark a tall one's own clu
 // Whether some dips that overlap give nothing but the peak that may be before or after them.
 fn is_right_beside_dips(seed: Int, count: Int, widest: F64) -> Bool {
   var rng = random.new(seed), bumps = List<Bump>()
-  detector = draw_detector(edit rng, seed)
+  detector = draw_detector(edit rng, seed, any_width(seed))
   depth = detector.draw_height(edit rng, 10.0, 1e5)
   breadth = detector.draw_length(edit rng, 1.0, widest)
   var at = detector.draw_length(edit rng, 40.0, 41.0)
@@ -1202,7 +1218,7 @@ fn is_right_beside_dips(seed: Int, count: Int, widest: F64) -> Bool {
     width,
   })
 
-  slope = draw(edit rng, -100.0, 100.0) / width
+  slope = detector.draw_slope(edit rng)
   peaks = peaks_of(detector.run(100.0 * width, bumps + real, number => slope * number))
   peaks.size == real.size and real.all(bump => is_match(peaks[0], bump, 0.03))
 }
@@ -1245,13 +1261,13 @@ test "tall and small peaks that tail in turn are right, and seldom marked in noi
 }
 
 // Peaks that all tail alike.
-data Train { detector: Detector, bumps: List<Bump>, smear: F64 }
+data Train { detector: Detector, bumps: List<Bump> }
 
 // The tails take `shortest` to 1.5 widths to fall to a third. The peaks are up to `broadest` widths
 // wide, and twelve to `farthest` apart.
 fn draw_train(seed: Int, count: Int, shortest: F64, broadest: F64, farthest: F64) -> Train {
   var rng = random.new(seed), bumps = List<Bump>()
-  detector = draw_detector(edit rng, seed)
+  detector = draw_detector(edit rng, seed, any_width(seed))
   var at = detector.draw_length(edit rng, 5.0 + 3.0 * broadest, 30.0)
   for _ in 0..count {
     width = detector.draw_length(edit rng, 1.0, broadest)
@@ -1259,7 +1275,8 @@ fn draw_train(seed: Int, count: Int, shortest: F64, broadest: F64, farthest: F64
     at += detector.draw_length(edit rng, 12.0, farthest)
   }
 
-  Train { detector, bumps, smear: max(detector.draw_length(edit rng, shortest, 1.5), 1.0) }
+  smear = max(detector.draw_length(edit rng, shortest, 1.5), 1.0)
+  Train { detector: Detector { ..detector, smear }, bumps }
 }
 
 // A peak as it was reported, and how far out its area is.
@@ -1267,10 +1284,8 @@ data Outcome { bump: Bump, footing: Footing, error: F64, is_alone: Bool }
 
 // Returns the outcome of each bump that was found.
 fn Train.run(self, baseline: fn(F64) -> F64) -> List<Outcome> {
-  Detector { width, hiss, seed, .. } = @detector
-  size = @bumps[@bumps.size - 1].at.to_int_clamped() + 35 * width
-  reports =
-    track(Recipe { size, bumps: @bumps, noise: hiss, seed, smear: @smear }.on(baseline), width)
+  length = @bumps[@bumps.size - 1].at + 35.0 * F64(@detector.width)
+  reports = @detector.run(length, @bumps, baseline)
   @bumps.flat_map(bump => reports.filter_map(report => {
     peak =
       try report.cluster.peaks.first_where(it => (F64(it.apex) - bump.at).abs() <= 2.0 * bump.width)
@@ -1312,7 +1327,8 @@ test "the tails around a small peak seldom put it out without a mark" {
       }
     })
 
-    Train { ..train, bumps, smear: width }.run(_ => 1000.0).all(outcome => {
+    detector = Detector { ..train.detector, smear: width }
+    Train { detector, bumps }.run(_ => 1000.0).all(outcome => {
       outcome.footing is :shifted or not outcome.is_alone or outcome.error <= 0.04
     })
   })
