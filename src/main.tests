@@ -301,14 +301,23 @@ test "a run of three samples gives no peak with a negative area" with scenarios 
 
 const caffeine = lab_peak(300.0)
 
-fn lab_run(samples: [Count], per_line: Int = 1000) -> Text {
-  send("a", "run 10 1000000 6\nexpect 300 5 caffeine\n{signal_lines(samples, per_line)}end\n")
+// The lab's method. `table` has its `expect` lines.
+data Lab { ceiling: Count = 10_000_000, table: Text = "" }
+
+// `settings` has any other lines that come before the signal.
+fn Lab.start(self, settings: Str = "") -> Text { "run 10 {@ceiling} 6\n{@table}{settings}" }
+
+// Sends a whole run, and returns the reply.
+fn Lab.run(self, samples: [Count], settings: Str = "", per_line: Int = 1000) -> Text {
+  send("a", "{@start(settings)}{signal_lines(samples, per_line)}end\n")
 }
+
+const coffee = Lab { ceiling: 1_000_000, table: "expect 300 5 caffeine\n" }
 
 test "a glitch in a blank is nothing, unless it's at the ceiling" with scenarios {
   with_server(() => {
-    expect lab_run(spoiled([], [(3000, 4000)])) == ready + done_line(6000)
-    peaks = peaks_in(lab_run(spoiled([], [(3000, 1_000_000)])))
+    expect coffee.run(spoiled([], [(3000, 4000)])) == ready + done_line(6000)
+    peaks = peaks_in(coffee.run(spoiled([], [(3000, 1_000_000)])))
     expect peaks.map(peak => (peak.saturated, peak.glitches.size)) == [(true, 0)]
   })
 }
@@ -316,13 +325,13 @@ test "a glitch in a blank is nothing, unless it's at the ceiling" with scenarios
 test "a peak's line gives its glitches, however the signal is split" with scenarios {
   with_server(() => {
     samples = spoiled([caffeine], [(3000, 0)])
-    text = lab_run(samples)
+    text = coffee.run(samples)
     expect text.contains(`"footing":"steady"`) and peaks_in(text).size == 1
     expect text.contains(`"time":300.000,`) and text.contains(`"height":2998,"area":191604,`)
     expect text.contains(`"identity":"named","names":["caffeine"],"glitches":[300.000],`)
-    expect lab_run(samples, 1) == text
+    expect coffee.run(samples, per_line: 1) == text
 
-    expect peaks_in(lab_run(spoiled([caffeine], [(3040, 90_000)]))).map(peak => peak.glitches)
+    expect peaks_in(coffee.run(spoiled([caffeine], [(3040, 90_000)]))).map(peak => peak.glitches)
       == [[304]]
   })
 }
@@ -330,9 +339,9 @@ test "a peak's line gives its glitches, however the signal is split" with scenar
 test "a glitch at a valley is in both peaks, and one on the baseline is in neither" with scenarios {
   with_server(() => {
     bumps = [caffeine, Bump { ..caffeine, at: 3100.0 }]
-    valley = peaks_in(lab_run(spoiled(bumps, [])))[0].end
+    valley = peaks_in(coffee.run(spoiled(bumps, [])))[0].end
     changes: List<(Int, Count)> = [500, 2950, sample_at(valley, 10.0), 3100].map(at => (at, 0))
-    expect peaks_in(lab_run(spoiled(bumps, changes))).map(peak => peak.glitches)
+    expect peaks_in(coffee.run(spoiled(bumps, changes))).map(peak => peak.glitches)
       == [[295, valley], [valley, 310]]
   })
 }
@@ -520,17 +529,8 @@ fn lab_signal(bumps: [Bump], ceiling: Count = 10_000_000) -> List<Count> {
   })
 }
 
-// Has no `skim` line if the ratio is none.
-fn skim_run(
-  samples: [Count],
-  ratio: Int? = 10,
-  ceiling: Count = 10_000_000,
-  per_line: Int = 1000,
-) -> Text {
-  skim = if ratio is some(number) { "skim {number}\n" } else { "" }
-  start = "run 10 {ceiling} 6\n{skim}expect 240 0.3 impurity\n"
-  send("a", "{start}{signal_lines(samples, per_line)}end\n")
-}
+const assay = Lab { table: "expect 240 0.3 impurity\n" }
+const skim_10 = "skim 10\n"
 
 fn only_cluster(text: Str) -> ClusterReport {
   [found] = clusters_in(text) else panic("there should be one cluster")
@@ -540,14 +540,14 @@ fn only_cluster(text: Str) -> ClusterReport {
 test "an impurity on a big peak's tail gets only what stands above it" with scenarios {
   with_server(() => {
     samples = lab_signal([big, impurity])
-    plain = skim_run(samples, none)
+    plain = assay.run(samples)
     expect plain.contains(`"time":239.500,`)
       and plain.contains(
         `"height":15123,"area":1303400,"saturated":false,"identity":"unknown","names":[],`
           + `"glitches":[],"parent":null,"tail":[]}`
       )
 
-    text = skim_run(samples)
+    text = assay.run(samples, skim_10)
     [parent, rider] = peaks_in(text) else panic("there should be two peaks")
     expect rider.names == ["impurity"] and text.contains(`"parent":200.400,"tail":[`)
     expect 239.8 <= rider.time <= 240.2
@@ -558,7 +558,7 @@ test "an impurity on a big peak's tail gets only what stands above it" with scen
 
     found = only_cluster(text)
     expect found == only_cluster(plain) and found.footing == :steady and found.peaks == 2
-    expect skim_run(samples, per_line: 1) == text
+    expect assay.run(samples, skim_10, per_line: 1) == text
     audit(found, [parent, rider], samples, 10.0, 10_000_000)
   })
 }
@@ -566,17 +566,17 @@ test "an impurity on a big peak's tail gets only what stands above it" with scen
 test "an impurity is skimmed in noise too" with scenarios {
   with_server(() => {
     samples = Recipe { size: 9000, bumps: [big, impurity], seed: each(0..3) }.flat()
-    expect is_within(peaks_in(skim_run(samples))[1].area, 0.05, impurity_area)
+    expect is_within(peaks_in(assay.run(samples, skim_10))[1].area, 0.05, impurity_area)
   })
 }
 
 test "a peak rides only if it meets its own run's ratio" with scenarios {
   with_server(() => {
     samples = lab_signal([big, impurity])
-    plain = skim_run(samples, none)
-    expect skim_run(samples, 66) == plain
-    expect skim_run(samples, 65) == skim_run(samples, 10)
-    expect skim_run(samples, none) == plain
+    plain = assay.run(samples)
+    expect assay.run(samples, "skim 66\n") == plain
+    expect assay.run(samples, "skim 65\n") == assay.run(samples, skim_10)
+    expect assay.run(samples) == plain
   })
 }
 
@@ -584,10 +584,10 @@ test "peaks ride on a solvent front that's cut off at the ceiling" with scenario
   with_server(() => {
     bells = [300.0, 340.0, 380.0].map(time => lab_peak(time, 5000.0))
     samples = lab_signal([lab_peak(100.0, 5e6, 20.0)] + bells, 1_000_000)
-    expect peaks_in(skim_run(samples, none, 1_000_000))[1..].map(peak => peak.area)
-      == [1_622_644, 650_753, 398_867]
+    lab = Lab { ..assay, ceiling: 1_000_000 }
+    expect peaks_in(lab.run(samples))[1..].map(peak => peak.area) == [1_622_644, 650_753, 398_867]
 
-    peaks = peaks_in(skim_run(samples, 10, 1_000_000))
+    peaks = peaks_in(lab.run(samples, skim_10))
     expect peaks.map(peak => peak.saturated) == [true, false, false, false]
     expect peaks[1..].all(peak => peak.parent == 121.2 and is_within(peak.area, 0.05, 319_338.0))
     expect peaks.sum(peak => peak.area) == 815_072_506
@@ -596,7 +596,8 @@ test "peaks ride on a solvent front that's cut off at the ceiling" with scenario
 
 test "riders that touch share no sample" with scenarios {
   with_server(() => {
-    peaks = peaks_in(skim_run(lab_signal([big, lab_peak(242.0, 1e4), lab_peak(252.0, 1e4)])))
+    samples = lab_signal([big, lab_peak(242.0, 1e4), lab_peak(252.0, 1e4)])
+    peaks = peaks_in(assay.run(samples, skim_10))
     expect peaks.size == 3 and peaks[1].end == 246.9 and peaks[2].start == 247
     expect peaks[1..].all(peak => peak.parent == 200.4 and is_within(peak.area, 0.1, impurity_area))
     expect peaks.sum(peak => peak.area) == 118_507_185
@@ -606,8 +607,9 @@ test "riders that touch share no sample" with scenarios {
 test "the main peaks around a parent and its rider are unchanged" with scenarios {
   with_server(() => {
     samples = lab_signal([lab_peak(180.0, 1e4), big, impurity, lab_peak(265.0, 2e5)])
-    plain = peaks_in(skim_run(samples, none))
-    [early, parent, rider, late] = peaks_in(skim_run(samples)) else panic("there should be four")
+    plain = peaks_in(assay.run(samples))
+    [early, parent, rider, late] =
+      peaks_in(assay.run(samples, skim_10)) else panic("there should be four")
     expect early == plain[0] and early.area == 638_480
     expect late == plain[3] and late.area == 12_819_197
     expect parent.end == 254.6 and parent.area + rider.area == 117_821_711
@@ -622,8 +624,9 @@ test "nothing rides on a plain bell, and a saturated peak rides on nothing" with
       ([big, impurity], Count(15_000), true, 1_303_400),
     )
     samples = lab_signal(bumps)
-    text = skim_run(samples, 10, ceiling)
-    expect text == skim_run(samples, none, ceiling)
+    lab = Lab { ..assay, ceiling }
+    text = lab.run(samples, skim_10)
+    expect text == lab.run(samples)
     expect peaks_in(text).map(peak => peak.saturated) == [saturated, saturated]
     expect peaks_in(text)[1].area == area
   })
@@ -633,12 +636,13 @@ test "a glitch in a rider is listed in its parent too" with scenarios {
   with_server(() => {
     var samples = lab_signal([big, impurity])
     samples[2400] = 0
-    peaks = peaks_in(skim_run(samples))
+    peaks = peaks_in(assay.run(samples, skim_10))
     expect peaks.map(peak => peak.glitches) == [[240], [240]] and peaks[1].parent == 200.4
     expect peaks.sum(peak => peak.area) == 117_868_503
 
     samples[2400] = 15_952
-    expect peaks.map(peak => PeakReport { ..peak, glitches: [] }) == peaks_in(skim_run(samples))
+    expect peaks.map(peak => PeakReport { ..peak, glitches: [] })
+      == peaks_in(assay.run(samples, skim_10))
   })
 }
 
@@ -652,9 +656,9 @@ test "a jump is weighed against the areas both with and without skimming" with s
     )
     var samples = lab_signal([big, impurity, lab_peak(265.0, next)])
     for edit sample in samples[1800..2850] { sample += jump }
-    expect only_cluster(skim_run(samples, none)).footing == plain
+    expect only_cluster(assay.run(samples)).footing == plain
 
-    text = skim_run(samples)
+    text = assay.run(samples, skim_10)
     expect only_cluster(text).footing == skimmed and peaks_in(text)[1].parent is not none
   })
 }
@@ -667,18 +671,7 @@ const four_peaks: List<Bump> = [
   lab_peak(700.0, 1000.0),
 ]
 
-fn trace_start(settings: Str, ceiling: Count = 10_000_000) -> Text {
-  "run 10 {ceiling} 6\nexpect 300 0.3 caffeine\nexpect 500 0.3 trace\n{settings}"
-}
-
-fn trace_run(
-  samples: [Count],
-  settings: Str = "",
-  ceiling: Count = 10_000_000,
-  per_line: Int = 1000,
-) -> Text {
-  send("a", "{trace_start(settings, ceiling)}{signal_lines(samples, per_line)}end\n")
-}
+const traces = Lab { table: "expect 300 0.3 caffeine\nexpect 500 0.3 trace\n" }
 
 // Returns a reply with only the clusters at these positions, each with all of its peaks.
 fn with_clusters(text: Str, kept: [Int]) -> Text {
@@ -697,34 +690,34 @@ fn areas_in(text: Str) -> List<Int> { peaks_in(text).map(peak => peak.area) }
 test "peaks under the least area are left out, even if they have a name" with scenarios {
   with_server(() => {
     samples = lab_signal(four_peaks)
-    plain = trace_run(samples)
+    plain = traces.run(samples)
     expect areas_in(plain) == [6380, 638_674, 12_764, 63_864]
     expect peaks_in(plain)[2].names == ["trace"]
 
-    text = trace_run(samples, "least 20000\n")
+    text = traces.run(samples, "least 20000\n")
     expect text == with_clusters(plain, [1, 3]) and text.ends_with(done_line(9000))
     expect peaks_in(text).map(peak => peak.time) == [300, 700] and text.lines().size == 6
-    expect trace_run(samples, "least 20000\n", per_line: 1) == text
-    expect trace_run(samples, "expect 500 1 rival\nleast 20000\n") == text
+    expect traces.run(samples, "least 20000\n", per_line: 1) == text
+    expect traces.run(samples, "expect 500 1 rival\nleast 20000\n") == text
   })
 }
 
 test "small peaks are left out in noise too" with scenarios {
   with_server(() => {
     samples = Recipe { size: 9000, bumps: four_peaks, seed: each(0..3) }.flat()
-    expect trace_run(samples, "least 20000\n") == with_clusters(trace_run(samples), [1, 3])
+    expect traces.run(samples, "least 20000\n") == with_clusters(traces.run(samples), [1, 3])
   })
 }
 
 test "a peak of exactly the least area is reported, and each run has its own" with scenarios {
   with_server(() => {
     samples = lab_signal(four_peaks)
-    plain = trace_run(samples)
-    expect trace_run(samples, "least 12764\n") == with_clusters(plain, [1, 2, 3])
-    expect trace_run(samples, "least 12765\n") == with_clusters(plain, [1, 3])
-    expect trace_run(samples, "least 1\n") == plain
-    expect trace_run(samples, "least 1000000000000000\n") == ready + done_line(9000)
-    expect trace_run(samples) == plain
+    plain = traces.run(samples)
+    expect traces.run(samples, "least 12764\n") == with_clusters(plain, [1, 2, 3])
+    expect traces.run(samples, "least 12765\n") == with_clusters(plain, [1, 3])
+    expect traces.run(samples, "least 1\n") == plain
+    expect traces.run(samples, "least 1000000000000000\n") == ready + done_line(9000)
+    expect traces.run(samples) == plain
   })
 }
 
@@ -732,10 +725,10 @@ test "a cluster of small peaks gets no lines, even if they add up to enough" wit
   with_server(() => {
     small = [lab_peak(100.0, 100.0), lab_peak(110.0, 100.0)]
     samples = lab_signal([small[0], small[1], lab_peak(300.0, 1e4), lab_peak(310.0, 5000.0)])
-    plain = trace_run(samples)
+    plain = traces.run(samples)
     expect areas_in(plain).size == 4 and areas_in(plain)[..2].sum() > 10_000
 
-    text = trace_run(samples, "least {each(20_000, 10_000)}\n")
+    text = traces.run(samples, "least {each(20_000, 10_000)}\n")
     expect text == with_clusters(plain, [1]) and areas_in(text) == [643_189, 314_823]
     expect only_cluster(text).area == 958_012 and only_cluster(text).peaks == 2
   })
@@ -745,18 +738,18 @@ test "a peak is judged by its area, and not its height" with scenarios {
   with_server(() => {
     samples =
       lab_signal([lab_peak(100.0, 2000.0), Bump { ..lab_peak(400.0, 1000.0), width: 180.0 }])
-    expect areas_in(trace_run(samples)) == [127_732, 191_585]
-    expect peaks_in(trace_run(samples, "least 150000\n")).map(peak => peak.time) == [400]
+    expect areas_in(traces.run(samples)) == [127_732, 191_585]
+    expect peaks_in(traces.run(samples, "least 150000\n")).map(peak => peak.time) == [400]
   })
 }
 
 test "skim and least may come in either order" with scenarios {
   with_server(() => {
     samples = lab_signal([big, impurity, lab_peak(600.0, 100.0)])
-    skimmed = trace_run(samples, "skim 10\n")
+    skimmed = traces.run(samples, "skim 10\n")
     expect peaks_in(skimmed)[2].time == 600
 
-    text = trace_run(samples, each("skim 10\nleast 20000\n", "least 20000\nskim 10\n"))
+    text = traces.run(samples, each("skim 10\nleast 20000\n", "least 20000\nskim 10\n"))
     expect text == with_clusters(skimmed, [0]) and areas_in(text) == [117_232_770, 635_741]
   })
 }
@@ -764,9 +757,9 @@ test "skim and least may come in either order" with scenarios {
 test "a parent is judged by its area after skimming" with scenarios {
   with_server(() => {
     samples = lab_signal([big, impurity])
-    expect areas_in(trace_run(samples, "least 117232770\n")) == []
-    expect areas_in(trace_run(samples, "skim 10\nleast 117232770\n")).has(117_232_770)
-    expect areas_in(trace_run(samples, "skim 10\nleast 117232771\n")) == []
+    expect areas_in(traces.run(samples, "least 117232770\n")) == []
+    expect areas_in(traces.run(samples, "skim 10\nleast 117232770\n")).has(117_232_770)
+    expect areas_in(traces.run(samples, "skim 10\nleast 117232771\n")) == []
   })
 }
 
@@ -774,8 +767,8 @@ test "least delays nothing, and holds when a run is interrupted" with scenarios 
   with_server(() => {
     samples = lab_signal(four_peaks)
     (early, late) = (signal_lines(samples[..4500]), signal_lines(samples[4500..5200]) + "bogus\n")
-    plain = send("plain", trace_start("") + early)
-    expect send("a", trace_start("least 20000\n") + early) == with_clusters(plain, [1])
+    plain = send("plain", traces.start() + early)
+    expect send("a", traces.start("least 20000\n") + early) == with_clusters(plain, [1])
     expect peaks_in(plain)[1].names == ["caffeine"]
 
     held = send("plain", late)
@@ -792,8 +785,8 @@ test "a small peak is kept if its cluster is reported, so that the areas add up"
       ([big, impurity], "skim 10\n"),
     )
     samples = lab_signal(bumps)
-    text = trace_run(samples, "{skim}least 1000000\n")
-    expect text == trace_run(samples, skim) and areas_in(text).count(area => area < 1_000_000) == 1
+    text = traces.run(samples, "{skim}least 1000000\n")
+    expect text == traces.run(samples, skim) and areas_in(text).count(area => area < 1_000_000) == 1
     audit(only_cluster(text), peaks_in(text), samples, 10.0, 10_000_000)
   })
 }
@@ -802,8 +795,9 @@ test "a saturated peak is kept however small it is, and so is its cluster" with 
   with_server(() => {
     samples =
       lab_signal([lab_peak(100.0, 100.0), lab_peak(300.0, 1e4), lab_peak(315.0, 100.0)], 2000)
-    text = trace_run(samples, "least 1000000000000000\n", 2000)
-    expect text == with_clusters(trace_run(samples, "", 2000), [1])
+    lab = Lab { ..traces, ceiling: 2000 }
+    text = lab.run(samples, "least 1000000000000000\n")
+    expect text == with_clusters(lab.run(samples), [1])
     expect peaks_in(text).map(peak => peak.saturated) == [true, false]
   })
 }
@@ -835,18 +829,18 @@ test "least takes just the clusters of small peaks from a reply, and no others" 
   })
 }
 
-// From here on, a run lasts 900 s, and is tried with and without noise. `under` gives the rest of
-// its signal at each time in seconds.
-fn long_run(bumps: [Bump], table: Str, under: fn(F64) -> F64) -> Text {
-  samples = Recipe { size: 9000, bumps, noise: each(0.0, 5.0) }.over_time(under)
-  send("a", "run 10 10000000 6\n{table}{signal_lines(samples)}end\n")
+// Returns 900 s of signal, which a test tries with and without noise. `under` gives the rest of it
+// at each time in seconds.
+fn clean_or_noisy(bumps: [Bump], under: fn(F64) -> F64) -> List<Count> {
+  Recipe { size: 9000, bumps, noise: each(0.0, 5.0) }.over_time(under)
 }
 
 test "an overloaded peak is found, whichever of its sides is the long one" with scenarios {
   with_server(() => {
     (rise, fall, area) = each((3.0, 51.0, 2.7e7), (51.0, 3.0, 2.7e7), (3.0, 63.0, 3.3e7))
     fin = Fin { at: 300.0, height: 1e5, rise, fall }
-    peaks = peaks_in(long_run([], "expect 300 6 caffeine\n", time => 1000.0 + fin.level(time)))
+    samples = clean_or_noisy([], time => 1000.0 + fin.level(time))
+    peaks = peaks_in(Lab { table: "expect 300 6 caffeine\n" }.run(samples))
     expect peaks.map(peak => peak.names) == [["caffeine"]]
     expect is_within(peaks[0].area, 0.03, area)
   })
@@ -855,13 +849,15 @@ test "an overloaded peak is found, whichever of its sides is the long one" with 
 test "a rise that never falls is no peak" with scenarios {
   with_server(() => {
     fin = Fin { at: 300.0, height: 1e5, rise: each(3.0, 51.0), fall: F64.infinity() }
-    expect long_run([], "", time => 1000.0 + fin.level(time)) == ready + done_line(9000)
+    samples = clean_or_noisy([], time => 1000.0 + fin.level(time))
+    expect Lab {}.run(samples) == ready + done_line(9000)
   })
 }
 
 test "a close row of tall peaks is reported, and so is a lone peak after it" with scenarios {
   with_server(() => {
-    text = long_run(row(60.0, 7.0, 193.0, [80_000.0]) + [lab_peak(270.0, 2000.0)], "", _ => 1000.0)
+    bumps = row(60.0, 7.0, 193.0, [80_000.0]) + [lab_peak(270.0, 2000.0)]
+    text = Lab {}.run(clean_or_noisy(bumps, _ => 1000.0))
     expect clusters_in(text).map(found => found.peaks) == [20, 1]
     expect areas_in(text)[..20].all(area => is_within(area, 0.03, 5_109_430.0))
     expect is_within(areas_in(text)[20], 0.03, 127_732.0)
@@ -871,7 +867,8 @@ test "a close row of tall peaks is reported, and so is a lone peak after it" wit
 test "every peak of a close row is reported, however early or long it is" with scenarios {
   with_server(() => {
     (count, first, gap, last) = each((10, 40.0, 7.0, 103.0), (50, 300.0, 7.2, 653.0))
-    areas = areas_in(long_run(row(first, gap, last, [80_000.0]), "", _ => 1000.0))
+    samples = clean_or_noisy(row(first, gap, last, [80_000.0]), _ => 1000.0)
+    areas = areas_in(Lab {}.run(samples))
     expect areas.size == count and areas.all(area => is_within(area, 0.03, 5_109_430.0))
   })
 }
@@ -880,7 +877,7 @@ test "every peak of a close row is reported, however early or long it is" with s
 // baseline keeps its first level.
 fn expect_right_or_marked(bumps: [Bump], baseline: fn(F64) -> F64) {
   is_flat = each(false, true)
-  text = long_run(bumps, "", time => baseline(if is_flat { 0.0 } else { time }))
+  text = Lab {}.run(clean_or_noisy(bumps, time => baseline(if is_flat { 0.0 } else { time })))
   [_, area] = areas_in(text) else panic("there should be two peaks")
   footing = clusters_in(text).last()?.footing
   expect (footing == :steady and is_within(area, 0.03, 127_732.0))
@@ -907,7 +904,7 @@ test "a tall peak doesn't hide a corner under a small one" with scenarios {
 // Returns the peak of a run that has just the big one, whose top is flat from 192.9 s to 230.2 s at
 // the lower ceiling.
 fn named_peak(table: Str, ceiling: Count = 20_000) -> PeakReport {
-  text = send("a", "run 10 {ceiling} 6\n{table}{signal_lines(lab_signal([big], ceiling))}end\n")
+  text = Lab { ceiling, table }.run(lab_signal([big], ceiling))
   [peak] = peaks_in(text) else panic("there should be one peak")
   peak
 }
@@ -937,12 +934,12 @@ test "a flat top includes its first and last samples at the ceiling, and no more
 test "two dips that overlap make no peak, and add nothing to one" with scenarios {
   with_server(() => {
     dips: List<Bump> = [lab_peak(280.0, -5000.0), lab_peak(286.0, -5000.0)]
-    table = "expect 294 0.5 caffeine\n"
-    [peak] = peaks_in(long_run(dips + [lab_peak(315.0, 2000.0)], table, _ => 10_000.0))
+    lab = Lab { table: "expect 294 0.5 caffeine\n" }
+    [peak] = peaks_in(lab.run(clean_or_noisy(dips + [lab_peak(315.0, 2000.0)], _ => 10_000.0)))
       else panic("there should be one peak")
     expect peak.identity == :unknown and 314.8 <= peak.time <= 315.2
     expect is_within(peak.area, 0.03, 127_732.0)
-    expect long_run(dips, table, _ => 10_000.0) == ready + done_line(9000)
+    expect lab.run(clean_or_noisy(dips, _ => 10_000.0)) == ready + done_line(9000)
   })
 }
 
@@ -958,13 +955,11 @@ test "three samples with a high one in the middle are one peak" with scenarios {
   })
 }
 
-// Returns each bell's footing, and whether its area is right. Their tails are `smear` samples long.
-fn tailing_run(bumps: [Bump], smear: F64, baseline: fn(F64) -> F64) -> List<(Footing, Bool)> {
-  samples = Recipe { size: 9000, bumps, noise: 0.0, smear }.over_time(baseline)
-  text = send("a", "run 10 10000000 6\n{signal_lines(samples)}end\n")
+// Returns each peak's footing, and whether it has its bump's area.
+fn verdicts_in(text: Str, bumps: [Bump]) -> List<(Footing, Bool)> {
   footings = clusters_in(text).flat_map(found => List.filled(found.peaks, found.footing))
   areas = areas_in(text)
-  List.filled_by(areas.size, at => { (footings[at], is_within(areas[at], 0.03, bumps[at].area())) })
+  List.filled_by(areas.size, at => (footings[at], is_within(areas[at], 0.03, bumps[at].area())))
 }
 
 test "a right peak on a flat baseline is steady, though it follows a tailing one" with scenarios {
@@ -975,21 +970,21 @@ test "a right peak on a flat baseline is steady, though it follows a tailing one
       (60.0, row(60.0, 110.0, 610.0, [1e5, 3000.0])),
       (70.0, row(60.0, 90.0, 510.0, [1e6, 1e4])),
     )
-    expect tailing_run(bumps, smear, _ => 1000.0) == List.filled(bumps.size, (Footing.steady, true))
+    text = Lab {}.run(Recipe { size: 9000, bumps, noise: 0.0, smear }.flat())
+    expect verdicts_in(text, bumps) == List.filled(bumps.size, (Footing.steady, true))
   })
 }
 
 test "a tailing peak doesn't hide a step or a corner under the next one" with scenarios {
   with_server(() => {
     (level, step, turn) = each((1e4, 1000.0, 0.0), (1e4, 300.0, 0.0), (1e5, 0.0, 20.0))
-    [first, (footing, is_right)] = tailing_run(
-      row(60.0, 110.0, 170.0, [1e5, 3000.0]),
-      60.0,
-      time => {
-        level - step * ((time - 174.0) / 6.0).clamp(0.0, 1.0) - turn * max(time - 174.0, 0.0)
-      },
-    ) else panic("there should be two peaks")
+    bumps = [lab_peak(60.0, 1e5), lab_peak(170.0, 3000.0)]
+    samples = Recipe { size: 9000, bumps, noise: 0.0, smear: 60.0 }.over_time(time => {
+      level - step * ((time - 174.0) / 6.0).clamp(0.0, 1.0) - turn * max(time - 174.0, 0.0)
+    })
 
+    [first, (footing, is_right)] =
+      verdicts_in(Lab {}.run(samples), bumps) else panic("there should be two peaks")
     expect first == (:steady, true)
     expect footing == :shifted or is_right
   })
