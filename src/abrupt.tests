@@ -1,6 +1,6 @@
 import random
 import ./method { Width, max_count }
-import ./samples { Bump, Recipe }
+import ./helpers/samples { Bump, Recipe }
 import ./screen { Screen }
 
 // Returns the samples between two level stretches, which carry on from their ends.

@@ -3,25 +3,22 @@ import json
 import random
 import tasks
 import server/scenarios { checkpoint, send_sigterm, wait, write_bytes }
-import ./method { Count, Time }
+import ./helpers/audit { audit, sample_at }
+import ./helpers/client {
+  Lab, areas_in, clusters_in, decode, done_line, error_line, only_cluster, peaks_in, ready, send,
+  signal_lines,
+}
+import ./helpers/samples {
+  Bump, Fin, Recipe, big, clean_or_noisy, example, impurity, is_within, lab_peak, lab_signal, pair,
+  quiet, row, spoiled,
+}
+import ./method { Count }
 import ./passage { Footing }
-import ./reply { ClusterReport, PeakReport, Reply }
-import ./samples { Bump, Fin, Recipe, is_within, lab_peak, row, spoiled }
+import ./reply { PeakReport, Reply }
 
-const ready = "\{\"type\":\"ready\"}\n"
-
-fn with_server(scenario: fn()) {
+pub fn with_server(scenario: fn()) {
   scenarios.run(main, settings: ["--listen", "127.0.0.1:8090"], scenario)
 }
-
-// Sends text on the named connection, which stays open, and returns what arrives within a second.
-fn send(connection: Str, text: Str) -> Text {
-  write_bytes(connection, text, 1s).bytes().utf8_lossy()
-}
-
-fn error_line(reason: Str) -> Text { "\{\"type\":\"error\",\"reason\":\"{reason}\"}\n" }
-
-fn done_line(samples: Int) -> Text { "\{\"type\":\"done\",\"samples\":{samples}}\n" }
 
 test "a connection carries one run after another" with scenarios {
   with_server(() => {
@@ -31,30 +28,6 @@ test "a connection carries one run after another" with scenarios {
     expect send("a", "run 10 65535 1\nend\n") == ready + done_line(0)
   })
 }
-
-fn signal_lines(samples: [Count], per_line: Int = 100) -> Text {
-  var text = ""
-  for line in samples.chunks(per_line) {
-    text.add("signal {line.map(count => "{count}").join(" ")}\n")
-  }
-
-  text
-}
-
-fn decode(text: Str) -> List<Reply> { text.lines().map(line => json.decode<Reply>(line)) }
-
-fn clusters_in(text: Str) -> List<ClusterReport> {
-  decode(text).filter_map(line => if line is :cluster(found) { found } else { none })
-}
-
-fn peaks_in(text: Str) -> List<PeakReport> {
-  decode(text).filter_map(line => if line is :peak(peak) { peak } else { none })
-}
-
-// The signal of README.md's example: two peaks that touch, with a level baseline on each side.
-const quiet: List<Count> = List.filled(20, 10)
-const pair: List<Count> = [15, 50, 80, 50, 31, 60, 100, 100, 100, 40, 12]
-const example = quiet + pair + quiet
 
 test "a cluster is sent as soon as it's over" with scenarios {
   with_server(() => {
@@ -188,61 +161,6 @@ test "results don't depend on how the signal is split, or on the run before" wit
   })
 }
 
-// Returns the sample that was taken at this time, as a client would work it out.
-fn sample_at(time: Time, rate: F64) -> Int {
-  exact = F64(time.units) / 1000.0 * rate
-  expect (exact - exact.round()).abs() <= rate / 2000.0 + 1e-9
-  exact.round().to_int() else panic("a time is finite")
-}
-
-// Checks a cluster's lines against the samples that were sent, by README.md and none of the code.
-fn audit(found: ClusterReport, peaks: [PeakReport], sent: [Count], rate: F64, ceiling: Count) {
-  var samples = copy sent
-  for peak in peaks {
-    expect peak.glitches.is_sorted() and peak.glitches.all(time => peak.start <= time <= peak.end)
-    for at in peak.glitches.map(time => sample_at(time, rate)) {
-      samples[at] = (sent[at - 1] + sent[at + 1]).floor_div(2)
-    }
-  }
-
-  (start, end) = (sample_at(found.start, rate), sample_at(found.end, rate))
-  (rise, sag) = (F64(found.baseline_end - found.baseline_start), F64(found.baseline_sag))
-  heights = List.filled_by(end - start + 1, at => {
-    x = F64(at) / F64(max(end - start, 1))
-    F64(samples[start + at] - found.baseline_start) - rise * x + 4.0 * sag * x * (1.0 - x)
-  })
-
-  expect peaks.size == found.peaks and peaks.sum(peak => peak.area) == found.area
-  mains = peaks.filter(peak => peak.parent is none)
-  expect [found.start] + mains.map(peak => peak.end) == mains.map(peak => peak.start) + [found.end]
-  var main = peaks[0], taken = main.time
-  for peak in peaks {
-    (from, to) = (sample_at(peak.start, rate) - start, sample_at(peak.end, rate) - start)
-    apex = sample_at(peak.time, rate) - start
-    var area = heights[from..to + 1].sum(level => level), height = heights[apex]
-    if peak.parent is some(time) {
-      expect time == main.time and taken < peak.start and peak.end < main.end
-      expect peak.tail.size == to - from + 1 and not peak.saturated
-      expect peak.glitches == main.glitches.filter(each => peak.start <= each <= peak.end)
-      area -= F64(peak.tail.sum())
-      height -= F64(peak.tail[apex - from])
-      taken = peak.end
-    } else {
-      expect peak.tail == []
-      if peak.start != found.start { area -= heights[from] / 2.0 }
-      if peak.end != found.end { area -= heights[to] / 2.0 }
-      area -= F64(peaks.filter(other => other.parent == peak.time).sum(rider => rider.area))
-      main = peak
-      taken = peak.time
-    }
-
-    // The baseline is rounded at each sample.
-    expect (F64(peak.area) - area).abs() <= F64(to - from + 2) / 2.0
-    expect (F64(peak.height) - height).abs() <= 0.5 + 1e-9
-    expect peak.saturated == samples[start + from..start + to + 1].has(ceiling)
-  }
-}
-
 test "every result can be worked out from the signal, however it's split" (seed: u32)
     with scenarios {
   var rng = random.new(Int(seed))
@@ -300,17 +218,6 @@ test "a run of three samples gives no peak with a negative area" with scenarios 
 }
 
 const caffeine = lab_peak(300.0)
-
-// The lab's method. `table` has its `expect` lines.
-data Lab { ceiling: Count = 10_000_000, table: Text = "" }
-
-// `settings` has any other lines that come before the signal.
-fn Lab.start(self, settings: Str = "") -> Text { "run 10 {@ceiling} 6\n{@table}{settings}" }
-
-// Sends a whole run, and returns the reply.
-fn Lab.run(self, samples: [Count], settings: Str = "", per_line: Int = 1000) -> Text {
-  send("a", "{@start(settings)}{signal_lines(samples, per_line)}end\n")
-}
 
 const coffee = Lab { ceiling: 1_000_000, table: "expect 300 5 caffeine\n" }
 
@@ -518,24 +425,10 @@ test "a shutdown doesn't wait for an idle client" with scenarios {
   })
 }
 
-const big = lab_peak(200.0, 1e6, 5.0)
-const impurity = lab_peak(240.0, 1e4)
 const impurity_area = 638_674.0
-
-fn lab_signal(bumps: [Bump], ceiling: Count = 10_000_000) -> List<Count> {
-  List.filled_by(9000, at => {
-    level = 1000.0 + bumps.sum(bump => bump.level(F64(at)).round_half_even())
-    level.to_int_clamped(0, ceiling)
-  })
-}
 
 const assay = Lab { table: "expect 240 0.3 impurity\n" }
 const skim_10 = "skim 10\n"
-
-fn only_cluster(text: Str) -> ClusterReport {
-  [found] = clusters_in(text) else panic("there should be one cluster")
-  found
-}
 
 test "an impurity on a big peak's tail gets only what stands above it" with scenarios {
   with_server(() => {
@@ -685,8 +578,6 @@ fn with_clusters(text: Str, kept: [Int]) -> Text {
   rest
 }
 
-fn areas_in(text: Str) -> List<Int> { peaks_in(text).map(peak => peak.area) }
-
 test "peaks under the least area are left out, even if they have a name" with scenarios {
   with_server(() => {
     samples = lab_signal(four_peaks)
@@ -827,12 +718,6 @@ test "least takes just the clusters of small peaks from a reply, and no others" 
     expect send("b", "{start}least {least}\n{signal_lines(samples)}{ending}")
       == with_clusters(plain, kept)
   })
-}
-
-// Returns 900 s of signal, which a test tries with and without noise. `under` gives the rest of it
-// at each time in seconds.
-fn clean_or_noisy(bumps: [Bump], under: fn(F64) -> F64) -> List<Count> {
-  Recipe { size: 9000, bumps, noise: each(0.0, 5.0) }.over_time(under)
 }
 
 test "an overloaded peak is found, whichever of its sides is the long one" with scenarios {

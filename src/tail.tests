@@ -1,4 +1,4 @@
-import ./samples { Bump }
+import ./helpers/samples { Bump }
 
 const lab = Method { rate: 1, ceiling: 1_000_000_000, width: 20 }
 

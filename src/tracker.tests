@@ -1,59 +1,18 @@
 import random
 import ./cluster { Peak }
-import ./method { Ratio, Width }
-import ./samples {
-  Bump, Fin, Recipe, deviation, error_of, filtered_noise, is_within, lab_peak, lab_width, row,
-  spoiled,
+import ./helpers/draws {
+  Detector, any_width, draw, draw_detector, draw_fine_width, draw_shift, draw_size, faults_among,
+  small_width,
 }
-import ./screen { Screen }
-
-// `delay` is how many samples came between the cluster's end and its report.
-data Report { cluster: Cluster, footing: Footing, delay: Int }
-
-// The samples go through a screen first, as a run's do.
-fn track(
-  samples: [Count],
-  width: Width = 10,
-  ceiling: Count = max_count,
-  skim: Ratio? = none,
-) -> List<Report> {
-  method = Method { rate: 1, ceiling, width, skim }
-  var screen = Screen(method), tracker = Tracker(method), reports = List<Report>()
-  for at in 0..=samples.size {
-    is_over = at == samples.size
-    if not is_over { screen.push(samples[at]) }
-    while screen.next(is_over) is some(sample) { note(edit reports, tracker.push(sample), at) }
-  }
-
-  note(edit reports, tracker.flush(), samples.size)
-  reports
+import ./helpers/reports {
+  Report, expect_peaks, expect_right, is_match, lab_track, peaks_of, track,
 }
-
-fn note(edit reports: List<Report>, findings: Findings, now: Int) {
-  for index, found in findings.clusters {
-    footing = findings.footings[index]
-    reports.push(Report { cluster: found, footing, delay: now - found.end })
-  }
+import ./helpers/samples {
+  Bump, Fin, Recipe, Shift, deviation, error_of, filtered_noise, is_within, lab_peak, lab_recipe,
+  lab_width, row, spoiled,
 }
-
-fn peaks_of(reports: [Report]) -> List<Peak> { reports.flat_map(report => report.cluster.peaks) }
-
-// Whether the peak is within a fifth of the bump's width, and this fraction of its area.
-fn is_match(peak: Peak, bump: Bump, error: F64) -> Bool {
-  (F64(peak.apex) - bump.at).abs() <= bump.width / 5.0 and is_within(peak.area, error, bump.area())
-}
-
-// Expects a match for each bump in turn, and no other peak.
-fn expect_peaks(reports: [Report], bumps: [Bump], error: F64) {
-  peaks = peaks_of(reports)
-  expect peaks.size == bumps.size
-  for at, bump in bumps { expect is_match(peaks[at], bump, error) }
-}
-
-// Returns those of the first `count` seeds that go wrong.
-fn faults_among(count: Int, is_right: fn(Int) -> Bool) -> List<Int> {
-  List.filled_by(count, seed => seed).filter(seed => not is_right(seed))
-}
+import ./method { Count, Ratio, Width, max_count }
+import ./passage { Footing }
 
 // The baselines that every peak should be measured on.
 table drift(kind: Int, at: F64) -> F64 {
@@ -228,29 +187,12 @@ test "a broad peak isn't lost when a narrow one rides on its tail" {
   expect peaks_of(track(samples, lab_width)).size == 2
 }
 
-fn lab_track(recipe: Recipe, baseline: fn(F64) -> F64) -> List<Report> {
-  track(recipe.over_time(baseline), lab_width)
-}
-
-// Expects a cluster of just this peak, within half a second and 3%, and in twenty widths of its
-// end.
-fn expect_right(report: Report, bump: Bump) {
-  expect report.cluster.peaks.size == 1
-  expect (F64(report.cluster.peaks[0].apex) - bump.at).abs() <= 5.0
-  expect is_within(report.cluster.area, 0.03, bump.area())
-  expect report.delay <= 20 * lab_width
-}
-
 // Expects each of the recipe's peaks to be right, and nothing else, with the peaks or without them.
 fn expect_all_right(recipe: Recipe, baseline: fn(F64) -> F64) {
   reports = lab_track(recipe, baseline)
   expect reports.size == recipe.bumps.size
   for at, bump in recipe.bumps { expect_right(reports[at], bump) }
   expect peaks_of(lab_track(Recipe { ..recipe, bumps: [] }, baseline)) == []
-}
-
-fn lab_recipe(seconds: Int, bumps: [Bump], draw: Int) -> Recipe {
-  Recipe { size: 10 * seconds, bumps, noise: [0.0, 2.0, 5.0][draw % 3], seed: draw }
 }
 
 test "the peaks after a step are right" {
@@ -263,30 +205,6 @@ test "a peak after a corner is right" {
   recipe = lab_recipe(600, [lab_peak(300.0)], each(0..24))
   expect_all_right(recipe, time => 2000.0 + 20.0 * min(time, 240.0))
   expect_all_right(recipe, time => 2000.0 + 20.0 * max(time - 240.0, 0.0))
-}
-
-fn draw(edit rng: random.Rng, low: F64, high: F64) -> F64 { low + (high - low) * rng.float() }
-
-// Returns a number of either sign, whose size is as likely to be in any decade from `low` to
-// `high`.
-fn draw_size(edit rng: random.Rng, low: F64, high: F64) -> F64 {
-  size = draw(edit rng, low.ln(), high.ln()).exp()
-  if rng.chance(0.5) { size } else { -size }
-}
-
-// A step or a corner in the baseline. `turn` is in counts per second.
-data Shift { time: F64, step: F64 = 0.0, turn: F64 = 0.0 }
-
-fn Shift.level(self, time: F64) -> F64 {
-  if time < @time { 0.0 } else { @step + @turn * (time - @time) }
-}
-
-fn draw_shift(edit rng: random.Rng, time: F64) -> Shift {
-  if rng.chance(0.5) {
-    return Shift { time, step: draw_size(edit rng, 50.0, 30_000.0) }
-  }
-
-  Shift { time, turn: draw_size(edit rng, 1.0, 200.0) }
 }
 
 // A peak's cluster reaches 11 s each way, and README.md asks for four widths beyond that.
@@ -476,9 +394,6 @@ fn Trial.is_right(self) -> Bool {
       and report.delay <= 20 * @detector.width
   }))
 }
-
-// Nine samples to a width are nine points, which is the most, and ten are five.
-fn small_width(seed: Int) -> Width { [5, 6, 7, 9, 10, 14, 19, 25][seed % 8] }
 
 // README.md gives these as rates, so they're counted over fixed seeds.
 test "a moving baseline seldom gives a fault, at any width and any height well above the noise" {
@@ -700,9 +615,6 @@ test "one high sample on a flank adds nothing to its peak" {
   expect reports.map(report => report.footing) == [:steady]
   expect peaks_of(reports).map(peak => (peak.height, peak.area)) == [(3000, 191_607)]
 }
-
-// Widths at which glitches and jumps are looked for.
-fn draw_fine_width(edit rng: random.Rng) -> Width { [10, 11, 14, 15, 19, 25, 60][rng.below(7)] }
 
 // They're on flanks and apexes, on the baseline, and next to the run's first and last samples.
 test "bad samples anywhere give just what their neighbors' means would" (seed: u32) {
@@ -955,48 +867,6 @@ test "nothing rides on a bell of any width, whether or not it's saturated" (seed
   ceiling = Count(each(300_000, max_count))
   recipe = Recipe { size: 3500, bumps: [bell, small], seed: Int(seed), ceiling }
   expect peaks_of(track(recipe.flat(), lab_width, ceiling, 2)).all(peak => peak.riders.is_empty())
-}
-
-// How a made-up run is sampled.
-data Detector {
-  width: Width,
-  noise: F64,  // that should be reported
-  hiss: F64,   // the noise of one sample
-  seed: Int,
-  smear: F64 = 1.0,  // as in a recipe
-}
-
-fn draw_detector(edit rng: random.Rng, seed: Int, width: Width) -> Detector {
-  noise = [0.0, 0.6, 1.5][rng.below(3)]
-  Detector { width, noise: max(noise, 0.5), hiss: noise * F64(width / 5).sqrt(), seed }
-}
-
-// The lab's width makes a long run, so it's only one in eleven.
-fn any_width(seed: Int) -> Width {
-  if seed % 11 == 0 { lab_width } else { small_width(seed) }
-}
-
-// Returns how many samples stand for one of the lab's seconds.
-fn Detector.per_second(self) -> F64 { F64(@width) / 6.0 }
-
-// Returns a straight drift, in counts per sample.
-fn Detector.draw_slope(self, edit rng: random.Rng) -> F64 {
-  draw(edit rng, -100.0, 100.0) / F64(@width)
-}
-
-// Returns a length in samples, of `low` to `high` widths.
-fn Detector.draw_length(self, edit rng: random.Rng, low: F64, high: F64) -> F64 {
-  F64(@width) * draw(edit rng, low, high)
-}
-
-// Returns a height of `low` to `high` times the noise.
-fn Detector.draw_height(self, edit rng: random.Rng, low: F64, high: F64) -> F64 {
-  @noise * draw_size(edit rng, low, high).abs()
-}
-
-fn Detector.run(self, length: F64, bumps: [Bump], under: fn(F64) -> F64) -> List<Report> {
-  recipe = Recipe { size: length.to_int_clamped(), bumps, noise: @hiss, seed: @seed, smear: @smear }
-  track(recipe.on(under), @width)
 }
 
 // Returns a triangle of any lean that begins at `start`, and is up to `widest` widths wide.

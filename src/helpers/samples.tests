@@ -1,7 +1,7 @@
 // Makes up chromatograms whose true peaks are known. Times and widths are in samples, unless
 // they're said to be in seconds.
 import random
-import ./method { Count, max_count }
+import /src/method { Count, max_count }
 
 // A Gaussian peak, whose width is at half of its height. If it has a `tail`, that halves in about
 // so many samples, and `area` leaves it out.
@@ -50,6 +50,13 @@ pub fn Fin.level(self, at: F64) -> F64 {
 
 pub fn Fin.area(self) -> F64 { @height * (@rise + @fall) / 2.0 }
 
+// A step or a corner in the baseline. `turn` is in counts per second.
+pub data Shift { time: F64, step: F64 = 0.0, turn: F64 = 0.0 }
+
+pub fn Shift.level(self, time: F64) -> F64 {
+  if time < @time { 0.0 } else { @step + @turn * (time - @time) }
+}
+
 // The detector clips the signal at `ceiling`. `smear` and `lag` are the lengths of tails that fall
 // by a factor of e and keep each peak's area. A length of one sample is no tail.
 pub data Recipe {
@@ -90,12 +97,44 @@ pub fn Recipe.over_time(self, baseline: fn(F64) -> F64) -> List<Count> {
 
 pub fn Recipe.flat(self) -> List<Count> { @on(_ => 1000.0) }
 
+// The seed also chooses how much noise there is.
+pub fn lab_recipe(seconds: Int, bumps: [Bump], seed: Int) -> Recipe {
+  Recipe { size: 10 * seconds, bumps, noise: [0.0, 2.0, 5.0][seed % 3], seed }
+}
+
 // Returns 6000 samples of these peaks on a clean baseline, with some of them replaced.
 pub fn spoiled(bumps: [Bump], changes: [(Int, Count)]) -> List<Count> {
   var samples = Recipe { size: 6000, bumps, noise: 0.0 }.flat()
   for (at, count) in changes { samples[at] = count }
   samples
 }
+
+// Returns 900 s of clean signal. Each bump is rounded by itself, so that its area is the same
+// whatever it stands on.
+pub fn lab_signal(bumps: [Bump], ceiling: Count = 10_000_000) -> List<Count> {
+  List.filled_by(9000, at => {
+    level = 1000.0 + bumps.sum(bump => bump.level(F64(at)).round_half_even())
+    level.to_int_clamped(0, ceiling)
+  })
+}
+
+// Returns 900 s of signal, which a test tries with and without noise. `under` gives the rest of it
+// at each time in seconds.
+pub fn clean_or_noisy(bumps: [Bump], under: fn(F64) -> F64) -> List<Count> {
+  Recipe { size: 9000, bumps, noise: each(0.0, 5.0) }.over_time(under)
+}
+
+// A tailing peak, and a small one on its tail.
+pub const big = lab_peak(200.0, 1e6, 5.0)
+
+pub const impurity = lab_peak(240.0, 1e4)
+
+// The signal of README.md's example: two peaks that touch, with a level baseline on each side.
+pub const quiet: List<Count> = List.filled(20, 10)
+
+pub const pair: List<Count> = [15, 50, 80, 50, 31, 60, 100, 100, 100, 40, 12]
+
+pub const example = quiet + pair + quiet
 
 // Returns white noise that has passed through stages with these time constants, and has then been
 // scaled to a standard deviation of 20 counts.
