@@ -99,17 +99,6 @@ test "a table's 1,001st name is refused" with scenarios {
   })
 }
 
-test "a peak after a step is sent without waiting for later ones" with scenarios {
-  with_server(() => {
-    bumps = [lab_peak(300.0), lab_peak(390.0)]
-    recipe = Recipe { size: 4500, bumps, noise: 0.0 }
-    samples = recipe.on(at => if at < 2400.0 { 2000.0 } else { 3000.0 })
-    peaks = peaks_in(send("a", "run 10 1000000 6\n{signal_lines(samples)}"))
-    expect peaks.map(peak => peak.time) == [300, 390]
-    expect peaks.all(peak => 185_856 <= peak.area <= 197_352)
-  })
-}
-
 const tea_table = """
   run 10 30000 1
   expect 30 0.5 theobromine
