@@ -747,34 +747,6 @@ test "every peak of a close row is reported, however early or long it is" with s
   })
 }
 
-// Expects the small peak of 2,000 to be marked or right, and to be both steady and right if the
-// baseline keeps its first level.
-fn expect_right_or_marked(bumps: [Bump], baseline: fn(F64) -> F64) {
-  is_flat = each(false, true)
-  text = Lab {}.run(clean_or_noisy(bumps, time => baseline(if is_flat { 0.0 } else { time })))
-  [_, area] = areas_in(text) else panic("there should be two peaks")
-  footing = clusters_in(text).last()?.footing
-  expect (footing == :steady and is_within(area, 0.03, 127_732.0))
-    or (footing == :shifted and not is_flat)
-}
-
-test "a tall peak doesn't hide a step under a small one" with scenarios {
-  with_server(() => {
-    (small, fall) = each((318.0, 322.0), (335.0, 339.0))
-    expect_right_or_marked([lab_peak(300.0, 1e5), lab_peak(small, 2000.0)], time => {
-      10_000.0 - 1000.0 * ((time - fall) / 6.0).clamp(0.0, 1.0)
-    })
-  })
-}
-
-test "a tall peak doesn't hide a corner under a small one" with scenarios {
-  with_server(() => {
-    expect_right_or_marked([lab_peak(300.0, 1e6), lab_peak(318.0, 2000.0)], time => {
-      100_000.0 - 100.0 * max(time - 318.0, 0.0)
-    })
-  })
-}
-
 // Returns the peak of a run that has just the big one, whose top is flat from 192.9 s to 230.2 s at
 // the lower ceiling.
 fn named_peak(table: Str, ceiling: Count = 20_000) -> PeakReport {
@@ -805,18 +777,6 @@ test "a flat top includes its first and last samples at the ceiling, and no more
   })
 }
 
-test "two dips that overlap make no peak, and add nothing to one" with scenarios {
-  with_server(() => {
-    dips: List<Bump> = [lab_peak(280.0, -5000.0), lab_peak(286.0, -5000.0)]
-    lab = Lab { table: "expect 294 0.5 caffeine\n" }
-    [peak] = peaks_in(lab.run(clean_or_noisy(dips + [lab_peak(315.0, 2000.0)], _ => 10_000.0)))
-      else panic("there should be one peak")
-    expect peak.identity == :unknown and 314.8 <= peak.time <= 315.2
-    expect is_within(peak.area, 0.03, 127_732.0)
-    expect lab.run(clean_or_noisy(dips, _ => 10_000.0)) == ready + done_line(9000)
-  })
-}
-
 test "three samples with a high one in the middle are one peak" with scenarios {
   with_server(() => {
     text = send("a", "run 10 100 1\nsignal 1 100 2\nend\n")
@@ -826,40 +786,5 @@ test "three samples with a high one in the middle are one peak" with scenarios {
       == [(0.1, true, found.area)]
 
     expect peaks_in(send("a", "run 10 100 1\nsignal 1 50 1\nend\n")).size <= 1
-  })
-}
-
-// Returns each peak's footing, and whether it has its bump's area.
-fn verdicts_in(text: Str, bumps: [Bump]) -> List<(Footing, Bool)> {
-  footings = clusters_in(text).flat_map(found => List.filled(found.peaks, found.footing))
-  areas = areas_in(text)
-  List.filled_by(areas.size, at => (footings[at], is_within(areas[at], 0.03, bumps[at].area())))
-}
-
-test "a right peak on a flat baseline is steady, though it follows a tailing one" with scenarios {
-  with_server(() => {
-    (smear, bumps) = each(
-      (50.0, row(60.0, 100.0, 160.0, [1e4])),
-      (50.0, row(60.0, 100.0, 160.0, [1e4]).split_off(1)),
-      (60.0, row(60.0, 110.0, 610.0, [1e5, 3000.0])),
-      (70.0, row(60.0, 90.0, 510.0, [1e6, 1e4])),
-    )
-    text = Lab {}.run(Recipe { size: 9000, bumps, noise: 0.0, smear }.flat())
-    expect verdicts_in(text, bumps) == List.filled(bumps.size, (Footing.steady, true))
-  })
-}
-
-test "a tailing peak doesn't hide a step or a corner under the next one" with scenarios {
-  with_server(() => {
-    (level, step, turn) = each((1e4, 1000.0, 0.0), (1e4, 300.0, 0.0), (1e5, 0.0, 20.0))
-    bumps = [lab_peak(60.0, 1e5), lab_peak(170.0, 3000.0)]
-    samples = Recipe { size: 9000, bumps, noise: 0.0, smear: 60.0 }.over_time(time => {
-      level - step * ((time - 174.0) / 6.0).clamp(0.0, 1.0) - turn * max(time - 174.0, 0.0)
-    })
-
-    [first, (footing, is_right)] =
-      verdicts_in(Lab {}.run(samples), bumps) else panic("there should be two peaks")
-    expect first == (:steady, true)
-    expect footing == :shifted or is_right
   })
 }

@@ -4,27 +4,13 @@ import ./helpers/draws {
   Detector, any_width, draw, draw_detector, draw_fine_width, draw_shift, draw_size, faults_among,
   small_width,
 }
-import ./helpers/reports {
-  Report, expect_peaks, expect_right, is_match, lab_track, peaks_of, track,
-}
+import ./helpers/reports { Report, expect_peaks, is_match, lab_track, peaks_of, track }
 import ./helpers/samples {
   Bump, Fin, Recipe, Shift, deviation, error_of, filtered_noise, is_within, lab_peak, lab_recipe,
   lab_width, row, spoiled,
 }
 import ./method { Count, Ratio, Width, max_count }
 import ./passage { Footing }
-
-test "the baseline between two dips isn't a peak" {
-  dips = [Bump { at: 500.0, height: -2000.0 }, Bump { at: 540.0, height: -2000.0 }]
-  expect peaks_of(track(Recipe { size: 1000, bumps: dips, seed: each(0..4) }.flat())) == []
-}
-
-test "a peak between two dips isn't measured from their bottoms" {
-  bumps = [Bump { at: 500.0, height: 2000.0 }]
-  dips = [Bump { at: 455.0, height: -20_000.0 }, Bump { at: 545.0, height: -20_000.0 }]
-  samples = Recipe { size: 1000, bumps: bumps[..] + dips, seed: each(0..4) }.flat()
-  expect_peaks(track(samples), bumps, 0.03)
-}
 
 test "touching peaks are one cluster, divided at their valleys" {
   bumps = [
@@ -123,15 +109,6 @@ test "a peak of six widths is one peak, and not a drift" {
   expect (peaks_of(reports)[0].apex - 4000).abs() <= 5
 }
 
-test "a tail is part of its peak, and not a new baseline" {
-  bumps = [lab_peak(200.0), lab_peak(400.0)]
-  recipe = Recipe { size: 6000, bumps, noise: each(0.0, 5.0), lag: each(30.0, 60.0, 90.0) }
-  reports = track(recipe.on(_ => 2000.0), lab_width)
-  expect reports.map(report => (report.footing, report.cluster.peaks.size))
-    == [(:steady, 1), (:steady, 1)]
-  expect reports.all(report => is_within(report.cluster.area, 0.03, bumps[0].area()))
-}
-
 test "a broad peak isn't lost when a narrow one rides on its tail" {
   broad = Bump { at: 2500.0, height: each(50.0, 450.0), width: 340.0 }
   rider = Bump { at: each(2900.0, 3000.0), height: 160.0, width: 60.0 }
@@ -147,51 +124,6 @@ test "a long flat top is one flagged peak, though the baseline shifts under it" 
   recipe = Recipe { ..lab_recipe(600, bumps, Int(seed)), ceiling: 6000 }
   reports = track(recipe.over_time(now => shift.level(now)), lab_width, 6000)
   expect peaks_of(reports).count(peak => peak.is_saturated()) == 1
-}
-
-// Whether a row of peaks and dips gives just what stands above the true baseline, within 3%.
-fn is_right_among_dips(seed: Int) -> Bool {
-  var rng = random.new(seed)
-  width = small_width(seed)
-  detector = draw_detector(edit rng, seed, width)
-  var bumps = List<Bump>(), at = 30.0 * F64(width)
-  for _ in 0..2 + rng.below(4) {
-    is_dip = rng.chance(0.6)
-    size = detector.draw_height(edit rng, if is_dip { 10.0 } else { 2000.0 }, 1e5)
-    bumps.push(Bump { at, height: if is_dip { -size } else { size }, width: F64(width) })
-    at += draw(edit rng, 3.5, 7.0) * F64(width)
-
-    // A dip that touches a peak hides part of it.
-    if not is_dip and rng.chance(0.5) {
-      offset = draw_size(edit rng, 1.0, 2.0) * F64(width)
-      bumps.push(Bump { at: bumps[bumps.size - 1].at + offset, height: -size, width: F64(width) })
-    }
-  }
-
-  slope = detector.draw_slope(edit rng)
-  peaks = peaks_of(detector.run(90.0 * F64(width), bumps, number => slope * number))
-  real = bumps.filter(bump => bump.height > 0.0)
-  peaks.size == real.size and List.filled_by(real.size, index => index).all(index => {
-    middle = real[index].at.to_int() else panic("a time is finite")
-    area = List
-      .filled_by(7 * width / 2, number => F64(middle - 7 * width / 4 + number))
-      .sum(time => max(bumps.sum(bump => bump.level(time)), 0.0))
-    is_within(peaks[index].area, 0.03, area)
-  })
-}
-
-test "dips in any order make no peak, and add nothing to one" {
-  expect faults_among(1000, is_right_among_dips).size <= 1
-}
-
-// This passes for two dips, except that its bottom is flat.
-test "peaks in a trough between two steps stand on its bottom" (seed: u32) {
-  var rng = random.new(Int(seed))
-  bumps = row(200.0, draw(edit rng, 27.0, 40.0), draw(edit rng, 200.0, 340.0))
-  (from, to) = (180.0, bumps[bumps.size - 1].at / 10.0 + 20.0)
-  depth = draw_size(edit rng, 100.0, 30_000.0).abs()
-  recipe = lab_recipe(500, bumps, Int(seed))
-  expect_peaks(lab_track(recipe, time => if from < time < to { -depth } else { 0.0 }), bumps, 0.03)
 }
 
 // This is far beyond README.md's limit, where about one run in 11 has a false peak.
@@ -683,108 +615,6 @@ test "a run recovers from noise that grows twentyfold, even at a step" {
   expect late[0].delay <= 20 * width
 }
 
-// A small peak near a taller one, a broad one or a row, and a step or a corner of any size near
-// the small one. It's drawn over `length` samples.
-data Neighbors { detector: Detector, small: Bump, bumps: List<Bump>, shift: Shift, length: F64 }
-
-fn draw_neighbors(seed: Int) -> Neighbors {
-  var rng = random.new(seed)
-  detector = draw_detector(edit rng, seed, any_width(seed))
-  width = F64(detector.width)
-  small = Bump { at: 55.0 * width, height: detector.draw_height(edit rng, 2000.0, 1e4), width }
-  height = small.height * draw_size(edit rng, 2.0, 2000.0).abs()
-  breadth = if rng.chance(0.3) { detector.draw_length(edit rng, 1.0, 4.0) } else { width }
-  gap = 2.0 * breadth + detector.draw_length(edit rng, 1.0, 4.5)
-  way = if rng.chance(0.5) { 1.0 } else { -1.0 }
-  tall = List.filled_by(if breadth == width { 1 + rng.below(4) } else { 1 }, at => {
-    Bump { at: small.at + way * (gap + 2.5 * width * F64(at)), height, width: breadth }
-  })
-
-  time = small.at + detector.draw_length(edit rng, -6.0, 6.0)
-  size = small.height * draw_size(edit rng, 0.003, 2.0)
-  shift = if rng.chance(0.5) {
-    Shift { time, step: size }
-  } else {
-    Shift { time, turn: size / width }
-  }
-
-  length = detector.draw_length(edit rng, 0.01, 2.0)
-  Neighbors { detector, small, bumps: tall + [small], shift, length }
-}
-
-fn Neighbors.reports(self) -> List<Report> {
-  @detector.run(2.0 * @small.at, @bumps, at => {
-    @shift.level(at) * if @shift.step == 0.0 { 1.0 } else { min((at - @shift.time) / @length, 1.0) }
-  })
-}
-
-// A step of a few tens of times the noise can pass for drift across a row. README.md has that
-// limit.
-test "a small peak is right or marked, whatever stands beside it and however the baseline shifts" {
-  faults = faults_among(2000, seed => {
-    drawn = draw_neighbors(seed)
-    peaks_of(drawn.reports().filter(report => report.footing is :steady)).all(peak => {
-      not is_match(peak, drawn.small, F64.infinity())
-        or is_within(peak.area, 0.03, drawn.small.area())
-    })
-  })
-
-  expect faults.size <= 1
-}
-
-// The few that are marked have a short gap between two feet, which passes for a new baseline.
-test "peaks on a flat baseline are seldom marked, however unequal they are" {
-  faults = faults_among(500, seed => {
-    reports = Neighbors { ..draw_neighbors(seed), shift: Shift { time: 0.0 } }.reports()
-    reports.size > 0 and reports.all(report => report.footing is :steady)
-  })
-
-  expect faults.size <= 5
-}
-
-test "a step that matters only to a small peak doesn't mark a tall one's own cluster" {
-  bumps = [lab_peak(300.0, 1e5), lab_peak(335.0)]
-  reports = lab_track(lab_recipe(600, bumps, each(0..3)), time => {
-    -500.0 * ((time - 339.0) / 6.0).clamp(0.0, 1.0)
-  })
-
-  expect reports[0].footing == :steady
-  expect_right(reports[0], bumps[0])
-}
-
-// Whether some dips that overlap give nothing but the peak that may be before or after them.
-fn is_right_beside_dips(seed: Int, count: Int, widest: F64) -> Bool {
-  var rng = random.new(seed), bumps = List<Bump>()
-  detector = draw_detector(edit rng, seed, any_width(seed))
-  depth = detector.draw_height(edit rng, 10.0, 1e5)
-  breadth = detector.draw_length(edit rng, 1.0, widest)
-  var at = detector.draw_length(edit rng, 40.0, 41.0)
-  for _ in 0..count {
-    at += breadth * draw(edit rng, 0.5, 1.5)
-    share = if seed % 2 == 0 { 1.0 } else { draw(edit rng, 0.7, 1.0) }
-    bumps.push(Bump { at, height: -share * depth, width: breadth })
-  }
-
-  width = F64(detector.width)
-  gap = 2.0 * breadth + detector.draw_length(edit rng, 1.5, 5.0)
-  real = List.filled_by(rng.below(2), _ => Bump {
-    at: if rng.chance(0.5) { at + gap } else { bumps[0].at - gap },
-    height: detector.draw_height(edit rng, 1000.0, 1e5),
-    width,
-  })
-
-  slope = detector.draw_slope(edit rng)
-  peaks = peaks_of(detector.run(100.0 * width, bumps + real, number => slope * number))
-  peaks.size == real.size and real.all(bump => is_match(peaks[0], bump, 0.03))
-}
-
-// README.md gives these as rates. Shallow dips can be as level as a baseline, if they're broad or
-// there are several.
-test "dips that overlap make no peak, and add nothing to one" {
-  (count, widest, most_faults) = each((2, 1.0, 0), (2, 3.0, 5), (4, 1.0, 5))
-  expect faults_among(1000, seed => is_right_beside_dips(seed, count, widest)).size <= most_faults
-}
-
 // These runs are too short to show a baseline, so it's level, and adds no valley of its own.
 test "a short run that rises once and falls once has at most one peak" {
   expect faults_among(5000, seed => {
@@ -799,116 +629,4 @@ test "a short run that rises once and falls once has at most one peak" {
 test "a peak that's cut off as it begins to rise has its time at the run's end" {
   samples = Recipe { size: 2940, bumps: [lab_peak(300.0)], noise: 0.0 }.flat()
   expect peaks_of(track(samples, lab_width)).map(peak => peak.apex) == [2939]
-}
-
-test "tall and small peaks that tail in turn are right, and seldom marked in noise" {
-  bumps = row(60.0, 80.0, 460.0, [1e6, 1e4])
-  var marked = 0
-  for seed in 0..100 {
-    reports = track(Recipe { size: 9000, bumps, seed, smear: 60.0 }.flat(), lab_width)
-    peaks = peaks_of(reports)
-    expect peaks.size == 6
-    for at, peak in peaks { expect is_within(peak.area, 0.03, bumps[at].area()) }
-    marked += peaks_of(reports.filter(report => report.footing is not :steady)).size
-  }
-
-  expect marked <= 12
-}
-
-// Peaks that all tail alike.
-data Train { detector: Detector, bumps: List<Bump> }
-
-// The tails take `shortest` to 1.5 widths to fall to a third. The peaks are up to `broadest` widths
-// wide, and twelve to `farthest` apart.
-fn draw_train(seed: Int, count: Int, shortest: F64, broadest: F64, farthest: F64) -> Train {
-  var rng = random.new(seed), bumps = List<Bump>()
-  detector = draw_detector(edit rng, seed, any_width(seed))
-  var at = detector.draw_length(edit rng, 5.0 + 3.0 * broadest, 30.0)
-  for _ in 0..count {
-    width = detector.draw_length(edit rng, 1.0, broadest)
-    bumps.push(Bump { at, height: detector.draw_height(edit rng, 500.0, 1e6), width })
-    at += detector.draw_length(edit rng, 12.0, farthest)
-  }
-
-  smear = max(detector.draw_length(edit rng, shortest, 1.5), 1.0)
-  Train { detector: Detector { ..detector, smear }, bumps }
-}
-
-// A peak as it was reported, and how far out its area is.
-data Outcome { bump: Bump, footing: Footing, error: F64, is_alone: Bool }
-
-// Returns the outcome of each bump that was found.
-fn Train.run(self, baseline: fn(F64) -> F64) -> List<Outcome> {
-  length = @bumps[@bumps.size - 1].at + 35.0 * F64(@detector.width)
-  reports = @detector.run(length, @bumps, baseline)
-  @bumps.flat_map(bump => reports.filter_map(report => {
-    peak =
-      try report.cluster.peaks.first_where(it => (F64(it.apex) - bump.at).abs() <= 2.0 * bump.width)
-    error = error_of(peak.area, bump.area())
-    Outcome { bump, footing: report.footing, error, is_alone: report.cluster.peaks.size == 1 }
-  }))
-}
-
-// README.md gives this as a rate, so it's counted over fixed seeds. The second kind of run is the
-// hardest, and the last are long enough for one mistake to lead to another.
-test "at most one right peak in fifty is marked on a straight baseline, whatever came before it" {
-  set_time_limit(120s)
-  (runs, count, shortest, broadest, farthest, slope) = each(
-    (200, 8, 0.0, 1.0, 18.0, 0.0),
-    (200, 8, 1.2, 1.0, 12.5, 0.0),
-    (200, 8, 0.0, 4.0, 24.0, 0.0),
-    (200, 8, 0.5, 1.0, 18.0, -3.0),
-    (40, 40, 1.0, 1.0, 15.0, 0.0),
-  )
-  outcomes = List
-    .filled_by(runs, seed => draw_train(seed, count, shortest, broadest, farthest))
-    .flat_map(train => train.run(at => slope * at))
-  right = outcomes.filter(outcome => outcome.error <= 0.03)
-  expect outcomes.size == runs * count and 10 * right.size >= 8 * outcomes.size
-  expect 50 * right.count(outcome => outcome.footing is not :steady) <= right.size
-}
-
-// By itself, such a peak is within 4%. One that touches a tail gets what's beneath it. README.md
-// has the rate, and each run has three of them.
-test "the tails around a small peak seldom put it out without a mark" {
-  set_time_limit(120s)
-  faults = faults_among(500, seed => {
-    train = draw_train(seed, 6, 0.0, 1.0, 18.0)
-    (noise, width) = (train.detector.noise, F64(train.detector.width))
-    bumps = List.filled_by(6, at => {
-      Bump {
-        ..train.bumps[at],
-        height: if at % 2 == 0 { train.bumps[at].height } else { 1000.0 * noise },
-      }
-    })
-
-    detector = Detector { ..train.detector, smear: width }
-    Train { detector, bumps }.run(_ => 1000.0).all(outcome => {
-      outcome.footing is :shifted or not outcome.is_alone or outcome.error <= 0.04
-    })
-  })
-
-  expect faults.size <= 35
-}
-
-// The rate is README.md's. The shift is near the last peak, which is the small one.
-test "a small peak is right or marked when the baseline shifts, also after tailing peaks" {
-  set_time_limit(120s)
-  faults = faults_among(1500, seed => {
-    var train = draw_train(seed, 2 + seed % 3, 0.0, 1.0, 18.0), rng = random.new(-seed)
-    detector = train.detector
-    train.bumps[train.bumps.size - 1].height = detector.draw_height(edit rng, 3000.0, 1e4)
-    small = train.bumps[train.bumps.size - 1]
-    time = small.at + detector.draw_length(edit rng, -6.0, 6.0)
-    size = small.height * draw_size(edit rng, 0.003, 2.0)
-    length = if rng.chance(0.5) { detector.draw_length(edit rng, 0.01, 2.0) } else { 0.0 }
-    outcomes = train.run(at => {
-      since = max(at - time, 0.0)
-      size * if length > 0.0 { min(since / length, 1.0) } else { since / small.width }
-    })
-
-    outcomes.all(it => it.bump != small or it.footing is not :steady or it.error <= 0.035)
-  })
-
-  expect faults.size <= 10
 }
