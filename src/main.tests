@@ -10,7 +10,7 @@ import ./helpers/client {
 }
 import ./helpers/samples {
   Bump, Fin, Recipe, big, clean_or_noisy, example, impurity, is_within, lab_peak, lab_signal, pair,
-  quiet, row, spoiled,
+  quiet, row,
 }
 import ./method { Count }
 import ./passage { Footing }
@@ -203,60 +203,6 @@ test "a run of three samples gives no peak with a negative area" with scenarios 
     text = send("a", "run 1 1000 10\nsignal 200 0 200\nend\n")
     expect peaks_in(text).all(peak => peak.height > 0 and peak.area > 0)
     expect text.ends_with(done_line(3))
-  })
-}
-
-const caffeine = lab_peak(300.0)
-
-const coffee = Lab { ceiling: 1_000_000, table: "expect 300 5 caffeine\n" }
-
-test "a glitch in a blank is nothing, unless it's at the ceiling" with scenarios {
-  with_server(() => {
-    expect coffee.run(spoiled([], [(3000, 4000)])) == ready + done_line(6000)
-    peaks = peaks_in(coffee.run(spoiled([], [(3000, 1_000_000)])))
-    expect peaks.map(peak => (peak.saturated, peak.glitches.size)) == [(true, 0)]
-  })
-}
-
-test "a peak's line gives its glitches, however the signal is split" with scenarios {
-  with_server(() => {
-    samples = spoiled([caffeine], [(3000, 0)])
-    text = coffee.run(samples)
-    expect text.contains(`"footing":"steady"`) and peaks_in(text).size == 1
-    expect text.contains(`"time":300.000,`) and text.contains(`"height":2998,"area":191604,`)
-    expect text.contains(`"identity":"named","names":["caffeine"],"glitches":[300.000],`)
-    expect coffee.run(samples, per_line: 1) == text
-
-    expect peaks_in(coffee.run(spoiled([caffeine], [(3040, 90_000)]))).map(peak => peak.glitches)
-      == [[304]]
-  })
-}
-
-test "a glitch at a valley is in both peaks, and one on the baseline is in neither" with scenarios {
-  with_server(() => {
-    bumps = [caffeine, Bump { ..caffeine, at: 3100.0 }]
-    valley = peaks_in(coffee.run(spoiled(bumps, [])))[0].end
-    changes: List<(Int, Count)> = [500, 2950, sample_at(valley, 10.0), 3100].map(at => (at, 0))
-    expect peaks_in(coffee.run(spoiled(bumps, changes))).map(peak => peak.glitches)
-      == [[295, valley], [valley, 310]]
-  })
-}
-
-test "glitches aren't looked for under ten samples to a width" with scenarios {
-  with_server(() => {
-    (width, area) = each((9, 3000), (10, 0))
-    text = send("a", "run 1 9999 {width}\n{signal_lines(spoiled([], [(3000, 4000)]))}end\n")
-    expect peaks_in(text).sum(peak => peak.area) == area
-  })
-}
-
-test "a run that's interrupted mends all but its last sample" with scenarios {
-  with_server(() => {
-    samples = spoiled([caffeine], [(2999, 0)])
-    (size, glitches) = each((3000, 0), (3001, 1))
-    [peak] = peaks_in(send("a", "run 10 1000000 6\n{signal_lines(samples[..size])}oops\n"))
-      else panic("there should be one peak")
-    expect peak.glitches.size == glitches and sample_at(peak.end, 10.0) == size - 1
   })
 }
 

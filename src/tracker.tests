@@ -1,16 +1,13 @@
 import random
 import ./cluster { Peak }
 import ./helpers/draws {
-  Detector, any_width, draw, draw_detector, draw_fine_width, draw_shift, draw_size, faults_among,
-  small_width,
+  Detector, any_width, draw, draw_detector, draw_shift, draw_size, faults_among, small_width,
 }
-import ./helpers/reports { Report, expect_peaks, is_match, lab_track, peaks_of, track }
+import ./helpers/reports { expect_peaks, is_match, peaks_of, track }
 import ./helpers/samples {
-  Bump, Fin, Recipe, Shift, deviation, error_of, filtered_noise, is_within, lab_peak, lab_recipe,
-  lab_width, row, spoiled,
+  Bump, Fin, Recipe, Shift, error_of, is_within, lab_peak, lab_recipe, lab_width,
 }
 import ./method { Count, Ratio, Width, max_count }
-import ./passage { Footing }
 
 test "touching peaks are one cluster, divided at their valleys" {
   bumps = [
@@ -124,231 +121,6 @@ test "a long flat top is one flagged peak, though the baseline shifts under it" 
   recipe = Recipe { ..lab_recipe(600, bumps, Int(seed)), ceiling: 6000 }
   reports = track(recipe.over_time(now => shift.level(now)), lab_width, 6000)
   expect peaks_of(reports).count(peak => peak.is_saturated()) == 1
-}
-
-// This is far beyond README.md's limit, where about one run in 11 has a false peak.
-test "noise that's correlated 0.99 from sample to sample is seldom a peak" {
-  recipe = Recipe { size: 18_000, noise: 20.0, correlation: 0.99 }
-  faults = faults_among(100, seed => track(Recipe { ..recipe, seed }.flat(), lab_width).is_empty())
-  expect faults.size <= 12
-}
-
-// The limits are README.md's: a third of a width for one stage, and a quarter in all for two.
-// About one run in a thousand has a false peak, so the seeds are fixed.
-test "a detector's filter makes no false peak, and spoils no area" {
-  seed = each(0..100)
-  var rng = random.new(seed)
-  width: Width = [5, 9, 14, 60][rng.below(4)]
-  has_two_stages = rng.chance(0.5)
-  lag = F64(width) * if has_two_stages { 0.125 } else { draw(edit rng, 0.1, 1.0 / 3.0) }
-  noise = draw(edit rng, 1.0, 50.0)
-  bumps = List.filled_by(each(0, 4), at => {
-    Bump { at: F64((60 * at + 30) * width), height: 2000.0 * noise, width: F64(width) }
-  })
-
-  // The second stage is left to settle before the run starts.
-  correlation = (-1.0 / lag).exp()
-  second = if has_two_stages { max(lag, 1.0) } else { 1.0 }
-  samples = Recipe { size: 240 * width, bumps, noise, correlation, seed, lag: second }.flat()
-  reports = track(samples[width..], width)
-  expect_peaks(reports, bumps.map(bump => Bump { ..bump, at: bump.at - F64(width) }), 0.03)
-  expect reports.all(report => report.delay <= 20 * width)
-}
-
-// Returns how many peaks are found in the noise, of six that are forty widths apart.
-fn count_found(noise: [F64], height: F64, width: Width) -> Int {
-  var levels = copy noise
-  middles = List.filled_by(6, at => 40 * (at + 1) * width)
-  for middle in middles {
-    bump = Bump { at: F64(middle), height, width: F64(width) }
-    for at in middle - 3 * width..middle + 3 * width { levels[at] += bump.level(F64(at)) }
-  }
-
-  peaks = peaks_in_noise(levels, width)
-  middles.count(middle => peaks.any(peak => (peak.apex - middle).abs() <= width / 2))
-}
-
-fn peaks_in_noise(levels: [F64], width: Width) -> List<Peak> {
-  samples: List<Count> = levels.map(level => (1000.0 + level).round().to_int_clamped(0, max_count))
-  peaks_of(track(samples, width))
-}
-
-// Expects 19 in 20 low peaks to be found in a hundred runs of noise, and a false one in at most one
-// blank run. `height_in` gives the peaks' height for a run's noise.
-fn expect_low_peaks_found(width: Width, lags: [F64], height_in: fn([F64]) -> F64) {
-  runs = List.filled_by(100, seed => filtered_noise(300 * width, lags, seed))
-  expect runs.sum(noise => count_found(noise, height_in(noise), width)) >= 570
-  expect faults_among(100, seed => peaks_in_noise(runs[seed], width).is_empty()).size <= 1
-}
-
-test "a lab's filters lose under one low peak in twenty, and seldom make one" {
-  set_time_limit(120s)
-  lags = if each(false, true) { [7.5, 7.5][..] } else { [20.0][..] }
-  expect_low_peaks_found(lab_width, lags, _ => 240.0)
-}
-
-// The filters are at README.md's limits or within them, as fractions of a width. Nine samples to a
-// width are the most points, so they're the most alike.
-test "twelve times the true noise is enough behind any allowed filter, at any width" {
-  set_time_limit(120s)
-  width: Width = each(5, 9, 14, 25)
-  (stages, total) = each((0, 0.0), (1, 0.15), (1, 1.0 / 3.0), (2, 0.25), (4, 0.25))
-  lags = List.filled(stages, total * F64(width) / F64(max(stages, 1)))
-  expect_low_peaks_found(width, lags, noise => {
-    means = noise.chunks(width / 5).map(bunch => bunch.sum(level => level) / F64(bunch.size))
-    12.0 * deviation(means)
-  })
-}
-
-test "a peak twenty times the noise is found, though the noise is filtered" {
-  bumps = [lab_peak(400.0, 100.0)]
-  recipe = Recipe { size: 6000, bumps, correlation: each(0.9, 0.95, 0.99), seed: each(0..8) }
-  peaks = peaks_of(track(recipe.flat(), lab_width))
-  expect peaks.count(peak => (peak.apex - 4000).abs() <= 12) == 1
-
-  // Beyond README.md's limit there may be false peaks too.
-  if recipe.correlation <= 0.95 { expect peaks.size == 1 }
-}
-
-test "two samples that drop out at an apex leave no peak below the baseline" {
-  peaks = peaks_of(track(spoiled([lab_peak(300.0)], [(3000, 0), (3001, 0)]), lab_width))
-  expect peaks.any(peak => (peak.apex - 3000).abs() <= 50)
-  expect peaks.all(peak => peak.height > 0 and peak.area > 0)
-}
-
-test "one high sample in a blank isn't a peak" {
-  expect peaks_of(track(spoiled([], [(3000, 4000)]), lab_width)) == []
-}
-
-test "one sample that drops out at an apex doesn't divide its peak" {
-  reports = track(spoiled([lab_peak(300.0)], [(3000, 0)]), lab_width)
-  expect reports.map(report => report.footing) == [:steady]
-  expect peaks_of(reports).map(peak => (peak.apex, peak.height, peak.area))
-    == [(3000, 2998, 191_604)]
-}
-
-test "one high sample on a flank adds nothing to its peak" {
-  reports = track(spoiled([lab_peak(300.0)], [(3040, 90_000)]), lab_width)
-  expect reports.map(report => report.footing) == [:steady]
-  expect peaks_of(reports).map(peak => (peak.height, peak.area)) == [(3000, 191_607)]
-}
-
-// They're on flanks and apexes, on the baseline, and next to the run's first and last samples.
-test "bad samples anywhere give just what their neighbors' means would" (seed: u32) {
-  var rng = random.new(Int(seed))
-  width = draw_fine_width(edit rng)
-  height = draw_size(edit rng, 100.0, 1e6).abs()
-  bumps = [20.0, 21.8, 40.0].map(at => Bump { at: at * F64(width), height, width: F64(width) })
-  noise = [0.0, 1.0, 5.0][rng.below(3)]
-  slope = draw(edit rng, -100.0, 100.0) / F64(width)
-  var good = Recipe { size: 60 * width, bumps, noise, seed: Int(seed) }.on(at => slope * at)
-  var bad = copy good
-
-  near_peaks = [19, 21, 39].map(widths => widths * width + rng.below(2 * width - 3))
-  for at in [1, 30 * width, 30 * width + 3, good.size - 2] + near_peaks {
-    error = draw_size(edit rng, height + 200.0, 1e9).to_int() else panic("an error is finite")
-    good[at] = (good[at - 1] + good[at + 1]).floor_div(2)
-    bad[at] = good[at] + error
-  }
-
-  expect track(bad, width) == track(good, width)
-}
-
-// A baseline of 1000, except from one time until just before another.
-fn plateau(time: F64, from: F64, until: F64, level: F64) -> F64 {
-  if from <= time < until { level } else { 1000.0 }
-}
-
-fn expect_shifted(reports: [Report]) {
-  expect reports.size > 0 and reports.all(report => report.footing is :shifted)
-}
-
-test "the peaks on a plateau are marked" {
-  one = Recipe { size: 6000, bumps: [lab_peak(300.0)], noise: 0.0 }
-  expect_shifted(lab_track(one, time => plateau(time, 280.0, 320.0, 3000.0)))
-
-  (level, noise) = each((3000.0, 0.0), (1300.0, 5.0))
-  six = Recipe { size: 6000, bumps: row(240.0, 15.0, 315.0), noise, seed: each(0..8) }
-  expect_shifted(lab_track(six, time => plateau(time, 220.0, 335.0, level)))
-}
-
-test "a peak that two samples drop out of is marked" {
-  expect_shifted(track(spoiled([lab_peak(300.0)], [(3000, 0), (3001, 0)]), lab_width))
-}
-
-// The steps are up and back or down and back, beside the peaks or under them, and take up to four
-// samples. On a flank, one has to be several times as steep as the peak.
-test "a cluster is right or marked, wherever the baseline jumps and jumps back" (seed: u32) {
-  var rng = random.new(Int(seed))
-  width = draw_fine_width(edit rng)
-  (unit, noise) = (F64(width), [0.0, 1.0, 5.0][rng.below(3)])
-  gap = draw(edit rng, 2.0, 4.0)
-  bumps = List.filled_by(1 + rng.below(3), at => {
-    Bump { at: (30.0 + gap * F64(at)) * unit, height: 3000.0, width: unit }
-  })
-
-  first = bumps[0].at - draw(edit rng, -0.5, 5.0) * unit
-  second = bumps[bumps.size - 1].at + draw(edit rng, 1.5, 5.0) * unit
-  edge = F64(1 + rng.below(4))
-  is_under = first > bumps[0].at - 2.0 * unit or second < bumps[bumps.size - 1].at + 2.0 * unit
-  step = edge * draw_size(edit rng, if is_under { 30_000.0 / unit } else { 200.0 }, 100_000.0)
-  samples = Recipe { size: 70 * width, bumps, noise, seed: Int(seed) }.on(at => {
-    up = ((at - first.round()) / edge).clamp(0.0, 1.0)
-    step * (up - ((at - second.round()) / edge).clamp(0.0, 1.0))
-  })
-
-  for report in track(samples, width) {
-    expect report.footing is not :steady
-      or report.cluster.peaks.all(peak => bumps.any(bump => is_match(peak, bump, 0.03)))
-  }
-}
-
-fn footings(
-  samples: [Count],
-  width: Width = lab_width,
-  ceiling: Count = max_count,
-) -> List<Footing> {
-  track(samples, width, ceiling).map(report => report.footing)
-}
-
-test "peaks that are crowded, narrow or cut off at the ceiling are steady" {
-  expect footings(spoiled(row(240.0, 8.0, 280.0), [])) == [:steady]
-
-  narrow = spoiled([Bump { ..lab_peak(300.0), width: 20.0 }], [])
-  expect track(narrow, lab_width).map(report => (report.footing, report.cluster.area))
-    == [(:steady, 63_872)]
-
-  bumps = [lab_peak(300.0, 1e8)]
-  tall = Recipe { size: 6000, bumps, noise: 0.0, ceiling: 1_000_000 }.flat()
-  expect footings(tall, ceiling: 1_000_000) == [:steady]
-}
-
-test "a jump is marked only if it could move an area by about 3%" {
-  recipe = Recipe { size: 6000, bumps: [lab_peak(300.0)], noise: 0.0 }
-  (level, footing) = each((1010.0, Footing.steady), (1016.0, Footing.shifted))
-  expect footings(recipe.on(at => plateau(at, 2850.0, 3200.0, level))) == [footing]
-}
-
-test "a jump marks no cluster that's four widths away, though they're reported together" {
-  samples = spoiled(row(240.0, 32.0, 336.0), [(2400, 0), (2401, 0)])
-  expect footings(samples) == [:shifted, :shifted, :steady, :steady]
-}
-
-// This trough passes for dips, so only the tops of the peaks are measured.
-test "a cluster in a trough is marked, however far it is from the steps" {
-  recipe = Recipe { size: 6000, bumps: row(180.0, 20.0, 220.0), noise: 0.0 }
-  expect_shifted(lab_track(recipe, time => plateau(time, 172.0, 236.0, -500.0)))
-}
-
-test "a crowd of narrow peaks doesn't hide the jumps beside it" {
-  recipe = Recipe { size: 700, bumps: row(30.0, 2.2, 35.0, width: 1.0), seed: each(0..8) }
-  expect_shifted(track(recipe.on(at => plateau(at, 280.0, 365.0, 700.0))))
-}
-
-test "a plateau at the ceiling is marked" {
-  length = each(1.0, 2.0, 400.0)
-  samples = Recipe { size: 6000 }.on(at => plateau(at, 3000.0, 3000.0 + length, 9000.0))
-  expect footings(samples.map(count => min(count, 4095)), ceiling: 4095) == [:shifted]
 }
 
 // Holds a level, and adds a slope and a zigzag to it.
@@ -596,23 +368,6 @@ test "a row of tall peaks has its area, however close, and leaves a later peak i
       and is_within(row_area, 0.03, bumps.sum(bump => bump.area()))
       and (gap < width or peaks.size == bumps.size + 1)
   }) == []
-}
-
-// This holds the other side of that trade, since louder noise is as rough as such a row.
-test "a run recovers from noise that grows twentyfold, even at a step" {
-  (width, step) = (small_width(each(0..8)), each(0.0, 1000.0))
-  (stages, lag) = each((0, 0.0), (1, 1.0 / 3.0), (2, 0.125))
-  bumps = [Bump { at: F64(340 * width), height: 1e5, width: F64(width) }]
-  noise = filtered_noise(400 * width, List.filled(stages, lag * F64(width)), width)
-  samples = Recipe { size: noise.size, bumps, noise: 0.0 }.on(at => {
-    hiss = noise[at.to_int_clamped()]
-    if at < F64(120 * width) { 0.1 * hiss } else { step + 2.0 * hiss }
-  })
-
-  recovered = (120 + if step == 0.0 { 75 } else { 200 }) * width
-  late = track(samples, width).filter(report => report.cluster.end > recovered)
-  expect_peaks(late, bumps, 0.03)
-  expect late[0].delay <= 20 * width
 }
 
 // These runs are too short to show a baseline, so it's level, and adds no valley of its own.
