@@ -13,7 +13,6 @@ import ./helpers/samples {
   quiet, row,
 }
 import ./method { Count }
-import ./passage { Footing }
 import ./reply { PeakReport, Reply }
 
 pub fn with_server(scenario: fn()) {
@@ -277,25 +276,6 @@ test "a refused line closes the connection" with scenarios {
   })
 }
 
-test "a ratio is a whole number from 2 to 1000" with scenarios {
-  with_server(() => {
-    line = each("skim", "skim 1", "skim 1001", "skim 2.5")
-    reply = write_bytes("a", "run 10 99 1\n{line}\n", 1s)
-    expect reply.bytes().utf8_lossy()
-      == ready + error_line("the ratio must be a whole number from 2 to 1000")
-    expect reply.is_closed()
-  })
-}
-
-test "skim is taken with no reply, before or after a name" with scenarios {
-  with_server(() => {
-    (skim, name) = ("skim {each(2, 1000)}\n", "expect 1 1 a\n")
-    expect send("a", "run 1 99 2\n") == ready
-    expect send("a", each(skim + name, name + skim)) == ""
-    expect peaks_in(send("a", "signal 0 99 0\nend\n")).map(peak => peak.names) == [["a"]]
-  })
-}
-
 test "a least area is a whole number from 1 to 10^15" with scenarios {
   with_server(() => {
     line =
@@ -357,137 +337,6 @@ test "a shutdown doesn't wait for an idle client" with scenarios {
     expect since.exit_codes() == [0]
     expect checkpoint().at - since.at < 1000
     expect send("a", "") == error_line("the server is shutting down")
-  })
-}
-
-const impurity_area = 638_674.0
-
-const assay = Lab { table: "expect 240 0.3 impurity\n" }
-const skim_10 = "skim 10\n"
-
-test "an impurity on a big peak's tail gets only what stands above it" with scenarios {
-  with_server(() => {
-    samples = lab_signal([big, impurity])
-    plain = assay.run(samples)
-    expect plain.contains(`"time":239.500,`)
-      and plain.contains(
-        `"height":15123,"area":1303400,"saturated":false,"identity":"unknown","names":[],`
-          + `"glitches":[],"parent":null,"tail":[]}`
-      )
-
-    text = assay.run(samples, skim_10)
-    [parent, rider] = peaks_in(text) else panic("there should be two peaks")
-    expect rider.names == ["impurity"] and text.contains(`"parent":200.400,"tail":[`)
-    expect 239.8 <= rider.time <= 240.2
-    expect is_within(rider.height, 0.05, 10_000.0) and is_within(rider.area, 0.05, impurity_area)
-    expect parent.time == 200.4 and parent.height == 989_969 and parent.end == 290.3
-    expect parent.parent is none and parent.tail == []
-    expect parent.area + rider.area == 117_868_511
-
-    found = only_cluster(text)
-    expect found == only_cluster(plain) and found.footing == :steady and found.peaks == 2
-    expect assay.run(samples, skim_10, per_line: 1) == text
-    audit(found, [parent, rider], samples, 10.0, 10_000_000)
-  })
-}
-
-test "an impurity is skimmed in noise too" with scenarios {
-  with_server(() => {
-    samples = Recipe { size: 9000, bumps: [big, impurity], seed: each(0..3) }.flat()
-    expect is_within(peaks_in(assay.run(samples, skim_10))[1].area, 0.05, impurity_area)
-  })
-}
-
-test "a peak rides only if it meets its own run's ratio" with scenarios {
-  with_server(() => {
-    samples = lab_signal([big, impurity])
-    plain = assay.run(samples)
-    expect assay.run(samples, "skim 66\n") == plain
-    expect assay.run(samples, "skim 65\n") == assay.run(samples, skim_10)
-    expect assay.run(samples) == plain
-  })
-}
-
-test "peaks ride on a solvent front that's cut off at the ceiling" with scenarios {
-  with_server(() => {
-    bells = [300.0, 340.0, 380.0].map(time => lab_peak(time, 5000.0))
-    samples = lab_signal([lab_peak(100.0, 5e6, 20.0)] + bells, 1_000_000)
-    lab = Lab { ..assay, ceiling: 1_000_000 }
-    expect peaks_in(lab.run(samples))[1..].map(peak => peak.area) == [1_622_644, 650_753, 398_867]
-
-    peaks = peaks_in(lab.run(samples, skim_10))
-    expect peaks.map(peak => peak.saturated) == [true, false, false, false]
-    expect peaks[1..].all(peak => peak.parent == 121.2 and is_within(peak.area, 0.05, 319_338.0))
-    expect peaks.sum(peak => peak.area) == 815_072_506
-  })
-}
-
-test "riders that touch share no sample" with scenarios {
-  with_server(() => {
-    samples = lab_signal([big, lab_peak(242.0, 1e4), lab_peak(252.0, 1e4)])
-    peaks = peaks_in(assay.run(samples, skim_10))
-    expect peaks.size == 3 and peaks[1].end == 246.9 and peaks[2].start == 247
-    expect peaks[1..].all(peak => peak.parent == 200.4 and is_within(peak.area, 0.1, impurity_area))
-    expect peaks.sum(peak => peak.area) == 118_507_185
-  })
-}
-
-test "the main peaks around a parent and its rider are unchanged" with scenarios {
-  with_server(() => {
-    samples = lab_signal([lab_peak(180.0, 1e4), big, impurity, lab_peak(265.0, 2e5)])
-    plain = peaks_in(assay.run(samples))
-    [early, parent, rider, late] =
-      peaks_in(assay.run(samples, skim_10)) else panic("there should be four")
-    expect early == plain[0] and early.area == 638_480
-    expect late == plain[3] and late.area == 12_819_197
-    expect parent.end == 254.6 and parent.area + rider.area == 117_821_711
-    expect rider.parent == parent.time and is_within(rider.area, 0.05, impurity_area)
-  })
-}
-
-test "nothing rides on a plain bell, and a saturated peak rides on nothing" with scenarios {
-  with_server(() => {
-    (bumps, ceiling, saturated, area) = each(
-      ([lab_peak(200.0, 1e6), lab_peak(215.0, 1e4)], Count(10_000_000), false, 629_330),
-      ([big, impurity], Count(15_000), true, 1_303_400),
-    )
-    samples = lab_signal(bumps)
-    lab = Lab { ..assay, ceiling }
-    text = lab.run(samples, skim_10)
-    expect text == lab.run(samples)
-    expect peaks_in(text).map(peak => peak.saturated) == [saturated, saturated]
-    expect peaks_in(text)[1].area == area
-  })
-}
-
-test "a glitch in a rider is listed in its parent too" with scenarios {
-  with_server(() => {
-    var samples = lab_signal([big, impurity])
-    samples[2400] = 0
-    peaks = peaks_in(assay.run(samples, skim_10))
-    expect peaks.map(peak => peak.glitches) == [[240], [240]] and peaks[1].parent == 200.4
-    expect peaks.sum(peak => peak.area) == 117_868_503
-
-    samples[2400] = 15_952
-    expect peaks.map(peak => PeakReport { ..peak, glitches: [] })
-      == peaks_in(assay.run(samples, skim_10))
-  })
-}
-
-test "a jump is weighed against the areas both with and without skimming" with scenarios {
-  with_server(() => {
-    // The next peak leaves the impurity few samples, but by itself it has all of the tail's.
-    (next, jump, plain, skimmed) = each(
-      (2e5, 60, Footing.steady, Footing.steady),
-      (2e5, 130, Footing.steady, Footing.shifted),
-      (0.0, 70, Footing.shifted, Footing.shifted),
-    )
-    var samples = lab_signal([big, impurity, lab_peak(265.0, next)])
-    for edit sample in samples[1800..2850] { sample += jump }
-    expect only_cluster(assay.run(samples)).footing == plain
-
-    text = assay.run(samples, skim_10)
-    expect only_cluster(text).footing == skimmed and peaks_in(text)[1].parent is not none
   })
 }
 

@@ -1,13 +1,11 @@
 import random
-import ./cluster { Peak }
 import ./helpers/draws {
-  Detector, any_width, draw, draw_detector, draw_shift, draw_size, faults_among, small_width,
+  Detector, any_width, draw, draw_detector, draw_shift, draw_size, faults_among,
 }
 import ./helpers/reports { expect_peaks, is_match, peaks_of, track }
-import ./helpers/samples {
-  Bump, Fin, Recipe, Shift, error_of, is_within, lab_peak, lab_recipe, lab_width,
-}
-import ./method { Count, Ratio, Width, max_count }
+import ./helpers/samples { Bump, Fin, Recipe, Shift, is_within, lab_peak, lab_recipe, lab_width }
+import ./method { Count, Width, max_count }
+import ./subjects/skimming { expect_only_skimmed }
 
 test "touching peaks are one cluster, divided at their valleys" {
   bumps = [
@@ -138,124 +136,6 @@ test "any signal can be measured" (segments: List<Segment>, width: u8, ceiling: 
   peaks = peaks_of(track(samples, 2 + Int(width) % 20, ceiling))
   expect peaks.any(peak => peak.is_saturated()) == samples.any(sample => sample >= ceiling)
   _ = expect_only_skimmed(samples, 2 + Int(width) % 20, ceiling, 2)
-}
-
-// Expects skimming to move area from riders to their parents, and to change nothing else. Returns
-// how many riders there were.
-fn expect_only_skimmed(samples: [Count], width: Width, ceiling: Count, ratio: Ratio) -> Int {
-  (plain, skimmed) = (track(samples, width, ceiling), track(samples, width, ceiling, ratio))
-  expect skimmed.map(report => report.delay) == plain.map(report => report.delay)
-  for at, report in skimmed {
-    (found, before) = (report.cluster, plain[at].cluster)
-    expect found.start == before.start and found.end == before.end
-    expect found.baseline == before.baseline and found.area == before.area
-    expect report.footing == plain[at].footing
-      or (report.footing is :shifted and plain[at].footing is :steady)
-  }
-
-  divided = peaks_of(plain)
-  var next = 0
-  for peak in peaks_of(skimmed) {
-    own = divided[next..next + 1 + peak.riders.size]
-    area = own.sum(each => each.area) - peak.riders.sum(rider => rider.area)
-    expect peak == Peak { ..own[0], end: own[own.size - 1].end, area, riders: peak.riders }
-    expect own[1..].all(each => not each.is_saturated() and ratio * each.height <= peak.height)
-    next += own.size
-  }
-
-  expect next == divided.size and divided.all(peak => peak.riders.is_empty())
-  peaks_of(skimmed).sum(peak => peak.riders.size)
-}
-
-test "skimming a crowd of peaks only moves area from riders to their parents" (seed: u32) {
-  var rng = random.new(Int(seed))
-  width = small_width(Int(seed))
-  size = F64(width)
-  bumps = List.filled_by(2 + rng.below(20), _ => Bump {
-    at: draw(edit rng, -2.0, 70.0) * size,
-    height: draw_size(edit rng, 10.0, 1e6).abs() * if rng.chance(0.1) { -1.0 } else { 1.0 },
-    width: draw(edit rng, 0.2, 3.0) * size,
-    tail: if rng.chance(0.5) { draw(edit rng, 0.0, 5.0) * size } else { 0.0 },
-  })
-
-  ceiling = Count(1000 + draw_size(edit rng, 1e3, 1e7).abs().to_int_clamped())
-  recipe = Recipe { size: 100 * width, bumps, noise: each(0.0, 5.0), seed: Int(seed), ceiling }
-  _ = expect_only_skimmed(recipe.flat(), width, ceiling, 2 + rng.below(10))
-}
-
-test "a long row of riders is skimmed off one tail" {
-  gap = each(15.0, 25.0, 32.0, 45.0)
-  bumps = [Bump { at: 200.0, height: 1e7, tail: 40.0 }]
-    + List.filled_by(12, at => { Bump { at: 420.0 + gap * F64(at), height: 1e5 } })
-
-  samples = Recipe { size: 1500, bumps }.flat()
-  expect expect_only_skimmed(samples, 10, max_count, 10) == 12
-  riders = peaks_of(track(samples, skim: 10))[0].riders
-  expect riders.all(rider => is_within(rider.area, 0.1, bumps[1].area()))
-}
-
-// Returns how far out a rider's area is, on a tail that halves in so many widths. It's none if the
-// rider has no valley, or is too high to ride.
-fn skim_error(seed: Int, halving: F64, is_smeared: Bool) -> F64? {
-  var rng = random.new(seed)
-  width = small_width(seed)
-  size = F64(width)
-
-  // A third of the riders are as low and as broad as they may be. The `noise` is about two counts.
-  is_hardest = seed % 3 == 0
-  breadth = if is_hardest { 1.5 } else { draw(edit rng, 1.0, 1.5) }
-  height = if is_hardest { 1000.0 } else { draw_size(edit rng, 1e3, 1e5).abs() }
-  parent = Bump {
-    at: draw(edit rng, 20.0, 21.0) * size,
-    height: height * draw_size(edit rng, 4.0, 2000.0).abs(),
-    width: size,
-    tail: if is_smeared { 0.0 } else { halving * size },
-  }
-
-  length = (40.0 + 25.0 * halving).to_int_clamped() * width
-  lag = if is_smeared { 1.0 / (1.0 - (-1.0 / (halving * size)).exp2()) } else { 1.0 }
-  under = Recipe { size: length, bumps: [parent], noise: 0.0, lag }.on(_ => 0.0)
-
-  // Beyond a few times its own height, the tail leaves a rider no valley.
-  beneath = height * draw_size(edit rng, 0.01, 2.0 * halving).abs()
-  at = try under.find_last_where(level => F64(level) >= beneath)
-  rider = Bump { at: F64(at) + rng.float(), height, width: breadth * size }
-  recipe = Recipe { size: length, bumps: [rider], noise: 2.0 * F64(width / 5).sqrt(), seed }
-  samples = recipe.on(time => 1000.0 + F64(under[time.to_int_clamped()]))
-
-  [report] = track(samples, width) else return none
-  [first, second] = report.cluster.peaks else return none
-  if first.height < 2 * second.height { return none }
-  area = peaks_of(track(samples, width, skim: 2))[0].riders.first()?.area else second.area
-  error_of(area, rider.area())
-}
-
-// README.md gives this as a rate, so it's counted over fixed seeds.
-test "a rider's area is within 10% in 19 runs of 20, on any allowed tail" {
-  set_time_limit(120s)
-  (halving, is_smeared) = (each(0.5, 1.0, 2.0, 4.0), each(false, true))
-  errors = List.filled_by(200, seed => skim_error(seed, halving, is_smeared)).filter_map(it => it)
-  expect errors.size >= 80
-  expect 20 * errors.count(error => error > 0.1) <= errors.size
-}
-
-test "nothing rides on a bell of any width, whether or not it's saturated" (seed: u32) {
-  var rng = random.new(Int(seed))
-  bell = Bump {
-    at: draw(edit rng, 1500.0, 1501.0),
-    height: 1e6,
-    width: draw(edit rng, 60.0, 240.0),
-  }
-
-  small = Bump {
-    at: bell.at + draw(edit rng, 1.0, 1.6) * (bell.width + 90.0),
-    height: draw_size(edit rng, 1e3, 1e5).abs(),
-    width: draw(edit rng, 60.0, 90.0),
-  }
-
-  ceiling = Count(each(300_000, max_count))
-  recipe = Recipe { size: 3500, bumps: [bell, small], seed: Int(seed), ceiling }
-  expect peaks_of(track(recipe.flat(), lab_width, ceiling, 2)).all(peak => peak.riders.is_empty())
 }
 
 // Returns a triangle of any lean that begins at `start`, and is up to `widest` widths wide.
