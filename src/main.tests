@@ -1,15 +1,13 @@
-// These tests run the real main on a simulated network and clock.
+// These tests run the real main on a simulated network and clock. They cover the protocol and its
+// connections, and subjects/ has a file for each kind of signal and each option.
 import random
 import tasks
 import server/scenarios { checkpoint, send_sigterm, wait, write_bytes }
 import ./helpers/audit { audit, sample_at }
 import ./helpers/client {
-  Lab, areas_in, clusters_in, decode, done_line, error_line, only_cluster, peaks_in, ready, send,
-  signal_lines,
+  clusters_in, decode, done_line, error_line, only_cluster, peaks_in, ready, send, signal_lines,
 }
-import ./helpers/samples {
-  Bump, Fin, Recipe, clean_or_noisy, example, is_within, lab_peak, pair, quiet, row,
-}
+import ./helpers/samples { Bump, Recipe, example, pair, quiet }
 import ./method { Count }
 
 pub fn with_server(scenario: fn()) {
@@ -40,32 +38,6 @@ test "a cluster is sent as soon as it's over" with scenarios {
         + `"saturated":true,"identity":"unknown","names":[],"glitches":[],"parent":null,"tail":[]}`,
     ]
     expect send("a", "end\n") == done_line(51)
-  })
-}
-
-test "a count above the ceiling is measured as it was sent" with scenarios {
-  with_server(() => {
-    text = send("a", "run 2 100 1\n{signal_lines(quiet + [20, 60, 150, 60, 20] + quiet)}end\n")
-    expect peaks_in(text).map(peak => (peak.time, peak.height, peak.area, peak.saturated))
-      == [(11, 140, 260, true)]
-  })
-}
-
-test "counts and the ceiling may be below zero" with scenarios {
-  with_server(() => {
-    samples: List<Count> = example.map(count => count - 1000)
-    text = send("a", "run 2 -900 1\n{signal_lines(samples)}end\n")
-    expect only_cluster(text).baseline_start == -990 and only_cluster(text).baseline_end == -990
-    expect peaks_in(text).map(peak => (peak.time, peak.area, peak.saturated))
-      == [(11, 165, false), (13.5, 363, true)]
-  })
-}
-
-test "a width is rounded to the nearest sample, with a half going up" with scenarios {
-  with_server(() => {
-    expect send("a", "run 10 100 {each("0.15", "250.049")}\n") == ready
-    expect send("b", "run 10 100 {each("0.149", "250.05")}\n")
-      == error_line("the width must come to between 2 and 2500 samples")
   })
 }
 
@@ -168,11 +140,13 @@ test "every result can be worked out from the signal, however it's split" (seed:
   })
 }
 
-test "a run of three samples gives no peak with a negative area" with scenarios {
+test "counts and the ceiling may be below zero" with scenarios {
   with_server(() => {
-    text = send("a", "run 1 1000 10\nsignal 200 0 200\nend\n")
-    expect peaks_in(text).all(peak => peak.height > 0 and peak.area > 0)
-    expect text.ends_with(done_line(3))
+    samples: List<Count> = example.map(count => count - 1000)
+    text = send("a", "run 2 -900 1\n{signal_lines(samples)}end\n")
+    expect only_cluster(text).baseline_start == -990 and only_cluster(text).baseline_end == -990
+    expect peaks_in(text).map(peak => (peak.time, peak.area, peak.saturated))
+      == [(11, 165, false), (13.5, 363, true)]
   })
 }
 
@@ -201,49 +175,6 @@ test "clients that end at once each get their own peak" with scenarios {
     }))
 
     expect replies.map(text => peaks_in(text).map(peak => peak.area)) == [[100], [101], [102]]
-  })
-}
-
-test "a refused line closes the connection" with scenarios {
-  with_server(() => {
-    (lines, answer) = each(
-      ("hello\n", error_line("unknown command")),
-      ("run 10 100\n", error_line("usage: run RATE CEILING WIDTH")),
-      ("run 0 100 1\n", error_line("the rate must be from 0.001 to 1000, with up to 3 decimals")),
-      ("run 2 100 1\nexpect 60 1\n", ready + error_line("usage: expect TIME TOLERANCE NAME")),
-      (
-        "run 2 100 1\nexpect -1 1 a\n",
-        ready + error_line("a time must be 0 or more seconds, with up to 3 decimals"),
-      ),
-      ("signal 1\n", error_line("no run is in progress")),
-      ("end\n", error_line("no run is in progress")),
-      ("run 10 99 1\nrun 10 99 1\n", ready + error_line("a run is already in progress")),
-      ("expect 1 1 a\n", error_line("no run is in progress")),
-      (
-        "run 10 99 1\nexpect 1 1 a\nexpect 2 1 a\n",
-        ready + error_line("that name is already in the table"),
-      ),
-      (
-        "run 10 99 1\nsignal 1\nexpect 1 1 a\n",
-        ready + error_line("the table must come before the signal"),
-      ),
-      ("signal{" 1".repeat(33_000)}\n", error_line("a line may have at most 65536 bytes")),
-      ("skim 10\n", error_line("no run is in progress")),
-      ("run 10 99 1\nskim 10\nskim 10\n", ready + error_line("skim is already set")),
-      (
-        "run 10 9999 1\nsignal 1000\nskim 10\n",
-        ready + error_line("skim must come before the signal"),
-      ),
-      ("least 10\n", error_line("no run is in progress")),
-      ("run 10 99 1\nleast 10\nleast 10\n", ready + error_line("least is already set")),
-      (
-        "run 10 9999 1\nsignal 1000\nleast 10\n",
-        ready + error_line("least must come before the signal"),
-      ),
-    )
-    reply = write_bytes("a", lines + "run 10 99 1\n", 1s)
-    expect reply.bytes().utf8_lossy() == answer
-    expect reply.is_closed()
   })
 }
 
@@ -291,52 +222,53 @@ test "a shutdown doesn't wait for an idle client" with scenarios {
   })
 }
 
-test "an overloaded peak is found, whichever of its sides is the long one" with scenarios {
+test "a refused line closes the connection" with scenarios {
   with_server(() => {
-    (rise, fall, area) = each((3.0, 51.0, 2.7e7), (51.0, 3.0, 2.7e7), (3.0, 63.0, 3.3e7))
-    fin = Fin { at: 300.0, height: 1e5, rise, fall }
-    samples = clean_or_noisy([], time => 1000.0 + fin.level(time))
-    peaks = peaks_in(Lab { table: "expect 300 6 caffeine\n" }.run(samples))
-    expect peaks.map(peak => peak.names) == [["caffeine"]]
-    expect is_within(peaks[0].area, 0.03, area)
+    (lines, answer) = each(
+      ("hello\n", error_line("unknown command")),
+      ("run 10 100\n", error_line("usage: run RATE CEILING WIDTH")),
+      ("run 0 100 1\n", error_line("the rate must be from 0.001 to 1000, with up to 3 decimals")),
+      ("run 2 100 1\nexpect 60 1\n", ready + error_line("usage: expect TIME TOLERANCE NAME")),
+      (
+        "run 2 100 1\nexpect -1 1 a\n",
+        ready + error_line("a time must be 0 or more seconds, with up to 3 decimals"),
+      ),
+      ("signal 1\n", error_line("no run is in progress")),
+      ("end\n", error_line("no run is in progress")),
+      ("run 10 99 1\nrun 10 99 1\n", ready + error_line("a run is already in progress")),
+      ("expect 1 1 a\n", error_line("no run is in progress")),
+      (
+        "run 10 99 1\nexpect 1 1 a\nexpect 2 1 a\n",
+        ready + error_line("that name is already in the table"),
+      ),
+      (
+        "run 10 99 1\nsignal 1\nexpect 1 1 a\n",
+        ready + error_line("the table must come before the signal"),
+      ),
+      ("signal{" 1".repeat(33_000)}\n", error_line("a line may have at most 65536 bytes")),
+      ("skim 10\n", error_line("no run is in progress")),
+      ("run 10 99 1\nskim 10\nskim 10\n", ready + error_line("skim is already set")),
+      (
+        "run 10 9999 1\nsignal 1000\nskim 10\n",
+        ready + error_line("skim must come before the signal"),
+      ),
+      ("least 10\n", error_line("no run is in progress")),
+      ("run 10 99 1\nleast 10\nleast 10\n", ready + error_line("least is already set")),
+      (
+        "run 10 9999 1\nsignal 1000\nleast 10\n",
+        ready + error_line("least must come before the signal"),
+      ),
+    )
+    reply = write_bytes("a", lines + "run 10 99 1\n", 1s)
+    expect reply.bytes().utf8_lossy() == answer
+    expect reply.is_closed()
   })
 }
 
-test "a rise that never falls is no peak" with scenarios {
+test "a width is rounded to the nearest sample, with a half going up" with scenarios {
   with_server(() => {
-    fin = Fin { at: 300.0, height: 1e5, rise: each(3.0, 51.0), fall: F64.infinity() }
-    samples = clean_or_noisy([], time => 1000.0 + fin.level(time))
-    expect Lab {}.run(samples) == ready + done_line(9000)
-  })
-}
-
-test "a close row of tall peaks is reported, and so is a lone peak after it" with scenarios {
-  with_server(() => {
-    bumps = row(60.0, 7.0, 193.0, [80_000.0]) + [lab_peak(270.0, 2000.0)]
-    text = Lab {}.run(clean_or_noisy(bumps, _ => 1000.0))
-    expect clusters_in(text).map(found => found.peaks) == [20, 1]
-    expect areas_in(text)[..20].all(area => is_within(area, 0.03, 5_109_430.0))
-    expect is_within(areas_in(text)[20], 0.03, 127_732.0)
-  })
-}
-
-test "every peak of a close row is reported, however early or long it is" with scenarios {
-  with_server(() => {
-    (count, first, gap, last) = each((10, 40.0, 7.0, 103.0), (50, 300.0, 7.2, 653.0))
-    samples = clean_or_noisy(row(first, gap, last, [80_000.0]), _ => 1000.0)
-    areas = areas_in(Lab {}.run(samples))
-    expect areas.size == count and areas.all(area => is_within(area, 0.03, 5_109_430.0))
-  })
-}
-
-test "three samples with a high one in the middle are one peak" with scenarios {
-  with_server(() => {
-    text = send("a", "run 10 100 1\nsignal 1 100 2\nend\n")
-    found = only_cluster(text)
-    expect found.footing == :cut_short
-    expect peaks_in(text).map(peak => (peak.time, peak.saturated, peak.area))
-      == [(0.1, true, found.area)]
-
-    expect peaks_in(send("a", "run 10 100 1\nsignal 1 50 1\nend\n")).size <= 1
+    expect send("a", "run 10 100 {each("0.15", "250.049")}\n") == ready
+    expect send("b", "run 10 100 {each("0.149", "250.05")}\n")
+      == error_line("the width must come to between 2 and 2500 samples")
   })
 }

@@ -2,7 +2,7 @@
 import random
 import /src/method { Width }
 import ./reports { Report, track }
-import ./samples { Bump, Recipe, Shift, lab_width }
+import ./samples { Bump, Fin, Recipe, Shift, lab_width }
 
 // Returns those of the first `count` seeds that go wrong.
 pub fn faults_among(count: Int, is_right: fn(Int) -> Bool) -> List<Int> {
@@ -72,4 +72,12 @@ pub fn Detector.draw_height(self, edit rng: random.Rng, low: F64, high: F64) -> 
 pub fn Detector.run(self, length: F64, bumps: [Bump], under: fn(F64) -> F64) -> List<Report> {
   recipe = Recipe { size: length.to_int_clamped(), bumps, noise: @hiss, seed: @seed, smear: @smear }
   track(recipe.on(under), @width)
+}
+
+// Returns a triangle of any lean that begins at `start`, and is up to `widest` widths wide.
+pub fn Detector.draw_fin(self, edit rng: random.Rng, start: F64, widest: F64, lowest: F64) -> Fin {
+  base = 2.0 * @draw_length(edit rng, 1.0, widest)
+  steep = if rng.chance(0.8) { @draw_length(edit rng, 0.2, 1.0) } else { base / 3.0 }
+  rise = if rng.chance(0.5) { steep } else { base - steep }
+  Fin { at: start + rise, height: @draw_height(edit rng, lowest, 1e7), rise, fall: base - rise }
 }
