@@ -3,7 +3,7 @@
 // width, which is five to nine points.
 //
 // The numbers here trade tolerance of a curving drift against sensitivity to low, broad peaks.
-// tracker.tests holds both ends of that trade.
+// In subjects/, moving_baseline.tests and broad_peaks.tests hold the two ends of that trade.
 import ./doubt { Doubt }
 import ./ground { Ground }
 import ./noise { Gauge }

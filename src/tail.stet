@@ -1,7 +1,7 @@
 // Draws a big peak's tail under the small peaks that follow it. It works on a cluster's smoothed
 // heights, and positions are indexes into those. It only proposes, and the cluster then measures.
 //
-// The numbers here were chosen on made-up runs, like those that tracker.tests draws.
+// The numbers here were chosen on made-up runs, like those in subjects/skimming.tests.
 import ./method { Count, Method }
 import ./outline
 import ./relief { above_hull }

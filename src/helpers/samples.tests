@@ -126,14 +126,11 @@ pub fn clean_or_noisy(bumps: [Bump], under: fn(F64) -> F64) -> List<Count> {
 
 // A tailing peak, and a small one on its tail.
 pub const big = lab_peak(200.0, 1e6, 5.0)
-
 pub const impurity = lab_peak(240.0, 1e4)
 
 // The signal of README.md's example: two peaks that touch, with a level baseline on each side.
 pub const quiet: List<Count> = List.filled(20, 10)
-
 pub const pair: List<Count> = [15, 50, 80, 50, 31, 60, 100, 100, 100, 40, 12]
-
 pub const example = quiet + pair + quiet
 
 // Returns white noise that has passed through stages with these time constants, and has then been

@@ -90,7 +90,7 @@ test "noise that's correlated 0.99 from sample to sample is seldom a peak" {
   expect faults.size <= 12
 }
 
-// This holds the other side of that trade, since louder noise is as rough as such a row.
+// Louder noise is as rough as a close row of peaks, so this holds the other side of rows.tests.
 test "a run recovers from noise that grows twentyfold, even at a step" {
   (width, step) = (small_width(each(0..8)), each(0.0, 1000.0))
   (stages, lag) = each((0, 0.0), (1, 1.0 / 3.0), (2, 0.125))

@@ -30,7 +30,6 @@ test "least is taken with no reply, before or after a name" with scenarios {
   })
 }
 
-// From here on, small peaks are left out.
 const four_peaks: List<Bump> = [
   lab_peak(100.0, 100.0),
   lab_peak(300.0, 1e4),
