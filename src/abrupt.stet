@@ -1,7 +1,7 @@
 // Tells changes that are too abrupt to be peaks or noise. README.md gives these tests to the user.
 import ./cluster { Cluster }
 import ./method { Count, Method }
-import ./stretch { least_height }
+import ./noise { least_height }
 
 // How many samples show how rough the signal is.
 pub const span = 64

@@ -2,9 +2,9 @@
 // baseline once it's calm, and so learns a slope that the drift doesn't have. The next peak has to
 // be judged by what's underneath. Positions here are those of points, and `width` is in points.
 import ./doubt { Doubt }
+import ./noise { least_height }
 import ./outline
 import ./passage { Passage }
-import ./stretch { least_height }
 import ./trend { Point, Trend }
 
 // After this many points, a tail has ended and the scout has forgotten it.

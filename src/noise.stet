@@ -7,6 +7,9 @@ const blocks_kept = 32
 // A signal comes in whole counts, so it's never known more finely than this.
 const least_noise = 0.5
 
+// The least height of a peak, and the least depth of a valley.
+pub fn least_height(noise: F64) -> F64 { 8.0 * noise }
+
 // What a block that held only noise showed.
 data Reading { scatter: F64, correlation: F64 }
 

@@ -1,7 +1,8 @@
 // Finds where the peaks stand in an excursion, from the heights of its points above the bridge
 // that was drawn across it. A step or a corner in the baseline can stand above the bridge too, but
 // only a peak both rises from the drift before it and falls to the drift after it.
-import ./stretch { least_height }
+import ./hull { above_hull }
+import ./noise { least_height }
 
 // Peaks that are this many points long have feet so gentle that they may pass for drift.
 const broad = 48
@@ -192,28 +193,4 @@ fn climbs(levels: [F64], drift: F64?) -> List<F64> {
   }
 
   sizes
-}
-
-// Returns how far each level is above a string that's pulled tight under them all.
-pub fn above_hull(levels: [F64]) -> List<F64> {
-  var touches = List<Int>()
-  for at in 0..levels.size {
-    while touches.last_items(2) is [from, via] and above_line(levels, via, from, at) >= 0.0 {
-      touches.pop()
-    }
-
-    touches.push(at)
-  }
-
-  var heights: List<F64> = [0.0]
-  for index in 1..touches.size {
-    (from, to) = (touches[index - 1], touches[index])
-    for at in from + 1..=to { heights.push(above_line(levels, at, from, to)) }
-  }
-
-  heights
-}
-
-fn above_line(levels: [F64], at: Int, from: Int, to: Int) -> F64 {
-  levels[at] - levels[from] - (levels[to] - levels[from]) * F64(at - from) / F64(to - from)
 }

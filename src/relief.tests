@@ -43,5 +43,3 @@ test "a peak is found beside a corner that's steeper than it is" {
   levels = [0, 1000, 2000, 2000, 2000, 2020, 2100, 2020, 2000, 2000, 2000]
   expect feet(levels, drift_in: 1000.0) == [(4, 8, 2000.0, 2000.0)]
 }
-
-expect above_hull([0.0, 5.0, -2.0, 0.0, -2.0, 4.0]) == [0.0, 6.0, 0.0, 2.0, 0.0, 0.0]

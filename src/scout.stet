@@ -6,10 +6,9 @@
 // In subjects/, moving_baseline.tests and broad_peaks.tests hold the two ends of that trade.
 import ./doubt { Doubt }
 import ./ground { Ground }
-import ./noise { Gauge }
+import ./noise { Gauge, least_height }
 import ./passage { Footing, Passage }
 import ./side { Side }
-import ./stretch
 import ./trend { Point, Trend }
 
 const memory = 64           // how many quiet points the baseline is fitted to
@@ -391,7 +390,7 @@ fn Scout.find_return(self, before: Trend, excursion: Excursion) -> Calm? {
   joined = Calm { size: short_calm - margin, footing: :steady }
   newest = @pending[@pending.size - 1]
   for lull in reverse excursion.lulls {
-    if lull.reach < stretch.least_height(@noise()) or lull.is_fading(before) { continue }
+    if lull.reach < least_height(@noise()) or lull.is_fading(before) { continue }
 
     // A lull's own bend may be a peak's, so it isn't carried forward.
     (start, end) = (lull.start + margin, lull.end - margin)

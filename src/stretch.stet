@@ -3,10 +3,8 @@ import ./cluster {
   Baseline, Cluster, has_flag, has_no_riders, is_flag_right, is_measured_from, is_skimming_of,
 }
 import ./method { Count, Method, Ratio }
+import ./noise { least_height }
 import ./outline
-
-// The least height of a peak, and the least depth of a valley.
-pub fn least_height(noise: F64) -> F64 { 8.0 * noise }
 
 // Whether the clusters account truly for these samples, which begin at number `first`.
 pub spec fn accounts_for(clusters: [Cluster], samples: [Count], first: Int, ceiling: Int) -> Bool {

@@ -2,10 +2,10 @@
 // heights, and positions are indexes into those. It only proposes, and the cluster then measures.
 //
 // The numbers here were chosen on made-up runs, like those in subjects/skimming.tests.
+import ./hull { above_hull }
 import ./method { Count, Method }
+import ./noise { least_height }
 import ./outline
-import ./relief { above_hull }
-import ./stretch { least_height }
 
 // A peak, or the samples around one. It includes its `end`.
 pub data Span { start: Int, apex: Int, end: Int }
