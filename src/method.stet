@@ -32,6 +32,9 @@ pub data Method {
 // width of any but the narrowest peaks, so that the search needn't know the rate.
 pub fn Method.bunch_size(self) -> Size { max(@width / 5, 1) }
 
+// How many samples on each side of one are averaged with it, so that its window is about a bunch.
+pub fn Method.smoothing_radius(self) -> Size { @bunch_size() / 2 }
+
 // Whether `time` is when a sample was taken, to the nearest millisecond, with a tie going to the
 // later one. The first sample is at 0. Times and rates are both counted in thousandths.
 pub spec fn is_time_of(time: Time, sample_number: Int, rate: Rate) -> Bool {

@@ -1,15 +1,20 @@
 // Finds the valleys and apexes of a cluster, from its smoothed heights above the baseline.
 import ./cluster { Outline }
 
-// Returns the mean of each height and those within `radius` of it. Near an end there are fewer, and
-// more are taken from the other side to make up `least`.
-pub fn smooth(heights: [Int], radius: Size, least: Size = 0) -> List<F64> {
+// What becomes of a window that would reach past the first or the last height.
+pub type Edges =
+  | trimmed  // It loses the part that sticks out.
+  | slid     // It moves inward, and keeps its size.
+
+// Returns the mean of each height's window, which has those within `radius` of it.
+pub fn smooth(heights: [Int], radius: Size, edges: Edges = :trimmed) -> List<F64> {
   var totals: List<Int> = [0]
   for at, height in heights { totals.push(totals[at] + height) }
 
+  narrowest = if edges is :slid { 2 * radius + 1 } else { 0 }
   List.filled_by(heights.size, at => {
-    low = max(min(at - radius, heights.size - least), 0)
-    high = min(max(at + radius + 1, least), heights.size)
+    low = max(min(at - radius, heights.size - narrowest), 0)
+    high = min(max(at + radius + 1, narrowest), heights.size)
     F64(totals[high] - totals[low]) / F64(high - low)
   })
 }

@@ -4,7 +4,7 @@ fn outline_of(levels: [Int], least_depth: F64) -> (List<Int>, List<Int>) {
 }
 
 expect smooth([3, 6, 0, 12], 1) == [4.5, 3.0, 6.0, 6.0]
-expect smooth([3, 6, 0, 12], 1, 3) == [3.0, 3.0, 6.0, 6.0]
+expect smooth([3, 6, 0, 12], 1, :slid) == [3.0, 3.0, 6.0, 6.0]
 
 expect outline_of([5], 8.0) == ([0], [])
 expect outline_of([1, 20, 50, 20, 1], 8.0) == ([2], [])

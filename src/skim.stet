@@ -49,7 +49,7 @@ pub fn Cluster.skim(self, samples: [Count], noise: F64, ratio: Ratio, method: Me
   }
 
   heights = @baseline.heights(samples)
-  levels = outline.smooth(heights, method.bunch_size() / 2)
+  levels = outline.smooth(heights, method.smoothing_radius())
   signal = Signal { first: @start, samples, heights, levels, noise }
   prove every index, peak in @peaks {
     has_own_size(peak, heights, @start, index == 0, index == @peaks.size - 1)

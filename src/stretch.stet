@@ -4,7 +4,7 @@ import ./cluster {
 }
 import ./method { Count, Method, Ratio }
 import ./noise { least_height }
-import ./outline
+import ./outline { Edges }
 
 // Whether the clusters account truly for these samples, which begin at number `first`.
 pub spec fn accounts_for(clusters: [Cluster], samples: [Count], first: Int, ceiling: Int) -> Bool {
@@ -70,12 +70,8 @@ pub fn find_clusters(
   claim accounts_for(result, samples, first, method.ceiling)
   claim every found in result { has_no_riders(found) }
 
-  // In a run of a width or so, means of fewer samples could lift both ends of a hump above its top.
-  radius = method.bunch_size() / 2
-  full = 2 * radius + 1
-  least = if first == 0 and samples.size <= 5 * full { full } else { 0 }
   heights = List.filled_by(samples.size, at => samples[at] - floor[at])
-  levels = outline.smooth(heights, radius, least)
+  levels = outline.smooth(heights, method.smoothing_radius(), edges_of(samples, first, method))
   var clusters = List<Cluster>()
   var start = 0
   while start < samples.size {
@@ -101,6 +97,13 @@ pub fn find_clusters(
   }
 
   clusters
+}
+
+// A run's first stretch may be only a width long, which is five windows. Trimmed ones could then
+// lift both ends of a hump above its top, and it would be reported twice.
+fn edges_of(samples: [Count], first: Int, method: Method) -> Edges {
+  window = 2 * method.smoothing_radius() + 1
+  if first == 0 and samples.size <= 5 * window { :slid } else { :trimmed }
 }
 
 // Skims the clusters that were found in these samples, which begin at number `first`.
