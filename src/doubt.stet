@@ -1,6 +1,6 @@
 // Says how far a slight step or corner may have put the baseline out under some peaks. Whether that
 // matters depends on each peak's own size. Positions here are those of points.
-import ./trend { Point, Trend }
+import ./trend { Offset, Point, Trend }
 
 // A step of `step` counts somewhere from `start` to `end`, and a corner that's `sag` counts from
 // the straight line between them.
@@ -12,8 +12,7 @@ pub data Doubt { start: F64, end: F64, step: F64, sag: F64 }
 pub fn find(before: Trend, from: Int, latest: [Point], has_shifted: Bool, noise: F64) -> Doubt? {
   recent = trend.fit_along(latest, before)
   span = recent.center - F64(from)
-  gap = recent.level - before.level_at(recent.center)
-  turn = recent.slope - before.slope_at(recent.center)
+  Offset { gap, turn } = recent.offset_from(before)
 
   curve = if has_shifted { 0.0 } else { before.turn_until(recent.center).abs() }
   tail = if gap > 0.0 > turn { 0.2 * turn.abs() } else { 0.0 }

@@ -9,7 +9,7 @@ import ./ground { Ground }
 import ./noise { Gauge, least_height }
 import ./passage { Footing, Passage }
 import ./side { Side }
-import ./trend { Point, Trend }
+import ./trend { Offset, Point, Trend }
 
 const memory = 64           // how many quiet points the baseline is fitted to
 const lag = 16              // how long a point waits to join them, in case it's the foot of a peak
@@ -36,8 +36,7 @@ data Lull {
 // Whether it's above the old baseline and on its way back, as a tail is. Another peak may ride on
 // one.
 fn Lull.is_fading(self, before: Trend) -> Bool {
-  gap = @trend.level - before.level_at(@trend.center)
-  turn = @trend.slope - before.slope_at(@trend.center)
+  Offset { gap, turn } = @trend.offset_from(before)
   0.0 < gap < -longest_tail * turn
 }
 
@@ -212,14 +211,14 @@ fn Scout.learn(edit self, points: [Point], may_twist: Bool) -> Trend {
   @quiet.remove_range(0, max(@quiet.size - memory, 0))
   loop {
     span = @quiet[@quiet.size - 1].number - @quiet[0].number
-    fitted = if span < bend_span and @is_calm(@quiet, trend.fit(@quiet)) {
+    fitted = if span < bend_span and trend.fit(@quiet).fits(@quiet, @noise()) {
       trend.fit(@quiet)
     } else {
       trend.fit_curve(@quiet, @gauge.sway, may_twist and span >= twist_span)
     }
 
     if @quiet.size <= short_calm - 2 * margin { return fitted }
-    if span <= 2 * memory and @is_calm(@quiet, fitted) { return fitted }
+    if span <= 2 * memory and fitted.fits(@quiet, @noise()) { return fitted }
     @quiet.remove(0)
   }
 }
@@ -372,11 +371,11 @@ fn Scout.find_calm(self, edit excursion: Excursion) -> Calm? {
 fn Scout.find_first_calm(self, length: Int) -> Int? {
   is_all_drift = length == @pending.size
     and length <= long_calm
-    and @is_calm(@pending, trend.fit_curve(@pending, @noise(), true))
+    and trend.fit_curve(@pending, @noise(), true).fits(@pending, @noise())
   if is_all_drift { return length }
 
   latest = @pending.last_items(short_calm)
-  if @is_calm(latest, trend.fit(latest)) or (length >= bend_span and @is_curve(bend_span)) {
+  if trend.fit(latest).fits(latest, @noise()) or (length >= bend_span and @is_curve(bend_span)) {
     return short_calm - margin
   }
 
@@ -414,11 +413,10 @@ fn Scout.find_return(self, before: Trend, excursion: Excursion) -> Calm? {
 fn Scout.rejoin(self, before: Trend, from: Int, reach: F64) -> Calm? {
   latest = @pending.last_items(short_calm)
   recent = trend.fit_along(latest, before)
-  if not @is_calm(latest, recent) { return none }
+  if not recent.fits(latest, @noise()) { return none }
 
   age = F64(@count - short_calm - from)
-  gap = recent.level - before.level_at(recent.center)
-  turn = recent.slope - before.slope_at(recent.center)
+  Offset { gap, turn } = recent.offset_from(before)
   gap_error = 4.0 * @noise() + before.bend.abs() / 2.0 * age.powi(2)
   turn_error = 0.2 * @noise() + before.bend.abs() * age
   if gap.abs() > gap_error + reach / 10.0 or turn.abs() > turn_error + reach / 1000.0 {
@@ -448,7 +446,7 @@ fn Scout.joins(self, earlier: [Point], from: Int) -> Bool {
 fn Scout.fit_across(self, earlier: [Point], later: [Point]) -> Trend? {
   points = earlier.last_items(bend_span) + later
   drift = trend.fit_curve(points, @noise(), true)
-  if @is_calm(points, drift) { drift } else { none }
+  if drift.fits(points, @noise()) { drift } else { none }
 }
 
 // Returns the lull that ends with the latest points, and starts no earlier than point `from`.
@@ -458,7 +456,7 @@ fn Scout.find_lull(self, from: Int, before: Trend) -> Lull {
 
   points = @pending.last_items(size)
   inner = points[margin..size - margin]
-  is_straight = @is_calm(points, trend.fit_along(points, before))
+  is_straight = trend.fit_along(points, before).fits(points, @noise())
   fitted = if is_straight {
     trend.fit_along(inner, before)
   } else {
@@ -486,7 +484,7 @@ fn Scout.find_long_calm(self, length: Int) -> Int? {
 
   window = @pending.last_items(long_calm)
   settled = trend.fit_curve(window, @noise(), true)
-  if not @is_calm(window, settled) { return none }
+  if not settled.fits(window, @noise()) { return none }
 
   // A bend may be the end of a long tail, so half of such a calm is left to the peak.
   if settled.bend == 0.0 { long_calm - margin } else { long_calm / 2 }
@@ -495,9 +493,5 @@ fn Scout.find_long_calm(self, length: Int) -> Int? {
 // Whether the latest `size` points lie on a line or a parabola.
 fn Scout.is_curve(self, size: Int) -> Bool {
   points = @pending.last_items(size)
-  @is_calm(points, trend.fit_curve(points, @noise()))
-}
-
-fn Scout.is_calm(self, points: [Point], fitted: Trend) -> Bool {
-  fitted.scatter(points) <= 1.5 * @noise()
+  trend.fit_curve(points, @noise()).fits(points, @noise())
 }

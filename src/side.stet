@@ -1,7 +1,7 @@
 // Tells the long, straight side of an overloaded peak from a baseline that has turned. Such a peak
 // is a triangle, so one of six widths can have a side of nearly twelve. That's also as near as two
 // corners may be. Positions here are those of points, and `width` is in points.
-import ./trend { Point, Trend }
+import ./trend { Offset, Point, Trend }
 
 // These are in widths, and leave some room on either side of twelve.
 const longest_side = 12.5
@@ -17,8 +17,7 @@ pub data Side {
 
 pub fn find(line: Trend, base: Trend, width: F64, noise: F64) -> Side? {
   (center, length) = (line.center, longest_side * width)
-  gap = line.level - base.level_at(center)
-  slope = line.slope - base.slope_at(center)
+  Offset { gap, turn: slope } = line.offset_from(base)
 
   // A curve that's carried forward can stray as steeply as a low peak's side.
   least_slope = max(60.0 * noise / length, 2.0 * base.turn_until(center).abs())

@@ -31,10 +31,21 @@ pub fn Trend.bend_at(self, position: F64) -> F64 { @bend + 3.0 * @twist * (posit
 // Returns how far the point is above the curve.
 pub fn Trend.height(self, point: Point) -> F64 { point.level - @level_at(F64(point.number)) }
 
+// How far one curve is above another, and how much more steeply it rises.
+pub data Offset { gap: F64, turn: F64 }
+
+// They're compared at this one's center, where it's known best.
+pub fn Trend.offset_from(self, base: Trend) -> Offset {
+  Offset { gap: @level - base.level_at(@center), turn: @slope - base.slope_at(@center) }
+}
+
 // Returns the standard deviation of the points around a curve that was fitted to them.
 pub fn Trend.scatter(self, points: [Point]) -> F64 {
   (points.sum(point => @height(point).powi(2)) / F64(points.size - 2)).sqrt()
 }
+
+// Whether noise explains that scatter. A few points can show up to half as much again by chance.
+pub fn Trend.fits(self, points: [Point], noise: F64) -> Bool { @scatter(points) <= 1.5 * noise }
 
 // Fits the level and the slope, for a given bend.
 pub fn fit(points: [Point], bend: F64 = 0.0) -> Trend {

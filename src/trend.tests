@@ -50,3 +50,9 @@ test "a fit along a drift bends only its way, and at most twice as much" {
     wanted,
   )
 }
+
+test "two curves are compared at the first one's center" {
+  base = Trend { center: 0.0, level: 5.0, slope: 1.0, bend: 0.5 }
+  line = Trend { center: 4.0, level: 20.0, slope: 3.0, bend: 0.0 }
+  expect line.offset_from(base) == Offset { gap: 3.0, turn: -2.0 }
+}
