@@ -8,7 +8,7 @@ import ./names { Expected, Table }
 import ./reply { PeakReport, Reply, Summary, is_cluster_report, is_peak_report, is_rider_report }
 import ./screen { Screen, are_marked_times, is_mending }
 import ./stretch { accounts_for }
-import ./tracker { Findings, Tracker }
+import ./tracker { Finding, Tracker, clusters_of }
 import ./transcript { Transcript }
 
 pub type Run {
@@ -331,19 +331,19 @@ fn Run.track(edit self, edit connection: listener.Connection, is_over: Bool) {
 fn report(
   edit connection: listener.Connection,
   edit sent: Transcript,
-  findings: Findings,
+  findings: [Finding],
   screen: Screen,
   table: Table,
   least: Threshold?,
   earlier: ProofOnly<List<Cluster>>,
 ) {
-  proved require stretch.is_in_order(findings.clusters, screen.first, screen.marks.size)
+  proved require stretch.is_in_order(clusters_of(findings), screen.first, screen.marks.size)
   proved require sent.is_cut_off
     or tells_all(sent.lines, due(earlier, least), screen.marks, screen.method, table)
   claim sent.is_cut_off
     or tells_all(
       sent.lines,
-      due(earlier + findings.clusters, least),
+      due(earlier + clusters_of(findings), least),
       screen.marks,
       screen.method,
       table,
@@ -351,20 +351,21 @@ fn report(
   claim sent.is_cut_off == (old sent.is_cut_off or fails)
 
   method = screen.method
-  for at, found in findings.clusters {
+  for at, finding in findings {
     invariant sent.is_cut_off == old sent.is_cut_off
     invariant sent.is_cut_off
       or tells_all(
         sent.lines,
-        due(earlier + findings.clusters[..at], least),
+        due(earlier + clusters_of(findings)[..at], least),
         screen.marks,
         method,
         table,
       )
 
+    found = finding.cluster
     if is_left_out(found, least) { continue }
     spec before = sent.lines
-    summary = reply.describe_cluster(found, findings.noise, findings.footings[at], method)
+    summary = reply.describe_cluster(found, finding.noise, finding.footing, method)
     sent.send(edit connection, :cluster(summary))
     for index, peak in found.peaks {
       invariant sent.lines.size > before.size

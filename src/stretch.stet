@@ -2,7 +2,7 @@
 import ./cluster {
   Baseline, Cluster, has_flag, has_no_riders, is_flag_right, is_measured_from, is_skimming_of,
 }
-import ./method { Count, Method, Ratio }
+import ./method { Count, Method }
 import ./noise { least_height }
 import ./outline { Edges }
 
@@ -57,6 +57,30 @@ pub proof fn accounts_join(
   claim accounts_for(earlier + later, past + next, 0, ceiling)
 }
 
+// Whether one cluster has the sizes and flags of its own samples.
+pub spec fn is_right(found: Cluster, samples: [Count], first: Int, ceiling: Int) -> Bool {
+  (start, end) = (found.start - first, found.end - first)
+  0 <= start <= end < samples.size
+    and is_measured_from(found, samples[start..end + 1])
+    and every peak in found.peaks { is_flag_right(peak, samples, first, ceiling) }
+}
+
+// Whether an account of the samples stays true with one cluster in place of the other.
+pub spec fn can_replace(
+  found: Cluster,
+  other: Cluster,
+  samples: [Count],
+  first: Int,
+  ceiling: Int,
+) -> Bool {
+  found.start == other.start
+    and found.end == other.end
+    and is_right(found, samples, first, ceiling)
+    and every at in other.start..other.end + 1 {
+      if has_flag(other.peaks, at) { has_flag(found.peaks, at) }
+    }
+}
+
 // A cluster lasts from where the smoothed signal leaves the baseline until it's back. One that hit
 // the ceiling is kept however low it is, since its true height is unknown. `floor` has the
 // baseline's level at each sample, and a cluster is measured from a parabola along it.
@@ -106,29 +130,26 @@ fn edges_of(samples: [Count], first: Int, method: Method) -> Edges {
   if first == 0 and samples.size <= 5 * window { :slid } else { :trimmed }
 }
 
-// Skims the clusters that were found in these samples, which begin at number `first`.
-pub fn skim_clusters(
-  edit clusters: List<Cluster>,
+// Skims a cluster that was found in these samples, which begin at number `first`. Returns none if
+// the run doesn't ask for that, or the cluster has no peak that could ride.
+pub fn skim(
+  divided: Cluster,
   samples: [Count],
   first: Int,
   noise: F64,
-  ratio: Ratio,
   method: Method,
-) {
-  proved require accounts_for(clusters, samples, first, method.ceiling)
-  proved require every found in clusters { has_no_riders(found) }
-  claim accounts_for(clusters, samples, first, method.ceiling)
-  claim clusters.size == (old clusters).size
-    and every at, found in clusters { is_skimming_of(found.peaks, (old clusters)[at].peaks, ratio) }
-
-  for at in 0..clusters.size {
-    invariant clusters.size == (old clusters).size and clusters[at..] == (old clusters)[at..]
-    invariant accounts_for(clusters, samples, first, method.ceiling)
-
-    if clusters[at].peaks.size == 1 { continue }
-    own = samples[clusters[at].start - first..clusters[at].end - first + 1]
-    clusters[at] = clusters[at].skim(own, noise, ratio, method)
+) -> Cluster? {
+  proved require has_no_riders(divided) and is_right(divided, samples, first, method.ceiling)
+  claim can_replace(result else divided, divided, samples, first, method.ceiling)
+  claim if method.skim is some(ratio) {
+    is_skimming_of((result else divided).peaks, divided.peaks, ratio)
+  } else {
+    result is none
   }
+
+  ratio = try method.skim
+  if divided.peaks.size == 1 { return none }
+  divided.skim(samples[divided.start - first..divided.end - first + 1], noise, ratio, method)
 }
 
 // Returns the parabola that has the floor's ends and the same area under it, to within a third of a

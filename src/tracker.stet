@@ -10,8 +10,12 @@ import ./stretch { accounts_for }
 // A signal that hasn't settled in this many samples is cut short, to bound a connection's memory.
 const max_held = 250_000
 
-// The clusters that have just come to an end, which is usually none, and the footing of each.
-pub data Findings { clusters: List<Cluster> = [], footings: List<Footing> = [], noise: F64 = 0.0 }
+// A cluster that has come to an end, and the noise at that time.
+pub data Finding { cluster: Cluster, footing: Footing, noise: F64 }
+
+pub spec fn clusters_of(findings: [Finding]) -> [Cluster] {
+  findings.map(finding => finding.cluster)
+}
 
 // `signal` is every sample of the run so far, and `found` is every cluster that's been handed out.
 pub type Tracker {
@@ -36,71 +40,86 @@ pub fn Tracker.new(method: Method) -> Tracker {
 }
 
 // Whether each of these samples is either still held or accounted for by the findings.
-spec fn Tracker.has_kept_track(self, samples: [Count], first: Int, findings: Findings) -> Bool {
+spec fn Tracker.has_kept_track(self, samples: [Count], first: Int, findings: [Finding]) -> Bool {
   released = @first - first
   0 <= released <= samples.size
     and @held == samples[released..]
-    and accounts_for(findings.clusters, samples[..released], first, @method.ceiling)
+    and accounts_for(clusters_of(findings), samples[..released], first, @method.ceiling)
 }
 
-// Results can't depend on the time or on another client, since this and `flush` can reach neither.
-pub fn Tracker.push(edit self, sample: Count) -> Findings uses nothing {
+// Returns the clusters that this sample brings to an end, which is usually none. Results can't
+// depend on the time or on another client, since this and `flush` can reach neither.
+pub fn Tracker.push(edit self, sample: Count) -> List<Finding> uses nothing {
   claim @method == old @method
   claim @has_kept_track(old @held + [sample], old @first, result)
-  claim @signal == old @signal + [sample] and @found == old @found + result.clusters
+  claim @signal == old @signal + [sample] and @found == old @found + clusters_of(result)
 
   @signal = proof_only(@signal + [sample])
   @held.push(sample)
-  if @held.size % @method.bunch_size() != 0 { return Findings {} }
+  if @held.size % @method.bunch_size() != 0 { return [] }
 
   bunch = @held.last_items(@method.bunch_size())
   over = @scout.add(mean(bunch), @has_clipping(bunch))
   if over.last() is some(passed) { return @release(@end_of(passed), over) }
 
-  if @held.size >= max_held { @flush() } else { Findings {} }
+  if @held.size >= max_held { @flush() } else { [] }
 }
 
 // Measures whatever is held, without waiting for it to end.
-pub fn Tracker.flush(edit self) -> Findings uses nothing {
+pub fn Tracker.flush(edit self) -> List<Finding> uses nothing {
   claim @method == old @method and @held.is_empty()
   claim @has_kept_track(old @held, old @first, result)
-  claim @signal == old @signal and @found == old @found + result.clusters
+  claim @signal == old @signal and @found == old @found + clusters_of(result)
   claim accounts_for(@found, @signal, 0, @method.ceiling)
 
-  if @held.is_empty() { return Findings {} }
+  if @held.is_empty() { return [] }
   unfinished = @held.last_items(@held.size % @method.bunch_size())
   over = @scout.cut(if unfinished.is_empty() { none } else { mean(unfinished) })
   @release(@held.size, over)
 }
 
 // Measures the first `size` samples, which make up the passages, and lets go of them.
-fn Tracker.release(edit self, size: Int, over: [Passage]) -> Findings {
+fn Tracker.release(edit self, size: Int, over: [Passage]) -> List<Finding> {
   claim @method == old @method and @first == old @first + size
   claim @has_kept_track(old @held, old @first, result)
-  claim @signal == old @signal and @found == old @found + result.clusters
+  claim @signal == old @signal and @found == old @found + clusters_of(result)
 
   samples = @held[..size]
-  var clusters = List<Cluster>(), jumps = List<Jump>()
+  var findings = List<Finding>()
   if over.any(passed => passed.has_peak) or @has_clipping(samples) {
-    clusters = stretch.find_clusters(samples, @first, @floor_of(over), @scout.noise(), @method)
-    if not clusters.is_empty() { jumps = abrupt.find_jumps(@held, @scout.noise(), @method) }
+    findings = @measure(samples, over)
   }
 
-  var footings = @footings_of(clusters, over, jumps)
-  if @method.skim is some(ratio) {
-    stretch.skim_clusters(edit clusters, samples, @first, @scout.noise(), ratio, @method)
-
-    // A shift is weighed against the areas both before and after they're skimmed.
-    for at, footing in @footings_of(clusters, over, jumps) {
-      if footings[at] is :steady { footings[at] = footing }
-    }
-  }
-
+  spec clusters = clusters_of(findings)
   proof stretch.accounts_join(@found, @signal[..@first], clusters, samples, @method.ceiling)
   @found = proof_only(@found + clusters)
   @held.remove_range(0, size)
   @first += size
-  Findings { clusters, footings, noise: @scout.noise() }
+  findings
+}
+
+// Finds, skims and judges the clusters in some passages, whose samples are the first that are held.
+fn Tracker.measure(self, samples: [Count], over: [Passage]) -> List<Finding> {
+  claim accounts_for(clusters_of(result), samples, @first, @method.ceiling)
+  claim @method.skim is not none or every each in result { cluster.has_no_riders(each.cluster) }
+
+  noise = @scout.noise()
+  clusters = stretch.find_clusters(samples, @first, @floor_of(over), noise, @method)
+  if clusters.is_empty() { return [] }
+
+  jumps = abrupt.find_jumps(@held, noise, @method)
+  var findings = List<Finding>()
+  findings.reserve(clusters.size)
+  for divided in take clusters {
+    skimmed = stretch.skim(divided, samples, @first, noise, @method)
+
+    // A shift is weighed against the areas both before and after they're skimmed.
+    var footing = @footing_of(divided, over, jumps)
+    if footing is :steady and skimmed is some(found) { footing = @footing_of(found, over, jumps) }
+    findings.push(Finding { cluster: skimmed else divided, footing, noise })
+  }
+
+  findings
 }
 
 // Returns how many held samples come before a passage's end. A run's last bunch may be unfinished.
@@ -110,14 +129,12 @@ fn Tracker.end_of(self, passed: Passage) -> Int {
 
 // The scout compares only the two ends of an excursion, so it can't see a step that another undoes.
 // Nor does it know how small the smallest peak is.
-fn Tracker.footings_of(self, clusters: [Cluster], over: [Passage], jumps: [Jump]) -> List<Footing> {
-  clusters.map(found => {
-    passed = @passage_at(found.peaks[0].apex - @first, over)
-    if passed.footing is not :steady { return passed.footing }
-    is_spoiled = abrupt.could_spoil(jumps, @first, found, @method)
-      or (passed.doubt is some(doubt) and found.is_moved_by(at => doubt.at(@position_of(at))))
-    if is_spoiled { :shifted } else { :steady }
-  })
+fn Tracker.footing_of(self, found: Cluster, over: [Passage], jumps: [Jump]) -> Footing {
+  passed = @passage_at(found.peaks[0].apex - @first, over)
+  if passed.footing is not :steady { return passed.footing }
+  is_spoiled = abrupt.could_spoil(jumps, @first, found, @method)
+    or (passed.doubt is some(doubt) and found.is_moved_by(at => doubt.at(@position_of(at))))
+  if is_spoiled { :shifted } else { :steady }
 }
 
 fn Tracker.passage_at(self, at: Int, over: [Passage]) -> Passage {

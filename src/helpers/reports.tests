@@ -4,7 +4,7 @@ import /src/cluster { Cluster, Peak }
 import /src/method { Count, Method, Ratio, Width, max_count }
 import /src/passage { Footing }
 import /src/screen { Screen }
-import /src/tracker { Findings, Tracker }
+import /src/tracker { Finding, Tracker }
 import ./samples { Bump, Recipe, is_within, lab_width }
 
 // `delay` is how many samples came between the cluster's end and its report.
@@ -29,10 +29,10 @@ pub fn track(
   reports
 }
 
-fn note(edit reports: List<Report>, findings: Findings, now: Int) {
-  for index, found in findings.clusters {
-    footing = findings.footings[index]
-    reports.push(Report { cluster: found, footing, delay: now - found.end })
+fn note(edit reports: List<Report>, findings: [Finding], now: Int) {
+  for finding in findings {
+    delay = now - finding.cluster.end
+    reports.push(Report { cluster: finding.cluster, footing: finding.footing, delay })
   }
 }
 
