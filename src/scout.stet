@@ -6,21 +6,21 @@
 // In subjects/, moving_baseline.tests and broad_peaks.tests hold the two ends of that trade.
 import ./doubt { Doubt }
 import ./ground { Ground }
+import ./landing { Landing, longest_tail }
 import ./noise { Gauge, least_height }
 import ./passage { Footing, Passage }
 import ./side { Side }
 import ./trend { Offset, Point, Trend }
 
-const memory = 64           // how many quiet points the baseline is fitted to
-const lag = 16              // how long a point waits to join them, in case it's the foot of a peak
-const bend_span = 32        // the shortest span that shows a bend well enough to carry it forward
-const twist_span = 48       // and a twist
-const short_calm = 16       // how many points confirm a return to the same baseline
-const straight_calm = 40    // how many establish a different one, after a plain step or corner
-const long_calm = 96        // and how many establish any
-const margin = 3            // how many at each end of a calm may still be the foot of a peak
-const lulls_kept = 5        // a broad peak can put several between a baseline and the return to it
-const longest_tail = 100.0  // the most points that a tail would take to end, at its present slope
+const memory = 64         // how many quiet points the baseline is fitted to
+const lag = 16            // how long a point waits to join them, in case it's the foot of a peak
+const bend_span = 32      // the shortest span that shows a bend well enough to carry it forward
+const twist_span = 48     // and a twist
+const short_calm = 16     // how many points confirm a return to the same baseline
+const straight_calm = 40  // how many establish a different one, after a plain step or corner
+const long_calm = 96      // and how many establish any
+const margin = 3          // how many at each end of a calm may still be the foot of a peak
+const lulls_kept = 5      // a broad peak can put several between a baseline and the return to it
 
 // A calm in an excursion, from point `start` until `end`. It may be a new baseline, or only the
 // flank or the tail of a broad peak. If the signal leaves it and then comes back to it, it was
@@ -52,10 +52,8 @@ data Excursion {
 // The latest `size` points, when they look like baseline.
 data Calm {
   size: Int,
-  footing: Footing,
-  lull: Lull? = none,       // the one that the signal came back to, in place of `before`
-  is_slight: Bool = false,  // whether a shift is too small to matter to the tallest peak
-  is_new: Bool = false,     // whether it's on no baseline or lull that was seen before
+  landing: Landing,
+  lull: Lull? = none,  // the one that the signal came back to, in place of `before`
 }
 
 // The end of an excursion, with a calm that was found just before point number `end`.
@@ -249,19 +247,25 @@ fn Scout.settle(edit self, left: Trend?, calm: Calm) -> List<Passage> {
     before = lull.trend
   }
 
-  unsure = @weigh(before, calm.footing is :shifted)
+  unsure = @weigh(before, calm.landing.has_moved())
   latest = @pending.split_off(@pending.size - calm.size)
   points = replace(edit @pending, latest)
-  if calm.footing is not :steady { @quiet.clear() }
+  if calm.landing is not :same { @quiet.clear() }
 
   // The end of a tail would pass for a twist, so there's none unless the drift already had one.
   after = @learn(latest[..calm.size - margin], (before?.twist else 0.0) != 0.0)
   @state = :quiet(after)
   if points.is_empty() { return passages }
 
-  var rest = passage.bridge(points, before, after, calm.footing, @noise())
+  footing: Footing = match calm.landing {
+    :unseen => :cut_short
+    :same => :steady
+    else => :shifted
+  }
+
+  var rest = passage.bridge(points, before, after, footing, @noise())
   for edit passed in rest {
-    if calm.is_slight { passed.footing = :steady }
+    if calm.landing is :near { passed.footing = :steady }
     passed.doubt = unsure
   }
 
@@ -315,7 +319,10 @@ fn Scout.find_ending(self, edit excursion: Excursion, newest: Point) -> Ending? 
     return none
   }
 
-  if not ending.calm.is_new and found.could_be_tail(@pending.size, @noise()) { return ending }
+  if ending.calm.landing is not :elsewhere and found.could_be_tail(@pending.size, @noise()) {
+    return ending
+  }
+
   excursion.calm_from = found.foot.to_int() else panic("a foot is near its side")
   none
 }
@@ -324,7 +331,7 @@ fn Scout.find_ending(self, edit excursion: Excursion, newest: Point) -> Ending? 
 fn Scout.find_side(self, excursion: Excursion, calm: Calm) -> Side? {
   before = try excursion.before
   var bases: List<Trend> = [before]
-  if calm.is_new {
+  if calm.landing is :elsewhere {
     for lull in excursion.lulls {
       if lull.end < @count and lull.is_straight and not lull.is_fading(before) {
         bases.push(lull.trend)
@@ -342,7 +349,7 @@ fn Scout.find_calm(self, edit excursion: Excursion) -> Calm? {
   if length < short_calm or not @gauge.is_ready() or not @is_curve(short_calm) { return none }
 
   before = excursion.before
-    else return Calm { size: try @find_first_calm(length), footing: :cut_short }
+    else return Calm { size: try @find_first_calm(length), landing: :unseen }
 
   // A lull that reaches well into the latest points is still going on. One that ended a little
   // before may be too, if noise broke it off, but it's kept in case that was a corner.
@@ -364,7 +371,7 @@ fn Scout.find_calm(self, edit excursion: Excursion) -> Calm? {
     try @find_long_calm(length)
   }
 
-  Calm { size, footing: :shifted, is_new: true }
+  Calm { size, landing: :elsewhere }
 }
 
 // Returns how many of the latest points make a run's first baseline, out of `length` that could.
@@ -385,8 +392,8 @@ fn Scout.find_first_calm(self, length: Int) -> Int? {
 // Returns none unless the latest points are back on the baseline that the excursion left, or on one
 // of its lulls.
 fn Scout.find_return(self, before: Trend, excursion: Excursion) -> Calm? {
-  home = @rejoin(before, @pending[0].number, excursion.reach)
-  joined = Calm { size: short_calm - margin, footing: :steady }
+  home = @landing_on(before, @pending[0].number, excursion.reach)
+  joined = Calm { size: short_calm - margin, landing: :same }
   newest = @pending[@pending.size - 1]
   for lull in reverse excursion.lulls {
     if lull.reach < least_height(@noise()) or lull.is_fading(before) { continue }
@@ -395,7 +402,8 @@ fn Scout.find_return(self, before: Trend, excursion: Excursion) -> Calm? {
     (start, end) = (lull.start + margin, lull.end - margin)
     is_back = if lull.is_straight {
       is_nearer = lull.trend.height(newest).abs() + 4.0 * @noise() < before.height(newest).abs()
-      (home is none or is_nearer) and (@rejoin(lull.trend, end, lull.reach)?.is_slight else false)
+      (home is none or is_nearer)
+        and @landing_on(lull.trend, end, lull.reach) is some(:same | :near)
     } else {
       home is none and @joins(@between(start, end), end)
     }
@@ -403,34 +411,12 @@ fn Scout.find_return(self, before: Trend, excursion: Excursion) -> Calm? {
     if is_back { return Calm { ..joined, lull } }
   }
 
-  if home?.footing == :steady { return home }
-  if before.bend != 0.0 and @joins(@quiet, @pending[0].number) { joined } else { home }
+  if home == :same or (before.bend != 0.0 and @joins(@quiet, @pending[0].number)) { return joined }
+  Calm { ..joined, landing: try home }
 }
 
-// Returns none unless the latest points continue a baseline that was left at point `from`. It takes
-// both the gap and the turn, as the top, flank and tail of a broad peak can each be straight for a
-// while.
-fn Scout.rejoin(self, before: Trend, from: Int, reach: F64) -> Calm? {
-  latest = @pending.last_items(short_calm)
-  recent = trend.fit_along(latest, before)
-  if not recent.fits(latest, @noise()) { return none }
-
-  age = F64(@count - short_calm - from)
-  Offset { gap, turn } = recent.offset_from(before)
-  gap_error = 4.0 * @noise() + before.bend.abs() / 2.0 * age.powi(2)
-  turn_error = 0.2 * @noise() + before.bend.abs() * age
-  if gap.abs() > gap_error + reach / 10.0 or turn.abs() > turn_error + reach / 1000.0 {
-    return none
-  }
-
-  // A gap that's closing is a tail. Any other is a step, however small beside the peaks.
-  tail = if gap * turn < 0.0 { longest_tail * turn.abs() } else { 0.0 }
-  step = gap.abs() - gap_error - 0.2 * @noise() * age - tail
-  Calm {
-    size: short_calm - margin,
-    footing: if step <= 0.0 { :steady } else { :shifted },
-    is_slight: step <= reach / 60.0 + turn.abs() * age,
-  }
+fn Scout.landing_on(self, before: Trend, from: Int, reach: F64) -> Landing? {
+  landing.find(before, from, reach, @pending.last_items(short_calm), @noise())
 }
 
 // Whether one curve passes through some earlier baseline and the latest points, with a plain peak
