@@ -6,6 +6,9 @@ import ./noise { least_height }
 // How many samples show how rough the signal is.
 pub const span = 64
 
+// How many widths of clear baseline README.md asks for on each side of a cluster.
+const clearance = 4
+
 // With fewer samples to a width, a real peak is abrupt too.
 pub fn is_looked_for(method: Method) -> Bool { method.width >= 10 }
 
@@ -77,18 +80,18 @@ fn could_be_flank(samples: [Count], at: Int, method: Method) -> Bool {
 
 fn change(samples: [Count], at: Int) -> Int { samples[at] - samples[at - 1] }
 
-// Whether jumps could move one of a cluster's areas by about 3%. Those that count are in it or
-// within four widths of it, or else on both sides, where the later ones undo the earlier. They were
-// found in samples that begin at number `first`.
-pub fn could_spoil(jumps: [Jump], first: Int, found: Cluster, method: Method) -> Bool {
-  last = jumps.last() else return false
-  early = last_until(jumps, found.start - first - 4 * method.width)
-  late = last_until(jumps, found.end - first + 4 * method.width)
+// Returns how far jumps may have put a cluster's baseline out. Those that count are in it or within
+// its clearance, or else on both sides, where the later ones undo the earlier. They were found in
+// samples that begin at number `first`.
+pub fn jump_around(found: Cluster, jumps: [Jump], first: Int, method: Method) -> F64? {
+  last = try jumps.last()
+  early = last_until(jumps, found.start - first - clearance * method.width)
+  late = last_until(jumps, found.end - first + clearance * method.width)
   near = max(late.risen - early.risen, late.fallen - early.fallen)
   (before, after) = (early.net(), last.net() - late.net())
   undone = max(min(before, -after), min(-before, after))
-  shift = F64(max(near, undone))
-  shift > 0.0 and found.is_moved_by(_ => shift)
+  shift = max(near, undone)
+  if shift > 0 { F64(shift) } else { none }
 }
 
 fn last_until(jumps: [Jump], at: Int) -> Jump {

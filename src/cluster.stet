@@ -109,19 +109,6 @@ pub spec fn is_apex_on_top(peak: Peak) -> Bool {
   if peak.flat_top is some(top) { top.first <= peak.apex <= top.last }
 }
 
-// Whether any peak's or rider's area would move by about 3%, if the baseline were out by so many
-// counts at its apex, and so under all of it.
-pub fn Cluster.is_moved_by(self, error_at: fn(Int) -> F64) -> Bool {
-  @peaks.any(peak => {
-    peak.is_moved_by(error_at(peak.apex))
-      or peak.riders.any(rider => rider.as_peak().is_moved_by(error_at(rider.apex)))
-  })
-}
-
-fn Peak.is_moved_by(self, error: F64) -> Bool {
-  error * F64(@end - @start + 1) > 0.025 * F64(@area)
-}
-
 // Whether a peak's riders lie between its apex and its end, share no sample, and have something.
 pub spec fn are_riders_in_place(peak: Peak) -> Bool {
   (every rider in peak.riders {

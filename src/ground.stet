@@ -1,7 +1,6 @@
 // Remembers the straight baseline that lies under a tail. The scout takes the end of a tail for
 // baseline once it's calm, and so learns a slope that the drift doesn't have. The next peak has to
 // be judged by what's underneath. Positions here are those of points, and `width` is in points.
-import ./doubt { Doubt }
 import ./noise { least_height }
 import ./outline
 import ./passage { Passage }
@@ -73,7 +72,7 @@ pub fn Ground.bear(self, passages: [Passage], points: [Point], noise: F64) -> Li
   var borne = List<Passage>(), start = 0
   for passed in passages {
     end = passed.end - points[0].number
-    borne += @bear_passage(Passage { ..passed, footing: :steady }, points[start..end], noise)
+    borne += @bear_passage(passed, points[start..end], noise)
     start = end
   }
 
@@ -98,8 +97,7 @@ fn Ground.bear_passage(self, drawn: Passage, points: [Point], noise: F64) -> Lis
 fn Ground.bear_cluster(self, drawn: Passage, points: [Point], noise: F64) -> Passage {
   (early, late) = @lifts(drawn.baseline, points)
   if early.abs() > most_lift * noise {
-    (start, end, sag) = (F64(points[0].number), F64(drawn.end), (early + late).abs() / 2.0)
-    return Passage { ..drawn, doubt: Doubt { start, end, step: 0.0, sag } }
+    return Passage { ..drawn, evidence: :high_tail((early + late).abs() / 2.0) }
   }
 
   heights = points.map(point => @line.height(point))

@@ -32,6 +32,11 @@ pub data Method {
 // width of any but the narrowest peaks, so that the search needn't know the rate.
 pub fn Method.bunch_size(self) -> Size { max(@width / 5, 1) }
 
+// Returns where a sample is among the bunches, whose middles are at 0, 1 and so on.
+pub fn Method.position_of(self, sample_number: Int) -> F64 {
+  (F64(sample_number) + 0.5) / F64(@bunch_size()) - 0.5
+}
+
 // How many samples on each side of one are averaged with it, so that its window is about a bunch.
 pub fn Method.smoothing_radius(self) -> Size { @bunch_size() / 2 }
 

@@ -1,29 +1,18 @@
 // Draws the baseline under a part of the signal, from the baselines on either side of it.
-import ./doubt { Doubt }
+import ./footing { Evidence }
+import ./landing { Landing }
 import ./relief { Footprint, Relief }
 import ./trend { Point, Trend }
 
 // Up to this many points, an excursion is too short to hold a broad peak.
 const short_way = 56.0
 
-// How well the baseline under some peaks is known.
-pub type Footing =
-  | steady     // The signal returned to the baseline that it left.
-  | shifted    // It settled on a different one or jumped, so the course between is a guess.
-  | cut_short  // The baseline wasn't seen on both sides, so part of a peak may be missing too.
-
 // A part of the signal that's over. It ends before point number `end`.
-pub data Passage {
-  end: Int,
-  baseline: Trend,
-  footing: Footing,
-  has_peak: Bool,
-  doubt: Doubt? = none,  // which may spoil a small peak, though the footing is steady
-}
+pub data Passage { end: Int, baseline: Trend, evidence: Evidence, has_peak: Bool }
 
 // A passage in which the signal never left the baseline.
 pub fn quiet(end: Int, baseline: Trend) -> Passage {
-  Passage { end, baseline, footing: :steady, has_peak: false }
+  Passage { end, baseline, evidence: :clear, has_peak: false }
 }
 
 // The passages of a time when it did, which set its peaks apart from the rest. `before` and `after`
@@ -32,7 +21,8 @@ pub fn bridge(
   points: [Point],
   before: Trend?,
   after: Trend?,
-  footing: Footing,
+  landing: Landing,
+  evidence: Evidence,
   noise: F64,
 ) -> List<Passage> {
   head = points[0]
@@ -52,16 +42,21 @@ pub fn bridge(
     are_clipped: points.map(point => point.is_clipped),
     drift_in: before.map(side => side.slope_at(left) - baseline.slope_at(left)),
     drift_out: after.map(side => side.slope_at(right) - baseline.slope_at(right)),
-    has_shifted: footing is :shifted,
+    has_shifted: landing.has_moved(),
     noise,
   }
 
-  bare = Passage { end: tail.number + 1, baseline, footing, has_peak: false }
+  bare = Passage { end: tail.number + 1, baseline, evidence, has_peak: false }
   var passages = List<Passage>()
   for found in shape.without_dips().find_footprints() {
     passages.push(Passage { ..bare, end: head.number + found.start })
     end = head.number + found.end + 1
-    passages.push(Passage { end, baseline: through_feet(baseline, found), footing, has_peak: true })
+    passages.push(Passage {
+      end,
+      baseline: through_feet(baseline, found),
+      evidence,
+      has_peak: true,
+    })
   }
 
   passages.push(bare)

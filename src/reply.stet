@@ -1,9 +1,9 @@
 // What the server sends: one JSON object on each line, whose "type" says which case it is.
 import json { Json }
 import ./cluster { Cluster, FlatTop, Peak, Rider, area_with_riders, count_with_riders }
+import ./footing { Footing }
 import ./method { Count, Method, Time, is_time_of }
 import ./names { Identity, Name, Table, fits, meets }
-import ./passage { Footing }
 
 pub type Reply = ready | cluster(ClusterReport) | peak(PeakReport) | done(Summary) | error(Problem)
 pub Reply is Json { tag = :member("type") }

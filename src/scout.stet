@@ -5,10 +5,11 @@
 // The numbers here trade tolerance of a curving drift against sensitivity to low, broad peaks.
 // In subjects/, moving_baseline.tests and broad_peaks.tests hold the two ends of that trade.
 import ./doubt { Doubt }
+import ./footing
 import ./ground { Ground }
 import ./landing { Landing, longest_tail }
 import ./noise { Gauge, least_height }
-import ./passage { Footing, Passage }
+import ./passage { Passage }
 import ./side { Side }
 import ./trend { Offset, Point, Trend }
 
@@ -151,7 +152,7 @@ pub fn Scout.cut(edit self, last: F64?) -> List<Passage> {
 }
 
 fn Scout.unfinished(self, baseline: Trend) -> Passage {
-  Passage { ..passage.quiet(@count, baseline), footing: :cut_short }
+  Passage { ..passage.quiet(@count, baseline), evidence: footing.weigh(:unseen) }
 }
 
 // Nothing more will show which calms were baseline, so this goes by how they look.
@@ -170,7 +171,7 @@ fn Scout.abandon(edit self, excursion: Excursion) -> List<Passage> {
     before = lull.trend
   }
 
-  passages + passage.bridge(@pending, before, none, :cut_short, @noise())
+  passages + passage.bridge(@pending, before, none, :unseen, footing.weigh(:unseen), @noise())
 }
 
 // Whether a lull was the back of an overloaded peak, or a front that has since fallen.
@@ -257,22 +258,10 @@ fn Scout.settle(edit self, left: Trend?, calm: Calm) -> List<Passage> {
   @state = :quiet(after)
   if points.is_empty() { return passages }
 
-  footing: Footing = match calm.landing {
-    :unseen => :cut_short
-    :same => :steady
-    else => :shifted
-  }
-
-  var rest = passage.bridge(points, before, after, footing, @noise())
-  for edit passed in rest {
-    if calm.landing is :near { passed.footing = :steady }
-    passed.doubt = unsure
-  }
-
-  if unsure is none and @ground is some(under) and under.is_sure {
-    rest = under.bear(rest, points, @noise())
-  }
-
+  is_on_ground = unsure is none and (@ground?.is_sure else false)
+  evidence = footing.weigh(calm.landing, unsure, is_on_ground)
+  var rest = passage.bridge(points, before, after, calm.landing, evidence, @noise())
+  if is_on_ground and @ground is some(under) { rest = under.bear(rest, points, @noise()) }
   passages + rest
 }
 
@@ -292,7 +281,8 @@ fn Scout.weigh(edit self, left: Trend?, has_shifted: Bool) -> Doubt? {
 fn Scout.adopt(edit self, before: Trend?, lull: Lull) -> List<Passage> {
   (start, end) = (lull.start + margin, lull.end - margin)
   shift = @between(@pending[0].number, start)
-  passages = passage.bridge(shift, before, lull.trend, :shifted, @noise())
+  passages =
+    passage.bridge(shift, before, lull.trend, :elsewhere, footing.weigh(:elsewhere), @noise())
   @quiet = copy @between(start, end)
   @pending.remove_range(0, end - @pending[0].number)
   passages + [passage.quiet(end, lull.trend)]

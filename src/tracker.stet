@@ -1,9 +1,10 @@
 // Turns a stream of samples into clusters, holding each sample only until its cluster is over.
 // The scout proposes where the baseline lies. The claims here hold whatever it proposes.
-import ./abrupt { Jump }
+import ./abrupt
 import ./cluster { Cluster }
+import ./footing { Footing, judge }
 import ./method { Count, Method, max_count }
-import ./passage { Footing, Passage }
+import ./passage { Passage }
 import ./scout { Scout }
 import ./stretch { accounts_for }
 
@@ -112,10 +113,9 @@ fn Tracker.measure(self, samples: [Count], over: [Passage]) -> List<Finding> {
   findings.reserve(clusters.size)
   for divided in take clusters {
     skimmed = stretch.skim(divided, samples, @first, noise, @method)
-
-    // A shift is weighed against the areas both before and after they're skimmed.
-    var footing = @footing_of(divided, over, jumps)
-    if footing is :steady and skimmed is some(found) { footing = @footing_of(found, over, jumps) }
+    evidence = @passage_at(divided.peaks[0].apex - @first, over).evidence
+    jump = abrupt.jump_around(divided, jumps, @first, @method)
+    footing = judge(divided, skimmed, evidence, jump, @method)
     findings.push(Finding { cluster: skimmed else divided, footing, noise })
   }
 
@@ -125,16 +125,6 @@ fn Tracker.measure(self, samples: [Count], over: [Passage]) -> List<Finding> {
 // Returns how many held samples come before a passage's end. A run's last bunch may be unfinished.
 fn Tracker.end_of(self, passed: Passage) -> Int {
   min(passed.end * @method.bunch_size() - @first, @held.size)
-}
-
-// The scout compares only the two ends of an excursion, so it can't see a step that another undoes.
-// Nor does it know how small the smallest peak is.
-fn Tracker.footing_of(self, found: Cluster, over: [Passage], jumps: [Jump]) -> Footing {
-  passed = @passage_at(found.peaks[0].apex - @first, over)
-  if passed.footing is not :steady { return passed.footing }
-  is_spoiled = abrupt.could_spoil(jumps, @first, found, @method)
-    or (passed.doubt is some(doubt) and found.is_moved_by(at => doubt.at(@position_of(at))))
-  if is_spoiled { :shifted } else { :steady }
 }
 
 fn Tracker.passage_at(self, at: Int, over: [Passage]) -> Passage {
@@ -162,13 +152,8 @@ fn Tracker.has_clipping(self, samples: [Count]) -> Bool {
 
 // A fitted curve can pass outside the range of the signal, where no baseline can be.
 fn Tracker.baseline_at(self, sample_number: Int, passed: Passage) -> Count {
-  level = passed.baseline.level_at(@position_of(sample_number))
+  level = passed.baseline.level_at(@method.position_of(sample_number))
   level.round().to_int_clamped(-max_count, max_count)
-}
-
-// Returns where a sample is among the scout's points.
-fn Tracker.position_of(self, sample_number: Int) -> F64 {
-  (F64(sample_number) + 0.5) / F64(@method.bunch_size()) - 0.5
 }
 
 fn mean(samples: [Count]) -> F64 { F64(samples.sum()) / F64(samples.size) }

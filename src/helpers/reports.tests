@@ -1,8 +1,8 @@
 // Runs a signal through the tracker alone, which is faster than a scene and shows how soon each
 // cluster is reported.
 import /src/cluster { Cluster, Peak }
+import /src/footing { Footing }
 import /src/method { Count, Method, Ratio, Width, max_count }
-import /src/passage { Footing }
 import /src/screen { Screen }
 import /src/tracker { Finding, Tracker }
 import ./samples { Bump, Recipe, is_within, lab_width }

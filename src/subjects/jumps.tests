@@ -1,10 +1,10 @@
 // A sudden step marks the clusters whose areas it could move.
 import random
+import /src/footing { Footing }
 import /src/helpers/draws { draw, draw_fine_width, draw_size }
 import /src/helpers/reports { Report, is_match, lab_track, track }
 import /src/helpers/samples { Bump, Recipe, lab_peak, lab_width, row, spoiled }
 import /src/method { Count, Width, max_count }
-import /src/passage { Footing }
 
 // A baseline of 1000, except from one time until just before another.
 fn plateau(time: F64, from: F64, until: F64, level: F64) -> F64 {

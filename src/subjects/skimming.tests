@@ -2,6 +2,7 @@
 import random
 import server/scenarios { write_bytes }
 import /src/cluster { Peak }
+import /src/footing { Footing }
 import /src/helpers/audit { audit }
 import /src/helpers/client { Lab, error_line, only_cluster, peaks_in, ready, send }
 import /src/helpers/draws { draw, draw_size, small_width }
@@ -11,7 +12,6 @@ import /src/helpers/samples {
 }
 import /src/main { with_server }
 import /src/method { Count, Ratio, Width, max_count }
-import /src/passage { Footing }
 import /src/reply { PeakReport }
 
 test "a ratio is a whole number from 2 to 1000" with scenarios {

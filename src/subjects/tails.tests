@@ -1,12 +1,12 @@
 // A tail is part of its peak, and neither marks the next one nor hides a shift under it.
 import random
 import server/scenarios
+import /src/footing { Footing }
 import /src/helpers/client { Lab, areas_in, clusters_in }
 import /src/helpers/draws { Detector, any_width, draw_detector, draw_size, faults_among }
 import /src/helpers/reports { peaks_of, track }
 import /src/helpers/samples { Bump, Recipe, error_of, is_within, lab_peak, lab_width, row }
 import /src/main { with_server }
-import /src/passage { Footing }
 
 test "a tail is part of its peak, and not a new baseline" {
   bumps = [lab_peak(200.0), lab_peak(400.0)]
