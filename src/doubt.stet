@@ -1,6 +1,16 @@
 // Says how far a slight step or corner may have put the baseline out under some peaks. Whether that
-// matters depends on each peak's own size. Positions here are those of points.
+// matters depends on each peak's own size. Positions here are those of points. The numbers were
+// tuned on made-up runs.
+import ./landing { level_error }
 import ./trend { Offset, Point, Trend }
+
+// How far a baseline that's carried forward strays at each point, as a multiple of the noise. It's
+// about one deviation of a slope that's fitted to sixteen points.
+const stray = 0.05
+
+// A signal that's above its baseline and falling may be a tail. That explains this share of what it
+// would have fallen, at its present slope, since it left.
+const tail_share = 0.2
 
 // A step of `step` counts somewhere from `start` to `end`, and a corner that's `sag` counts from
 // the straight line between them.
@@ -15,8 +25,8 @@ pub fn find(before: Trend, from: Int, latest: [Point], has_shifted: Bool, noise:
   Offset { gap, turn } = recent.offset_from(before)
 
   curve = if has_shifted { 0.0 } else { before.turn_until(recent.center).abs() }
-  tail = if gap > 0.0 > turn { 0.2 * turn.abs() } else { 0.0 }
-  error = 4.0 * noise + (0.05 * noise + curve + tail) * span
+  tail = if gap > 0.0 > turn { tail_share * turn.abs() } else { 0.0 }
+  error = level_error * noise + (stray * noise + curve + tail) * span
   if gap.abs() <= error { return none }
 
   // A corner so many points ago would explain the turn, and some or all of the gap.

@@ -16,6 +16,16 @@ const most_fall = 4.0
 const least_lift = 4.0
 const most_lift = 30.0
 
+// A foot is a single point, so it may be off the ground by this many times the noise.
+const foot_error = 3.0
+
+// How many widths the slowest tail takes to fall to a third. This is README.md's limit.
+const slowest_tail = 1.5
+
+// Only a peak that's over this many times the noise is measured from the ground, since a lower one
+// could owe much of its height to the lift.
+const lowest_peak = 100.0
+
 // A tail that was `height` above the ground at `center`, and falling by `fall` at each point.
 data Fade { center: F64, height: F64 = 0.0, fall: F64 = 0.0 }
 
@@ -46,7 +56,7 @@ pub fn Ground.reach(self, foot: Point, noise: F64) -> Ground? {
 
   level = foot.level - @fade.height_at(center)
   gap = level - @line.level_at(center)
-  is_sure = gap.abs() <= (3.0 + least_fall * (center - @line.center)) * noise
+  is_sure = gap.abs() <= (foot_error + least_fall * (center - @line.center)) * noise
   since = if is_sure { @since } else if @may_have_stepped { center } else { @line.center }
   slope = @line.slope + if since < center { gap / (center - since) } else { 0.0 }
   Ground { ..self, line: Trend { ..@line, center, level, slope }, is_sure, since }
@@ -61,7 +71,7 @@ pub fn Ground.after(self, latest: [Point], is_in_doubt: Bool, width: F64, noise:
   if not (least * noise < fall < most_fall * noise) { return none }
 
   // More height than the slowest tail would have is a step.
-  height = min(recent.level - @line.level_at(recent.center), 1.5 * width * fall)
+  height = min(recent.level - @line.level_at(recent.center), slowest_tail * width * fall)
   fade = Fade { center: recent.center, height, fall }
   Ground { ..self, fade, may_have_stepped: is_in_doubt }
 }
@@ -102,7 +112,7 @@ fn Ground.bear_cluster(self, drawn: Passage, points: [Point], noise: F64) -> Pas
 
   heights = points.map(point => @line.height(point))
   is_cut_off = late > least_lift * noise
-    and heights.any(height => height > 100.0 * noise)
+    and heights.any(height => height > lowest_peak * noise)
     and outline.trace_outline(heights, least_height(noise)).valleys.is_empty()
   if is_cut_off { Passage { ..drawn, baseline: @line } } else { drawn }
 }
