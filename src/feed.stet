@@ -43,6 +43,12 @@ pub fn Feed.append(edit self, level: F64, is_clipped: Bool = false) {
 // Lets go of the points before number `end`.
 pub fn Feed.release(edit self, end: Int) { @pending.remove_range(0, end - @start()) }
 
+// Hands over the points before number `end`, along with the memory that a long excursion took.
+pub fn Feed.take_until(edit self, end: Int) -> List<Point> {
+  rest = @pending.split_off(end - @start())
+  replace(edit @pending, rest)
+}
+
 // Takes back the points from number `end` on, as if they hadn't come yet, and returns them.
 pub fn Feed.rewind(edit self, end: Int) -> List<Point> {
   @count = end
