@@ -17,14 +17,14 @@ const tail_share = 0.2
 pub data Doubt { start: F64, end: F64, step: F64, sag: F64 }
 
 // Compares the `latest` points with a baseline that was left at point `from`. Returns none if
-// noise, a tail or a curve could explain the gap, though a curve can't if it's known to have
-// `shifted`.
-pub fn find(before: Trend, from: Int, latest: [Point], has_shifted: Bool, noise: F64) -> Doubt? {
+// noise, a tail or a curve could explain the gap, though a curve can't if the baseline
+// `has_moved` for certain.
+pub fn find(before: Trend, from: Int, latest: [Point], has_moved: Bool, noise: F64) -> Doubt? {
   recent = trend.fit_along(latest, before)
   span = recent.center - F64(from)
   Offset { gap, turn } = recent.offset_from(before)
 
-  curve = if has_shifted { 0.0 } else { before.turn_until(recent.center).abs() }
+  curve = if has_moved { 0.0 } else { before.turn_until(recent.center).abs() }
   tail = if gap > 0.0 > turn { tail_share * turn.abs() } else { 0.0 }
   error = level_error * noise + (stray * noise + curve + tail) * span
   if gap.abs() <= error { return none }

@@ -1,6 +1,9 @@
 // Remembers the straight baseline that lies under a tail. The scout takes the end of a tail for
 // baseline once it's calm, and so learns a slope that the drift doesn't have. The next peak has to
 // be judged by what's underneath. Positions here are those of points, and `width` is in points.
+import ./calm { short_calm }
+import ./doubt { Doubt }
+import ./feed { Feed }
 import ./noise { least_height }
 import ./outline
 import ./passage { Passage }
@@ -36,21 +39,41 @@ fn Fade.height_at(self, position: F64) -> F64 {
 }
 
 pub type Ground {
-  pub readonly line: Trend,            // whose center is where it was last seen
-  pub readonly is_sure: Bool = false,  // whether it was on its old course there
-  since: F64,                          // where its course began
-  fade: Fade,                          // what was left of the last peak
-  may_have_stepped: Bool = false,      // under that peak
+  line: Trend,                     // whose center is where it was last seen
+  is_sure: Bool = false,           // whether it was on its old course there
+  since: F64,                      // where its course began
+  fade: Fade,                      // what was left of the last peak
+  may_have_stepped: Bool = false,  // under that peak
 }
 
-pub fn Ground.new(baseline: Trend) -> Ground {
+// How far the baseline may have shifted in an excursion, and the ground to remember after it.
+pub data Survey { doubt: Doubt? = none, ground: Ground? = none }
+
+// Looks at the excursion that's pending in the feed, which left the baseline `before`. If that was
+// a tail on the `earlier` ground, this goes by what was under it.
+pub fn survey(earlier: Ground?, before: Trend?, has_moved: Bool, feed: Feed) -> Survey {
+  baseline = before else return Survey {}
+  (foot, latest, noise) = (feed.pending[0], feed.latest(short_calm), feed.noise())
+  under = earlier?.follow_to(foot, noise) else Ground(baseline)
+  known = if under.is_sure { under.line } else { baseline }
+  unsure = doubt.find(known, foot.number, latest, has_moved, noise)
+  Survey { doubt: unsure, ground: under.after(latest, unsure is not none, feed.width, noise) }
+}
+
+// Returns none unless the excursion left the ground and came back to it.
+pub fn Survey.firm_ground(self) -> Ground? {
+  under = try @ground
+  if under.is_sure and @doubt is none { under } else { none }
+}
+
+fn Ground.new(baseline: Trend) -> Ground {
   center = baseline.center
   Ground { line: Trend { ..baseline, bend: 0.0, twist: 0.0 }, since: center, fade: Fade { center } }
 }
 
 // Follows it to the next peak's foot, or returns none if the last peak is long over. If the foot is
 // off its course and no step explains that, its slope was wrong.
-pub fn Ground.reach(self, foot: Point, noise: F64) -> Ground? {
+fn Ground.follow_to(self, foot: Point, noise: F64) -> Ground? {
   center = F64(foot.number)
   if center - @fade.center > lifetime { return none }
 
@@ -64,7 +87,7 @@ pub fn Ground.reach(self, foot: Point, noise: F64) -> Ground? {
 
 // Returns what's to be remembered once a peak has ended with the `latest` points. That's none
 // unless they're the end of a tail, or run along a ground that's sure.
-pub fn Ground.after(self, latest: [Point], is_in_doubt: Bool, width: F64, noise: F64) -> Ground? {
+fn Ground.after(self, latest: [Point], is_in_doubt: Bool, width: F64, noise: F64) -> Ground? {
   recent = trend.fit(latest)
   fall = @line.slope - recent.slope
   least = if @is_sure { -least_fall } else { least_fall }

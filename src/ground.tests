@@ -10,19 +10,20 @@ fn foot(number: Int, level: F64 = 0.0) -> Point { Point { number, level } }
 
 test "what's left of a tail isn't part of the ground" {
   (number, level) = each((96, 14.0), (110, 3.68), (200, 0.0))
-  under = under_tail().reach(foot(number, level), 1.0) else panic("the tail is recent")
+  under = under_tail().follow_to(foot(number, level), 1.0) else panic("the tail is recent")
   expect under.is_sure and under.line.level.abs() < 0.01 and under.line.slope.abs() < 0.001
 }
 
-expect under_tail().reach(foot(300), 1.0) is none
+expect under_tail().follow_to(foot(300), 1.0) is none
 
 test "a step isn't taken for a slope" {
-  under = under_tail(is_in_doubt: true).reach(foot(200, 90.0), 1.0) else panic("the tail is recent")
+  under =
+    under_tail(is_in_doubt: true).follow_to(foot(200, 90.0), 1.0) else panic("the tail is recent")
   expect not under.is_sure and under.line.slope == 0.0 and under.line.level.round() == 90.0
 }
 
 test "a slope that was wrong is mended, but isn't trusted yet" {
-  under = under_tail(0.5).reach(foot(200), 1.0) else panic("the tail is recent")
+  under = under_tail(0.5).follow_to(foot(200), 1.0) else panic("the tail is recent")
   expect not under.is_sure and under.line.slope.abs() < 0.001
 }
 

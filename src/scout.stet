@@ -1,12 +1,10 @@
-// Follows the baseline, and notices when the signal leaves it and when it's back. It works on
-// points, each the mean of a bunch of samples, so its lengths are roughly in proportion to a peak's
-// width, which is five to nine points.
+// Follows the signal on and off its baseline, and divides it into passages. It works on points,
+// each the mean of a bunch of samples, so its lengths are roughly in proportion to a peak's width.
 import ./calm { fit_across, margin, short_calm }
-import ./doubt { Doubt }
 import ./excursion { Calm, Ending, Excursion }
 import ./feed { Feed, lag }
 import ./footing
-import ./ground { Ground }
+import ./ground { Ground, survey }
 import ./history { History }
 import ./lull { Lull }
 import ./passage { Passage }
@@ -103,7 +101,9 @@ fn Scout.settle(edit self, calm: Calm) -> List<Passage> {
     before = lull.trend
   }
 
-  unsure = @weigh(before, calm.landing.has_moved())
+  seen = survey(@ground, before, calm.landing.has_moved(), @feed)
+  @ground = seen.ground
+
   calm_start = @feed.count - calm.size
   if calm.landing is not :same { @history.points.clear() }
 
@@ -115,23 +115,11 @@ fn Scout.settle(edit self, calm: Calm) -> List<Passage> {
   points = @feed.take_until(calm_start)
   if points.is_empty() { return passages }
 
-  is_on_ground = unsure is none and (@ground?.is_sure else false)
-  evidence = footing.weigh(calm.landing, unsure, is_on_ground)
+  firm = seen.firm_ground()
+  evidence = footing.weigh(calm.landing, seen.doubt, is_on_ground: firm is not none)
   var rest = passage.bridge(points, before, after, calm.landing, evidence, @noise())
-  if is_on_ground and @ground is some(under) { rest = under.bear(rest, points, @noise()) }
+  if firm is some(under) { rest = under.bear(rest, points, @noise()) }
   passages + rest
-}
-
-// Returns how far the baseline may have shifted in the excursion that's ending, and brings `ground`
-// up to date. If the baseline that it `left` was a tail, this goes by what was under that.
-fn Scout.weigh(edit self, left: Trend?, has_shifted: Bool) -> Doubt? {
-  earlier = @ground.take()
-  (before, foot, latest) = (try left, @feed.pending[0], @feed.latest(short_calm))
-  under = earlier?.reach(foot, @noise()) else Ground(before)
-  known = if under.is_sure { under.line } else { before }
-  unsure = doubt.find(known, foot.number, latest, has_shifted, @noise())
-  @ground = under.after(latest, unsure is not none, @feed.width, @noise())
-  unsure
 }
 
 // Takes a lull as the baseline, and lets go of the points up to its end.
