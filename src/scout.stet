@@ -22,7 +22,7 @@ pub type Scout {
 // `width` is in points.
 pub fn Scout.new(width: F64) -> Scout { Scout { feed: Feed(width) } }
 
-pub fn Scout.noise(self) -> F64 { @feed.gauge.noise }
+pub fn Scout.noise(self) -> F64 { @feed.noise() }
 
 // Takes the next point, and returns the passages that are now over, in order. `is_clipped` says
 // that one of its samples was at the ceiling.
@@ -43,13 +43,16 @@ fn Scout.baseline(self) -> Trend? {
 // Acts on the point that's just been appended.
 // allow(may-not-terminate): each ending is later than the last, and a ramp waits only so long
 fn Scout.advance(edit self) -> List<Passage> {
-  if @state is :on_baseline(baseline) {
-    return if @has_left(baseline) { [@leave(baseline)] } else { @follow(baseline) }
+  match edit @state {
+    :on_baseline(current) => {
+      baseline = copy current
+      if @has_left(baseline) { [@leave(baseline)] } else { @follow(baseline) }
+    }
+    :away(excursion) => {
+      ending = excursion.advance(@feed, @history) else return []
+      @end_with(ending)
+    }
   }
-
-  :away(excursion) = edit @state else panic("the signal is off its baseline")
-  ending = excursion.advance(@feed, @history) else return []
-  @end_with(ending)
 }
 
 // Noise hardly ever strays by five deviations. But the more a baseline bends, the less exactly it
@@ -124,7 +127,7 @@ fn Scout.settle(edit self, calm: Calm) -> List<Passage> {
 
 // Takes a lull as the baseline, and lets go of the points up to its end.
 fn Scout.adopt(edit self, before: Trend?, lull: Lull) -> List<Passage> {
-  (start, end) = (lull.start + margin, lull.end - margin)
+  (start, end) = lull.core()
   shift = @feed.between(@feed.start(), start)
   passages =
     passage.bridge(shift, before, lull.trend, :elsewhere, footing.weigh(:elsewhere), @noise())
