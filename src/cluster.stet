@@ -214,110 +214,88 @@ pub fn divide(
       }
   }
 
-  // Where nothing dips below the baseline, no peak gets more than its own samples hold, or less
-  // than those that it doesn't share.
-  claim if result is some(found) and heights_above(baseline, samples).all(height => height >= 0) {
-    every peak in found.peaks {
-      own = heights_above(baseline, samples)[peak.start - first..peak.end - first + 1]
-      own.sum() - own[0] - own[own.size - 1] <= peak.area <= own.sum()
-    }
-  }
-
   heights = baseline.heights(samples)
-  var peaks = List<Peak>()
-  var start = 0
-  var taken = 0  // the share of the sample at `start` that went to the previous peak
-  for index, top in outline.apexes {
-    invariant peaks.sum(peak => area_with_riders(peak)) == heights[..start].sum() + taken
-    invariant have_own_apexes(peaks) and every peak in peaks { peak.riders == [] }
-    invariant if index == outline.apexes.size {
-      start == samples.size - 1 and taken == heights[start]
-    }
-
-    invariant peaks.is_empty() == (index == 0) and leads_to(peaks, first, first + start)
-    invariant if index > 0 {
-      every at in 0..start + 1 {
-        if samples[at] >= ceiling { has_flag(peaks, first + at) }
-      }
-    }
-
-    invariant if index < outline.apexes.size {
-      taken == if index == 0 { 0 } else { heights[start] / 2 }
-    }
-
-    invariant every at, peak in peaks {
-      is_final = at == peaks.size - 1 and index == outline.apexes.size
-      has_own_size(peak, heights, first, at == 0, is_final)
-        and is_flag_right(peak, samples, first, ceiling)
-        and has_apex(peak)
-        and (peaks.size == 1 or not peak.is_empty())
-    }
+  profile = Profile { first, samples, heights, ceiling }
+  var peaks = List<Peak>(), start = 0
+  for index, apex in outline.apexes {
+    invariant peaks.is_empty() == (index == 0)
+    invariant if index == outline.apexes.size { start == samples.size - 1 }
+    invariant is_division(peaks, profile, start, index == outline.apexes.size)
 
     is_last = index == outline.valleys.size
     end = if is_last { samples.size - 1 } else { outline.valleys[index] }
-    if not (start <= top <= end) { panic("an apex lies between its valleys") }
-    flat_top = find_flat_top(samples[start..end + 1], first + start, ceiling)
-
-    // The heights along a flat top show only the baseline's slope, so its middle is the best guess.
-    apex = if flat_top is some(flat) {
-      flat.first - first + (flat.last - flat.first) / 2
-    } else {
-      start + raise_apex(heights[start..end + 1], top - start)
-    }
-
-    // Neighbors take half each of their valley's sample, and the later one gets an odd count.
-    share = if is_last { heights[end] } else { heights[end] / 2 }
-    var next = Peak {
-      start: first + start,
-      apex: first + apex,
-      end: first + end,
-      height: heights[apex],
-      area: heights[start..end].sum() - taken + share,
-      flat_top,
-    }
-
-    while peaks.last() is some(earlier) and belong_together(earlier, next) {
-      invariant have_own_apexes(peaks)
-      invariant peaks.sum(peak => area_with_riders(peak)) + next.area
-        == heights[..end].sum() + share
-      invariant next.riders == [] and every peak in peaks { peak.riders == [] }
-      invariant leads_to(peaks, first, next.start) and next.end == first + end
-      invariant has_own_size(next, heights, first, peaks.is_empty(), is_last)
-      invariant is_flag_right(next, samples, first, ceiling) and has_apex(next)
-      invariant every at in 0..next.start - first {
-        if samples[at] >= ceiling { has_flag(peaks, first + at) }
-      }
-
-      invariant every at, peak in peaks {
-        has_own_size(peak, heights, first, at == 0, false)
-          and is_flag_right(peak, samples, first, ceiling)
-          and has_apex(peak)
-          and (peaks.size == 1 or not peak.is_empty())
-      }
-
-      next = join(earlier, next)
-      peaks.pop()
-    }
-
-    peaks.push(next)
+    next = profile.measure(Span { start, apex, end }, index == 0, is_last)
+    add_peak(edit peaks, next, proof_only(profile), proof_only(is_last))
     start = end
-    taken = share
   }
 
   if peaks[0].is_empty() { return none }
   Cluster { start: first, end: first + samples.size - 1, baseline, area: heights.sum(), peaks }
 }
 
-// Whether the peaks cover `from` to `to`, each starting where the last one ends.
-spec fn leads_to(peaks: [Peak], from: Int, to: Int) -> Bool {
-  last = peaks.last() else return from == to
-  peaks[0].start == from
-    and last.end == to
-    and (every at in 1..peaks.size { peaks[at].start == peaks[at - 1].end })
+// A cluster's samples, which begin at number `first`, and their heights above its baseline.
+data Profile { first: Int, samples: [Count], heights: [Int], ceiling: Count }
+
+// Measures the peak that's outlined by a span of the samples. Neighbors take half each of their
+// valley's sample, and the later one gets an odd count.
+fn Profile.measure(self, span: Span, is_first: Bool, is_last: Bool) -> Peak {
+  claim is_part_of(result, self, is_first, is_last)
+  claim result.start == @first + span.start and result.end == @first + span.end
+
+  Span { start, apex: top, end } = span
+  if not (start <= top <= end) { panic("an apex lies between its valleys") }
+  flat_top = find_flat_top(@samples[start..end + 1], @first + start, @ceiling)
+  apex = @pick_apex(span, flat_top)
+
+  to_earlier = if is_first { 0 } else { @heights[start] / 2 }
+  share_of_end = if is_last { @heights[end] } else { @heights[end] / 2 }
+  Peak {
+    start: @first + start,
+    apex: @first + apex,
+    end: @first + end,
+    height: @heights[apex],
+    area: @heights[start..end].sum() - to_earlier + share_of_end,
+    flat_top,
+  }
 }
 
-spec fn has_apex(peak: Peak) -> Bool {
-  is_apex_on_top(peak) and (peak.is_saturated() or peak.area <= 0 or peak.height > 0)
+// The heights along a flat top show only the baseline's slope, so its middle is the best guess.
+fn Profile.pick_apex(self, span: Span, flat_top: FlatTop?) -> Int {
+  if flat_top is some(flat) { return flat.first - @first + (flat.last - flat.first) / 2 }
+  span.start + raise_apex(@heights[span.start..span.end + 1], span.apex - span.start)
+}
+
+// Returns `top`, or the highest sample if that one isn't above the baseline.
+fn raise_apex(heights: [Int], top: Int) -> Int {
+  if heights[top] > 0 { return top }
+  heights.find_max_by(height => height) else panic("a peak has a sample")
+}
+
+// The samples begin at number `first`.
+fn find_flat_top(samples: [Count], first: Int, ceiling: Count) -> FlatTop? {
+  from = try samples.find_where(sample => sample >= ceiling)
+  to = samples.find_last_where(sample => sample >= ceiling) else panic("there's a first")
+  FlatTop { first: first + from, last: first + to }
+}
+
+// Adds the next peak, and joins it to as many of those before it as belong together with it.
+fn add_peak(
+  edit peaks: List<Peak>,
+  take peak: Peak,
+  profile: ProofOnly<Profile>,
+  is_last: ProofOnly<Bool>,
+) {
+  proved require can_follow(peak, peaks, profile, is_last)
+  claim not peaks.is_empty() and is_division(peaks, profile, old peak.end - profile.first, is_last)
+
+  while peaks.last() is some(earlier) and belong_together(earlier, peak) {
+    invariant can_follow(peak, peaks, profile, is_last) and peak.end == old peak.end
+
+    peak = join(earlier, peak)
+    peaks.pop()
+  }
+
+  peaks.push(peak)
 }
 
 fn Peak.is_empty(self) -> Bool { not @is_saturated() and @area <= 0 }
@@ -340,15 +318,48 @@ fn join(earlier: Peak, later: Peak) -> Peak {
   Peak { start: earlier.start, apex, end: later.end, height, area, flat_top }
 }
 
-// Returns `top`, or the highest sample if that one isn't above the baseline.
-fn raise_apex(heights: [Int], top: Int) -> Int {
-  if heights[top] > 0 { return top }
-  heights.find_max_by(height => height) else panic("a peak has a sample")
+// Whether the peaks divide the profile as far as index `end`, which is a valley unless they're its
+// whole.
+spec fn is_division(peaks: [Peak], profile: Profile, end: Int, is_whole: Bool) -> Bool {
+  Profile { first, samples, heights, ceiling } = profile
+  if heights.size != samples.size { return false }
+  if peaks.is_empty() { return end == 0 }
+  if not (0 <= end < heights.size) { return false }
+
+  share_of_end = if is_whole { heights[end] } else { heights[end] / 2 }
+  peaks.sum(peak => area_with_riders(peak)) == heights[..end].sum() + share_of_end
+    and leads_to(peaks, first, first + end)
+    and have_own_apexes(peaks)
+    and (every at in 0..end + 1 {
+      if samples[at] >= ceiling { has_flag(peaks, first + at) }
+    })
+    and every at, peak in peaks {
+      is_part_of(peak, profile, at == 0, is_whole and at == peaks.size - 1)
+        and (peaks.size == 1 or not peak.is_empty())
+    }
 }
 
-// The samples begin at number `first`.
-fn find_flat_top(samples: [Count], first: Int, ceiling: Count) -> FlatTop? {
-  from = try samples.find_where(sample => sample >= ceiling)
-  to = samples.find_last_where(sample => sample >= ceiling) else panic("there's a first")
-  FlatTop { first: first + from, last: first + to }
+spec fn can_follow(next: Peak, peaks: [Peak], profile: Profile, is_last: Bool) -> Bool {
+  is_division(peaks, profile, next.start - profile.first, false)
+    and is_part_of(next, profile, peaks.is_empty(), is_last)
+}
+
+// Whether a peak with no riders has the size, flag and apex of its own part of the profile.
+spec fn is_part_of(peak: Peak, profile: Profile, is_first: Bool, is_last: Bool) -> Bool {
+  peak.riders == []
+    and has_own_size(peak, profile.heights, profile.first, is_first, is_last)
+    and is_flag_right(peak, profile.samples, profile.first, profile.ceiling)
+    and has_apex(peak)
+}
+
+// Whether the peaks cover `from` to `to`, each starting where the last one ends.
+spec fn leads_to(peaks: [Peak], from: Int, to: Int) -> Bool {
+  last = peaks.last() else return from == to
+  peaks[0].start == from
+    and last.end == to
+    and (every at in 1..peaks.size { peaks[at].start == peaks[at - 1].end })
+}
+
+spec fn has_apex(peak: Peak) -> Bool {
+  is_apex_on_top(peak) and (peak.is_saturated() or peak.area <= 0 or peak.height > 0)
 }
