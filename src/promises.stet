@@ -15,80 +15,56 @@ pub spec fn is_due(found: Cluster, least: Threshold?) -> Bool {
 
 spec fn Run.due(self) -> [Cluster] { due(@tracker.found, @least) }
 
+// All that a line depends on besides its cluster. `marks` says which samples were glitches.
+pub spec data Legend { marks: List<Bool>, method: Method, table: Table }
+
+pub spec fn legend_of(screen: Screen, table: Table) -> Legend {
+  Legend { marks: screen.marks, method: screen.method, table }
+}
+
+spec fn Run.legend(self) -> Legend { legend_of(@screen, @table) }
+
 // Whether the lines tell of just these clusters, each once and in order.
-pub spec fn tells_all(
-  lines: [Reply],
-  clusters: [Cluster],
-  marks: [Bool],
-  method: Method,
-  table: Table,
-) -> Bool {
+pub spec fn tells_all(lines: [Reply], clusters: [Cluster], legend: Legend) -> Bool {
   last = clusters.last() else return lines.is_empty()
   at = lines.size - count_with_riders(last.peaks) - 1
   0 <= at < lines.size
-    and tells_all(lines[..at], clusters[..clusters.size - 1], marks, method, table)
-    and tells(lines[at..], last, marks, method, table)
+    and tells_all(lines[..at], clusters[..clusters.size - 1], legend)
+    and tells(lines[at..], last, legend)
 }
 
 // Whether the lines are the cluster's own, and then one for each of its peaks.
-pub spec fn tells(
-  lines: [Reply],
-  found: Cluster,
-  marks: [Bool],
-  method: Method,
-  table: Table,
-) -> Bool {
+pub spec fn tells(lines: [Reply], found: Cluster, legend: Legend) -> Bool {
   lines.size > 0
-    and (lines[0] is :cluster(summary) and is_cluster_report(summary, found, method))
-    and tells_peaks(lines[1..], found.peaks, marks, method, table)
+    and (lines[0] is :cluster(summary) and is_cluster_report(summary, found, legend.method))
+    and tells_peaks(lines[1..], found.peaks, legend)
 }
 
-pub spec fn tells_peaks(
-  lines: [Reply],
-  peaks: [Peak],
-  marks: [Bool],
-  method: Method,
-  table: Table,
-) -> Bool {
+pub spec fn tells_peaks(lines: [Reply], peaks: [Peak], legend: Legend) -> Bool {
   claim if result { lines.size == count_with_riders(peaks) }
 
   last = peaks.last() else return lines.is_empty()
   at = lines.size - last.riders.size - 1
   at >= 0
-    and tells_peaks(lines[..at], peaks[..peaks.size - 1], marks, method, table)
-    and tells_peak(lines[at..], last, marks, method, table)
+    and tells_peaks(lines[..at], peaks[..peaks.size - 1], legend)
+    and tells_peak(lines[at..], last, legend)
 }
 
 // Whether the lines are a main peak's own, and then one for each of its riders.
-pub spec fn tells_peak(
-  lines: [Reply],
-  peak: Peak,
-  marks: [Bool],
-  method: Method,
-  table: Table,
-) -> Bool {
+pub spec fn tells_peak(lines: [Reply], peak: Peak, legend: Legend) -> Bool {
   lines.size == 1 + peak.riders.size
     and (lines[0] is :peak(report)
-      and is_peak_report(report, peak, method, table)
-      and are_marked_times(report.glitches, marks, peak.start, peak.end, method.rate)
+      and is_peak_report(report, peak, legend.method, legend.table)
+      and are_marked_times(report.glitches, legend.marks, peak.start, peak.end, legend.method.rate)
       and report.parent is none
       and report.tail == [])
-    and every at, rider in peak.riders {
-      tells_rider(lines[1 + at], rider, peak, marks, method, table)
-    }
+    and every at, rider in peak.riders { tells_rider(lines[1 + at], rider, peak, legend) }
 }
 
-pub spec fn tells_rider(
-  line: Reply,
-  rider: Rider,
-  parent: Peak,
-  marks: [Bool],
-  method: Method,
-  table: Table,
-) -> Bool {
+pub spec fn tells_rider(line: Reply, rider: Rider, parent: Peak, legend: Legend) -> Bool {
   line is :peak(report)
-    and is_rider_report(report, rider, parent, method, table)
-    and are_marked_times(report.glitches, marks, rider.start, rider.end, method.rate)
+    and is_rider_report(report, rider, parent, legend.method, legend.table)
+    and are_marked_times(report.glitches, legend.marks, rider.start, rider.end, legend.method.rate)
 }
 
 // Whether no sample is in two of the clusters that a client reads, going by their times alone.
@@ -129,9 +105,9 @@ pub spec fn warns_of(lines: [Reply], time: Time) -> Bool {
   }
 }
 
-pub spec fn has_line_for(lines: [Reply], peak: Peak, method: Method, table: Table) -> Bool {
+pub spec fn has_line_for(lines: [Reply], peak: Peak, legend: Legend) -> Bool {
   any line in lines {
-    line is :peak(report) and is_peak_report(report, peak, method, table)
+    line is :peak(report) and is_peak_report(report, peak, legend.method, legend.table)
   }
 }
 
@@ -141,21 +117,21 @@ pub proof fn no_time_is_counted_twice(run: Run) {
   claim are_apart(run.sent.lines)
 
   due_are_in_order(run.tracker.found, run.least)
-  order_is_told(run.sent.lines, run.due(), run.screen.marks, run.tracker.method, run.table)
+  order_is_told(run.sent.lines, run.due(), run.legend())
 }
 
 pub proof fn areas_add_up(run: Run) {
   require not run.sent.is_cut_off
   claim do_add_up(run.sent.lines)
 
-  sums_are_told(run.sent.lines, run.due(), run.screen.marks, run.tracker.method, run.table)
+  sums_are_told(run.sent.lines, run.due(), run.legend())
 }
 
 pub proof fn no_peak_is_empty(run: Run) {
   require not run.sent.is_cut_off
   claim are_above_zero(run.sent.lines)
 
-  signs_are_told(run.sent.lines, run.due(), run.screen.marks, run.tracker.method, run.table)
+  signs_are_told(run.sent.lines, run.due(), run.legend())
 }
 
 pub proof fn no_saturation_is_missed(run: Run, at: Int, time: Time) {
@@ -164,7 +140,7 @@ pub proof fn no_saturation_is_missed(run: Run, at: Int, time: Time) {
   require is_time_of(time, at, run.tracker.method.rate)
   claim warns_of(run.sent.lines, time)
 
-  flag_is_told(run.sent.lines, run.due(), run.screen.marks, run.tracker.method, run.table, at, time)
+  flag_is_told(run.sent.lines, run.due(), run.legend(), at, time)
 }
 
 // A sample in a peak was measured as it was sent, unless the peak's line has its time.
@@ -178,16 +154,7 @@ pub proof fn no_change_is_hidden(run: Run, report: PeakReport, at: Int, time: Ti
       run.tracker.signal[at] == run.screen.signal[at]
     }
 
-  mark_is_told(
-    run.sent.lines,
-    run.due(),
-    run.screen.marks,
-    run.tracker.method,
-    run.table,
-    report,
-    at,
-    time,
-  )
+  mark_is_told(run.sent.lines, run.due(), run.legend(), report, at, time)
 }
 
 // Whatever `least` is, a peak with that much area has a line with its own time, size and names.
@@ -195,16 +162,7 @@ pub proof fn no_large_peak_is_hidden(run: Run, found: Cluster, main: Peak, peak:
   require not run.sent.is_cut_off, run.tracker.found.has(found), found.peaks.has(main)
   require peak == main or any rider in main.riders { peak == rider.as_peak() }
   require if run.least is some(area) { peak.area >= area }
-  claim has_line_for(run.sent.lines, peak, run.tracker.method, run.table)
+  claim has_line_for(run.sent.lines, peak, run.legend())
 
-  line_is_told(
-    run.sent.lines,
-    run.due(),
-    run.screen.marks,
-    run.tracker.method,
-    run.table,
-    found,
-    main,
-    peak,
-  )
+  line_is_told(run.sent.lines, run.due(), run.legend(), found, main, peak)
 }

@@ -26,7 +26,7 @@ pub type Run {
     and @screen.first <= @tracker.first
   // Each cluster that's due is sent once, with all of its peaks, as soon as it's handed out.
   claim @sent.is_cut_off
-    or tells_all(@sent.lines, due(@tracker.found, @least), @screen.marks, @tracker.method, @table)
+    or tells_all(@sent.lines, due(@tracker.found, @least), legend_of(@screen, @table))
 
 // Whether no sample is still waiting to be measured.
 pub spec fn Run.is_complete(self) -> Bool {
@@ -104,16 +104,10 @@ fn Run.track(edit self, edit connection: listener.Connection, is_over: Bool) {
 
   loop {
     spec earlier = @tracker.found
-    spec marks = @screen.marks
+    spec legend = legend_of(@screen, @table)
     sample = @screen.next(is_over) else return
-    proof later_marks_change_nothing(
-      @sent.lines,
-      due(earlier, @least),
-      marks,
-      @screen.marks,
-      @screen.method,
-      @table,
-    )
+    spec later = legend_of(@screen, @table)
+    proof later_marks_change_nothing(@sent.lines, due(earlier, @least), legend, later)
     findings = @tracker.push(sample)
     report(edit connection, edit @sent, findings, @screen, @table, @least, proof_only(earlier))
     @screen.forget(@tracker.first)
@@ -132,44 +126,26 @@ fn report(
 ) {
   proved require stretch.is_in_order(clusters_of(findings), screen.first, screen.marks.size)
   proved require sent.is_cut_off
-    or tells_all(sent.lines, due(earlier, least), screen.marks, screen.method, table)
+    or tells_all(sent.lines, due(earlier, least), legend_of(screen, table))
   claim sent.is_cut_off
-    or tells_all(
-      sent.lines,
-      due(earlier + clusters_of(findings), least),
-      screen.marks,
-      screen.method,
-      table,
-    )
+    or tells_all(sent.lines, due(earlier + clusters_of(findings), least), legend_of(screen, table))
   claim sent.is_cut_off == (old sent.is_cut_off or fails)
 
-  method = screen.method
+  spec legend = legend_of(screen, table)
   for at, finding in findings {
     invariant sent.is_cut_off == old sent.is_cut_off
     invariant sent.is_cut_off
-      or tells_all(
-        sent.lines,
-        due(earlier + clusters_of(findings)[..at], least),
-        screen.marks,
-        method,
-        table,
-      )
+      or tells_all(sent.lines, due(earlier + clusters_of(findings)[..at], least), legend)
 
     found = finding.cluster
     if is_left_out(found, least) { continue }
     spec before = sent.lines
-    summary = reply.describe_cluster(found, finding.noise, finding.footing, method)
+    summary = reply.describe_cluster(found, finding.noise, finding.footing, screen.method)
     sent.send(edit connection, :cluster(summary))
     for index, peak in found.peaks {
       invariant sent.lines.size > before.size
         and sent.lines[..before.size + 1] == before + [:cluster(summary)]
-      invariant tells_peaks(
-        sent.lines[before.size + 1..],
-        found.peaks[..index],
-        screen.marks,
-        method,
-        table,
-      )
+      invariant tells_peaks(sent.lines[before.size + 1..], found.peaks[..index], legend)
 
       report_peak(edit connection, edit sent, peak, screen, table)
     }
@@ -202,7 +178,7 @@ fn report_peak(
     size = (old sent.lines).size
     sent.lines.size > size
       and sent.lines[..size] == old sent.lines
-      and tells_peak(sent.lines[size..], peak, screen.marks, screen.method, table)
+      and tells_peak(sent.lines[size..], peak, legend_of(screen, table))
   }
 
   method = screen.method
