@@ -28,7 +28,7 @@
     names.
 12. A tall peak on a flat baseline is never silently lost, alone or in a row.
 
-README.md gives the limits of rules 4, 9, 10 and 12.
+Rules 4, 9, 10 and 12 hold within what README.md gives under "Limits".
 
 ## Other rules
 - Two peaks may get the same name, since each is named by its own time or flat top.
