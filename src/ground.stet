@@ -99,17 +99,22 @@ fn Ground.after(self, latest: [Point], is_in_doubt: Bool, width: F64, noise: F64
   Ground { ..self, fade, may_have_stepped: is_in_doubt }
 }
 
-// Corrects the passages of an excursion that left the ground and came back to it. Their baselines
-// were drawn from tail to tail, which can take several percent from a small peak.
-pub fn Ground.bear(self, passages: [Passage], points: [Point], noise: F64) -> List<Passage> {
-  var borne = List<Passage>(), start = 0
-  for passed in passages {
+// Adds the passages of an excursion that left the ground and came back to it, once they're
+// corrected. Their baselines were `drawn` from tail to tail, which can take several percent from a
+// small peak.
+pub fn Ground.bear(
+  self,
+  edit passages: List<Passage>,
+  drawn: [Passage],
+  points: [Point],
+  noise: F64,
+) {
+  var start = 0
+  for passed in drawn {
     end = passed.end - points[0].number
-    borne += @bear_passage(passed, points[start..end], noise)
+    passages += @bear_passage(passed, points[start..end], noise)
     start = end
   }
-
-  borne
 }
 
 // The clusters stay apart, though a tail may join them above the ground.

@@ -15,16 +15,17 @@ pub fn quiet(end: Int, baseline: Trend) -> Passage {
   Passage { end, baseline, evidence: :clear, has_peak: false }
 }
 
-// The passages of a time when it did, which set its peaks apart from the rest. `before` and `after`
-// are none if the run didn't show them.
+// Adds the passages of a time when it did, which set its peaks apart from the rest. `before` and
+// `after` are none if the run didn't show them.
 pub fn bridge(
+  edit passages: List<Passage>,
   points: [Point],
   before: Trend?,
   after: Trend?,
   landing: Landing,
   evidence: Evidence,
   noise: F64,
-) -> List<Passage> {
+) {
   head = points[0]
   tail = points[points.size - 1]
   left = F64(head.number)
@@ -47,7 +48,6 @@ pub fn bridge(
   }
 
   bare = Passage { end: tail.number + 1, baseline, evidence, has_peak: false }
-  var passages = List<Passage>()
   for found in shape.without_dips().find_footprints() {
     passages.push(Passage { ..bare, end: head.number + found.start })
     end = head.number + found.end + 1
@@ -60,7 +60,6 @@ pub fn bridge(
   }
 
   passages.push(bare)
-  passages
 }
 
 // Returns none unless the drift was already bending, and didn't then bend the other way. A broad

@@ -29,7 +29,9 @@ pub fn Scout.noise(self) -> F64 { @feed.noise() }
 pub fn Scout.add(edit self, level: F64, is_clipped: Bool) -> List<Passage> {
   @feed.append(level, is_clipped)
   if is_clipped { @feed.gauge.skip_block() } else { @feed.gauge.add(@feed.newest(), @baseline()) }
-  @advance()
+  var over = List<Passage>()
+  @advance(edit over)
+  over
 }
 
 // Returns the baseline that the signal is on, or else the one that it left.
@@ -40,17 +42,18 @@ fn Scout.baseline(self) -> Trend? {
   }
 }
 
-// Acts on the point that's just been appended.
+// Acts on the point that's just been appended. Each step adds its passages to the one list `over`,
+// since a copy of a long excursion's would take a third of a connection's memory.
 // allow(may-not-terminate): each ending is later than the last, and a ramp waits only so long
-fn Scout.advance(edit self) -> List<Passage> {
+fn Scout.advance(edit self, edit over: List<Passage>) {
   match edit @state {
     :on_baseline(current) => {
       baseline = copy current
-      if @has_left(baseline) { [@leave(baseline)] } else { @follow(baseline) }
+      if @has_left(baseline) { @leave(edit over, baseline) } else { @follow(edit over, baseline) }
     }
     :away(excursion) => {
-      ending = excursion.advance(@feed, @history) else return []
-      @end_with(ending)
+      ending = excursion.advance(@feed, @history) else return
+      @end_with(edit over, ending)
     }
   }
 }
@@ -64,43 +67,41 @@ fn Scout.has_left(self, baseline: Trend) -> Bool {
 }
 
 // After a quiet point, lets go of those that have waited long enough.
-fn Scout.follow(edit self, baseline: Trend) -> List<Passage> {
-  if @feed.pending.size <= lag { return [] }
+fn Scout.follow(edit self, edit over: List<Passage>, baseline: Trend) {
+  if @feed.pending.size <= lag { return }
   newest = @feed.pending[@feed.pending.size - lag - 1]
   @feed.release(newest.number + 1)
   if newest.number > @history.newest().number {
     @state = :on_baseline(@history.learn([newest], true, @feed.gauge))
   }
 
-  [passage.quiet(newest.number + 1, baseline)]
+  over.push(passage.quiet(newest.number + 1, baseline))
 }
 
 // Starts an excursion at its foot, which is the latest point that wasn't yet on its way.
-fn Scout.leave(edit self, baseline: Trend) -> Passage {
+fn Scout.leave(edit self, edit over: List<Passage>, baseline: Trend) {
   is_upward = baseline.height(@feed.newest()) > 0.0
   foot = @feed.pending.find_last_where(each => (baseline.height(each) > 0.0) != is_upward) else 0
   @feed.release(@feed.start() + foot)
   @state = :away(Excursion(baseline, calm_from: @feed.count))
-  passage.quiet(@feed.start(), baseline)
+  over.push(passage.quiet(@feed.start(), baseline))
 }
 
 // Goes back to an ending, settles there, and takes any later points again.
-fn Scout.end_with(edit self, ending: Ending) -> List<Passage> {
+fn Scout.end_with(edit self, edit over: List<Passage>, ending: Ending) {
   later = @feed.rewind(ending.end)
-  var passages = @settle(ending.calm)
+  @settle(edit over, ending.calm)
   for point in later {
     @feed.append(point.level, point.is_clipped)
-    passages += @advance()
+    @advance(edit over)
   }
-
-  passages
 }
 
 // Ends the excursion, and takes its calm as the baseline.
-fn Scout.settle(edit self, calm: Calm) -> List<Passage> {
-  var passages = List<Passage>(), before = @baseline()
+fn Scout.settle(edit self, edit over: List<Passage>, calm: Calm) {
+  var before = @baseline()
   if calm.lull is some(lull) {
-    passages = @adopt(before, lull)
+    @adopt(edit over, before, lull)
     before = lull.trend
   }
 
@@ -116,43 +117,47 @@ fn Scout.settle(edit self, calm: Calm) -> List<Passage> {
   @state = :on_baseline(after)
 
   points = @feed.take_until(calm_start)
-  if points.is_empty() { return passages }
+  if points.is_empty() { return }
 
   firm = seen.firm_ground()
   evidence = footing.weigh(calm.landing, seen.doubt, is_on_ground: firm is not none)
-  var rest = passage.bridge(points, before, after, calm.landing, evidence, @noise())
-  if firm is some(under) { rest = under.bear(rest, points, @noise()) }
-  passages + rest
+  first = over.size
+  passage.bridge(edit over, points, before, after, calm.landing, evidence, @noise())
+  if firm is some(under) {
+    drawn = over.split_off(first)
+    under.bear(edit over, drawn, points, @noise())
+  }
 }
 
 // Takes a lull as the baseline, and lets go of the points up to its end.
-fn Scout.adopt(edit self, before: Trend?, lull: Lull) -> List<Passage> {
+fn Scout.adopt(edit self, edit over: List<Passage>, before: Trend?, lull: Lull) {
   (start, end) = lull.core()
   shift = @feed.between(@feed.start(), start)
-  passages =
-    passage.bridge(shift, before, lull.trend, :elsewhere, footing.weigh(:elsewhere), @noise())
+  evidence = footing.weigh(:elsewhere)
+  passage.bridge(edit over, shift, before, lull.trend, :elsewhere, evidence, @noise())
   @history.points = copy @feed.between(start, end)
   @feed.release(end)
-  passages + [passage.quiet(end, lull.trend)]
+  over.push(passage.quiet(end, lull.trend))
 }
 
 // Gives up the pending points, of which there must be one, as at the end of a run. `last` is the
 // mean of an unfinished bunch. Whatever follows is taken as if it began a run.
 pub fn Scout.cut(edit self, last: F64?) -> List<Passage> {
   // A ramp that hasn't fallen by now is a corner.
-  var passages = List<Passage>()
+  var over = List<Passage>()
   while @state is :away(excursion) and excursion.waiting_ending() is some(ending) {
-    passages += @end_with(ending)
+    @end_with(edit over, ending)
   }
 
   if last is some(level) { @feed.append(level) }
-  passages += match replace(edit @state, :away(Excursion(none, calm_from: @feed.count))) {
-    :on_baseline(baseline) => [@unfinished(baseline)]
-    :away(excursion) => @abandon(excursion)
+  match replace(edit @state, :away(Excursion(none, calm_from: @feed.count))) {
+    :on_baseline(baseline) => over.push(@unfinished(baseline))
+    :away(excursion) => @abandon(edit over, excursion)
   }
 
-  @feed.release(@feed.count)
-  passages
+  // Unlike `release`, this frees their memory before the tracker needs its own.
+  _ = @feed.take_until(@feed.count)
+  over
 }
 
 fn Scout.unfinished(self, baseline: Trend) -> Passage {
@@ -160,16 +165,16 @@ fn Scout.unfinished(self, baseline: Trend) -> Passage {
 }
 
 // Nothing more will show which calms were baseline, so this goes by how they look.
-fn Scout.abandon(edit self, excursion: Excursion) -> List<Passage> {
-  var passages = List<Passage>(), before = excursion.before
+fn Scout.abandon(edit self, edit over: List<Passage>, excursion: Excursion) {
+  var before = excursion.before
   if before is not none and fit_across(@history.points, @feed.pending, @noise()) is some(drift) {
-    return [@unfinished(drift)]
+    return over.push(@unfinished(drift))
   }
 
   if excursion.likely_baseline(@feed) is some(lull) {
-    passages = @adopt(before, lull)
+    @adopt(edit over, before, lull)
     before = lull.trend
   }
 
-  passages + passage.bridge(@feed.pending, before, none, :unseen, footing.weigh(:unseen), @noise())
+  passage.bridge(edit over, @feed.pending, before, none, :unseen, footing.weigh(:unseen), @noise())
 }
