@@ -1,10 +1,9 @@
 // Runs the built server on real sockets, with the largest inputs and many clients at once.
-import exec
 import json
 import net
-import settings
 import streams
 import tasks
+import ./helpers/built { with_server }
 
 // What a client was sent in one run.
 data Tally {
@@ -81,14 +80,9 @@ fn check_unfinished_line(port: net.Port) {
   }
 }
 
-fn main() {
-  program = Env.get("PROGRAM") else panic("PROGRAM isn't set")
-  port = settings.port("PORT") else panic("PORT isn't set")
-  command = exec.any_program(program, ["--listen", "127.0.0.1:{port}"])
-  :started(server) = exec.start(command, exec.Start { output: :pipe, error: :inherit })
-    else panic("the server didn't start")
-  if Exec.stream(server, :output)?.next() is none { panic("the server didn't start") }
+fn main() { with_server(check_largest_inputs) }
 
+fn check_largest_inputs(port: net.Port) {
   start = "run 10 100 0.5\n"
   quiet = "signal{" 0".repeat(100)}\n"
   pair = "signal 5 50 80 50 31 60 100 100 100 40 2\n"
@@ -190,6 +184,4 @@ fn main() {
     saturated: 1,
     samples: 260_000,
   })
-
-  if exec.stop(server, :term, 10s) is not :exited(0) { panic("the server didn't stop cleanly") }
 }
