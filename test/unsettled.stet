@@ -1,7 +1,9 @@
 // Sends the built server signals that stay off their baseline for about as long as it holds them.
 import net
+import random
+import tasks
 import /src/reply { Reply }
-import ./helpers/built { insist, is_done, peaks_in, send_run, with_server }
+import ./helpers/built { check_answered, insist, is_done, peaks_in, send_run, with_server }
 
 const quiet: List<Int> = List.filled(100, 0)
 
@@ -59,4 +61,54 @@ fn check_swings_after_tails(port: net.Port) {
   )
 }
 
-fn main() { with_server(check_swings_after_tails) }
+const ceiling = 5000
+
+// A run that has a tailing peak or none, a long stretch of swings, and then a baseline that may
+// have stepped or turned. Returns the lines before its signal, and its samples.
+fn draw_run(seed: Int) -> (Text, List<Int>) {
+  var rng = random.new(seed)
+  width = [2, 3, 5, 5, 5, 7, 9, 14][rng.below(8)]
+  height = if rng.chance(0.9) { rng.between(300, 4900) } else { 0 }
+  decay = F64(width) * (0.4 + 0.8 * rng.float())
+  tail = List.filled_by(whole(decay * (9.0 + 7.0 * rng.float())), at => {
+    whole(F64(height) * (-F64(at) / decay).exp())
+  })
+
+  // The shortest swing makes the most clusters, and one that stays high makes the largest.
+  bottom = [-3000, -100, -20, -20, -5, 0, 20][rng.below(7)]
+  swing: List<Int> = match rng.below(6) {
+    0 => [ceiling, bottom, ceiling / 2, bottom]
+    1 => [ceiling] + List.filled_by(rng.between(2, 12), _ => rng.between(bottom, 900))
+    else => [ceiling, bottom]
+  }
+
+  // The signal is cut at 250,000 samples.
+  length = if rng.chance(0.7) { 249_500 } else { rng.between(130_000, 260_000) }
+  (step, slope) = [(0, 0), (0, 0), (0, 0), (-500, 0), (500, 0), (-3, -1), (0, 5)][rng.below(7)]
+  after = List.filled_by(200, at => step + slope * at)
+  options = ["", "skim 2\n", "least 1000000\n", "skim 10\nleast 100\n"][rng.below(4)]
+  (
+    "run 10 {ceiling} {width / 10}.{width % 10}\n{options}",
+    quiet + [height / 10, height / 2] + tail + swing.repeat(length / swing.size) + after,
+  )
+}
+
+fn whole(number: F64) -> Int { number.round().to_int() else panic("it's finite") }
+
+fn check_drawn_run(port: net.Port, seed: Int) {
+  (start, samples) = draw_run(seed)
+  check_answered("run {seed}", send_run(port, start, samples), samples, ceiling)
+}
+
+fn main() {
+  with_server(check_swings_after_tails)
+
+  // Whatever the signal, a server needs no more than 80 MB for each connection.
+  with_server("80M", port => {
+    for seed in 0..40 { check_drawn_run(port, seed) }
+  })
+
+  with_server("320M", port => {
+    _ = tasks.map_index(4, _ => check_swings(port, tall, 124_900, samples: 250_047))
+  })
+}

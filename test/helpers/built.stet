@@ -7,12 +7,17 @@ import streams
 import tasks
 import /src/reply { PeakReport, Reply }
 
-pub fn with_server<E>(scenario: fn(net.Port) fails E) {
+// `memory` is the limit for its whole process, as in "80M".
+pub fn with_server<E>(memory: Setting? = none, scenario: fn(net.Port) fails E) {
   program = Env.get("PROGRAM") else panic("PROGRAM isn't set")
   port = settings.port("PORT") else panic("PORT isn't set")
   command = exec.any_program(program, ["--listen", "127.0.0.1:{port}"])
-  :started(server) = exec.start(command, exec.Start { output: :pipe, error: :inherit })
-    else panic("the server didn't start")
+  var start = exec.Start { output: :pipe, error: :inherit }
+  if memory is some(value) {
+    start.settings.push(exec.EnvVar { name: "STET_MEMORY", value })
+  }
+
+  :started(server) = exec.start(command, start) else panic("the server didn't start")
   if Exec.stream(server, :output)?.next() is none { panic("the server didn't start") }
 
   scenario(port)
@@ -44,6 +49,19 @@ pub fn peaks_in(replies: [Reply]) -> List<PeakReport> {
 
 pub fn is_done(replies: [Reply], samples: Int) -> Bool {
   replies.last() is some(:done(summary)) and summary.samples == samples
+}
+
+// Expects `done`, and a saturated peak over every sample at the ceiling, at 10 samples a second.
+pub fn check_answered(name: Str, replies: [Reply], samples: [Int], ceiling: Int) {
+  insist(is_done(replies, samples.size), "{name} ends with `done`")
+  var unflagged = samples.map(sample => sample >= ceiling)
+  for peak in peaks_in(replies) {
+    if peak.saturated {
+      unflagged[peak.start.units / 100..=peak.end.units / 100].fill(false)
+    }
+  }
+
+  insist(not unflagged.has(true), "{name} has a flag on every sample at the ceiling")
 }
 
 pub fn insist(is_true: Bool, rule: Str) {
