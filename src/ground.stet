@@ -99,35 +99,27 @@ fn Ground.after(self, latest: [Point], is_in_doubt: Bool, width: F64, noise: F64
   Ground { ..self, fade, may_have_stepped: is_in_doubt }
 }
 
-// Adds the passages of an excursion that left the ground and came back to it, once they're
-// corrected. Their baselines were `drawn` from tail to tail, which can take several percent from a
-// small peak.
+// Adds a peak's passage once it's corrected, in an excursion that left the ground and came back to
+// it. Its baseline was `drawn` from tail to tail, which can take several percent from a small peak.
 pub fn Ground.bear(
   self,
   edit passages: List<Passage>,
-  drawn: [Passage],
+  drawn: Passage,
   points: [Point],
   noise: F64,
 ) {
-  var start = 0
-  for passed in drawn {
-    end = passed.end - points[0].number
-    passages += @bear_passage(passed, points[start..end], noise)
-    start = end
-  }
-}
-
-// The clusters stay apart, though a tail may join them above the ground.
-fn Ground.bear_passage(self, drawn: Passage, points: [Point], noise: F64) -> List<Passage> {
-  if not drawn.has_peak { return [drawn] }
   (early, late) = @lifts(drawn.baseline, points)
-  if max(early.abs(), late) <= least_lift * noise { return [drawn] }
+  if max(early.abs(), late) <= least_lift * noise { return passages.push(drawn) }
 
-  points.chunks_by(point => drawn.baseline.height(point) > 0.0).map(part => {
+  // The clusters stay apart, though a tail may join them above the ground.
+  for part in points.chunks_by(point => drawn.baseline.height(point) > 0.0) {
     end = part[part.size - 1].number + 1
-    if drawn.baseline.height(part[0]) <= 0.0 { return passage.quiet(end, drawn.baseline) }
-    @bear_cluster(Passage { ..drawn, end }, part, noise)
-  })
+    if drawn.baseline.height(part[0]) <= 0.0 {
+      passages.push(passage.quiet(end, drawn.baseline))
+    } else {
+      passages.push(@bear_cluster(Passage { ..drawn, end }, part, noise))
+    }
+  }
 }
 
 // Only a lone peak is measured from the ground, since one that touches another would gain its tail.

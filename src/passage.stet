@@ -1,5 +1,6 @@
 // Draws the baseline under a part of the signal, from the baselines on either side of it.
 import ./footing { Evidence }
+import ./ground { Ground }
 import ./landing { Landing }
 import ./relief { Footprint, Relief }
 import ./trend { Point, Trend }
@@ -16,7 +17,8 @@ pub fn quiet(end: Int, baseline: Trend) -> Passage {
 }
 
 // Adds the passages of a time when it did, which set its peaks apart from the rest. `before` and
-// `after` are none if the run didn't show them.
+// `after` are none if the run didn't show them, and `ground` is none unless the signal left it and
+// came back to it.
 pub fn bridge(
   edit passages: List<Passage>,
   points: [Point],
@@ -25,6 +27,7 @@ pub fn bridge(
   landing: Landing,
   evidence: Evidence,
   noise: F64,
+  ground: Ground? = none,
 ) {
   head = points[0]
   tail = points[points.size - 1]
@@ -47,19 +50,25 @@ pub fn bridge(
     noise,
   }
 
+  // The passages take much of a connection's memory, so this adds no more than there are points.
   bare = Passage { end: tail.number + 1, baseline, evidence, has_peak: false }
+  var free = 0
   for found in shape.without_dips().find_footprints() {
-    passages.push(Passage { ..bare, end: head.number + found.start })
-    end = head.number + found.end + 1
-    passages.push(Passage {
-      end,
-      baseline: through_feet(baseline, found),
-      evidence,
-      has_peak: true,
-    })
+    if found.start > free {
+      passages.push(Passage { ..bare, end: head.number + found.start })
+    }
+
+    free = found.end + 1
+    end = head.number + free
+    drawn = Passage { end, baseline: through_feet(baseline, found), evidence, has_peak: true }
+    if ground is some(under) {
+      under.bear(edit passages, drawn, points[found.start..free], noise)
+    } else {
+      passages.push(drawn)
+    }
   }
 
-  passages.push(bare)
+  if free < points.size { passages.push(bare) }
 }
 
 // Returns none unless the drift was already bending, and didn't then bend the other way. A broad

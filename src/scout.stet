@@ -43,7 +43,7 @@ fn Scout.baseline(self) -> Trend? {
 }
 
 // Acts on the point that's just been appended. Each step adds its passages to the one list `over`,
-// since a copy of a long excursion's would take a third of a connection's memory.
+// since a copy of a long excursion's can take 24 MB.
 // allow(may-not-terminate): each ending is later than the last, and a ramp waits only so long
 fn Scout.advance(edit self, edit over: List<Passage>) {
   match edit @state {
@@ -121,12 +121,7 @@ fn Scout.settle(edit self, edit over: List<Passage>, calm: Calm) {
 
   firm = seen.firm_ground()
   evidence = footing.weigh(calm.landing, seen.doubt, is_on_ground: firm is not none)
-  first = over.size
-  passage.bridge(edit over, points, before, after, calm.landing, evidence, @noise())
-  if firm is some(under) {
-    drawn = over.split_off(first)
-    under.bear(edit over, drawn, points, @noise())
-  }
+  passage.bridge(edit over, points, before, after, calm.landing, evidence, @noise(), firm)
 }
 
 // Takes a lull as the baseline, and lets go of the points up to its end.

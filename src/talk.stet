@@ -7,16 +7,22 @@ import ./method { Method }
 import ./names
 import ./reply { Summary }
 import ./run { Run }
+import ./tracker
 import ./transcript { Transcript, notify }
 
 const max_line_size = 64 << 10
+
+// The cut at `max_held` is what bounds a run's memory, at about 240 bytes a sample. This only stops
+// a bug from taking everyone's, so it's far more than any run needs.
+const max_memory = 1024 * tracker.max_held
 
 pub const options: listener.Options = listener.Options {
   idle_timeout: 10m,  // An instrument is silent while it prepares the next injection.
   shutdown_timeout: 4s,
   files_per_connection: 0,
+  // A connection needs more while it measures, but only one at a time can be doing that.
   memory_per_connection: 40 << 20,
-  limits: tasks.Limits { cpu: :per_slice(10s), memory: 64 << 20 },
+  limits: tasks.Limits { cpu: :per_slice(10s), memory: max_memory },
 }
 
 pub fn handle_connection(edit connection: listener.Connection) {

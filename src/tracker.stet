@@ -9,7 +9,7 @@ import ./scout { Scout }
 import ./stretch { accounts_for }
 
 // A signal that hasn't settled in this many samples is cut short, to bound a connection's memory.
-const max_held = 250_000
+pub const max_held = 250_000
 
 // A cluster that has come to an end, and the noise at that time.
 pub data Finding { cluster: Cluster, footing: Footing, noise: F64 }

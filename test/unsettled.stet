@@ -103,11 +103,12 @@ fn check_drawn_run(port: net.Port, seed: Int) {
 fn main() {
   with_server(check_swings_after_tails)
 
-  // Whatever the signal, a server needs no more than 80 MB for each connection.
-  with_server("80M", port => {
+  // This is the least memory that README.md asks for.
+  with_server("100M", port => {
     for seed in 0..40 { check_drawn_run(port, seed) }
   })
 
+  // This is the least with which the listener takes four connections.
   with_server("320M", port => {
     _ = tasks.map_index(4, _ => check_swings(port, tall, 124_900, samples: 250_047))
   })
