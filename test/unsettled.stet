@@ -61,6 +61,17 @@ fn check_swings_after_tails(port: net.Port) {
   )
 }
 
+// The client may have sent everything by the time that its run is stopped, or have much more to
+// send.
+fn check_lack_of_memory(port: net.Port) {
+  for swings in [110_000, 3_000_000] {
+    replies = send_swings(port, tall, swings)
+    insist(replies.last() == reply.error("the server ran out of memory"), "a stop has a reason")
+  }
+
+  _ = check_swings(port, tall, 1000, samples: 2247)
+}
+
 const ceiling = 5000
 
 // A run that has a tailing peak or none, a long stretch of swings, and then a baseline that may
@@ -112,4 +123,6 @@ fn main() {
   with_server("320M", port => {
     _ = tasks.map_index(4, _ => check_swings(port, tall, 124_900, samples: 250_047))
   })
+
+  with_server("24M", check_lack_of_memory)
 }
