@@ -5,7 +5,7 @@ import server/listener
 import ./command { Command, Refusal }
 import ./method { Method }
 import ./names
-import ./reply { Summary }
+import ./reply { Reply, Summary }
 import ./run { Run }
 import ./tracker
 import ./transcript { Transcript, notify }
@@ -186,6 +186,13 @@ fn no_run() -> Refusal { Refusal { reason: "no run is in progress" } }
 
 // The listener calls this whenever a connection ends, unless handle_connection returned normally.
 pub fn send_goodbye(socket: net.Conn, reason: listener.EndReason) {
+  // A client that can still be written to is always sent an `error`.
+  claim if reason is not :closed | :aborted {
+    any Reply.line(line) returned text {
+      line is :error(_) and any Net.write(_, bytes) returned _ { bytes == text.bytes }
+    }
+  }
+
   words = match reason {
     :full => "the server is full"
     :draining => "the server is shutting down"
