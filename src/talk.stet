@@ -195,11 +195,24 @@ pub fn send_goodbye(socket: net.Conn, reason: listener.EndReason) {
 
   words = match reason {
     :full => "the server is full"
-    :draining => "the server is shutting down"
+    :draining | :stopped(:shutdown | :canceled) => "the server is shutting down"
     :idle => "the connection was idle for too long"
     :too_long => "a line may have at most {max_line_size} bytes"
-    :stopped(_) | :closed | :aborted => return
+    :stopped(:memory) => "the server ran out of memory"
+    :stopped(:cpu) => "the signal took too long to measure"
+    :stopped(:panic) => "the server hit a bug"
+    :closed | :aborted => return
   }
 
+  // This can't land in the middle of a line, since a write that was broken off fails the next.
   _ = Net.write(socket, reply.error(words).line())
+  if reason is :stopped(:memory | :cpu | :panic) { wait_for_client(socket) }
+}
+
+// The listener resets a connection that was stopped, so a client that's still sending might never
+// read why. This discards the rest of its signal, for as long as the listener allows.
+fn wait_for_client(socket: net.Conn) {
+  Net.shutdown(socket)
+  var unused = List<u8>()
+  while Net.read(socket, edit unused, max_line_size) is :ok(_) { unused.clear() }
 }
