@@ -12,9 +12,11 @@ import ./transcript { Transcript, notify }
 
 const max_line_size = 64 << 10
 
-// The cut at `max_held` is what bounds a run's memory, at about 240 bytes a sample. This only stops
-// a bug from taking everyone's, so it's far more than any run needs.
+// The cut at `max_held` is what bounds a run's memory and its work at one time. These only stop a
+// bug from taking everyone's, so they're well above what any run needs. That's about 240 bytes for
+// each sample that's held, and 45 seconds for the worst in slow/slowest.stet.
 const max_memory = 1024 * tracker.max_held
+const max_work = 3m
 
 pub const options: listener.Options = listener.Options {
   idle_timeout: 10m,  // An instrument is silent while it prepares the next injection.
@@ -22,7 +24,7 @@ pub const options: listener.Options = listener.Options {
   files_per_connection: 0,
   // A connection needs more while it measures, but only one at a time can be doing that.
   memory_per_connection: 40 << 20,
-  limits: tasks.Limits { cpu: :per_slice(10s), memory: max_memory },
+  limits: tasks.Limits { cpu: :per_slice(max_work), memory: max_memory },
 }
 
 pub fn handle_connection(edit connection: listener.Connection) {
