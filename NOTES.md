@@ -4,7 +4,8 @@
 1. No part of my signal is counted twice, and the areas of a cluster's peaks add up exactly to its
    area, in whole counts. Skimming only moves area from riders to their parent, and changes no other
    peak.
-2. A peak that hit the detector's ceiling is always reported and flagged, and no other peak is.
+2. A peak that hit the detector's ceiling is always reported and flagged, however long the signal
+   takes to settle, and no other peak is flagged.
 3. A reported peak that fits two expected names is ambiguous, and never named as just one of them. A
    saturated peak fits every name that's expected under its flat top.
 4. Peaks are told from the baseline and its noise. Drift, steps, corners and noise aren't reported
@@ -27,6 +28,8 @@
 11. `least` never hides a peak whose area is AREA or more, or changes its time, height, area or
     names.
 12. A tall peak on a flat baseline is never silently lost, alone or in a row.
+13. A run that keeps to the protocol gets all of its peaks and then `done`. If the server hasn't the
+    memory or the time that README.md gives, I get an `error` that says so.
 
 Rules 4, 9, 10 and 12 hold within what README.md gives under "Limits".
 
@@ -53,6 +56,6 @@ Rules 4, 9, 10 and 12 hold within what README.md gives under "Limits".
   shifted, it takes about eight, or up to twenty if the shift is small or the baseline curves, unless
   the signal comes back to the new baseline after another peak. After a corner up, it takes up to
   sixteen either way. Clusters with less quiet between them are reported together, after the last.
-- A signal that hasn't settled in 250,000 samples is reported as `cut_short`, and the run goes on. A
-  peak across that cut is reported in two parts, and `least` judges each part by itself.
+- A peak across the cut at 250,000 unsettled samples is reported in two parts, and `least` judges
+  each part by itself.
 - A run that's interrupted gets no `done`, and no sample of a bad or unfinished line is used.

@@ -85,7 +85,8 @@ from -10^12 to 10^12.
 | `signal COUNT …` | The next samples, as many to a line as you like. |
 | `end` | Ends the run. |
 
-The server sends one JSON object to a line. Read them while you send.
+The server sends one JSON object to a line. Read them while you send, since a client that leaves
+the server unable to write for a minute is dropped.
 
 | `type` | When, and what it has |
 |-|-|
@@ -93,7 +94,7 @@ The server sends one JSON object to a line. Read them while you send.
 | `cluster` | A group of touching peaks, or a single one. As many `peak` lines follow as its `peaks` says. Its `area` is the sum of its samples' heights above its baseline, in counts; divide by RATE for count-seconds. The baseline is a parabola from `baseline_start` to `baseline_end`, whose middle is `baseline_sag` below the straight line between them. It also has the `noise` and a `footing`. |
 | `peak` | Its `time` and `height` at the apex, its `start`, `end` and `area`, and whether it's `saturated`. `names` has every name that fits, and `identity` is `unknown`, `named` or `ambiguous` for none, one or several. `glitches` has the times of the bad samples that were mended, from its `start` to its `end` inclusive, in order. `parent` and `tail` are `null` and `[]` unless it was skimmed. |
 | `done` | After `end` and the last peaks, with the number of `samples`. |
-| `error` | With a `reason`, after a bad line, ten minutes of silence or a shutdown. The connection then closes. |
+| `error` | With a `reason`, after a bad line, ten minutes of silence or a shutdown, or if [the server can't go on](#memory-and-time). The connection then closes. |
 
 A **saturated** peak's true apex can't be known, and its `time` is just the middle of its flat top.
 So it fits a name if any moment from its first sample at the ceiling to its last is within TOLERANCE
@@ -165,8 +166,9 @@ These hold of what's sent, unless a write to the client fails:
   measured, and their clusters are sent as above.
 
 The proofs begin once a line has been parsed, and end where a reply is handed to the network
-library. They say nothing of a connection that's stopped by a panic, or by its limit on time or
-memory.
+library. If that library reports that a connection was stopped by a panic, or by a limit on time or
+memory, it's proved that it's handed an `error`. Nothing else is proved of such a connection, and
+it's only tested that runs stay within those limits.
 
 The compiler also checks that finding and measuring peaks reads no clock, and nothing that's shared
 with another client. That an apex lies between its valleys is checked each time a cluster is
@@ -203,6 +205,9 @@ and limits there were measured or worked out by hand.
 - **The protocol.** Tests cover parsing commands, passing them on and delivering each reply. One
   works out every area, height and flag again from the signal that it sent. Others check that a
   run's results don't depend on how it's split into lines, or on other clients.
+- **Long unsettled signals.** Swings are drawn after any tail, up to the cut and past it, and sent
+  to a real server of 100 MB. Each run must get `done`, and a flag on every sample at the ceiling. A
+  server that has too little memory must say so. slow/slowest.stet has the runs that take longest.
 
 `stet prove` checks the proofs, and `stet test --scripts` runs the tests. AGENTS.md has a map of the
 code.
@@ -270,6 +275,7 @@ So you still get a peak that's under AREA in two cases:
 | [A sudden step or a plateau](#jumps) | It isn't marked, or a very narrow peak is. |
 | [Smooth, wandering noise](#filtered-noise), or peaks barely above the noise | Peaks are false or missed. |
 | [Flicker, bursts of noise, a pump's ripple or a baseline clipped at zero](#other-noise) | Peaks are false. |
+| [No baseline for a very long time](#memory-and-time) | It's cut short, or a small server ends the run with an `error`. |
 
 ### Broad or flat-topped peaks
 
@@ -492,3 +498,25 @@ give is usually marked `steady`:
 | A spike or a dropout that isn't a glitch | A spike is a peak, and a dropout divides the peak that it's in. They're marked `shifted` if they have a jump. |
 | A burst of noise, of up to about twenty WIDTHs | False peaks. After a longer one, `noise` stays high for up to fifty WIDTHs, and low peaks are missed. |
 | A pump's ripple, with a period of a WIDTH or more | Each wave may be a peak, and the baseline may never be found, so that all are `cut_short`. |
+
+### Memory and time
+
+A signal that hasn't settled in **250,000 samples** is reported as `cut_short`, and the run goes on.
+That bounds what a run needs, however long it is and whatever its options are.
+
+Give the server at least **100 MB**. It uses the machine's or the container's memory, or
+`STET_MEMORY` if that's set, and takes one connection for each 80 MB. The most that any made-up run
+has needed is 58 MB, and the longest that one took to measure is about 45 seconds, for swings that
+taper between two very steep drifts. Other clients wait for that long too. The longest signals
+usually take under a second.
+
+A run that the server can't go on with ends with an `error`:
+
+| `reason` | When |
+|-|-|
+| `the server ran out of memory` | The server has too little, or the connection took over 256 MB. |
+| `the signal took too long to measure` | One stretch of signal took over three minutes. |
+| `the server hit a bug` | One of the server's own checks failed. |
+
+The samples that were still held are then lost. So may be the last 64 KiB of replies, which can
+leave the last cluster without all of its peaks.

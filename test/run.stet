@@ -108,7 +108,7 @@ fn check_largest_inputs(port: net.Port) {
     samples: 300_200,
   })
 
-  // After a step, each of them has a baseline of its own, which takes the most memory.
+  // After a step, each of them has a baseline of its own.
   teeth = "signal{" 100 0".repeat(100)}\n".repeat(1249)
   lower = "signal{" -500".repeat(100)}\n"
   stepped = "{start}{quiet}{teeth}{lower}end\n"
