@@ -519,4 +519,5 @@ A run that the server can't go on with ends with an `error`:
 | `the server hit a bug` | One of the server's own checks failed. |
 
 The samples that were still held are then lost. So may be the last 64 KiB of replies, which can
-leave the last cluster without all of its peaks.
+leave the last cluster without all of its peaks. A shutdown waits only a few seconds for a stretch
+that's being measured, and then resets the connection with no `error`.
